@@ -1,0 +1,101 @@
+// What a set of rules is, and the tax that it charges one household.
+import ./household { Household }
+import ./units { Cents, Rate }
+
+// Taxable income above the threshold is taxed at this rate, until the next bracket begins.
+pub data Bracket { above: Cents, rate: Rate }
+
+pub type Per = household | adult | child
+
+// A relief shrinks by this share of the household's income above the threshold.
+pub data PhaseOut { above: Cents, rate: Rate }
+
+// The size of an allowance or a credit.
+pub data Relief { amount: Cents, per: Per, phase_out: PhaseOut = PhaseOut { above: 0, rate: 0 } }
+
+pub type Terms =
+  | bracket(Bracket)
+  | allowance(Relief)          // comes off income, down to zero
+  | credit(Relief)             // comes off tax, down to zero
+  | refundable_credit(Relief)  // comes off tax, and any excess is paid out
+
+// The name includes the kind, as in "child credit", and is unique within a set of rules.
+pub data Provision { name: Text, terms: Terms }
+
+// A set of rules, arranged in the order that they're applied.
+pub type Law {
+  pub readonly allowances: List<Relief>,
+  pub readonly brackets: List<Bracket>,
+  pub readonly credits: List<Relief>,
+  pub readonly refundable_credits: List<Relief>,
+}
+  claim every at in 1..@brackets.size { @brackets[at - 1].above <= @brackets[at].above }
+
+// Two brackets can share a threshold while a proposal is partly introduced. The one with the higher
+// rate then sorts last and applies, so the order of the provisions never affects the tax.
+pub fn Law.of(provisions: [Provision]) -> Law {
+  var allowances = List<Relief>(), brackets = List<Bracket>()
+  var credits = List<Relief>(), refundable_credits = List<Relief>()
+  for provision in provisions {
+    match provision.terms {
+      :bracket(bracket) => brackets.push(bracket)
+      :allowance(relief) => allowances.push(relief)
+      :credit(relief) => credits.push(relief)
+      :refundable_credit(relief) => refundable_credits.push(relief)
+    }
+  }
+
+  brackets.sort_by(bracket => (bracket.above, bracket.rate))
+  Law { allowances, brackets, credits, refundable_credits }
+}
+
+fn Relief.value(self, household: Household) -> i128 {
+  claim result >= 0
+
+  count = match @per {
+    :household => 1
+    :adult => Int(household.adults)
+    :child => Int(household.children)
+  }
+
+  excess = max(household.income - @phase_out.above, 0)
+  max(i128(@amount) * count - units.rounded(i128(excess) * @phase_out.rate), 0)
+}
+
+fn total_value(reliefs: [Relief], household: Household) -> i128 {
+  claim result >= 0
+  claim if reliefs.is_empty() { result == 0 }
+
+  var total: i128 = 0
+  for relief in reliefs { total += relief.value(household) }
+  total
+}
+
+// The brackets' shares are added up exactly, and rounded once.
+fn Law.bracket_tax(self, taxable: i128) -> i128 {
+  require taxable >= 0
+  claim 0 <= result <= taxable
+
+  var untaxed = taxable, exact: i128 = 0
+  for bracket in reverse @brackets {
+    invariant 0 <= untaxed <= taxable and 0 <= exact <= (taxable - untaxed) * units.one
+
+    if untaxed > bracket.above {
+      exact += (untaxed - bracket.above) * bracket.rate
+      untaxed = bracket.above
+    }
+  }
+
+  units.rounded(exact)
+}
+
+// The household's tax in cents, which is negative if it's paid a refund.
+pub fn Law.tax(self, household: Household) -> i128 {
+  // Nobody owes more than their income, and only a refundable credit pays money out.
+  claim result <= max(household.income, 0)
+  claim if @refundable_credits.is_empty() { result >= 0 }
+
+  taxable = max(i128(household.income) - total_value(@allowances, household), 0)
+  owed = max(@bracket_tax(taxable) - total_value(@credits, household), 0)
+  owed - total_value(@refundable_credits, household)
+}
