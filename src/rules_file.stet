@@ -1,0 +1,93 @@
+// Reads a set of rules, which has one provision on each line:
+//
+//     bracket   NAME RATE above DOLLARS
+//     allowance NAME DOLLARS per WHO [less RATE above DOLLARS]
+//     credit    NAME DOLLARS per WHO [less RATE above DOLLARS] [refundable]
+import ./mistake { Mistake }
+import ./tax { Bracket, Per, PhaseOut, Provision, Relief, Terms }
+import ./units { Cents, Rate }
+
+type BadLine { message: Text }
+
+pub fn parse(text: Str) -> List<Provision> {
+  var provisions = List<Provision>(), names = Set<Text>(), thresholds = Set<Int>()
+  for index, full_line in text.trim_prefix("\u{feff}").lines() {
+    line = index + 1
+
+    // A comment would swallow the rules after it, if a carriage return alone ended its line.
+    if full_line.has('\r') {
+      fail Mistake { line, message: "lines have to end in LF or CR LF" }
+    }
+
+    words = full_line.cut('#').0.words().list()
+    if words.is_empty() { continue }
+
+    provision = parse_provision(words) catch e { fail Mistake { line, message: e.message } }
+    if names.has(provision.name) {
+      fail Mistake { line, message: "the {provision.name} is given twice" }
+    }
+
+    if provision.terms is :bracket(bracket) {
+      if thresholds.has(bracket.above) {
+        fail Mistake { line, message: "another bracket begins at the same income" }
+      }
+
+      thresholds.add(bracket.above)
+    }
+
+    names.add(provision.name)
+    provisions.push(provision)
+  }
+
+  provisions
+}
+
+const relief_form = "NAME DOLLARS per household|adult|child [less RATE above DOLLARS]"
+
+fn parse_provision(words: [Str]) -> Provision {
+  terms: Terms = match words {
+    ["bracket", _, rate, "above", above] => {
+      :bracket(Bracket { rate: parse_rate(rate), above: parse_cents(above) })
+    }
+    ["bracket", ..] => fail BadLine { message: "expected: bracket NAME RATE above DOLLARS" }
+    ["allowance", ..] => {
+      relief = parse_relief(words[1..])
+        else fail BadLine { message: "expected: allowance {relief_form}" }
+      :allowance(relief)
+    }
+    ["credit", ..] => {
+      is_refundable = words.last() == "refundable"
+      relief = parse_relief(words[1..words.size - Int(is_refundable)])
+        else fail BadLine { message: "expected: credit {relief_form} [refundable]" }
+      if is_refundable { :refundable_credit(relief) } else { :credit(relief) }
+    }
+    else => fail BadLine { message: "a rule begins with bracket, allowance or credit" }
+  }
+
+  Provision { name: "{words[1]} {words[0]}", terms }
+}
+
+// Returns none if the words aren't in the form of a relief.
+fn parse_relief(words: [Str]) -> Relief? {
+  [_, amount, "per", who, ..] = words else return none
+  relief = Relief { amount: parse_cents(amount), per: try Per.from_name(who) }
+  match words[4..] {
+    [] => relief
+    ["less", rate, "above", above] => {
+      Relief { ..relief, phase_out: PhaseOut { rate: parse_rate(rate), above: parse_cents(above) } }
+    }
+    else => none
+  }
+}
+
+fn parse_cents(word: Str) -> Cents {
+  units.parse_cents(word) else fail BadLine {
+    message: "\"{word}\" isn't an amount such as 4000 or 4000.50, from 0 to a trillion",
+  }
+}
+
+fn parse_rate(word: Str) -> Rate {
+  units.parse_rate(word) else fail BadLine {
+    message: "\"{word}\" isn't a rate from 0% to 100%, with at most two decimal places",
+  }
+}

@@ -1,0 +1,65 @@
+const every_form = """
+  # A comment
+  bracket   top    39.6% above 500000.50  # and another
+
+  allowance child  4000 per child
+  credit    child  2000 per child  less 5% above 200000  refundable
+  credit    energy 150 per household
+  """
+
+test "every form of rule is read" {
+  expect parse(every_form) == [
+    Provision { name: "top bracket", terms: :bracket(Bracket { above: 50_000_050, rate: 3960 }) },
+    Provision {
+      name: "child allowance",
+      terms: :allowance(Relief { amount: 400_000, per: :child }),
+    },
+    Provision {
+      name: "child credit",
+      terms: :refundable_credit(Relief {
+        amount: 200_000,
+        per: :child,
+        phase_out: PhaseOut { above: 20_000_000, rate: 500 },
+      }),
+    },
+    Provision { name: "energy credit", terms: :credit(Relief { amount: 15_000, per: :household }) },
+  ]
+}
+
+test "a file saved on Windows reads the same" {
+  expect parse("\u{feff}" + every_form.replace("\n", "\r\n")) == parse(every_form)
+}
+
+expect parse("# No tax at all\n").is_empty()
+
+fn complaint(text: Str) -> Text {
+  _ = parse(text) catch e { return "{e.line}: {e.message}" }
+  "accepted"
+}
+
+test complaint {
+  "\nsurtax a 1% above 0"                        => "2: a rule begins with bracket, allowance or credit"
+  "bracket 10% above 0"                          => "1: expected: bracket NAME RATE above DOLLARS"
+  "bracket a 1% above 0\nbracket a 2% above 5"   => "2: the a bracket is given twice"
+  "bracket a 1% above 5\nbracket b 2% above 5.0" => "2: another bracket begins at the same income"
+  "# A comment\rbracket b 2% above 5"            => "1: lines have to end in LF or CR LF"
+}
+
+test "a bad number is quoted" {
+  expect complaint("bracket a 0.1 above 0").starts_with("1: \"0.1\" isn't a rate")
+  expect complaint("credit a $5 per adult").starts_with("1: \"$5\" isn't an amount")
+}
+
+test "a relief with missing or extra words is refused" {
+  line = each(
+    "credit",
+    "credit refundable",
+    "credit a 5",
+    "credit a 5 per dog",
+    "credit a 5 per child refundible",
+    "credit a 5 per child less 5%",
+    "allowance a 5 per child refundable",
+  )
+
+  expect complaint(line).starts_with("1: expected: ")
+}
