@@ -47,6 +47,7 @@ fn parse_fixed(text: [u8], places: Size) -> Int? {
 pub fn parse_cents(dollars: [u8]) -> Cents? { Cents.of(try parse_fixed(dollars, 2)) }
 pub fn parse_income(dollars: [u8]) -> Income? { Income.of(try parse_fixed(dollars, 2)) }
 pub fn parse_weight(households: [u8]) -> Weight? { Weight.of(try parse_fixed(households, 4)) }
+pub fn parse_people(count: [u8]) -> u8? { u8.of(try parse_fixed(count, 0)) }
 
 pub fn parse_rate(percentage: [u8]) -> Rate? {
   Rate.of(try parse_fixed(try percentage.strip_suffix("%"), 2))

@@ -40,6 +40,13 @@ test parse_weight {
   "-1"         => none
 }
 
+test parse_people {
+  "2"   => 2
+  "2.0" => 2
+  "2.5" => none
+  "256" => none
+}
+
 test parse_rate {
   "39.6%"   => 3960
   "100%"    => 10_000

@@ -1,0 +1,56 @@
+// Reads the sample households from CSV.
+import csv
+import ./household { Household }
+import ./mistake { Mistake }
+import ./units
+
+// A row whose weight is zero stands for nobody. It's only counted, so that it can't make a result
+// look better supported than it is.
+pub data Sample { households: List<Household> = [], weightless_rows: Size = 0 }
+
+fn Sample.add(edit self, household: Household) {
+  if household.weight == 0 { @weightless_rows += 1 } else { @households.push(household) }
+}
+
+table Column | expected: Str {
+  weight     | "a number from 0 to a billion, with at most four decimal places"
+  income     | "dollars such as 52000 or -130.50, up to a trillion"
+  adults     | "a whole number from 0 to 255"
+  children   | "a whole number from 0 to 255"
+}
+
+pub fn parse(text: Str) -> Sample {
+  read_rows(text) catch csv.ParseError(e) {
+    fail Mistake { line: e.line, message: "{e.kind.message()}" }
+  }
+}
+
+fn read_rows(text: Str) -> Sample {
+  var reader = csv.named_reader(text, ',')
+  reader.rename_columns(name => name.trim().lower_ascii())
+  for column in Column.all {
+    if not reader.names.has(column.name) {
+      fail Mistake { line: reader.line, message: "the header has no column named {column.name}" }
+    }
+  }
+
+  var sample = Sample {}
+  while reader.next() {
+    sample.add(Household {
+      weight: read_cell(reader, :weight, cell => units.parse_weight(cell)),
+      income: read_cell(reader, :income, cell => units.parse_income(cell)),
+      adults: read_cell(reader, :adults, cell => units.parse_people(cell)),
+      children: read_cell(reader, :children, cell => units.parse_people(cell)),
+    })
+  }
+
+  sample
+}
+
+fn read_cell<T: Plain>(reader: csv.Reader, column: Column, parse_cell: fn(Str) -> T?) -> T {
+  cell = reader.get(column.name) else panic("every row has the header's columns")
+  parse_cell(cell.trim()) else fail Mistake {
+    line: reader.line,
+    message: "{column.name} is \"{cell}\", but has to be {column.expected}",
+  }
+}

@@ -1,0 +1,39 @@
+const header = "weight,income,adults,children\n"
+const couple = Household { weight: 15_000, income: 5_200_050, adults: 2, children: 1 }
+
+test "columns are found by name, and others are ignored" {
+  text = each(
+    header + "1.5,52000.50,2,1\n",
+    "\u{feff}id, Children ,ADULTS,income,weight\r\n\r\n7,1,2, 52000.5 ,1.5",
+    "\"note\",\"weight\",income,adults,children\n\"a,\nb\",\"1.5\",52000.50,2,1\n",
+  )
+
+  expect parse(text) == Sample { households: [couple] }
+}
+
+test "rows with no weight are counted and left out" {
+  expect parse(header + "0,1,1,0\n1.5,52000.50,2,1\n")
+    == Sample { households: [couple], weightless_rows: 1 }
+}
+
+fn complaint(text: Str) -> Text {
+  _ = parse(text) catch e { return "{e.line}: {e.message}" }
+  "accepted"
+}
+
+test "a missing column is named" {
+  expect complaint("") == "1: the header has no column named weight"
+  expect complaint("weight,income,adults,kids\n") == "1: the header has no column named children"
+}
+
+test "a bad cell is quoted, with its line" {
+  expect complaint(header + "1,1,1,0\n\n-1,1,1,0\n").starts_with("4: weight is \"-1\", but")
+  expect complaint(header + "1,,1,0\n").starts_with("2: income is \"\", but")
+  expect complaint(header + "0,NA,1,0\n").starts_with("2: income is \"NA\", but")
+  expect complaint(header + "1,1,1.5,0\n").starts_with("2: adults is \"1.5\", but")
+  expect complaint(header + "1,1,1,256\n").starts_with("2: children is \"256\", but")
+}
+
+test "a row of the wrong shape is refused" {
+  expect complaint(header + each("1,52,000,2,1\n", "1,1,1\n", "1,\"1,1,0\n")).starts_with("2: ")
+}
