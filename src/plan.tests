@@ -1,0 +1,35 @@
+import ./rules_file { parse }
+
+const current = """
+  credit  energy 150 per household
+  bracket basic  10% above 0
+  bracket top    30% above 50000
+  """
+
+test "changes are made one at a time, in the proposal's order, with repeals last" {
+  unchanged = "bracket basic 10% above 0\n"
+  energy = "credit energy 150 per household\n"
+  child = "credit child 500 per child\n"
+  plan = Plan.of(parse(current), parse(child + unchanged + "bracket top 35% above 50000"))
+  expect plan.changes == [
+    Change { name: "child credit", action: :added },
+    Change { name: "top bracket", action: :changed },
+    Change { name: "energy credit", action: :repealed },
+  ]
+
+  expect plan.laws == [
+    Law.of(parse(current)),
+    Law.of(parse(unchanged + energy + child + "bracket top 30% above 50000")),
+    Law.of(parse(unchanged + energy + child + "bracket top 35% above 50000")),
+    Law.of(parse(unchanged + child + "bracket top 35% above 50000")),
+  ]
+}
+
+test "making a credit refundable is one change" {
+  plan = Plan.of(parse("credit a 5 per child"), parse("credit a 5 per child refundable"))
+  expect plan.changes == [Change { name: "a credit", action: :changed }]
+}
+
+test "reordering the rules changes nothing" {
+  expect Plan.of(parse(current), parse(current).reversed()).changes.is_empty()
+}
