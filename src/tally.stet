@@ -1,0 +1,125 @@
+// Totals for a group of households, and the plain way to work them out.
+//
+// A household's tax times its weight is rounded to a whole cent. Everything after that is addition,
+// so totals agree however the households are grouped.
+import ./household { Household }
+import ./tax { Law }
+import ./units
+
+// The households that gain from a change of law, or those that lose.
+pub data Side {
+  sample: Int = 0,  // how many sample households there are
+  weight: i128 = 0,
+  cents: i128 = 0,    // their weighted gains or losses, which are never negative
+  largest: i128 = 0,  // the most of `cents` that comes from one sample household
+}
+
+fn Side.of(household: Household, cents: i128) -> Side {
+  Side { sample: 1, weight: household.weight, cents, largest: cents }
+}
+
+pub fn Side.plus(self, other: Side) -> Side {
+  Side {
+    sample: @sample + other.sample,
+    weight: @weight + other.weight,
+    cents: @cents + other.cents,
+    largest: max(@largest, other.largest),
+  }
+}
+
+// The effect of going from one law to another.
+pub data Shift { winners: Side = Side {}, losers: Side = Side {} }
+
+fn Shift.plus(self, other: Shift) -> Shift {
+  Shift { winners: @winners.plus(other.winners), losers: @losers.plus(other.losers) }
+}
+
+pub data Tally {
+  sample: Int,
+  weight: i128,
+  revenues: List<i128>,  // under each law in turn
+  steps: List<Shift>,    // from each law to the next
+  overall: Shift,        // from the first law to the last
+} where revenues.size == steps.size + 1
+
+pub fn Tally.empty(step_count: Size) -> Tally {
+  Tally {
+    sample: 0,
+    weight: 0,
+    revenues: List.filled(step_count + 1, i128(0)),
+    steps: List.filled(step_count, Shift {}),
+    overall: Shift {},
+  }
+}
+
+pub fn Tally.plus(self, other: Tally) -> Tally {
+  require other.steps.size == @steps.size
+
+  Tally {
+    sample: @sample + other.sample,
+    weight: @weight + other.weight,
+    revenues: List.filled_by(@revenues.size, at => @revenues[at] + other.revenues[at]),
+    steps: List.filled_by(@steps.size, at => @steps[at].plus(other.steps[at])),
+    overall: @overall.plus(other.overall),
+  }
+}
+
+pub fn Tally.current_revenue(self) -> i128 { @revenues[0] }
+pub fn Tally.proposed_revenue(self) -> i128 { @revenues[@steps.size] }
+
+// The revenue that's given up, which is negative if the proposal raises money.
+pub fn Tally.cost(self) -> i128 { @current_revenue() - @proposed_revenue() }
+
+// Each provision's cost, given the provisions before it.
+pub fn Tally.contributions(self) -> List<i128> {
+  claim result.size == @steps.size
+  claim result.sum() == @cost()
+
+  var costs = List<i128>()
+  for step in 0..@steps.size {
+    invariant costs.size == step and costs.sum() == @revenues[0] - @revenues[step]
+
+    costs.push(@revenues[step] - @revenues[step + 1])
+  }
+
+  costs
+}
+
+// Works through the households one at a time.
+pub fn plain_tally(households: [Household], laws: [Law]) -> Tally {
+  require laws.size > 0
+
+  // Every cent of the cost is some household's gain or loss.
+  tested claim result.cost() == result.overall.winners.cents - result.overall.losers.cents
+
+  // Identical rules produce no winners or losers.
+  claim if laws[0] == laws[laws.size - 1] { result.overall == Shift {} }
+
+  Tally {
+    sample: households.size,
+    weight: households.sum(household => i128(household.weight)),
+    revenues: laws.map(law => revenue(households, law)),
+    steps: List.filled_by(laws.size - 1, at => compare(households, laws[at], laws[at + 1])),
+    overall: compare(households, laws[0], laws[laws.size - 1]),
+  }
+}
+
+fn weighted(cents: i128, household: Household) -> i128 { units.rounded(cents * household.weight) }
+
+fn revenue(households: [Household], law: Law) -> i128 {
+  households.sum(household => weighted(law.tax(household), household))
+}
+
+fn compare(households: [Household], before: Law, after: Law) -> Shift {
+  claim if before == after { result == Shift {} }
+
+  var shift = Shift {}
+  for household in households {
+    (old_tax, new_tax) = (before.tax(household), after.tax(household))
+    gain = weighted(old_tax, household) - weighted(new_tax, household)
+    if new_tax < old_tax { shift.winners = shift.winners.plus(Side.of(household, gain)) }
+    if new_tax > old_tax { shift.losers = shift.losers.plus(Side.of(household, -gain)) }
+  }
+
+  shift
+}
