@@ -1,0 +1,64 @@
+// Makes up households and rules. Most are of an ordinary size, with many ties, and a few are huge.
+import random { Rng }
+import ./household { Household }
+import ./tax { Bracket, Per, PhaseOut, Provision, Relief, Terms }
+import ./units
+
+// Picks a number up to `usual`, or with the given chance in 100, one up to `most`.
+fn number(edit rng: Rng, usual: Int, most: Int, chance: Int) -> Int {
+  limit = if rng.below(100) < chance { most } else { usual }
+  match rng.below(8) {
+    0 => limit
+    1 | 2 => limit / 4 * rng.below(4)
+    3 => rng.below(min(limit, 100))
+    else => rng.below(limit)
+  }
+}
+
+pub fn households(edit rng: Rng, count: Int, huge_chance: Int) -> List<Household> {
+  List.filled_by(count, _ => Household {
+    income: number(edit rng, 20_000_000, units.max_cents, huge_chance)
+      * if rng.below(10) == 0 { -1 } else { 1 },
+    weight: max(number(edit rng, 3000 * units.one, units.max_weight, huge_chance), 1),
+    adults: u8(number(edit rng, 4, 255, huge_chance)),
+    children: u8(number(edit rng, 4, 255, huge_chance)),
+  })
+}
+
+fn terms(edit rng: Rng, huge_chance: Int) -> Terms {
+  above = number(edit rng, 20_000_000, units.max_cents, huge_chance)
+  rate = number(edit rng, units.one, units.one, 0)
+  relief = Relief {
+    amount: number(edit rng, 800_000, units.max_cents, huge_chance),
+    per: Per.all[rng.below(3)],
+    phase_out: PhaseOut { above, rate: rate * rng.below(2) },
+  }
+
+  match rng.below(6) {
+    0 => :allowance(relief)
+    1 => :credit(relief)
+    2 => :refundable_credit(relief)
+    else => :bracket(Bracket { above, rate })
+  }
+}
+
+// Returns current law, and a proposal that keeps, changes, repeals and adds provisions.
+pub fn rules(edit rng: Rng, huge_chance: Int) -> (List<Provision>, List<Provision>) {
+  var current = List<Provision>(), proposal = List<Provision>()
+  for at in 0..rng.below(12) {
+    provision = Provision { name: "rule {at}", terms: terms(edit rng, huge_chance) }
+    fate = rng.below(6)
+    if fate != 0 { current.push(provision) }
+    if fate == 1 { continue }
+    proposal.push(
+      if fate == 2 {
+        Provision { ..provision, terms: terms(edit rng, huge_chance) }
+      } else {
+        provision
+      }
+    )
+  }
+
+  rng.shuffle(edit proposal)
+  (current, proposal)
+}

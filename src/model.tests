@@ -1,0 +1,104 @@
+// A slow and obvious scorekeeper, written from the description of the rules. It shares the
+// program's records, and none of its functions.
+import ./household { Household }
+import ./tally { Shift, Side, Tally }
+import ./tax { Bracket, Provision, Relief }
+
+fn nearest(ten_thousandths: i128) -> i128 {
+  ten_thousandths.div_round(10_000, :half_up) else panic("the divisor isn't zero")
+}
+
+fn worth(relief: Relief, household: Household) -> i128 {
+  var full = i128(relief.amount)
+  if relief.per is :adult { full *= household.adults }
+  if relief.per is :child { full *= household.children }
+  if household.income <= relief.phase_out.above { return full }
+  lost = nearest(i128(household.income - relief.phase_out.above) * relief.phase_out.rate)
+  if lost > full { 0 } else { full - lost }
+}
+
+fn tax_under(rules: [Provision], household: Household) -> i128 {
+  var taxable = i128(household.income), credits: i128 = 0, refunds: i128 = 0
+  var brackets = List<Bracket>()
+  for rule in rules {
+    match rule.terms {
+      :bracket(bracket) => brackets.push(bracket)
+      :allowance(relief) => taxable -= worth(relief, household)
+      :credit(relief) => credits += worth(relief, household)
+      :refundable_credit(relief) => refunds += worth(relief, household)
+    }
+  }
+
+  var exact: i128 = 0
+  for threshold in Set.of(brackets.map(bracket => Int(bracket.above))) {
+    var rate = 0, end = taxable
+    for bracket in brackets {
+      if bracket.above == threshold { rate = max(rate, bracket.rate) }
+      if bracket.above > threshold { end = min(end, bracket.above) }
+    }
+
+    if end > threshold { exact += (end - threshold) * rate }
+  }
+
+  max(nearest(exact) - credits, 0) - refunds
+}
+
+// The rules in force before any provision is introduced, and after each one.
+pub fn stages(current: [Provision], proposal: [Provision]) -> List<List<Provision>> {
+  var rules = copy current, all: List<List<Provision>> = [copy current]
+  for provision in proposal {
+    if current.has(provision) { continue }
+    rules.retain(rule => rule.name != provision.name)
+    rules.push(provision)
+    all.push(rules)
+  }
+
+  for provision in current {
+    if proposal.any(rule => rule.name == provision.name) { continue }
+    rules.retain(rule => rule.name != provision.name)
+    all.push(rules)
+  }
+
+  all
+}
+
+pub fn tenth_of(household: Household, everyone: [Household]) -> Int {
+  var below: i128 = 0, level: i128 = 0, total: i128 = 0
+  for other in everyone {
+    if other.income < household.income { below += other.weight }
+    if other.income == household.income { level += other.weight }
+    total += other.weight
+  }
+
+  Int(10 * (2 * below + level) / (2 * total))
+}
+
+fn count_in(edit side: Side, household: Household, cents: i128) {
+  side.sample += 1
+  side.weight += household.weight
+  side.cents += cents
+  if cents > side.largest { side.largest = cents }
+}
+
+fn record(edit shift: Shift, household: Household, before: i128, after: i128) {
+  change = nearest(after * household.weight) - nearest(before * household.weight)
+  if after < before { count_in(edit shift.winners, household, -change) }
+  if after > before { count_in(edit shift.losers, household, change) }
+}
+
+pub fn tally_of(households: [Household], stages: [List<Provision>]) -> Tally {
+  var weight: i128 = 0, revenues = List.filled(stages.size, i128(0))
+  var steps = List.filled(stages.size - 1, Shift {}), overall = Shift {}
+  for household in households {
+    weight += household.weight
+    taxes = stages.map(rules => tax_under(rules, household))
+    for at, owed in taxes {
+      revenues[at] += nearest(owed * household.weight)
+      if at > 0 { record(edit steps[at - 1], household, taxes[at - 1], owed) }
+    }
+
+    record(edit overall, household, taxes[0], taxes[taxes.size - 1])
+  }
+
+  Tally { sample: households.size, weight, revenues, steps, overall }
+}
