@@ -5,10 +5,8 @@ import ./tally { Tally }
 import ./tenths { Tenths }
 import ./units { Income }
 
-pub data IncomeRange { lowest: Income, highest: Income }
-
-// One tenth's results. It has no incomes if it has no households.
-pub data Group { incomes: IncomeRange?, tally: Tally }
+// One tenth's results. It has no lowest income if it has no households.
+pub data Group { lowest_income: Income?, tally: Tally }
 
 pub data Score { groups: List<Group>, total: Tally }
 
@@ -20,9 +18,5 @@ pub fn Score.of(tenths: Tenths, plan: Plan) -> Score {
 }
 
 fn score_group(ranked: [Household], plan: Plan) -> Group {
-  Group { incomes: income_range(ranked), tally: tally.plain_tally(ranked, plan.laws) }
-}
-
-fn income_range(ranked: [Household]) -> IncomeRange? {
-  IncomeRange { lowest: (try ranked.first()).income, highest: (try ranked.last()).income }
+  Group { lowest_income: ranked.first()?.income, tally: tally.plain_tally(ranked, plan.laws) }
 }

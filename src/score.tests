@@ -19,8 +19,7 @@ test "every figure matches the model" (seed: u64, count: u8, has_huge: Bool) {
   for tenth, group in score.groups {
     members = places.filter(place => place.0 == tenth).map(place => place.1)
     expect group.tally == model.tally_of(members, stages)
-    expect group.incomes?.lowest == members.map(member => member.income).min()
-    expect group.incomes?.highest == members.map(member => member.income).max()
+    expect group.lowest_income == members.map(member => member.income).min()
   }
 }
 
@@ -41,7 +40,7 @@ test "undoing a proposal swaps the winners and losers of each tenth" (seed: u64)
   back = Score.of(Tenths.of(households.reversed()), Plan.of(proposal, current))
   for tenth, group in forward.groups {
     undone = back.groups[tenth]
-    expect undone.incomes == group.incomes and undone.tally.sample == group.tally.sample
+    expect undone.lowest_income == group.lowest_income and undone.tally.sample == group.tally.sample
     expect undone.tally.overall
       == Shift { winners: group.tally.overall.losers, losers: group.tally.overall.winners }
   }
