@@ -1,12 +1,13 @@
-// scorekeeper HOUSEHOLDS CURRENT PROPOSAL
+// scorekeeper [--min-sample N] HOUSEHOLDS CURRENT PROPOSAL
 //
 // Reads the three files and prints the report. No other module reaches outside the program.
 import cli
 import io
 import system
+import ./flags { MinSample }
 import ./mistake { Mistake }
 import ./plan { Plan }
-import ./report
+import ./report { Report }
 import ./rules_file
 import ./sample_file
 import ./score { Score }
@@ -14,9 +15,10 @@ import ./tenths { Tenths }
 
 // Totals a proposed tax change over weighted sample households.
 data Options {
-  households: cli.File,  // a CSV file with the columns weight, income, adults and children
-  current: cli.File,     // the brackets, allowances and credits of current law
-  proposal: cli.File,    // those of the proposal, including any that it leaves alone
+  households: cli.File,        // a CSV file with the columns weight, income, adults and children
+  current: cli.File,           // the brackets, allowances and credits of current law
+  proposal: cli.File,          // those of the proposal, including any that it leaves alone
+  min_sample: MinSample = 30,  // flag results that rest on fewer than N sample households
 }
 
 Options is cli.Cli {
@@ -41,7 +43,7 @@ fn run(options: Options) {
   }
 
   score = Score.of(Tenths.of(households), plan)
-  text = report.write(plan, score, weightless_rows)
+  text = Report { plan, score, weightless_rows, min_sample: options.min_sample }.text()
   io.with_stdout(add => add(text)) catch e {
     fail Failure.write_failed("the report is incomplete: {e.text()}")
   }

@@ -32,30 +32,42 @@ test "an example that was worked out by hand" with scenarios {
     outcome = run_command("sample current proposal")
     expect outcome.exit_code == 0 and outcome.stderr == ""
     for line in [
-      "The proposal raises $10,000.00.",
-      "Winners: 60 households gain $90,000.00.",
-      "Losers: 10 households lose $100,000.00.",
+      "The proposal raises *$10,000.00.",
+      "Winners: *60 households gain *$90,000.00.",
+      "Losers: *10 households lose *$100,000.00.",
       "The sample of 3 stands for 100 households.",
       "Rows left out for a weight of zero: 1.",
-      "1. top bracket added -$100,000.00 0 10 1",
-      "2. child credit added $90,000.00 60 0 1",
-      "All -$10,000.00 60 10 2",
-      "1 - 0 0 $0.00 $0.00 $0.00 -",
-      "4 $10,000.00 60 1 $60,000.00 -$30,000.00 $90,000.00 $1,500.00",
-      "8 $50,000.00 30 1 $150,000.00 $150,000.00 $0.00 $0.00",
-      "10 $200,000.00 10 1 $200,000.00 $300,000.00 -$100,000.00 -$10,000.00",
-      "All 100 3 $410,000.00 $420,000.00 -$10,000.00 -$100.00",
-      "4 60 100.0% 1 $90,000.00 0 0.0% 0 $0.00",
-      "All 60 60.0% 1 $90,000.00 10 10.0% 1 $100,000.00",
+      "1. top bracket added *-$100,000.00 *0 *10 1",
+      "2. child credit added *$90,000.00 *60 *0 1",
+      "All *-$10,000.00 *60 *10 2",
+      "1 - 0 0 *$0.00 *$0.00 *$0.00 -",
+      "4 $10,000.00 60 1 *$60,000.00 *-$30,000.00 *$90,000.00 *$1,500.00",
+      "8 $50,000.00 30 1 *$150,000.00 *$150,000.00 *$0.00 *$0.00",
+      "10 $200,000.00 10 1 *$200,000.00 *$300,000.00 *-$100,000.00 *-$10,000.00",
+      "All 100 3 *$410,000.00 *$420,000.00 *-$10,000.00 *-$100.00",
+      "4 *60 *100.0% 1 *$90,000.00 *0 *0.0% 0 *$0.00",
+      "All *60 *60.0% 1 *$90,000.00 *10 *10.0% 1 *$100,000.00",
+      "* Rests on fewer than 30 sample households.",
     ] {
       expect has_line(outcome.stdout, line)
     }
   })
 }
 
+test "--min-sample says how few is too few" with scenarios {
+  with_tool(() => {
+    output = run_command("sample current proposal --min-sample 1").stdout
+    expect has_line(output, "1. top bracket added !-$100,000.00 0 10 1")
+    expect has_line(output, "Losers: 10 households lose !$100,000.00.")
+    expect has_line(output, "8 $50,000.00 30 1 $150,000.00 $150,000.00 $0.00 $0.00")
+    expect has_line(output, "* Rests on fewer than 1 sample household.")
+    expect run_command("sample current proposal --min-sample 0").exit_code == 2
+  })
+}
+
 test "identical rules produce no winners or losers" with scenarios {
   with_tool(() => {
-    output = run_command("sample proposal proposal").stdout
+    output = run_command("sample proposal proposal --min-sample 3").stdout
     expect has_line(output, "The proposal costs $0.00.")
     expect has_line(output, "Winners: 0 households gain $0.00.")
     expect has_line(output, "Losers: 0 households lose $0.00.")
@@ -89,7 +101,7 @@ test "the largest figures don't overflow" with scenarios {
     write_file("gift", "credit a 1000000000000 per child refundable")
     expect has_line(
       run_command("huge all gift").stdout,
-      "The proposal costs $256,000,000,000,000,000,000,000.00.",
+      "The proposal costs *$256,000,000,000,000,000,000,000.00.",
     )
   })
 }

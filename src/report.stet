@@ -1,17 +1,15 @@
 // Lays out a score as text.
 import unicode
 import ./figures { dollars }
+import ./flags { Flag, MinSample }
 import ./plan { Plan }
 import ./score { Score }
 import ./tally { Shift, Side, Tally }
 
-pub fn write(plan: Plan, score: Score, weightless_rows: Size) -> Text {
-  [
-    summary(score.total, weightless_rows),
-    provisions(plan, score.total),
-    revenue_by_tenth(score),
-    winners_by_tenth(score),
-  ].join("\n")
+pub data Report { plan: Plan, score: Score, weightless_rows: Size, min_sample: MinSample }
+
+pub fn Report.text(self) -> Text {
+  [@summary(), @provisions(), @revenue_by_tenth(), @winners_by_tenth(), @legend()].join("\n")
 }
 
 // The first column holds labels, and the rest hold figures.
@@ -20,48 +18,67 @@ fn format_table(rows: [List<Text>]) -> Text {
   unicode.format_table(rows, alignments)
 }
 
-fn summary(total: Tally, weightless_rows: Size) -> Text {
-  cost = total.cost()
-  verb = if cost < 0 { "raises" } else { "costs" }
-  (winners, losers) = (total.overall.winners, total.overall.losers)
-  var text = """
-    The proposal {verb} {dollars(cost.abs())}.
-    Winners: {figures.households(winners.weight)} households gain {dollars(winners.cents)}.
-    Losers: {figures.households(losers.weight)} households lose {dollars(losers.cents)}.
-    The sample of {total.sample.with_commas()} stands for {figures.households(total.weight)} households.
+// The mark goes in front, so that a column's digits still line up. A dash stands for no figure.
+fn marked(figure: Str, flag: Flag?) -> Text {
+  if flag is some(found) and figure != "-" { "{found.mark}{figure}" } else { figure }
+}
 
-    """
-  if weightless_rows > 0 {
-    text.add("Rows left out for a weight of zero: {weightless_rows.with_commas()}.\n")
+fn Report.total_cost_flag(self) -> Flag? {
+  if @plan.changes.is_empty() { none } else { flags.of_change(@score.total.overall, @min_sample) }
+}
+
+fn Report.summary(self) -> Text {
+  total = @score.total
+  verb = if total.cost() < 0 { "raises" } else { "costs" }
+  var text = "The proposal {verb} {marked(dollars(total.cost().abs()), @total_cost_flag())}.\n"
+  text.add("Winners: {@side_sentence(total.overall.winners, "gain")}\n")
+  text.add("Losers: {@side_sentence(total.overall.losers, "lose")}\n")
+  text.add("The sample of {total.sample.with_commas()} stands for ")
+  text.add("{figures.households(total.weight)} households.\n")
+  if @weightless_rows > 0 {
+    text.add("Rows left out for a weight of zero: {@weightless_rows.with_commas()}.\n")
   }
 
   text
 }
 
-fn provisions(plan: Plan, total: Tally) -> Text {
-  if plan.changes.is_empty() { return "The two sets of rules are the same.\n" }
+fn Report.side_sentence(self, side: Side, verb: Str) -> Text {
+  "{@side_count(side, @score.total)} households {verb} {@side_amount(side, @score.total)}."
+}
 
+fn Report.side_count(self, side: Side, group: Tally) -> Text {
+  marked(figures.households(side.weight), flags.of_count(side, group.sample, @min_sample))
+}
+
+fn Report.side_amount(self, side: Side, group: Tally) -> Text {
+  marked(dollars(side.cents), flags.of_amount(side, group.sample, @min_sample))
+}
+
+fn Report.provisions(self) -> Text {
+  if @plan.changes.is_empty() { return "The two sets of rules are the same.\n" }
+
+  total = @score.total
   var rows: List<List<Text>> = [["Provision", "Cost", "Winners", "Losers", "Sample"]]
   for at, cost in total.contributions() {
-    change = plan.changes[at]
-    rows.push(provision_row("{at + 1}. {change.name} {change.action.name}", cost, total.steps[at]))
+    change = @plan.changes[at]
+    rows.push(@provision_row("{at + 1}. {change.name} {change.action.name}", cost, total.steps[at]))
   }
 
-  rows.push(provision_row("All", total.cost(), total.overall))
+  rows.push(@provision_row("All", total.cost(), total.overall))
   "Provisions, each introduced on top of those before it\n" + format_table(rows)
 }
 
-fn provision_row(label: Str, cost: i128, shift: Shift) -> List<Text> {
+fn Report.provision_row(self, label: Str, cost: i128, shift: Shift) -> List<Text> {
   [
     label,
-    dollars(cost),
-    figures.households(shift.winners.weight),
-    figures.households(shift.losers.weight),
-    (shift.winners.sample + shift.losers.sample).with_commas(),
+    marked(dollars(cost), flags.of_change(shift, @min_sample)),
+    @side_count(shift.winners, @score.total),
+    @side_count(shift.losers, @score.total),
+    shift.affected().with_commas(),
   ]
 }
 
-fn revenue_by_tenth(score: Score) -> Text {
+fn Report.revenue_by_tenth(self) -> Text {
   var rows: List<List<Text>> = [
     [
       "Tenth", "Lowest income", "Households", "Sample", "Current law", "Proposal", "Cost",
@@ -69,50 +86,61 @@ fn revenue_by_tenth(score: Score) -> Text {
     ],
   ]
 
-  for at, group in score.groups {
+  for at, group in @score.groups {
     lowest = if group.lowest_income is some(income) { dollars(income) } else { "-" }
-    rows.push(revenue_row("{at + 1}", lowest, group.tally))
+    cost_flag = flags.of_cost(group.tally.overall, group.tally.sample, @min_sample)
+    rows.push(@revenue_row("{at + 1}", lowest, group.tally, cost_flag))
   }
 
-  rows.push(revenue_row("All", "", score.total))
+  rows.push(@revenue_row("All", "", @score.total, @total_cost_flag()))
   "Revenue, by tenth of income before tax\n" + format_table(rows)
 }
 
-fn revenue_row(label: Str, lowest_income: Str, group: Tally) -> List<Text> {
+fn Report.revenue_row(self, label: Str, lowest: Str, group: Tally, cost_flag: Flag?) -> List<Text> {
+  group_flag = flags.of_group(group.sample, @min_sample)
   [
     label,
-    lowest_income,
+    lowest,
     figures.households(group.weight),
     group.sample.with_commas(),
-    dollars(group.current_revenue()),
-    dollars(group.proposed_revenue()),
-    dollars(group.cost()),
-    figures.average(group.cost(), group.weight),
+    marked(dollars(group.current_revenue()), group_flag),
+    marked(dollars(group.proposed_revenue()), group_flag),
+    marked(dollars(group.cost()), cost_flag),
+    marked(figures.average(group.cost(), group.weight), cost_flag),
   ]
 }
 
-fn winners_by_tenth(score: Score) -> Text {
+fn Report.winners_by_tenth(self) -> Text {
   var rows: List<List<Text>> = [
     ["Tenth", "Winners", "Share", "Sample", "Gains", "Losers", "Share", "Sample", "Losses"],
   ]
 
-  for at, group in score.groups { rows.push(winners_row("{at + 1}", group.tally)) }
-  rows.push(winners_row("All", score.total))
+  for at, group in @score.groups { rows.push(@winners_row("{at + 1}", group.tally)) }
+  rows.push(@winners_row("All", @score.total))
   "Winners and losers, by the same tenths\n" + format_table(rows)
 }
 
-fn winners_row(label: Str, group: Tally) -> List<Text> {
+fn Report.winners_row(self, label: Str, group: Tally) -> List<Text> {
   var row: List<Text> = [label]
-  row.append(side_cells(group.overall.winners, group))
-  row.append(side_cells(group.overall.losers, group))
+  row.append(@side_cells(group.overall.winners, group))
+  row.append(@side_cells(group.overall.losers, group))
   row
 }
 
-fn side_cells(side: Side, group: Tally) -> List<Text> {
+fn Report.side_cells(self, side: Side, group: Tally) -> List<Text> {
   [
-    figures.households(side.weight),
-    figures.share(side.weight, group.weight),
+    @side_count(side, group),
+    marked(
+      figures.share(side.weight, group.weight),
+      flags.of_count(side, group.sample, @min_sample),
+    ),
     side.sample.with_commas(),
-    dollars(side.cents),
+    @side_amount(side, group),
   ]
+}
+
+fn Report.legend(self) -> Text {
+  few = "Rests on fewer than {@min_sample.with_noun("sample household", "sample households")}."
+  one = "Leaving out one sample household would change this by more than half."
+  "{Flag.few_households.mark} {few}\n{Flag.one_household.mark} {one}\n"
 }

@@ -30,6 +30,9 @@ pub fn Side.plus(self, other: Side) -> Side {
 // The effect of going from one law to another.
 pub data Shift { winners: Side = Side {}, losers: Side = Side {} }
 
+// The number of sample households whose tax changes.
+pub fn Shift.affected(self) -> Int { @winners.sample + @losers.sample }
+
 fn Shift.plus(self, other: Shift) -> Shift {
   Shift { winners: @winners.plus(other.winners), losers: @losers.plus(other.losers) }
 }

@@ -1,0 +1,35 @@
+fn side(sample: Int, cents: i128, largest: i128) -> Side {
+  Side { sample, weight: 1, cents, largest }
+}
+
+test of_group {
+  0, 30  => :few_households
+  29, 30 => :few_households
+  30, 30 => none
+}
+
+test "gains are flagged for few winners, or for one large one" {
+  expect of_amount(side(29, 1000, 40), 500, 30) == :few_households
+  expect of_amount(side(30, 1000, 500), 500, 30) is none
+  expect of_amount(side(30, 1000, 501), 500, 30) == :one_household
+  expect of_count(side(30, 1000, 501), 500, 30) is none
+}
+
+test "having no winners is flagged only in a small group" {
+  expect of_amount(Side {}, 30, 30) is none and of_cost(Shift {}, 30, 30) is none
+  expect of_amount(Side {}, 29, 30) == :few_households
+  expect of_cost(Shift {}, 29, 30) == :few_households
+}
+
+test "a change that reaches nobody is flagged" { expect of_change(Shift {}, 1) == :few_households }
+
+test "a cost is flagged when its few losers matter to it" {
+  winners = side(400, 3000, 10)
+  expect of_change(Shift { winners, losers: side(5, 1000, 200) }, 30) is none
+  expect of_change(Shift { winners, losers: side(5, 1001, 201) }, 30) == :few_households
+}
+
+test "a cost near zero is flagged when one household could swing it" {
+  shift = Shift { winners: side(400, 3000, 10), losers: side(400, 2990, 10) }
+  expect of_change(shift, 30) == :one_household
+}
