@@ -4,6 +4,7 @@ import ./plan { Plan }
 import ./tally { Tally }
 import ./tenths { Tenths }
 import ./units { Income }
+import ./vector_tally { vector_tally }
 
 // One tenth's results. It has no lowest income if it has no households.
 pub data Group { lowest_income: Income?, tally: Tally }
@@ -18,5 +19,5 @@ pub fn Score.of(tenths: Tenths, plan: Plan) -> Score {
 }
 
 fn score_group(ranked: [Household], plan: Plan) -> Group {
-  Group { lowest_income: ranked.first()?.income, tally: tally.plain_tally(ranked, plan.laws) }
+  Group { lowest_income: ranked.first()?.income, tally: vector_tally(ranked, plan.laws) }
 }
