@@ -1,8 +1,11 @@
 // Reads the sample households from CSV.
+part quick_rows
+
 import csv
+import parallel
 import ./household { Household }
 import ./mistake { Mistake }
-import ./units
+import ./units { Income, Weight }
 
 // A row whose weight is zero stands for nobody. It's only counted, so that it can't make a result
 // look better supported than it is.
@@ -20,12 +23,19 @@ table Column | expected: Str {
 }
 
 pub fn parse(text: Str) -> Sample {
+  tested claim same as plain_parse
+
+  read_quickly(text) else plain_parse(text)
+}
+
+fn plain_parse(text: Str) -> Sample {
   read_rows(text) catch csv.ParseError(e) {
     fail Mistake { line: e.line, message: "{e.kind.message()}" }
   }
 }
 
-fn read_rows(text: Str) -> Sample {
+// Returns a reader that has read and checked the header.
+fn open(text: Str) -> csv.Reader {
   var reader = csv.named_reader(text, ',')
   reader.rename_columns(name => name.trim().lower_ascii())
   for column in Column.all {
@@ -34,7 +44,11 @@ fn read_rows(text: Str) -> Sample {
     }
   }
 
-  var sample = Sample {}
+  reader
+}
+
+fn read_rows(text: Str) -> Sample {
+  var reader = open(text), sample = Sample {}
   while reader.next() {
     sample.add(Household {
       weight: read_cell(reader, :weight, cell => units.parse_weight(cell)),

@@ -29,6 +29,7 @@ test "a missing column is named" {
 test "a bad cell is quoted, with its line" {
   expect complaint(header + "1,1,1,0\n\n-1,1,1,0\n").starts_with("4: weight is \"-1\", but")
   expect complaint(header + "1,,1,0\n").starts_with("2: income is \"\", but")
+  expect complaint(header + "1,99999999999999999999,1,0\n").starts_with("2: income is \"999")
   expect complaint(header + "0,NA,1,0\n").starts_with("2: income is \"NA\", but")
   expect complaint(header + "1,1,1.5,0\n").starts_with("2: adults is \"1.5\", but")
   expect complaint(header + "1,1,1,256\n").starts_with("2: children is \"256\", but")
@@ -36,4 +37,31 @@ test "a bad cell is quoted, with its line" {
 
 test "a row of the wrong shape is refused" {
   expect complaint(header + each("1,52,000,2,1\n", "1,1,1\n", "1,\"1,1,0\n")).starts_with("2: ")
+}
+
+const usual = """
+  "",weight,note,income,adults,children
+  "1",1.5,"a, b",52000.50,2,1
+
+  2,0,,-7,1,0\r
+  3,1000000000.00000,x,1000000000000.,255.0,0
+  4,0.0001,,-0.01,0,3
+  """
+
+test "the quick reader takes the usual kind of file, wherever it's cut" {
+  text = usual + each("", "\n", "\r\n\n")
+  expect read_quickly(text, each(0..100)) == plain_parse(text)
+}
+
+test "whatever the quick reader accepts, the plain one reads the same" {
+  for at in 0..=usual.size {
+    for removed in 0..=min(1, usual.size - at) {
+      for added in [
+        "", ",", "\"", "\n", "\r", "-", ".", "0", "9", " ", "x", "99999999999999999999",
+      ] {
+        text = usual.first_bytes(at) + added + usual.last_bytes(usual.size - at - removed)
+        if read_quickly(text, 20) is some(sample) { expect plain_parse(text) == sample }
+      }
+    }
+  }
 }
