@@ -75,6 +75,14 @@ test "identical rules produce no winners or losers" with scenarios {
   })
 }
 
+test "a step that leaves the brackets out of order is pointed out" with scenarios {
+  with_tool(() => {
+    write_file("moved", "bracket basic 10% above 150000\nbracket top 20% above 180000")
+    expect run_command("sample proposal moved").stdout
+      .contains("After provision 1 the brackets are out of order")
+  })
+}
+
 fn refusal(exit_code: u8, message: Str) -> CommandResult {
   CommandResult { exit_code: exit_code, stderr: "scorekeeper: {message}\n" }
 }

@@ -5,7 +5,12 @@ pub type Action = added | changed | repealed
 pub data Change { name: Text, action: Action }
 
 // `laws[k]` is the law once the first k changes have been made.
-pub type Plan { pub readonly changes: List<Change>, pub readonly laws: List<Law> }
+// `crossings` has each k at which that law has brackets out of order.
+pub type Plan {
+  pub readonly changes: List<Change>,
+  pub readonly laws: List<Law>,
+  pub readonly crossings: List<Int>,
+}
   claim @laws.size == @changes.size + 1
 
 pub fn Plan.of(current: [Provision], proposal: [Provision]) -> Plan {
@@ -17,13 +22,15 @@ pub fn Plan.of(current: [Provision], proposal: [Provision]) -> Plan {
   claim if has_same_rules(current, proposal) { result.changes.is_empty() }
 
   changes = find_changes(current, proposal)
-  var laws: List<Law> = [Law.of(current)]
+  var laws: List<Law> = [Law.of(current)], crossings = List<Int>()
   for made in 1..changes.size {
-    laws.push(Law.of(partway(current, proposal, changes[..made])))
+    rules = partway(current, proposal, changes[..made])
+    laws.push(Law.of(rules))
+    if has_crossed_brackets(rules, current, proposal) { crossings.push(made) }
   }
 
   if not changes.is_empty() { laws.push(Law.of(proposal)) }
-  Plan { changes, laws }
+  Plan { changes, laws, crossings }
 }
 
 pub spec fn has_same_rules(a: [Provision], b: [Provision]) -> Bool {
@@ -59,4 +66,29 @@ fn partway(current: [Provision], proposal: [Provision], made: [Change]) -> List<
   names = Set.of(made.map(change => change.name))
   current.filter(provision => not names.has(provision.name))
     + proposal.filter(provision => names.has(provision.name))
+}
+
+// A threshold that moves before its neighbor does can pass it, which gives the highest incomes the
+// wrong bracket's rate for a while. The contributions still add up, but some are large and cancel.
+fn has_crossed_brackets(rules: [Provision], current: [Provision], proposal: [Provision]) -> Bool {
+  (now, before, after) = (thresholds(rules), thresholds(current), thresholds(proposal))
+  now.any((upper, upper_start) => now.any((lower, lower_start) => {
+    upper_start > lower_start
+      and (is_below(before, upper, lower) or is_below(after, upper, lower))
+      and not is_below(before, lower, upper)
+      and not is_below(after, lower, upper)
+  }))
+}
+
+fn thresholds(rules: [Provision]) -> Map<Text, Int> {
+  var by_name = Map<Text, Int>()
+  for rule in rules {
+    if rule.terms is :bracket(bracket) { by_name[rule.name] = bracket.above }
+  }
+
+  by_name
+}
+
+fn is_below(starts: Map<Text, Int>, name: Str, other: Str) -> Bool {
+  starts.get(name) is some(start) and starts.get(other) is some(other_start) and start < other_start
 }

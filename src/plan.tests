@@ -33,3 +33,15 @@ test "making a credit refundable is one change" {
 test "reordering the rules changes nothing" {
   expect Plan.of(parse(current), parse(current).reversed()).changes.is_empty()
 }
+
+fn crossings(proposal: Str) -> List<Int> {
+  Plan.of(parse("bracket a 10% above 10\nbracket b 20% above 20"), parse(proposal)).crossings
+}
+
+test "brackets cross only when a step puts them in an order that neither law has" {
+  expect crossings("bracket a 10% above 25\nbracket b 20% above 30") == [1]
+  expect crossings("bracket b 20% above 30\nbracket a 10% above 25").is_empty()
+  expect crossings("bracket a 10% above 20\nbracket b 20% above 30").is_empty()
+  expect crossings("bracket a 30% above 30\nbracket b 20% above 25").is_empty()
+  expect crossings("bracket b 20% above 5") == [1]
+}

@@ -65,7 +65,13 @@ fn Report.provisions(self) -> Text {
   }
 
   rows.push(@provision_row("All", total.cost(), total.overall))
-  "Provisions, each introduced on top of those before it\n" + format_table(rows)
+  var text = "Provisions, each introduced on top of those before it\n" + format_table(rows)
+  for step in @plan.crossings {
+    text.add("After provision {step} the brackets are out of order, which distorts the costs on ")
+    text.add("either side.\n")
+  }
+
+  text
 }
 
 fn Report.provision_row(self, label: Str, cost: i128, shift: Shift) -> List<Text> {
