@@ -1,7 +1,7 @@
 // Scores a proposal: one tally for each tenth of the income distribution, and their total.
 import ./household { Household }
 import ./plan { Plan }
-import ./tally { Tally }
+import ./tally { Shift, Tally }
 import ./tenths { Tenths }
 import ./units { Income }
 import ./vector_tally { vector_tally }
@@ -12,6 +12,12 @@ pub data Group { lowest_income: Income?, tally: Tally }
 pub data Score { groups: List<Group>, total: Tally }
 
 pub fn Score.of(tenths: Tenths, plan: Plan) -> Score {
+  // With nothing to introduce, there are no winners or losers in any tenth, or overall.
+  claim if plan.changes.is_empty() {
+    result.total.overall == Shift {}
+      and every group in result.groups { group.tally.overall == Shift {} }
+  }
+
   groups = List.filled_by(10, tenth => score_group(tenths.members(tenth), plan))
   var total = Tally.empty(plan.changes.size)
   for group in groups { total = total.plus(group.tally) }

@@ -21,6 +21,7 @@ data Bills {
 pub fn vector_tally(households: [Household], laws: [Law]) -> Tally {
   require laws.size > 0
   tested claim same as plain_tally
+  claim if laws.size == 1 { result.overall == Shift {} }
 
   narrow = laws.filter_map(law => LaneLaw.of(law))
   tallies = parallel.map(households.chunks(job_size).list(), job => {
@@ -35,6 +36,7 @@ pub fn vector_tally(households: [Household], laws: [Law]) -> Tally {
 // Each block meets every law while it's still in the cache.
 fn tally_job(households: [Household], laws: [Law], narrow: [LaneLaw]) -> Tally {
   require laws.size > 0, narrow.size == laws.size
+  claim if laws.size == 1 { result.overall == Shift {} }
 
   var total = Tally.empty(laws.size - 1), too_wide = List<Household>()
   var block = Block.new(), bills = List.filled(laws.size, Bills {})
@@ -52,6 +54,7 @@ fn tally_job(households: [Household], laws: [Law], narrow: [LaneLaw]) -> Tally {
 
 fn tally_block(block: Block, laws: [LaneLaw], edit bills: [Bills]) -> Tally {
   require laws.size > 0, bills.size == laws.size
+  claim if laws.size == 1 { result.overall == Shift {} }
 
   var revenues = List<i128>()
   for at, law in laws {
@@ -100,6 +103,8 @@ fn compare(block: Block, before: Bills, after: Bills) -> Shift {
 
 // The households that pay less in `to` than in `from`.
 simd fn paying_less(block: Block, from: Bills, to: Bills) -> Side {
+  claim if from == to { result == Side {} }
+
   var sample: i32 = 0
   for k in 0..block.size { sample += i32(to.taxes[k] < from.taxes[k]) }
   if sample == 0 { return Side {} }
