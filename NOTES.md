@@ -12,8 +12,9 @@ SPEC.md is a short brief. These were decided without the owner.
 - **What is a provision, and in what order are they introduced?** Each named bracket, allowance or
   credit that differs between the two sets of rules, in the proposal's order, with repeals last.
   Another order gives other contributions, and the same total.
-- **How few is very few?** Fewer than 30 sample households, which an option changes. An amount is
-  also flagged when one sample household supplies more than half of it.
+- **How few is very few?** Fewer than 30 sample households, which an option changes. A cost, gain or
+  loss is also flagged when one sample household could change it by more than half. The revenue
+  columns are flagged only by the size of their tenth's sample.
 
 ## Rules that must always hold
 1. Every total matches, to the cent, what I'd get by working through the households one at a time.
@@ -24,3 +25,18 @@ SPEC.md is a short brief. These were decided without the owner.
 6. A mistake in my files stops the run and says where it is. No row or rule is quietly skipped.
 
 ## Other rules
+- A winner or loser is a household whose tax changes by a cent or more.
+- Households with one income go to the tenth that holds the middle of their weight, or the higher
+  tenth if that's on a boundary. A tenth may be empty.
+- A negative income ranks below zero, and is taxed as zero.
+- A row with a weight of zero is left out, and the report counts it. A sample with no weight at all
+  is refused.
+- A number with too many decimal places is refused, not rounded.
+- Counts of real households are rounded for display, so they may not add up as the dollars do.
+- A rules file with no provisions means no tax.
+- One file can't have two brackets at the same threshold. If a partly introduced proposal does, the
+  higher rate applies.
+- If a step leaves the brackets in an order that neither file has, the report says so.
+- A cost also gets `*` when its winners or its losers are too few and come to more than half of it.
+- A provision or a proposal that reaches nobody in the sample gets `*`. A tenth with no winners or
+  losers gets it only if the tenth's own sample is too small.
