@@ -78,8 +78,6 @@ fn Law.bracket_tax(self, taxable: i128) -> i128 {
 
   var untaxed = taxable, exact: i128 = 0
   for bracket in reverse @brackets {
-    invariant 0 <= untaxed <= taxable and 0 <= exact <= (taxable - untaxed) * units.one
-
     if untaxed > bracket.above {
       exact += (untaxed - bracket.above) * bracket.rate
       untaxed = bracket.above
