@@ -1,180 +1,240 @@
-// Works out the tax of a block of households at once, in 32-bit vector lanes.
+// Tallies a block of households of one class, in SIMD passes.
 //
-// The limits here aren't limits on the input. A household or a law that exceeds them is turned
-// away, and its caller takes the plain path.
-import ./household { Household }
-import ./tax { Law, Per, Relief }
+// The lanes are floats, because a fused multiply-add can scale and round in one instruction. Each
+// still holds a whole number exactly, and a block that's too large for that is turned away.
+import ./formula { Amount, Class, Formula, Ramp, first_ramp_column, income_column }
+import ./tally { Shift, Side, Tally }
 import ./units { one }
 
-// Small enough that a block and its working columns stay in the processor's fastest cache.
-pub const block_size = 512
+// Small enough that a block's columns stay in the processor's fastest cache.
+pub const block_size = 256
 
-const max_cents = 1_000_000_000
-const max_people = 20
-const max_relief = max_cents / max_people
-const max_whole_weight = 200_000
+// A pass takes this many households at a time.
+pub const lanes = 16
 
-pub type Cents = i32 where 0 <= it <= max_cents
-pub type Tax = i32 where -max_cents <= it <= max_cents
-type Rate = i32 where 0 <= it <= one
-type Fraction = i32 where 0 <= it < one
-type People = i32 where 0 <= it <= max_people
-type ReliefCents = i32 where 0 <= it <= max_relief
-type WholeWeight = i32 where 0 <= it <= max_whole_weight
-type BlockSize = Int where 0 <= it <= block_size
+// A household whose size is kept elsewhere. One with no weight only pads a block.
+pub data Entry { income: i32 = 0, weight: u32 = 0 }
 
-// Households, with a column for each field. Only the first `size` lanes are in use.
-pub type Block {
-  pub readonly size: BlockSize = 0,
-  highest_income: Cents = 0,
-  incomes: [Cents; block_size] = [0; block_size],
-  counts: [[People; block_size]; 3] = [[1; block_size]; 3],  // a column for each case of `Per`
-  pub readonly whole_weights: [WholeWeight; block_size] = [0; block_size],
-  pub readonly weight_fractions: [Fraction; block_size] = [0; block_size],
+type Row = [F64; lanes]
+type Column = [Row; block_size / lanes]
+type RowCount = Int where 0 <= it <= block_size / lanes
+
+const zeros: Column = [[0.0; lanes]; block_size / lanes]
+
+// Floats from 2^52 to 2^53 are the whole numbers, so adding this rounds to the nearest one.
+const rounder = F64(3 << 51)
+
+// The most that a block's weighted taxes can come to, for their differences to add up exactly.
+const max_weighted_cents = 1 << 50
+
+// A hair over 1 / `one`. That takes a half away from zero, and is too little to move anything else.
+const per_one = 0.000_100_000_000_000_000_1
+
+// Scratch space, which is kept from block to block.
+pub type Workspace {
+  rows: RowCount = 0,
+  weights: Column = zeros,
+  whole_weights: Column = zeros,
+  weight_fractions: Column = zeros,
+  paid: Column = zeros,  // each weighted tax under the latest law, plus `rounder`
+  columns: List<Column> = [zeros, zeros],
 }
 
-pub fn Block.new() -> Block { Block {} }
+pub fn Workspace.new() -> Workspace { Workspace {} }
 
-pub fn Block.clear(edit self) { (@size, @highest_income) = (0, 0) }
+// Adds the first `sample` entries to the tally, and returns the lowest of their incomes. The rest
+// have to be padding, with one of those incomes. It adds nothing if it returns none.
+pub fn Workspace.tally(
+  edit self,
+  entries: [Entry],
+  sample: Size,
+  class: Class,
+  formula: Formula,
+  edit tally: Tally,
+) -> i32? {
+  require entries.size % lanes == 0, 0 < sample <= entries.size <= block_size
+  require formula.taxes.size == tally.revenues.size
 
-// Returns false, and adds nothing, if the household doesn't fit in a lane.
-pub inline fn Block.add(edit self, household: Household) -> Bool {
-  require @size < block_size
+  (weight, lowest_income) = @unpack(entries, i32(class.lowest))
+  if (weight / one + 1) * formula.largest_tax > max_weighted_cents { return none }
 
-  // No rule tells a negative income from zero.
-  income = Cents.of(max(household.income, 0)) else return false
-  adults = People.of(household.adults) else return false
-  children = People.of(household.children) else return false
-  whole_weight = WholeWeight.of(household.weight / one) else return false
-
-  @incomes[@size] = income
-  @counts[Int(Per.adult)][@size] = adults
-  @counts[Int(Per.child)][@size] = children
-  @whole_weights[@size] = whole_weight
-  @weight_fractions[@size] = i32(household.weight % one)
-  @highest_income = max(@highest_income, income)
-  @size += 1
-  true
-}
-
-// The exact tax on the income up to `above` is `base` cents and `carry` ten-thousandths of a cent.
-data LaneBracket { above: Cents, rate: Rate, base: Cents, carry: Fraction }
-
-data LaneRelief { amount: ReliefCents, per: Per, above: Cents, rate: Rate }
-
-pub type LaneLaw {
-  allowances: List<LaneRelief>,
-  brackets: List<LaneBracket>,
-  credits: List<LaneRelief>,
-  refundable_credits: List<LaneRelief>,
-}
-
-// Returns none if a relief, or the refundable credits together, could overflow a lane.
-pub fn LaneLaw.of(law: Law) -> LaneLaw? {
-  if law.refundable_credits.sum(relief => i128(relief.amount)) > max_relief { return none }
-
-  LaneLaw {
-    allowances: try narrow_reliefs(law.allowances),
-    brackets: narrow_brackets(law),
-    credits: try narrow_reliefs(law.credits),
-    refundable_credits: try narrow_reliefs(law.refundable_credits),
-  }
-}
-
-fn narrow_reliefs(reliefs: [Relief]) -> List<LaneRelief>? {
-  var narrow = List<LaneRelief>()
-  for relief in reliefs {
-    narrow.push(LaneRelief {
-      amount: try ReliefCents.of(relief.amount),
-      per: relief.per,
-      above: i32(min(relief.phase_out.above, max_cents)),  // No lane's income exceeds either.
-      rate: i32(relief.phase_out.rate),
-    })
+  @columns.grow_to(first_ramp_column + formula.ramps.size, zeros)
+  for at, ramp in formula.ramps {
+    made = first_ramp_column + at
+    fill_ramp(ramp, @rows, @columns[..made], edit @columns[made])
   }
 
-  narrow
-}
-
-// The result always begins with a bracket at zero, so that every income is in one.
-fn narrow_brackets(law: Law) -> List<LaneBracket> {
-  var last = LaneBracket { above: 0, rate: 0, base: 0, carry: 0 }, exact = 0
-  var narrow: List<LaneBracket> = [last]
-  for bracket in law.brackets {
-    above = Cents.of(bracket.above) else break
-    exact += Int(above - last.above) * last.rate
-    last = LaneBracket {
-      above,
-      rate: i32(bracket.rate),
-      base: i32(exact / one),
-      carry: i32(exact % one),
+  everyone = Side { sample, weight }
+  first = formula.taxes[0]
+  var latest = first, revenue = -@move_to(first).total
+  tally.revenues[0] += revenue
+  for step in 0..tally.steps.size {
+    next = formula.taxes[step + 1]
+    if next != latest {
+      gains = @move_to(next)
+      tally.steps[step] = tally.steps[step].plus(@shift(latest, next, gains, everyone))
+      (latest, revenue) = (next, revenue - gains.total)
     }
 
-    narrow.push(last)
+    tally.revenues[step + 1] += revenue
   }
 
-  narrow
+  // Whoever would gain by going back to the first law is a loser.
+  if latest != first {
+    back = @shift(latest, first, @move_to(first), everyone)
+    tally.overall = tally.overall.plus(Shift { winners: back.losers, losers: back.winners })
+  }
+
+  tally.sample += sample
+  tally.weight += weight
+  lowest_income
 }
 
-// Multiplies by a number of ten-thousandths and rounds. The product needs 44 bits, so the amount is
-// split into two parts whose products each fit in a lane.
-pub inline fn portion(cents: Cents, rate: Rate, carry: Fraction = 0) -> i32 {
-  claim result == (Int(cents) * rate + carry + 5000) / 10_000
+// Returns the total weight and the lowest income.
+simd fn Workspace.unpack(edit self, entries: [Entry], start: i32) -> (Int, i32) {
+  require entries.size <= block_size, start >= 0
 
-  high = u32(cents) / one
-  low = u32(cents) - high * one
-  i32(high * u32(rate) + (low * u32(rate) + u32(carry) + one / 2) / one)
+  @rows = entries.size / lanes
+  edit incomes = @columns[income_column]
+  var total: Row = [0.0; lanes], lowest = [i32.max_value(); lanes]
+  for row in 0..@rows {
+    var income: Row = [0.0; lanes], weight: Row = [0.0; lanes]
+    var whole: Row = [0.0; lanes], fraction: Row = [0.0; lanes]
+    for k in 0..lanes {
+      entry = entries[row * lanes + k]
+      lowest[k] = min(lowest[k], entry.income)
+      income[k] = F64(max(entry.income, 0) - start)
+      weight[k] = F64(entry.weight)
+      total[k] += weight[k]
+      whole[k] = (weight[k] * per_one).floor()
+      fraction[k] = whole[k].mul_add(-F64(one), weight[k]) * per_one
+    }
+
+    incomes[row] = income
+    @weights[row] = weight
+    @whole_weights[row] = whole
+    @weight_fractions[row] = fraction
+    @paid[row] = [rounder; lanes]
+  }
+
+  var least = lowest[0]
+  for k in 0..lanes { least = min(least, lowest[k]) }
+  (sum_of(total), least)
 }
 
-// Calls `use` with each lane and what the relief is worth there.
-inline fn each_value(block: Block, relief: LaneRelief, use: fn(Size, Cents)) {
-  counts = block.counts[Int(relief.per)][..]
-  if relief.rate == 0 or block.highest_income <= relief.above {
-    for k in 0..block.size { use(k, relief.amount * counts[k]) }
+simd fn fill_ramp(ramp: Ramp, rows: RowCount, earlier: [Column], edit column: Column) {
+  (base, source) = (earlier[ramp.base], earlier[ramp.source])
+
+  // The half keeps every quotient further from a whole number than a float's error can take it.
+  (slope, offset) = (F64(ramp.rate) * per_one, (F64(ramp.shift) + 0.5) * per_one)
+  (width, factor) = (F64(ramp.width), F64(ramp.factor))
+  for row in 0..rows {
+    var values: Row = [0.0; lanes]
+    for k in 0..lanes {
+      line = source[row][k].mul_add(slope, offset).floor()
+      values[k] = lesser(greater(line, 0.0), width).mul_add(factor, base[row][k])
+    }
+
+    column[row] = values
+  }
+}
+
+// What the households save from one law to the next, weighted. A loss is negative.
+data Gains { total: Int, least: Int, most: Int }
+
+inline fn Workspace.weigh(self, tax: F64, row: Size, k: Size) -> F64 {
+  require row < @rows, k < lanes
+
+  tax.mul_add(@weight_fractions[row][k], tax.mul_add(@whole_weights[row][k], rounder))
+}
+
+// Makes this tax the one that's paid.
+simd fn Workspace.move_to(edit self, tax: Amount) -> Gains {
+  require tax.column < @columns.size
+
+  start = F64(tax.start)
+  var total: Row = [0.0; lanes], least: Row = [rounder; lanes], most: Row = [-rounder; lanes]
+  for row in 0..@rows {
+    var paid: Row = [0.0; lanes]
+    for k in 0..lanes {
+      paid[k] = @weigh(start + @columns[tax.column][row][k], row, k)
+      gain = @paid[row][k] - paid[k]
+      total[k] += gain
+      least[k] = lesser(least[k], gain)
+      most[k] = greater(most[k], gain)
+    }
+
+    @paid[row] = paid
+  }
+
+  Gains {
+    total: sum_of(total),
+    least: combine(least, (a, b) => lesser(a, b)),
+    most: combine(most, (a, b) => greater(a, b)),
+  }
+}
+
+// Weighting never reverses the order of two taxes, so a weighted gain belongs to a winner.
+inline fn Workspace.shift(self, from: Amount, to: Amount, gains: Gains, everyone: Side) -> Shift {
+  if gains.least > 0 {
+    Shift { winners: Side { ..everyone, cents: gains.total, largest: gains.most } }
+  } else if gains.most < 0 {
+    Shift { losers: Side { ..everyone, cents: -gains.total, largest: -gains.least } }
   } else {
-    for k in 0..block.size {
-      lost = portion(max(block.incomes[k] - relief.above, 0), relief.rate)
-      use(k, max(relief.amount * counts[k] - lost, 0))
-    }
+    @mixed_shift(from, to, gains)
   }
 }
 
-// Households come in order of income, so a block seldom spans more than two brackets.
-inline fn apply_brackets(
-  brackets: [LaneBracket],
-  size: BlockSize,
-  taxable: [Cents; block_size],
-  edit owed: [Cents; block_size],
-) {
-  var lowest: Cents = max_cents, highest: Cents = 0
-  for k in 0..size {
-    (lowest, highest) = (min(lowest, taxable[k]), max(highest, taxable[k]))
+simd fn Workspace.mixed_shift(self, from: Amount, to: Amount, gains: Gains) -> Shift {
+  (before, after) = (@columns[from.column], @columns[to.column])
+  (old_start, new_start) = (F64(from.start), F64(to.start))
+  var winners: Row = [0.0; lanes], winning_weight: Row = [0.0; lanes], won: Row = [0.0; lanes]
+  var losers: Row = [0.0; lanes], losing_weight: Row = [0.0; lanes]
+  for row in 0..@rows {
+    for k in 0..lanes {
+      (old_tax, new_tax) = (old_start + before[row][k], new_start + after[row][k])
+      weight = @weights[row][k]
+      count = lesser(weight, 1.0)
+      winners[k] += if new_tax < old_tax { count } else { 0.0 }
+      winning_weight[k] += if new_tax < old_tax { weight } else { 0.0 }
+      losers[k] += if new_tax > old_tax { count } else { 0.0 }
+      losing_weight[k] += if new_tax > old_tax { weight } else { 0.0 }
+      won[k] += greater(@weigh(old_tax, row, k) - @paid[row][k], 0.0)
+    }
   }
 
-  for at, bracket in brackets {
-    if bracket.above > highest { break }
-    if brackets.get(at + 1) is some(next) and next.above <= lowest { continue }
-    for k in 0..size {
-      within =
-        bracket.base + portion(max(taxable[k] - bracket.above, 0), bracket.rate, bracket.carry)
-      owed[k] = if taxable[k] >= bracket.above { within } else { owed[k] }
-    }
+  cents = sum_of(won)
+  Shift {
+    winners: Side {
+      sample: sum_of(winners),
+      weight: sum_of(winning_weight),
+      cents,
+      largest: max(gains.most, 0),
+    },
+    losers: Side {
+      sample: sum_of(losers),
+      weight: sum_of(losing_weight),
+      cents: cents - gains.total,
+      largest: max(-gains.least, 0),
+    },
   }
 }
 
-// Sets each lane of `taxes` that the block uses.
-pub simd fn LaneLaw.assess(self, block: Block, edit taxes: [Tax; block_size]) {
-  var taxable = block.incomes, owed: [Cents; block_size] = [0; block_size]
-  for relief in @allowances {
-    each_value(block, relief, (k, value) => { taxable[k] = max(taxable[k] - value, 0) })
-  }
+// Each of these is one instruction, which `min` and `max` aren't, since they allow for NaN.
+inline fn lesser(a: F64, b: F64) -> F64 {
+  if a < b { a } else { b }
+}
 
-  apply_brackets(@brackets, block.size, taxable, edit owed)
-  for relief in @credits {
-    each_value(block, relief, (k, value) => { owed[k] = max(owed[k] - value, 0) })
-  }
+inline fn greater(a: F64, b: F64) -> F64 {
+  if a > b { a } else { b }
+}
 
-  for k in 0..block.size { taxes[k] = owed[k] }
-  for relief in @refundable_credits {
-    each_value(block, relief, (k, value) => { taxes[k] -= value })
-  }
+inline fn sum_of(row: Row) -> Int { combine(row, (a, b) => a + b) }
+
+inline fn combine(row: Row, join: fn(F64, F64) -> F64) -> Int {
+  var eight = [0.0; 8], four = [0.0; 4], two = [0.0; 2]
+  for k in 0..8 { eight[k] = join(row[k], row[k + 8]) }
+  for k in 0..4 { four[k] = join(eight[k], eight[k + 4]) }
+  for k in 0..2 { two[k] = join(four[k], four[k + 2]) }
+  join(two[0], two[1]).to_int() else panic("every lane holds a whole number")
 }

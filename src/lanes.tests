@@ -1,53 +1,81 @@
 import random
+import ./formula { Schedule, max_cents }
 import ./generate
+import ./household { Household }
+import ./plan { Plan }
 import ./rules_file
+import ./tally { plain_tally }
+import ./tax { Law }
 
 fn law(text: Str) -> Law { Law.of(rules_file.parse(text)) }
 
-fn expect_plain_taxes(rules: Law, households: [Household]) {
-  var block = Block.new(), taxes: [Tax; block_size] = [0; block_size]
-  for household in households { expect block.add(household) }
-  narrow = LaneLaw.of(rules) else panic("the test's rules fit in lanes")
-  narrow.assess(block, edit taxes)
-  for k, household in households { expect taxes[k] == rules.tax(household) }
+const any_couple = Class { adults: 2, children: 1, lowest: 0, highest: max_cents }
+
+// Returns whether the lanes took the block.
+fn check_block(entries: [Entry], class: Class, laws: [Law]) -> Bool {
+  schedules = laws.map(rules => Schedule.of(rules))
+  formula = Formula.of(class, schedules) else panic("the test's reliefs fit")
+  var block = copy entries, workspace = Workspace.new(), tally = Tally.empty(laws.size - 1)
+  block.grow_to(entries.size.round_up(lanes), Entry { income: entries[0].income })
+  lowest = workspace.tally(block, entries.size, class, formula, edit tally) else {
+    expect tally == Tally.empty(laws.size - 1)
+    return false
+  }
+
+  households = entries.map(entry => Household {
+    income: entry.income,
+    weight: entry.weight,
+    adults: class.adults,
+    children: class.children,
+  })
+
+  expect tally == plain_tally(households, laws)
+  expect lowest == entries.map(entry => entry.income).min()
+  true
 }
 
-test "lanes give the plain tax" (seed: u64, count: u8) {
+test "lanes give the plain tally" (seed: u64, count: u8, is_narrow: Bool) {
   var rng = random.new(seed)
-  expect_plain_taxes(Law.of(generate.rules(edit rng, 0).0), generate.households(edit rng, count, 0))
+  (current, proposal) = generate.rules(edit rng, 0)
+  lowest = if is_narrow { rng.below(20_000_000) } else { 0 }
+  class = Class {
+    ..any_couple,
+    lowest,
+    highest: if is_narrow { lowest + 9999 } else { 20_000_000 },
+  }
+
+  entries = generate.households(edit rng, count + 1, 0).map(household => Entry {
+    income: i32(if is_narrow { lowest + rng.below(10_000) } else { household.income }),
+    weight: u32(household.weight),
+  })
+
+  expect check_block(entries, class, Plan.of(current, proposal).laws)
 }
 
-const largest = Household {
-  income: max_cents,
-  weight: max_whole_weight * one + 9999,
-  adults: max_people,
-  children: max_people,
+test "halves round away from zero, and their neighbors don't, however large the tax" {
+  laws = [
+    law("bracket a 100% above 0"),
+    law("bracket a {each("50", "0.01", "99.99")}% above 0"),
+    law("credit b 21474836.47 per household less 100% above 0 refundable"),
+  ]
+
+  weight = u32(each(1, 4999, 5000, 9999, 10_000, 15_000, 20_000_001))
+  for middle in [5000, 2_147_475_000, max_cents - 5000] {
+    entries = List.filled_by(64, at => Entry { income: i32(middle + at - 32), weight })
+    expect check_block(entries, any_couple, laws)
+  }
 }
 
-test "lanes give the plain tax at their limits" {
-  rules = each(
-    "bracket a 100% above 0",
-    "bracket a 99.99% above 0.01\nbracket b 100% above 9999999.99\nbracket c 1% above 10000000",
-    "bracket a 50% above 0\nbracket b 1% above 10000000.01",
-    "bracket a 100% above 0\nallowance a 500000 per adult\nallowance b 500000 per child",
-    "bracket a 100% above 0\ncredit a 500000 per adult less 100% above 10000000.01",
-    "credit a 250000 per adult refundable\ncredit b 250000 per child refundable",
-    "credit a 500000 per adult less 100% above 0 refundable",
-  )
+test "a block that could lose a cent is turned away" {
+  (all, gift) = (law("bracket a 100% above 0"), law("credit b 21474836.47 per child refundable"))
+  heaviest = Entry { income: max_cents, weight: u32.max_value() }
+  for order in [[all, gift], [gift, all]] {
+    expect check_block([heaviest], any_couple, order)
+    expect not check_block([heaviest, heaviest], any_couple, order)
 
-  incomes = [-units.max_cents, 0, 1, 2, max_cents - 1, max_cents]
-  expect_plain_taxes(law(rules), incomes.map(income => Household { ..largest, income }))
-}
-
-test "what's past a limit is turned away" {
-  var block = Block.new()
-  expect not block.add(Household { ..largest, income: largest.income + 1 })
-  expect not block.add(Household { ..largest, weight: largest.weight + 1 })
-  expect not block.add(Household { ..largest, adults: max_people + 1 })
-  expect not block.add(Household { ..largest, children: max_people + 1 })
-  expect block.size == 0
-
-  expect LaneLaw.of(law("allowance a 500000.01 per adult")) is none
-  expect LaneLaw.of(law("credit a 500000 per adult refundable\ncredit b 0.01 per child refundable"))
-    is none
+    for (weight, fits) in [(20_479_999, true), (20_480_001, false)] {
+      block = List.filled(block_size, Entry { ..heaviest, weight: u32(weight) })
+      expect check_block(block, any_couple, order) == fits
+    }
+  }
 }

@@ -13,7 +13,7 @@ pub data Score { groups: List<Group>, total: Tally }
 
 pub fn Score.of(tenths: Tenths, plan: Plan) -> Score {
   // With nothing to introduce, there are no winners or losers in any tenth, or overall.
-  claim if plan.changes.is_empty() {
+  tested claim if plan.changes.is_empty() {
     result.total.overall == Shift {}
       and every group in result.groups { group.tally.overall == Shift {} }
   }

@@ -33,7 +33,7 @@ pub data Shift { winners: Side = Side {}, losers: Side = Side {} }
 // The number of sample households whose tax changes.
 pub fn Shift.affected(self) -> Int { @winners.sample + @losers.sample }
 
-fn Shift.plus(self, other: Shift) -> Shift {
+pub fn Shift.plus(self, other: Shift) -> Shift {
   Shift { winners: @winners.plus(other.winners), losers: @losers.plus(other.losers) }
 }
 

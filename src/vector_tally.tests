@@ -1,5 +1,6 @@
 import random
 import ./generate
+import ./lanes { block_size }
 import ./plan { Plan }
 import ./rules_file
 
