@@ -10,8 +10,7 @@ import ./plan { Plan }
 import ./report { Report }
 import ./rules_file
 import ./sample_file
-import ./score { Score }
-import ./tenths { Tenths }
+import ./survey
 
 // Totals a proposed tax change over weighted sample households.
 data Options {
@@ -42,7 +41,7 @@ fn run(options: Options) {
     fail Failure.bad_input("{options.households.text()}: no household has a weight above zero")
   }
 
-  score = Score.of(Tenths.of(households), plan)
+  score = survey.score_households(households, plan)
   text = Report { plan, score, weightless_rows, min_sample: options.min_sample }.text()
   io.with_stdout(add => add(text)) catch e {
     fail Failure.write_failed("the report is incomplete: {e.text()}")

@@ -1,16 +1,43 @@
-// Scores a proposal: one tally for each tenth of the income distribution, and their total.
+// A proposal's score: one tally for each tenth of the income distribution, and their total.
 import ./household { Household }
 import ./plan { Plan }
-import ./tally { Shift, Tally }
+import ./tally { Shift, Tally, plain_tally }
+import ./tax { Law }
 import ./tenths { Tenths }
 import ./units { Income }
-import ./vector_tally { vector_tally }
 
 // One tenth's results. It has no lowest income if it has no households.
 pub data Group { lowest_income: Income?, tally: Tally }
 
+pub fn Group.empty(step_count: Size) -> Group {
+  Group { lowest_income: none, tally: Tally.empty(step_count) }
+}
+
+pub fn Group.of(households: [Household], laws: [Law]) -> Group {
+  require laws.size > 0
+
+  lowest_income = households.min_by(household => household.income)?.income
+  Group { lowest_income, tally: plain_tally(households, laws) }
+}
+
+pub fn Group.note_income(edit self, income: Income) {
+  @lowest_income = min(@lowest_income else income, income)
+}
+
+pub fn Group.add(edit self, other: Group) {
+  if other.lowest_income is some(income) { @note_income(income) }
+  @tally = @tally.plus(other.tally)
+}
+
 pub data Score { groups: List<Group>, total: Tally }
 
+pub fn Score.of_groups(take groups: List<Group>, step_count: Size) -> Score {
+  var total = Tally.empty(step_count)
+  for group in groups { total = total.plus(group.tally) }
+  Score { groups, total }
+}
+
+// The plain version, which the tests compare the survey with.
 pub fn Score.of(tenths: Tenths, plan: Plan) -> Score {
   // With nothing to introduce, there are no winners or losers in any tenth, or overall.
   tested claim if plan.changes.is_empty() {
@@ -18,12 +45,6 @@ pub fn Score.of(tenths: Tenths, plan: Plan) -> Score {
       and every group in result.groups { group.tally.overall == Shift {} }
   }
 
-  groups = List.filled_by(10, tenth => score_group(tenths.members(tenth), plan))
-  var total = Tally.empty(plan.changes.size)
-  for group in groups { total = total.plus(group.tally) }
-  Score { groups, total }
-}
-
-fn score_group(ranked: [Household], plan: Plan) -> Group {
-  Group { lowest_income: ranked.first()?.income, tally: vector_tally(ranked, plan.laws) }
+  groups = List.filled_by(10, tenth => Group.of(tenths.members(tenth), plan.laws))
+  Score.of_groups(groups, plan.changes.size)
 }

@@ -1,6 +1,7 @@
 import random
 import ./generate
 import ./model
+import ./survey { score_households }
 import ./tally { Shift }
 
 test "every figure matches the model" (seed: u64, count: u8, has_huge: Bool) {
@@ -8,7 +9,9 @@ test "every figure matches the model" (seed: u64, count: u8, has_huge: Bool) {
   huge_chance = if has_huge { 5 } else { 0 }
   households = generate.households(edit rng, count % 64, huge_chance)
   (current, proposal) = generate.rules(edit rng, huge_chance)
-  score = Score.of(Tenths.of(households), Plan.of(current, proposal))
+  plan = Plan.of(current, proposal)
+  score = score_households(households, plan, 10)
+  expect score == Score.of(Tenths.of(households), plan)
 
   stages = model.stages(current, proposal)
   expect score.total == model.tally_of(households, stages)
@@ -25,9 +28,9 @@ test "every figure matches the model" (seed: u64, count: u8, has_huge: Bool) {
 
 test "identical rules produce no winners or losers" (seed: u64) {
   var rng = random.new(seed)
-  tenths = Tenths.of(generate.households(edit rng, 40, 2))
+  households = generate.households(edit rng, 40, 2)
   (rules, _) = generate.rules(edit rng, 2)
-  score = Score.of(tenths, Plan.of(rules, rules.reversed()))
+  score = score_households(households, Plan.of(rules, rules.reversed()))
   expect score.total.cost() == 0 and score.total.overall == Shift {}
   expect score.groups.all(group => group.tally.overall == Shift {})
 }
@@ -36,8 +39,8 @@ test "undoing a proposal swaps the winners and losers of each tenth" (seed: u64)
   var rng = random.new(seed)
   households = generate.households(edit rng, 40, 2)
   (current, proposal) = generate.rules(edit rng, 2)
-  forward = Score.of(Tenths.of(households), Plan.of(current, proposal))
-  back = Score.of(Tenths.of(households.reversed()), Plan.of(proposal, current))
+  forward = score_households(households, Plan.of(current, proposal))
+  back = score_households(households.reversed(), Plan.of(proposal, current))
   for tenth, group in forward.groups {
     undone = back.groups[tenth]
     expect undone.lowest_income == group.lowest_income and undone.tally.sample == group.tally.sample

@@ -1,5 +1,5 @@
-// Divides the households into tenths of the income distribution. This is done once, without any
-// rules in hand, and nothing can change the groups afterward.
+// The plain way to divide the households into tenths of the income distribution, which the tests
+// compare the survey with. It has no rules in hand, and nothing can change the groups afterward.
 import parallel
 import ./household { Household }
 

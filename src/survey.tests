@@ -1,0 +1,71 @@
+import random
+import ./generate
+import ./lanes { block_size }
+import ./rules_file
+import ./tenths { Tenths }
+import ./units { Income, Weight, max_cents }
+
+fn plan_of(current: Str, proposal: Str) -> Plan {
+  Plan.of(rules_file.parse(current), rules_file.parse(proposal))
+}
+
+fn usual_plan() -> Plan {
+  plan_of(
+    "bracket a 10% above 0\nbracket b 30% above 60000\nallowance c 4000 per adult",
+    "bracket a 15% above 0\ncredit d 900 per child less 3% above 50000 refundable",
+  )
+}
+
+fn expect_plain_score(households: [Household], plan: Plan, piece_size: Size) {
+  expect score_households(households, plan, piece_size) == Score.of(Tenths.of(households), plan)
+}
+
+test "lanes and the plain path share the work" (seed: u64, count: u8, has_huge_rules: Bool) {
+  var rng = random.new(seed)
+  households = generate.households(edit rng, count, 3)
+  (current, proposal) = generate.rules(edit rng, if has_huge_rules { 10 } else { 0 })
+  expect_plain_score(households, Plan.of(current, proposal), 1 + rng.below(100))
+}
+
+test "no household is lost at the edge of a block, whether it's held or not" {
+  count = each(0, 1, block_size - 1, block_size, block_size + 1, 2 * block_size + 1)
+  crowd = List.filled_by(count, at => Household {
+    income: 5_000_000 + at,
+    weight: 10_000 + at,
+    adults: 2,
+    children: 1,
+  })
+
+  // Every cutoff falls in the crowd, unless this household outweighs it.
+  other = Household { income: 1, weight: each(1, 1_000_000_000), adults: 1, children: 0 }
+  expect_plain_score(crowd + [other], usual_plan(), 1000)
+}
+
+test "a block of the largest lanes doesn't overflow" {
+  largest = Household { income: (1 << 31) - 1, weight: (1 << 32) - 1, adults: 15, children: 15 }
+  households = List.filled(block_size, largest) + [
+    Household { ..largest, income: largest.income + 1 },
+    Household { ..largest, income: -largest.income - 1 },
+    Household { ..largest, income: -largest.income - 2 },
+    Household { ..largest, weight: largest.weight + 1 },
+    Household { ..largest, adults: 16 },
+    Household { ..largest, children: 16 },
+  ]
+
+  (all, gift) = ("bracket a 100% above 0", "credit b 500000 per child refundable")
+  expect_plain_score(households, each(plan_of(all, gift), plan_of(gift, all)), 1000)
+}
+
+test "cutoffs fall where sorting puts them, among ties and at the ends of the range" (
+  picks: List<(u8, u8)>,
+) {
+  incomes = [-max_cents, -max_cents + 1, -2, -1, 0, 1, 255, 256, 1 << 31, max_cents - 1, max_cents]
+  households = picks.map(((income, weight)) => Household {
+    income: incomes[income % incomes.size],
+    weight: 1 + weight % 3,
+    adults: 1,
+    children: 0,
+  })
+
+  expect_plain_score(households, usual_plan(), 5)
+}
