@@ -55,6 +55,7 @@ pub type Cells {
   held: List<HeldBlock> = [],
   wide: List<Household> = [],  // These are held too, wherever their incomes are.
   workspace: Workspace,
+  pub readonly weightless: Size = 0,
   pub readonly groups: List<Group>,  // by tenth, and complete once it's finished
 }
 
@@ -82,6 +83,7 @@ pub fn Cells.deal(edit self, batch: Rows, laws: Laws) {
   }
 
   @wide.extend(batch.wide)
+  @weightless += batch.weightless
 }
 
 inline fn Cells.add(edit self, entry: Entry, family: Family, place: Place, laws: Laws) {

@@ -6,11 +6,14 @@ import io
 import system
 import ./flags { MinSample }
 import ./mistake { Mistake }
+import ./pieces
 import ./plan { Plan }
 import ./report { Report }
 import ./rules_file
 import ./sample_file
+import ./score { Score }
 import ./survey
+import ./tax { Provision }
 
 // Totals a proposed tax change over weighted sample households.
 data Options {
@@ -27,22 +30,50 @@ Options is cli.Cli {
 // Each case holds the message for the user.
 type Failure = bad_input(Text) | read_failed(Text) | write_failed(Text)
 
-fn load<T: Owned>(file: cli.File, parse: fn(Str) -> T fails Mistake) -> T {
-  text = io.read_text(file.path()) catch e { fail Failure.read_failed(e.unquoted()) }
-  parse(text) catch e {
-    fail Failure.bad_input("{file.text()}: line {e.line}: {e.message}")
+fn read_text(file: cli.File) -> Text {
+  io.read_text(file.path()) catch e { fail Failure.read_failed(e.unquoted()) }
+}
+
+fn mistake_in(file: cli.File, mistake: Mistake) -> Failure {
+  :bad_input("{file.text()}: line {mistake.line}: {mistake.message}")
+}
+
+fn read_rules(file: cli.File) -> List<Provision> {
+  text = read_text(file)
+  rules_file.parse(text) catch e { fail mistake_in(file, e) }
+}
+
+// Keeps only a few pieces of the file in memory. Returns none for a pipe or an unusual file.
+fn score_in_place(path: Path, plan: Plan) -> Score? {
+  if io.stat(path)?.kind != :file { return none }
+  file = io.open(path)
+  file.fail_if_changed(() => {
+    pieces.score(plan, file.size(), (at, edit into) => file.read_at(at, edit into))
+  })
+}
+
+fn score_file(file: cli.File, plan: Plan) -> Score {
+  // Reading the file whole tries again if it has changed, and reports any other failure.
+  if (score_in_place(file.path(), plan) catch _ { none }) is some(score) { return score }
+
+  text = read_text(file)
+  if pieces.score_bytes(plan, text) is some(score) { return score }
+
+  sample = sample_file.parse(text) catch e { fail mistake_in(file, e) }
+  Score {
+    ..survey.score_households(sample.households, plan),
+    weightless_rows: sample.weightless_rows,
   }
 }
 
 fn run(options: Options) {
-  plan = Plan.of(load(options.current, rules_file.parse), load(options.proposal, rules_file.parse))
-  sample_file.Sample { households, weightless_rows } = load(options.households, sample_file.parse)
-  if households.is_empty() {
+  plan = Plan.of(read_rules(options.current), read_rules(options.proposal))
+  score = score_file(options.households, plan)
+  if score.total.sample == 0 {
     fail Failure.bad_input("{options.households.text()}: no household has a weight above zero")
   }
 
-  score = survey.score_households(households, plan)
-  text = Report { plan, score, weightless_rows, min_sample: options.min_sample }.text()
+  text = Report { plan, score, min_sample: options.min_sample }.text()
   io.with_stdout(add => add(text)) catch e {
     fail Failure.write_failed("the report is incomplete: {e.text()}")
   }

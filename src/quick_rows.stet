@@ -1,90 +1,33 @@
-// Reads the usual kind of household file on all cores: one row on each line, with bare numbers.
-// It gives up on anything else, valid or not, and leaves that to the full CSV reader.
-part of sample_file
+// Reads the usual kind of row: one on each line, with bare numbers. It gives up on anything else,
+// valid or not, and leaves the file to the full CSV reader.
+import ./household { Household }
+import ./rows { Rows }
+import ./sample_file { Column }
+import ./units { Income, Weight }
 
-const piece_bytes = 1 << 20
+// Reads the line at `start`, which may be blank, and returns where the next one starts.
+pub fn read_line(bytes: [u8], start: Size, columns: [Column?], edit rows: Rows) -> Size? {
+  var cursor = Cursor { bytes, at: start }
+  if cursor.skip_line_ending() { return cursor.at }
 
-// Stands in for a blank line until the rows without weight are dropped.
-const nobody = Household { weight: 0, income: 0, adults: 0, children: 0 }
-
-// `piece_size` is roughly how many bytes a core takes at a time.
-fn read_quickly(text: Str, piece_size: Size = piece_bytes) -> Sample? {
-  (header, some(body)) = text.cut('\n') else return none
-  header_line = header + "\n"
-  reader = open(header_line) catch _ { return none }
-  columns = reader.names.map(name => Column.from_name(name))
-
-  // Counting the lines first lets each core write its rows straight into their final places.
-  pieces = split_lines(body.bytes, piece_size)
-  var bounds: List<Int> = [0]
-  for count in parallel.map(pieces, piece => line_count(piece)) {
-    bounds.push(bounds[bounds.size - 1] + count)
-  }
-
-  var households = List.filled(bounds[pieces.size], nobody)
-  skipped = parallel.map_parts(edit households, bounds, (at, edit rows) => {
-    read_piece(pieces[at], columns, edit rows)
-  })
-
-  var weightless_rows = 0, blank_lines = 0
-  for counts in skipped {
-    weightless_rows += (try counts).weightless_rows
-    blank_lines += (try counts).blank_lines
-  }
-
-  if weightless_rows + blank_lines > 0 { households.retain(household => household.weight > 0) }
-  Sample { households, weightless_rows }
-}
-
-// A cut may fall inside a quoted cell, but the piece before it is then given up on.
-fn split_lines(bytes: [u8], piece_size: Size) -> List<[u8]> {
-  var pieces = List<[u8]>(), start: Size = 0
-  while start < bytes.size {
-    least = min(start + piece_size, bytes.size)
-    end = min(least + bytes[least..].find_or_end('\n') + 1, bytes.size)
-    pieces.push(bytes[start..end])
-    start = end
-  }
-
-  pieces
-}
-
-simd fn line_count(piece: [u8]) -> Int {
-  var count = Int(piece.last() != '\n')
-  for byte in piece { count += Int(byte == '\n') }
-  count
-}
-
-data Skipped { weightless_rows: Int = 0, blank_lines: Int = 0 }
-
-// `rows` has a place for each line of the piece.
-fn read_piece(piece: [u8], columns: [Column?], edit rows: [Household]) -> Skipped? {
-  var cursor = Cursor { bytes: piece }, skipped = Skipped {}
-  for edit row in rows {
-    if cursor.skip_line_ending() {
-      skipped.blank_lines += 1
-      continue
-    }
-
-    for at, column in columns {
-      if at > 0 and not cursor.skip(',') { return none }
-      match column {
-        some(:weight) => row.weight = try Weight.of(try cursor.number(4))
-        some(:income) => {
-          sign = if cursor.skip('-') { -1 } else { 1 }
-          row.income = try Income.of(sign * try cursor.number(2))
-        }
-        some(:adults) => row.adults = try u8.of(try cursor.number(0))
-        some(:children) => row.children = try u8.of(try cursor.number(0))
-        none => if not cursor.skip_cell() { return none }
+  var row = Household { weight: 0, income: 0, adults: 0, children: 0 }
+  for at, column in columns {
+    if at > 0 and not cursor.skip(',') { return none }
+    match column {
+      some(:weight) => row.weight = try Weight.of(try cursor.number(4))
+      some(:income) => {
+        sign = if cursor.skip('-') { -1 } else { 1 }
+        row.income = try Income.of(sign * try cursor.number(2))
       }
+      some(:adults) => row.adults = try u8.of(try cursor.number(0))
+      some(:children) => row.children = try u8.of(try cursor.number(0))
+      none => if not cursor.skip_cell() { return none }
     }
-
-    if not cursor.skip_line_ending() and cursor.at < piece.size { return none }
-    skipped.weightless_rows += Int(row.weight == 0)
   }
 
-  skipped
+  if not cursor.skip_line_ending() { return none }
+  rows.push(row)
+  cursor.at
 }
 
 data Cursor { bytes: [u8], at: Size = 0 }
@@ -100,15 +43,19 @@ inline fn Cursor.skip_line_ending(edit self) -> Bool {
   @skip('\n')
 }
 
-// Returns false if a quote isn't closed on its own line.
+// Returns false if the cell isn't UTF-8, or a quote isn't closed on its own line.
 inline fn Cursor.skip_cell(edit self) -> Bool {
-  if @skip('"') {
-    while @bytes.get(@at) is some(byte) and byte is not '"' | '\r' | '\n' { @at += 1 }
-    return @skip('"')
+  start = @at
+  is_quoted = @skip('"')
+  var bits: u8 = 0
+  while @bytes.get(@at) is some(byte)
+      and byte is not '"' | '\r' | '\n'
+      and (is_quoted or byte != ',') {
+    bits |= byte
+    @at += 1
   }
 
-  while @bytes.get(@at) is some(byte) and byte is not ',' | '"' | '\r' | '\n' { @at += 1 }
-  true
+  (bits < 0x80 or @bytes[start..@at].utf8() is not none) and (not is_quoted or @skip('"'))
 }
 
 inline fn Cursor.digit(edit self) -> Int? {

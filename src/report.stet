@@ -6,7 +6,7 @@ import ./plan { Plan }
 import ./score { Score }
 import ./tally { Shift, Side, Tally }
 
-pub data Report { plan: Plan, score: Score, weightless_rows: Size, min_sample: MinSample }
+pub data Report { plan: Plan, score: Score, min_sample: MinSample }
 
 pub fn Report.text(self) -> Text {
   [@summary(), @provisions(), @revenue_by_tenth(), @winners_by_tenth(), @legend()].join("\n")
@@ -35,8 +35,8 @@ fn Report.summary(self) -> Text {
   text.add("Losers: {@side_sentence(total.overall.losers, "lose")}\n")
   text.add("The sample of {total.sample.with_commas()} stands for ")
   text.add("{figures.households(total.weight)} households.\n")
-  if @weightless_rows > 0 {
-    text.add("Rows left out for a weight of zero: {@weightless_rows.with_commas()}.\n")
+  if @score.weightless_rows > 0 {
+    text.add("Rows left out for a weight of zero: {@score.weightless_rows.with_commas()}.\n")
   }
 
   text

@@ -28,12 +28,13 @@ pub type Rows {
   pub readonly buckets: List<u16> = [],
   pub readonly families: List<Family> = [],
   pub readonly wide: List<Household> = [],
+  pub readonly weightless: Size = 0,  // how many were left out for a weight of zero
 } where size <= entries.size and buckets.size == entries.size and families.size == entries.size
 
 pub fn Rows.new() -> Rows { Rows {} }
 
 pub fn Rows.clear(edit self) {
-  @size = 0
+  (@size, @weightless) = (0, 0)
   @wide.clear()
 }
 
@@ -46,9 +47,10 @@ fn Rows.make_room(edit self, count: Size) {
 }
 
 pub inline fn Rows.push(edit self, household: Household) {
-  if i32.of(household.income) is some(income)
+  if household.weight == 0 {
+    @weightless += 1
+  } else if i32.of(household.income) is some(income)
       and u32.of(household.weight) is some(weight)
-      and weight > 0
       and max(household.adults, household.children) < family_side {
     @push_entry(Entry { income, weight }, household.adults * family_side + household.children)
   } else {

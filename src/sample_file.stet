@@ -1,11 +1,8 @@
-// Reads the sample households from CSV.
-part quick_rows
-
+// Reads the sample households from any CSV file, and says where a mistake is.
 import csv
-import parallel
 import ./household { Household }
 import ./mistake { Mistake }
-import ./units { Income, Weight }
+import ./units
 
 // A row whose weight is zero stands for nobody. It's only counted, so that it can't make a result
 // look better supported than it is.
@@ -15,23 +12,23 @@ fn Sample.add(edit self, household: Household) {
   if household.weight == 0 { @weightless_rows += 1 } else { @households.push(household) }
 }
 
-table Column | expected: Str {
-  weight     | "a number from 0 to a billion, with at most four decimal places"
-  income     | "dollars such as 52000 or -130.50, up to a trillion"
-  adults     | "a whole number from 0 to 255"
-  children   | "a whole number from 0 to 255"
+pub table Column | expected: Str {
+  weight         | "a number from 0 to a billion, with at most four decimal places"
+  income         | "dollars such as 52000 or -130.50, up to a trillion"
+  adults         | "a whole number from 0 to 255"
+  children       | "a whole number from 0 to 255"
 }
 
 pub fn parse(text: Str) -> Sample {
-  tested claim same as plain_parse
-
-  read_quickly(text) else plain_parse(text)
-}
-
-fn plain_parse(text: Str) -> Sample {
   read_rows(text) catch csv.ParseError(e) {
     fail Mistake { line: e.line, message: "{e.kind.message()}" }
   }
+}
+
+// Says what each cell of a row holds, or returns none if this isn't a valid header.
+pub fn columns_of(header_line: Str) -> List<Column?>? {
+  reader = open(header_line) catch _ { return none }
+  reader.names.map(name => Column.from_name(name))
 }
 
 // Returns a reader that has read and checked the header.

@@ -38,30 +38,3 @@ test "a bad cell is quoted, with its line" {
 test "a row of the wrong shape is refused" {
   expect complaint(header + each("1,52,000,2,1\n", "1,1,1\n", "1,\"1,1,0\n")).starts_with("2: ")
 }
-
-const usual = """
-  "",weight,note,income,adults,children
-  "1",1.5,"a, b",52000.50,2,1
-
-  2,0,,-7,1,0\r
-  3,1000000000.00000,x,1000000000000.,255.0,0
-  4,0.0001,,-0.01,0,3
-  """
-
-test "the quick reader takes the usual kind of file, wherever it's cut" {
-  text = usual + each("", "\n", "\r\n\n")
-  expect read_quickly(text, each(0..100)) == plain_parse(text)
-}
-
-test "whatever the quick reader accepts, the plain one reads the same" {
-  for at in 0..=usual.size {
-    for removed in 0..=min(1, usual.size - at) {
-      for added in [
-        "", ",", "\"", "\n", "\r", "-", ".", "0", "9", " ", "x", "99999999999999999999",
-      ] {
-        text = usual.first_bytes(at) + added + usual.last_bytes(usual.size - at - removed)
-        if read_quickly(text, 20) is some(sample) { expect plain_parse(text) == sample }
-      }
-    }
-  }
-}

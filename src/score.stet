@@ -29,7 +29,7 @@ pub fn Group.add(edit self, other: Group) {
   @tally = @tally.plus(other.tally)
 }
 
-pub data Score { groups: List<Group>, total: Tally }
+pub data Score { groups: List<Group>, total: Tally, weightless_rows: Size = 0 }
 
 pub fn Score.of_groups(take groups: List<Group>, step_count: Size) -> Score {
   var total = Tally.empty(step_count)

@@ -44,10 +44,6 @@ pub fn score<S: Copy + Owned, E: Copy>(
     census.add(part)
   }
 
-  if census.total() == 0 {
-    return Score.of_groups(List.filled(10, Group.empty(plan.changes.size)), plan.changes.size)
-  }
-
   windows = census.windows()
   shares = share_out(
     piece_count,
@@ -84,7 +80,7 @@ fn share_out<T: Copy + Owned, S: Copy + Owned, E: Copy>(
 }
 
 fn finish(take shares: List<Cells>, windows: Windows, laws: Laws, step_count: Size) -> Score {
-  var census = Census.new()
+  var census = Census.new(), groups = List.filled(10, Group.empty(step_count))
   for part in parallel.map(shares, cells => cells.census()) { census.add(part) }
   cutoffs = Cutoffs.find(windows, census, ruler => {
     var weights = List.filled(ruler.part_count(), i128(0))
@@ -93,12 +89,14 @@ fn finish(take shares: List<Cells>, windows: Windows, laws: Laws, step_count: Si
   })
 
   shares.parallel_each((_, edit cells) => cells.finish(cutoffs, laws))
-  var groups = List.filled(10, Group.empty(step_count))
   for cells in shares {
     for tenth, group in cells.groups { groups[tenth].add(group) }
   }
 
-  Score.of_groups(groups, step_count)
+  Score {
+    ..Score.of_groups(groups, step_count),
+    weightless_rows: shares.sum(cells => cells.weightless),
+  }
 }
 
 pub fn score_households(households: [Household], plan: Plan, piece_size: Size = 4096) -> Score {

@@ -24,6 +24,18 @@ cp "$examples/households.csv" "$examples/current.rules" "$examples/proposal.rule
 expect_exit 0 "$PROGRAM" households.csv current.rules proposal.rules
 diff "$examples/report.txt" out
 
+# A pipe can be read only once, and spaces around the numbers need the full CSV reader.
+cat households.csv | expect_exit 0 "$PROGRAM" /dev/stdin current.rules proposal.rules
+diff "$examples/report.txt" out
+
+sed 's/,/, /g' households.csv > spaced.csv
+expect_exit 0 "$PROGRAM" spaced.csv current.rules proposal.rules
+diff "$examples/report.txt" out
+
+printf 'weight,income,adults,children,note\n1,1,1,1,\351\n' > latin.csv
+expect_exit 2 "$PROGRAM" latin.csv current.rules proposal.rules
+expect_text err 'UTF-8'
+
 expect_exit 1 "$PROGRAM" current.rules current.rules proposal.rules
 expect_text err 'current.rules: line 1: the header has no column named weight'
 
