@@ -1,9 +1,9 @@
 // Scores the usual kind of household file a piece at a time, so that it's never all in memory.
 import ./plan { Plan }
-import ./quick_rows
 import ./rows { Rows }
 import ./sample_file { Column }
 import ./score { Score }
+import ./shapes { Shapes }
 import ./survey
 
 // A piece and its rows stay in the core's own cache.
@@ -58,7 +58,7 @@ fn Layout.read<E>(
 
 fn Layout.piece_count(self) -> Size { (@size - @start).ceil_div(@piece_size) }
 
-type Reader { buffer: List<u8> = [] }
+type Reader { buffer: List<u8> = [], shapes: Box<Shapes> = Box.of(Shapes.new()) }
 
 // Reads `size` bytes from an offset and on to the next line feed, and returns where they end in the
 // buffer. A file's last line is given a line feed, unless that would hide a stray carriage return.
@@ -70,7 +70,7 @@ fn Reader.fill<E>(
 ) -> Size? {
   var wanted = size + first_overrun
   loop {
-    @buffer.grow_to(wanted, 0)
+    @buffer.grow_to(wanted + shapes.line_size, 0)
     count = read_at(offset, edit @buffer[..wanted])
     if size > 0 and not @buffer[..min(size, count)].has('\n') { return 0 }  // No line starts here.
     if count > size and @buffer[size..count].find('\n') is some(at) { return size + at + 1 }
@@ -94,8 +94,8 @@ fn Reader.read<E>(
 ) {
   offset = layout.start + piece * layout.piece_size
   end = @fill(offset, layout.piece_size, read_at) else fail Unusual {}
-  var at = @buffer[..end].find_or_end('\n') + 1
-  while at < end {
-    at = quick_rows.read_line(@buffer, at, layout.columns, edit rows) else fail Unusual {}
+  start = @buffer[..end].find_or_end('\n') + 1
+  if start < end and not @shapes.read(@buffer, start, end, layout.columns, edit rows) {
+    fail Unusual {}
   }
 }

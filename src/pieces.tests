@@ -1,3 +1,4 @@
+import random { Rng }
 import ./rows { household_of }
 import ./sample_file { Sample }
 
@@ -65,4 +66,85 @@ test "a cell that's ignored still has to be UTF-8" {
   expect read_quickly(before + "\u{e9}" + after, 20) is not none
   expect read_quickly(concat([before, [0xe9], after]), 20) is none
   expect read_quickly(concat([[0xe9], ",", "weight,income,adults,children\n"]), 20) is none
+}
+
+// Each # in a form stands for a digit.
+const incomes: List<Text> = [
+  "#####.##", "#####", "-####.##", "0", "-0", "#.", "##.#", "#######.##", "-#######.##", "#.##00",
+  "00#######", "########.##", "############",
+]
+
+const weights: List<Text> = [
+  "#.####", "#", "0", "##.##", "#####.####", "######.#", "#.####0", "0.0",
+]
+
+const people: List<Text> = ["#", "#", "#", "0#", "#.0", "1#"]
+
+const notes: List<Text> = [
+  "########",
+  "",
+  "a#z",
+  "\"#, #\"",
+  "#.#-#",
+  "caf\u{e9}",
+  "################################",
+]
+
+fn filled_in(edit rng: Rng, forms: [Text], variety: Int) -> Text {
+  form = forms[rng.below(min(variety, forms.size))]
+  var cell = ""
+  for char in form.chars {
+    cell.add(if char == '#' { "{rng.below(10)}" } else { "{char}" })
+  }
+
+  cell
+}
+
+fn made_up_file(edit rng: Rng, row_count: Int) -> Text {
+  var names: List<Text> = ["weight", "income", "adults", "children"]
+  for note in 0..rng.below(3) { names.push("note{note}") }
+  rng.shuffle(edit names)
+
+  (variety, ending) =
+    (1 + rng.below(1 << rng.below(5)), if rng.below(3) == 0 { "\r\n" } else { "\n" })
+  var text = names.join(",") + ending
+  for _ in 0..row_count {
+    cells = names.map(name => match name {
+      "weight" => filled_in(edit rng, weights, variety)
+      "income" => filled_in(edit rng, incomes, variety)
+      "adults" | "children" => filled_in(edit rng, people, variety)
+      else => filled_in(edit rng, notes, variety)
+    })
+
+    text.add(cells.join(",") + ending)
+    if rng.below(100) == 0 { text.add(ending) }
+  }
+
+  text
+}
+
+test "lines of repeated shapes are read as the plain reader reads them" (seed: u64) {
+  var rng = random.new(seed)
+  text = made_up_file(edit rng, rng.below(400))
+  expect read_quickly(text, 1 << (6 + rng.below(10))) == read_plainly(text)
+}
+
+test "a line isn't taken for a shape that it differs from by a byte" {
+  line = "a7,\"x y\",12.34560,-520.5,02,1\r\n"
+  (before, after) = ("id,note,weight,income,adults,children\n" + line.repeat(6), line.repeat(13))
+  for at in 0..line.size {
+    for byte in concat(["\0\n\r \",-./019:x\u{7f}", [0x80, 0xff]]) {
+      var bytes = concat([before, line, after])
+      bytes[before.size + at] = byte
+      if read_quickly(bytes, 4096) is some(sample) {
+        expect read_plainly(bytes.utf8() else panic("it accepted bytes that aren't UTF-8"))
+          == sample
+      }
+    }
+  }
+}
+
+test "a run of zero bytes isn't taken for a shape that hasn't been learned" {
+  lines = "1,2,3,4\n".repeat(40)
+  expect read_quickly("weight,income,adults,children\n" + "\0".repeat(64) + lines, 4096) is none
 }

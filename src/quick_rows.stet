@@ -14,19 +14,26 @@ pub fn read_line(bytes: [u8], start: Size, columns: [Column?], edit rows: Rows) 
   for at, column in columns {
     if at > 0 and not cursor.skip(',') { return none }
     match column {
-      some(:weight) => row.weight = try Weight.of(try cursor.number(4))
+      some(:weight) => row.weight = try Weight.of(try cursor.number(Column.weight.places))
       some(:income) => {
         sign = if cursor.skip('-') { -1 } else { 1 }
-        row.income = try Income.of(sign * try cursor.number(2))
+        row.income = try Income.of(sign * try cursor.number(Column.income.places))
       }
-      some(:adults) => row.adults = try u8.of(try cursor.number(0))
-      some(:children) => row.children = try u8.of(try cursor.number(0))
+      some(:adults) => row.adults = try u8.of(try cursor.number(Column.adults.places))
+      some(:children) => row.children = try u8.of(try cursor.number(Column.children.places))
       none => if not cursor.skip_cell() { return none }
     }
   }
 
   if not cursor.skip_line_ending() { return none }
   rows.push(row)
+  cursor.at
+}
+
+// Returns where the cell at `start` ends, in a line that `read_line` has accepted.
+pub fn cell_end(line: [u8], start: Size) -> Size {
+  var cursor = Cursor { bytes: line, at: start }
+  _ = cursor.skip_cell()
   cursor.at
 }
 

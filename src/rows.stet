@@ -3,10 +3,10 @@ import ./buckets
 import ./household { Household }
 import ./lanes { Entry }
 
-// A household's size, as one number.
+// A household's size, as `adults * family_side + children`.
 pub type Family = u8
 
-const family_side = 16
+pub const family_side = 16
 pub const family_count = family_side * family_side
 
 pub fn adults_of(family: Family) -> u8 { family / family_side }
@@ -64,4 +64,30 @@ pub inline fn Rows.push_entry(edit self, entry: Entry, family: Family) {
   @buckets[@size] = buckets.of_lane(entry.income)
   @families[@size] = family
   @size += 1
+}
+
+// Adds `count` households, which `fill` writes along with enough spare ones to make a multiple of
+// 16. It returns the least weight that it wrote.
+pub inline fn Rows.extend_by(
+  edit self,
+  count: Size,
+  fill: fn(edit [Entry], edit [u16], edit [Family]) -> u32,
+) {
+  (start, end) = (@size, @size + count.round_up(16))
+  @make_room(end - start)
+  least = fill(edit @entries[start..end], edit @buckets[start..end], edit @families[start..end])
+  @size += count
+  if least == 0 { @drop_weightless(start) }
+}
+
+fn Rows.drop_weightless(edit self, start: Size) {
+  var kept = start
+  for at in start..@size {
+    entry = @entries[at]
+    (@entries[kept], @buckets[kept], @families[kept]) = (entry, @buckets[at], @families[at])
+    kept += Int(entry.weight > 0)
+  }
+
+  @weightless += @size - kept
+  @size = kept
 }

@@ -12,11 +12,11 @@ fn Sample.add(edit self, household: Household) {
   if household.weight == 0 { @weightless_rows += 1 } else { @households.push(household) }
 }
 
-pub table Column | expected: Str {
-  weight         | "a number from 0 to a billion, with at most four decimal places"
-  income         | "dollars such as 52000 or -130.50, up to a trillion"
-  adults         | "a whole number from 0 to 255"
-  children       | "a whole number from 0 to 255"
+pub table Column | places: Size | expected: Str {
+  weight         | 4            | "a number from 0 to a billion, with at most four decimal places"
+  income         | 2            | "dollars such as 52000 or -130.50, up to a trillion"
+  adults         | 0            | "a whole number from 0 to 255"
+  children       | 0            | "a whole number from 0 to 255"
 }
 
 pub fn parse(text: Str) -> Sample {

@@ -1,0 +1,294 @@
+// Reads a line in a few vector instructions, if it has the shape of one that has been read before.
+//
+// Most lines of a file have their commas, points and signs in one of a few dozen patterns. One
+// comparison checks all of a line's bytes against its shape, and one shuffle lines up its digits.
+import masks
+import ./buckets
+import ./lanes { Entry }
+import ./quick_rows
+import ./rows { Family, Rows, family_side }
+import ./sample_file { Column }
+
+// The longest line that can have a shape. A buffer needs this many bytes after its last line.
+pub const line_size = 64
+
+type Line = [u8; line_size]
+
+// A line has this shape if none of its bytes is below `least` or more than `spans` above that.
+// `picks` has the position of each byte that's wanted, or that of the line feed in place of a zero.
+data Shape {
+  least: Line = [0; line_size],
+  spans: Line = [0; line_size],
+  picks: Line = [0; line_size],
+}
+
+// Where the bytes are put by `picks`. Eight digits of the income and eight of the weight come last.
+const income_top = 0
+const weight_top = 1
+const adults_digit = 2
+const children_digit = 3
+const income_sign = 4
+const extras_size = 8
+const digits_start = 16
+const digits_size = 16
+
+// Returns where a digit goes, by the number of places above its column's smallest unit.
+fn pick_for(column: Column, place: Int) -> Size? {
+  match (column, place) {
+    (:income, 0..=7) => digits_start + 7 - place
+    (:weight, 0..=7) => digits_start + 15 - place
+    (:income, 8) => income_top
+    (:weight, 8) => weight_top
+    (:adults, 0) => adults_digit
+    (:children, 0) => children_digit
+    else => none
+  }
+}
+
+// The line has to be one that `quick_rows` has read as a household, with its line feed. Returns
+// none if it's too long, isn't ASCII or has a digit that there's no place for.
+fn Shape.of(line: [u8], columns: [Column?]) -> Shape? {
+  if line.size > line_size or not line.is_ascii() { return none }
+
+  var shape = Shape { spans: [255; line_size], picks: [u8(line.size - 1); line_size] }
+  shape.least[..line.size].copy_from(line)
+  shape.spans[..line.size].fill(0)
+
+  var at: Size = 0
+  for column in columns {
+    end = quick_rows.cell_end(line, at)
+    if column is some(known) {
+      var place = known.places + line[at..end].find_or_end('.')
+      for k in at..end {
+        if line[k] == '.' { continue }
+        place -= 1
+        if line[k] == '-' {
+          shape.picks[income_sign] = u8(k)
+        } else if pick_for(known, place) is some(pick) {
+          (shape.least[k], shape.spans[k], shape.picks[pick]) = ('0', 9, u8(k))
+        } else if line[k] != '0' {
+          return none
+        }
+      }
+    } else {
+      for k in at..end {
+        if line[k] >= '0' { (shape.least[k], shape.spans[k]) = ('0', 0x7f - '0') }
+      }
+    }
+
+    at = end + 1
+  }
+
+  shape
+}
+
+const slot_bits = 14
+
+// Returns the line feeds at a position, as bits, and a hash of where the line has punctuation.
+inline fn look_at(line: Line) -> (u64, Size) {
+  feeds = masks.bitmask_x64(k => line[k] == '\n')
+  marks = masks.bitmask_x64(k => i8.wrap(line[k]) < i8('0')) & (feeds ^ (feeds -% 1))
+  (feeds, Int((marks *% 0x9e37_79b9_7f4a_7c15) >> (64 - slot_bits)))
+}
+
+inline fn line_at(bytes: [u8], start: Size) -> Line {
+  require start + line_size <= bytes.size
+
+  var line: Line = [0; line_size]
+  for k in 0..line_size { line[k] = bytes[start + k] }
+  line
+}
+
+// A line can't be found until the one before it has been, so several runs are read side by side.
+const run_count = 4
+
+// The number of lines whose digits are gathered before they're turned into numbers.
+const stage_size = 256
+
+// `slots` has the number of the shape to try for each hash, which may be the wrong one.
+pub type Shapes {
+  known: [Shape; 256] = [Shape {}; 256],
+  digits: [u8; stage_size * digits_size] = [0; stage_size * digits_size],
+  extras: [u8; stage_size * extras_size] = [0; stage_size * extras_size],
+  slots: [u8; 1 << slot_bits] = [0; 1 << slot_bits],
+  staged: Int where 0 <= it <= stage_size = 0,
+  newest: u8 = 0,
+  misses: Size = 0,
+}
+
+pub fn Shapes.new() -> Shapes { Shapes {} }
+
+// Adds the lines from `start` to `end`, in any order. Returns false if one of them is unusual.
+pub fn Shapes.read(
+  edit self,
+  bytes: [u8],
+  start: Size,
+  end: Size,
+  columns: [Column?],
+  edit rows: Rows,
+) -> Bool {
+  require start < end, end + line_size <= bytes.size, bytes[end - 1] == '\n'
+
+  var starts = [start; run_count], ends = [end; run_count]
+  for run in 1..run_count {
+    cut = start + (end - start) * run / run_count
+    ends[run - 1] = cut + bytes[cut..end].find_or_end('\n') + 1
+    starts[run] = ends[run - 1]
+  }
+
+  while every run in 0..run_count { starts[run] < ends[run] } {
+    stuck = @gather(bytes, edit starts, ends) else {
+      @unstage(edit rows)
+      continue
+    }
+
+    // The later runs take a line too, to keep up.
+    for run in stuck..run_count {
+      if starts[run] == ends[run] { break }
+      next = quick_rows.read_line(bytes, starts[run], columns, edit rows) else return false
+      if run == stuck { @learn(bytes, starts[run], next, columns) }
+      starts[run] = next
+    }
+  }
+
+  @unstage(edit rows)
+  for run in 0..run_count {
+    while starts[run] < ends[run] {
+      starts[run] = quick_rows.read_line(bytes, starts[run], columns, edit rows) else return false
+    }
+  }
+
+  true
+}
+
+// A file with more shapes than can be kept soon spends little time on them.
+fn Shapes.learn(edit self, bytes: [u8], start: Size, end: Size, columns: [Column?]) {
+  @misses += 1
+  is_blank = bytes[start] is '\r' | '\n'
+  if is_blank or (@misses > 1024 and @misses % 32 != 0) { return }
+
+  shape = Shape.of(bytes[start..end], columns) else return
+  @newest +%= 1
+  @known[@newest] = shape
+  @slots[look_at(line_at(bytes, start)).1] = @newest
+}
+
+// Stages a line from each run in turn. Returns the run that has ended or come to a line of an
+// unknown shape, or none if the stage is full.
+simd fn Shapes.gather(
+  edit self,
+  bytes: [u8],
+  edit starts: [Size; run_count],
+  ends: [Size; run_count],
+) -> Size? {
+  require every run in 0..run_count { ends[run] + line_size <= bytes.size }
+
+  var at = starts, staged = @staged
+  while staged + run_count <= stage_size {
+    for run in 0..run_count {
+      size = if at[run] < ends[run] { @stage(line_at(bytes, at[run]), staged + run) } else { 0 }
+      if size == 0 {
+        (starts, @staged) = (at, staged + run)
+        return run
+      }
+
+      at[run] += size
+    }
+
+    staged += run_count
+  }
+
+  (starts, @staged) = (at, staged)
+  none
+}
+
+// Returns the line's size, or zero if its shape isn't known.
+inline fn Shapes.stage(edit self, line: Line, row: Size) -> Size {
+  require row < stage_size
+
+  (feeds, slot) = look_at(line)
+  shape = @known[@slots[slot]]
+
+  // This subtraction has its own loop because that's what gets `gather` a version for AVX-512.
+  var excess: Line = [0; line_size]
+  for k in 0..line_size { excess[k] = line[k] -% shape.least[k] }
+  if feeds == 0 or masks.bitmask_x64(k => excess[k] > shape.spans[k]) != 0 { return 0 }
+
+  var picked: Line = [0; line_size]
+  for k in 0..line_size { picked[k] = line[Int(shape.picks[k] & 63)] }
+  for k in 0..extras_size { @extras[row * extras_size + k] = picked[k] }
+  for k in 0..digits_size { @digits[row * digits_size + k] = picked[digits_start + k] }
+  feeds.trailing_zeros() + 1
+}
+
+fn Shapes.unstage(edit self, edit rows: Rows) {
+  rows.extend_by(@staged, (edit entries, edit in_buckets, edit families) => {
+    @convert(edit entries, edit in_buckets, edit families)
+  })
+
+  @staged = 0
+}
+
+// Turns the staged digits into numbers, 16 lines at a time, and returns the least weight.
+simd fn Shapes.convert(
+  self,
+  edit entries: [Entry],
+  edit in_buckets: [u16],
+  edit families: [Family],
+) -> u32 {
+  require entries.size <= stage_size, in_buckets.size == entries.size, families.size == entries.size
+
+  var least = [u32.max_value(); 16]
+  for group in 0..entries.size / 16 {
+    first = 16 * group
+    var ones: [Digit; 256] = [0; 256], twos: [TwoDigits; 128] = [0; 128]
+    var fours: [FourDigits; 64] = [0; 64]
+    var packed: [PackedFour; 64] = [0; 64]
+    var eights: [EightDigits; 32] = [0; 32]
+    for k in 0..256 { ones[k] = digit(@digits[first * digits_size + k]) }
+    for k in 0..128 { twos[k] = i16(ones[2 * k]) * 10 + i16(ones[2 * k + 1]) }
+    for k in 0..64 { fours[k] = i32(twos[2 * k]) * 100 + i32(twos[2 * k + 1]) }
+    for k in 0..64 { packed[k] = i16(fours[k]) }
+    for k in 0..32 {
+      eights[k] = i32(packed[2 * k]) * 10_000 + i32(packed[2 * k + 1])
+    }
+
+    var extras = [u8(0); 128]
+    for k in 0..128 { extras[k] = digit(@extras[first * extras_size + k]) }
+
+    var incomes = [i32(0); 16], weights = [u32(0); 16], sizes = [u32(0); 16]
+    for k in 0..16 {
+      (tops, sign) =
+        (extras.load_le32(k * extras_size), extras.load_le32(k * extras_size + income_sign))
+      cents = digit_in(tops, income_top) * 100_000_000 + eights[2 * k]
+      incomes[k] = if sign != 0 { -cents } else { cents }
+      weights[k] = u32(digit_in(tops, weight_top) * 100_000_000 + eights[2 * k + 1])
+      sizes[k] = u32(digit_in(tops, adults_digit) * family_side + digit_in(tops, children_digit))
+      least[k] = min(least[k], weights[k])
+    }
+
+    for k in 0..16 {
+      entries[first + k].income = incomes[k]
+      entries[first + k].weight = weights[k]
+    }
+
+    for k in 0..16 { in_buckets[first + k] = buckets.of_lane(incomes[k]) }
+    for k in 0..16 { families[first + k] = u8(sizes[k]) }
+  }
+
+  var lightest = least[0]
+  for k in 0..16 { lightest = min(lightest, least[k]) }
+  lightest
+}
+
+// A digit's value is its low four bits, and these are the ranges that follow from that alone.
+type Digit = u8 where it <= 15
+type TwoDigits = i16 where 0 <= it <= 15 * 11
+type FourDigits = i32 where 0 <= it <= 15 * 1111
+type PackedFour = i16 where 0 <= it <= 15 * 1111
+type EightDigits = i32 where 0 <= it <= 15 * 11_111_111
+
+// A line feed counts as zero, and a minus sign doesn't.
+inline fn digit(byte: u8) -> Digit { byte.saturating_sub(0x20) & 15 }
+
+inline fn digit_in(word: u32, position: Size) -> i32 { i32((word >> (8 * position)) & 15) }
