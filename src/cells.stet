@@ -21,6 +21,8 @@ pub fn Laws.of(laws: [Law]) -> Laws {
   Laws { plain: laws, schedules: laws.map(law => Schedule.of(law)) }
 }
 
+pub fn Laws.step_count(self) -> Size { @plain.size - 1 }
+
 // A tenth and a band as one number, or `undecided`.
 type Place = u16 where it <= undecided
 const undecided = 10 * band_count
@@ -48,6 +50,7 @@ data HeldBlock { family: Family, entries: List<Entry> }
 // Each cell has the block of `entries` with its own number. `ends` has the position after a cell's
 // last entry, by its key, or zero if the cell has never been used.
 pub type Cells {
+  pub readonly windows: Windows,
   places: List<Place>,  // by bucket
   ends: List<u32>,
   cells: List<Cell> = [],
@@ -61,10 +64,11 @@ pub type Cells {
 
 pub fn Cells.new(laws: Laws, windows: Windows) -> Cells {
   Cells {
+    windows,
     places: places_outside(windows),
     ends: List.filled(family_count * (undecided + 1), u32(0)),
     workspace: Workspace.new(),
-    groups: List.filled(10, Group.empty(laws.plain.size - 1)),
+    groups: List.filled(10, Group.empty(laws.step_count())),
   }
 }
 
@@ -171,19 +175,28 @@ pub fn Cells.weigh(self, ruler: Ruler, edit weights: [i128]) {
   })
 }
 
+// Settles the held blocks' households that are outside these windows.
+pub fn Cells.narrow(edit self, windows: Windows, laws: Laws) {
+  (@windows, @places) = (windows, places_outside(windows))
+  @deal_held(laws, (places, income) => places[buckets.of_lane(income)])
+}
+
+inline fn Cells.deal_held(edit self, laws: Laws, place_for: fn([Place], i32) -> Place) {
+  var blocks = replace(edit @held, [])
+  while blocks.pop() is some(block) {
+    for entry in block.entries {
+      @add(entry, block.family, place_for(@places, entry.income), laws)
+    }
+  }
+}
+
 // Settles the held households, and tallies what's left in the cells.
 pub fn Cells.finish(edit self, cutoffs: Cutoffs, laws: Laws) {
   for number in 0..@cells.size {
     if @cells[number].place == undecided { @pass_on(number, laws) }
   }
 
-  while @held.pop() is some(block) {
-    for entry in block.entries {
-      place = place_of(cutoffs.tenth_of(entry.income), buckets.of_lane(entry.income))
-      @add(entry, block.family, place, laws)
-    }
-  }
-
+  @deal_held(laws, (_, income) => place_of(cutoffs.tenth_of(income), buckets.of_lane(income)))
   for number in 0..@cells.size {
     if @cells[number].place != undecided { @pass_on(number, laws) }
   }

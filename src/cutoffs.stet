@@ -17,6 +17,17 @@ pub type Windows { each: [Window; cutoff_count] }
 
 pub fn Windows.wide_open() -> Windows { Windows { each: [Window {}; cutoff_count] } }
 
+// The buckets that both have. A window may be left with none.
+pub fn Windows.overlap(self, other: Windows) -> Windows {
+  var both = copy self
+  for at, edit window in both.each {
+    window.low = max(window.low, other.each[at].low)
+    window.high = min(window.high, other.each[at].high)
+  }
+
+  both
+}
+
 // Calls `visit` with each run of buckets that's outside every window, and the tenth that it's in.
 pub fn Windows.each_gap(self, visit: fn(Tenth, Size, Size)) {
   var start: Size = 0
@@ -38,26 +49,46 @@ pub fn Census.new() -> Census { Census {} }
 
 pub inline fn Census.hold(edit self, bucket: Bucket, weight: Weight) { @held[bucket] += weight }
 
-pub fn Census.add(edit self, other: Census) {
-  for tenth, weight in other.settled { @settled[tenth] += weight }
-  for bucket, weight in other.held { @held[bucket] += weight }
-}
-
-pub fn Census.total(self) -> i128 { @settled.sum() + @held.sum() }
-
-// Returns a window for each cutoff, with just the bucket in which the running weight reaches it.
-pub fn Census.windows(self) -> Windows {
-  var through = copy @held, windows = Windows.wide_open()
-  for bucket in 1..through.size { through[bucket] += through[bucket - 1] }
-
-  total = @total()
-  for at in 0..cutoff_count {
-    settled = @settled[..at + 1].sum()
-    bucket = through.partition_point(held => 10 * (settled + held) < total * (at + 1))
-    windows.each[at] = Window { low: bucket, high: bucket }
+pub fn Census.sum(parts: [Census]) -> Census {
+  var whole = Census {}
+  for part in parts {
+    for tenth, weight in part.settled { whole.settled[tenth] += weight }
+    for bucket, weight in part.held { whole.held[bucket] += weight }
   }
 
-  windows
+  whole
+}
+
+fn Census.total(self) -> i128 { @settled.sum() + @held.sum() }
+
+// Narrows the windows to the buckets in which the running weight reaches each cutoff, give or take
+// a margin, which is `doubt / 2` at the median. Returns none if a cutoff has left its window.
+//
+// No household inside these windows may have been settled.
+pub fn Windows.narrowed(self, census: Census, doubt: F64) -> Windows? {
+  var through = copy census.held, narrow = copy self, previous = Window { high: 0 }
+  for bucket in 1..through.size { through[bucket] += through[bucket - 1] }
+
+  total = census.total()
+  for at, edit window in narrow.each {
+    // These are all ten times a weight.
+    target = total * (at + 1) - 10 * census.settled[..at + 1].sum()
+    margin = i128((doubt * F64((at + 1) * (9 - at)).sqrt()).to_int_clamped())
+    if not (window.low <= reaching(through, target) <= window.high) { return none }
+
+    window = Window {
+      low: max(reaching(through, target - margin), max(window.low, previous.low)),
+      high: max(min(reaching(through, target + margin), window.high), previous.high),
+    }
+
+    previous = window
+  }
+
+  narrow
+}
+
+fn reaching(through: [i128], target: i128) -> Size {
+  through.partition_point(weight => 10 * weight < target)
 }
 
 // No income in the tenth at an index, or in an earlier one, reaches the cutoff at that index.

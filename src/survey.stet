@@ -1,9 +1,13 @@
 // Scores a proposal on all cores, from households that come a piece at a time, in any order.
+//
+// One pass is enough if the households are well mixed, since those so far then show roughly where
+// the tenths will start. That guess is checked, so it only ever decides how long this takes.
 import cores
 import parallel
 import ./buckets
 import ./cells { Cells, Laws }
 import ./cutoffs { Census, Cutoffs, Windows }
+import ./forecast { Forecast }
 import ./household { Household }
 import ./plan { Plan }
 import ./rows { Rows }
@@ -18,70 +22,133 @@ fn Dealer.draw(edit self) -> Size? {
   @next - 1
 }
 
-locked port Pieces = Dealer { draw }
+fn Dealer.stop(edit self) { @next = @count }
 
-// `read` adds a piece's households to the rows. Each core lends it a copy of `scratch`.
+locked port Pieces = Dealer { draw, stop }
+
+// `read` adds a piece's households to the rows. Each core lends it a copy of `scratch`. The pieces
+// may be read up to three times, and this returns none if it finds that they've changed.
 pub fn score<S: Copy + Owned, E: Copy>(
   plan: Plan,
   piece_count: Size,
   scratch: S,
   read: concurrent fn(Size, edit S, edit Rows) fails E,
-) -> Score {
+) -> Score? {
   laws = Laws.of(plan.laws)
+  score_within(none, laws, piece_count, scratch, read) else score_within(
+    try find_windows(piece_count, scratch, read),
+    laws,
+    piece_count,
+    scratch,
+    read,
+  )
+}
 
-  // The first pass finds the windows, and the second tallies.
-  var census = Census.new()
-  for part in share_out(
+pub fn score_households(households: [Household], plan: Plan, piece_size: Size = 4096) -> Score {
+  pieces = households.chunks(piece_size).list()
+  score(plan, pieces.size, (), (piece, edit _, edit rows) => {
+    for household in pieces[piece] { rows.push(household) }
+  }) else panic("a list doesn't change while it's read")
+}
+
+// One core's work. It has no forecast if the windows are known.
+data Share { cells: Cells, forecast: Forecast? }
+
+// Returns false if an earlier guess now looks wrong.
+fn Share.add(edit self, rows: Rows, laws: Laws) -> Bool {
+  @cells.deal(rows, laws)
+  if edit @forecast is some(forecast) and forecast.add(rows) is some(doubt) {
+    windows = @cells.windows.narrowed(@cells.census(), doubt) else return false
+    @cells.narrow(windows, laws)
+  }
+
+  true
+}
+
+// Guesses the windows if they aren't known. Returns none if a cutoff turns out to be outside its
+// own.
+fn score_within<S: Copy + Owned, E: Copy>(
+  known: Windows?,
+  laws: Laws,
+  piece_count: Size,
+  scratch: S,
+  read: concurrent fn(Size, edit S, edit Rows) fails E,
+) -> Score? {
+  shares = try share_out(
+    piece_count,
+    scratch,
+    read,
+    () => Share {
+      cells: Cells.new(laws, known else Windows.wide_open()),
+      forecast: if known is none { Forecast.new() } else { none },
+    },
+    (edit share, rows) => share.add(rows, laws),
+  )
+
+  var all_cells = List<Cells>()
+  for share in take shares { all_cells.push(take share.cells) }
+  finish(all_cells, laws)
+}
+
+// Makes a pass that only adds up the weights.
+fn find_windows<S: Copy + Owned, E: Copy>(
+  piece_count: Size,
+  scratch: S,
+  read: concurrent fn(Size, edit S, edit Rows) fails E,
+) -> Windows? {
+  shares = try share_out(
     piece_count,
     scratch,
     read,
     () => Census.new(),
-    (edit part, rows) => {
-      for at in 0..rows.size { part.hold(rows.buckets[at], rows.entries[at].weight) }
-      for wide in rows.wide { part.hold(buckets.of_income(wide.income), wide.weight) }
+    (edit census, rows) => {
+      for at in 0..rows.size { census.hold(rows.buckets[at], rows.entries[at].weight) }
+      for wide in rows.wide { census.hold(buckets.of_income(wide.income), wide.weight) }
+      true
     },
-  ) {
-    census.add(part)
-  }
-
-  windows = census.windows()
-  shares = share_out(
-    piece_count,
-    scratch,
-    read,
-    () => Cells.new(laws, windows),
-    (edit cells, rows) => { cells.deal(rows, laws) },
   )
 
-  finish(shares, windows, laws, plan.changes.size)
+  Windows.wide_open().narrowed(Census.sum(shares), 0.0)
 }
 
-// Gives each core a value from `start`, and has it `add` pieces to that until none are left.
+// Gives each core a value from `start`, and has it `add` pieces to that until none are left. If
+// `add` returns false, they all stop, and this returns none.
 fn share_out<T: Copy + Owned, S: Copy + Owned, E: Copy>(
   piece_count: Size,
   scratch: S,
   read: concurrent fn(Size, edit S, edit Rows) fails E,
   start: concurrent fn() -> T,
-  add: concurrent fn(edit T, Rows),
-) -> List<T> {
+  add: concurrent fn(edit T, Rows) -> Bool,
+) -> List<T>? {
   workers = List.filled_by(min(cores.count(), piece_count), worker => worker)
   with Pieces = Dealer { count: piece_count } {
-    cores.map(workers, _ => {
+    outcomes: List<T?> = cores.map(workers, _ => {
       var share = start(), own_scratch = copy scratch, rows = Rows.new()
       while Pieces.draw() is some(piece) {
         rows.clear()
         read(piece, edit own_scratch, edit rows)
-        add(edit share, rows)
+        if not add(edit share, rows) {
+          Pieces.stop()
+          return none
+        }
       }
 
-      share
+      some(share)
     })
+
+    var shares = List<T>()
+    for outcome in take outcomes { shares.push(try outcome) }
+    shares
   }
 }
 
-fn finish(take shares: List<Cells>, windows: Windows, laws: Laws, step_count: Size) -> Score {
-  var census = Census.new(), groups = List.filled(10, Group.empty(step_count))
-  for part in parallel.map(shares, cells => cells.census()) { census.add(part) }
+fn finish(take shares: List<Cells>, laws: Laws) -> Score? {
+  census = Census.sum(parallel.map(shares, cells => cells.census()))
+  var unsettled = Windows.wide_open()
+  for cells in shares { unsettled = unsettled.overlap(cells.windows) }
+  windows = try unsettled.narrowed(census, 0.0)
+
+  shares.parallel_each((_, edit cells) => cells.narrow(windows, laws))
   cutoffs = Cutoffs.find(windows, census, ruler => {
     var weights = List.filled(ruler.part_count(), i128(0))
     for cells in shares { cells.weigh(ruler, edit weights) }
@@ -89,19 +156,11 @@ fn finish(take shares: List<Cells>, windows: Windows, laws: Laws, step_count: Si
   })
 
   shares.parallel_each((_, edit cells) => cells.finish(cutoffs, laws))
+  var groups = List.filled(10, Group.empty(laws.step_count()))
   for cells in shares {
     for tenth, group in cells.groups { groups[tenth].add(group) }
   }
 
-  Score {
-    ..Score.of_groups(groups, step_count),
-    weightless_rows: shares.sum(cells => cells.weightless),
-  }
-}
-
-pub fn score_households(households: [Household], plan: Plan, piece_size: Size = 4096) -> Score {
-  pieces = households.chunks(piece_size).list()
-  score(plan, pieces.size, (), (piece, edit _, edit rows) => {
-    for household in pieces[piece] { rows.push(household) }
-  })
+  weightless_rows = shares.sum(cells => cells.weightless)
+  Score { ..Score.of_groups(groups, laws.step_count()), weightless_rows }
 }

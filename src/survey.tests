@@ -69,3 +69,45 @@ test "cutoffs fall where sorting puts them, among ties and at the ends of the ra
 
   expect_plain_score(households, usual_plan(), 5)
 }
+
+fn guess(households: [Household], plan: Plan) -> Score? {
+  pieces = households.chunks(700).list()
+  score_within(none, Laws.of(plan.laws), pieces.size, (), (piece, edit _, edit rows) => {
+    for household in pieces[piece] { rows.push(household) }
+  })
+}
+
+// Enough for each core to narrow its windows a few times.
+fn crowd(seed: u64) -> List<Household> {
+  var rng = random.new(seed)
+  generate.households(edit rng, 30_000, 0)
+}
+
+test "households in no order take one pass" {
+  households = crowd(each(u64(1), 2))
+  expect guess(households, usual_plan()) == Score.of(Tenths.of(households), usual_plan())
+}
+
+test "a wrong guess is noticed, and changes nothing" {
+  mixed = crowd(3)
+  ranked = mixed.sorted_by(household => household.income)
+  giant = Household { income: each(-5, 30_000_000), weight: 1 << 38, adults: 1, children: 0 }
+
+  // The last of these can only be noticed at the end.
+  for households in [ranked, ranked.reversed(), mixed + [giant]] {
+    expect guess(households, usual_plan()) is none
+    expect_plain_score(households, usual_plan(), 700)
+  }
+}
+
+test "a late household may move the cutoffs to any side of their windows' edges" (
+  seed: u64,
+  is_rich: Bool,
+) {
+  var rng = random.new(seed)
+  var households = generate.households(edit rng, 4000 + rng.below(8000), 0)
+  share = households.sum(household => household.weight) / 1000
+  income = if is_rich { 30_000_000 } else { -30_000_000 }
+  households.push(Household { income, weight: 1 + share * rng.below(100), adults: 1, children: 0 })
+  expect_plain_score(households, plan_of("", "bracket a 10% above 0"), 2048)
+}
