@@ -57,7 +57,7 @@ pub type Cells {
   entries: List<Entry> = [],
   held: List<HeldBlock> = [],
   wide: List<Household> = [],  // These are held too, wherever their incomes are.
-  workspace: Workspace,
+  workspace: Box<Workspace>,   // The heap starts it on a cache line, and the stack doesn't.
   pub readonly weightless: Size = 0,
   pub readonly groups: List<Group>,  // by tenth, and complete once it's finished
 }
@@ -67,7 +67,7 @@ pub fn Cells.new(laws: Laws, windows: Windows) -> Cells {
     windows,
     places: places_outside(windows),
     ends: List.filled(family_count * (undecided + 1), u32(0)),
-    workspace: Workspace.new(),
+    workspace: Box.of(Workspace.new()),
     groups: List.filled(10, Group.empty(laws.step_count())),
   }
 }
@@ -133,8 +133,7 @@ fn Cells.pass_on(edit self, number: Size, laws: Laws) {
   edit block = @entries[start..start + sample.round_up(lanes)]
   block[sample..].fill(Entry { income: block[0].income })
   if cell.formula is some(formula) {
-    class = class_of(cell.family, cell.place)
-    if @workspace.tally(block, sample, class, formula, edit group.tally) is some(lowest) {
+    if @workspace.tally(block, sample, formula, edit group.tally) is some(lowest) {
       group.note_income(lowest)
       return
     }

@@ -34,10 +34,18 @@ fn Amount.end(self) -> Int { @start + @span }
 // Makes a column from two earlier ones. Dividing rounds down:
 //
 //     base + factor * ((source * rate + shift) / one).clamp(0, width)
-pub data Ramp { base: u32, factor: u16, source: u32, rate: u16, shift: Int, width: Int }
+pub data Ramp {
+  base: u32,
+  source: u32,
+  factor: u16,
+  rate: u16,
+  is_straight: Bool,  // The factor is one, and the clamp changes nothing.
+  shift: Int,
+  width: Int,
+}
 
 // `taxes` has the tax under each law, and none of them is further from zero than `largest_tax`.
-pub data Formula { ramps: List<Ramp>, taxes: List<Amount>, largest_tax: Int }
+pub data Formula { ramps: List<Ramp>, taxes: List<Amount>, largest_tax: Int, lowest_income: i32 }
 
 // The tax on the income up to `above` is `exact_below` ten-thousandths of a cent.
 data Rung { above: Int, rate: Rate, exact_below: Int }
@@ -67,7 +75,7 @@ pub fn Formula.of(class: Class, schedules: [Schedule]) -> Formula? {
     taxes.push(owed)
   }
 
-  Formula { ramps: builder.columns.keys(), taxes, largest_tax }
+  Formula { ramps: builder.columns.keys(), taxes, largest_tax, lowest_income: i32(class.lowest) }
 }
 
 // Stands for `(source * rate + shift) / one`, rounded down.
@@ -79,8 +87,9 @@ type Builder { class: Class, columns: Map<Ramp, u32> = Map() }
 // Returns `base + factor * line.clamp(0, most)`.
 fn Builder.add(edit self, base: Amount, line: Line, most: Int, factor: Rate = 1) -> Amount {
   exact_start = line.source.start * line.rate + line.shift
+  exact_end = exact_start + line.source.span * line.rate
   first = min(max(exact_start, 0) / one, most)
-  width = min(max(exact_start + line.source.span * line.rate, 0) / one, most) - first
+  width = min(max(exact_end, 0) / one, most) - first
   sum = Amount { ..base, start: base.start + factor * first, span: base.span + factor * width }
   if sum.span == base.span { return sum }
   if base.span == 0 and factor == 1 and line.rate == one and width == line.source.span {
@@ -92,6 +101,7 @@ fn Builder.add(edit self, base: Amount, line: Line, most: Int, factor: Rate = 1)
     factor: u16(factor),
     source: line.source.column,
     rate: u16(line.rate),
+    is_straight: factor == 1 and exact_start >= 0 and exact_end / one <= most,
     shift: exact_start - first * one,
     width,
   }

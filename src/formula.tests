@@ -16,6 +16,7 @@ fn expect_plain_taxes(class: Class, laws: [Law], incomes: [Int]) {
     var columns: List<Int> = [0, income - class.lowest]
     for ramp in formula.ramps {
       line = (columns[ramp.source] * ramp.rate + ramp.shift).floor_div(one)
+      if ramp.is_straight { expect line == line.clamp(0, ramp.width) * ramp.factor }
       columns.push(columns[ramp.base] + line.clamp(0, ramp.width) * ramp.factor)
     }
 

@@ -2,7 +2,7 @@
 //
 // The lanes are floats, because a fused multiply-add can scale and round in one instruction. Each
 // still holds a whole number exactly, and a block that's too large for that is turned away.
-import ./formula { Amount, Class, Formula, Ramp, first_ramp_column, income_column }
+import ./formula { Amount, Formula, Ramp, first_ramp_column, income_column }
 import ./tally { Shift, Side, Tally }
 import ./units { one }
 
@@ -30,17 +30,22 @@ const max_weighted_cents = 1 << 50
 // A hair over 1 / `one`. That takes a half away from zero, and is too little to move anything else.
 const per_one = 0.000_100_000_000_000_000_1
 
-// Scratch space, which is kept from block to block.
+// This is more than a block's whole weight. With it added to each weight, one sum counts the
+// households and weighs them.
+const mark = block_size << 32
+
+// Scratch space for a block, which is kept for the next one.
 pub type Workspace {
-  rows: RowCount = 0,
   weights: Column = zeros,
   whole_weights: Column = zeros,
   weight_fractions: Column = zeros,
-  paid: Column = zeros,  // each weighted tax under the latest law, plus `rounder`
+  rows: RowCount = 0,
   columns: List<Column> = [zeros, zeros],
 }
 
 pub fn Workspace.new() -> Workspace { Workspace {} }
+
+data Block { sample: Size, weight: Int, heaviest: Int, lowest_income: i32 }
 
 // Adds the first `sample` entries to the tally, and returns the lowest of their incomes. The rest
 // have to be padding, with one of those incomes. It adds nothing if it returns none.
@@ -48,61 +53,59 @@ pub fn Workspace.tally(
   edit self,
   entries: [Entry],
   sample: Size,
-  class: Class,
   formula: Formula,
   edit tally: Tally,
 ) -> i32? {
   require entries.size % lanes == 0, 0 < sample <= entries.size <= block_size
   require formula.taxes.size == tally.revenues.size
 
-  (weight, lowest_income) = @unpack(entries, i32(class.lowest))
-  if (weight / one + 1) * formula.largest_tax > max_weighted_cents { return none }
+  // The formula has usually left the cache since its cell's last block.
+  for at in 0..formula.ramps.size by 2 { formula.ramps.prefetch(at) }
+  for at in 0..formula.taxes.size by 2 { formula.taxes.prefetch(at) }
+
+  block = @unpack(entries, sample, formula.lowest_income)
+  if (block.weight / one + 1) * formula.largest_tax > max_weighted_cents { return none }
 
   @columns.grow_to(first_ramp_column + formula.ramps.size, zeros)
-  for at, ramp in formula.ramps {
-    made = first_ramp_column + at
-    fill_ramp(ramp, @rows, @columns[..made], edit @columns[made])
-  }
+  fill_ramps(formula.ramps, @rows, edit @columns)
 
-  everyone = Side { sample, weight }
   first = formula.taxes[0]
-  var latest = first, revenue = -@move_to(first).total
+  first_revenue = @revenue(first)
+  var latest = first, revenue = first_revenue
   tally.revenues[0] += revenue
   for step in 0..tally.steps.size {
     next = formula.taxes[step + 1]
     if next != latest {
-      gains = @move_to(next)
-      tally.steps[step] = tally.steps[step].plus(@shift(latest, next, gains, everyone))
-      (latest, revenue) = (next, revenue - gains.total)
+      next_revenue = @revenue(next)
+      @compare(block, latest, next, revenue - next_revenue, edit tally.steps[step])
+      (latest, revenue) = (next, next_revenue)
     }
 
     tally.revenues[step + 1] += revenue
   }
 
-  // Whoever would gain by going back to the first law is a loser.
   if latest != first {
-    back = @shift(latest, first, @move_to(first), everyone)
-    tally.overall = tally.overall.plus(Shift { winners: back.losers, losers: back.winners })
+    @compare(block, first, latest, first_revenue - revenue, edit tally.overall)
   }
 
   tally.sample += sample
-  tally.weight += weight
-  lowest_income
+  tally.weight += block.weight
+  block.lowest_income
 }
 
-// Returns the total weight and the lowest income.
-simd fn Workspace.unpack(edit self, entries: [Entry], start: i32) -> (Int, i32) {
+simd fn Workspace.unpack(edit self, entries: [Entry], sample: Size, start: i32) -> Block {
   require entries.size <= block_size, start >= 0
 
   @rows = entries.size / lanes
   edit incomes = @columns[income_column]
-  var total: Row = [0.0; lanes], lowest = [i32.max_value(); lanes]
+  var total: Row = [0.0; lanes], heaviest = [u32(0); lanes], lowest = [i32.max_value(); lanes]
   for row in 0..@rows {
     var income: Row = [0.0; lanes], weight: Row = [0.0; lanes]
     var whole: Row = [0.0; lanes], fraction: Row = [0.0; lanes]
     for k in 0..lanes {
       entry = entries[row * lanes + k]
       lowest[k] = min(lowest[k], entry.income)
+      heaviest[k] = max(heaviest[k], entry.weight)
       income[k] = F64(max(entry.income, 0) - start)
       weight[k] = F64(entry.weight)
       total[k] += weight[k]
@@ -114,110 +117,150 @@ simd fn Workspace.unpack(edit self, entries: [Entry], start: i32) -> (Int, i32) 
     @weights[row] = weight
     @whole_weights[row] = whole
     @weight_fractions[row] = fraction
-    @paid[row] = [rounder; lanes]
   }
 
-  var least = lowest[0]
-  for k in 0..lanes { least = min(least, lowest[k]) }
-  (sum_of(total), least)
+  var lowest_income = lowest[0], most = heaviest[0]
+  for k in 0..lanes { lowest_income = min(lowest_income, lowest[k]) }
+  for k in 0..lanes { most = max(most, heaviest[k]) }
+  Block { sample, weight: sum_of(total), heaviest: most, lowest_income }
 }
 
-simd fn fill_ramp(ramp: Ramp, rows: RowCount, earlier: [Column], edit column: Column) {
+simd fn fill_ramps(ramps: [Ramp], rows: RowCount, edit columns: [Column]) {
+  for at, ramp in ramps {
+    made = first_ramp_column + at
+    fill_ramp(ramp, rows, columns[..made], edit columns[made])
+  }
+}
+
+inline fn fill_ramp(ramp: Ramp, rows: RowCount, earlier: [Column], edit column: Column) {
   (base, source) = (earlier[ramp.base], earlier[ramp.source])
 
   // The half keeps every quotient further from a whole number than a float's error can take it.
   (slope, offset) = (F64(ramp.rate) * per_one, (F64(ramp.shift) + 0.5) * per_one)
   (width, factor) = (F64(ramp.width), F64(ramp.factor))
+  if ramp.is_straight {
+    fill(
+      rows,
+      edit column,
+      (row, k) => source[row][k].mul_add(slope, offset).floor() + base[row][k],
+    )
+  } else {
+    fill(rows, edit column, (row, k) => {
+      line = source[row][k].mul_add(slope, offset).floor()
+      lesser(greater(line, 0.0), width).mul_add(factor, base[row][k])
+    })
+  }
+}
+
+inline fn fill(rows: RowCount, edit column: Column, value: fn(Size, Size) -> F64) {
   for row in 0..rows {
     var values: Row = [0.0; lanes]
-    for k in 0..lanes {
-      line = source[row][k].mul_add(slope, offset).floor()
-      values[k] = lesser(greater(line, 0.0), width).mul_add(factor, base[row][k])
-    }
-
+    for k in 0..lanes { values[k] = value(row, k) }
     column[row] = values
   }
 }
 
-// What the households save from one law to the next, weighted. A loss is negative.
-data Gains { total: Int, least: Int, most: Int }
+// A sum that starts at `rounder` rounds each product as it takes it in.
+simd fn Workspace.revenue(self, tax: Amount) -> Int {
+  (start, column) = (F64(tax.start), @columns[tax.column])
+  var wholes: Row = [0.0; lanes], fractions: Row = [rounder; lanes]
+  for row in 0..@rows {
+    for k in 0..lanes {
+      owed = start + column[row][k]
+      wholes[k] = owed.mul_add(@whole_weights[row][k], wholes[k])
+      fractions[k] = owed.mul_add(@weight_fractions[row][k], fractions[k])
+    }
+  }
 
+  for k in 0..lanes { wholes[k] += fractions[k] - rounder }
+  sum_of(wholes)
+}
+
+// Adds the block's winners and losers to the shift. `cost` is the fall in its revenue.
+//
+// Usually they're all on one side, and none of them can beat that side's largest so far. Then the
+// block's totals are enough.
+inline fn Workspace.compare(
+  self,
+  block: Block,
+  from: Amount,
+  to: Amount,
+  cost: Int,
+  edit shift: Shift,
+) {
+  cut = from.start - to.start
+  (least, most) = if from.column == to.column { (0, 0) } else { @gap(from, to) }
+  if cut + least > 0 and block.is_within(cut + most, shift.winners.largest) {
+    block.join(edit shift.winners, cost)
+  } else if cut + most < 0 and block.is_within(-(cut + least), shift.losers.largest) {
+    block.join(edit shift.losers, -cost)
+  } else {
+    shift = shift.plus(@full_shift(from, to, cost))
+  }
+}
+
+inline fn Block.join(self, edit side: Side, cents: Int) {
+  side.sample += @sample
+  side.weight += @weight
+  side.cents += cents
+}
+
+// Whether no household's weighted change can exceed `largest`, if none's own exceeds `change`. The
+// two roundings add at most a cent.
+inline fn Block.is_within(self, change: Int, largest: i128) -> Bool {
+  i128(change) * @heaviest < largest * one
+}
+
+// Returns the least and the most by which one amount's column exceeds the other's.
+simd fn Workspace.gap(self, from: Amount, to: Amount) -> (Int, Int) {
+  (before, after) = (@columns[from.column], @columns[to.column])
+  var least: Row = [rounder; lanes], most: Row = [-rounder; lanes]
+  for row in 0..@rows {
+    for k in 0..lanes {
+      least[k] = lesser(least[k], before[row][k] - after[row][k])
+      most[k] = greater(most[k], before[row][k] - after[row][k])
+    }
+  }
+
+  (least_of(least), most_of(most))
+}
+
+// Returns the weighted tax, plus `rounder`.
 inline fn Workspace.weigh(self, tax: F64, row: Size, k: Size) -> F64 {
   require row < @rows, k < lanes
 
   tax.mul_add(@weight_fractions[row][k], tax.mul_add(@whole_weights[row][k], rounder))
 }
 
-// Makes this tax the one that's paid.
-simd fn Workspace.move_to(edit self, tax: Amount) -> Gains {
-  require tax.column < @columns.size
-
-  start = F64(tax.start)
-  var total: Row = [0.0; lanes], least: Row = [rounder; lanes], most: Row = [-rounder; lanes]
-  for row in 0..@rows {
-    var paid: Row = [0.0; lanes]
-    for k in 0..lanes {
-      paid[k] = @weigh(start + @columns[tax.column][row][k], row, k)
-      gain = @paid[row][k] - paid[k]
-      total[k] += gain
-      least[k] = lesser(least[k], gain)
-      most[k] = greater(most[k], gain)
-    }
-
-    @paid[row] = paid
-  }
-
-  Gains {
-    total: sum_of(total),
-    least: combine(least, (a, b) => lesser(a, b)),
-    most: combine(most, (a, b) => greater(a, b)),
-  }
-}
-
 // Weighting never reverses the order of two taxes, so a weighted gain belongs to a winner.
-inline fn Workspace.shift(self, from: Amount, to: Amount, gains: Gains, everyone: Side) -> Shift {
-  if gains.least > 0 {
-    Shift { winners: Side { ..everyone, cents: gains.total, largest: gains.most } }
-  } else if gains.most < 0 {
-    Shift { losers: Side { ..everyone, cents: -gains.total, largest: -gains.least } }
-  } else {
-    @mixed_shift(from, to, gains)
-  }
-}
-
-simd fn Workspace.mixed_shift(self, from: Amount, to: Amount, gains: Gains) -> Shift {
+simd fn Workspace.full_shift(self, from: Amount, to: Amount, cost: Int) -> Shift {
   (before, after) = (@columns[from.column], @columns[to.column])
   (old_start, new_start) = (F64(from.start), F64(to.start))
-  var winners: Row = [0.0; lanes], winning_weight: Row = [0.0; lanes], won: Row = [0.0; lanes]
-  var losers: Row = [0.0; lanes], losing_weight: Row = [0.0; lanes]
+  var gains: Row = [0.0; lanes], least: Row = [0.0; lanes], most: Row = [0.0; lanes]
+  var winners: Row = [0.0; lanes], losers: Row = [0.0; lanes]
   for row in 0..@rows {
     for k in 0..lanes {
       (old_tax, new_tax) = (old_start + before[row][k], new_start + after[row][k])
-      weight = @weights[row][k]
-      count = lesser(weight, 1.0)
-      winners[k] += if new_tax < old_tax { count } else { 0.0 }
-      winning_weight[k] += if new_tax < old_tax { weight } else { 0.0 }
-      losers[k] += if new_tax > old_tax { count } else { 0.0 }
-      losing_weight[k] += if new_tax > old_tax { weight } else { 0.0 }
-      won[k] += greater(@weigh(old_tax, row, k) - @paid[row][k], 0.0)
+      marked = lesser(@weights[row][k], 1.0).mul_add(F64(mark), @weights[row][k])
+      winners[k] += if new_tax < old_tax { marked } else { 0.0 }
+      losers[k] += if new_tax > old_tax { marked } else { 0.0 }
+
+      gain = @weigh(old_tax, row, k) - @weigh(new_tax, row, k)
+      gains[k] += greater(gain, 0.0)
+      least[k] = lesser(least[k], gain)
+      most[k] = greater(most[k], gain)
     }
   }
 
-  cents = sum_of(won)
+  won = sum_of(gains)
   Shift {
-    winners: Side {
-      sample: sum_of(winners),
-      weight: sum_of(winning_weight),
-      cents,
-      largest: max(gains.most, 0),
-    },
-    losers: Side {
-      sample: sum_of(losers),
-      weight: sum_of(losing_weight),
-      cents: cents - gains.total,
-      largest: max(-gains.least, 0),
-    },
+    winners: side_of(sum_of(winners), won, most_of(most)),
+    losers: side_of(sum_of(losers), won - cost, -least_of(least)),
   }
+}
+
+inline fn side_of(marked_weight: Int, cents: Int, largest: Int) -> Side {
+  Side { sample: marked_weight / mark, weight: marked_weight % mark, cents, largest }
 }
 
 // Each of these is one instruction, which `min` and `max` aren't, since they allow for NaN.
@@ -230,6 +273,8 @@ inline fn greater(a: F64, b: F64) -> F64 {
 }
 
 inline fn sum_of(row: Row) -> Int { combine(row, (a, b) => a + b) }
+inline fn least_of(row: Row) -> Int { combine(row, (a, b) => lesser(a, b)) }
+inline fn most_of(row: Row) -> Int { combine(row, (a, b) => greater(a, b)) }
 
 inline fn combine(row: Row, join: fn(F64, F64) -> F64) -> Int {
   var eight = [0.0; 8], four = [0.0; 4], two = [0.0; 2]

@@ -1,5 +1,5 @@
 import random
-import ./formula { Schedule, max_cents }
+import ./formula { Class, Schedule, max_cents }
 import ./generate
 import ./household { Household }
 import ./plan { Plan }
@@ -11,13 +11,18 @@ fn law(text: Str) -> Law { Law.of(rules_file.parse(text)) }
 
 const any_couple = Class { adults: 2, children: 1, lowest: 0, highest: max_cents }
 
+fn nudge_largest(edit shift: Shift, cents: Int) {
+  shift.winners.largest = max(shift.winners.largest + cents, 0)
+  shift.losers.largest = max(shift.losers.largest + cents, 0)
+}
+
 // Returns whether the lanes took the block.
 fn check_block(entries: [Entry], class: Class, laws: [Law]) -> Bool {
   schedules = laws.map(rules => Schedule.of(rules))
   formula = Formula.of(class, schedules) else panic("the test's reliefs fit")
   var block = copy entries, workspace = Workspace.new(), tally = Tally.empty(laws.size - 1)
   block.grow_to(entries.size.round_up(lanes), Entry { income: entries[0].income })
-  lowest = workspace.tally(block, entries.size, class, formula, edit tally) else {
+  lowest = workspace.tally(block, entries.size, formula, edit tally) else {
     expect tally == Tally.empty(laws.size - 1)
     return false
   }
@@ -31,6 +36,17 @@ fn check_block(entries: [Entry], class: Class, laws: [Law]) -> Bool {
 
   expect tally == plain_tally(households, laws)
   expect lowest == entries.map(entry => entry.income).min()
+
+  // The shortcut depends on the largest changes so far, so try it with those on either side.
+  for nudge in -2..=2 {
+    var earlier = copy tally
+    for edit shift in earlier.steps { nudge_largest(edit shift, nudge) }
+    nudge_largest(edit earlier.overall, nudge)
+    both = earlier.plus(tally)
+    expect workspace.tally(block, entries.size, formula, edit earlier) == lowest
+    expect earlier == both
+  }
+
   true
 }
 
@@ -78,4 +94,9 @@ test "a block that could lose a cent is turned away" {
       expect check_block(block, any_couple, order) == fits
     }
   }
+}
+
+test "a tax that turns into a refund can gain a cent from each rounding" {
+  laws = [law("bracket a 100% above 0"), law("credit b 0.01 per household refundable")]
+  expect check_block([Entry { income: 1, weight: 5000 }], any_couple, laws)
 }
