@@ -1,5 +1,6 @@
 // Deals households into cells, each for one size of household, one tenth and one band of income,
 // and tallies a cell whenever it has a block of them. Those whose tenth isn't known yet are held.
+import hint
 import ./buckets { Band, Bucket, band_count, bucket_count }
 import ./cutoffs { Census, Cutoffs, Ruler, Windows }
 import ./formula { Class, Formula, Schedule }
@@ -9,7 +10,6 @@ import ./rows { Family, Rows, family_count, household_of }
 import ./score { Group }
 import ./tax { Law }
 import ./tenths { Tenth }
-import ./units { Income, Weight }
 
 // The laws to compare, in the two forms that they're needed in.
 pub type Laws { plain: List<Law>, schedules: List<Schedule> }
@@ -31,33 +31,41 @@ fn place_of(tenth: Tenth, bucket: Bucket) -> Place {
   u16(tenth * band_count + buckets.band_of(bucket))
 }
 
-data Cell { family: Family, place: Place, formula: Formula? }
+// A family and a place as one number.
+type Cell = Int where 0 <= it < cell_count
+const cell_count = family_count * (undecided + 1)
 
-fn key_of(family: Family, place: Place) -> Size { Int(family) * (undecided + 1) + place }
+fn cell_of(family: Family, place: Place) -> Cell { Int(family) * (undecided + 1) + place }
+fn family_in(cell: Cell) -> Family { u8(cell / (undecided + 1)) }
+fn place_in(cell: Cell) -> Place { u16(cell % (undecided + 1)) }
 
-fn class_of(family: Family, place: Place) -> Class {
-  (lowest, highest) = buckets.band_incomes(place % band_count)
+fn class_of(cell: Cell) -> Class {
+  (lowest, highest) = buckets.band_incomes(place_in(cell) % band_count)
   Class {
-    adults: rows.adults_of(family),
-    children: rows.children_of(family),
+    adults: rows.adults_of(family_in(cell)),
+    children: rows.children_of(family_in(cell)),
     lowest: max(lowest, 0),
     highest: min(highest, formula.max_cents),
   }
 }
 
-data HeldBlock { family: Family, entries: List<Entry> }
+// Some of a cell's entries. They start at a multiple of `block_size`, and there's at least one.
+data Block { cell: Cell, end: Size }
 
-// Each cell has the block of `entries` with its own number. `ends` has the position after a cell's
-// last entry, by its key, or zero if the cell has never been used.
+fn Block.start(self) -> Size { (@end - 1) / block_size * block_size }
+
 pub type Cells {
   pub readonly windows: Windows,
   places: List<Place>,  // by bucket
-  ends: List<u32>,
-  cells: List<Cell> = [],
   entries: List<Entry> = [],
-  held: List<HeldBlock> = [],
+  ends: List<u32>,  // by cell: the end of the block that it's filling, or zero if it has none
+  used: List<Cell> = [],  // the cells that have a block to fill
+  full: List<Block> = [],  // waiting to be tallied
+  held: List<Block> = [],  // waiting for their tenths
+  free: List<Size> = [],  // the starts of blocks that can be used again
   wide: List<Household> = [],  // These are held too, wherever their incomes are.
-  workspace: Box<Workspace>,   // The heap starts it on a cache line, and the stack doesn't.
+  formulas: Map<Cell, Formula?> = Map(),
+  workspace: Box<Workspace>,  // The heap starts it on a cache line, and the stack doesn't.
   pub readonly weightless: Size = 0,
   pub readonly groups: List<Group>,  // by tenth, and complete once it's finished
 }
@@ -66,7 +74,7 @@ pub fn Cells.new(laws: Laws, windows: Windows) -> Cells {
   Cells {
     windows,
     places: places_outside(windows),
-    ends: List.filled(family_count * (undecided + 1), u32(0)),
+    ends: List.filled(cell_count, u32(0)),
     workspace: Box.of(Workspace.new()),
     groups: List.filled(10, Group.empty(laws.step_count())),
   }
@@ -81,126 +89,175 @@ fn places_outside(windows: Windows) -> List<Place> {
   places
 }
 
+// Full blocks wait for the end of the batch, since dealing and tallying each fill the cache.
 pub fn Cells.deal(edit self, batch: Rows, laws: Laws) {
-  for at in 0..batch.size {
-    @add(batch.entries[at], batch.families[at], @places[batch.buckets[at]], laws)
+  var at: Size = 0
+  loop {
+    at = deal_while_room(batch, at, @places, edit @ends, edit @entries)
+    if at == batch.size { break }
+    @add(batch.entries[at], cell_of(batch.families[at], @places[batch.buckets[at]]))
+    at += 1
   }
 
+  @tally_full_blocks(laws)
   @wide.extend(batch.wide)
   @weightless += batch.weightless
 }
 
-inline fn Cells.add(edit self, entry: Entry, family: Family, place: Place, laws: Laws) {
-  var end = @ends[key_of(family, place)]
-  if end % block_size == 0 { end = @start_block(family, place, laws) }
-  @entries[end] = entry
-  @ends[key_of(family, place)] = end + 1
+// Returns the first row whose cell needs a new block. Apart from its caller, this loop has enough
+// registers.
+fn deal_while_room(
+  batch: Rows,
+  from: Size,
+  places: [Place],
+  edit ends: [u32],
+  edit entries: [Entry],
+) -> Size {
+  require places.size == bucket_count, ends.size == cell_count, entries.size <= u32.max_value()
+
+  hint.no_inline()
+
+  for at in from..batch.size {
+    cell = cell_of(batch.families[at], places[batch.buckets[at]])
+    end = ends[cell]
+    if end % block_size == 0 { return at }
+    entries[end] = batch.entries[at]
+    ends[cell] = end + 1
+  }
+
+  batch.size
 }
 
-// Empties a full cell, or makes a new one. Returns where its block starts.
-fn Cells.start_block(edit self, family: Family, place: Place, laws: Laws) -> u32 {
-  end = @ends[key_of(family, place)]
-  if end > 0 {
-    @pass_on(Int(end) / block_size - 1, laws)
-    return end - block_size
-  }
+inline fn Cells.add(edit self, entry: Entry, cell: Cell) {
+  var end = @ends[cell]
+  if end % block_size == 0 { end = @start_block(cell) }
+  @entries[end] = entry
+  @ends[cell] = end + 1
+}
 
-  formula = if place == undecided {
-    none
-  } else {
-    Formula.of(class_of(family, place), laws.schedules)
-  }
+// For a cell whose block is full, or that has none.
+fn Cells.start_block(edit self, cell: Cell) -> u32 {
+  hint.no_inline()
 
-  @cells.push(Cell { family, place, formula })
+  if @ends[cell] == 0 { @used.push(cell) } else { @set_aside(cell) }
+  if @free.pop() is some(start) { return u32(start) }
+
   @entries.grow_by(block_size, Entry {})
   u32(@entries.size - block_size)
 }
 
-fn Cells.contents(self, number: Size) -> [Entry] {
-  @entries[number * block_size..@ends[key_of(@cells[number].family, @cells[number].place)]]
+fn Cells.block_of(self, cell: Cell) -> Block { Block { cell, end: @ends[cell] } }
+
+fn Cells.set_aside(edit self, cell: Cell) {
+  block = @block_of(cell)
+  if place_in(cell) == undecided { @held.push(block) } else { @full.push(block) }
 }
 
-// Tallies or holds a cell's entries.
-fn Cells.pass_on(edit self, number: Size, laws: Laws) {
-  cell = @cells[number]
-  if cell.place == undecided {
-    @held.push(HeldBlock { family: cell.family, entries: @contents(number) })
-    return
-  }
-
-  (start, sample) = (number * block_size, @contents(number).size)
-  edit group = @groups[cell.place / band_count]
-  edit block = @entries[start..start + sample.round_up(lanes)]
-  block[sample..].fill(Entry { income: block[0].income })
-  if cell.formula is some(formula) {
-    if @workspace.tally(block, sample, formula, edit group.tally) is some(lowest) {
-      group.note_income(lowest)
-      return
+// Takes their blocks from the cells that it's asked to, however little is in them.
+fn Cells.close(edit self, should_close: fn(Cell) -> Bool) {
+  for cell in replace(edit @used, []) {
+    if should_close(cell) {
+      @set_aside(cell)
+      @ends[cell] = 0
+    } else {
+      @used.push(cell)
     }
   }
-
-  group.add(Group.of(block[..sample].map(entry => household_of(entry, cell.family)), laws.plain))
 }
 
-inline fn Cells.each_held(self, visit: fn(Income, Weight)) {
-  for block in @held {
-    for entry in block.entries { visit(entry.income, entry.weight) }
+fn Cells.tally_full_blocks(edit self, laws: Laws) {
+  while @full.pop() is some(block) {
+    @tally(block, laws)
+    @free.push(block.start())
   }
+}
 
-  for number, cell in @cells {
-    if cell.place != undecided { continue }
-    for entry in @contents(number) { visit(entry.income, entry.weight) }
+fn Cells.tally(edit self, block: Block, laws: Laws) {
+  (cell, sample) = (block.cell, block.end - block.start())
+  edit group = @groups[place_in(cell) / band_count]
+  edit entries = @entries[block.start()..block.end.round_up(lanes)]
+  entries[sample..].fill(Entry { income: entries[0].income })
+
+  found = @formulas.get_or_insert_by(cell, () => Formula.of(class_of(cell), laws.schedules))
+  if found is some(formula)
+      and @workspace.tally(entries, sample, formula, edit group.tally) is some(lowest) {
+    group.note_income(lowest)
+  } else {
+    for entry in entries[..sample] {
+      group.add_household(household_of(entry, family_in(cell)), laws.plain)
+    }
   }
+}
 
-  for household in @wide { visit(household.income, household.weight) }
+inline fn Cells.each_held(self, visit: fn(Entry)) {
+  open = @used.filter(cell => place_in(cell) == undecided).map(cell => @block_of(cell))
+  for block in @held + open {
+    for entry in @entries[block.start()..block.end] { visit(entry) }
+  }
 }
 
 pub fn Cells.census(self) -> Census {
   var census = Census.new()
   for tenth, group in @groups { census.settled[tenth] = group.tally.weight }
-  for number, cell in @cells {
-    if cell.place == undecided { continue }
-    census.settled[cell.place / band_count] += @contents(number).sum(entry => Int(entry.weight))
+  for cell in @used {
+    if place_in(cell) == undecided { continue }
+    block = @block_of(cell)
+    census.settled[place_in(cell) / band_count] += total_weight(@entries[block.start()..block.end])
   }
 
-  @each_held((income, weight) => census.hold(buckets.of_income(income), weight))
+  @each_held(entry => census.hold(buckets.of_lane(entry.income), entry.weight))
+  for household in @wide {
+    census.hold(buckets.of_income(household.income), household.weight)
+  }
+
   census
+}
+
+simd fn total_weight(entries: [Entry]) -> Int {
+  require entries.size <= block_size
+
+  var total = 0
+  for entry in entries { total += entry.weight }
+  total
 }
 
 // Adds each held household's weight to its part of the ruler.
 pub fn Cells.weigh(self, ruler: Ruler, edit weights: [i128]) {
-  @each_held((income, weight) => {
-    if ruler.part_of(income) is some(part) { weights[part] += weight }
+  @each_held(entry => {
+    if ruler.part_of(entry.income) is some(part) { weights[part] += entry.weight }
   })
+
+  for household in @wide {
+    if ruler.part_of(household.income) is some(part) { weights[part] += household.weight }
+  }
 }
 
-// Settles the held blocks' households that are outside these windows.
+// Settles the held households that are outside these windows.
 pub fn Cells.narrow(edit self, windows: Windows, laws: Laws) {
   (@windows, @places) = (windows, places_outside(windows))
   @deal_held(laws, (places, income) => places[buckets.of_lane(income)])
 }
 
 inline fn Cells.deal_held(edit self, laws: Laws, place_for: fn([Place], i32) -> Place) {
-  var blocks = replace(edit @held, [])
-  while blocks.pop() is some(block) {
-    for entry in block.entries {
-      @add(entry, block.family, place_for(@places, entry.income), laws)
+  @close(cell => place_in(cell) == undecided)
+  for block in replace(edit @held, []) {
+    family = family_in(block.cell)
+    for at in block.start()..block.end {
+      entry = @entries[at]
+      @add(entry, cell_of(family, place_for(@places, entry.income)))
     }
+
+    @free.push(block.start())
+    @tally_full_blocks(laws)
   }
 }
 
 // Settles the held households, and tallies what's left in the cells.
 pub fn Cells.finish(edit self, cutoffs: Cutoffs, laws: Laws) {
-  for number in 0..@cells.size {
-    if @cells[number].place == undecided { @pass_on(number, laws) }
-  }
-
   @deal_held(laws, (_, income) => place_of(cutoffs.tenth_of(income), buckets.of_lane(income)))
-  for number in 0..@cells.size {
-    if @cells[number].place != undecided { @pass_on(number, laws) }
-  }
-
-  for tenth, members in @wide.group_by(household => cutoffs.tenth_of(household.income)) {
-    @groups[tenth].add(Group.of(members, laws.plain))
+  @close(_ => true)
+  @tally_full_blocks(laws)
+  for household in @wide {
+    @groups[cutoffs.tenth_of(household.income)].add_household(household, laws.plain)
   }
 }

@@ -12,14 +12,14 @@ pub type Forecast { count: Size = 0, next_review: Size = first_review, squared_w
 
 pub fn Forecast.new() -> Forecast { Forecast {} }
 
-// Each time that the sample has grown by half, this returns the doubt for `Windows.narrowed`.
+// Each time that the sample has doubled, this returns the doubt for `Windows.narrowed`.
 pub fn Forecast.add(edit self, rows: Rows) -> F64? {
   @count += rows.size + rows.wide.size
   @squared_weights += squared_weights(rows.entries[..rows.size])
   for household in rows.wide { @squared_weights += F64(household.weight).powi(2) }
   if @count < @next_review { return none }
 
-  @next_review = @count + @count / 2
+  @next_review = 2 * @count
   standard_errors * @squared_weights.sqrt()
 }
 

@@ -13,7 +13,7 @@ pub fn Group.empty(step_count: Size) -> Group {
   Group { lowest_income: none, tally: Tally.empty(step_count) }
 }
 
-pub fn Group.of(households: [Household], laws: [Law]) -> Group {
+fn Group.of(households: [Household], laws: [Law]) -> Group {
   require laws.size > 0
 
   lowest_income = households.min_by(household => household.income)?.income
@@ -22,6 +22,11 @@ pub fn Group.of(households: [Household], laws: [Law]) -> Group {
 
 pub fn Group.note_income(edit self, income: Income) {
   @lowest_income = min(@lowest_income else income, income)
+}
+
+pub fn Group.add_household(edit self, household: Household, laws: [Law]) {
+  @note_income(household.income)
+  @tally.add_household(household, laws)
 }
 
 pub fn Group.add(edit self, other: Group) {

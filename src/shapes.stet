@@ -193,6 +193,7 @@ simd fn Shapes.gather(
       }
 
       at[run] += size
+      bytes.prefetch(at[run] + 4 * line_size)
     }
 
     staged += run_count

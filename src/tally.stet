@@ -88,6 +88,38 @@ pub fn Tally.contributions(self) -> List<i128> {
   costs
 }
 
+// For a household that doesn't fit in a vector lane. Each of its taxes is worked out once.
+pub fn Tally.add_household(edit self, household: Household, laws: [Law]) {
+  require laws.size == @revenues.size
+
+  first = Bill.of(household, laws[0])
+  var latest = first
+  @revenues[0] += first.weighted
+  for step in 0..@steps.size {
+    next = Bill.of(household, laws[step + 1])
+    @revenues[step + 1] += next.weighted
+    @steps[step].record(household, latest, next)
+    latest = next
+  }
+
+  @overall.record(household, first, latest)
+  @sample += 1
+  @weight += household.weight
+}
+
+data Bill { tax: i128, weighted: i128 }
+
+fn Bill.of(household: Household, law: Law) -> Bill {
+  tax = law.tax(household)
+  Bill { tax, weighted: weighted(tax, household) }
+}
+
+fn Shift.record(edit self, household: Household, before: Bill, after: Bill) {
+  gain = before.weighted - after.weighted
+  if after.tax < before.tax { @winners = @winners.plus(Side.of(household, gain)) }
+  if after.tax > before.tax { @losers = @losers.plus(Side.of(household, -gain)) }
+}
+
 // Works through the households one at a time.
 pub fn plain_tally(households: [Household], laws: [Law]) -> Tally {
   require laws.size > 0

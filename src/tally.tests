@@ -45,3 +45,9 @@ test "the tallies of two groups add up to the tally of both" (
   expect plain_tally(first, laws()).plus(plain_tally(second, laws())) == together
   expect Tally.empty(2).plus(together) == together
 }
+
+test "adding households one at a time gives the plain tally" (households: List<Household>) {
+  var tally = Tally.empty(2)
+  for household in households { tally.add_household(household, laws()) }
+  expect tally == plain_tally(households, laws())
+}
