@@ -5,10 +5,16 @@
 import ./units { Income }
 
 const per_doubling = 1024
-const per_band = per_doubling / 4
 
 pub const bucket_count = 13 * per_doubling + 1
-pub const band_count = (bucket_count - 1) / per_band + 1
+
+// Each band costs memory, and each bracket or phase-out that begins inside one costs time. Most of
+// those begin from $8,000 to $1.3 million, so there the bands are a quarter of a doubling wide.
+const band_starts: List<Int> = [0]
+  + List.filled_by(28, at => 2 * per_doubling + at * per_doubling / 4)
+  + List.filled_by(4, at => (9 + at) * per_doubling)
+
+pub const band_count = 1 + 28 + 4
 
 pub type Bucket = Int where 0 <= it < bucket_count
 pub type Band = Int where 0 <= it < band_count
@@ -33,9 +39,14 @@ pub fn highest_income(bucket: Bucket) -> Income {
   if bucket + 1 == bucket_count { units.max_cents } else { lowest_income(bucket + 1) - 1 }
 }
 
-pub fn band_of(bucket: Bucket) -> Band { bucket / per_band }
+const bands: List<u8> = List.filled_by(bucket_count, bucket => {
+  u8(band_starts.partition_point(start => start <= bucket) - 1)
+})
+
+pub fn band_of(bucket: Bucket) -> Band { Int(bands[bucket]) }
 
 // Returns the band's lowest and highest incomes.
 pub fn band_incomes(band: Band) -> (Income, Income) {
-  (lowest_income(band * per_band), highest_income(min((band + 1) * per_band, bucket_count) - 1))
+  end = band_starts.get(band + 1) else bucket_count
+  (lowest_income(band_starts[band]), highest_income(end - 1))
 }
