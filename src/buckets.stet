@@ -22,7 +22,7 @@ pub type Band = Int where 0 <= it < band_count
 // A float's exponent and first ten digits are the logarithm that's wanted, in one instruction.
 pub inline fn of_lane(income: i32) -> u16 {
   steps = F32(max(income >> 8, -1) + 1 + per_doubling)
-  u16.wrap((steps.bits() >> 13) -% (F32(per_doubling).bits() >> 13))
+  u16((steps.bits() >> 13) - (F32(per_doubling).bits() >> 13))
 }
 
 pub fn of_income(income: Income) -> Bucket {

@@ -1,6 +1,5 @@
 // Deals households into cells, each for one size of household, one tenth and one band of income,
 // and tallies a cell whenever it has a block of them. Those whose tenth isn't known yet are held.
-import hint
 import ./buckets { Band, Bucket, band_count, bucket_count }
 import ./cutoffs { Census, Cutoffs, Ruler, Windows }
 import ./formula { Class, Formula, Schedule }
@@ -104,8 +103,8 @@ pub fn Cells.deal(edit self, batch: Rows, laws: Laws) {
   @weightless += batch.weightless
 }
 
-// Returns the first row whose cell needs a new block. Apart from its caller, this loop has enough
-// registers.
+// Returns the first row whose cell needs a new block. Leaving the loop for that keeps its values
+// in registers.
 fn deal_while_room(
   batch: Rows,
   from: Size,
@@ -114,8 +113,6 @@ fn deal_while_room(
   edit entries: [Entry],
 ) -> Size {
   require places.size == bucket_count, ends.size == cell_count, entries.size <= u32.max_value()
-
-  hint.no_inline()
 
   for at in from..batch.size {
     cell = cell_of(batch.families[at], places[batch.buckets[at]])
@@ -137,8 +134,6 @@ inline fn Cells.add(edit self, entry: Entry, cell: Cell) {
 
 // For a cell whose block is full, or that has none.
 fn Cells.start_block(edit self, cell: Cell) -> u32 {
-  hint.no_inline()
-
   if @ends[cell] == 0 { @used.push(cell) } else { @set_aside(cell) }
   if @free.pop() is some(start) { return u32(start) }
 

@@ -36,6 +36,10 @@ pub fn Group.add(edit self, other: Group) {
 
 pub data Score { groups: List<Group>, total: Tally, weightless_rows: Size = 0 }
 
+pub spec fn Score.has_no_winners_or_losers(self) -> Bool {
+  @total.overall == Shift {} and every group in @groups { group.tally.overall == Shift {} }
+}
+
 pub fn Score.of_groups(take groups: List<Group>, step_count: Size) -> Score {
   var total = Tally.empty(step_count)
   for group in groups { total = total.plus(group.tally) }
@@ -44,11 +48,7 @@ pub fn Score.of_groups(take groups: List<Group>, step_count: Size) -> Score {
 
 // The plain version, which the tests compare the survey with.
 pub fn Score.of(tenths: Tenths, plan: Plan) -> Score {
-  // With nothing to introduce, there are no winners or losers in any tenth, or overall.
-  tested claim if plan.changes.is_empty() {
-    result.total.overall == Shift {}
-      and every group in result.groups { group.tally.overall == Shift {} }
-  }
+  claim if plan.changes.is_empty() { result.has_no_winners_or_losers() }
 
   groups = List.filled_by(10, tenth => Group.of(tenths.members(tenth), plan.laws))
   Score.of_groups(groups, plan.changes.size)

@@ -34,14 +34,15 @@ pub fn score<S: Copy + Owned, E: Copy>(
   scratch: S,
   read: concurrent fn(Size, edit S, edit Rows) fails E,
 ) -> Score? {
+  tested claim if succeeds and plan.changes.is_empty() and result is some(found) {
+    found.has_no_winners_or_losers()
+  }
+
   laws = Laws.of(plan.laws)
-  score_within(none, laws, piece_count, scratch, read) else score_within(
-    try find_windows(piece_count, scratch, read),
-    laws,
-    piece_count,
-    scratch,
-    read,
-  )
+  if score_within(none, laws, piece_count, scratch, read) is some(guessed) { return guessed }
+
+  windows = try find_windows(piece_count, scratch, read)
+  score_within(windows, laws, piece_count, scratch, read)
 }
 
 pub fn score_households(households: [Household], plan: Plan, piece_size: Size = 4096) -> Score {

@@ -111,3 +111,20 @@ test "a late household may move the cutoffs to any side of their windows' edges"
   households.push(Household { income, weight: 1 + share * rng.below(100), adults: 1, children: 0 })
   expect_plain_score(households, plan_of("", "bracket a 10% above 0"), 2048)
 }
+
+test "cores whose guesses differ add up to the plain score" {
+  (households, plan) = (crowd(4), usual_plan())
+  laws = Laws.of(plan.laws)
+  var shares = List.filled_by(3, _ => {
+    Share { cells: Cells.new(laws, Windows.wide_open()), forecast: Forecast.new() }
+  })
+
+  // The last core gets too little to narrow its windows at all.
+  for at, piece in households.chunks(500).list() {
+    var rows = Rows.new()
+    for household in piece { rows.push(household) }
+    expect shares[if at == 7 { 2 } else { Int(at % 4 == 0) }].add(rows, laws)
+  }
+
+  expect finish(shares.map(share => share.cells), laws) == Score.of(Tenths.of(households), plan)
+}

@@ -110,3 +110,9 @@ assert f"The sample of {SAMPLE * COPIES:,} " in summary, report
 assert [row[0] for row in cents_by_row(provision_table)] == contributions, report
 assert [row[-4:-1] for row in cents_by_row(revenue_table)] == revenues, report
 assert cents_by_row(winners_table) == sides, report
+
+# In order of income, the first pieces of the file are no guide to where the tenths start.
+ranked = sorted(zip(households, rows.splitlines(keepends=True)), key=lambda pair: pair[0][1])
+with open("sample", "w") as file:
+    file.write("weight,income,adults,children\n" + "".join(row * COPIES for _, row in ranked))
+assert subprocess.check_output([os.environ["PROGRAM"], *files], text=True) == report
