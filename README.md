@@ -65,13 +65,34 @@ tax from the brackets, and its final tax times its weight. The rest is exact add
 
 ## Speed
 
-Households are tallied in SIMD passes on all cores. On four cores, the example's rules take about
-0.05 s for a million households and 0.5 s for ten million, in 450 MB of memory. That's about twelve
-times as fast as the plain version. `python3 examples/make_households.py 1000000` prints such a file.
+On four cores with AVX-512, forty million households (1.1 GB) and a proposal of fifteen provisions
+take about 0.2 s, in 21 MB of memory. With only AVX2 they take 0.3 s. To time that:
 
-An income over $10 million, a weight over 200,000 or a household of over 20 adults or children
-doesn't fit a vector lane, and is worked out by the plain version. So is every household, if an
-allowance or credit, or the refundable credits together, exceed $500,000.
+    python3 bench/make_households.py 40000000 > tmp/households.csv
+    time tmp/scorekeeper tmp/households.csv bench/current.rules bench/proposal.rules
+
+The file is read once, a piece at a time, and nothing is sorted.
+
+1. Each core reads its own pieces ([pieces](src/pieces.stet)). A line with the same punctuation as
+   an earlier one takes a few vector instructions ([shapes](src/shapes.stet)).
+2. Households are dealt into cells by size, tenth and band of income ([cells](src/cells.stet)). In
+   one cell, all the laws come down to a short [formula](src/formula.stet), which SIMD passes apply
+   to a block at a time ([lanes](src/lanes.stet)).
+3. The households so far show roughly where the tenths will start. Only those near a boundary are
+   held until it's known exactly ([survey](src/survey.stet), [cutoffs](src/cutoffs.stet)).
+
+Other input gets the same answers, more slowly or in more memory.
+
+- If the start of the file is a poor guide to the rest, as when it's sorted by income, the file is
+  read twice more.
+- If a tenth starts among many equal or negative incomes, those households are all kept in memory.
+- A line of over 64 bytes, or with anything but ASCII, is read a byte at a time.
+- A pipe is read into memory whole. So is a file that needs the full CSV reader, for a mistake,
+  quotes or spaces around its numbers, or a line break inside a cell.
+- A household is kept in memory and worked out by itself if its income is beyond $21 million, its
+  weight is over 429,496, or it has over 15 adults or children. It's also worked out by itself if
+  its allowances and credits could come to over $21 million, or its block's weighted tax to over
+  $11 trillion.
 
 ## What's proved, and what's tested
 
@@ -79,19 +100,27 @@ Proved:
 
 - The provisions' contributions add up exactly to the cost, and the steps lead from current law to
   the proposal. Finding the provisions that differ is only tested.
-- The same rules, in any order, produce no winners or losers, in any tenth or overall.
-- Ranking loses, repeats and alters no household, and puts each in exactly one tenth, in order of
-  income. It never sees the rules. Where the boundaries fall is only tested.
-- In the plain version, nobody owes more than their income, and only a refundable credit pays out.
+- The same rules, in any order, leave no provision to introduce.
 - A cost, gain or loss gets a flag if it comes from too few sample households, or if one of them
   decides it. Counting those households and printing the mark are only tested.
 
+Proved of the plain version, which sorts the households and works through them one at a time. The
+command doesn't run it, but the tests compare the two.
+
+- The same rules produce no winners or losers, in any tenth or overall.
+- Ranking loses, repeats and alters no household, and puts each in exactly one tenth, in order of
+  income. It never sees the rules. Where the boundaries fall is only tested.
+- Nobody owes more than their income, and only a refundable credit pays out.
+
 Only tested:
 
-- Every total matches the plain version to the cent. The SIMD code is compared with it and with a
-  separate model on generated households and rules, and the built program with a version in Python
-  on two million households.
+- The command's tenths and totals match the plain version's to the cent, so that each household is
+  in exactly one tenth, and the same rules produce no winners or losers. The SIMD code is compared
+  with the plain version and with a separate model on generated households and rules, and the built
+  program with a version in Python on two million households, both mixed and sorted.
 - Gains less losses equal the cost.
 - Reading the files, and laying out the report.
 
-Overflow is either ruled out when the program is built or checked as it runs, so no total wraps.
+Overflow of a whole number is either ruled out when the program is built or checked as it runs, so
+no total wraps. The SIMD passes keep whole cents in floats, and check each block's size first. That
+this check keeps them exact is only tested.
