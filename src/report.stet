@@ -3,7 +3,7 @@ import unicode
 import ./figures { dollars }
 import ./flags { Flag, MinSample }
 import ./plan { Plan }
-import ./score { Score }
+import ./score { Group, Score }
 import ./tally { Shift, Side, Tally }
 
 pub data Report { plan: Plan, score: Score, min_sample: MinSample }
@@ -23,7 +23,13 @@ fn marked(figure: Str, flag: Flag?) -> Text {
   if flag is some(found) and figure != "-" { "{found.mark}{figure}" } else { figure }
 }
 
+spec fn is_starred(cell: [u8]) -> Bool { cell.get(0) == '*' }
+
 fn Report.total_cost_flag(self) -> Flag? {
+  claim if not @plan.changes.is_empty() and @score.total.overall.affected() < @min_sample {
+    result == :few_households
+  }
+
   if @plan.changes.is_empty() { none } else { flags.of_change(@score.total.overall, @min_sample) }
 }
 
@@ -75,6 +81,9 @@ fn Report.provisions(self) -> Text {
 }
 
 fn Report.provision_row(self, label: Str, cost: i128, shift: Shift) -> List<Text> {
+  // The cost is marked if the change reaches too few sample households, or none.
+  claim result.size == 5 and if shift.affected() < @min_sample { is_starred(result[1]) }
+
   [
     label,
     marked(dollars(cost), flags.of_change(shift, @min_sample)),
@@ -92,14 +101,21 @@ fn Report.revenue_by_tenth(self) -> Text {
     ],
   ]
 
-  for at, group in @score.groups {
-    lowest = if group.lowest_income is some(income) { dollars(income) } else { "-" }
-    cost_flag = flags.of_cost(group.tally.overall, group.tally.sample, @min_sample)
-    rows.push(@revenue_row("{at + 1}", lowest, group.tally, cost_flag))
-  }
-
+  for at, group in @score.groups { rows.push(@tenth_revenue_row("{at + 1}", group)) }
   rows.push(@revenue_row("All", "", @score.total, @total_cost_flag()))
   "Revenue, by tenth of income before tax\n" + format_table(rows)
+}
+
+fn Report.tenth_revenue_row(self, label: Str, group: Group) -> List<Text> {
+  // A tenth whose own sample is too small has both its revenues and its cost marked.
+  claim result.size == 8
+  claim if group.tally.sample < @min_sample {
+    every at in 4..7 { is_starred(result[at]) }
+  }
+
+  lowest = if group.lowest_income is some(income) { dollars(income) } else { "-" }
+  cost_flag = flags.of_cost(group.tally.overall, group.tally.sample, @min_sample)
+  @revenue_row(label, lowest, group.tally, cost_flag)
 }
 
 fn Report.revenue_row(self, label: Str, lowest: Str, group: Tally, cost_flag: Flag?) -> List<Text> {

@@ -1,0 +1,106 @@
+import random
+import ./generate
+import ./household { Household }
+import ./rules_file
+import ./tenths { Tenths }
+
+// The mark in front of each of a line's last few words, with a dot for none.
+fn marks(line: Str, count: Size) -> Text {
+  words = line.words().list()
+  words.last_items(count).map(word => mark_of(word)).join("")
+}
+
+fn mark_of(word: Str) -> Text {
+  if word[0] is '*' | '!' { word.first_bytes(1) } else { "." }
+}
+
+// Ten tenths of eight households, and a proposal that reaches none of them.
+fn unreached() -> Report {
+  households = List.filled_by(80, at => {
+    Household { income: 100_000 * at, weight: 10_000, adults: 1, children: 0 }
+  })
+
+  plan = Plan.of([], rules_file.parse("credit child 500 per child refundable"))
+  Report { plan, score: Score.of(Tenths.of(households), plan), min_sample: 30 }
+}
+
+test "a change that reaches nobody is marked, however large the sample" {
+  report = unreached()
+  expect report.summary().starts_with("The proposal costs *$0.00.\n")
+  expect report.provisions().lines()[2..].map(line => marks(line, 4)) == ["*...", "*..."]
+  expect marks(report.revenue_by_tenth().lines()[12], 4) == "..**"
+}
+
+test "a tenth that nothing reaches is marked by the size of its own sample" {
+  (min_sample, expected) = each((30, "****"), (9, "****"), (8, "...."))
+  table = Report { ..unreached(), min_sample }.revenue_by_tenth()
+  for line in table.lines()[2..12] { expect marks(line, 4) == expected }
+}
+
+// The marks that NOTES.md asks for, worked out without the flags module.
+data Marker { least: Int }
+
+fn Marker.is_few(self, side: Side) -> Bool { side.sample != 0 and side.sample < @least }
+
+fn Marker.revenue(self, group: Tally) -> Text {
+  if group.sample < @least { "*" } else { "." }
+}
+
+fn Marker.count(self, side: Side, group: Tally) -> Text {
+  if @is_few(side) { "*" } else { @revenue(group) }
+}
+
+fn Marker.amount(self, side: Side, group: Tally) -> Text {
+  if @count(side, group) == "*" { return "*" }
+  if side.largest > side.cents - side.largest { "!" } else { "." }
+}
+
+fn Marker.cost(self, shift: Shift, if_unreached: Str) -> Text {
+  sides = [shift.winners, shift.losers]
+  reached = sides.sum(side => side.sample)
+  size = (shift.winners.cents - shift.losers.cents).abs()
+  if reached == 0 { return if_unreached }
+  if reached < @least or sides.any(side => @is_few(side) and 2 * side.cents > size) { return "*" }
+  if sides.any(side => 2 * side.largest > size) { "!" } else { "." }
+}
+
+test "every figure has the mark that it should" (seed: u64, count: u8) {
+  var rng = random.new(seed)
+  (current, proposal) = generate.rules(edit rng, 0)
+  plan = Plan.of(current, proposal)
+  score = Score.of(Tenths.of(generate.households(edit rng, count + 1, 0)), plan)
+  marker = Marker { least: 1 + rng.below(1 << rng.below(7)) }
+  text = Report { plan, score, min_sample: marker.least }.text()
+  parts = text.split_text("\n\n").map(part => part.lines())
+  [summary, provisions, revenues, winners, _] = parts else panic("a report has five parts")
+
+  total = score.total
+  whole_cost = marker.cost(total.overall, if plan.changes.is_empty() { "." } else { "*" })
+  expect marks(summary[0], 1) == whole_cost
+  for at, side in [total.overall.winners, total.overall.losers] {
+    expect marks(summary[1 + at], 4) == "{marker.count(side, total)}..{marker.amount(side, total)}"
+  }
+
+  if not plan.changes.is_empty() {
+    for at, shift in total.steps + [total.overall] {
+      counts = marker.count(shift.winners, total) + marker.count(shift.losers, total)
+      expect marks(provisions[2 + at], 4) == "{marker.cost(shift, "*")}{counts}."
+    }
+  }
+
+  for at, group in score.groups.map(tenth => tenth.tally) + [total] {
+    revenue = marker.revenue(group)
+    cost = if at == 10 { whole_cost } else { marker.cost(group.overall, revenue) }
+
+    // An empty tenth has a dash for its average and its shares.
+    average = if group.sample == 0 { "." } else { cost }
+    expect marks(revenues[2 + at], 6) == "..{revenue}{revenue}{cost}{average}"
+
+    sides = [group.overall.winners, group.overall.losers].map(side => {
+      share = if group.sample == 0 { "." } else { marker.count(side, group) }
+      "{marker.count(side, group)}{share}.{marker.amount(side, group)}"
+    })
+
+    expect marks(winners[2 + at], 8) == sides.join("")
+  }
+}
