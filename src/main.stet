@@ -45,6 +45,9 @@ fn read_rules(file: cli.File) -> List<Provision> {
 
 // Keeps only a few pieces of the file in memory. Returns none for a pipe or an unusual file.
 fn score_in_place(path: Path, plan: Plan) -> Score? {
+  // A score only comes from a file that was seen not to change meanwhile.
+  claim if succeeds and result is not none { io.File.fail_if_changed returned _ }
+
   if io.stat(path)?.kind != :file { return none }
   file = io.open(path)
   file.fail_if_changed(() => {
@@ -53,6 +56,11 @@ fn score_in_place(path: Path, plan: Plan) -> Score? {
 }
 
 fn score_file(file: cli.File, plan: Plan) -> Score {
+  // The rows that the full CSV reader leaves out are all reported.
+  claim if succeeds {
+    every sample_file.parse(_) returned sample { result.weightless_rows == sample.weightless_rows }
+  }
+
   // Reading the file whole tries again if it has changed, and reports any other failure.
   if (score_in_place(file.path(), plan) catch _ { none }) is some(score) { return score }
 

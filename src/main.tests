@@ -1,4 +1,6 @@
 // These tests run the real main on a simulated machine.
+import sim
+import tasks
 import server/scenarios { CommandResult, run_command, start_command, write_file }
 
 const sample = """
@@ -99,6 +101,57 @@ test "a mistake stops the run, and names its file" with scenarios {
     write_file("nobody", "weight,income,adults,children\n0,1,1,1\n")
     expect run_command("nobody current proposal")
       == refusal(1, "nobody: no household has a weight above zero")
+  })
+}
+
+test "rows of weight zero are reported, whichever reader takes the file" with scenarios {
+  with_tool(() => {
+    // Spaces and quotes need the full CSV reader.
+    row = each("0,7,1,0", "0, 7, 1, 0", "\"0\",7,1,0")
+    write_file("more", sample + "\n{row}".repeat(40))
+    usual = run_command("sample current proposal").stdout
+    expect usual.contains("weight of zero: 1.")
+    expect run_command("more current proposal").stdout
+      == usual.replace("weight of zero: 1.", "weight of zero: 41.")
+  })
+}
+
+test "a bad row among good ones stops the run, and its line is named" with scenarios {
+  with_tool(() => {
+    (good, before) = ("1,2,3,4\n", each(0, 7, 60))
+    bad = each("1,2,3", "1,2,3,4,5", "1,2.001,3,4", "-1,2,3,4", "0,x,3,4", "1,2,3,256")
+    rows = good.repeat(before) + "{bad}\n" + good.repeat(60 - before)
+    write_file("bad", "weight,income,adults,children\n" + rows)
+    outcome = run_command("bad current proposal")
+    expect outcome.exit_code == 1 and outcome.stdout == ""
+    expect outcome.stderr.starts_with("scorekeeper: bad: line {before + 2}: ")
+  })
+}
+
+test "a file that's rewritten while it's read isn't scored as a mixture" with scenarios {
+  with_tool(() => {
+    expected = run_command("sample current proposal")
+
+    // These are the same households, but they'd be others under the old file's header.
+    rewritten = """
+      income,weight,adults,children
+      10000,60,1,1
+      50000,30,2,0
+      200000,10,2,0
+      5,0,1,0
+      """
+
+    (operation, ending) = (each(1..=20), each("", "\n"))
+    _ = tasks.sleep(2s)  // A change that keeps the size only shows in the file's time.
+    (outcome, rewrite) = sim.pause_at_file_operation(
+      operation,
+      1m,
+      () => run_command("sample current proposal"),
+      _ => write_file("sample", rewritten + ending),
+    )
+
+    expect outcome == expected
+    if operation == 20 { expect rewrite is none }  // So no operation was left out.
   })
 }
 
