@@ -1,5 +1,5 @@
 // The way from current law to the proposal, one provision at a time.
-import ./tax { Law, Provision }
+import ./tax { Law, Provision, has_unique_names }
 
 pub type Action = added | changed | repealed
 pub data Change { name: Text, action: Action }
@@ -14,12 +14,18 @@ pub type Plan {
   claim @laws.size == @changes.size + 1
 
 pub fn Plan.of(current: [Provision], proposal: [Provision]) -> Plan {
+  proved require has_unique_names(current)
+
   // The plan begins at current law and ends at the proposal, so no part of the cost is left over.
   claim result.laws[0] == Law.of(current)
   claim if not result.changes.is_empty() { result.laws[result.changes.size] == Law.of(proposal) }
 
-  // The same rules, in any order, leave nothing to introduce.
-  claim if has_same_rules(current, proposal) { result.changes.is_empty() }
+  // The changes name every provision that differs, and no other.
+  claim names_each_difference(result.changes, current, proposal)
+  claim every change in result.changes { is_difference(change, current, proposal) }
+
+  // The same rules, in any order, leave nothing to introduce. Rules that differ always do.
+  claim result.changes.is_empty() == has_same_rules(current, proposal)
 
   changes = find_changes(current, proposal)
   var laws: List<Law> = [Law.of(current)], crossings = List<Int>()
@@ -37,12 +43,32 @@ pub spec fn has_same_rules(a: [Provision], b: [Provision]) -> Bool {
   (every provision in a { b.has(provision) }) and (every provision in b { a.has(provision) })
 }
 
+spec fn names_each_difference(changes: [Change], a: [Provision], b: [Provision]) -> Bool {
+  every provision in a + b {
+    (a.has(provision) and b.has(provision)) or changes.any(change => change.name == provision.name)
+  }
+}
+
+spec fn is_difference(change: Change, current: [Provision], proposal: [Provision]) -> Bool {
+  was_there = current.any(rule => rule.name == change.name)
+  stays = proposal.any(rule => rule.name == change.name)
+  match change.action {
+    :added => stays and not was_there
+    :changed =>
+      was_there and proposal.any(rule => rule.name == change.name and not current.has(rule))
+    :repealed => was_there and not stays
+  }
+}
+
 fn has_name(provisions: [Provision], name: Str) -> Bool {
   provisions.any(provision => provision.name == name)
 }
 
 // Changes come in the proposal's order, and repeals follow in the order of current law.
 fn find_changes(current: [Provision], proposal: [Provision]) -> List<Change> {
+  proved require has_unique_names(current)
+  claim names_each_difference(result, current, proposal)
+  claim every change in result { is_difference(change, current, proposal) }
   claim if has_same_rules(current, proposal) { result.is_empty() }
 
   var changes = List<Change>()

@@ -10,8 +10,17 @@ import ./units { Cents, Rate }
 type BadLine { message: Text }
 
 pub fn parse(text: Str) -> List<Provision> {
+  claim if succeeds { tax.has_unique_names(result) }
+
+  // No rule is skipped: there's one for each line that has more than a comment.
+  claim if succeeds { result.size == lines_of(text).count(line => has_rule(line)) }
+
   var provisions = List<Provision>(), names = Set<Text>(), thresholds = Set<Int>()
-  for index, full_line in text.trim_prefix("\u{feff}").lines() {
+  for index, full_line in lines_of(text) {
+    invariant tax.has_unique_names(provisions)
+    invariant every earlier in provisions { names.has(earlier.name) }
+    invariant provisions.size == lines_of(text)[..index].count(earlier => has_rule(earlier))
+
     line = index + 1
 
     // A comment would swallow the rules after it, if a carriage return alone ended its line.
@@ -41,6 +50,10 @@ pub fn parse(text: Str) -> List<Provision> {
 
   provisions
 }
+
+fn lines_of(text: Str) -> List<Str> { text.trim_prefix("\u{feff}").lines() }
+
+spec fn has_rule(line: Str) -> Bool { not line.cut('#').0.word_list().is_empty() }
 
 const relief_form = "NAME DOLLARS per household|adult|child [less RATE above DOLLARS]"
 

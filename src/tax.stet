@@ -22,6 +22,12 @@ pub type Terms =
 // The name includes the kind, as in "child credit", and is unique within a set of rules.
 pub data Provision { name: Text, terms: Terms }
 
+pub spec fn has_unique_names(rules: [Provision]) -> Bool {
+  every later in 0..rules.size {
+    every earlier in 0..later { rules[earlier].name != rules[later].name }
+  }
+}
+
 // A set of rules, arranged in the order that they're applied.
 pub type Law {
   pub readonly allowances: List<Relief>,
