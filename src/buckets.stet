@@ -19,23 +19,57 @@ pub const band_count = 1 + 28 + 4
 pub type Bucket = Int where 0 <= it < bucket_count
 pub type Band = Int where 0 <= it < band_count
 
-// A float's exponent and first ten digits are the logarithm that's wanted, in one instruction.
+// The income at which a bucket starts. After the last bucket, it's above every income.
+pub spec fn edge(bucket: Int) -> Int {
+  opaque
+
+  if bucket <= 0 { return -units.max_cents }
+  if bucket >= bucket_count { return units.max_cents + 1 }
+  256 * ((per_doubling + bucket % per_doubling) * (1 << (bucket / per_doubling)) - per_doubling - 1)
+}
+
+pub proof fn edges_rise(lower: Int, higher: Int) {
+  about edge(lower), edge(higher)
+  claim if lower <= higher { edge(lower) <= edge(higher) }
+  claim edge(0) == -units.max_cents and edge(bucket_count) == units.max_cents + 1
+
+  decreases max(higher - lower, 0)
+
+  unfold edge(0)
+  unfold edge(bucket_count)
+  if lower < higher {
+    edges_rise(lower, higher - 1)
+    unfold edge(higher - 1)
+    unfold edge(higher)
+  }
+}
+
+// The bucket is a logarithm: the number of doublings, and then the next ten binary digits.
 pub inline fn of_lane(income: i32) -> u16 {
-  steps = F32(max(income >> 8, -1) + 1 + per_doubling)
-  u16((steps.bits() >> 13) - (F32(per_doubling).bits() >> 13))
+  claim result < bucket_count and edge(result) <= income < edge(result + 1)
+
+  steps = u32(max(income >> 8, -1) + 1 + per_doubling)
+  doublings = u32((steps / (2 * per_doubling)).bit_width())
+  u16(doublings * per_doubling + (steps >> doublings) - per_doubling)
 }
 
 pub fn of_income(income: Income) -> Bucket {
+  claim edge(result) <= income < edge(result + 1)
+
   Int(of_lane(i32(income.clamp(-1, Int(i32.max_value())))))
 }
 
 pub fn lowest_income(bucket: Bucket) -> Income {
+  claim result == edge(bucket)
+
   if bucket == 0 { return -units.max_cents }
   steps = (per_doubling + bucket % per_doubling) << (bucket / per_doubling)
   (steps - per_doubling - 1) << 8
 }
 
 pub fn highest_income(bucket: Bucket) -> Income {
+  claim result + 1 == edge(bucket + 1)
+
   if bucket + 1 == bucket_count { units.max_cents } else { lowest_income(bucket + 1) - 1 }
 }
 
