@@ -67,6 +67,7 @@ pub type Cells {
   workspace: Box<Workspace>,  // The heap starts it on a cache line, and the stack doesn't.
   pub readonly weightless: Size = 0,
   pub readonly groups: List<Group>,  // by tenth, and complete once it's finished
+  pub readonly dealt: ProofOnly<List<Household>> = proof_only([]),
 }
 
 pub fn Cells.new(laws: Laws, windows: Windows) -> Cells {
@@ -81,9 +82,10 @@ pub fn Cells.new(laws: Laws, windows: Windows) -> Cells {
 
 fn places_outside(windows: Windows) -> List<Place> {
   var places = List<Place>.filled(bucket_count, undecided)
-  windows.each_gap((tenth, start, end) => {
+  for tenth in 0..10 {
+    (start, end) = windows.gap(tenth)
     for bucket in start..end { places[bucket] = place_of(tenth, bucket) }
-  })
+  }
 
   places
 }
@@ -101,6 +103,7 @@ pub fn Cells.deal(edit self, batch: Rows, laws: Laws) {
   @tally_full_blocks(laws)
   @wide.extend(batch.wide)
   @weightless += batch.weightless
+  @dealt = proof_only(@dealt + batch.households())
 }
 
 // Returns the first row whose cell needs a new block. Leaving the loop for that keeps its values
@@ -193,11 +196,11 @@ inline fn Cells.each_held(self, visit: fn(Entry)) {
 
 pub fn Cells.census(self) -> Census {
   var census = Census.new()
-  for tenth, group in @groups { census.settled[tenth] = group.tally.weight }
+  for tenth, group in @groups { census.settle(tenth, group.tally.weight) }
   for cell in @used {
     if place_in(cell) == undecided { continue }
     block = @block_of(cell)
-    census.settled[place_in(cell) / band_count] += total_weight(@entries[block.start()..block.end])
+    census.settle(place_in(cell) / band_count, total_weight(@entries[block.start()..block.end]))
   }
 
   @each_held(entry => census.hold(buckets.of_lane(entry.income), entry.weight))

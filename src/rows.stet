@@ -31,6 +31,12 @@ pub type Rows {
   pub readonly weightless: Size = 0,  // how many were left out for a weight of zero
 } where size <= entries.size and buckets.size == entries.size and families.size == entries.size
 
+pub spec fn Rows.narrow(self) -> [Household] {
+  range_list(0, @size).map(at => household_of(@entries[at], @families[at]))
+}
+
+pub spec fn Rows.households(self) -> [Household] { @narrow() + @wide }
+
 pub fn Rows.new() -> Rows { Rows {} }
 
 pub fn Rows.clear(edit self) {

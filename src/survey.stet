@@ -6,7 +6,7 @@ import cores
 import parallel
 import ./buckets
 import ./cells { Cells, Laws }
-import ./cutoffs { Census, Cutoffs, Windows }
+import ./cutoffs { Census, Cutoffs, Search, Windows, cutoff_count }
 import ./forecast { Forecast }
 import ./household { Household }
 import ./plan { Plan }
@@ -109,7 +109,9 @@ fn find_windows<S: Copy + Owned, E: Copy>(
     },
   )
 
-  Windows.wide_open().narrowed(Census.sum(shares), 0.0)
+  var whole = Census.new()
+  for census in shares { whole.add(census) }
+  Windows.wide_open().narrowed(whole, 0.0)
 }
 
 // Gives each core a value from `start`, and has it `add` pieces to that until none are left. If
@@ -144,17 +146,15 @@ fn share_out<T: Copy + Owned, S: Copy + Owned, E: Copy>(
 }
 
 fn finish(take shares: List<Cells>, laws: Laws) -> Score? {
-  census = Census.sum(parallel.map(shares, cells => cells.census()))
-  var unsettled = Windows.wide_open()
+  var census = Census.new(), unsettled = Windows.wide_open()
+  for part in parallel.map(shares, cells => cells.census()) { census.add(part) }
   for cells in shares { unsettled = unsettled.overlap(cells.windows) }
   windows = try unsettled.narrowed(census, 0.0)
 
   shares.parallel_each((_, edit cells) => cells.narrow(windows, laws))
-  cutoffs = Cutoffs.find(windows, census, ruler => {
-    var weights = List.filled(ruler.part_count(), i128(0))
-    for cells in shares { cells.weigh(ruler, edit weights) }
-    weights
-  })
+  cutoffs = Cutoffs {
+    incomes: parallel.filled_by(cutoff_count, at => find_cutoff(at, shares, windows, census)),
+  }
 
   shares.parallel_each((_, edit cells) => cells.finish(cutoffs, laws))
   var groups = List.filled(10, Group.empty(laws.step_count()))
@@ -164,4 +164,13 @@ fn finish(take shares: List<Cells>, laws: Laws) -> Score? {
 
   weightless_rows = shares.sum(cells => cells.weightless)
   Score { ..Score.of_groups(groups, laws.step_count()), weightless_rows }
+}
+
+fn find_cutoff(at: Size, shares: [Cells], windows: Windows, census: Census) -> Int {
+  var search = Search.new(at, windows, census, proof_only(shares.flat_map(cells => cells.dealt)))
+  loop {
+    var weights = List.filled(search.ruler.part_count(), i128(0))
+    for cells in shares { cells.weigh(search.ruler, edit weights) }
+    if search.close_in(weights) is some(cutoff) { return cutoff }
+  }
 }

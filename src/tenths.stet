@@ -5,6 +5,48 @@ import ./household { Household }
 
 pub type Tenth = Int where 0 <= it < 10
 
+pub spec fn total_weight(everyone: [Household]) -> Int {
+  everyone.sum(household => household.weight)
+}
+
+pub spec fn weight_below(everyone: [Household], income: Int) -> Int {
+  everyone.sum(household => if household.income < income { household.weight } else { 0 })
+}
+
+// Whether the middle of the weight at this income is at least `boundary` tenths of the way up.
+pub spec fn is_past(everyone: [Household], income: Int, boundary: Int) -> Bool {
+  5 * (weight_below(everyone, income) + weight_below(everyone, income + 1))
+    >= total_weight(everyone) * boundary
+}
+
+// The tenth that an income belongs in. No law comes into it.
+pub spec fn tenth_of(everyone: [Household], income: Int) -> Int {
+  range_list(1, 10).count(boundary => is_past(everyone, income, boundary))
+}
+
+// That tenth holds the middle of the weight at the income, and is the higher one on a boundary.
+pub proof fn tenth_holds_the_middle(everyone: [Household], income: Int) {
+  spec twice_middle = weight_below(everyone, income) + weight_below(everyone, income + 1)
+  spec tenth = tenth_of(everyone, income)
+  claim 0 <= tenth < 10
+  claim total_weight(everyone) * tenth <= 5 * twice_middle
+  claim tenth == 9 or 5 * twice_middle < total_weight(everyone) * (tenth + 1)
+}
+
+pub proof fn richer_is_never_lower(everyone: [Household], income: Int, higher: Int) {
+  require income <= higher
+  claim tenth_of(everyone, income) <= tenth_of(everyone, higher)
+
+  weight_below_rises(everyone, income, higher)
+  weight_below_rises(everyone, income + 1, higher + 1)
+}
+
+pub proof fn weight_below_rises(everyone: [Household], income: Int, higher: Int) {
+  claim if income <= higher {
+    weight_below(everyone, income) <= weight_below(everyone, higher)
+  }
+}
+
 // `bounds` has the position at which each tenth starts, and then the one at which the last ends.
 pub type Tenths { pub readonly households: List<Household>, pub readonly bounds: List<Size> }
   // Each household is in exactly one tenth.
