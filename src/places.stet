@@ -1,0 +1,33 @@
+// Numbers the cells. Each is for one size of household, one tenth and one band of income.
+import ./buckets { Bucket, band_count }
+import ./formula { Class }
+import ./rows { Family, family_count }
+import ./tenths { Tenth }
+
+// A tenth and a band as one number, or `undecided`.
+pub type Place = u16 where it <= undecided
+pub const undecided = 10 * band_count
+
+pub fn place_of(tenth: Tenth, bucket: Bucket) -> Place {
+  u16(tenth * band_count + buckets.band_of(bucket))
+}
+
+// A family and a place as one number.
+pub type Cell = Int where 0 <= it < cell_count
+pub const cell_count = family_count * (undecided + 1)
+
+pub fn cell_of(family: Family, place: Place) -> Cell { Int(family) * (undecided + 1) + place }
+pub fn family_in(cell: Cell) -> Family { u8(cell / (undecided + 1)) }
+pub fn place_in(cell: Cell) -> Place { u16(cell % (undecided + 1)) }
+
+pub fn tenth_in(cell: Cell) -> Tenth? { Tenth.of(place_in(cell) / band_count) }
+
+pub fn class_of(cell: Cell) -> Class {
+  (lowest, highest) = buckets.band_incomes(place_in(cell) % band_count)
+  Class {
+    adults: rows.adults_of(family_in(cell)),
+    children: rows.children_of(family_in(cell)),
+    lowest: max(lowest, 0),
+    highest: min(highest, formula.max_cents),
+  }
+}
