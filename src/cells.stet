@@ -35,6 +35,7 @@ pub type Cells {
   pub readonly groups: List<Group>,  // by tenth, and complete once it's finished
   pub readonly dealt: ProofOnly<List<Household>> = proof_only([]),
 }
+  claim @groups.size == 10 and every group in @groups { group.tally.is_balanced() }
 
 pub fn Cells.new(laws: Laws, windows: Windows) -> Cells {
   Cells {

@@ -58,6 +58,11 @@ pub fn Workspace.tally(
 ) -> i32? {
   require entries.size % lanes == 0, 0 < sample <= entries.size <= block_size
   require formula.taxes.size == tally.revenues.size
+  claim if result is none {
+    tally == old tally
+  } else {
+    tally.has_added(old tally, sample, entries.sum(entry => entry.weight))
+  }
 
   // The formula has usually left the cache since its cell's last block.
   for at in 0..formula.ramps.size by 2 { formula.ramps.prefetch(at) }
@@ -74,6 +79,10 @@ pub fn Workspace.tally(
   var latest = first, revenue = first_revenue
   tally.revenues[0] += revenue
   for step in 0..tally.steps.size {
+    invariant tally.is_balanced_up_to(step, old tally, revenue)
+    invariant tally.revenues[0] == (old tally).revenues[0] + first_revenue
+    invariant latest == formula.taxes[step] and revenue == @revenue(latest)
+
     next = formula.taxes[step + 1]
     if next != latest {
       next_revenue = @revenue(next)
@@ -95,20 +104,25 @@ pub fn Workspace.tally(
 
 simd fn Workspace.unpack(edit self, entries: [Entry], sample: Size, start: i32) -> Block {
   require entries.size <= block_size, start >= 0
+  claim result.weight == entries[..entries.size / lanes * lanes].sum(entry => entry.weight)
 
   @rows = entries.size / lanes
   edit incomes = @columns[income_column]
-  var total: Row = [0.0; lanes], heaviest = [u32(0); lanes], lowest = [i32.max_value(); lanes]
+  var total = [0; lanes], heaviest = [u32(0); lanes], lowest = [i32.max_value(); lanes]
   for row in 0..@rows {
+    invariant total.sum() == entries[..row * lanes].sum(entry => entry.weight)
+
     var income: Row = [0.0; lanes], weight: Row = [0.0; lanes]
     var whole: Row = [0.0; lanes], fraction: Row = [0.0; lanes]
     for k in 0..lanes {
+      invariant total.sum() == entries[..row * lanes + k].sum(earlier => earlier.weight)
+
       entry = entries[row * lanes + k]
       lowest[k] = min(lowest[k], entry.income)
       heaviest[k] = max(heaviest[k], entry.weight)
       income[k] = F64(max(entry.income, 0) - start)
       weight[k] = F64(entry.weight)
-      total[k] += weight[k]
+      total[k] += entry.weight
       whole[k] = (weight[k] * per_one).floor()
       fraction[k] = whole[k].mul_add(-F64(one), weight[k]) * per_one
     }
@@ -122,7 +136,7 @@ simd fn Workspace.unpack(edit self, entries: [Entry], sample: Size, start: i32) 
   var lowest_income = lowest[0], most = heaviest[0]
   for k in 0..lanes { lowest_income = min(lowest_income, lowest[k]) }
   for k in 0..lanes { most = max(most, heaviest[k]) }
-  Block { sample, weight: sum_of(total), heaviest: most, lowest_income }
+  Block { sample, weight: total.sum(), heaviest: most, lowest_income }
 }
 
 simd fn fill_ramps(ramps: [Ramp], rows: RowCount, edit columns: [Column]) {
@@ -188,6 +202,8 @@ inline fn Workspace.compare(
   cost: Int,
   edit shift: Shift,
 ) {
+  claim shift.net() == (old shift).net() + cost
+
   cut = from.start - to.start
   (least, most) = if from.column == to.column { (0, 0) } else { @gap(from, to) }
   if cut + least > 0 and block.is_within(cut + most, shift.winners.largest) {
@@ -234,6 +250,8 @@ inline fn Workspace.weigh(self, tax: F64, row: Size, k: Size) -> F64 {
 
 // Weighting never reverses the order of two taxes, so a weighted gain belongs to a winner.
 simd fn Workspace.full_shift(self, from: Amount, to: Amount, cost: Int) -> Shift {
+  claim result.net() == cost
+
   (before, after) = (@columns[from.column], @columns[to.column])
   (old_start, new_start) = (F64(from.start), F64(to.start))
   var gains: Row = [0.0; lanes], least: Row = [0.0; lanes], most: Row = [0.0; lanes]

@@ -25,6 +25,8 @@ pub fn Group.note_income(edit self, income: Income) {
 }
 
 pub fn Group.add_household(edit self, household: Household, laws: [Law]) {
+  claim @tally.has_added(old @tally, 1, household.weight)
+
   @note_income(household.income)
   @tally.add_household(household, laws)
 }
@@ -40,7 +42,25 @@ pub spec fn Score.has_no_winners_or_losers(self) -> Bool {
   @total.overall == Shift {} and every group in @groups { group.tally.overall == Shift {} }
 }
 
+pub spec fn Score.is_balanced(self) -> Bool {
+  @total.is_balanced() and are_balanced(@groups, @total.steps.size)
+}
+
+pub spec fn are_balanced(groups: [Group], step_count: Int) -> Bool {
+  every group in groups {
+    group.tally.is_balanced() and group.tally.steps.size == step_count
+  }
+}
+
 pub fn Score.of_groups(take groups: List<Group>, step_count: Size) -> Score {
+  claim result.groups == groups
+  claim if are_balanced(groups, step_count) {
+    result.total.is_balanced()
+      and result.total.steps.size == step_count
+      and result.total.sample == groups.sum(group => group.tally.sample)
+      and result.total.weight == groups.sum(group => group.tally.weight)
+  }
+
   var total = Tally.empty(step_count)
   for group in groups { total = total.plus(group.tally) }
   Score { groups, total }

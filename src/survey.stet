@@ -12,6 +12,7 @@ import ./household { Household }
 import ./plan { Plan }
 import ./rows { Rows }
 import ./score { Group, Score }
+import ./tenths { Tenth }
 
 // Hands out each piece's number once, so that a slow core takes fewer.
 type Dealer { next: Size = 0, count: Size }
@@ -34,7 +35,11 @@ pub fn score<S: Copy + Owned, E: Copy>(
   scratch: S,
   read: concurrent fn(Size, edit S, edit Rows) fails E,
 ) -> Score? {
-  tested claim if succeeds and plan.changes.is_empty() and result is some(found) {
+  // Gains less losses equal the cost, for each provision and overall, in each tenth and in all.
+  claim if succeeds and result is some(found) { found.is_balanced() }
+
+  // The same rules leave no winners or losers.
+  claim if succeeds and plan.changes.is_empty() and result is some(found) {
     found.has_no_winners_or_losers()
   }
 
@@ -75,6 +80,10 @@ fn score_within<S: Copy + Owned, E: Copy>(
   scratch: S,
   read: concurrent fn(Size, edit S, edit Rows) fails E,
 ) -> Score? {
+  claim if succeeds and result is some(found) {
+    found.is_balanced() and found.total.steps.size == laws.step_count()
+  }
+
   shares = try share_out(
     piece_count,
     scratch,
@@ -146,6 +155,10 @@ fn share_out<T: Copy + Owned, S: Copy + Owned, E: Copy>(
 }
 
 fn finish(take shares: List<Cells>, laws: Laws) -> Score? {
+  claim if result is some(found) {
+    found.is_balanced() and found.total.steps.size == laws.step_count()
+  }
+
   var census = Census.new(), unsettled = Windows.wide_open()
   for part in parallel.map(shares, cells => cells.census()) { census.add(part) }
   for cells in shares { unsettled = unsettled.overlap(cells.windows) }
@@ -157,11 +170,7 @@ fn finish(take shares: List<Cells>, laws: Laws) -> Score? {
   }
 
   shares.parallel_each((_, edit cells) => cells.finish(cutoffs, laws))
-  var groups = List.filled(10, Group.empty(laws.step_count()))
-  for cells in shares {
-    for tenth, group in cells.groups { groups[tenth].add(group) }
-  }
-
+  groups = List.filled_by(10, tenth => whole_group(shares, tenth, laws.step_count()))
   weightless_rows = shares.sum(cells => cells.weightless)
   Score { ..Score.of_groups(groups, laws.step_count()), weightless_rows }
 }
@@ -173,4 +182,12 @@ fn find_cutoff(at: Size, shares: [Cells], windows: Windows, census: Census) -> I
     for cells in shares { cells.weigh(search.ruler, edit weights) }
     if search.close_in(weights) is some(cutoff) { return cutoff }
   }
+}
+
+fn whole_group(shares: [Cells], tenth: Tenth, step_count: Size) -> Group {
+  claim result.tally.is_balanced() and result.tally.steps.size == step_count
+
+  var group = Group.empty(step_count)
+  for cells in shares { group.add(cells.groups[tenth]) }
+  group
 }

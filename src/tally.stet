@@ -33,6 +33,9 @@ pub data Shift { winners: Side = Side {}, losers: Side = Side {} }
 // The number of sample households whose tax changes.
 pub fn Shift.affected(self) -> Int { @winners.sample + @losers.sample }
 
+// Gains less losses.
+pub spec fn Shift.net(self) -> Int { @winners.cents - @losers.cents }
+
 pub fn Shift.plus(self, other: Shift) -> Shift {
   Shift { winners: @winners.plus(other.winners), losers: @losers.plus(other.losers) }
 }
@@ -45,7 +48,25 @@ pub data Tally {
   overall: Shift,        // from the first law to the last
 } where revenues.size == steps.size + 1
 
+// Every cent of a cost is some household's gain or loss, for each step and overall. With no steps,
+// nobody wins or loses.
+pub spec fn Tally.is_balanced(self) -> Bool {
+  (every step, shift in @steps { shift.net() == @revenues[step] - @revenues[step + 1] })
+    and @overall.net() == @revenues[0] - @revenues[@steps.size]
+    and if @steps.is_empty() { @overall == Shift {} }
+}
+
+// Whether this has that many more households than before, and is still balanced if it was.
+pub spec fn Tally.has_added(self, before: Tally, sample: Int, weight: Int) -> Bool {
+  @sample == before.sample + sample
+    and @weight == before.weight + weight
+    and @steps.size == before.steps.size
+    and if before.is_balanced() { @is_balanced() }
+}
+
 pub fn Tally.empty(step_count: Size) -> Tally {
+  claim result.is_balanced()
+
   Tally {
     sample: 0,
     weight: 0,
@@ -57,6 +78,7 @@ pub fn Tally.empty(step_count: Size) -> Tally {
 
 pub fn Tally.plus(self, other: Tally) -> Tally {
   require other.steps.size == @steps.size
+  claim if other.is_balanced() { result.has_added(self, other.sample, other.weight) }
 
   Tally {
     sample: @sample + other.sample,
@@ -91,11 +113,16 @@ pub fn Tally.contributions(self) -> List<i128> {
 // For a household that doesn't fit in a vector lane. Each of its taxes is worked out once.
 pub fn Tally.add_household(edit self, household: Household, laws: [Law]) {
   require laws.size == @revenues.size
+  claim @has_added(old self, 1, household.weight)
 
   first = Bill.of(household, laws[0])
   var latest = first
   @revenues[0] += first.weighted
   for step in 0..@steps.size {
+    invariant @is_balanced_up_to(step, old self, latest.weighted)
+    invariant @revenues[0] == (old @revenues)[0] + first.weighted
+    invariant latest.is_for(household)
+
     next = Bill.of(household, laws[step + 1])
     @revenues[step + 1] += next.weighted
     @steps[step].record(household, latest, next)
@@ -107,14 +134,38 @@ pub fn Tally.add_household(edit self, household: Household, laws: [Law]) {
   @weight += household.weight
 }
 
+// Partway through adding some households, whose revenue under the law at `step` has just gone in.
+pub spec fn Tally.is_balanced_up_to(self, step: Int, before: Tally, added: Int) -> Bool {
+  0 <= step <= @steps.size
+    and @steps.size == before.steps.size
+    and @revenues[step] == before.revenues[step] + added
+    and every at, shift in @steps {
+      if at < step {
+        shift.net() - before.steps[at].net()
+          == @revenues[at] - @revenues[at + 1] - (before.revenues[at] - before.revenues[at + 1])
+      } else {
+        shift == before.steps[at] and @revenues[at + 1] == before.revenues[at + 1]
+      }
+    }
+}
+
 data Bill { tax: i128, weighted: i128 }
 
+spec fn Bill.is_for(self, household: Household) -> Bool {
+  @weighted == units.nearest(@tax * household.weight)
+}
+
 fn Bill.of(household: Household, law: Law) -> Bill {
+  claim result.is_for(household)
+
   tax = law.tax(household)
   Bill { tax, weighted: weighted(tax, household) }
 }
 
 fn Shift.record(edit self, household: Household, before: Bill, after: Bill) {
+  proved require before.is_for(household) and after.is_for(household)
+  claim @net() == old @net() + before.weighted - after.weighted
+
   gain = before.weighted - after.weighted
   if after.tax < before.tax { @winners = @winners.plus(Side.of(household, gain)) }
   if after.tax > before.tax { @losers = @losers.plus(Side.of(household, -gain)) }

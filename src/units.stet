@@ -13,8 +13,15 @@ pub type Income = Int where -max_cents <= it <= max_cents
 pub type Rate = Int where 0 <= it <= one
 pub type Weight = Int where 0 <= it <= max_weight
 
+// The whole number that's nearest to some ten-thousandths, with halves going away from zero.
+pub spec fn nearest(ten_thousandths: Int) -> Int {
+  size = (ten_thousandths.abs() + 5000) / 10_000
+  if ten_thousandths < 0 { -size } else { size }
+}
+
 // Divides by `one`, to the nearest whole number. Halves go away from zero, as in a spreadsheet.
 pub fn rounded(ten_thousandths: i128) -> i128 {
+  claim result == nearest(ten_thousandths)
   claim -5000 <= result * 10_000 - ten_thousandths <= 5000
   claim if ten_thousandths >= 0 {
     result * 10_000 - ten_thousandths != -5000
