@@ -30,6 +30,15 @@ pub type Rows {
   pub readonly wide: List<Household> = [],
   pub readonly weightless: Size = 0,  // how many were left out for a weight of zero
 } where size <= entries.size and buckets.size == entries.size and families.size == entries.size
+  claim every at in 0..@size { is_in_bucket(@entries[at], @buckets[at]) }
+
+  // The lanes take an entry with no weight for padding.
+  claim every at in 0..@size { @entries[at].weight > 0 }
+
+pub spec fn is_in_bucket(entry: Entry, bucket: Int) -> Bool {
+  0 <= bucket < buckets.bucket_count
+    and buckets.edge(bucket) <= entry.income < buckets.edge(bucket + 1)
+}
 
 pub spec fn Rows.narrow(self) -> [Household] {
   range_list(0, @size).map(at => household_of(@entries[at], @families[at]))
@@ -53,6 +62,13 @@ fn Rows.make_room(edit self, count: Size) {
 }
 
 pub inline fn Rows.push(edit self, household: Household) {
+  // A household is either kept as it is, or counted as having no weight.
+  claim @weightless == old @weightless + Int(household.weight == 0)
+  claim is_permutation(
+    @households(),
+    old @households() + if household.weight > 0 { [household] } else { [] },
+  )
+
   if household.weight == 0 {
     @weightless += 1
   } else if i32.of(household.income) is some(income)
@@ -64,7 +80,10 @@ pub inline fn Rows.push(edit self, household: Household) {
   }
 }
 
-pub inline fn Rows.push_entry(edit self, entry: Entry, family: Family) {
+inline fn Rows.push_entry(edit self, entry: Entry, family: Family) {
+  proved require entry.weight > 0
+  claim @narrow() == old @narrow() + [household_of(entry, family)]
+
   if @size == @entries.size { @make_room(1) }
   @entries[@size] = entry
   @buckets[@size] = buckets.of_lane(entry.income)
@@ -82,18 +101,23 @@ pub inline fn Rows.extend_by(
   (start, end) = (@size, @size + count.round_up(16))
   @make_room(end - start)
   least = fill(edit @entries[start..end], edit @buckets[start..end], edit @families[start..end])
-  @size += count
-  if least == 0 { @drop_weightless(start) }
+  if least == 0 { @add_those_with_weight(count) } else { @size += count }
 }
 
-fn Rows.drop_weightless(edit self, start: Size) {
-  var kept = start
-  for at in start..@size {
+fn Rows.add_those_with_weight(edit self, count: Size) {
+  require @size + count <= @entries.size
+  proved require every at in @size..@size + count { is_in_bucket(@entries[at], @buckets[at]) }
+
+  var kept = @size
+  for at in @size..@size + count {
+    invariant kept <= at and every row in 0..kept { @entries[row].weight > 0 }
+    invariant every row in 0..@size + count { is_in_bucket(@entries[row], @buckets[row]) }
+
     entry = @entries[at]
     (@entries[kept], @buckets[kept], @families[kept]) = (entry, @buckets[at], @families[at])
     kept += Int(entry.weight > 0)
   }
 
-  @weightless += @size - kept
+  @weightless += @size + count - kept
   @size = kept
 }

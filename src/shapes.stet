@@ -6,7 +6,7 @@ import masks
 import ./buckets
 import ./lanes { Entry }
 import ./quick_rows
-import ./rows { Family, Rows, family_side }
+import ./rows { Family, Rows, family_side, is_in_bucket }
 import ./sample_file { Column }
 
 // The longest line that can have a shape. A buffer needs this many bytes after its last line.
@@ -238,9 +238,15 @@ simd fn Shapes.convert(
   edit families: [Family],
 ) -> u32 {
   require entries.size <= stage_size, in_buckets.size == entries.size, families.size == entries.size
+  claim every at in 0..entries.size / 16 * 16 {
+    is_in_bucket(entries[at], in_buckets[at]) and result <= entries[at].weight
+  }
 
   var least = [u32.max_value(); 16]
   for group in 0..entries.size / 16 {
+    invariant every at in 0..16 * group { is_in_bucket(entries[at], in_buckets[at]) }
+    invariant every at in 0..16 * group { least[at % 16] <= entries[at].weight }
+
     first = 16 * group
     var ones: [Digit; 256] = [0; 256], twos: [TwoDigits; 128] = [0; 128]
     var fours: [FourDigits; 64] = [0; 64]
