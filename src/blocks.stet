@@ -146,6 +146,23 @@ pub inline fn Blocks.add(edit self, entry: Entry, cell: Cell) {
   @ends[cell] = end + 1
 }
 
+pub fn Blocks.add_all(edit self, items: [Item]) {
+  claim is_permutation(@items(), old @items() + items)
+  claim every block, owner in @owners {
+    owner == (old @layout()).owner(block) or items.any(item => item.cell == owner)
+  }
+
+  for at, item in items {
+    invariant is_permutation(@items(), old @items() + items[..at])
+    invariant old @owners.size <= @owners.size
+    invariant every block, owner in @owners {
+      owner == (old @layout()).owner(block) or items.any(other => other.cell == owner)
+    }
+
+    @add(item.entry, item.cell)
+  }
+}
+
 // For a cell whose block is full, or that has none.
 fn Blocks.start_block(edit self, entry: Entry, cell: Cell) {
   require @ends[cell] % block_size == 0

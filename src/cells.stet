@@ -1,15 +1,19 @@
 // Deals households into cells, each for one size of household, one tenth and one band of income,
 // and tallies a cell whenever it has a block of them. Those whose tenth isn't known yet are held.
-import ./blocks { Blocks }
-import ./buckets { bucket_count }
-import ./cutoffs { Census, Cutoffs, Ruler, Windows }
+part proofs/cells
+
+import ./blocks { Blocks, Item }
+import ./buckets { band_count, bucket_count, edge }
+import ./cutoffs { Census, Cutoffs, Ruler, Windows, cutoff_count }
 import ./formula { Formula, Schedule }
 import ./household { Household }
 import ./lanes { Entry, Workspace, block_size }
 import ./places { Cell, Place, cell_of, class_of, family_in, place_of, tenth_in, undecided }
 import ./rows { Rows, household_of }
 import ./score { Group }
+import ./tally { Tally }
 import ./tax { Law }
+import ./tenths { Tenth }
 
 // The laws to compare, in the two forms that they're needed in.
 pub type Laws { plain: List<Law>, schedules: List<Schedule> }
@@ -25,7 +29,7 @@ pub fn Laws.step_count(self) -> Size { @plain.size - 1 }
 
 pub type Cells {
   pub readonly windows: Windows,
-  cutoffs: Cutoffs? = none,
+  pub readonly cutoffs: Cutoffs? = none,  // known once it's finished
   by_bucket: List<Place>,
   blocks: Blocks,
   wide: List<Household> = [],  // These are held too, wherever their incomes are.
@@ -34,10 +38,44 @@ pub type Cells {
   pub readonly weightless: Size = 0,
   pub readonly groups: List<Group>,  // by tenth, and complete once it's finished
   pub readonly dealt: ProofOnly<List<Household>> = proof_only([]),
+  counted: ProofOnly<List<Seat>> = proof_only([]),
 }
-  claim @groups.size == 10 and every group in @groups { group.tally.is_balanced() }
+  // Each household that has been dealt is in just one place: a tally, a block or `wide`.
+  claim every household: Household {
+    @dealt.count_of(household)
+      == copies(household, @counted)
+        + copies(household, seats_of(@blocks.items()))
+        + @wide.count_of(household)
+  }
+
+  claim @groups.size == 10
+  claim every tenth, group in @groups {
+    group.tally.is_balanced() and is_tally_of(group.tally, tenth, @counted)
+  }
+
+  // None has been given a tenth that it could turn out not to be in.
+  claim every seat in @counted { seat.tenth is not none and seat.is_right(@windows, @cutoffs) }
+  claim every item in @blocks.items() { seat_of(item).is_right(@windows, @cutoffs) }
+  claim are_places_outside(@by_bucket, @windows)
+
+// Whether the tally has the number and the weight of the households in one tenth.
+pub spec fn counts_tenth(
+  tally: Tally,
+  tenth: Int,
+  cutoffs: Cutoffs,
+  everyone: [Household],
+) -> Bool {
+  tally.sample == everyone.count(household => cutoffs.tenth_of(household.income) == tenth)
+    and tally.weight == everyone.sum(household => if cutoffs.tenth_of(household.income) == tenth {
+      household.weight
+    } else {
+      0
+    })
+}
 
 pub fn Cells.new(laws: Laws, windows: Windows) -> Cells {
+  claim result.dealt.is_empty()
+
   Cells {
     windows,
     by_bucket: places_outside(windows),
@@ -48,6 +86,8 @@ pub fn Cells.new(laws: Laws, windows: Windows) -> Cells {
 }
 
 fn places_outside(windows: Windows) -> List<Place> {
+  claim are_places_outside(result, windows)
+
   var by_bucket = List<Place>.filled(bucket_count, undecided)
   for tenth in 0..10 {
     (start, end) = windows.gap(tenth)
@@ -59,6 +99,11 @@ fn places_outside(windows: Windows) -> List<Place> {
 
 // Full blocks wait for the end of the batch, since dealing and tallying each fill the cache.
 pub fn Cells.deal(edit self, batch: Rows, laws: Laws) {
+  require @cutoffs is none
+  claim @dealt == old @dealt + batch.households()
+  claim @weightless == old @weightless + batch.weightless
+
+  proof deals_rightly(batch, @by_bucket, @windows)
   @blocks.deal(batch, @by_bucket)
   @wide.extend(batch.wide)
   @weightless += batch.weightless
@@ -67,83 +112,205 @@ pub fn Cells.deal(edit self, batch: Rows, laws: Laws) {
 }
 
 fn Cells.tally_filled_blocks(edit self, laws: Laws) {
+  claim @has_same_job(old self) and @holds_no_more_than(old self)
+
   while @blocks.next_filled() is some(block) { @tally(block, laws) }
 }
 
 // Tallies a block and releases it, unless it's held.
 fn Cells.tally(edit self, block: Size, laws: Laws) {
+  require block < @blocks.owners.size
+  claim @has_same_job(old self)
+  claim @blocks.owners
+    == if (old self).is_held(block) {
+      old @blocks.owners
+    } else {
+      (old @blocks.owners).with_item_at(block, none)
+    }
+
   cell = @blocks.owners[block] else return
-  edit group = @groups[tenth_in(cell) else return]
+  tenth = tenth_in(cell) else return
   end = @blocks.pad(block)
   (entries, padded) = (@blocks.entries_in(block), @blocks.entries[blocks.start_of(block)..end])
-
   found = @formulas.get_or_insert_by(cell, () => Formula.of(class_of(cell), laws.schedules))
-  if found is some(formula)
-      and @workspace.tally(padded, entries.size, formula, edit group.tally) is some(lowest) {
-    group.note_income(lowest)
-  } else {
-    for entry in entries {
-      group.add_household(household_of(entry, family_in(cell)), laws.plain)
-    }
+  add_entries(edit @groups[tenth], padded, entries.size, cell, found, laws, edit @workspace)
+
+  proof {
+    seats_in_block(@blocks, block, cell, entries)
+    prove padded[..entries.size] == entries
   }
 
+  spec items = @blocks.items_in(block)
+  spec before = @blocks.items()
+  @counted = proof_only(@counted + seats_of(items))
   @blocks.release(block)
+  proof same_seats(@blocks.items(), items, before)
+}
+
+// Adds the first `sample` entries, in the lanes if they can take them. The rest are padding.
+fn add_entries(
+  edit group: Group,
+  entries: [Entry],
+  sample: Size,
+  cell: Cell,
+  found: Formula?,
+  laws: Laws,
+  edit workspace: Workspace,
+) {
+  proved require sample <= entries.size
+    and every at in sample..entries.size { entries[at].weight == 0 }
+  claim group.tally.has_added(old group.tally, sample, weight_of(entries[..sample]))
+
+  if found is some(formula)
+      and workspace.tally(entries, sample, formula, edit group.tally) is some(lowest) {
+    prove weight_of(entries[sample..]) == 0
+    group.note_income(lowest)
+  } else {
+    for at in 0..sample {
+      invariant group.tally.has_added(old group.tally, at, weight_of(entries[..at]))
+
+      group.add_household(household_of(entries[at], family_in(cell)), laws.plain)
+    }
+  }
 }
 
 fn Cells.is_held(self, block: Size) -> Bool {
-  @blocks.owners[block] is some(cell) and tenth_in(cell) is none
+  @blocks.owners.get(block) is some(some(cell)) and tenth_in(cell) is none
 }
 
 pub fn Cells.census(self) -> Census {
-  var census = Census.new()
-  for tenth, group in @groups { census.settle(tenth, group.tally.weight) }
-  for block, owner in @blocks.owners {
-    entries = @blocks.entries_in(block)
-    if tenth_in(owner else continue) is some(tenth) {
-      census.settle(tenth, total_weight(entries))
-    } else {
-      for entry in entries { census.hold(buckets.of_lane(entry.income), entry.weight) }
-    }
+  require @cutoffs is none
+  claim result.describes(@dealt, @windows)
+
+  var census = @census_of_tallies()
+  for block in 0..@blocks.owners.size {
+    invariant is_census_of(census, @counted + seats_of(@blocks.items_before(block)))
+
+    count_block(@blocks, block, edit census)
   }
 
-  for household in @wide {
+  for at, household in @wide {
+    invariant is_census_of(census, @counted + seats_of(@blocks.items()) + held_seats(@wide[..at]))
+
     census.hold(buckets.of_income(household.income), household.weight)
+  }
+
+  proof {
+    @seats_everyone()
+    census_describes(census, @seats(), @dealt, @windows)
   }
 
   census
 }
 
+fn Cells.census_of_tallies(self) -> Census {
+  claim is_census_of(result, @counted)
+
+  var census = Census.new()
+  for tenth, group in @groups {
+    invariant every t in 0..=10 {
+      every b in 0..=bucket_count {
+        census.below(t, b) == seated_below(@counted, min(t, tenth), b)
+      }
+    }
+
+    proof one_more_tenth(@counted, tenth, group.tally)
+    census.settle(tenth, group.tally.weight)
+  }
+
+  census
+}
+
+fn count_block(store: Blocks, block: Size, edit census: Census) {
+  claim has_counted(census, old census, seats_of(store.items_in(block)))
+
+  entries = store.entries_in(block)
+  cell = store.owners[block] else return
+  spec seats = seats_of(store.items_in(block))
+  proof seats_in_block(store, block, cell, entries)
+  if tenth_in(cell) is some(tenth) { return census.settle(tenth, total_weight(entries)) }
+
+  for at, entry in entries {
+    invariant has_counted(census, old census, seats[..at])
+
+    census.hold(buckets.of_lane(entry.income), entry.weight)
+  }
+}
+
 simd fn total_weight(entries: [Entry]) -> Int {
   require entries.size <= block_size
+  claim result == weight_of(entries)
 
   var total = 0
   for entry in entries { total += entry.weight }
   total
 }
 
-// Adds each held household's weight to its part of the ruler.
-pub fn Cells.weigh(self, ruler: Ruler, edit weights: [i128]) {
-  for block in 0..@blocks.owners.size {
-    if not @is_held(block) { continue }
-    for entry in @blocks.entries_in(block) {
-      if ruler.part_of(entry.income) is some(part) { weights[part] += entry.weight }
-    }
+// Adds each household's weight to its part of the ruler, which is in the window at that index.
+pub fn Cells.weigh(self, ruler: Ruler, window: ProofOnly<Size>, edit weights: [i128]) {
+  require @cutoffs is none
+  proved require @windows.spans(window, ruler.low) and @windows.spans(window, ruler.high + 1)
+  claim every part, weight in weights {
+    weight == (old weights)[part] + ruler.weight_in(part, @dealt)
   }
 
-  for household in @wide {
+  for block in 0..@blocks.owners.size {
+    invariant has_weighed(weights, old weights, ruler, seats_of(@blocks.items_before(block)))
+
+    weigh_block(@blocks, block, ruler, edit weights)
+  }
+
+  for at, household in @wide {
+    invariant has_weighed(
+      weights,
+      old weights,
+      ruler,
+      seats_of(@blocks.items()) + held_seats(@wide[..at]),
+    )
+
     if ruler.part_of(household.income) is some(part) { weights[part] += household.weight }
+  }
+
+  proof @holds_everyone_in(ruler, window)
+  prove every part: Size { held_in(part, ruler, @counted) == 0 }
+}
+
+fn weigh_block(store: Blocks, block: Size, ruler: Ruler, edit weights: [i128]) {
+  claim has_weighed(weights, old weights, ruler, seats_of(store.items_in(block)))
+
+  entries = store.entries_in(block)
+  cell = store.owners[block] else return
+  spec seats = seats_of(store.items_in(block))
+  proof seats_in_block(store, block, cell, entries)
+  if tenth_in(cell) is not none { return }
+
+  for at, entry in entries {
+    invariant has_weighed(weights, old weights, ruler, seats[..at])
+
+    if ruler.part_of(entry.income) is some(part) { weights[part] += entry.weight }
   }
 }
 
 // Settles the held households that are outside these windows.
 pub fn Cells.narrow(edit self, windows: Windows, laws: Laws) {
+  proved require windows.is_within(@windows)
+  claim @dealt == old @dealt and @windows == windows and @weightless == old @weightless
+
   (@windows, @by_bucket) = (windows, places_outside(windows))
   @deal_held(laws)
 }
 
 fn Cells.deal_held(edit self, laws: Laws) {
+  claim @has_same_job(old self)
+  claim @cutoffs is none or every block: Size { not @is_held(block) }
+
   was_held = List.filled_by(@blocks.owners.size, block => @is_held(block))
   for block in 0..was_held.size {
+    invariant @has_same_job(old self)
+    invariant @cutoffs is none or every other: Size {
+      if @is_held(other) { block <= other < was_held.size and was_held[other] }
+    }
+
     if not was_held[block] { continue }
     @deal_again(block)
     @tally_filled_blocks(laws)
@@ -151,27 +318,77 @@ fn Cells.deal_held(edit self, laws: Laws) {
 }
 
 fn Cells.deal_again(edit self, block: Size) {
-  family = family_in(@blocks.owners[block] else panic("a held block stays until it's dealt again"))
-  entries = copy @blocks.entries_in(block)
-  @blocks.release(block)
-  for entry in entries {
-    bucket = buckets.of_lane(entry.income)
-    place = if @cutoffs is some(known) {
-      place_of(known.tenth_of(entry.income), bucket)
-    } else {
-      @by_bucket[bucket]
-    }
+  claim @has_same_job(old self)
+  claim @cutoffs is none or (@holds_no_more_than(old self) and not @is_held(block))
 
-    @blocks.add(entry, cell_of(family, place))
+  cell = @blocks.owners[block] else panic("a held block stays until it's dealt again")
+  entries = @blocks.entries_in(block)
+  moved =
+    entries.map(entry => Item { entry, cell: cell_of(family_in(cell), @place_for(entry.income)) })
+
+  spec (before, items) = (@blocks.items(), @blocks.items_in(block))
+  prove every item in moved { seat_of(item).is_right(@windows, @cutoffs) }
+  prove @cutoffs is none or every item in moved { tenth_in(item.cell) is not none }
+  proof same_households(items, moved)
+  @blocks.release(block)
+  spec kept = @blocks.items()
+  @blocks.add_all(moved)
+  proof same_seats(kept, items, before)
+  proof same_seats(kept, moved, @blocks.items())
+}
+
+inline fn Cells.place_for(self, income: i32) -> Place {
+  claim match @cutoffs {
+    some(known) => result / band_count == known.tenth_of(income)
+    none => result == undecided or @windows.settles(income, result / band_count)
+  }
+
+  bucket = buckets.of_lane(income)
+  if @cutoffs is some(known) {
+    place_of(known.tenth_of(income), bucket)
+  } else {
+    @by_bucket[bucket]
   }
 }
 
 // Settles the held households, and tallies what's left in the cells.
 pub fn Cells.finish(edit self, cutoffs: Cutoffs, laws: Laws) {
+  require @cutoffs is none
+  proved require cutoffs.is_within(@windows)
+  claim @dealt == old @dealt and @weightless == old @weightless
+  claim every tenth, group in @groups { counts_tenth(group.tally, tenth, cutoffs, @dealt) }
+
+  proof stay_right(@windows, cutoffs)
   @cutoffs = cutoffs
   @deal_held(laws)
-  for block in 0..@blocks.owners.size { @tally(block, laws) }
-  for household in replace(edit @wide, []) {
-    @groups[cutoffs.tenth_of(household.income)].add_household(household, laws.plain)
+  @tally_all_blocks(laws)
+  @tally_wide(cutoffs, laws)
+  proof @counts_everyone(cutoffs)
+}
+
+fn Cells.tally_all_blocks(edit self, laws: Laws) {
+  proved require every block: Size { not @is_held(block) }
+  claim @has_same_job(old self) and @blocks.items().is_empty()
+
+  count = @blocks.owners.size
+  for block in 0..count {
+    invariant @has_same_job(old self) and @blocks.owners.size == count
+    invariant every other: Size { not @is_held(other) }
+    invariant every done in 0..block { @blocks.owners[done] is none }
+
+    @tally(block, laws)
+  }
+
+  prove every block in 0..=count { @blocks.items_before(block).is_empty() }
+}
+
+fn Cells.tally_wide(edit self, cutoffs: Cutoffs, laws: Laws) {
+  proved require @cutoffs == cutoffs
+  claim @has_same_job(old self) and @blocks == old @blocks and @wide.is_empty()
+
+  while @wide.pop() is some(household) {
+    tenth = cutoffs.tenth_of(household.income)
+    @groups[tenth].add_household(household, laws.plain)
+    @counted = proof_only(@counted + [Seat { household, tenth }])
   }
 }

@@ -37,6 +37,12 @@ pub spec fn Windows.settles(self, income: Int, tenth: Int) -> Bool {
   }
 }
 
+pub spec fn Windows.settles_bucket(self, bucket: Int, tenth: Int) -> Bool {
+  every at, window in @each {
+    if at < tenth { window.high < bucket } else { bucket < window.low }
+  }
+}
+
 pub spec fn Windows.is_within(self, outer: Windows) -> Bool {
   every at, window in @each { window.is_within(outer.each[at]) }
 }
@@ -75,7 +81,7 @@ pub fn Windows.overlap(self, other: Windows) -> Windows {
 // Returns the start and the end of the buckets that are known to be in a tenth, if there are any.
 pub fn Windows.gap(self, tenth: Tenth) -> (Size, Size) {
   claim result.1 <= bucket_count
-  claim every income in edge(result.0)..edge(result.1) { @settles(income, tenth) }
+  claim every bucket in result.0..result.1 { @settles_bucket(bucket, tenth) }
 
   start = if tenth == 0 { 0 } else { @each[tenth - 1].high + 1 }
   (start, if tenth == cutoff_count { bucket_count } else { @each[tenth].low })

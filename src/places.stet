@@ -16,7 +16,12 @@ pub fn place_of(tenth: Tenth, bucket: Bucket) -> Place {
 pub type Cell = Int where 0 <= it < cell_count
 pub const cell_count = family_count * (undecided + 1)
 
-pub fn cell_of(family: Family, place: Place) -> Cell { Int(family) * (undecided + 1) + place }
+pub fn cell_of(family: Family, place: Place) -> Cell {
+  claim family_in(result) == family and place_in(result) == place
+
+  Int(family) * (undecided + 1) + place
+}
+
 pub fn family_in(cell: Cell) -> Family { u8(cell / (undecided + 1)) }
 pub fn place_in(cell: Cell) -> Place { u16(cell % (undecided + 1)) }
 

@@ -42,6 +42,19 @@ pub spec fn Score.has_no_winners_or_losers(self) -> Bool {
   @total.overall == Shift {} and every group in @groups { group.tally.overall == Shift {} }
 }
 
+// Whether each of these households is counted once, in the tenth that its income belongs in.
+pub spec fn Score.has_tenths_of(self, everyone: [Household]) -> Bool {
+  @groups.size == 10
+    and (every tenth, group in @groups { group.is_tenth_of(everyone, tenth) })
+    and @total.sample == everyone.size
+    and @total.weight == tenths.total_weight(everyone)
+}
+
+pub spec fn Group.is_tenth_of(self, everyone: [Household], tenth: Int) -> Bool {
+  members = tenths.members_of(everyone, everyone, tenth)
+  @tally.sample == members.size and @tally.weight == tenths.total_weight(members)
+}
+
 pub spec fn Score.is_balanced(self) -> Bool {
   @total.is_balanced() and are_balanced(@groups, @total.steps.size)
 }

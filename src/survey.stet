@@ -5,8 +5,8 @@
 import cores
 import parallel
 import ./buckets
-import ./cells { Cells, Laws }
-import ./cutoffs { Census, Cutoffs, Search, Windows, cutoff_count }
+import ./cells { Cells, Laws, counts_tenth }
+import ./cutoffs { Census, Cutoffs, Ruler, Sample, Search, Windows, cutoff_count, is_cutoff }
 import ./forecast { Forecast }
 import ./household { Household }
 import ./plan { Plan }
@@ -154,40 +154,147 @@ fn share_out<T: Copy + Owned, S: Copy + Owned, E: Copy>(
   }
 }
 
+// The households that the cores have been dealt between them.
+spec fn dealt_to(shares: [Cells]) -> [Household] { shares.flat_map(cells => cells.dealt) }
+
 fn finish(take shares: List<Cells>, laws: Laws) -> Score? {
   claim if result is some(found) {
     found.is_balanced() and found.total.steps.size == laws.step_count()
   }
 
-  var census = Census.new(), unsettled = Windows.wide_open()
-  for part in parallel.map(shares, cells => cells.census()) { census.add(part) }
-  for cells in shares { unsettled = unsettled.overlap(cells.windows) }
-  windows = try unsettled.narrowed(census, 0.0)
+  // Each household is counted once, in the tenth that its income belongs in, whatever the laws are.
+  claim if result is some(found) { found.has_tenths_of(dealt_to(shares)) }
 
-  shares.parallel_each((_, edit cells) => cells.narrow(windows, laws))
+  spec everyone = dealt_to(shares)
+  (census, unsettled) = whole_census(shares)
+  windows = try unsettled.narrowed(census, 0.0)
+  prove windows.has_cutoffs_of(Sample { households: everyone }.households)
+  narrow_all(edit shares, windows, laws)
+
   cutoffs = Cutoffs {
     incomes: parallel.filled_by(cutoff_count, at => find_cutoff(at, shares, windows, census)),
   }
 
-  shares.parallel_each((_, edit cells) => cells.finish(cutoffs, laws))
+  finish_all(edit shares, cutoffs, laws)
   groups = List.filled_by(10, tenth => whole_group(shares, tenth, laws.step_count()))
+  proof has_right_tenths(groups, cutoffs, everyone)
   weightless_rows = shares.sum(cells => cells.weightless)
   Score { ..Score.of_groups(groups, laws.step_count()), weightless_rows }
 }
 
+proof fn has_right_tenths(groups: [Group], cutoffs: Cutoffs, everyone: [Household]) {
+  require every at, cutoff in cutoffs.incomes { is_cutoff(cutoff, at, everyone) }
+  require every tenth, group in groups { counts_tenth(group.tally, tenth, cutoffs, everyone) }
+  require groups.size == 10
+  claim every tenth, group in groups { group.is_tenth_of(everyone, tenth) }
+  claim groups.sum(group => group.tally.sample) == everyone.size
+  claim groups.sum(group => group.tally.weight) == tenths.total_weight(everyone)
+
+  cutoffs.give_right_tenths(everyone)
+  prove every tenth, group in groups { group.is_tenth_of(everyone, tenth) }
+  tenths.cover_everyone(everyone, everyone)
+}
+
+// Also returns the windows in which no core has settled anyone.
+fn whole_census(shares: [Cells]) -> (Census, Windows) {
+  claim result.0.describes(dealt_to(shares), result.1)
+  claim every cells in shares { result.1.is_within(cells.windows) }
+
+  parts = parallel.map(shares, cells => cells.census())
+  var census = Census.new(), unsettled = Windows.wide_open()
+  for at, cells in shares {
+    invariant census.describes(dealt_to(shares[..at]), unsettled)
+    invariant every done in shares[..at] { unsettled.is_within(done.windows) }
+
+    prove parts[at].describes(cells.dealt, cells.windows)
+    prove dealt_to(shares[..at + 1]) == dealt_to(shares[..at]) + cells.dealt
+    census.add(parts[at])
+    unsettled = unsettled.overlap(cells.windows)
+  }
+
+  (census, unsettled)
+}
+
+fn narrow_all(edit shares: List<Cells>, windows: Windows, laws: Laws) {
+  proved require every cells in shares { windows.is_within(cells.windows) }
+  claim dealt_to(shares) == dealt_to(old shares)
+  claim every cells in shares { cells.windows == windows }
+
+  shares.parallel_each((_, edit cells) => cells.narrow(windows, laws))
+  prove every at, cells in shares { cells.dealt == (old shares)[at].dealt }
+}
+
+fn finish_all(edit shares: List<Cells>, cutoffs: Cutoffs, laws: Laws) {
+  proved require every cells in shares { cutoffs.is_within(cells.windows) }
+  claim dealt_to(shares) == dealt_to(old shares)
+  claim are_finished(shares, cutoffs)
+
+  shares.parallel_each((_, edit cells) => cells.finish(cutoffs, laws))
+  prove every at, cells in shares { cells.dealt == (old shares)[at].dealt }
+}
+
+spec fn are_finished(shares: [Cells], cutoffs: Cutoffs) -> Bool {
+  every cells in shares {
+    every tenth, group in cells.groups { counts_tenth(group.tally, tenth, cutoffs, cells.dealt) }
+  }
+}
+
 fn find_cutoff(at: Size, shares: [Cells], windows: Windows, census: Census) -> Int {
-  var search = Search.new(at, windows, census, proof_only(shares.flat_map(cells => cells.dealt)))
+  spec everyone = dealt_to(shares)
+  proved require census.describes(everyone, windows) and windows.has_cutoffs_of(everyone)
+  proved require every cells in shares { cells.windows == windows }
+  claim is_cutoff(result, at, everyone) and windows.spans(at, result)
+
+  var search = Search.new(at, windows, census, proof_only(everyone))
   loop {
-    var weights = List.filled(search.ruler.part_count(), i128(0))
-    for cells in shares { cells.weigh(search.ruler, edit weights) }
+    invariant search.at == at and search.everyone == everyone
+    invariant windows.spans(at, search.ruler.low) and windows.spans(at, search.ruler.high + 1)
+
+    weights = weigh_all(shares, search.ruler, search.at)
     if search.close_in(weights) is some(cutoff) { return cutoff }
   }
 }
 
+fn weigh_all(shares: [Cells], ruler: Ruler, window: ProofOnly<Size>) -> List<i128> {
+  proved require every cells in shares {
+    cells.windows.spans(window, ruler.low) and cells.windows.spans(window, ruler.high + 1)
+  }
+
+  claim every part, weight in result { weight == ruler.weight_in(part, dealt_to(shares)) }
+
+  var weights = List.filled(ruler.part_count(), i128(0))
+  for at, cells in shares {
+    invariant every part, weight in weights {
+      weight == ruler.weight_in(part, dealt_to(shares[..at]))
+    }
+
+    prove dealt_to(shares[..at + 1]) == dealt_to(shares[..at]) + cells.dealt
+    cells.weigh(ruler, window, edit weights)
+  }
+
+  weights
+}
+
 fn whole_group(shares: [Cells], tenth: Tenth, step_count: Size) -> Group {
   claim result.tally.is_balanced() and result.tally.steps.size == step_count
+  claim every cutoffs: Cutoffs {
+    if are_finished(shares, cutoffs) {
+      counts_tenth(result.tally, tenth, cutoffs, dealt_to(shares))
+    }
+  }
 
   var group = Group.empty(step_count)
-  for cells in shares { group.add(cells.groups[tenth]) }
+  for at, cells in shares {
+    invariant group.tally.is_balanced() and group.tally.steps.size == step_count
+    invariant every cutoffs: Cutoffs {
+      if are_finished(shares, cutoffs) {
+        counts_tenth(group.tally, tenth, cutoffs, dealt_to(shares[..at]))
+      }
+    }
+
+    prove dealt_to(shares[..at + 1]) == dealt_to(shares[..at]) + cells.dealt
+    group.add(cells.groups[tenth])
+  }
+
   group
 }

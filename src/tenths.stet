@@ -21,14 +21,54 @@ pub spec fn is_past(everyone: [Household], income: Int, boundary: Int) -> Bool {
 
 // The tenth that an income belongs in. No law comes into it.
 pub spec fn tenth_of(everyone: [Household], income: Int) -> Int {
+  opaque
+
+  claim 0 <= result < 10
+
   range_list(1, 10).count(boundary => is_past(everyone, income, boundary))
+}
+
+// Those of some households that belong in one of everyone's tenths.
+pub spec fn members_of(households: [Household], everyone: [Household], tenth: Int) -> [Household] {
+  households.filter(household => tenth_of(everyone, household.income) == tenth)
+}
+
+// Between them, the tenths have each household once.
+pub proof fn cover_everyone(households: [Household], everyone: [Household]) {
+  claim range_list(0, 10).sum(tenth => members_of(households, everyone, tenth).size)
+    == households.size
+  claim range_list(0, 10).sum(tenth => total_weight(members_of(households, everyone, tenth)))
+    == total_weight(households)
+
+  cover_first_tenths(households, everyone, 10)
+  prove every household in households { tenth_of(everyone, household.income) < 10 }
+}
+
+proof fn cover_first_tenths(households: [Household], everyone: [Household], count: Size) {
+  spec covered = households.filter(household => tenth_of(everyone, household.income) < count)
+  claim range_list(0, count).sum(tenth => members_of(households, everyone, tenth).size)
+    == covered.size
+  claim range_list(0, count).sum(tenth => total_weight(members_of(households, everyone, tenth)))
+    == total_weight(covered)
+
+  if count > 0 {
+    cover_first_tenths(households, everyone, count - 1)
+    cover_next_tenth(households, everyone, count - 1)
+  }
+}
+
+proof fn cover_next_tenth(households: [Household], everyone: [Household], tenth: Int) {
+  spec below = households.filter(household => tenth_of(everyone, household.income) < tenth)
+  spec through = households.filter(household => tenth_of(everyone, household.income) < tenth + 1)
+  spec members = members_of(households, everyone, tenth)
+  claim through.size == below.size + members.size
+  claim total_weight(through) == total_weight(below) + total_weight(members)
 }
 
 // That tenth holds the middle of the weight at the income, and is the higher one on a boundary.
 pub proof fn tenth_holds_the_middle(everyone: [Household], income: Int) {
   spec twice_middle = weight_below(everyone, income) + weight_below(everyone, income + 1)
   spec tenth = tenth_of(everyone, income)
-  claim 0 <= tenth < 10
   claim total_weight(everyone) * tenth <= 5 * twice_middle
   claim tenth == 9 or 5 * twice_middle < total_weight(everyone) * (tenth + 1)
 }

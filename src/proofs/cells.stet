@@ -1,0 +1,217 @@
+// Where each household is, and what that says about the weight below an income.
+part of cells
+
+// A household and its tenth. It has none while it's held.
+spec data Seat { household: Household, tenth: Tenth? }
+
+spec fn seat_of(item: Item) -> Seat {
+  Seat { household: household_of(item.entry, family_in(item.cell)), tenth: tenth_in(item.cell) }
+}
+
+spec fn seats_of(items: [Item]) -> [Seat] { items.map(item => seat_of(item)) }
+
+spec fn held_seats(households: [Household]) -> [Seat] {
+  households.map(household => Seat { household, tenth: none })
+}
+
+spec fn Cells.seats(self) -> [Seat] { @counted + seats_of(@blocks.items()) + held_seats(@wide) }
+
+spec fn copies(household: Household, seats: [Seat]) -> Int {
+  seats.count(seat => seat.household == household)
+}
+
+spec fn sample_in(tenth: Int, seats: [Seat]) -> Int { seats.count(seat => seat.tenth == tenth) }
+
+spec fn weight_in(tenth: Int, seats: [Seat]) -> Int {
+  seats.sum(seat => if seat.tenth == tenth { seat.household.weight } else { 0 })
+}
+
+spec fn is_tally_of(tally: Tally, tenth: Int, seats: [Seat]) -> Bool {
+  tally.sample == sample_in(tenth, seats) and tally.weight == weight_in(tenth, seats)
+}
+
+spec fn Seat.is_right(self, windows: Windows, cutoffs: Cutoffs?) -> Bool {
+  tenth = @tenth else return true
+  match cutoffs {
+    some(known) => known.tenth_of(@household.income) == tenth
+    none => windows.settles(@household.income, tenth)
+  }
+}
+
+spec fn are_places_outside(by_bucket: [Place], windows: Windows) -> Bool {
+  by_bucket.size == bucket_count and every bucket, place in by_bucket {
+    place == undecided or windows.settles_bucket(bucket, place / band_count)
+  }
+}
+
+// What `Census.below` should be for these seats.
+spec fn seated_below(seats: [Seat], tenth: Int, bucket: Int) -> Int {
+  seats.sum(seat => if seat.is_below(tenth, bucket) { seat.household.weight } else { 0 })
+}
+
+spec fn Seat.is_below(self, tenth: Int, bucket: Int) -> Bool {
+  if @tenth is some(own) { own < tenth } else { @household.income < edge(bucket) }
+}
+
+spec fn is_census_of(census: Census, seats: [Seat]) -> Bool {
+  every t in 0..=10 {
+    every b in 0..=bucket_count { census.below(t, b) == seated_below(seats, t, b) }
+  }
+}
+
+spec fn households_of(seats: [Seat]) -> [Household] { seats.map(seat => seat.household) }
+
+proof fn Cells.seats_everyone(self) {
+  claim is_permutation(households_of(@seats()), @dealt)
+  claim every seat in @seats() { seat.is_right(@windows, @cutoffs) }
+
+  prove every household: Household {
+    households_of(@seats()).count_of(household) == copies(household, @seats())
+  }
+}
+
+proof fn census_describes(census: Census, seats: [Seat], everyone: [Household], windows: Windows) {
+  require is_census_of(census, seats), is_permutation(households_of(seats), everyone)
+  require every seat in seats { seat.is_right(windows, none) }
+  claim census.describes(everyone, windows)
+
+  prove seated_below(seats, 10, bucket_count) == tenths.total_weight(households_of(seats))
+  prove every at in 0..cutoff_count {
+    every bucket in 0..=bucket_count {
+      if windows.spans(at, edge(bucket)) {
+        census.below(at + 1, bucket) == tenths.weight_below(everyone, edge(bucket))
+      }
+    }
+  } by {
+    prove every seat in seats {
+      seat.is_below(at + 1, bucket) == (seat.household.income < edge(bucket))
+    }
+
+    prove seated_below(seats, at + 1, bucket)
+      == tenths.weight_below(households_of(seats), edge(bucket))
+  }
+}
+
+spec fn held_in(part: Int, ruler: Ruler, seats: [Seat]) -> Int {
+  seats.sum(seat => if seat.tenth is none and ruler.part_of(seat.household.income) == part {
+    seat.household.weight
+  } else {
+    0
+  })
+}
+
+// Nobody in a window is settled, so weighing the held households there leaves none out.
+proof fn Cells.holds_everyone_in(self, ruler: Ruler, at: Int) {
+  require @cutoffs is none, @windows.spans(at, ruler.low), @windows.spans(at, ruler.high + 1)
+  claim every part: Size {
+    held_in(part, ruler, @seats()) == ruler.weight_in(part, @dealt)
+  }
+
+  @seats_everyone()
+  prove every seat in @seats() {
+    seat.tenth is none or ruler.part_of(seat.household.income) is none
+  }
+
+  prove every part: Size {
+    held_in(part, ruler, @seats()) == ruler.weight_in(part, @dealt)
+  } by {
+    prove held_in(part, ruler, @seats()) == ruler.weight_in(part, households_of(@seats()))
+  }
+}
+
+proof fn Cells.counts_everyone(self, cutoffs: Cutoffs) {
+  require @cutoffs == cutoffs, @blocks.items().is_empty(), @wide.is_empty()
+  claim every tenth, group in @groups { counts_tenth(group.tally, tenth, cutoffs, @dealt) }
+
+  @seats_everyone()
+  prove @seats() == @counted
+  prove every seat in @counted { seat.tenth == cutoffs.tenth_of(seat.household.income) }
+  prove every tenth, group in @groups { counts_tenth(group.tally, tenth, cutoffs, @dealt) } by {
+    prove counts_tenth(group.tally, tenth, cutoffs, households_of(@counted))
+  }
+}
+
+spec fn Cells.has_same_job(self, before: Cells) -> Bool {
+  @dealt == before.dealt
+    and @weightless == before.weightless
+    and @windows == before.windows
+    and @cutoffs == before.cutoffs
+}
+
+spec fn Cells.holds_no_more_than(self, before: Cells) -> Bool {
+  every block: Size {
+    if @is_held(block) { before.is_held(block) }
+  }
+}
+
+spec fn weight_of(entries: [Entry]) -> Int { entries.sum(entry => entry.weight) }
+
+spec fn has_counted(census: Census, before: Census, seats: [Seat]) -> Bool {
+  every t in 0..=10 {
+    every b in 0..=bucket_count {
+      census.below(t, b) == before.below(t, b) + seated_below(seats, t, b)
+    }
+  }
+}
+
+spec fn has_weighed(weights: [i128], before: [i128], ruler: Ruler, seats: [Seat]) -> Bool {
+  weights.size == before.size
+    and every part, weight in weights { weight == before[part] + held_in(part, ruler, seats) }
+}
+
+proof fn one_more_tenth(seats: [Seat], tenth: Int, tally: Tally) {
+  require is_tally_of(tally, tenth, seats), every seat in seats { seat.tenth is not none }
+  claim every b in 0..=bucket_count {
+    seated_below(seats, tenth + 1, b) == seated_below(seats, tenth, b) + tally.weight
+  }
+}
+
+proof fn seats_in_block(store: Blocks, block: Size, cell: Cell, entries: [Entry]) {
+  require store.items_in(block) == entries.map(entry => Item { entry, cell })
+
+  spec seats = seats_of(store.items_in(block))
+  claim seats.size == entries.size
+  claim every at, seat in seats { seat == seat_of(Item { entry: entries[at], cell }) }
+  claim seats.sum(seat => seat.household.weight) == weight_of(entries)
+  claim every tenth in 0..10 {
+    (sample_in(tenth, seats), weight_in(tenth, seats))
+      == if tenth_in(cell) == tenth { (entries.size, weight_of(entries)) } else { (0, 0) }
+  }
+}
+
+proof fn same_seats(first: [Item], second: [Item], both: [Item]) {
+  require is_permutation(first + second, both)
+  claim every household: Household {
+    copies(household, seats_of(both))
+      == copies(household, seats_of(first)) + copies(household, seats_of(second))
+  }
+}
+
+proof fn same_households(items: [Item], moved: [Item]) {
+  require items.size == moved.size
+  require every at, item in items { seat_of(item).household == seat_of(moved[at]).household }
+  claim every household: Household {
+    copies(household, seats_of(items)) == copies(household, seats_of(moved))
+  }
+}
+
+proof fn deals_rightly(batch: Rows, by_bucket: [Place], windows: Windows) {
+  require are_places_outside(by_bucket, windows)
+
+  spec items = blocks.items_of(batch, by_bucket, batch.size)
+  claim every item in items { seat_of(item).is_right(windows, none) }
+  claim every household: Household {
+    copies(household, seats_of(items)) == batch.narrow().count_of(household)
+  }
+
+  prove households_of(seats_of(items)) == batch.narrow()
+}
+
+proof fn stay_right(windows: Windows, cutoffs: Cutoffs) {
+  require cutoffs.is_within(windows)
+  claim every seat: Seat {
+    if seat.is_right(windows, none) { seat.is_right(windows, cutoffs) }
+  } by {
+    if seat.tenth is some(tenth) { cutoffs.keep_settled(windows, seat.household.income, tenth) }
+  }
+}
