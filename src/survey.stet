@@ -18,6 +18,9 @@ import ./tenths { Tenth }
 type Dealer { next: Size = 0, count: Size }
 
 fn Dealer.draw(edit self) -> Size? {
+  claim result == if old @next == @count { none } else { old @next }
+  claim @next == old @next + Int(result is not none)
+
   if @next == @count { return none }
   @next += 1
   @next - 1
@@ -62,6 +65,9 @@ data Share { cells: Cells, forecast: Forecast? }
 
 // Returns false if an earlier guess now looks wrong.
 fn Share.add(edit self, rows: Rows, laws: Laws) -> Bool {
+  claim @cells.dealt == old @cells.dealt + rows.households()
+  claim @cells.weightless == old @cells.weightless + rows.weightless
+
   @cells.deal(rows, laws)
   if edit @forecast is some(forecast) and forecast.add(rows) is some(doubt) {
     windows = @cells.windows.narrowed(@cells.census(), doubt) else return false
@@ -164,8 +170,12 @@ fn finish(take shares: List<Cells>, laws: Laws) -> Score? {
 
   // Each household is counted once, in the tenth that its income belongs in, whatever the laws are.
   claim if result is some(found) { found.has_tenths_of(dealt_to(shares)) }
+  claim if result is some(found) {
+    found.weightless_rows == shares.sum(cells => cells.weightless)
+  }
 
   spec everyone = dealt_to(shares)
+  weightless_rows = shares.sum(cells => cells.weightless)
   (census, unsettled) = whole_census(shares)
   windows = try unsettled.narrowed(census, 0.0)
   prove windows.has_cutoffs_of(Sample { households: everyone }.households)
@@ -178,7 +188,6 @@ fn finish(take shares: List<Cells>, laws: Laws) -> Score? {
   finish_all(edit shares, cutoffs, laws)
   groups = List.filled_by(10, tenth => whole_group(shares, tenth, laws.step_count()))
   proof has_right_tenths(groups, cutoffs, everyone)
-  weightless_rows = shares.sum(cells => cells.weightless)
   Score { ..Score.of_groups(groups, laws.step_count()), weightless_rows }
 }
 

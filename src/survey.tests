@@ -128,3 +128,32 @@ test "cores whose guesses differ add up to the plain score" {
 
   expect finish(shares.map(share => share.cells), laws) == Score.of(Tenths.of(households), plan)
 }
+
+test "cores that draw at the same time read each piece once" {
+  simulate(only: [], () => {
+    shares = share_out(
+      9,
+      (),
+      (piece, edit _, edit rows) => {
+        rows.push(Household { income: piece, weight: 1, adults: 1, children: 0 })
+      },
+      () => List<Int>(),
+      (edit seen, rows) => {
+        for entry in rows.entries[..rows.size] { seen.push(entry.income) }
+        true
+      },
+    )
+
+    expect shares is some(all) and all.size > 1
+    expect (shares else []).flat_map(seen => seen).sorted() == [0, 1, 2, 3, 4, 5, 6, 7, 8]
+  })
+}
+
+test "rows of weight zero are counted once, however many pieces and passes there are" {
+  mixed = crowd(5)
+  var households = each(mixed, mixed.sorted_by(household => household.income))
+  for at in 0..households.size by 100 { households[at].weight = 0 }
+
+  found = score_households(households, plan_of("", ""), 700)
+  expect (found.weightless_rows, found.total.sample) == (300, 29_700)
+}
