@@ -176,7 +176,7 @@ pub fn plain_tally(households: [Household], laws: [Law]) -> Tally {
   require laws.size > 0
 
   // Every cent of the cost is some household's gain or loss.
-  tested claim result.cost() == result.overall.winners.cents - result.overall.losers.cents
+  claim result.is_balanced()
 
   // Identical rules produce no winners or losers.
   claim if laws[0] == laws[laws.size - 1] { result.overall == Shift {} }
@@ -192,15 +192,25 @@ pub fn plain_tally(households: [Household], laws: [Law]) -> Tally {
 
 fn weighted(cents: i128, household: Household) -> i128 { units.rounded(cents * household.weight) }
 
+spec fn exact_revenue(households: [Household], law: Law) -> Int {
+  households.sum(household => units.nearest(law.owed(household) * household.weight))
+}
+
 fn revenue(households: [Household], law: Law) -> i128 {
+  claim result == exact_revenue(households, law)
+
   households.sum(household => weighted(law.tax(household), household))
 }
 
 fn compare(households: [Household], before: Law, after: Law) -> Shift {
   claim if before == after { result == Shift {} }
+  claim result.net() == exact_revenue(households, before) - exact_revenue(households, after)
 
   var shift = Shift {}
-  for household in households {
+  for at, household in households {
+    invariant shift.net()
+      == exact_revenue(households[..at], before) - exact_revenue(households[..at], after)
+
     (old_tax, new_tax) = (before.tax(household), after.tax(household))
     gain = weighted(old_tax, household) - weighted(new_tax, household)
     if new_tax < old_tax { shift.winners = shift.winners.plus(Side.of(household, gain)) }

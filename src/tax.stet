@@ -1,6 +1,6 @@
 // What a set of rules is, and the tax that it charges one household.
 import ./household { Household }
-import ./units { Cents, Rate }
+import ./units { Cents, Rate, nearest }
 
 // Taxable income above the threshold is taxed at this rate, until the next bracket begins.
 pub data Bracket { above: Cents, rate: Rate }
@@ -55,8 +55,49 @@ pub fn Law.of(provisions: [Provision]) -> Law {
   Law { allowances, brackets, credits, refundable_credits }
 }
 
+// The tax as README.md describes it, in exact arithmetic. Both `Law.tax` and the formulas that the
+// command runs are proved to give this.
+pub spec fn Law.owed(self, household: Household) -> Int {
+  opaque
+
+  taxable = max(household.income, 0) - worth_of(@allowances, household)
+  gross = nearest(shares_of(@brackets, @brackets.size, taxable))
+  max(gross - worth_of(@credits, household), 0) - worth_of(@refundable_credits, household)
+}
+
+pub spec fn worth_of(reliefs: [Relief], household: Household) -> Int {
+  claim result >= 0
+
+  reliefs.sum(relief => relief.worth(household))
+}
+
+pub spec fn Relief.worth(self, household: Household) -> Int {
+  claim result >= 0
+
+  full = match @per {
+    :household => Int(@amount)
+    :adult => @amount * household.adults
+    :child => @amount * household.children
+  }
+
+  if household.income <= @phase_out.above { return full }
+  max(full - nearest((household.income - @phase_out.above) * @phase_out.rate), 0)
+}
+
+// What the first few brackets take, in ten-thousandths of a cent.
+pub spec fn shares_of(brackets: [Bracket], count: Int, taxable: Int) -> Int {
+  claim result >= 0
+  claim if taxable <= 0 { result == 0 }
+
+  if count <= 0 or count > brackets.size { return 0 }
+  bracket = brackets[count - 1]
+  top = if count < brackets.size { min(taxable, brackets[count].above) } else { taxable }
+  shares_of(brackets, count - 1, taxable) + max(top - bracket.above, 0) * bracket.rate
+}
+
 fn Relief.value(self, household: Household) -> i128 {
   claim result >= 0
+  claim result == @worth(household)
 
   count = match @per {
     :household => 1
@@ -71,6 +112,7 @@ fn Relief.value(self, household: Household) -> i128 {
 fn total_value(reliefs: [Relief], household: Household) -> i128 {
   claim result >= 0
   claim if reliefs.is_empty() { result == 0 }
+  claim result == worth_of(reliefs, household)
 
   var total: i128 = 0
   for relief in reliefs { total += relief.value(household) }
@@ -81,9 +123,16 @@ fn total_value(reliefs: [Relief], household: Household) -> i128 {
 fn Law.bracket_tax(self, taxable: i128) -> i128 {
   require taxable >= 0
   claim 0 <= result <= taxable
+  claim result == nearest(shares_of(@brackets, @brackets.size, taxable))
 
   var untaxed = taxable, exact: i128 = 0
-  for bracket in reverse @brackets {
+  for at, bracket in reverse @brackets {
+    invariant untaxed
+      == if at < @brackets.size { min(taxable, @brackets[at].above) } else { taxable }
+    invariant exact
+      == shares_of(@brackets, @brackets.size, taxable) - shares_of(@brackets, at, taxable)
+    invariant 0 <= exact <= (taxable - untaxed) * units.one
+
     if untaxed > bracket.above {
       exact += (untaxed - bracket.above) * bracket.rate
       untaxed = bracket.above
@@ -98,6 +147,7 @@ pub fn Law.tax(self, household: Household) -> i128 {
   // Nobody owes more than their income, and only a refundable credit pays money out.
   claim result <= max(household.income, 0)
   claim if @refundable_credits.is_empty() { result >= 0 }
+  claim result == @owed(household)
 
   taxable = max(i128(household.income) - total_value(@allowances, household), 0)
   owed = max(@bracket_tax(taxable) - total_value(@credits, household), 0)
