@@ -3,15 +3,29 @@
 // Within a class, most reliefs are constants, one bracket usually applies, and the laws have much
 // of the rest in common. No rule lowers the tax as income rises, so every amount here is least at
 // the class's lowest income and greatest at its highest.
-import ./tax { Law, Per, Relief }
-import ./units { Rate, one }
+part proofs/formula
+
+import ./household { Household }
+import ./tax { Law, Per, Relief, shares_of, worth_of }
+import ./units { Rate, nearest, one }
 
 // The most that an income, or all of a household's reliefs, can come to in a formula.
 pub const max_cents = (1 << 31) - 1
 
+// The most that any number in a formula can come to, in ten-thousandths of a cent.
+pub const max_exact = 2 * max_cents * one
+
 // Households of one size, with incomes in a range. No rule tells a negative income from zero.
 pub data Class { adults: u8, children: u8, lowest: Int, highest: Int }
   where 0 <= lowest <= highest <= max_cents
+
+pub spec fn Class.has(self, household: Household) -> Bool {
+  household.adults == @adults
+    and household.children == @children
+    and @lowest <= max(household.income, 0) <= @highest
+}
+
+pub spec fn Class.span(self) -> Int { @highest - @lowest }
 
 fn Class.count(self, per: Per) -> u8 {
   match per {
@@ -44,19 +58,82 @@ pub data Ramp {
   width: Int,
 }
 
+spec fn Ramp.quotient(self, source: Int) -> Int { (source * @rate + @shift).floor_div(one) }
+spec fn Ramp.height(self, source: Int) -> Int { min(max(@quotient(source), 0), @width) }
+
+// Whether the lanes' arithmetic stays in range for this number, and any shortcut is a fair one.
+pub spec fn Ramp.can_take(self, source: Int) -> Bool {
+  0 <= source <= max_exact
+    and @rate <= one
+    and source * @rate <= max_exact
+    and -max_exact <= @shift < one
+    and 0 <= @width * @factor <= max_exact
+    and if @is_straight { @factor == 1 and @quotient(source) == @height(source) }
+}
+
+// A column's number, for an income that's `offset` above the class's lowest.
+spec fn number_in(ramps: [Ramp], column: Int, offset: Int) -> Int {
+  decreases max(column, 0)
+
+  if column == income_column { return offset }
+  ramp = ramps.get(column - first_ramp_column) else return 0
+  if ramp.base >= column or ramp.source >= column { return 0 }
+  number_in(ramps, ramp.base, offset)
+    + ramp.factor * ramp.height(number_in(ramps, ramp.source, offset))
+}
+
+// Whether each ramp is made from earlier columns, and can take every number that it will be given.
+pub spec fn stay_in_range(ramps: [Ramp], class: Class) -> Bool {
+  every at, ramp in ramps {
+    max(ramp.base, ramp.source) < first_ramp_column + at and every offset in 0..=class.span() {
+      ramp.can_take(number_in(ramps, ramp.source, offset))
+        and 0 <= number_in(ramps, first_ramp_column + at, offset) <= max_exact
+    }
+  }
+}
+
 // `taxes` has the tax under each law, and none of them is further from zero than `largest_tax`.
 pub data Formula { ramps: List<Ramp>, taxes: List<Amount>, largest_tax: Int, lowest_income: i32 }
+
+// Whether this gives the household its tax under the law at that index.
+pub spec fn Formula.gives_tax(self, at: Int, law: Law, household: Household) -> Bool {
+  owed = @taxes.get(at) else return false
+  offset = max(household.income, 0) - @lowest_income
+  owed.start + number_in(@ramps, owed.column, offset) == law.owed(household)
+    and law.owed(household).abs() <= @largest_tax
+}
 
 // The tax on the income up to `above` is `exact_below` ten-thousandths of a cent.
 data Rung { above: Int, rate: Rate, exact_below: Int }
 
 // A law, with the running totals of its brackets. The first rung is below any taxable income.
 pub type Schedule { pub readonly law: Law, rungs: List<Rung> }
+  claim @rungs.size == @law.brackets.size + 1 and are_rungs_of(@rungs, @law)
+
+spec fn are_rungs_of(rungs: [Rung], law: Law) -> Bool {
+  rungs.size <= law.brackets.size + 1 and every at, rung in rungs {
+    if at == 0 {
+      rung == Rung { above: -units.max_cents, rate: 0, exact_below: 0 }
+    } else {
+      rung.above == law.brackets[at - 1].above
+        and rung.rate == law.brackets[at - 1].rate
+        and rung.exact_below == shares_of(law.brackets, at - 1, rung.above)
+    }
+  }
+}
 
 pub fn Schedule.of(law: Law) -> Schedule {
+  claim result.law == law
+
   var last = Rung { above: -units.max_cents, rate: 0, exact_below: 0 }
   var rungs: List<Rung> = [last]
-  for bracket in law.brackets {
+  for at, bracket in law.brackets {
+    invariant rungs.size == at + 1 and rungs[at] == last and are_rungs_of(rungs, law)
+
+    proof if at > 0 {
+      lower_brackets_are_full(law, at - 1, bracket.above, last.above)
+    }
+
     exact_below = last.exact_below + (bracket.above - last.above) * last.rate
     last = Rung { above: bracket.above, rate: bracket.rate, exact_below }
     rungs.push(last)
@@ -67,96 +144,285 @@ pub fn Schedule.of(law: Law) -> Schedule {
 
 // Returns none if a law's reliefs come to more than `max_cents` for this class.
 pub fn Formula.of(class: Class, schedules: [Schedule]) -> Formula? {
+  // Every household of the class gets its exact tax under each law.
+  claim if result is some(formula) {
+    every at, schedule in schedules {
+      every household: Household {
+        if class.has(household) { formula.gives_tax(at, schedule.law, household) }
+      }
+    }
+  }
+
+  claim if result is some(formula) {
+    stay_in_range(formula.ramps, class) and formula.largest_tax <= max_cents
+  }
+
   var builder = Builder { class }, taxes = List<Amount>(), largest_tax = 0
   taxes.reserve(schedules.size)
-  for schedule in schedules {
+  for at, schedule in schedules {
+    invariant taxes.size == at and builder.class == class and largest_tax <= max_cents
+    invariant every done, earlier in taxes {
+      builder.is_tax(earlier, schedules[done].law)
+        and -largest_tax <= earlier.start
+        and earlier.start + earlier.span <= largest_tax
+    }
+
     owed = try builder.tax(schedule)
     largest_tax = max(largest_tax, max(-owed.start, owed.end()))
     taxes.push(owed)
   }
 
-  Formula { ramps: builder.columns.keys(), taxes, largest_tax, lowest_income: i32(class.lowest) }
+  prove every schedule in schedules {
+    every household: Household {
+      if class.has(household) {
+        schedule.law.owed(household)
+          == schedule.law.owed(class.household(max(household.income, 0) - class.lowest))
+      }
+    }
+  } by {
+    class.stands_for(household, schedule.law)
+  }
+
+  Formula { ramps: builder.ramps, taxes, largest_tax, lowest_income: i32(class.lowest) }
 }
 
 // Stands for `(source * rate + shift) / one`, rounded down.
 data Line { source: Amount, rate: Rate = one, shift: Int = 0 }
 
 // Laws that need the same ramp share its column.
-type Builder { class: Class, columns: Map<Ramp, u32> = Map() }
+type Builder { class: Class, ramps: List<Ramp> = [], columns: Map<Ramp, u32> = Map() }
+  claim every ramp, column in @columns { @ramps.get(column - first_ramp_column) == ramp }
+  claim stay_in_range(@ramps, @class)
 
 // Returns `base + factor * line.clamp(0, most)`.
 fn Builder.add(edit self, base: Amount, line: Line, most: Int, factor: Rate = 1) -> Amount {
-  exact_start = line.source.start * line.rate + line.shift
-  exact_end = exact_start + line.source.span * line.rate
-  first = min(max(exact_start, 0) / one, most)
-  width = min(max(exact_end, 0) / one, most) - first
-  sum = Amount { ..base, start: base.start + factor * first, span: base.span + factor * width }
+  proved require @has(base) and @has(line.source) and most >= 0
+  proved require line.source.span * line.rate <= max_exact
+  proved require base.span + factor * (line.clamped(most, line.source.span) - line.clamped(most, 0))
+    <= max_exact
+  claim @extends(old self) and @has(result)
+  claim every offset in 0..=@class.span() {
+    @value(result, offset)
+      == (old self).value(base, offset)
+        + factor * min(max((old self).quotient(line, offset), 0), most)
+  }
+
+  (first, ramp) = line.ramp(base, most, factor)
+  sum = Amount { ..base, start: base.start + factor * first, span: base.span + factor * ramp.width }
   if sum.span == base.span { return sum }
-  if base.span == 0 and factor == 1 and line.rate == one and width == line.source.span {
+  if base.span == 0 and factor == 1 and line.rate == one and ramp.width == line.source.span {
     return Amount { ..sum, column: line.source.column }
   }
 
+  Amount { ..sum, column: @column_for(ramp) }
+}
+
+// Returns where the clamped line starts, and a ramp that adds its rise from there to the base.
+inline fn Line.ramp(self, base: Amount, most: Int, factor: Rate) -> (Int, Ramp) {
+  proved require most >= 0 and 0 <= @source.span <= max_exact and @source.span * @rate <= max_exact
+  claim result.0 == @clamped(most, 0) and result.0 + result.1.width == @clamped(most, @source.span)
+  claim result.1.width >= 0 and result.1.follows(self, most)
+
+  exact_start = @source.start * @rate + @shift
+  exact_end = exact_start + @source.span * @rate
+  first = min(max(exact_start, 0) / one, most)
   ramp = Ramp {
     base: base.column,
     factor: u16(factor),
-    source: line.source.column,
-    rate: u16(line.rate),
+    source: @source.column,
+    rate: u16(@rate),
     is_straight: factor == 1 and exact_start >= 0 and exact_end / one <= most,
     shift: exact_start - first * one,
-    width,
+    width: min(max(exact_end, 0) / one, most) - first,
   }
 
-  next_column = u32(first_ramp_column + @columns.size)
-  Amount { ..sum, column: @columns.get_or_insert(ramp, next_column) }
+  (first, ramp)
+}
+
+fn Builder.column_for(edit self, ramp: Ramp) -> u32 {
+  spec before = old @ramps
+  proved require max(ramp.base, ramp.source) < first_ramp_column + @ramps.size
+  proved require every offset in 0..=@class.span() {
+    ramp.can_take(number_in(before, ramp.source, offset))
+      and 0 <= ramp.number(before, offset) <= max_exact
+  }
+
+  claim @extends(old self) and result < first_ramp_column + @ramps.size
+  claim every offset in 0..=@class.span() {
+    number_in(@ramps, result, offset) == ramp.number(before, offset)
+  }
+
+  if @columns.get(ramp) is some(column) { return column }
+  column = u32(first_ramp_column + @ramps.size)
+  proof keeps_columns(@ramps, ramp)
+  @ramps.push(ramp)
+  @columns[ramp] = column
+  column
 }
 
 fn Builder.income(self) -> Amount {
+  claim @has(result) and result.start == @class.lowest and result.span == @class.span()
+  claim every offset in 0..=@class.span() { number_in(@ramps, result.column, offset) == offset }
+
   span = @class.highest - @class.lowest
   Amount { start: @class.lowest, span, column: if span == 0 { zero_column } else { income_column } }
 }
 
 // Takes each relief's full value off `from` and `room`, and adds back the part that's phased out.
 fn Builder.subtract(edit self, from: Amount, reliefs: [Relief], edit room: Int) -> Amount? {
+  proved require @has(from) and from.span <= max_cents and 0 <= room <= max_cents
+  claim @extends(old self) and 0 <= room <= old room
+  claim if result is some(rest) { @is_less_reliefs(rest, from, reliefs, old room - room) }
+
   var rest = from
-  for relief in reliefs {
+  for at, relief in reliefs {
+    invariant @extends(old self) and 0 <= room <= old room
+    invariant @is_less_reliefs(rest, from, reliefs[..at], old room - room)
+
     full = relief.amount * @class.count(relief.per)
     if full > room { return none }
     room -= full
-    rest.start -= full
-
-    rate = relief.phase_out.rate
-    lost = Line { source: @income(), rate, shift: one / 2 - relief.phase_out.above * rate }
-    rest = @add(rest, lost, full)
+    rest = @subtract_one(rest, relief, full)
   }
 
   rest
 }
 
-fn Builder.bracket_tax(edit self, taxable: Amount, rungs: [Rung]) -> Line {
+fn Builder.subtract_one(edit self, from: Amount, relief: Relief, full: Int) -> Amount {
+  proved require @has(from) and from.span + full <= max_exact
+  proved require full == relief.amount * @class.count(relief.per)
+  claim @extends(old self) and @is_less_reliefs(result, from, [relief], full)
+
+  rate = relief.phase_out.rate
+  lost = Line { source: @income(), rate, shift: one / 2 - relief.phase_out.above * rate }
+  prove every offset in 0..=@class.span() {
+    relief.worth(@class.household(offset)) == full - min(max(@quotient(lost, offset), 0), full)
+  } by {
+    phases_out(relief, @class.household(offset), full)
+  }
+
+  @add(Amount { ..from, start: from.start - full }, lost, full)
+}
+
+fn Builder.bracket_tax(edit self, taxable: Amount, schedule: Schedule) -> Line {
+  proved require @has_cents(taxable)
+  claim @extends(old self) and @has(result.source) and result.source.span * result.rate <= max_exact
+  claim every offset in 0..=@class.span() {
+    @quotient(result, offset) == nearest(schedule.exact_tax((old self).value(taxable, offset)))
+  }
+
+  rungs = schedule.rungs
   lowest = rungs.partition_point(rung => rung.above <= taxable.start) - 1
   Rung { above, rate, exact_below } = rungs[lowest]
   if lowest + 1 == rungs.size or taxable.end() <= rungs[lowest + 1].above {
+    prove every offset in 0..=@class.span() {
+      schedule.exact_tax(@value(taxable, offset))
+        == exact_below + (@value(taxable, offset) - above) * rate
+    } by {
+      schedule.climb(lowest, @value(taxable, offset))
+    }
+
     return Line { source: taxable, rate, shift: exact_below - above * rate + one / 2 }
   }
 
-  var exact = Amount { start: exact_below }
-  for at in lowest..rungs.size {
-    rung = rungs[at]
-    if rung.above >= taxable.end() { break }
-    top = if rungs.get(at + 1) is some(next) { next.above } else { taxable.end() }
-    excess = Line { source: taxable, shift: -rung.above * one }
-    exact = @add(exact, excess, top - rung.above, rung.rate)
+  Line { source: @add_brackets(taxable, schedule, lowest), rate: 1, shift: one / 2 }
+}
+
+// Returns the brackets' tax before it's rounded, for incomes that all reach the rung at `lowest`.
+fn Builder.add_brackets(edit self, taxable: Amount, schedule: Schedule, lowest: Size) -> Amount {
+  proved require @has_cents(taxable)
+  proved require lowest < schedule.rungs.size and schedule.rungs[lowest].above <= taxable.start
+  claim @extends(old self) and @has(result)
+  claim every offset in 0..=@class.span() {
+    @value(result, offset) == schedule.exact_tax((old self).value(taxable, offset))
   }
 
-  Line { source: exact, rate: 1, shift: one / 2 }
+  var exact = Amount { start: schedule.rungs[lowest].exact_below }
+  prove every offset in 0..=@class.span() {
+    exact.start == schedule.below(lowest, @value(taxable, offset))
+  } by {
+    schedule.climb(lowest, @value(taxable, offset))
+  }
+
+  for at in lowest..schedule.rungs.size {
+    invariant @extends(old self) and @is_tax_below(exact, at, taxable, schedule)
+
+    if schedule.rungs[at].above >= taxable.end() {
+      prove every offset in 0..=@class.span() {
+        @value(exact, offset) == schedule.exact_tax(@value(taxable, offset))
+      } by {
+        schedule.climb(at, @value(taxable, offset))
+      }
+
+      return exact
+    }
+
+    exact = @add_bracket(exact, at, taxable, schedule)
+  }
+
+  exact
+}
+
+fn Builder.add_bracket(
+  edit self,
+  exact: Amount,
+  at: Size,
+  taxable: Amount,
+  schedule: Schedule,
+) -> Amount {
+  proved require at < schedule.rungs.size
+    and @has_cents(taxable)
+    and @is_tax_below(exact, at, taxable, schedule)
+  proved require schedule.rungs[at].above < taxable.start + taxable.span
+  claim @extends(old self) and @is_tax_below(result, at + 1, taxable, schedule)
+
+  rung = schedule.rungs[at]
+  top = if schedule.rungs.get(at + 1) is some(next) { next.above } else { taxable.end() }
+  excess = Line { source: taxable, shift: -rung.above * one }
+  prove every offset in 0..=@class.span() {
+    through = schedule.below(at + 1, @value(taxable, offset))
+    0 <= through <= max_exact
+      and through
+        == @value(exact, offset)
+          + rung.rate * excess.clamped(top - rung.above, number_in(@ramps, taxable.column, offset))
+  } by {
+    schedule.climb(at, @value(taxable, offset))
+  }
+
+  @add(exact, excess, top - rung.above, rung.rate)
 }
 
 fn Builder.tax(edit self, schedule: Schedule) -> Amount? {
+  claim @extends(old self)
+  claim if result is some(owed) {
+    @is_tax(owed, schedule.law) and -max_cents <= owed.start and owed.start + owed.span <= max_cents
+  }
+
   var room = max_cents
   taxable = try @subtract(@income(), schedule.law.allowances, edit room)
   credits = try @subtract(Amount {}, schedule.law.credits, edit room)
   refunds = try @subtract(Amount {}, schedule.law.refundable_credits, edit room)
-  gross = @bracket_tax(taxable, schedule.rungs)
+  gross = @bracket_tax(taxable, schedule)
+  prove every offset in 0..=@class.span() {
+    0 <= @quotient(gross, offset) <= max_cents
+      and schedule.law.owed(@class.household(offset)) == @net(gross, credits, refunds, offset)
+  } by {
+    brackets_take_at_most_all(schedule.law, schedule.law.brackets.size, @value(taxable, offset))
+    unfold schedule.law.owed(@class.household(offset))
+  }
+
+  @apply_credits(gross, credits, refunds)
+}
+
+// The credits and the refunds are negative amounts.
+fn Builder.apply_credits(edit self, gross: Line, credits: Amount, refunds: Amount) -> Amount {
+  proved require @has(gross.source) and gross.source.span * gross.rate <= max_exact
+  proved require every offset in 0..=@class.span() { 0 <= @quotient(gross, offset) <= max_cents }
+  proved require @has_credit(credits) and @has_credit(refunds)
+  claim @extends(old self) and @has(result)
+  claim every offset in 0..=@class.span() {
+    @value(result, offset) == (old self).net(gross, credits, refunds, offset)
+  }
 
   // No tax exceeds the income, so `max_cents` cuts nothing off.
   owed = if credits.span == 0 {

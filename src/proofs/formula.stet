@@ -1,0 +1,217 @@
+// What the amounts in a half-built formula stand for. An offset is an income less the class's
+// lowest.
+part of formula
+
+spec fn Class.household(self, offset: Int) -> Household {
+  income = min(max(@lowest + offset, 0), max_cents)
+  Household { income, weight: 0, adults: @adults, children: @children }
+}
+
+// No law looks at a household's weight, or tells a negative income from zero.
+proof fn Class.stands_for(self, household: Household, law: Law) {
+  require @has(household)
+  claim law.owed(household) == law.owed(@household(max(household.income, 0) - @lowest))
+
+  other = @household(max(household.income, 0) - @lowest)
+  prove every relief: Relief { relief.worth(household) == relief.worth(other) }
+  prove worth_of(law.allowances, household) == worth_of(law.allowances, other)
+  prove worth_of(law.credits, household) == worth_of(law.credits, other)
+  prove worth_of(law.refundable_credits, household) == worth_of(law.refundable_credits, other)
+  unfold law.owed(household)
+  unfold law.owed(other)
+}
+
+spec fn Builder.value(self, amount: Amount, offset: Int) -> Int {
+  amount.start + number_in(@ramps, amount.column, offset)
+}
+
+spec fn Builder.quotient(self, line: Line, offset: Int) -> Int {
+  (@value(line.source, offset) * line.rate + line.shift).floor_div(one)
+}
+
+// Whether the amount's column has been made, and goes from zero to its span.
+spec fn Builder.has(self, amount: Amount) -> Bool {
+  amount.column < first_ramp_column + @ramps.size
+    and 0 <= amount.span <= max_exact
+    and number_in(@ramps, amount.column, 0) == 0
+    and number_in(@ramps, amount.column, @class.span()) == amount.span
+    and every offset in 0..=@class.span() {
+      0 <= number_in(@ramps, amount.column, offset) <= amount.span
+    }
+}
+
+// Whether every earlier column is still there.
+spec fn Builder.extends(self, before: Builder) -> Bool {
+  @class == before.class
+    and before.ramps.size <= @ramps.size
+    and has_same_columns(before.ramps, @ramps)
+}
+
+spec fn has_same_columns(before: [Ramp], after: [Ramp]) -> Bool {
+  every column in 0..first_ramp_column + before.size {
+    every offset: Int {
+      number_in(after, column, offset) == number_in(before, column, offset)
+    }
+  }
+}
+
+proof fn keeps_columns(ramps: [Ramp], next: Ramp) {
+  claim has_same_columns(ramps, ramps + [next])
+
+  prove every column in 0..first_ramp_column + ramps.size {
+    every offset: Int {
+      number_in(ramps + [next], column, offset) == number_in(ramps, column, offset)
+    }
+  } by {
+    keeps_column(ramps, next, column, offset)
+  }
+}
+
+proof fn keeps_column(ramps: [Ramp], next: Ramp, column: Int, offset: Int) {
+  require column < first_ramp_column + ramps.size
+  decreases max(column, 0)
+  claim number_in(ramps + [next], column, offset) == number_in(ramps, column, offset)
+
+  if column >= first_ramp_column {
+    ramp = ramps[column - first_ramp_column]
+    if ramp.base < column and ramp.source < column {
+      keeps_column(ramps, next, ramp.base, offset)
+      keeps_column(ramps, next, ramp.source, offset)
+    }
+  }
+}
+
+// The line's value, from zero to `most`, for one number in its source's column.
+spec fn Line.clamped(self, most: Int, number: Int) -> Int {
+  min(max(((@source.start + number) * @rate + @shift).floor_div(one), 0), most)
+}
+
+// Whether the ramp adds as much as the line has risen, for each number in its source's column.
+spec fn Ramp.follows(self, line: Line, most: Int) -> Bool {
+  every number in 0..=line.source.span {
+    @height(number) == line.clamped(most, number) - line.clamped(most, 0)
+      and if 0 < @width * @factor <= max_exact { @can_take(number) }
+  }
+}
+
+proof fn higher_brackets_take_nothing(law: Law, count: Int, taxable: Int) {
+  require 0 <= count <= law.brackets.size
+  require count == law.brackets.size or taxable <= law.brackets[count].above
+  decreases law.brackets.size - count
+  claim shares_of(law.brackets, law.brackets.size, taxable)
+    == shares_of(law.brackets, count, taxable)
+
+  if count < law.brackets.size { higher_brackets_take_nothing(law, count + 1, taxable) }
+}
+
+proof fn lower_brackets_are_full(law: Law, count: Int, taxable: Int, other: Int) {
+  require 0 <= count < law.brackets.size, min(taxable, other) >= law.brackets[count].above
+  claim shares_of(law.brackets, count, taxable) == shares_of(law.brackets, count, other)
+
+  if count > 0 { lower_brackets_are_full(law, count - 1, taxable, other) }
+}
+
+proof fn brackets_take_at_most_all(law: Law, count: Int, taxable: Int) {
+  require 0 <= count <= law.brackets.size
+
+  spec top = if count < law.brackets.size {
+    min(taxable, law.brackets[count].above)
+  } else {
+    taxable
+  }
+
+  claim shares_of(law.brackets, count, taxable) <= max(top, 0) * one
+
+  if count > 0 { brackets_take_at_most_all(law, count - 1, taxable) }
+}
+
+spec fn Schedule.exact_tax(self, taxable: Int) -> Int {
+  shares_of(@law.brackets, @law.brackets.size, taxable)
+}
+
+// What the brackets below a rung take.
+spec fn Schedule.below(self, rung: Int, taxable: Int) -> Int {
+  shares_of(@law.brackets, max(rung - 1, 0), taxable)
+}
+
+proof fn Schedule.climb(self, at: Int, taxable: Int) {
+  require 0 <= at < @rungs.size
+
+  spec rung = @rungs[at]
+  spec top = if at + 1 < @rungs.size { min(taxable, @rungs[at + 1].above) } else { taxable }
+  claim @below(at + 1, taxable) == @below(at, taxable) + max(top - rung.above, 0) * rung.rate
+  claim @below(at + 1, taxable) <= max(taxable, 0) * one
+  claim if rung.above <= taxable { @below(at, taxable) == rung.exact_below }
+  claim if taxable <= rung.above { @below(at, taxable) == @exact_tax(taxable) }
+  claim if taxable == top { @below(at + 1, taxable) == @exact_tax(taxable) }
+
+  brackets_take_at_most_all(@law, at, taxable)
+  if taxable == top { higher_brackets_take_nothing(@law, at, taxable) }
+  if at > 0 and rung.above <= taxable { lower_brackets_are_full(@law, at - 1, taxable, rung.above) }
+}
+
+spec fn Ramp.number(self, ramps: [Ramp], offset: Int) -> Int {
+  number_in(ramps, @base, offset) + @factor * @height(number_in(ramps, @source, offset))
+}
+
+// Whether `rest` is `from` less the reliefs, which are worth at most `full`.
+spec fn Builder.is_less_reliefs(
+  self,
+  rest: Amount,
+  from: Amount,
+  reliefs: [Relief],
+  full: Int,
+) -> Bool {
+  @has(rest)
+    and from.start - full <= rest.start
+    and rest.start + rest.span <= from.start + from.span
+    and every offset in 0..=@class.span() {
+      @value(rest, offset) == @value(from, offset) - worth_of(reliefs, @class.household(offset))
+    }
+}
+
+spec fn Builder.has_cents(self, amount: Amount) -> Bool {
+  @has(amount) and -max_cents <= amount.start and amount.start + amount.span <= max_cents
+}
+
+spec fn Builder.has_credit(self, amount: Amount) -> Bool {
+  @has_cents(amount) and amount.start + amount.span <= 0
+}
+
+spec fn Builder.is_tax_below(
+  self,
+  exact: Amount,
+  rung: Int,
+  taxable: Amount,
+  schedule: Schedule,
+) -> Bool {
+  @has(exact) and every offset in 0..=@class.span() {
+    @value(exact, offset) == schedule.below(rung, @value(taxable, offset))
+  }
+}
+
+spec fn Builder.net(self, gross: Line, credits: Amount, refunds: Amount, offset: Int) -> Int {
+  max(@quotient(gross, offset) + @value(credits, offset), 0) + @value(refunds, offset)
+}
+
+spec fn Builder.is_tax(self, owed: Amount, law: Law) -> Bool {
+  @has(owed) and every offset in 0..=@class.span() {
+    @value(owed, offset) == law.owed(@class.household(offset))
+  }
+}
+
+proof fn phases_out(relief: Relief, household: Household, full: Int) {
+  require full
+    == relief.amount * match relief.per {
+      :household => 1
+      :adult => Int(household.adults)
+      :child => Int(household.children)
+    }
+
+  spec lost = (
+    household.income * relief.phase_out.rate
+      + one / 2
+      - relief.phase_out.above * relief.phase_out.rate
+  ).floor_div(one)
+  claim relief.worth(household) == full - min(max(lost, 0), full)
+}
