@@ -2,6 +2,7 @@
 //
 // A household's tax times its weight is rounded to a whole cent. Everything after that is addition,
 // so totals agree however the households are grouped.
+import ./expected { is_shift_with }
 import ./household { Household }
 import ./tax { Law }
 import ./units
@@ -12,7 +13,7 @@ pub data Side {
   weight: i128 = 0,
   cents: i128 = 0,    // their weighted gains or losses, which are never negative
   largest: i128 = 0,  // the most of `cents` that comes from one sample household
-}
+} where largest >= 0
 
 fn Side.of(household: Household, cents: i128) -> Side {
   Side { sample: 1, weight: household.weight, cents, largest: cents }
@@ -114,6 +115,7 @@ pub fn Tally.contributions(self) -> List<i128> {
 pub fn Tally.add_household(edit self, household: Household, laws: [Law]) {
   require laws.size == @revenues.size
   claim @has_added(old self, 1, household.weight)
+  claim household.weight == 0 or expected.is_tally_with(self, old self, [household], laws)
 
   first = Bill.of(household, laws[0])
   var latest = first
@@ -121,7 +123,9 @@ pub fn Tally.add_household(edit self, household: Household, laws: [Law]) {
   for step in 0..@steps.size {
     invariant @is_balanced_up_to(step, old self, latest.weighted)
     invariant @revenues[0] == (old @revenues)[0] + first.weighted
-    invariant latest.is_for(household)
+    invariant latest.is_for(household, laws[step])
+    invariant household.weight == 0
+      or expected.is_added_up_to(step, self, old self, [household], laws)
 
     next = Bill.of(household, laws[step + 1])
     @revenues[step + 1] += next.weighted
@@ -151,21 +155,28 @@ pub spec fn Tally.is_balanced_up_to(self, step: Int, before: Tally, added: Int) 
 
 data Bill { tax: i128, weighted: i128 }
 
-spec fn Bill.is_for(self, household: Household) -> Bool {
-  @weighted == units.nearest(@tax * household.weight)
+spec fn Bill.is_for(self, household: Household, law: Law) -> Bool {
+  @tax == law.owed(household) and @weighted == units.nearest(@tax * household.weight)
 }
 
 fn Bill.of(household: Household, law: Law) -> Bill {
-  claim result.is_for(household)
+  claim result.is_for(household, law)
 
   tax = law.tax(household)
   Bill { tax, weighted: weighted(tax, household) }
 }
 
 fn Shift.record(edit self, household: Household, before: Bill, after: Bill) {
-  proved require before.is_for(household) and after.is_for(household)
-  claim @net() == old @net() + before.weighted - after.weighted
+  claim every from: Law {
+    every to: Law {
+      if before.is_for(household, from) and after.is_for(household, to) {
+        @net() == old @net() + before.weighted - after.weighted
+          and (household.weight == 0 or is_shift_with(self, old self, [household], from, to))
+      }
+    }
+  }
 
+  proof expected.one_household(household)
   gain = before.weighted - after.weighted
   if after.tax < before.tax { @winners = @winners.plus(Side.of(household, gain)) }
   if after.tax > before.tax { @losers = @losers.plus(Side.of(household, -gain)) }
@@ -192,24 +203,20 @@ pub fn plain_tally(households: [Household], laws: [Law]) -> Tally {
 
 fn weighted(cents: i128, household: Household) -> i128 { units.rounded(cents * household.weight) }
 
-spec fn exact_revenue(households: [Household], law: Law) -> Int {
-  households.sum(household => units.nearest(law.owed(household) * household.weight))
-}
-
 fn revenue(households: [Household], law: Law) -> i128 {
-  claim result == exact_revenue(households, law)
+  claim result == expected.revenue(households, law)
 
   households.sum(household => weighted(law.tax(household), household))
 }
 
 fn compare(households: [Household], before: Law, after: Law) -> Shift {
   claim if before == after { result == Shift {} }
-  claim result.net() == exact_revenue(households, before) - exact_revenue(households, after)
+  claim result.net() == expected.revenue(households, before) - expected.revenue(households, after)
 
   var shift = Shift {}
   for at, household in households {
     invariant shift.net()
-      == exact_revenue(households[..at], before) - exact_revenue(households[..at], after)
+      == expected.revenue(households[..at], before) - expected.revenue(households[..at], after)
 
     (old_tax, new_tax) = (before.tax(household), after.tax(household))
     gain = weighted(old_tax, household) - weighted(new_tax, household)

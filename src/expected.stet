@@ -1,0 +1,189 @@
+// What each total has to be, in exact arithmetic and one household at a time. Only claims use this.
+import ./household { Household }
+import ./tally { Shift, Side, Tally }
+import ./tax { Law }
+import ./units { nearest }
+
+pub spec fn revenue(households: [Household], law: Law) -> Int {
+  households.sum(household => nearest(law.owed(household) * household.weight))
+}
+
+// One household's tax under two laws.
+pub spec data Move { weight: Int, before: Int, after: Int }
+
+pub spec fn Move.of(household: Household, from: Law, to: Law) -> Move {
+  Move { weight: household.weight, before: from.owed(household), after: to.owed(household) }
+}
+
+pub spec fn moves(households: [Household], from: Law, to: Law) -> [Move] {
+  households.map(household => Move.of(household, from, to))
+}
+
+// A row with no weight stands for nobody.
+pub spec fn Move.wins(self) -> Bool { @weight > 0 and @after < @before }
+
+pub spec fn Move.gain(self) -> Int {
+  claim result >= 0
+
+  if @wins() { nearest(@before * @weight) - nearest(@after * @weight) } else { 0 }
+}
+
+// The same fields as a Side. Those who lose by a change are the winners from undoing it.
+pub spec data Winners { sample: Int = 0, weight: Int = 0, cents: Int = 0, largest: Int = 0 }
+
+pub spec fn Winners.among(all: [Move]) -> Winners {
+  opaque
+
+  claim result.largest >= 0
+  claim if all.is_empty() { result == Winners {} }
+
+  Winners {
+    sample: all.count(move => move.wins()),
+    weight: all.sum(move => if move.wins() { move.weight } else { 0 }),
+    cents: all.sum(move => move.gain()),
+    largest: largest_gain(all),
+  }
+}
+
+spec fn largest_gain(all: [Move]) -> Int {
+  claim result >= 0 and every move in all { move.gain() <= result }
+  claim result == 0 or any move in all { move.gain() == result }
+
+  last = all.last() else return 0
+  max(largest_gain(all[..all.size - 1]), last.gain())
+}
+
+pub spec fn Winners.of(side: Side) -> Winners {
+  Winners { sample: side.sample, weight: side.weight, cents: side.cents, largest: side.largest }
+}
+
+pub spec fn Winners.plus(self, other: Winners) -> Winners {
+  Winners {
+    sample: @sample + other.sample,
+    weight: @weight + other.weight,
+    cents: @cents + other.cents,
+    largest: max(@largest, other.largest),
+  }
+}
+
+// Whether a shift is an earlier one, with these households' winners and losers added.
+pub spec fn is_shift_with(
+  shift: Shift,
+  earlier: Shift,
+  households: [Household],
+  from: Law,
+  to: Law,
+) -> Bool {
+  Winners.of(shift.winners)
+      == Winners.of(earlier.winners).plus(Winners.among(moves(households, from, to)))
+    and Winners.of(shift.losers)
+      == Winners.of(earlier.losers).plus(Winners.among(moves(households, to, from)))
+}
+
+// Whether a tally has these households' revenues, winners and losers, to the cent.
+pub spec fn is_tally(tally: Tally, households: [Household], laws: [Law]) -> Bool {
+  laws.size == tally.revenues.size
+    and (every at, law in laws { tally.revenues[at] == revenue(households, law) })
+    and (every at, shift in tally.steps {
+      is_shift_with(shift, Shift {}, households, laws[at], laws[at + 1])
+    })
+    and is_shift_with(tally.overall, Shift {}, households, laws[0], laws[laws.size - 1])
+}
+
+// Whether a tally is an earlier one, with these households added.
+pub spec fn is_tally_with(
+  tally: Tally,
+  earlier: Tally,
+  households: [Household],
+  laws: [Law],
+) -> Bool {
+  is_added_up_to(tally.steps.size, tally, earlier, households, laws)
+    and is_shift_with(tally.overall, earlier.overall, households, laws[0], laws[laws.size - 1])
+}
+
+// The same partway through, when they've been added under the laws up to the one at `step`.
+pub spec fn is_added_up_to(
+  step: Int,
+  tally: Tally,
+  earlier: Tally,
+  households: [Household],
+  laws: [Law],
+) -> Bool {
+  laws.size == tally.revenues.size
+    and laws.size == earlier.revenues.size
+    and (every at, law in laws {
+      tally.revenues[at]
+        == earlier.revenues[at] + if at <= step { revenue(households, law) } else { 0 }
+    })
+    and every at, shift in tally.steps {
+      if at < step {
+        is_shift_with(shift, earlier.steps[at], households, laws[at], laws[at + 1])
+      } else {
+        shift == earlier.steps[at]
+      }
+    }
+}
+
+pub spec fn Move.alone(self) -> Winners {
+  if @wins() {
+    Winners { sample: 1, weight: @weight, cents: @gain(), largest: @gain() }
+  } else {
+    Winners {}
+  }
+}
+
+pub proof fn winners_among_one(move: Move) { claim Winners.among([move]) == move.alone() }
+
+pub proof fn one_household(household: Household) {
+  claim every from: Law {
+    every to: Law {
+      Winners.among(moves([household], from, to)) == Move.of(household, from, to).alone()
+    }
+  } by {
+    prove moves([household], from, to) == [Move.of(household, from, to)]
+    winners_among_one(Move.of(household, from, to))
+  }
+}
+
+pub proof fn winners_add_up(first: [Move], second: [Move]) {
+  claim Winners.among(first + second) == Winners.among(first).plus(Winners.among(second))
+
+  prove largest_gain(first + second) == max(largest_gain(first), largest_gain(second))
+}
+
+// Totals agree however the households are grouped.
+pub proof fn groups_add_up(first: [Household], second: [Household]) {
+  claim every law: Law {
+    revenue(first + second, law) == revenue(first, law) + revenue(second, law)
+  }
+
+  claim every from: Law {
+    every to: Law {
+      Winners.among(moves(first + second, from, to))
+        == Winners.among(moves(first, from, to)).plus(Winners.among(moves(second, from, to)))
+    }
+  } by {
+    prove moves(first + second, from, to) == moves(first, from, to) + moves(second, from, to)
+    winners_add_up(moves(first, from, to), moves(second, from, to))
+  }
+}
+
+// They also agree in any order.
+pub proof fn order_is_ignored(tally: Tally, first: [Household], second: [Household], laws: [Law]) {
+  require is_permutation(first, second)
+  claim if is_tally(tally, first, laws) { is_tally(tally, second, laws) }
+
+  prove every law: Law { revenue(first, law) == revenue(second, law) }
+  prove every from: Law {
+    every to: Law {
+      Winners.among(moves(first, from, to)) == Winners.among(moves(second, from, to))
+    }
+  } by {
+    same_winners(moves(first, from, to), moves(second, from, to))
+  }
+}
+
+proof fn same_winners(first: [Move], second: [Move]) {
+  require is_permutation(first, second)
+  claim Winners.among(first) == Winners.among(second)
+}
