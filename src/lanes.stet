@@ -2,6 +2,7 @@
 //
 // The lanes are floats, because a fused multiply-add can scale and round in one instruction. Each
 // still holds a whole number exactly, and a block that's too large for that is turned away.
+import ./floats { per_one, rounder }
 import ./formula { Amount, Formula, Ramp, first_ramp_column, income_column }
 import ./tally { Shift, Side, Tally }
 import ./units { one }
@@ -21,14 +22,8 @@ type RowCount = Int where 0 <= it <= block_size / lanes
 
 const zeros: Column = [[0.0; lanes]; block_size / lanes]
 
-// Floats from 2^52 to 2^53 are the whole numbers, so adding this rounds to the nearest one.
-const rounder = F64(3 << 51)
-
 // The most that a block's weighted taxes can come to, for their differences to add up exactly.
 const max_weighted_cents = 1 << 50
-
-// A hair over 1 / `one`. That takes a half away from zero, and is too little to move anything else.
-const per_one = 0.000_100_000_000_000_000_1
 
 // This is more than a block's whole weight. With it added to each weight, one sum counts the
 // households and weighs them.
