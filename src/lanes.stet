@@ -2,10 +2,13 @@
 //
 // The lanes are floats, because a fused multiply-add can scale and round in one instruction. Each
 // still holds a whole number exactly, and a block that's too large for that is turned away.
-import ./floats { per_one, rounder }
-import ./formula { Amount, Formula, Ramp, first_ramp_column, income_column }
+part proofs/lanes
+
+import ./expected { Move, Winners }
+import ./floats { holds, is_fused, is_whole, max_whole, per_one, rounder, rounding_base, value }
+import ./formula { Amount, Formula, Ramp, first_ramp_column, income_column, max_cents }
 import ./tally { Shift, Side, Tally }
-import ./units { one }
+import ./units { nearest, one }
 
 // Small enough that a block's columns stay in the processor's fastest cache.
 pub const block_size = 256
@@ -171,18 +174,29 @@ inline fn fill(rows: RowCount, edit column: Column, value: fn(Size, Size) -> F64
 
 // A sum that starts at `rounder` rounds each product as it takes it in.
 simd fn Workspace.revenue(self, tax: Amount) -> Int {
+  claim if @can_weigh(tax) { result == @paid(tax, @size()) }
+
   (start, column) = (F64(tax.start), @columns[tax.column])
   var wholes: Row = [0.0; lanes], fractions: Row = [rounder; lanes]
+  proof starts_sum(wholes, 0)
+  proof starts_sum(fractions, rounding_base)
   for row in 0..@rows {
+    invariant @has_revenue(tax, row * lanes, wholes, fractions)
+
     for k in 0..lanes {
+      invariant @has_revenue(tax, row * lanes + k, wholes, fractions)
+
+      proof @adds_revenue(tax, row, k, wholes, fractions)
       owed = start + column[row][k]
       wholes[k] = owed.mul_add(@whole_weights[row][k], wholes[k])
       fractions[k] = owed.mul_add(@weight_fractions[row][k], fractions[k])
     }
   }
 
-  for k in 0..lanes { wholes[k] += fractions[k] - rounder }
-  sum_of(wholes)
+  var joined: Row = [0.0; lanes]
+  for k in 0..lanes { joined[k] = wholes[k] + (fractions[k] - rounder) }
+  proof if @can_weigh(tax) { @joins_revenue(tax, wholes, fractions, joined) }
+  sum_of(joined)
 }
 
 // Adds the block's winners and losers to the shift. `cost` is the fall in its revenue.
@@ -278,21 +292,64 @@ inline fn side_of(marked_weight: Int, cents: Int, largest: Int) -> Side {
 
 // Each of these is one instruction, which `min` and `max` aren't, since they allow for NaN.
 inline fn lesser(a: F64, b: F64) -> F64 {
+  claim if is_whole(a) and is_whole(b) { holds(result, min(value(a), value(b))) }
+
+  proof floats.compares(a, b)
   if a < b { a } else { b }
 }
 
 inline fn greater(a: F64, b: F64) -> F64 {
+  claim if is_whole(a) and is_whole(b) { holds(result, max(value(a), value(b))) }
+
+  proof floats.compares(b, a)
   if a > b { a } else { b }
 }
 
-inline fn sum_of(row: Row) -> Int { combine(row, (a, b) => a + b) }
-inline fn least_of(row: Row) -> Int { combine(row, (a, b) => lesser(a, b)) }
-inline fn most_of(row: Row) -> Int { combine(row, (a, b) => greater(a, b)) }
+inline fn sum_of(row: Row) -> Int {
+  claim if is_summable(row) { result == total_of(row) }
 
-inline fn combine(row: Row, join: fn(F64, F64) -> F64) -> Int {
+  (eight, four, two, sum) = combine(row, (a, b) => a + b)
+  proof if is_summable(row) {
+    halves_sum(row, eight)
+    halves_sum(eight, four)
+    halves_sum(four, two)
+    halves_sum(two, [sum])
+  }
+
+  whole_number(sum)
+}
+
+inline fn least_of(row: Row) -> Int {
+  claim every peak: Int {
+    if peaks_at(row, -1, peak) { result == -peak }
+  }
+
+  (eight, four, two, least) = combine(row, (a, b) => lesser(a, b))
+  proof halves_keep_peak(row, eight, four, two, least, -1)
+  whole_number(least)
+}
+
+inline fn most_of(row: Row) -> Int {
+  claim every peak: Int {
+    if peaks_at(row, 1, peak) { result == peak }
+  }
+
+  (eight, four, two, most) = combine(row, (a, b) => greater(a, b))
+  proof halves_keep_peak(row, eight, four, two, most, 1)
+  whole_number(most)
+}
+
+// Joins the row's halves until one lane is left, and returns each stage.
+inline fn combine(row: Row, join: fn(F64, F64) -> F64) -> ([F64; 8], [F64; 4], [F64; 2], F64) {
   var eight = [0.0; 8], four = [0.0; 4], two = [0.0; 2]
   for k in 0..8 { eight[k] = join(row[k], row[k + 8]) }
   for k in 0..4 { four[k] = join(eight[k], eight[k + 4]) }
   for k in 0..2 { two[k] = join(four[k], four[k + 2]) }
-  join(two[0], two[1]).to_int() else panic("every lane holds a whole number")
+  (eight, four, two, join(two[0], two[1]))
+}
+
+inline fn whole_number(lane: F64) -> Int {
+  claim if is_whole(lane) { result == value(lane) } by { floats.converts_back(lane) }
+
+  lane.to_int() else panic("every lane holds a whole number")
 }
