@@ -48,6 +48,8 @@ pub spec fn value(x: F64) -> Int {
 pub spec fn is_whole(x: F64) -> Bool {
   opaque
 
+  claim if result { value(x).abs() <= max_whole }
+
   x.to_int() is some(number) and -max_whole <= number <= max_whole and F64(number) == x
 }
 

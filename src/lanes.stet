@@ -2,7 +2,7 @@
 //
 // The lanes are floats, because a fused multiply-add can scale and round in one instruction. Each
 // still holds a whole number exactly, and a block that's too large for that is turned away.
-part proofs/lanes
+part proofs/lanes, proofs/shifts
 
 import ./expected { Move, Winners }
 import ./floats { holds, is_fused, is_whole, max_whole, per_one, rounder, rounding_base, value }
@@ -212,12 +212,22 @@ inline fn Workspace.compare(
   edit shift: Shift,
 ) {
   claim shift.net() == (old shift).net() + cost
+  spec is_ready = @can_compare(from, to, cost) and @has_block(block)
+  claim if is_ready { @has_shifted(shift, old shift, from, to) }
 
   cut = from.start - to.start
   (least, most) = if from.column == to.column { (0, 0) } else { @gap(from, to) }
   if cut + least > 0 and block.is_within(cut + most, shift.winners.largest) {
+    proof if is_ready {
+      @takes_shortcut(block, from, to, cut + most, shift.winners.largest)
+    }
+
     block.join(edit shift.winners, cost)
   } else if cut + most < 0 and block.is_within(-(cut + least), shift.losers.largest) {
+    proof if is_ready {
+      @takes_shortcut(block, to, from, -(cut + least), shift.losers.largest)
+    }
+
     block.join(edit shift.losers, -cost)
   } else {
     shift = shift.plus(@full_shift(from, to, cost))
@@ -238,10 +248,21 @@ inline fn Block.is_within(self, change: Int, largest: i128) -> Bool {
 
 // Returns the least and the most by which one amount's column exceeds the other's.
 simd fn Workspace.gap(self, from: Amount, to: Amount) -> (Int, Int) {
+  claim if @can_weigh(from) and @can_weigh(to) {
+    result == (-@lead(to, from, @size()), @lead(from, to, @size()))
+  }
+
   (before, after) = (@columns[from.column], @columns[to.column])
   var least: Row = [rounder; lanes], most: Row = [-rounder; lanes]
+  proof starts_sum(least, rounding_base)
+  proof starts_sum(most, -rounding_base)
   for row in 0..@rows {
+    invariant @has_gap(from, to, row * lanes, least, most)
+
     for k in 0..lanes {
+      invariant @has_gap(from, to, row * lanes + k, least, most)
+
+      proof @widens_gap(from, to, row * lanes + k, k, least, most)
       least[k] = lesser(least[k], before[row][k] - after[row][k])
       most[k] = greater(most[k], before[row][k] - after[row][k])
     }
@@ -260,13 +281,30 @@ inline fn Workspace.weigh(self, tax: F64, row: Size, k: Size) -> F64 {
 // Weighting never reverses the order of two taxes, so a weighted gain belongs to a winner.
 simd fn Workspace.full_shift(self, from: Amount, to: Amount, cost: Int) -> Shift {
   claim result.net() == cost
+  claim if @can_compare(from, to, cost) { @has_shifted(result, Shift {}, from, to) }
 
   (before, after) = (@columns[from.column], @columns[to.column])
   (old_start, new_start) = (F64(from.start), F64(to.start))
   var gains: Row = [0.0; lanes], least: Row = [0.0; lanes], most: Row = [0.0; lanes]
   var winners: Row = [0.0; lanes], losers: Row = [0.0; lanes]
+  proof starts_sum(gains, 0)
   for row in 0..@rows {
+    invariant @has_marks(from, to, row * lanes, winners)
+      and @has_marks(to, from, row * lanes, losers)
+    invariant @has_gains(from, to, row * lanes, (gains, least, most))
+
     for k in 0..lanes {
+      spec at = row * lanes + k
+
+      invariant @has_marks(from, to, at, winners) and @has_marks(to, from, at, losers)
+      invariant @has_gains(from, to, at, (gains, least, most))
+
+      proof {
+        @adds_mark(from, to, at, k, winners)
+        @adds_mark(to, from, at, k, losers)
+        @adds_gain(from, to, at, k, gains, least, most)
+      }
+
       (old_tax, new_tax) = (old_start + before[row][k], new_start + after[row][k])
       marked = lesser(@weights[row][k], 1.0).mul_add(F64(mark), @weights[row][k])
       winners[k] += if new_tax < old_tax { marked } else { 0.0 }
@@ -277,6 +315,12 @@ simd fn Workspace.full_shift(self, from: Amount, to: Amount, cost: Int) -> Shift
       least[k] = lesser(least[k], gain)
       most[k] = greater(most[k], gain)
     }
+  }
+
+  proof if @can_compare(from, to, cost) {
+    unfold @can_weigh(from)
+    unfold @can_weigh(to)
+    @nets_out(from, to, @size())
   }
 
   won = sum_of(gains)

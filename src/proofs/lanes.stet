@@ -6,6 +6,10 @@ part of lanes
 spec fn adds_up(row: Row, base: Int, total: Int, bulk: Int) -> Bool {
   opaque
 
+  claim if result and base == 0 and bulk <= max_whole {
+    is_summable(row) and total_of(row) == total
+  }
+
   (every lane in row { is_whole(lane) })
     and row.sum(lane => value(lane) - base) == total
     and row.sum(lane => (value(lane) - base).abs()) <= bulk
@@ -54,6 +58,8 @@ proof fn adds_term(row: Row, k: Int, term: F64, total: Int, bulk: Int, more: Int
 // Whether `peak` is the greatest of the lanes, or with a negative sign, of their negatives.
 spec fn peaks_at(row: [F64], sign: Int, peak: Int) -> Bool {
   opaque
+
+  claim if result { peak.abs() <= max_whole }
 
   (every lane in row { is_whole(lane) and signed(lane, sign) <= peak })
     and any lane in row { signed(lane, sign) == peak }
