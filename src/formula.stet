@@ -59,7 +59,7 @@ pub data Ramp {
 }
 
 spec fn Ramp.quotient(self, source: Int) -> Int { (source * @rate + @shift).floor_div(one) }
-spec fn Ramp.height(self, source: Int) -> Int { min(max(@quotient(source), 0), @width) }
+pub spec fn Ramp.height(self, source: Int) -> Int { min(max(@quotient(source), 0), @width) }
 
 // Whether the lanes' arithmetic stays in range for this number, and any shortcut is a fair one.
 pub spec fn Ramp.can_take(self, source: Int) -> Bool {
@@ -67,12 +67,12 @@ pub spec fn Ramp.can_take(self, source: Int) -> Bool {
     and @rate <= one
     and source * @rate <= max_exact
     and -max_exact <= @shift < one
-    and 0 <= @width * @factor <= max_exact
+    and 0 < @width * @factor <= max_exact
     and if @is_straight { @factor == 1 and @quotient(source) == @height(source) }
 }
 
 // A column's number, for an income that's `offset` above the class's lowest.
-spec fn number_in(ramps: [Ramp], column: Int, offset: Int) -> Int {
+pub spec fn number_in(ramps: [Ramp], column: Int, offset: Int) -> Int {
   decreases max(column, 0)
 
   if column == income_column { return offset }
@@ -94,6 +94,21 @@ pub spec fn stay_in_range(ramps: [Ramp], class: Class) -> Bool {
 
 // `taxes` has the tax under each law, and none of them is further from zero than `largest_tax`.
 pub data Formula { ramps: List<Ramp>, taxes: List<Amount>, largest_tax: Int, lowest_income: i32 }
+
+// Whether this gives the whole class its tax under each law, in numbers that fit the lanes.
+pub spec fn Formula.is_for(self, class: Class, laws: [Law]) -> Bool {
+  (every at, law in laws {
+    every household: Household {
+      if class.has(household) { @gives_tax(at, law, household) }
+    }
+  })
+    and (@lowest_income, @taxes.size) == (class.lowest, laws.size)
+    and stay_in_range(@ramps, class)
+    and 0 <= @largest_tax <= max_cents
+    and every owed in @taxes {
+      owed.column < first_ramp_column + @ramps.size and owed.start.abs() <= max_cents
+    }
+}
 
 // Whether this gives the household its tax under the law at that index.
 pub spec fn Formula.gives_tax(self, at: Int, law: Law, household: Household) -> Bool {
@@ -146,15 +161,7 @@ pub fn Schedule.of(law: Law) -> Schedule {
 pub fn Formula.of(class: Class, schedules: [Schedule]) -> Formula? {
   // Every household of the class gets its exact tax under each law.
   claim if result is some(formula) {
-    every at, schedule in schedules {
-      every household: Household {
-        if class.has(household) { formula.gives_tax(at, schedule.law, household) }
-      }
-    }
-  }
-
-  claim if result is some(formula) {
-    stay_in_range(formula.ramps, class) and formula.largest_tax <= max_cents
+    formula.is_for(class, schedules.map(schedule => schedule.law))
   }
 
   var builder = Builder { class }, taxes = List<Amount>(), largest_tax = 0

@@ -2,12 +2,17 @@
 //
 // The lanes are floats, because a fused multiply-add can scale and round in one instruction. Each
 // still holds a whole number exactly, and a block that's too large for that is turned away.
-part proofs/lanes, proofs/shifts
+part proofs/columns, proofs/lanes, proofs/shifts
 
 import ./expected { Move, Winners }
 import ./floats { holds, is_fused, is_whole, max_whole, per_one, rounder, rounding_base, value }
-import ./formula { Amount, Formula, Ramp, first_ramp_column, income_column, max_cents }
+import ./formula {
+  Amount, Class, Formula, Ramp, first_ramp_column, income_column, max_cents, max_exact, number_in,
+  zero_column,
+}
+import ./household { Household }
 import ./tally { Shift, Side, Tally }
+import ./tax { Law }
 import ./units { nearest, one }
 
 // Small enough that a block's columns stay in the processor's fastest cache.
@@ -40,10 +45,36 @@ pub type Workspace {
   rows: RowCount = 0,
   columns: List<Column> = [zeros, zeros],
 }
+  claim @columns.size >= first_ramp_column and identical(@columns[zero_column], zeros)
 
 pub fn Workspace.new() -> Workspace { Workspace {} }
 
 data Block { sample: Size, weight: Int, heaviest: Int, lowest_income: i32 }
+
+// The class of households and the laws that a formula was made for.
+pub spec data Job { class: Class, laws: List<Law> }
+
+pub spec fn Job.household(self, entry: Entry) -> Household {
+  Household {
+    income: entry.income,
+    weight: entry.weight,
+    adults: @class.adults,
+    children: @class.children,
+  }
+}
+
+pub spec fn Job.households(self, entries: [Entry]) -> [Household] {
+  entries.map(entry => @household(entry))
+}
+
+pub spec fn Job.fits(self, entries: [Entry], sample: Int, found: Formula) -> Bool {
+  is_fused()
+    and found.is_for(@class, @laws)
+    and 0 <= sample <= entries.size
+    and every at, entry in entries {
+      @class.has(@household(entry)) and (entry.weight > 0) == (at < sample)
+    }
+}
 
 // Adds the first `sample` entries to the tally, and returns the lowest of their incomes. The rest
 // have to be padding, with one of those incomes. It adds nothing if it returns none.
@@ -62,6 +93,13 @@ pub fn Workspace.tally(
     tally.has_added(old tally, sample, entries.sum(entry => entry.weight))
   }
 
+  // Every total is exact to the cent.
+  claim every job: Job {
+    if result is not none and job.fits(entries, sample, formula) {
+      expected.is_tally_with(tally, old tally, job.households(entries[..sample]), job.laws)
+    }
+  }
+
   // The formula has usually left the cache since its cell's last block.
   for at in 0..formula.ramps.size by 2 { formula.ramps.prefetch(at) }
   for at in 0..formula.taxes.size by 2 { formula.taxes.prefetch(at) }
@@ -71,17 +109,36 @@ pub fn Workspace.tally(
 
   @columns.grow_to(first_ramp_column + formula.ramps.size, zeros)
   fill_ramps(formula.ramps, @rows, edit @columns)
+  @add_totals(block, formula.taxes, edit tally)
+  prove every job: Job {
+    if job.fits(entries, sample, formula) {
+      expected.is_tally_with(tally, old tally, job.households(entries[..sample]), job.laws)
+    }
+  } by {
+    @does_job(job, entries, block, formula)
+    @adds_as_expected(tally, old tally, formula.taxes, job.laws, job.households(entries[..sample]))
+  }
 
-  first = formula.taxes[0]
+  block.lowest_income
+}
+
+inline fn Workspace.add_totals(self, block: Block, taxes: [Amount], edit tally: Tally) {
+  require taxes.size == tally.revenues.size
+  claim tally.has_added(old tally, block.sample, block.weight)
+  claim if @is_ready(block, taxes) { @has_added(tally, old tally, taxes) }
+
+  first = taxes[0]
   first_revenue = @revenue(first)
   var latest = first, revenue = first_revenue
   tally.revenues[0] += revenue
   for step in 0..tally.steps.size {
     invariant tally.is_balanced_up_to(step, old tally, revenue)
     invariant tally.revenues[0] == (old tally).revenues[0] + first_revenue
-    invariant latest == formula.taxes[step] and revenue == @revenue(latest)
+    invariant latest == taxes[step] and revenue == @revenue(latest)
+    invariant if @is_ready(block, taxes) { @has_added_up_to(step, tally, old tally, taxes) }
 
-    next = formula.taxes[step + 1]
+    next = taxes[step + 1]
+    proof @nobody_wins(latest, latest, @size())
     if next != latest {
       next_revenue = @revenue(next)
       @compare(block, latest, next, revenue - next_revenue, edit tally.steps[step])
@@ -91,31 +148,52 @@ pub fn Workspace.tally(
     tally.revenues[step + 1] += revenue
   }
 
+  proof @nobody_wins(first, first, @size())
   if latest != first {
     @compare(block, first, latest, first_revenue - revenue, edit tally.overall)
   }
 
-  tally.sample += sample
+  tally.sample += block.sample
   tally.weight += block.weight
-  block.lowest_income
 }
 
 simd fn Workspace.unpack(edit self, entries: [Entry], sample: Size, start: i32) -> Block {
   require entries.size <= block_size, start >= 0
-  claim result.weight == entries[..entries.size / lanes * lanes].sum(entry => entry.weight)
+  proved require entries.size % lanes == 0
+  claim @has_entries(entries, start) and result.sample == sample
+  claim result.weight == entries.sum(entry => entry.weight)
+  claim every entry in entries { entry.weight <= result.heaviest }
 
   @rows = entries.size / lanes
   edit incomes = @columns[income_column]
   var total = [0; lanes], heaviest = [u32(0); lanes], lowest = [i32.max_value(); lanes]
   for row in 0..@rows {
     invariant total.sum() == entries[..row * lanes].sum(entry => entry.weight)
+    invariant every at in 0..row * lanes { entries[at].weight <= heaviest[at % lanes] }
+    invariant has_unpacked(
+      entries[..row * lanes],
+      start,
+      (incomes, @weights, @whole_weights, @weight_fractions),
+    )
 
     var income: Row = [0.0; lanes], weight: Row = [0.0; lanes]
     var whole: Row = [0.0; lanes], fraction: Row = [0.0; lanes]
     for k in 0..lanes {
       invariant total.sum() == entries[..row * lanes + k].sum(earlier => earlier.weight)
+      invariant every at in 0..row * lanes + k { entries[at].weight <= heaviest[at % lanes] }
+      invariant every at in 0..k {
+        is_unpacked(
+          entries[row * lanes + at],
+          start,
+          income[at],
+          weight[at],
+          whole[at],
+          fraction[at],
+        )
+      }
 
       entry = entries[row * lanes + k]
+      proof unpacks(entry, start)
       lowest[k] = min(lowest[k], entry.income)
       heaviest[k] = max(heaviest[k], entry.weight)
       income[k] = F64(max(entry.income, 0) - start)
@@ -138,36 +216,59 @@ simd fn Workspace.unpack(edit self, entries: [Entry], sample: Size, start: i32) 
 }
 
 simd fn fill_ramps(ramps: [Ramp], rows: RowCount, edit columns: [Column]) {
+  claim has_ramps(columns, ramps, rows * lanes)
+  claim every at in 0..min(first_ramp_column, columns.size) {
+    identical(columns[at], (old columns)[at])
+  }
+
   for at, ramp in ramps {
+    invariant has_ramps(columns, ramps[..at], rows * lanes)
+
     made = first_ramp_column + at
     fill_ramp(ramp, rows, columns[..made], edit columns[made])
   }
 }
 
 inline fn fill_ramp(ramp: Ramp, rows: RowCount, earlier: [Column], edit column: Column) {
+  claim max(ramp.base, ramp.source) < earlier.size
+    and is_column_of(ramp, rows * lanes, column, earlier[ramp.base], earlier[ramp.source])
+
   (base, source) = (earlier[ramp.base], earlier[ramp.source])
 
   // The half keeps every quotient further from a whole number than a float's error can take it.
   (slope, offset) = (F64(ramp.rate) * per_one, (F64(ramp.shift) + 0.5) * per_one)
   (width, factor) = (F64(ramp.width), F64(ramp.factor))
   if ramp.is_straight {
-    fill(
-      rows,
-      edit column,
-      (row, k) => source[row][k].mul_add(slope, offset).floor() + base[row][k],
-    )
+    fill(rows, edit column, (row, k) => {
+      source[row][k].mul_add(slope, offset).floor() + base[row][k]
+    })
   } else {
     fill(rows, edit column, (row, k) => {
       line = source[row][k].mul_add(slope, offset).floor()
       lesser(greater(line, 0.0), width).mul_add(factor, base[row][k])
     })
   }
+
+  prove every at in 0..rows * lanes {
+    is_made_by(ramp, lane_at(column, at), lane_at(base, at), lane_at(source, at))
+  } by {
+    makes_lane(ramp, lane_at(base, at), lane_at(source, at))
+  }
 }
 
-inline fn fill(rows: RowCount, edit column: Column, value: fn(Size, Size) -> F64) {
+inline fn fill(rows: RowCount, edit column: Column, lane: fn(Size, Size) -> F64) {
   for row in 0..rows {
+    invariant every done in 0..row {
+      every k in 0..lanes { identical(column[done][k], lane(done, k)) }
+    }
+
     var values: Row = [0.0; lanes]
-    for k in 0..lanes { values[k] = value(row, k) }
+    for k in 0..lanes {
+      invariant every done in 0..k { identical(values[done], lane(row, done)) }
+
+      values[k] = lane(row, k)
+    }
+
     column[row] = values
   }
 }
