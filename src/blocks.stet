@@ -34,6 +34,15 @@ pub spec fn Blocks.items_in(self, block: Int) -> [Item] { @layout().items_in(blo
 
 pub spec fn Blocks.items_before(self, block: Int) -> [Item] { @layout().items_before(block) }
 
+pub proof fn Blocks.has_items_in(self, block: Size) {
+  require block < @owners.size
+  claim every item in @items_in(block) { @items().has(item) }
+
+  prove every end in block + 1..=@owners.size {
+    every item in @items_in(block) { @items_before(end).has(item) }
+  }
+}
+
 // The first few rows of a batch, each in the cell that it's dealt to.
 pub spec fn items_of(batch: Rows, by_bucket: [Place], count: Int) -> [Item] {
   require count <= batch.size

@@ -10,10 +10,6 @@ pub const bucket_count = 13 * per_doubling + 1
 
 // Each band costs memory, and each bracket or phase-out that begins inside one costs time. Most of
 // those begin from $8,000 to $1.3 million, so there the bands are a quarter of a doubling wide.
-const band_starts: List<Int> = [0]
-  + List.filled_by(28, at => 2 * per_doubling + at * per_doubling / 4)
-  + List.filled_by(4, at => (9 + at) * per_doubling)
-
 pub const band_count = 1 + 28 + 4
 
 pub type Bucket = Int where 0 <= it < bucket_count
@@ -73,14 +69,37 @@ pub fn highest_income(bucket: Bucket) -> Income {
   if bucket + 1 == bucket_count { units.max_cents } else { lowest_income(bucket + 1) - 1 }
 }
 
-const bands: List<u8> = List.filled_by(bucket_count, bucket => {
-  u8(band_starts.partition_point(start => start <= bucket) - 1)
-})
+fn band_start(band: Size) -> Size {
+  match band {
+    0 => 0
+    1..=28 => 2 * per_doubling + (band - 1) * per_doubling / 4
+    29..=32 => (band - 20) * per_doubling
+    else => bucket_count
+  }
+}
 
-pub fn band_of(bucket: Bucket) -> Band { Int(bands[bucket]) }
+pub fn band_of(bucket: Bucket) -> Band {
+  claim has_bucket(result, bucket)
+
+  doublings = bucket / per_doubling
+  match doublings {
+    0..=1 => 0
+    2..=8 => 1 + (bucket - 2 * per_doubling) * 4 / per_doubling
+    else => min(doublings + 20, band_count - 1)
+  }
+}
+
+pub spec fn has_bucket(band: Band, bucket: Int) -> Bool {
+  band_start(band) <= bucket < band_start(band + 1)
+}
+
+pub spec fn is_in_band(income: Int, band: Band) -> Bool {
+  edge(band_start(band)) <= income < edge(band_start(band + 1))
+}
 
 // Returns the band's lowest and highest incomes.
 pub fn band_incomes(band: Band) -> (Income, Income) {
-  end = band_starts.get(band + 1) else bucket_count
-  (lowest_income(band_starts[band]), highest_income(end - 1))
+  claim every income: Income { is_in_band(income, band) == (result.0 <= income <= result.1) }
+
+  (lowest_income(band_start(band)), highest_income(band_start(band + 1) - 1))
 }

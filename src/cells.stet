@@ -8,7 +8,9 @@ import ./cutoffs { Census, Cutoffs, Ruler, Windows, cutoff_count }
 import ./formula { Formula, Schedule }
 import ./household { Household }
 import ./lanes { Entry, Workspace, block_size }
-import ./places { Cell, Place, cell_of, class_of, family_in, place_of, tenth_in, undecided }
+import ./places {
+  Cell, Place, cell_of, class_of, family_in, is_in_band, place_of, tenth_in, undecided,
+}
 import ./rows { Rows, household_of }
 import ./score { Group }
 import ./tally { Tally }
@@ -16,11 +18,13 @@ import ./tax { Law }
 import ./tenths { Tenth }
 
 // The laws to compare, in the two forms that they're needed in.
-pub type Laws { plain: List<Law>, schedules: List<Schedule> }
+pub type Laws { pub readonly plain: List<Law>, schedules: List<Schedule> }
   where plain.size > 0 and schedules.size == plain.size
+  claim @schedules.map(schedule => schedule.law) == @plain
 
 pub fn Laws.of(laws: [Law]) -> Laws {
   require laws.size > 0
+  claim result.plain == laws
 
   Laws { plain: laws, schedules: laws.map(law => Schedule.of(law)) }
 }
@@ -28,6 +32,7 @@ pub fn Laws.of(laws: [Law]) -> Laws {
 pub fn Laws.step_count(self) -> Size { @plain.size - 1 }
 
 pub type Cells {
+  pub readonly laws: Frozen<Laws>,
   pub readonly windows: Windows,
   pub readonly cutoffs: Cutoffs? = none,  // known once it's finished
   by_bucket: List<Place>,
@@ -58,6 +63,11 @@ pub type Cells {
   claim every item in @blocks.items() { seat_of(item).is_right(@windows, @cutoffs) }
   claim are_places_outside(@by_bucket, @windows)
 
+  // Each has some weight, and is in a cell whose formula is right for it.
+  claim every item in @blocks.items() { suits_cell(item) }
+  claim every household in @wide { household.weight > 0 }
+  claim every cell, found in @formulas { is_formula_for(found, cell, @laws.plain) }
+
 // Whether the tally has the number and the weight of the households in one tenth.
 pub spec fn counts_tenth(
   tally: Tally,
@@ -73,10 +83,11 @@ pub spec fn counts_tenth(
     })
 }
 
-pub fn Cells.new(laws: Laws, windows: Windows) -> Cells {
+pub fn Cells.new(laws: Frozen<Laws>, windows: Windows) -> Cells {
   claim result.dealt.is_empty()
 
   Cells {
+    laws,
     windows,
     by_bucket: places_outside(windows),
     blocks: Blocks.new(),
@@ -98,7 +109,7 @@ fn places_outside(windows: Windows) -> List<Place> {
 }
 
 // Full blocks wait for the end of the batch, since dealing and tallying each fill the cache.
-pub fn Cells.deal(edit self, batch: Rows, laws: Laws) {
+pub fn Cells.deal(edit self, batch: Rows) {
   require @cutoffs is none
   claim @dealt == old @dealt + batch.households()
   claim @weightless == old @weightless + batch.weightless
@@ -108,17 +119,17 @@ pub fn Cells.deal(edit self, batch: Rows, laws: Laws) {
   @wide.extend(batch.wide)
   @weightless += batch.weightless
   @dealt = proof_only(@dealt + batch.households())
-  @tally_filled_blocks(laws)
+  @tally_filled_blocks()
 }
 
-fn Cells.tally_filled_blocks(edit self, laws: Laws) {
+fn Cells.tally_filled_blocks(edit self) {
   claim @has_same_job(old self) and @holds_no_more_than(old self)
 
-  while @blocks.next_filled() is some(block) { @tally(block, laws) }
+  while @blocks.next_filled() is some(block) { @tally(block) }
 }
 
 // Tallies a block and releases it, unless it's held.
-fn Cells.tally(edit self, block: Size, laws: Laws) {
+fn Cells.tally(edit self, block: Size) {
   require block < @blocks.owners.size
   claim @has_same_job(old self)
   claim @blocks.owners
@@ -132,8 +143,8 @@ fn Cells.tally(edit self, block: Size, laws: Laws) {
   tenth = tenth_in(cell) else return
   end = @blocks.pad(block)
   (entries, padded) = (@blocks.entries_in(block), @blocks.entries[blocks.start_of(block)..end])
-  found = @formulas.get_or_insert_by(cell, () => Formula.of(class_of(cell), laws.schedules))
-  add_entries(edit @groups[tenth], padded, entries.size, cell, found, laws, edit @workspace)
+  found = @formulas.get_or_insert_by(cell, () => Formula.of(class_of(cell), @laws.schedules))
+  add_entries(edit @groups[tenth], padded, entries.size, cell, found, @laws, edit @workspace)
 
   proof {
     seats_in_block(@blocks, block, cell, entries)
@@ -292,15 +303,15 @@ fn weigh_block(store: Blocks, block: Size, ruler: Ruler, edit weights: [i128]) {
 }
 
 // Settles the held households that are outside these windows.
-pub fn Cells.narrow(edit self, windows: Windows, laws: Laws) {
+pub fn Cells.narrow(edit self, windows: Windows) {
   proved require windows.is_within(@windows)
   claim @dealt == old @dealt and @windows == windows and @weightless == old @weightless
 
   (@windows, @by_bucket) = (windows, places_outside(windows))
-  @deal_held(laws)
+  @deal_held()
 }
 
-fn Cells.deal_held(edit self, laws: Laws) {
+fn Cells.deal_held(edit self) {
   claim @has_same_job(old self)
   claim @cutoffs is none or every block: Size { not @is_held(block) }
 
@@ -313,7 +324,7 @@ fn Cells.deal_held(edit self, laws: Laws) {
 
     if not was_held[block] { continue }
     @deal_again(block)
-    @tally_filled_blocks(laws)
+    @tally_filled_blocks()
   }
 }
 
@@ -327,7 +338,12 @@ fn Cells.deal_again(edit self, block: Size) {
     entries.map(entry => Item { entry, cell: cell_of(family_in(cell), @place_for(entry.income)) })
 
   spec (before, items) = (@blocks.items(), @blocks.items_in(block))
-  prove every item in moved { seat_of(item).is_right(@windows, @cutoffs) }
+  proof @blocks.has_items_in(block)
+  prove every at, entry in entries { items[at].entry == entry and suits_cell(items[at]) }
+  prove every item in moved {
+    seat_of(item).is_right(@windows, @cutoffs) and suits_cell(item)
+  }
+
   prove @cutoffs is none or every item in moved { tenth_in(item.cell) is not none }
   proof same_households(items, moved)
   @blocks.release(block)
@@ -338,6 +354,7 @@ fn Cells.deal_again(edit self, block: Size) {
 }
 
 inline fn Cells.place_for(self, income: i32) -> Place {
+  claim result == undecided or is_in_band(income, result)
   claim match @cutoffs {
     some(known) => result / band_count == known.tenth_of(income)
     none => result == undecided or @windows.settles(income, result / band_count)
@@ -352,7 +369,7 @@ inline fn Cells.place_for(self, income: i32) -> Place {
 }
 
 // Settles the held households, and tallies what's left in the cells.
-pub fn Cells.finish(edit self, cutoffs: Cutoffs, laws: Laws) {
+pub fn Cells.finish(edit self, cutoffs: Cutoffs) {
   require @cutoffs is none
   proved require cutoffs.is_within(@windows)
   claim @dealt == old @dealt and @weightless == old @weightless
@@ -360,13 +377,13 @@ pub fn Cells.finish(edit self, cutoffs: Cutoffs, laws: Laws) {
 
   proof stay_right(@windows, cutoffs)
   @cutoffs = cutoffs
-  @deal_held(laws)
-  @tally_all_blocks(laws)
-  @tally_wide(cutoffs, laws)
+  @deal_held()
+  @tally_all_blocks()
+  @tally_wide(cutoffs)
   proof @counts_everyone(cutoffs)
 }
 
-fn Cells.tally_all_blocks(edit self, laws: Laws) {
+fn Cells.tally_all_blocks(edit self) {
   proved require every block: Size { not @is_held(block) }
   claim @has_same_job(old self) and @blocks.items().is_empty()
 
@@ -376,19 +393,19 @@ fn Cells.tally_all_blocks(edit self, laws: Laws) {
     invariant every other: Size { not @is_held(other) }
     invariant every done in 0..block { @blocks.owners[done] is none }
 
-    @tally(block, laws)
+    @tally(block)
   }
 
   prove every block in 0..=count { @blocks.items_before(block).is_empty() }
 }
 
-fn Cells.tally_wide(edit self, cutoffs: Cutoffs, laws: Laws) {
+fn Cells.tally_wide(edit self, cutoffs: Cutoffs) {
   proved require @cutoffs == cutoffs
   claim @has_same_job(old self) and @blocks == old @blocks and @wide.is_empty()
 
   while @wide.pop() is some(household) {
     tenth = cutoffs.tenth_of(household.income)
-    @groups[tenth].add_household(household, laws.plain)
+    @groups[tenth].add_household(household, @laws.plain)
     @counted = proof_only(@counted + [Seat { household, tenth }])
   }
 }

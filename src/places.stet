@@ -1,6 +1,7 @@
 // Numbers the cells. Each is for one size of household, one tenth and one band of income.
 import ./buckets { Bucket, band_count }
 import ./formula { Class }
+import ./lanes { Entry }
 import ./rows { Family, family_count }
 import ./tenths { Tenth }
 
@@ -9,6 +10,8 @@ pub type Place = u16 where it <= undecided
 pub const undecided = 10 * band_count
 
 pub fn place_of(tenth: Tenth, bucket: Bucket) -> Place {
+  claim result / band_count == tenth and buckets.has_bucket(result % band_count, bucket)
+
   u16(tenth * band_count + buckets.band_of(bucket))
 }
 
@@ -27,7 +30,18 @@ pub fn place_in(cell: Cell) -> Place { u16(cell % (undecided + 1)) }
 
 pub fn tenth_in(cell: Cell) -> Tenth? { Tenth.of(place_in(cell) / band_count) }
 
+pub spec fn is_in_band(income: Int, place: Place) -> Bool {
+  buckets.is_in_band(income, place % band_count)
+}
+
 pub fn class_of(cell: Cell) -> Class {
+  claim never panics
+  claim every entry: Entry {
+    if is_in_band(entry.income, place_in(cell)) {
+      result.has(rows.household_of(entry, family_in(cell)))
+    }
+  }
+
   (lowest, highest) = buckets.band_incomes(place_in(cell) % band_count)
   Class {
     adults: rows.adults_of(family_in(cell)),

@@ -34,6 +34,7 @@ pub type Rows {
 
   // The lanes take an entry with no weight for padding.
   claim every at in 0..@size { @entries[at].weight > 0 }
+  claim every household in @wide { household.weight > 0 }
 
 pub spec fn is_in_bucket(entry: Entry, bucket: Int) -> Bool {
   0 <= bucket < buckets.bucket_count

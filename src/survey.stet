@@ -46,7 +46,7 @@ pub fn score<S: Copy + Owned, E: Copy>(
     found.has_no_winners_or_losers()
   }
 
-  laws = Laws.of(plan.laws)
+  laws = Frozen.of(Laws.of(plan.laws))
   if score_within(none, laws, piece_count, scratch, read) is some(guessed) { return guessed }
 
   windows = try find_windows(piece_count, scratch, read)
@@ -64,14 +64,14 @@ pub fn score_households(households: [Household], plan: Plan, piece_size: Size = 
 data Share { cells: Cells, forecast: Forecast? }
 
 // Returns false if an earlier guess now looks wrong.
-fn Share.add(edit self, rows: Rows, laws: Laws) -> Bool {
+fn Share.add(edit self, rows: Rows) -> Bool {
   claim @cells.dealt == old @cells.dealt + rows.households()
   claim @cells.weightless == old @cells.weightless + rows.weightless
 
-  @cells.deal(rows, laws)
+  @cells.deal(rows)
   if edit @forecast is some(forecast) and forecast.add(rows) is some(doubt) {
     windows = @cells.windows.narrowed(@cells.census(), doubt) else return false
-    @cells.narrow(windows, laws)
+    @cells.narrow(windows)
   }
 
   true
@@ -81,7 +81,7 @@ fn Share.add(edit self, rows: Rows, laws: Laws) -> Bool {
 // own.
 fn score_within<S: Copy + Owned, E: Copy>(
   known: Windows?,
-  laws: Laws,
+  laws: Frozen<Laws>,
   piece_count: Size,
   scratch: S,
   read: concurrent fn(Size, edit S, edit Rows) fails E,
@@ -98,7 +98,7 @@ fn score_within<S: Copy + Owned, E: Copy>(
       cells: Cells.new(laws, known else Windows.wide_open()),
       forecast: if known is none { Forecast.new() } else { none },
     },
-    (edit share, rows) => share.add(rows, laws),
+    (edit share, rows) => share.add(rows),
   )
 
   var all_cells = List<Cells>()
@@ -179,13 +179,13 @@ fn finish(take shares: List<Cells>, laws: Laws) -> Score? {
   (census, unsettled) = whole_census(shares)
   windows = try unsettled.narrowed(census, 0.0)
   prove windows.has_cutoffs_of(Sample { households: everyone }.households)
-  narrow_all(edit shares, windows, laws)
+  narrow_all(edit shares, windows)
 
   cutoffs = Cutoffs {
     incomes: parallel.filled_by(cutoff_count, at => find_cutoff(at, shares, windows, census)),
   }
 
-  finish_all(edit shares, cutoffs, laws)
+  finish_all(edit shares, cutoffs)
   groups = List.filled_by(10, tenth => whole_group(shares, tenth, laws.step_count()))
   proof has_right_tenths(groups, cutoffs, everyone)
   Score { ..Score.of_groups(groups, laws.step_count()), weightless_rows }
@@ -224,21 +224,21 @@ fn whole_census(shares: [Cells]) -> (Census, Windows) {
   (census, unsettled)
 }
 
-fn narrow_all(edit shares: List<Cells>, windows: Windows, laws: Laws) {
+fn narrow_all(edit shares: List<Cells>, windows: Windows) {
   proved require every cells in shares { windows.is_within(cells.windows) }
   claim dealt_to(shares) == dealt_to(old shares)
   claim every cells in shares { cells.windows == windows }
 
-  shares.parallel_each((_, edit cells) => cells.narrow(windows, laws))
+  shares.parallel_each((_, edit cells) => cells.narrow(windows))
   prove every at, cells in shares { cells.dealt == (old shares)[at].dealt }
 }
 
-fn finish_all(edit shares: List<Cells>, cutoffs: Cutoffs, laws: Laws) {
+fn finish_all(edit shares: List<Cells>, cutoffs: Cutoffs) {
   proved require every cells in shares { cutoffs.is_within(cells.windows) }
   claim dealt_to(shares) == dealt_to(old shares)
   claim are_finished(shares, cutoffs)
 
-  shares.parallel_each((_, edit cells) => cells.finish(cutoffs, laws))
+  shares.parallel_each((_, edit cells) => cells.finish(cutoffs))
   prove every at, cells in shares { cells.dealt == (old shares)[at].dealt }
 }
 

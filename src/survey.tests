@@ -72,7 +72,7 @@ test "cutoffs fall where sorting puts them, among ties and at the ends of the ra
 
 fn guess(households: [Household], plan: Plan) -> Score? {
   pieces = households.chunks(700).list()
-  score_within(none, Laws.of(plan.laws), pieces.size, (), (piece, edit _, edit rows) => {
+  score_within(none, Frozen.of(Laws.of(plan.laws)), pieces.size, (), (piece, edit _, edit rows) => {
     for household in pieces[piece] { rows.push(household) }
   })
 }
@@ -114,7 +114,7 @@ test "a late household may move the cutoffs to any side of their windows' edges"
 
 test "cores whose guesses differ add up to the plain score" {
   (households, plan) = (crowd(4), usual_plan())
-  laws = Laws.of(plan.laws)
+  laws = Frozen.of(Laws.of(plan.laws))
   var shares = List.filled_by(3, _ => {
     Share { cells: Cells.new(laws, Windows.wide_open()), forecast: Forecast.new() }
   })
@@ -123,7 +123,7 @@ test "cores whose guesses differ add up to the plain score" {
   for at, piece in households.chunks(500).list() {
     var rows = Rows.new()
     for household in piece { rows.push(household) }
-    expect shares[if at == 7 { 2 } else { Int(at % 4 == 0) }].add(rows, laws)
+    expect shares[if at == 7 { 2 } else { Int(at % 4 == 0) }].add(rows)
   }
 
   expect finish(shares.map(share => share.cells), laws) == Score.of(Tenths.of(households), plan)

@@ -38,9 +38,20 @@ spec fn Seat.is_right(self, windows: Windows, cutoffs: Cutoffs?) -> Bool {
   }
 }
 
+spec fn suits_cell(item: Item) -> Bool {
+  place = places.place_in(item.cell)
+  item.entry.weight > 0 and (place == undecided or is_in_band(item.entry.income, place))
+}
+
+spec fn is_formula_for(found: Formula?, cell: Cell, laws: [Law]) -> Bool {
+  if found is some(formula) { formula.is_for(class_of(cell), laws) }
+}
+
 spec fn are_places_outside(by_bucket: [Place], windows: Windows) -> Bool {
   by_bucket.size == bucket_count and every bucket, place in by_bucket {
-    place == undecided or windows.settles_bucket(bucket, place / band_count)
+    place == undecided
+      or (windows.settles_bucket(bucket, place / band_count)
+        and buckets.has_bucket(place % band_count, bucket))
   }
 }
 
@@ -199,7 +210,7 @@ proof fn deals_rightly(batch: Rows, by_bucket: [Place], windows: Windows) {
   require are_places_outside(by_bucket, windows)
 
   spec items = blocks.items_of(batch, by_bucket, batch.size)
-  claim every item in items { seat_of(item).is_right(windows, none) }
+  claim every item in items { seat_of(item).is_right(windows, none) and suits_cell(item) }
   claim every household: Household {
     copies(household, seats_of(items)) == batch.narrow().count_of(household)
   }
