@@ -205,7 +205,9 @@ pub fn Blocks.next_filled(edit self) -> Size? { @filled.pop() }
 pub fn Blocks.pad(edit self, block: Size) -> Size {
   claim is_permutation(@items(), old @items()) and @owners == old @owners
   claim @end_of(block) <= result <= @entries.size
-  claim every at in @end_of(block)..result { @entries[at].weight == 0 }
+  claim every at in @end_of(block)..result {
+    @entries[at] == Entry { income: @entries[start_of(block)].income }
+  }
 
   (end, padding) = (@end_of(block), Entry { income: @entries[start_of(block)].income })
   for at in end..end.round_up(lanes) { @entries[at] = padding }

@@ -5,9 +5,11 @@ part proofs/cells
 import ./blocks { Blocks, Item }
 import ./buckets { band_count, bucket_count, edge }
 import ./cutoffs { Census, Cutoffs, Ruler, Windows, cutoff_count }
+import ./expected { is_exact }
+import ./floats
 import ./formula { Formula, Schedule }
 import ./household { Household }
-import ./lanes { Entry, Workspace, block_size }
+import ./lanes { Entry, Job, Workspace, block_size }
 import ./places {
   Cell, Place, cell_of, class_of, family_in, is_in_band, place_of, tenth_in, undecided,
 }
@@ -55,7 +57,7 @@ pub type Cells {
 
   claim @groups.size == 10
   claim every tenth, group in @groups {
-    group.tally.is_balanced() and is_tally_of(group.tally, tenth, @counted)
+    group.tally.is_balanced() and is_exact(group.tally, seated_in(tenth, @counted), @laws.plain)
   }
 
   // None has been given a tenth that it could turn out not to be in.
@@ -68,31 +70,25 @@ pub type Cells {
   claim every household in @wide { household.weight > 0 }
   claim every cell, found in @formulas { is_formula_for(found, cell, @laws.plain) }
 
-// Whether the tally has the number and the weight of the households in one tenth.
-pub spec fn counts_tenth(
-  tally: Tally,
-  tenth: Int,
-  cutoffs: Cutoffs,
-  everyone: [Household],
-) -> Bool {
-  tally.sample == everyone.count(household => cutoffs.tenth_of(household.income) == tenth)
-    and tally.weight == everyone.sum(household => if cutoffs.tenth_of(household.income) == tenth {
-      household.weight
-    } else {
-      0
-    })
+// Whether each tenth's tally has just the households that the cutoffs put in it.
+pub spec fn Cells.is_finished(self, cutoffs: Cutoffs) -> Bool {
+  every tenth, group in @groups {
+    is_exact(group.tally, cutoffs.members(tenth, @dealt), @laws.plain)
+  }
 }
 
 pub fn Cells.new(laws: Frozen<Laws>, windows: Windows) -> Cells {
   claim result.dealt.is_empty()
 
+  empty = Group.empty(laws.step_count())
+  proof expected.starts_exact(empty.tally, laws.plain)
   Cells {
     laws,
     windows,
     by_bucket: places_outside(windows),
     blocks: Blocks.new(),
     workspace: Box.of(Workspace.new()),
-    groups: List.filled(10, Group.empty(laws.step_count())),
+    groups: List.filled(10, empty),
   }
 }
 
@@ -144,44 +140,55 @@ fn Cells.tally(edit self, block: Size) {
   end = @blocks.pad(block)
   (entries, padded) = (@blocks.entries_in(block), @blocks.entries[blocks.start_of(block)..end])
   found = @formulas.get_or_insert_by(cell, () => Formula.of(class_of(cell), @laws.schedules))
-  add_entries(edit @groups[tenth], padded, entries.size, cell, found, @laws, edit @workspace)
 
+  spec (before, items) = (@blocks.items(), @blocks.items_in(block))
   proof {
     seats_in_block(@blocks, block, cell, entries)
+    @blocks.has_items_in(block)
     prove padded[..entries.size] == entries
+    prove every at, entry in entries { items[at] == Item { entry, cell } and suits_cell(items[at]) }
+    prove households_of(seats_of(items)) == households_in(entries, cell)
+    seats_more(@counted, seats_of(items), tenth)
   }
 
-  spec items = @blocks.items_in(block)
-  spec before = @blocks.items()
+  members: ProofOnly<List<Household>> = proof_only(seated_in(tenth, @counted))
+  padded_block = PaddedBlock { entries: padded, sample: entries.size, cell }
+  padded_block.add_to(edit @groups[tenth], members, found, @laws, edit @workspace)
   @counted = proof_only(@counted + seats_of(items))
   @blocks.release(block)
   proof same_seats(@blocks.items(), items, before)
 }
 
-// Adds the first `sample` entries, in the lanes if they can take them. The rest are padding.
-fn add_entries(
+// The entries after the first `sample` are padding.
+data PaddedBlock { entries: [Entry], sample: Size, cell: Cell }
+
+// Adds these to a group that has `members` so far, in the lanes if they can take them.
+fn PaddedBlock.add_to(
+  self,
   edit group: Group,
-  entries: [Entry],
-  sample: Size,
-  cell: Cell,
+  members: ProofOnly<List<Household>>,
   found: Formula?,
   laws: Laws,
   edit workspace: Workspace,
 ) {
-  proved require sample <= entries.size
-    and every at in sample..entries.size { entries[at].weight == 0 }
-  claim group.tally.has_added(old group.tally, sample, weight_of(entries[..sample]))
+  proved require @is_sound() and is_formula_for(found, @cell, laws.plain)
+  proved require is_exact(group.tally, members, laws.plain) and group.tally.is_balanced()
+  claim is_exact(group.tally, members + @first(@sample), laws.plain) and group.tally.is_balanced()
 
   if found is some(formula)
-      and workspace.tally(entries, sample, formula, edit group.tally) is some(lowest) {
-    prove weight_of(entries[sample..]) == 0
+      and workspace.tally(@entries, @sample, formula, edit group.tally) is some(lowest) {
+    proof @is_job(formula, laws.plain)
+    proof expected.stays_exact(group.tally, old group.tally, members, @first(@sample), laws.plain)
     group.note_income(lowest)
-  } else {
-    for at in 0..sample {
-      invariant group.tally.has_added(old group.tally, at, weight_of(entries[..at]))
+    return
+  }
 
-      group.add_household(household_of(entries[at], family_in(cell)), laws.plain)
-    }
+  for at in 0..@sample {
+    invariant is_exact(group.tally, members + @first(at), laws.plain) and group.tally.is_balanced()
+
+    household = household_of(@entries[at], family_in(@cell))
+    prove @first(at + 1) == @first(at) + [household]
+    group.add_household(household, laws.plain, proof_only(members + @first(at)))
   }
 }
 
@@ -225,7 +232,7 @@ fn Cells.census_of_tallies(self) -> Census {
       }
     }
 
-    proof one_more_tenth(@counted, tenth, group.tally)
+    proof one_more_tenth(@counted, tenth, group.tally, @laws.plain)
     census.settle(tenth, group.tally.weight)
   }
 
@@ -373,7 +380,7 @@ pub fn Cells.finish(edit self, cutoffs: Cutoffs) {
   require @cutoffs is none
   proved require cutoffs.is_within(@windows)
   claim @dealt == old @dealt and @weightless == old @weightless
-  claim every tenth, group in @groups { counts_tenth(group.tally, tenth, cutoffs, @dealt) }
+  claim @is_finished(cutoffs)
 
   proof stay_right(@windows, cutoffs)
   @cutoffs = cutoffs
@@ -405,7 +412,8 @@ fn Cells.tally_wide(edit self, cutoffs: Cutoffs) {
 
   while @wide.pop() is some(household) {
     tenth = cutoffs.tenth_of(household.income)
-    @groups[tenth].add_household(household, @laws.plain)
+    proof seats_more(@counted, [Seat { household, tenth }], tenth)
+    @groups[tenth].add_household(household, @laws.plain, proof_only(seated_in(tenth, @counted)))
     @counted = proof_only(@counted + [Seat { household, tenth }])
   }
 }

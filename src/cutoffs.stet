@@ -4,7 +4,7 @@
 // in its tenth, and only the rest are held until the cutoffs are known.
 import ./buckets { Bucket, bucket_count, edge }
 import ./household { Household }
-import ./tenths { Tenth, is_past, total_weight, weight_below }
+import ./tenths { Sample, Tenth, is_past, total_weight, weight_below }
 import ./units { Income, Weight }
 
 pub const cutoff_count = 9
@@ -199,9 +199,6 @@ pub fn Windows.narrowed(self, census: Census, doubt: F64) -> Windows? {
   Windows { each }
 }
 
-// Any number of households.
-pub spec data Sample { households: List<Household> }
-
 fn Windows.narrow_one(self, at: Size, census: Census, through: [i128], doubt: F64) -> Window? {
   require at < cutoff_count
   proved require has_running_totals(through, census.held)
@@ -275,12 +272,16 @@ pub inline fn Cutoffs.tenth_of(self, income: Income) -> Tenth {
   @incomes.count(cutoff => cutoff <= income)
 }
 
+pub spec fn Cutoffs.members(self, tenth: Int, households: [Household]) -> [Household] {
+  households.filter(household => @tenth_of(household.income) == tenth)
+}
+
 // Whether just the incomes from this one up are past a boundary.
 pub spec fn is_cutoff(cutoff: Int, at: Int, everyone: [Household]) -> Bool {
   every income: Income { (cutoff <= income) == is_past(everyone, income, at + 1) }
 }
 
-// With the right cutoffs, every income gets its own tenth, and keeps any that it was settled in.
+// With the right cutoffs, every income gets its own tenth.
 pub proof fn Cutoffs.give_right_tenths(self, everyone: [Household]) {
   require every at, cutoff in @incomes { is_cutoff(cutoff, at, everyone) }
   claim every income: Income { @tenth_of(income) == tenths.tenth_of(everyone, income) }

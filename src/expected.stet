@@ -1,7 +1,9 @@
 // What each total has to be, in exact arithmetic and one household at a time. Only claims use this.
+import ./floats { is_fused }
 import ./household { Household }
 import ./tally { Shift, Side, Tally }
 import ./tax { Law }
+import ./tenths
 import ./units { nearest }
 
 pub spec fn revenue(households: [Household], law: Law) -> Int {
@@ -80,8 +82,17 @@ pub spec fn is_shift_with(
       == Winners.of(earlier.losers).plus(Winners.among(moves(households, to, from)))
 }
 
+// Whether this is the tally of just these households. That its cents are exact rests on `is_fused`.
+pub spec fn is_exact(tally: Tally, households: [Household], laws: [Law]) -> Bool {
+  opaque
+
+  tally.sample == households.size
+    and tally.weight == tenths.total_weight(households)
+    and if is_fused() { is_tally(tally, households, laws) }
+}
+
 // Whether a tally has these households' revenues, winners and losers, to the cent.
-pub spec fn is_tally(tally: Tally, households: [Household], laws: [Law]) -> Bool {
+spec fn is_tally(tally: Tally, households: [Household], laws: [Law]) -> Bool {
   laws.size == tally.revenues.size
     and (every at, law in laws { tally.revenues[at] == revenue(households, law) })
     and (every at, shift in tally.steps {
@@ -171,7 +182,7 @@ pub proof fn groups_add_up(first: [Household], second: [Household]) {
 // They also agree in any order.
 pub proof fn order_is_ignored(tally: Tally, first: [Household], second: [Household], laws: [Law]) {
   require is_permutation(first, second)
-  claim if is_tally(tally, first, laws) { is_tally(tally, second, laws) }
+  claim if is_exact(tally, first, laws) { is_exact(tally, second, laws) }
 
   prove every law: Law { revenue(first, law) == revenue(second, law) }
   prove every from: Law {
@@ -186,4 +197,57 @@ pub proof fn order_is_ignored(tally: Tally, first: [Household], second: [Househo
 proof fn same_winners(first: [Move], second: [Move]) {
   require is_permutation(first, second)
   claim Winners.among(first) == Winners.among(second)
+}
+
+pub proof fn starts_exact(tally: Tally, laws: [Law]) {
+  require tally.is_empty(), tally.revenues.size == laws.size
+  claim is_exact(tally, [], laws)
+}
+
+pub proof fn stays_exact(
+  tally: Tally,
+  earlier: Tally,
+  first: [Household],
+  more: [Household],
+  laws: [Law],
+) {
+  require is_exact(earlier, first, laws),
+    tally.has_added(earlier, more.size, tenths.total_weight(more))
+  require if is_fused() { is_tally_with(tally, earlier, more, laws) }
+  claim is_exact(tally, first + more, laws)
+
+  unfold is_exact(earlier, first, laws)
+  unfold is_exact(tally, first + more, laws)
+  groups_add_up(first, more)
+}
+
+pub spec fn is_sum(sum: Tally, a: Tally, b: Tally) -> Bool {
+  (sum.sample, sum.weight) == (a.sample + b.sample, a.weight + b.weight)
+    and a.steps.size == sum.steps.size
+    and b.steps.size == sum.steps.size
+    and (every at, total in sum.revenues { total == a.revenues[at] + b.revenues[at] })
+    and (every at, shift in sum.steps { is_sum_of_shifts(shift, a.steps[at], b.steps[at]) })
+    and is_sum_of_shifts(sum.overall, a.overall, b.overall)
+}
+
+spec fn is_sum_of_shifts(sum: Shift, a: Shift, b: Shift) -> Bool {
+  Winners.of(sum.winners) == Winners.of(a.winners).plus(Winners.of(b.winners))
+    and Winners.of(sum.losers) == Winners.of(a.losers).plus(Winners.of(b.losers))
+}
+
+pub proof fn sum_is_exact(
+  sum: Tally,
+  a: Tally,
+  b: Tally,
+  first: [Household],
+  second: [Household],
+  laws: [Law],
+) {
+  require is_sum(sum, a, b), is_exact(a, first, laws), is_exact(b, second, laws)
+  claim is_exact(sum, first + second, laws)
+
+  unfold is_exact(a, first, laws)
+  unfold is_exact(b, second, laws)
+  unfold is_exact(sum, first + second, laws)
+  groups_add_up(first, second)
 }

@@ -1,9 +1,10 @@
 // A proposal's score: one tally for each tenth of the income distribution, and their total.
+import ./expected { is_exact }
 import ./household { Household }
 import ./plan { Plan }
 import ./tally { Shift, Tally, plain_tally }
 import ./tax { Law }
-import ./tenths { Tenths }
+import ./tenths { Sample, Tenths }
 import ./units { Income }
 
 // One tenth's results. It has no lowest income if it has no households.
@@ -24,11 +25,20 @@ pub fn Group.note_income(edit self, income: Income) {
   @lowest_income = min(@lowest_income else income, income)
 }
 
-pub fn Group.add_household(edit self, household: Household, laws: [Law]) {
-  claim @tally.has_added(old @tally, 1, household.weight)
+// `members` are those that the group has so far.
+pub fn Group.add_household(
+  edit self,
+  household: Household,
+  laws: [Law],
+  members: ProofOnly<List<Household>>,
+) {
+  proved require household.weight > 0 and is_exact(@tally, members, laws)
+  claim is_exact(@tally, members + [household], laws)
+  claim if old @tally.is_balanced() { @tally.is_balanced() }
 
   @note_income(household.income)
   @tally.add_household(household, laws)
+  proof expected.stays_exact(@tally, old @tally, members, [household], laws)
 }
 
 pub fn Group.add(edit self, other: Group) {
@@ -42,17 +52,16 @@ pub spec fn Score.has_no_winners_or_losers(self) -> Bool {
   @total.overall == Shift {} and every group in @groups { group.tally.overall == Shift {} }
 }
 
-// Whether each of these households is counted once, in the tenth that its income belongs in.
-pub spec fn Score.has_tenths_of(self, everyone: [Household]) -> Bool {
-  @groups.size == 10
-    and (every tenth, group in @groups { group.is_tenth_of(everyone, tenth) })
-    and @total.sample == everyone.size
-    and @total.weight == tenths.total_weight(everyone)
+// Whether each household is counted once, in the tenth that its income belongs in, and every total
+// is what working through them one at a time would give.
+pub spec fn Score.is_exact(self, everyone: [Household], laws: [Law]) -> Bool {
+  are_tenths_of(@groups, everyone, laws) and is_exact(@total, everyone, laws)
 }
 
-pub spec fn Group.is_tenth_of(self, everyone: [Household], tenth: Int) -> Bool {
-  members = tenths.members_of(everyone, everyone, tenth)
-  @tally.sample == members.size and @tally.weight == tenths.total_weight(members)
+pub spec fn are_tenths_of(groups: [Group], everyone: [Household], laws: [Law]) -> Bool {
+  groups.size == 10 and every tenth, group in groups {
+    is_exact(group.tally, tenths.members_of(everyone, tenth), laws)
+  }
 }
 
 pub spec fn Score.is_balanced(self) -> Bool {
@@ -68,15 +77,62 @@ pub spec fn are_balanced(groups: [Group], step_count: Int) -> Bool {
 pub fn Score.of_groups(take groups: List<Group>, step_count: Size) -> Score {
   claim result.groups == groups
   claim if are_balanced(groups, step_count) {
-    result.total.is_balanced()
-      and result.total.steps.size == step_count
-      and result.total.sample == groups.sum(group => group.tally.sample)
-      and result.total.weight == groups.sum(group => group.tally.weight)
+    result.total.is_balanced() and result.total.steps.size == step_count
+  }
+
+  claim every sample: Sample {
+    every laws: List<Law> {
+      if are_tenths_of(groups, sample.households, laws) { result.is_exact(sample.households, laws) }
+    }
   }
 
   var total = Tally.empty(step_count)
-  for group in groups { total = total.plus(group.tally) }
+  for tenth, group in groups {
+    invariant if tenth == 0 { total.is_empty() } else { is_total_below(tenth, total, groups) }
+
+    spec earlier = total
+    total = total.plus(group.tally)
+    proof adds_tenth(total, earlier, groups, tenth)
+  }
+
   Score { groups, total }
+}
+
+spec fn is_total_below(tenth: Int, total: Tally, groups: [Group]) -> Bool {
+  every sample: Sample {
+    every laws: List<Law> {
+      if are_tenths_of(groups, sample.households, laws) {
+        is_exact(total, tenths.members_below(sample.households, tenth), laws)
+      }
+    }
+  }
+}
+
+proof fn adds_tenth(total: Tally, earlier: Tally, groups: [Group], tenth: Size) {
+  require tenth < groups.size, expected.is_sum(total, earlier, groups[tenth].tally)
+  require if tenth == 0 { earlier.is_empty() } else { is_total_below(tenth, earlier, groups) }
+  claim is_total_below(tenth + 1, total, groups)
+
+  prove every sample: Sample {
+    every laws: List<Law> {
+      if are_tenths_of(groups, sample.households, laws) {
+        is_exact(total, tenths.members_below(sample.households, tenth + 1), laws)
+      }
+    }
+  } by {
+    everyone = sample.households
+    (below, members) = (tenths.members_below(everyone, tenth), tenths.members_of(everyone, tenth))
+    unfold is_exact(groups[tenth].tally, members, laws)
+    prove is_exact(earlier, below, laws)
+    expected.sum_is_exact(total, earlier, groups[tenth].tally, below, members, laws)
+    tenths.adds_members(everyone, tenth)
+    expected.order_is_ignored(
+      total,
+      below + members,
+      tenths.members_below(everyone, tenth + 1),
+      laws,
+    )
+  }
 }
 
 // The plain version, which the tests compare the survey with.

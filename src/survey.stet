@@ -5,14 +5,15 @@
 import cores
 import parallel
 import ./buckets
-import ./cells { Cells, Laws, counts_tenth }
-import ./cutoffs { Census, Cutoffs, Ruler, Sample, Search, Windows, cutoff_count, is_cutoff }
+import ./cells { Cells, Laws }
+import ./cutoffs { Census, Cutoffs, Ruler, Search, Windows, cutoff_count, is_cutoff }
+import ./expected { is_exact }
 import ./forecast { Forecast }
 import ./household { Household }
 import ./plan { Plan }
 import ./rows { Rows }
-import ./score { Group, Score }
-import ./tenths { Tenth }
+import ./score { Group, Score, are_balanced, are_tenths_of }
+import ./tenths { Sample, Tenth }
 
 // Hands out each piece's number once, so that a slow core takes fewer.
 type Dealer { next: Size = 0, count: Size }
@@ -164,12 +165,14 @@ fn share_out<T: Copy + Owned, S: Copy + Owned, E: Copy>(
 spec fn dealt_to(shares: [Cells]) -> [Household] { shares.flat_map(cells => cells.dealt) }
 
 fn finish(take shares: List<Cells>, laws: Laws) -> Score? {
+  require have_laws(shares, laws)
   claim if result is some(found) {
     found.is_balanced() and found.total.steps.size == laws.step_count()
   }
 
-  // Each household is counted once, in the tenth that its income belongs in, whatever the laws are.
-  claim if result is some(found) { found.has_tenths_of(dealt_to(shares)) }
+  // Each household is counted once, in the tenth that its income belongs in, and every total is
+  // exact.
+  claim if result is some(found) { found.is_exact(dealt_to(shares), laws.plain) }
   claim if result is some(found) {
     found.weightless_rows == shares.sum(cells => cells.weightless)
   }
@@ -185,23 +188,18 @@ fn finish(take shares: List<Cells>, laws: Laws) -> Score? {
     incomes: parallel.filled_by(cutoff_count, at => find_cutoff(at, shares, windows, census)),
   }
 
-  finish_all(edit shares, cutoffs)
-  groups = List.filled_by(10, tenth => whole_group(shares, tenth, laws.step_count()))
-  proof has_right_tenths(groups, cutoffs, everyone)
+  groups = finish_all(shares, cutoffs, laws)
+  proof cutoffs.give_right_tenths(everyone)
+  prove every tenth in 0..10 {
+    cutoffs.members(tenth, everyone) == tenths.members_of(everyone, tenth)
+  }
+
+  prove are_tenths_of(groups, Sample { households: everyone }.households, laws.plain)
   Score { ..Score.of_groups(groups, laws.step_count()), weightless_rows }
 }
 
-proof fn has_right_tenths(groups: [Group], cutoffs: Cutoffs, everyone: [Household]) {
-  require every at, cutoff in cutoffs.incomes { is_cutoff(cutoff, at, everyone) }
-  require every tenth, group in groups { counts_tenth(group.tally, tenth, cutoffs, everyone) }
-  require groups.size == 10
-  claim every tenth, group in groups { group.is_tenth_of(everyone, tenth) }
-  claim groups.sum(group => group.tally.sample) == everyone.size
-  claim groups.sum(group => group.tally.weight) == tenths.total_weight(everyone)
-
-  cutoffs.give_right_tenths(everyone)
-  prove every tenth, group in groups { group.is_tenth_of(everyone, tenth) }
-  tenths.cover_everyone(everyone, everyone)
+fn have_laws(shares: [Cells], laws: Laws) -> Bool {
+  shares.all(cells => cells.laws.plain == laws.plain)
 }
 
 // Also returns the windows in which no core has settled anyone.
@@ -227,25 +225,13 @@ fn whole_census(shares: [Cells]) -> (Census, Windows) {
 fn narrow_all(edit shares: List<Cells>, windows: Windows) {
   proved require every cells in shares { windows.is_within(cells.windows) }
   claim dealt_to(shares) == dealt_to(old shares)
-  claim every cells in shares { cells.windows == windows }
+  claim shares.size == old shares.size
+  claim every at, cells in shares {
+    cells.windows == windows and cells.laws.plain == (old shares)[at].laws.plain
+  }
 
   shares.parallel_each((_, edit cells) => cells.narrow(windows))
   prove every at, cells in shares { cells.dealt == (old shares)[at].dealt }
-}
-
-fn finish_all(edit shares: List<Cells>, cutoffs: Cutoffs) {
-  proved require every cells in shares { cutoffs.is_within(cells.windows) }
-  claim dealt_to(shares) == dealt_to(old shares)
-  claim are_finished(shares, cutoffs)
-
-  shares.parallel_each((_, edit cells) => cells.finish(cutoffs))
-  prove every at, cells in shares { cells.dealt == (old shares)[at].dealt }
-}
-
-spec fn are_finished(shares: [Cells], cutoffs: Cutoffs) -> Bool {
-  every cells in shares {
-    every tenth, group in cells.groups { counts_tenth(group.tally, tenth, cutoffs, cells.dealt) }
-  }
 }
 
 fn find_cutoff(at: Size, shares: [Cells], windows: Windows, census: Census) -> Int {
@@ -284,25 +270,48 @@ fn weigh_all(shares: [Cells], ruler: Ruler, window: ProofOnly<Size>) -> List<i12
   weights
 }
 
-fn whole_group(shares: [Cells], tenth: Tenth, step_count: Size) -> Group {
-  claim result.tally.is_balanced() and result.tally.steps.size == step_count
-  claim every cutoffs: Cutoffs {
-    if are_finished(shares, cutoffs) {
-      counts_tenth(result.tally, tenth, cutoffs, dealt_to(shares))
-    }
+fn finish_all(take shares: List<Cells>, cutoffs: Cutoffs, laws: Laws) -> List<Group> {
+  proved require have_laws(shares, laws)
+    and every cells in shares { cutoffs.is_within(cells.windows) }
+  claim result.size == 10 and are_balanced(result, laws.step_count())
+  claim every tenth, group in result {
+    is_exact(group.tally, cutoffs.members(tenth, dealt_to(shares)), laws.plain)
   }
 
-  var group = Group.empty(step_count)
-  for at, cells in shares {
-    invariant group.tally.is_balanced() and group.tally.steps.size == step_count
-    invariant every cutoffs: Cutoffs {
-      if are_finished(shares, cutoffs) {
-        counts_tenth(group.tally, tenth, cutoffs, dealt_to(shares[..at]))
-      }
-    }
+  spec before = shares
+  shares.parallel_each((_, edit cells) => cells.finish(cutoffs))
+  prove every at, cells in shares {
+    cells.dealt == before[at].dealt and cells.laws.plain == laws.plain
+  }
 
+  prove dealt_to(shares) == dealt_to(before)
+
+  known: ProofOnly<Cutoffs> = proof_only(cutoffs)
+  List.filled_by(10, tenth => whole_group(shares, tenth, laws, known))
+}
+
+fn whole_group(shares: [Cells], tenth: Tenth, laws: Laws, cutoffs: ProofOnly<Cutoffs>) -> Group {
+  proved require every cells in shares {
+    cells.is_finished(cutoffs) and cells.laws.plain == laws.plain
+  }
+
+  claim result.tally.is_balanced() and result.tally.steps.size == laws.step_count()
+  claim is_exact(result.tally, cutoffs.members(tenth, dealt_to(shares)), laws.plain)
+
+  var group = Group.empty(laws.step_count())
+  proof expected.starts_exact(group.tally, laws.plain)
+  for at, cells in shares {
+    spec members = cutoffs.members(tenth, dealt_to(shares[..at]))
+
+    invariant group.tally.is_balanced() and group.tally.steps.size == laws.step_count()
+    invariant is_exact(group.tally, members, laws.plain)
+
+    spec (earlier, more) = (group.tally, cutoffs.members(tenth, cells.dealt))
+    part = cells.groups[tenth]
+    group.add(part)
+    proof expected.sum_is_exact(group.tally, earlier, part.tally, members, more, laws.plain)
     prove dealt_to(shares[..at + 1]) == dealt_to(shares[..at]) + cells.dealt
-    group.add(cells.groups[tenth])
+    prove cutoffs.members(tenth, dealt_to(shares[..at + 1])) == members + more
   }
 
   group

@@ -65,8 +65,14 @@ pub spec fn Tally.has_added(self, before: Tally, sample: Int, weight: Int) -> Bo
     and if before.is_balanced() { @is_balanced() }
 }
 
+pub spec fn Tally.is_empty(self) -> Bool {
+  (@sample, @weight) == (0, 0)
+    and (every total in @revenues { total == 0 })
+    and every shift in @steps + [@overall] { shift == Shift {} }
+}
+
 pub fn Tally.empty(step_count: Size) -> Tally {
-  claim result.is_balanced()
+  claim result.is_empty() and result.is_balanced()
 
   Tally {
     sample: 0,
@@ -80,6 +86,7 @@ pub fn Tally.empty(step_count: Size) -> Tally {
 pub fn Tally.plus(self, other: Tally) -> Tally {
   require other.steps.size == @steps.size
   claim if other.is_balanced() { result.has_added(self, other.sample, other.weight) }
+  claim expected.is_sum(result, self, other)
 
   Tally {
     sample: @sample + other.sample,

@@ -5,6 +5,9 @@ import ./household { Household }
 
 pub type Tenth = Int where 0 <= it < 10
 
+// Any number of households, for a claim about them all.
+pub spec data Sample { households: List<Household> }
+
 pub spec fn total_weight(everyone: [Household]) -> Int {
   everyone.sum(household => household.weight)
 }
@@ -28,41 +31,22 @@ pub spec fn tenth_of(everyone: [Household], income: Int) -> Int {
   range_list(1, 10).count(boundary => is_past(everyone, income, boundary))
 }
 
-// Those of some households that belong in one of everyone's tenths.
-pub spec fn members_of(households: [Household], everyone: [Household], tenth: Int) -> [Household] {
-  households.filter(household => tenth_of(everyone, household.income) == tenth)
+pub spec fn members_of(everyone: [Household], tenth: Int) -> [Household] {
+  everyone.filter(household => tenth_of(everyone, household.income) == tenth)
 }
 
-// Between them, the tenths have each household once.
-pub proof fn cover_everyone(households: [Household], everyone: [Household]) {
-  claim range_list(0, 10).sum(tenth => members_of(households, everyone, tenth).size)
-    == households.size
-  claim range_list(0, 10).sum(tenth => total_weight(members_of(households, everyone, tenth)))
-    == total_weight(households)
+pub spec fn members_below(everyone: [Household], tenth: Int) -> [Household] {
+  claim if tenth == 0 { result.is_empty() }
+  claim if tenth == 10 { result == everyone }
 
-  cover_first_tenths(households, everyone, 10)
-  prove every household in households { tenth_of(everyone, household.income) < 10 }
+  everyone.filter(household => tenth_of(everyone, household.income) < tenth)
 }
 
-proof fn cover_first_tenths(households: [Household], everyone: [Household], count: Size) {
-  spec covered = households.filter(household => tenth_of(everyone, household.income) < count)
-  claim range_list(0, count).sum(tenth => members_of(households, everyone, tenth).size)
-    == covered.size
-  claim range_list(0, count).sum(tenth => total_weight(members_of(households, everyone, tenth)))
-    == total_weight(covered)
-
-  if count > 0 {
-    cover_first_tenths(households, everyone, count - 1)
-    cover_next_tenth(households, everyone, count - 1)
-  }
-}
-
-proof fn cover_next_tenth(households: [Household], everyone: [Household], tenth: Int) {
-  spec below = households.filter(household => tenth_of(everyone, household.income) < tenth)
-  spec through = households.filter(household => tenth_of(everyone, household.income) < tenth + 1)
-  spec members = members_of(households, everyone, tenth)
-  claim through.size == below.size + members.size
-  claim total_weight(through) == total_weight(below) + total_weight(members)
+pub proof fn adds_members(everyone: [Household], tenth: Int) {
+  claim is_permutation(
+    members_below(everyone, tenth) + members_of(everyone, tenth),
+    members_below(everyone, tenth + 1),
+  )
 }
 
 // That tenth holds the middle of the weight at the income, and is the higher one on a boundary.

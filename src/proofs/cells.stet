@@ -20,14 +20,16 @@ spec fn copies(household: Household, seats: [Seat]) -> Int {
   seats.count(seat => seat.household == household)
 }
 
-spec fn sample_in(tenth: Int, seats: [Seat]) -> Int { seats.count(seat => seat.tenth == tenth) }
-
-spec fn weight_in(tenth: Int, seats: [Seat]) -> Int {
-  seats.sum(seat => if seat.tenth == tenth { seat.household.weight } else { 0 })
+spec fn seated_in(tenth: Int, seats: [Seat]) -> [Household] {
+  households_of(seats.filter(seat => seat.tenth == tenth))
 }
 
-spec fn is_tally_of(tally: Tally, tenth: Int, seats: [Seat]) -> Bool {
-  tally.sample == sample_in(tenth, seats) and tally.weight == weight_in(tenth, seats)
+proof fn seats_more(seats: [Seat], more: [Seat], tenth: Int) {
+  require every seat in more { seat.tenth == tenth }
+  claim every other in 0..10 {
+    seated_in(other, seats + more)
+      == seated_in(other, seats) + if other == tenth { households_of(more) } else { [] }
+  }
 }
 
 spec fn Seat.is_right(self, windows: Windows, cutoffs: Cutoffs?) -> Bool {
@@ -132,14 +134,26 @@ proof fn Cells.holds_everyone_in(self, ruler: Ruler, at: Int) {
 
 proof fn Cells.counts_everyone(self, cutoffs: Cutoffs) {
   require @cutoffs == cutoffs, @blocks.items().is_empty(), @wide.is_empty()
-  claim every tenth, group in @groups { counts_tenth(group.tally, tenth, cutoffs, @dealt) }
+  claim @is_finished(cutoffs)
 
   @seats_everyone()
   prove @seats() == @counted
-  prove every seat in @counted { seat.tenth == cutoffs.tenth_of(seat.household.income) }
-  prove every tenth, group in @groups { counts_tenth(group.tally, tenth, cutoffs, @dealt) } by {
-    prove counts_tenth(group.tally, tenth, cutoffs, households_of(@counted))
+  prove every tenth, group in @groups {
+    is_exact(group.tally, cutoffs.members(tenth, @dealt), @laws.plain)
+  } by {
+    seats_members(@counted, cutoffs, tenth)
+    expected.order_is_ignored(
+      group.tally,
+      seated_in(tenth, @counted),
+      cutoffs.members(tenth, @dealt),
+      @laws.plain,
+    )
   }
+}
+
+proof fn seats_members(seats: [Seat], cutoffs: Cutoffs, tenth: Int) {
+  require every seat in seats { seat.tenth == cutoffs.tenth_of(seat.household.income) }
+  claim seated_in(tenth, seats) == cutoffs.members(tenth, households_of(seats))
 }
 
 spec fn Cells.has_same_job(self, before: Cells) -> Bool {
@@ -170,11 +184,16 @@ spec fn has_weighed(weights: [i128], before: [i128], ruler: Ruler, seats: [Seat]
     and every part, weight in weights { weight == before[part] + held_in(part, ruler, seats) }
 }
 
-proof fn one_more_tenth(seats: [Seat], tenth: Int, tally: Tally) {
-  require is_tally_of(tally, tenth, seats), every seat in seats { seat.tenth is not none }
+proof fn one_more_tenth(seats: [Seat], tenth: Int, tally: Tally, laws: [Law]) {
+  require is_exact(tally, seated_in(tenth, seats), laws),
+    every seat in seats { seat.tenth is not none }
   claim every b in 0..=bucket_count {
     seated_below(seats, tenth + 1, b) == seated_below(seats, tenth, b) + tally.weight
   }
+
+  unfold is_exact(tally, seated_in(tenth, seats), laws)
+  prove tally.weight
+    == seats.sum(seat => if seat.tenth == tenth { seat.household.weight } else { 0 })
 }
 
 proof fn seats_in_block(store: Blocks, block: Size, cell: Cell, entries: [Entry]) {
@@ -183,11 +202,6 @@ proof fn seats_in_block(store: Blocks, block: Size, cell: Cell, entries: [Entry]
   spec seats = seats_of(store.items_in(block))
   claim seats.size == entries.size
   claim every at, seat in seats { seat == seat_of(Item { entry: entries[at], cell }) }
-  claim seats.sum(seat => seat.household.weight) == weight_of(entries)
-  claim every tenth in 0..10 {
-    (sample_in(tenth, seats), weight_in(tenth, seats))
-      == if tenth_in(cell) == tenth { (entries.size, weight_of(entries)) } else { (0, 0) }
-  }
 }
 
 proof fn same_seats(first: [Item], second: [Item], both: [Item]) {
@@ -224,5 +238,35 @@ proof fn stay_right(windows: Windows, cutoffs: Cutoffs) {
     if seat.is_right(windows, none) { seat.is_right(windows, cutoffs) }
   } by {
     if seat.tenth is some(tenth) { cutoffs.keep_settled(windows, seat.household.income, tenth) }
+  }
+}
+
+spec fn households_in(entries: [Entry], cell: Cell) -> [Household] {
+  entries.map(entry => household_of(entry, family_in(cell)))
+}
+
+spec fn PaddedBlock.first(self, count: Int) -> [Household] {
+  require 0 <= count <= @entries.size
+
+  households_in(@entries[..count], @cell)
+}
+
+spec fn PaddedBlock.is_sound(self) -> Bool {
+  @sample <= @entries.size and every at, entry in @entries {
+    (entry.weight > 0) == (at < @sample) and is_in_band(entry.income, places.place_in(@cell))
+  }
+}
+
+proof fn PaddedBlock.is_job(self, formula: Formula, laws: [Law]) {
+  require @is_sound(), is_formula_for(formula, @cell, laws)
+
+  spec job = Job { class: class_of(@cell), laws }
+  claim job.households(@entries[..@sample]) == @first(@sample)
+  claim weight_of(@entries) == tenths.total_weight(@first(@sample))
+  claim if floats.is_fused() { job.fits(@entries, @sample, formula) }
+
+  prove weight_of(@entries[@sample..]) == 0
+  prove every entry in @entries {
+    job.household(entry) == household_of(entry, family_in(@cell))
   }
 }
