@@ -10,9 +10,7 @@ import ./pieces
 import ./plan { Plan }
 import ./report { Report }
 import ./rules_file
-import ./sample_file
 import ./score { Score }
-import ./survey
 import ./tax { Provision }
 
 // Totals a proposed tax change over weighted sample households.
@@ -56,22 +54,13 @@ fn score_in_place(path: Path, plan: Plan) -> Score? {
 }
 
 fn score_file(file: cli.File, plan: Plan) -> Score {
-  // The rows that the full CSV reader leaves out are all reported.
-  claim if succeeds {
-    every sample_file.parse(_) returned sample { result.weightless_rows == sample.weightless_rows }
-  }
+  claim if succeeds { result.adds_up_for(plan) }
 
   // Reading the file whole tries again if it has changed, and reports any other failure.
   if (score_in_place(file.path(), plan) catch _ { none }) is some(score) { return score }
 
   text = read_text(file)
-  if pieces.score_bytes(plan, text) is some(score) { return score }
-
-  sample = sample_file.parse(text) catch e { fail mistake_in(file, e) }
-  Score {
-    ..survey.score_households(sample.households, plan),
-    weightless_rows: sample.weightless_rows,
-  }
+  pieces.score_text(text, plan) catch e { fail mistake_in(file, e) }
 }
 
 fn run(options: Options) {

@@ -30,8 +30,28 @@ pub fn score<E: Copy>(
   }
 }
 
-pub fn score_bytes(plan: Plan, bytes: [u8]) -> Score? {
-  score(plan, bytes.size, (at, edit into) => copy_part(bytes, at, edit into))
+// Scores any household file, and says where a mistake in it is.
+pub fn score_text(text: Str, plan: Plan) -> Score {
+  tested claim same as plain_score_text
+
+  // The rows that the full CSV reader leaves out are all reported.
+  claim if succeeds {
+    every sample_file.parse(_) returned sample { result.weightless_rows == sample.weightless_rows }
+  }
+
+  quick = score(plan, text.size, (at, edit into) => copy_part(text, at, edit into))
+  if quick is some(found) { return found }
+
+  sample = sample_file.parse(text)
+  Score {
+    ..survey.score_households(sample.households, plan),
+    weightless_rows: sample.weightless_rows,
+  }
+}
+
+fn plain_score_text(text: Str, plan: Plan) -> Score {
+  sample = sample_file.parse(text)
+  Score { ..survey.plain_score(sample.households, plan), weightless_rows: sample.weightless_rows }
 }
 
 fn copy_part(bytes: [u8], at: Size, edit into: [u8]) -> Int {

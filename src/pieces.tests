@@ -1,4 +1,6 @@
 import random { Rng }
+import ./generate
+import ./mistake { Mistake }
 import ./rows { household_of }
 import ./sample_file { Sample }
 
@@ -127,6 +129,24 @@ test "lines of repeated shapes are read as the plain reader reads them" (seed: u
   var rng = random.new(seed)
   text = made_up_file(edit rng, rng.below(400))
   expect read_quickly(text, 1 << (6 + rng.below(10))) == read_plainly(text)
+}
+
+test "a file gets the plain reader's score, or its complaint" (seed: u64, is_damaged: Bool) {
+  var rng = random.new(seed)
+  (current, proposal) = generate.rules(edit rng, 0)
+  plan = Plan.of(current, proposal)
+  var bytes = made_up_file(edit rng, rng.below(60)).into_bytes()
+  if is_damaged {
+    bytes[rng.below(bytes.size)] = "\n\r \",-.09x"[rng.below(10)]
+  }
+
+  text = bytes.utf8_lossy()
+  plain = plain_score_text(text, plan) catch mistake {
+    expect score_text(text, plan) fails Mistake { line: mistake.line, message: mistake.message }
+    return
+  }
+
+  expect score_text(text, plan) == plain
 }
 
 test "a line isn't taken for a shape that it differs from by a byte" {

@@ -64,6 +64,14 @@ pub spec fn are_tenths_of(groups: [Group], everyone: [Household], laws: [Law]) -
   }
 }
 
+// Gains less losses equal the cost, for each provision and overall, in each tenth and in all. The
+// same rules leave no winners or losers.
+pub spec fn Score.adds_up_for(self, plan: Plan) -> Bool {
+  @is_balanced()
+    and @total.steps.size == plan.changes.size
+    and if plan.changes.is_empty() { @has_no_winners_or_losers() }
+}
+
 pub spec fn Score.is_balanced(self) -> Bool {
   @total.is_balanced() and are_balanced(@groups, @total.steps.size)
 }

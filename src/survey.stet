@@ -13,7 +13,7 @@ import ./household { Household }
 import ./plan { Plan }
 import ./rows { Rows }
 import ./score { Group, Score, are_balanced, are_tenths_of }
-import ./tenths { Sample, Tenth }
+import ./tenths { Sample, Tenth, Tenths }
 
 // Hands out each piece's number once, so that a slow core takes fewer.
 type Dealer { next: Size = 0, count: Size }
@@ -39,13 +39,7 @@ pub fn score<S: Copy + Owned, E: Copy>(
   scratch: S,
   read: concurrent fn(Size, edit S, edit Rows) fails E,
 ) -> Score? {
-  // Gains less losses equal the cost, for each provision and overall, in each tenth and in all.
-  claim if succeeds and result is some(found) { found.is_balanced() }
-
-  // The same rules leave no winners or losers.
-  claim if succeeds and plan.changes.is_empty() and result is some(found) {
-    found.has_no_winners_or_losers()
-  }
+  claim if succeeds and result is some(found) { found.adds_up_for(plan) }
 
   laws = Frozen.of(Laws.of(plan.laws))
   if score_within(none, laws, piece_count, scratch, read) is some(guessed) { return guessed }
@@ -54,7 +48,21 @@ pub fn score<S: Copy + Owned, E: Copy>(
   score_within(windows, laws, piece_count, scratch, read)
 }
 
-pub fn score_households(households: [Household], plan: Plan, piece_size: Size = 4096) -> Score {
+// Sorts the households, and works through them one at a time.
+pub fn plain_score(households: [Household], plan: Plan) -> Score {
+  counted = households.filter(household => household.weight > 0)
+  Score { ..Score.of(Tenths.of(counted), plan), weightless_rows: households.size - counted.size }
+}
+
+pub type PieceSize = Size where it > 0
+
+pub fn score_households(
+  households: [Household],
+  plan: Plan,
+  piece_size: PieceSize = 4096,
+) -> Score {
+  tested claim same as plain_score
+
   pieces = households.chunks(piece_size).list()
   score(plan, pieces.size, (), (piece, edit _, edit rows) => {
     for household in pieces[piece] { rows.push(household) }
