@@ -63,6 +63,20 @@ test "a header or a row may be longer than many pieces" {
   expect read_quickly(text, each(100, 4096, 100_000)) == read_plainly(text)
 }
 
+test "a stray byte on the last line isn't skipped, wherever the file is cut" {
+  expect read_quickly(usual + "\n7", each(1..100)) is none
+}
+
+test "a quoted cell's second line isn't taken for a row" {
+  text = "weight,income,adults,children,note\n1,2,3,4,\"a\n5,6,7,8,\"\n"
+  expect read_quickly(text, each(1..30)) is none
+  expect score_text(text, Plan.of([], [])).total.sample == 1
+}
+
+test "a file that reports a size of zero is left to the full reader" {
+  expect score(Plan.of([], []), 0, (at, edit into) => copy_part(usual, at, edit into)) is none
+}
+
 test "a cell that's ignored still has to be UTF-8" {
   (before, after) = ("weight,income,adults,children,note\n1,2,3,4,", "\n")
   expect read_quickly(before + "\u{e9}" + after, 20) is not none

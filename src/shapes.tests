@@ -6,3 +6,25 @@ test "a shape is learned from its first line" {
   expect shapes.misses == 1 and rows.size == 1000
   expect rows.entries[..1000].all(entry => entry == Entry { income: -5_200_050, weight: 15_000 })
 }
+
+test "a line whose hash picks the wrong shape is still read rightly, or refused" {
+  line = "a7,\"x y\",12.34560,-520.5,02,1\r\n"
+  columns: List<Column?> = [none, none, :weight, :income, :adults, :children]
+  var shapes = Shapes.new()
+  shapes.known.fill(Shape.of(line, columns) else panic("the line has a shape"))
+
+  var bytes = concat([line, " ".repeat(line_size)])
+  at = each(0..line.size)
+  for byte in 0..256 {
+    bytes[at] = u8(byte)
+    size = shapes.stage(line_at(bytes, 0), 0)
+    if byte == line[at] { expect size == line.size }
+    if size == 0 { continue }
+
+    var staged = Rows.new(), plain = Rows.new()
+    shapes.staged = 1
+    shapes.unstage(edit staged)
+    expect quick_rows.read_line(bytes, 0, columns, edit plain) == size
+    expect (staged.entries[0], staged.families[0]) == (plain.entries[0], plain.families[0])
+  }
+}

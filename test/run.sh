@@ -42,5 +42,10 @@ expect_text err 'current.rules: line 1: the header has no column named weight'
 expect_exit 2 "$PROGRAM" missing current.rules proposal.rules
 expect_text err 'no such file or folder'
 
+if [ -w /dev/full ]; then
+  expect_exit 3 sh -c '"$PROGRAM" households.csv current.rules proposal.rules > /dev/full'
+  expect_text err 'the report is incomplete'
+fi
+
 expect_exit 0 "$PROGRAM" --help
 expect_text out usage
