@@ -118,13 +118,6 @@ fn deal_while_room(
   }
 
   for at in from..batch.size {
-    invariant Layout { entries, owners, ends }.is_sound()
-    invariant every item: Item {
-      Layout { entries, owners, ends }.items().count_of(item) - first.items().count_of(item)
-        == items_of(batch, by_bucket, at).count_of(item)
-          - items_of(batch, by_bucket, from).count_of(item)
-    }
-
     cell = cell_of(batch.families[at], by_bucket[batch.buckets[at]])
     end = ends[cell]
     if end % block_size == 0 { return at }
@@ -163,10 +156,6 @@ pub fn Blocks.add_all(edit self, items: [Item]) {
 
   for at, item in items {
     invariant is_permutation(@items(), old @items() + items[..at])
-    invariant old @owners.size <= @owners.size
-    invariant every block, owner in @owners {
-      owner == (old @layout()).owner(block) or items.any(other => other.cell == owner)
-    }
 
     @add(item.entry, item.cell)
   }

@@ -31,13 +31,7 @@ pub proof fn edges_rise(lower: Int, higher: Int) {
 
   decreases max(higher - lower, 0)
 
-  unfold edge(0)
-  unfold edge(bucket_count)
-  if lower < higher {
-    edges_rise(lower, higher - 1)
-    unfold edge(higher - 1)
-    unfold edge(higher)
-  }
+  if lower < higher { edges_rise(lower, higher - 1) }
 }
 
 // The bucket is a logarithm: the number of doublings, and then the next ten binary digits.

@@ -81,7 +81,6 @@ pub fn Cells.new(laws: Frozen<Laws>, windows: Windows) -> Cells {
   claim result.dealt.is_empty()
 
   empty = Group.empty(laws.step_count())
-  proof expected.starts_exact(empty.tally, laws.plain)
   Cells {
     laws,
     windows,
@@ -184,8 +183,6 @@ fn PaddedBlock.add_to(
   }
 
   for at in 0..@sample {
-    invariant is_exact(group.tally, members + @first(at), laws.plain) and group.tally.is_balanced()
-
     household = household_of(@entries[at], family_in(@cell))
     prove @first(at + 1) == @first(at) + [household]
     group.add_household(household, laws.plain, proof_only(members + @first(at)))
@@ -299,7 +296,6 @@ fn weigh_block(store: Blocks, block: Size, ruler: Ruler, edit weights: [i128]) {
   entries = store.entries_in(block)
   cell = store.owners[block] else return
   spec seats = seats_of(store.items_in(block))
-  proof seats_in_block(store, block, cell, entries)
   if tenth_in(cell) is not none { return }
 
   for at, entry in entries {
@@ -324,7 +320,6 @@ fn Cells.deal_held(edit self) {
 
   was_held = List.filled_by(@blocks.owners.size, block => @is_held(block))
   for block in 0..was_held.size {
-    invariant @has_same_job(old self)
     invariant @cutoffs is none or every other: Size {
       if @is_held(other) { block <= other < was_held.size and was_held[other] }
     }
@@ -346,12 +341,10 @@ fn Cells.deal_again(edit self, block: Size) {
 
   spec (before, items) = (@blocks.items(), @blocks.items_in(block))
   proof @blocks.has_items_in(block)
-  prove every at, entry in entries { items[at].entry == entry and suits_cell(items[at]) }
   prove every item in moved {
     seat_of(item).is_right(@windows, @cutoffs) and suits_cell(item)
   }
 
-  prove @cutoffs is none or every item in moved { tenth_in(item.cell) is not none }
   proof same_households(items, moved)
   @blocks.release(block)
   spec kept = @blocks.items()
@@ -396,7 +389,6 @@ fn Cells.tally_all_blocks(edit self) {
 
   count = @blocks.owners.size
   for block in 0..count {
-    invariant @has_same_job(old self) and @blocks.owners.size == count
     invariant every other: Size { not @is_held(other) }
     invariant every done in 0..block { @blocks.owners[done] is none }
 

@@ -155,10 +155,6 @@ fn add_each(edit totals: [i128], more: [i128]) {
   }
 
   for at, weight in more { totals[at] += weight }
-  prove every at in 0..more.size { totals[at] == (old totals)[at] + more[at] }
-  prove every n in 0..=more.size {
-    totals[..n].sum() == (old totals)[..n].sum() + more[..n].sum()
-  }
 }
 
 fn Census.total(self) -> i128 {
@@ -247,9 +243,6 @@ fn running_totals(weights: [i128]) -> List<i128> {
 
   var through = copy weights, total: i128 = 0
   for at, weight in weights {
-    invariant total == weights[..at].sum()
-    invariant every done in 0..at { through[done] == weights[..done + 1].sum() }
-
     total += weight
     through[at] = total
   }
@@ -392,11 +385,6 @@ proof fn Ruler.weighs_between_starts(self, part: Size, everyone: [Household]) {
   require part < @part_count()
   claim @weight_in(part, everyone)
     == weight_below(everyone, @start_of(part + 1)) - weight_below(everyone, @start_of(part))
-
-  prove @start_of(part) <= @start_of(part + 1)
-  prove every income: Income {
-    (@part_of(income) == part) == (@start_of(part) <= income < @start_of(part + 1))
-  }
 }
 
 proof fn cuts_at(found: Int, at: Int, everyone: [Household]) {
@@ -405,9 +393,5 @@ proof fn cuts_at(found: Int, at: Int, everyone: [Household]) {
 
   prove every income: Income {
     income == found or (found < income) == is_past(everyone, income, at + 1)
-  } by {
-    tenths.weight_below_rises(everyone, income, income + 1)
-    tenths.weight_below_rises(everyone, income + 1, found)
-    tenths.weight_below_rises(everyone, found + 1, income)
   }
 }

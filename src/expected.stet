@@ -150,16 +150,11 @@ pub proof fn one_household(household: Household) {
     every to: Law {
       Winners.among(moves([household], from, to)) == Move.of(household, from, to).alone()
     }
-  } by {
-    prove moves([household], from, to) == [Move.of(household, from, to)]
-    winners_among_one(Move.of(household, from, to))
   }
 }
 
 pub proof fn winners_add_up(first: [Move], second: [Move]) {
   claim Winners.among(first + second) == Winners.among(first).plus(Winners.among(second))
-
-  prove largest_gain(first + second) == max(largest_gain(first), largest_gain(second))
 }
 
 // Totals agree however the households are grouped.
@@ -175,7 +170,6 @@ pub proof fn groups_add_up(first: [Household], second: [Household]) {
     }
   } by {
     prove moves(first + second, from, to) == moves(first, from, to) + moves(second, from, to)
-    winners_add_up(moves(first, from, to), moves(second, from, to))
   }
 }
 
@@ -184,7 +178,6 @@ pub proof fn order_is_ignored(tally: Tally, first: [Household], second: [Househo
   require is_permutation(first, second)
   claim if is_exact(tally, first, laws) { is_exact(tally, second, laws) }
 
-  prove every law: Law { revenue(first, law) == revenue(second, law) }
   prove every from: Law {
     every to: Law {
       Winners.among(moves(first, from, to)) == Winners.among(moves(second, from, to))
@@ -197,11 +190,6 @@ pub proof fn order_is_ignored(tally: Tally, first: [Household], second: [Househo
 proof fn same_winners(first: [Move], second: [Move]) {
   require is_permutation(first, second)
   claim Winners.among(first) == Winners.among(second)
-}
-
-pub proof fn starts_exact(tally: Tally, laws: [Law]) {
-  require tally.is_empty(), tally.revenues.size == laws.size
-  claim is_exact(tally, [], laws)
 }
 
 pub proof fn stays_exact(

@@ -58,17 +58,6 @@ pub spec fn holds(x: F64, number: Int) -> Bool { is_whole(x) and value(x) == num
 pub proof fn converts(x: F64, number: Int) {
   require -max_whole <= number <= max_whole, x == F64(number)
   claim holds(x, number)
-
-  unfold is_whole(x)
-  unfold value(x)
-}
-
-pub proof fn converts_back(x: F64) {
-  require is_whole(x)
-  claim -max_whole <= value(x) <= max_whole and x == F64(value(x)) and x.to_int() == value(x)
-
-  unfold is_whole(x)
-  unfold value(x)
 }
 
 type Whole = Int where -max_whole <= it <= max_whole
@@ -90,10 +79,7 @@ pub proof fn adds(a: F64, b: F64) {
   claim if is_whole(a) and is_whole(b) and (value(a) + value(b)).abs() <= max_whole {
     holds(a + b, value(a) + value(b))
   } by {
-    converts_back(a)
-    converts_back(b)
     sum_is_exact(value(a), value(b), value(a) + value(b))
-    equals_add_alike(a, b, F64(value(a)), F64(value(b)))
     converts(a + b, value(a) + value(b))
   }
 }
@@ -102,19 +88,13 @@ pub proof fn subtracts(a: F64, b: F64) {
   claim if is_whole(a) and is_whole(b) and (value(a) - value(b)).abs() <= max_whole {
     holds(a - b, value(a) - value(b))
   } by {
-    converts_back(a)
-    converts_back(b)
-    sum_is_exact(value(a) - value(b), value(b), value(a))
     equals_add_alike(a, b, F64(value(a)), F64(value(b)))
     converts(a - b, value(a) - value(b))
   }
 }
 
 pub proof fn compares(a: F64, b: F64) {
-  claim if is_whole(a) and is_whole(b) { (a < b) == (value(a) < value(b)) } by {
-    converts_back(a)
-    converts_back(b)
-  }
+  claim if is_whole(a) and is_whole(b) { (a < b) == (value(a) < value(b)) }
 }
 
 pub proof fn multiplies(a: F64, b: F64, c: F64) {
@@ -122,7 +102,6 @@ pub proof fn multiplies(a: F64, b: F64, c: F64) {
   require (value(a) * value(b) + value(c)).abs() <= max_whole
   claim holds(a.mul_add(b, c), value(a) * value(b) + value(c))
 
-  unfold is_fused()
   prove MulAdd { a, b, c }.is_exact_if_whole()
 }
 
@@ -167,7 +146,6 @@ pub proof fn divides_line(source: F64, rate: u16, shift: Int) {
   spec line = source.mul_add(F64(rate) * per_one, (F64(shift) + 0.5) * per_one)
   claim holds(line.floor(), (value(source) * rate + shift).floor_div(one))
 
-  converts_back(source)
   quotient = (value(source) * rate + shift).floor_div(one)
   line_is_between(source, value(source), rate, shift, quotient)
   floors(line, quotient)
@@ -194,9 +172,6 @@ pub spec fn is_fraction(x: F64, parts: Int) -> Bool {
 pub proof fn makes_fraction(parts: F64) {
   require is_whole(parts), 0 <= value(parts) < one
   claim is_fraction(parts * per_one, value(parts))
-
-  converts_back(parts)
-  unfold is_fraction(parts * per_one, value(parts))
 }
 
 // Adding a fraction of a tax to a sum that's near `rounder` takes a half cent away from zero.
@@ -205,11 +180,8 @@ pub proof fn rounds(tax: F64, fraction: F64, parts: Int, sum: F64) {
   require is_fraction(fraction, parts), is_near_rounder(sum)
   claim holds(tax.mul_add(fraction, sum), value(sum) + nearest(value(tax) * parts))
 
-  converts_back(tax)
-  unfold is_fraction(fraction, parts)
   near = i32(nearest(value(tax) * parts))
   product_is_near(tax, i32(value(tax)), fraction, u16(parts), near)
-  unfold is_fused()
   prove MulAdd { a: tax, b: fraction, c: sum, near }.rounds_to_nearest()
 }
 

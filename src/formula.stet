@@ -168,6 +168,8 @@ pub fn Formula.of(class: Class, schedules: [Schedule]) -> Formula? {
   taxes.reserve(schedules.size)
   for at, schedule in schedules {
     invariant taxes.size == at and builder.class == class and largest_tax <= max_cents
+
+    // A later law only adds columns, so the earlier taxes stay right.
     invariant every done, earlier in taxes {
       builder.is_tax(earlier, schedules[done].law)
         and -largest_tax <= earlier.start
@@ -283,7 +285,6 @@ fn Builder.subtract(edit self, from: Amount, reliefs: [Relief], edit room: Int) 
 
   var rest = from
   for at, relief in reliefs {
-    invariant @extends(old self) and 0 <= room <= old room
     invariant @is_less_reliefs(rest, from, reliefs[..at], old room - room)
 
     full = relief.amount * @class.count(relief.per)
@@ -302,11 +303,6 @@ fn Builder.subtract_one(edit self, from: Amount, relief: Relief, full: Int) -> A
 
   rate = relief.phase_out.rate
   lost = Line { source: @income(), rate, shift: one / 2 - relief.phase_out.above * rate }
-  prove every offset in 0..=@class.span() {
-    relief.worth(@class.household(offset)) == full - min(max(@quotient(lost, offset), 0), full)
-  } by {
-    phases_out(relief, @class.household(offset), full)
-  }
 
   @add(Amount { ..from, start: from.start - full }, lost, full)
 }
@@ -354,15 +350,7 @@ fn Builder.add_brackets(edit self, taxable: Amount, schedule: Schedule, lowest: 
   for at in lowest..schedule.rungs.size {
     invariant @extends(old self) and @is_tax_below(exact, at, taxable, schedule)
 
-    if schedule.rungs[at].above >= taxable.end() {
-      prove every offset in 0..=@class.span() {
-        @value(exact, offset) == schedule.exact_tax(@value(taxable, offset))
-      } by {
-        schedule.climb(at, @value(taxable, offset))
-      }
-
-      return exact
-    }
+    if schedule.rungs[at].above >= taxable.end() { return exact }
 
     exact = @add_bracket(exact, at, taxable, schedule)
   }

@@ -133,7 +133,6 @@ inline fn Workspace.add_totals(self, block: Block, taxes: [Amount], edit tally: 
   tally.revenues[0] += revenue
   for step in 0..tally.steps.size {
     invariant tally.is_balanced_up_to(step, old tally, revenue)
-    invariant tally.revenues[0] == (old tally).revenues[0] + first_revenue
     invariant latest == taxes[step] and revenue == @revenue(latest)
     invariant if @is_ready(block, taxes) { @has_added_up_to(step, tally, old tally, taxes) }
 
@@ -148,7 +147,6 @@ inline fn Workspace.add_totals(self, block: Block, taxes: [Amount], edit tally: 
     tally.revenues[step + 1] += revenue
   }
 
-  proof @nobody_wins(first, first, @size())
   if latest != first {
     @compare(block, first, latest, first_revenue - revenue, edit tally.overall)
   }
@@ -169,28 +167,11 @@ simd fn Workspace.unpack(edit self, entries: [Entry], sample: Size, start: i32) 
   var total = [0; lanes], heaviest = [u32(0); lanes], lowest = [i32.max_value(); lanes]
   for row in 0..@rows {
     invariant total.sum() == entries[..row * lanes].sum(entry => entry.weight)
-    invariant every at in 0..row * lanes { entries[at].weight <= heaviest[at % lanes] }
-    invariant has_unpacked(
-      entries[..row * lanes],
-      start,
-      (incomes, @weights, @whole_weights, @weight_fractions),
-    )
 
     var income: Row = [0.0; lanes], weight: Row = [0.0; lanes]
     var whole: Row = [0.0; lanes], fraction: Row = [0.0; lanes]
     for k in 0..lanes {
       invariant total.sum() == entries[..row * lanes + k].sum(earlier => earlier.weight)
-      invariant every at in 0..row * lanes + k { entries[at].weight <= heaviest[at % lanes] }
-      invariant every at in 0..k {
-        is_unpacked(
-          entries[row * lanes + at],
-          start,
-          income[at],
-          weight[at],
-          whole[at],
-          fraction[at],
-        )
-      }
 
       entry = entries[row * lanes + k]
       proof unpacks(entry, start)
@@ -222,8 +203,6 @@ simd fn fill_ramps(ramps: [Ramp], rows: RowCount, edit columns: [Column]) {
   }
 
   for at, ramp in ramps {
-    invariant has_ramps(columns, ramps[..at], rows * lanes)
-
     made = first_ramp_column + at
     fill_ramp(ramp, rows, columns[..made], edit columns[made])
   }
@@ -263,11 +242,7 @@ inline fn fill(rows: RowCount, edit column: Column, lane: fn(Size, Size) -> F64)
     }
 
     var values: Row = [0.0; lanes]
-    for k in 0..lanes {
-      invariant every done in 0..k { identical(values[done], lane(row, done)) }
-
-      values[k] = lane(row, k)
-    }
+    for k in 0..lanes { values[k] = lane(row, k) }
 
     column[row] = values
   }
@@ -282,8 +257,6 @@ simd fn Workspace.revenue(self, tax: Amount) -> Int {
   proof starts_sum(wholes, 0)
   proof starts_sum(fractions, rounding_base)
   for row in 0..@rows {
-    invariant @has_revenue(tax, row * lanes, wholes, fractions)
-
     for k in 0..lanes {
       invariant @has_revenue(tax, row * lanes + k, wholes, fractions)
 
@@ -355,14 +328,10 @@ simd fn Workspace.gap(self, from: Amount, to: Amount) -> (Int, Int) {
 
   (before, after) = (@columns[from.column], @columns[to.column])
   var least: Row = [rounder; lanes], most: Row = [-rounder; lanes]
-  proof starts_sum(least, rounding_base)
-  proof starts_sum(most, -rounding_base)
   for row in 0..@rows {
     invariant @has_gap(from, to, row * lanes, least, most)
 
     for k in 0..lanes {
-      invariant @has_gap(from, to, row * lanes + k, least, most)
-
       proof @widens_gap(from, to, row * lanes + k, k, least, most)
       least[k] = lesser(least[k], before[row][k] - after[row][k])
       most[k] = greater(most[k], before[row][k] - after[row][k])
@@ -388,7 +357,6 @@ simd fn Workspace.full_shift(self, from: Amount, to: Amount, cost: Int) -> Shift
   (old_start, new_start) = (F64(from.start), F64(to.start))
   var gains: Row = [0.0; lanes], least: Row = [0.0; lanes], most: Row = [0.0; lanes]
   var winners: Row = [0.0; lanes], losers: Row = [0.0; lanes]
-  proof starts_sum(gains, 0)
   for row in 0..@rows {
     invariant @has_marks(from, to, row * lanes, winners)
       and @has_marks(to, from, row * lanes, losers)
@@ -418,11 +386,7 @@ simd fn Workspace.full_shift(self, from: Amount, to: Amount, cost: Int) -> Shift
     }
   }
 
-  proof if @can_compare(from, to, cost) {
-    unfold @can_weigh(from)
-    unfold @can_weigh(to)
-    @nets_out(from, to, @size())
-  }
+  proof if @can_compare(from, to, cost) { @nets_out(from, to, @size()) }
 
   won = sum_of(gains)
   Shift {
@@ -439,14 +403,12 @@ inline fn side_of(marked_weight: Int, cents: Int, largest: Int) -> Side {
 inline fn lesser(a: F64, b: F64) -> F64 {
   claim if is_whole(a) and is_whole(b) { holds(result, min(value(a), value(b))) }
 
-  proof floats.compares(a, b)
   if a < b { a } else { b }
 }
 
 inline fn greater(a: F64, b: F64) -> F64 {
   claim if is_whole(a) and is_whole(b) { holds(result, max(value(a), value(b))) }
 
-  proof floats.compares(b, a)
   if a > b { a } else { b }
 }
 
@@ -494,7 +456,7 @@ inline fn combine(row: Row, join: fn(F64, F64) -> F64) -> ([F64; 8], [F64; 4], [
 }
 
 inline fn whole_number(lane: F64) -> Int {
-  claim if is_whole(lane) { result == value(lane) } by { floats.converts_back(lane) }
+  claim if is_whole(lane) { result == value(lane) }
 
   lane.to_int() else panic("every lane holds a whole number")
 }

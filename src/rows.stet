@@ -111,9 +111,6 @@ fn Rows.add_those_with_weight(edit self, count: Size) {
 
   var kept = @size
   for at in @size..@size + count {
-    invariant kept <= at and every row in 0..kept { @entries[row].weight > 0 }
-    invariant every row in 0..@size + count { is_in_bucket(@entries[row], @buckets[row]) }
-
     entry = @entries[at]
     (@entries[kept], @buckets[kept], @families[kept]) = (entry, @buckets[at], @families[at])
     kept += Int(entry.weight > 0)

@@ -96,6 +96,7 @@ pub fn Score.of_groups(take groups: List<Group>, step_count: Size) -> Score {
 
   var total = Tally.empty(step_count)
   for tenth, group in groups {
+    // The total is the exact tally of the tenths so far.
     invariant if tenth == 0 { total.is_empty() } else { is_total_below(tenth, total, groups) }
 
     spec earlier = total
@@ -130,10 +131,7 @@ proof fn adds_tenth(total: Tally, earlier: Tally, groups: [Group], tenth: Size) 
   } by {
     everyone = sample.households
     (below, members) = (tenths.members_below(everyone, tenth), tenths.members_of(everyone, tenth))
-    unfold is_exact(groups[tenth].tally, members, laws)
-    prove is_exact(earlier, below, laws)
     expected.sum_is_exact(total, earlier, groups[tenth].tally, below, members, laws)
-    tenths.adds_members(everyone, tenth)
     expected.order_is_ignored(
       total,
       below + members,

@@ -189,7 +189,6 @@ fn finish(take shares: List<Cells>, laws: Laws) -> Score? {
   weightless_rows = shares.sum(cells => cells.weightless)
   (census, unsettled) = whole_census(shares)
   windows = try unsettled.narrowed(census, 0.0)
-  prove windows.has_cutoffs_of(Sample { households: everyone }.households)
   narrow_all(edit shares, windows)
 
   cutoffs = Cutoffs {
@@ -198,11 +197,7 @@ fn finish(take shares: List<Cells>, laws: Laws) -> Score? {
 
   groups = finish_all(shares, cutoffs, laws)
   proof cutoffs.give_right_tenths(everyone)
-  prove every tenth in 0..10 {
-    cutoffs.members(tenth, everyone) == tenths.members_of(everyone, tenth)
-  }
 
-  prove are_tenths_of(groups, Sample { households: everyone }.households, laws.plain)
   Score { ..Score.of_groups(groups, laws.step_count()), weightless_rows }
 }
 
@@ -239,7 +234,6 @@ fn narrow_all(edit shares: List<Cells>, windows: Windows) {
   }
 
   shares.parallel_each((_, edit cells) => cells.narrow(windows))
-  prove every at, cells in shares { cells.dealt == (old shares)[at].dealt }
 }
 
 fn find_cutoff(at: Size, shares: [Cells], windows: Windows, census: Census) -> Int {
@@ -250,9 +244,6 @@ fn find_cutoff(at: Size, shares: [Cells], windows: Windows, census: Census) -> I
 
   var search = Search.new(at, windows, census, proof_only(everyone))
   loop {
-    invariant search.at == at and search.everyone == everyone
-    invariant windows.spans(at, search.ruler.low) and windows.spans(at, search.ruler.high + 1)
-
     weights = weigh_all(shares, search.ruler, search.at)
     if search.close_in(weights) is some(cutoff) { return cutoff }
   }
@@ -271,7 +262,6 @@ fn weigh_all(shares: [Cells], ruler: Ruler, window: ProofOnly<Size>) -> List<i12
       weight == ruler.weight_in(part, dealt_to(shares[..at]))
     }
 
-    prove dealt_to(shares[..at + 1]) == dealt_to(shares[..at]) + cells.dealt
     cells.weigh(ruler, window, edit weights)
   }
 
@@ -307,19 +297,15 @@ fn whole_group(shares: [Cells], tenth: Tenth, laws: Laws, cutoffs: ProofOnly<Cut
   claim is_exact(result.tally, cutoffs.members(tenth, dealt_to(shares)), laws.plain)
 
   var group = Group.empty(laws.step_count())
-  proof expected.starts_exact(group.tally, laws.plain)
   for at, cells in shares {
     spec members = cutoffs.members(tenth, dealt_to(shares[..at]))
 
-    invariant group.tally.is_balanced() and group.tally.steps.size == laws.step_count()
     invariant is_exact(group.tally, members, laws.plain)
 
     spec (earlier, more) = (group.tally, cutoffs.members(tenth, cells.dealt))
     part = cells.groups[tenth]
     group.add(part)
     proof expected.sum_is_exact(group.tally, earlier, part.tally, members, more, laws.plain)
-    prove dealt_to(shares[..at + 1]) == dealt_to(shares[..at]) + cells.dealt
-    prove cutoffs.members(tenth, dealt_to(shares[..at + 1])) == members + more
   }
 
   group

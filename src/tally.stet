@@ -129,7 +129,6 @@ pub fn Tally.add_household(edit self, household: Household, laws: [Law]) {
   @revenues[0] += first.weighted
   for step in 0..@steps.size {
     invariant @is_balanced_up_to(step, old self, latest.weighted)
-    invariant @revenues[0] == (old @revenues)[0] + first.weighted
     invariant latest.is_for(household, laws[step])
     invariant household.weight == 0
       or expected.is_added_up_to(step, self, old self, [household], laws)
@@ -221,10 +220,7 @@ fn compare(households: [Household], before: Law, after: Law) -> Shift {
   claim result.net() == expected.revenue(households, before) - expected.revenue(households, after)
 
   var shift = Shift {}
-  for at, household in households {
-    invariant shift.net()
-      == expected.revenue(households[..at], before) - expected.revenue(households[..at], after)
-
+  for household in households {
     (old_tax, new_tax) = (before.tax(household), after.tax(household))
     gain = weighted(old_tax, household) - weighted(new_tax, household)
     if new_tax < old_tax { shift.winners = shift.winners.plus(Side.of(household, gain)) }

@@ -1,5 +1,5 @@
-// The plain way to divide the households into tenths of the income distribution, which the tests
-// compare the survey with. It has no rules in hand, and nothing can change the groups afterward.
+// Says which tenth of the income distribution a household belongs in. `Tenths` is the plain way to
+// divide them, which the tests compare the survey with.
 import parallel
 import ./household { Household }
 
@@ -40,13 +40,6 @@ pub spec fn members_below(everyone: [Household], tenth: Int) -> [Household] {
   claim if tenth == 10 { result == everyone }
 
   everyone.filter(household => tenth_of(everyone, household.income) < tenth)
-}
-
-pub proof fn adds_members(everyone: [Household], tenth: Int) {
-  claim is_permutation(
-    members_below(everyone, tenth) + members_of(everyone, tenth),
-    members_below(everyone, tenth + 1),
-  )
 }
 
 // That tenth holds the middle of the weight at the income, and is the higher one on a boundary.

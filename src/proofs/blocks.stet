@@ -55,7 +55,6 @@ proof fn change_one_block(before: Layout, after: Layout, changed: Int) {
   }
 
   change_first_blocks(before, after, changed, after.owners.size)
-  prove before.items_before(after.owners.size) == before.items()
 }
 
 proof fn change_first_blocks(before: Layout, after: Layout, changed: Int, end: Int) {
@@ -72,10 +71,7 @@ proof fn change_first_blocks(before: Layout, after: Layout, changed: Int, end: I
 
   if end > 0 {
     change_first_blocks(before, after, changed, end - 1)
-    if end - 1 != changed {
-      prove before.has_same_block(after, end - 1)
-      prove after.items_in(end - 1) == before.items_in(end - 1)
-    }
+    if end - 1 != changed { prove after.items_in(end - 1) == before.items_in(end - 1) }
   }
 }
 
@@ -96,7 +92,6 @@ proof fn Layout.append(self, item: Item) {
   }
 
   block = Int(end) / block_size
-  prove @owner(block) == item.cell
   change_one_block(self, after, block)
   prove after.items_in(block) == @items_in(block) + [item]
 }

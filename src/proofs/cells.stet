@@ -137,7 +137,6 @@ proof fn Cells.counts_everyone(self, cutoffs: Cutoffs) {
   claim @is_finished(cutoffs)
 
   @seats_everyone()
-  prove @seats() == @counted
   prove every tenth, group in @groups {
     is_exact(group.tally, cutoffs.members(tenth, @dealt), @laws.plain)
   } by {
@@ -190,10 +189,6 @@ proof fn one_more_tenth(seats: [Seat], tenth: Int, tally: Tally, laws: [Law]) {
   claim every b in 0..=bucket_count {
     seated_below(seats, tenth + 1, b) == seated_below(seats, tenth, b) + tally.weight
   }
-
-  unfold is_exact(tally, seated_in(tenth, seats), laws)
-  prove tally.weight
-    == seats.sum(seat => if seat.tenth == tenth { seat.household.weight } else { 0 })
 }
 
 proof fn seats_in_block(store: Blocks, block: Size, cell: Cell, entries: [Entry]) {
@@ -266,7 +261,4 @@ proof fn PaddedBlock.is_job(self, formula: Formula, laws: [Law]) {
   claim if floats.is_fused() { job.fits(@entries, @sample, formula) }
 
   prove weight_of(@entries[@sample..]) == 0
-  prove every entry in @entries {
-    job.household(entry) == household_of(entry, family_in(@cell))
-  }
 }

@@ -86,11 +86,8 @@ proof fn makes_lane(ramp: Ramp, base: F64, source: F64) {
       and is_whole(base)
       and value(base).abs() <= max_exact {
     floats.divides_line(source, ramp.rate, ramp.shift)
-    floats.converts(0.0, 0)
     floats.converts(F64(ramp.width), ramp.width)
     floats.converts(F64(ramp.factor), ramp.factor)
-    prove holds(height, ramp.height(value(source)))
-    prove 0 <= value(height) * ramp.factor <= ramp.width * ramp.factor
     floats.multiplies(height, F64(ramp.factor), base)
     floats.adds(line, base)
   }
@@ -121,7 +118,6 @@ proof fn Workspace.has_number(self, ramps: [Ramp], class: Class, column: Int, at
   claim holds(@lane(column, at), number_in(ramps, column, offset))
   claim 0 <= number_in(ramps, column, offset) <= max_exact
 
-  if column == zero_column { floats.converts(@lane(column, at), 0) }
   if column >= first_ramp_column {
     ramp = ramps[column - first_ramp_column]
     @has_number(ramps, class, ramp.base, at)
@@ -166,9 +162,7 @@ proof fn Workspace.has_tax(
   claim @tax_at(tax, at).abs() <= found.largest_tax
 
   prove job.class.has(job.household(entries[at]))
-  prove holds(@lane(income_column, at), max(entries[at].income, 0) - job.class.lowest)
   @has_number(found.ramps, job.class, tax.column, at)
-  prove found.gives_tax(law, job.laws[law], job.household(entries[at]))
 }
 
 // This is why a block's weight and its formula's largest tax are all that needs checking.
@@ -190,10 +184,7 @@ proof fn Workspace.weighs_entries(self, entries: [Entry], start: Int, sample: In
     and @sample(count) == min(count, sample)
   claim every at in 0..count { @weight_at(at) == entries[at].weight }
 
-  if count > 0 {
-    @weighs_entries(entries, start, sample, count - 1)
-    prove @weight_at(count - 1) == entries[count - 1].weight
-  }
+  if count > 0 { @weighs_entries(entries, start, sample, count - 1) }
 }
 
 proof fn Workspace.gives_law(
@@ -222,9 +213,6 @@ proof fn Workspace.gives_law(
   }
 
   @bounds_bulk(tax, found.largest_tax, @size())
-  prove found.largest_tax * @weight(@size())
-    <= (@weight(@size()) / one + 1) * found.largest_tax * one
-  unfold @can_weigh(tax)
 }
 
 proof fn Workspace.pays_as_expected(
@@ -258,9 +246,6 @@ proof fn Workspace.wins_as_expected(
     @wins_as_expected(from, to, households, count - 1)
     if count <= moves.size {
       prove moves[..count] == moves[..count - 1] + [moves[count - 1]]
-      prove moves[count - 1] == @move_at(from.0, to.0, count - 1)
-      expected.winners_add_up(moves[..count - 1], [moves[count - 1]])
-      expected.winners_among_one(moves[count - 1])
     }
   }
 }

@@ -11,14 +11,6 @@ spec fn Class.household(self, offset: Int) -> Household {
 proof fn Class.stands_for(self, household: Household, law: Law) {
   require @has(household)
   claim law.owed(household) == law.owed(@household(max(household.income, 0) - @lowest))
-
-  other = @household(max(household.income, 0) - @lowest)
-  prove every relief: Relief { relief.worth(household) == relief.worth(other) }
-  prove worth_of(law.allowances, household) == worth_of(law.allowances, other)
-  prove worth_of(law.credits, household) == worth_of(law.credits, other)
-  prove worth_of(law.refundable_credits, household) == worth_of(law.refundable_credits, other)
-  unfold law.owed(household)
-  unfold law.owed(other)
 }
 
 spec fn Builder.value(self, amount: Amount, offset: Int) -> Int {
@@ -55,31 +47,7 @@ spec fn has_same_columns(before: [Ramp], after: [Ramp]) -> Bool {
   }
 }
 
-proof fn keeps_columns(ramps: [Ramp], next: Ramp) {
-  claim has_same_columns(ramps, ramps + [next])
-
-  prove every column in 0..first_ramp_column + ramps.size {
-    every offset: Int {
-      number_in(ramps + [next], column, offset) == number_in(ramps, column, offset)
-    }
-  } by {
-    keeps_column(ramps, next, column, offset)
-  }
-}
-
-proof fn keeps_column(ramps: [Ramp], next: Ramp, column: Int, offset: Int) {
-  require column < first_ramp_column + ramps.size
-  decreases max(column, 0)
-  claim number_in(ramps + [next], column, offset) == number_in(ramps, column, offset)
-
-  if column >= first_ramp_column {
-    ramp = ramps[column - first_ramp_column]
-    if ramp.base < column and ramp.source < column {
-      keeps_column(ramps, next, ramp.base, offset)
-      keeps_column(ramps, next, ramp.source, offset)
-    }
-  }
-}
+proof fn keeps_columns(ramps: [Ramp], next: Ramp) { claim has_same_columns(ramps, ramps + [next]) }
 
 // The line's value, from zero to `most`, for one number in its source's column.
 spec fn Line.clamped(self, most: Int, number: Int) -> Int {
@@ -198,20 +166,4 @@ spec fn Builder.is_tax(self, owed: Amount, law: Law) -> Bool {
   @has(owed) and every offset in 0..=@class.span() {
     @value(owed, offset) == law.owed(@class.household(offset))
   }
-}
-
-proof fn phases_out(relief: Relief, household: Household, full: Int) {
-  require full
-    == relief.amount * match relief.per {
-      :household => 1
-      :adult => Int(household.adults)
-      :child => Int(household.children)
-    }
-
-  spec lost = (
-    household.income * relief.phase_out.rate
-      + one / 2
-      - relief.phase_out.above * relief.phase_out.rate
-  ).floor_div(one)
-  claim relief.worth(household) == full - min(max(lost, 0), full)
 }

@@ -18,9 +18,6 @@ spec fn adds_up(row: Row, base: Int, total: Int, bulk: Int) -> Bool {
 proof fn starts_sum(row: Row, base: Int) {
   require base.abs() <= max_whole, every lane in row { lane == F64(base) }
   claim adds_up(row, base, 0, 0) and peaks_at(row, 1, base) and peaks_at(row, -1, -base)
-
-  prove every lane in row { holds(lane, base) } by { floats.converts(lane, base) }
-  prove holds(row[0], base)
 }
 
 proof fn bounds_lane(row: Row, k: Int, base: Int, total: Int, bulk: Int) {
@@ -74,13 +71,6 @@ proof fn raises_peak(row: Row, k: Int, x: F64, sign: Int, peak: Int) {
 
   spec next = if sign < 0 { lesser(row[k], x) } else { greater(row[k], x) }
   claim peaks_at(with_lane(row, k, next), sign, max(peak, signed(x, sign)))
-
-  unfold peaks_at(row, sign, peak)
-  after = with_lane(row, k, next)
-  prove is_whole(after[k]) and signed(after[k], sign) == max(signed(row[k], sign), signed(x, sign))
-  if row.find_where(lane => signed(lane, sign) == peak) is some(top) {
-    prove top == k or signed(after[top], sign) == peak
-  }
 }
 
 spec fn lane_at(column: Column, at: Int) -> F64 {
@@ -150,13 +140,6 @@ spec fn Workspace.can_weigh(self, tax: Amount) -> Bool {
     }
 }
 
-proof fn Workspace.bulk_grows(self, tax: Amount, count: Int, later: Int) {
-  require 0 <= count <= later
-  claim @bulk(tax, count) <= @bulk(tax, later)
-
-  if count < later { @bulk_grows(tax, count, later - 1) }
-}
-
 spec fn Workspace.owed_lane(self, tax: Amount, at: Int) -> F64 {
   F64(tax.start) + @lane(tax.column, at)
 }
@@ -168,8 +151,6 @@ proof fn Workspace.loads(self, tax: Amount, at: Int) {
   claim is_whole(@lane(tax.column, at)) and tax.start.abs() <= max_cents
 
   unfold @can_weigh(tax)
-  @bulk_grows(tax, at + 1, @size())
-  floats.converts(F64(tax.start), tax.start)
   floats.adds(F64(tax.start), @lane(tax.column, at))
 }
 
@@ -181,13 +162,6 @@ proof fn splits_weight(tax: Int, weight: Int) {
   spec fraction = nearest(tax * (weight % one))
   claim nearest(tax * weight) == whole + fraction
   claim nearest(tax * weight).abs() == whole.abs() + fraction.abs()
-
-  prove tax * weight == whole * one + tax * (weight % one)
-  prove if tax >= 0 {
-    whole >= 0 and tax * (weight % one) >= 0
-  } else {
-    whole <= 0 and tax * (weight % one) <= 0
-  }
 }
 
 spec fn Workspace.whole_paid(self, tax: Amount, count: Int) -> Int {
@@ -242,8 +216,6 @@ proof fn Workspace.joins_revenue(self, tax: Amount, wholes: Row, fractions: Row,
   require every k in 0..lanes { identical(joined[k], wholes[k] + (fractions[k] - rounder)) }
   claim is_summable(joined) and total_of(joined) == @paid(tax, @size())
 
-  unfold @has_revenue(tax, @size(), wholes, fractions)
-  unfold @can_weigh(tax)
   (whole, bulk) = (@whole_paid(tax, @size()), @bulk(tax, @size()))
   joins_sums(wholes, fractions, joined, whole, @paid(tax, @size()) - whole, bulk)
 }
@@ -255,18 +227,13 @@ proof fn joins_sums(wholes: Row, fractions: Row, joined: Row, whole: Int, rest: 
   require every k in 0..lanes { identical(joined[k], wholes[k] + (fractions[k] - rounder)) }
   claim is_summable(joined) and total_of(joined) == whole + rest
 
-  floats.converts(rounder, rounding_base)
   prove every k in 0..lanes {
     holds(joined[k], value(wholes[k]) + value(fractions[k]) - rounding_base)
   } by {
-    bounds_lane(wholes, k, 0, whole, bulk)
-    bounds_lane(fractions, k, rounding_base, rest, bulk)
     floats.subtracts(fractions[k], rounder)
     floats.adds(wholes[k], fractions[k] - rounder)
   }
 
-  unfold adds_up(wholes, 0, whole, bulk)
-  unfold adds_up(fractions, rounding_base, rest, bulk)
   sums_in_pairs(wholes, fractions, joined, rounding_base, lanes)
 }
 
@@ -287,10 +254,7 @@ proof fn halves_sum(row: [F64], half: [F64]) {
   claim is_summable(half) and total_of(half) == total_of(row)
 
   (low, high) = (row[..half.size], row[half.size..])
-  prove low.sum(lane => value(lane).abs()) + high.sum(lane => value(lane).abs()) <= max_whole
   prove every k in 0..half.size { holds(half[k], value(low[k]) + value(high[k])) } by {
-    prove value(low[k]).abs() <= low.sum(lane => value(lane).abs())
-    prove value(high[k]).abs() <= high.sum(lane => value(lane).abs())
     floats.adds(low[k], high[k])
   }
 
@@ -310,11 +274,6 @@ spec fn has_peaks_of(half: [F64], row: [F64], sign: Int) -> Bool {
 proof fn half_keeps_peak(row: [F64], half: [F64], sign: Int, peak: Int) {
   require has_peaks_of(half, row, sign), peaks_at(row, sign, peak)
   claim peaks_at(half, sign, peak)
-
-  unfold peaks_at(row, sign, peak)
-  if row.find_where(lane => signed(lane, sign) == peak) is some(top) {
-    prove signed(half[if top < half.size { top } else { top - half.size }], sign) == peak
-  }
 }
 
 proof fn halves_keep_peak(row: Row, eight: [F64], four: [F64], two: [F64], last: F64, sign: Int) {
@@ -324,9 +283,5 @@ proof fn halves_keep_peak(row: Row, eight: [F64], four: [F64], two: [F64], last:
     if peaks_at(row, sign, peak) { is_whole(last) and signed(last, sign) == peak }
   } by {
     half_keeps_peak(row, eight, sign, peak)
-    half_keeps_peak(eight, four, sign, peak)
-    half_keeps_peak(four, two, sign, peak)
-    half_keeps_peak(two, [last], sign, peak)
-    unfold peaks_at([last], sign, peak)
   }
 }

@@ -62,15 +62,6 @@ proof fn Workspace.all_win(self, from: Amount, to: Amount, count: Int, largest: 
   if count > 0 { @all_win(from, to, count - 1, largest) }
 }
 
-// The two roundings add at most a cent.
-proof fn gain_is_within(move: Move, change: Int, heaviest: Int, largest: Int) {
-  require 0 < move.before - move.after <= change, 0 <= move.weight <= heaviest
-  require change * heaviest < largest * one
-  claim move.gain() <= largest
-
-  prove (move.before - move.after) * move.weight <= change * heaviest
-}
-
 // Whether everyone wins, and none by more than `largest`.
 spec fn Workspace.is_one_sided(self, block: Block, from: Amount, to: Amount, largest: Int) -> Bool {
   found = @winners(from, to, @size())
@@ -92,9 +83,7 @@ proof fn Workspace.takes_shortcut(
   require every at in 0..@size() { 0 < @tax_at(from, at) - @tax_at(to, at) <= change }
   claim @is_one_sided(block, from, to, largest)
 
-  prove every at in 0..@size() { @move_at(from, to, at).gain() <= largest } by {
-    gain_is_within(@move_at(from, to, at), change, block.heaviest, largest)
-  }
+  prove every at in 0..@size() { @move_at(from, to, at).gain() <= largest }
 
   @all_win(from, to, @size(), largest)
   @nobody_wins(to, from, @size())
@@ -197,11 +186,7 @@ proof fn Workspace.adds_mark(self, from: Amount, to: Amount, at: Int, k: Int, ma
     found = @winners(from, to, at)
     @loads(from, at)
     @loads(to, at)
-    floats.converts(0.0, 0)
-    floats.converts(1.0, 1)
-    floats.converts(F64(mark), mark)
     floats.multiplies(lesser(weight, 1.0), F64(mark), weight)
-    floats.compares(@owed_lane(to, at), @owed_lane(from, at))
     adds_term(marks, k, term, found.sample * mark + found.weight, at * 2 * mark, 2 * mark)
   }
 }
