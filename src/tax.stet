@@ -37,9 +37,23 @@ pub type Law {
 }
   claim every at in 1..@brackets.size { @brackets[at - 1].above <= @brackets[at].above }
 
+spec fn Law.copies_of(self, terms: Terms) -> Int {
+  match terms {
+    :bracket(bracket) => @brackets.count_of(bracket)
+    :allowance(relief) => @allowances.count_of(relief)
+    :credit(relief) => @credits.count_of(relief)
+    :refundable_credit(relief) => @refundable_credits.count_of(relief)
+  }
+}
+
 // Two brackets can share a threshold while a proposal is partly introduced. The one with the higher
 // rate then sorts last and applies, so the order of the provisions never affects the tax.
 pub fn Law.of(provisions: [Provision]) -> Law {
+  // Each provision is in the law once, and nothing else is.
+  claim every terms: Terms {
+    result.copies_of(terms) == provisions.count(rule => rule.terms == terms)
+  }
+
   var allowances = List<Relief>(), brackets = List<Bracket>()
   var credits = List<Relief>(), refundable_credits = List<Relief>()
   for provision in provisions {
