@@ -31,6 +31,7 @@ SPEC.md is a short brief. These were decided without the owner.
 - A negative income ranks below zero, and is taxed as zero.
 - A row with a weight of zero is left out, and the report counts it. A sample with no weight at all
   is refused.
+- A household file that changes while it's being read is read again, whole.
 - A number with too many decimal places is refused, not rounded.
 - Counts of real households are rounded for display, so they may not add up as the dollars do.
 - A rules file with no provisions means no tax.

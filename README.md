@@ -96,31 +96,54 @@ Other input gets the same answers, more slowly or in more memory.
 
 ## What's proved, and what's tested
 
-Proved:
+The proofs are about the code that the command runs, and about runs that finish. They start from
+the rules and households that have been read, and most stop before the report is laid out.
 
-- The provisions' contributions add up exactly to the cost, and the steps lead from current law to
-  the proposal. Finding the provisions that differ is only tested.
-- The same rules, in any order, leave no provision to introduce.
-- A cost, gain or loss gets a flag if it comes from too few sample households, or if one of them
-  decides it. Counting those households and printing the mark are only tested.
+**Proved of the tenths and totals**
 
-Proved of the plain version, which sorts the households and works through them one at a time. The
-command doesn't run it, but the tests compare the two.
-
-- The same rules produce no winners or losers, in any tenth or overall.
-- Ranking loses, repeats and alters no household, and puts each in exactly one tenth, in order of
-  income. It never sees the rules. Where the boundaries fall is only tested.
+- Each household that a core is handed is counted once, in the tenth that holds the middle of the
+  weight at its income. The rules don't affect that, and nor do the order of the rows, the number of
+  cores or a wrong guess. A higher income is never in a lower tenth.
+- In each tenth and overall, the revenues, winners, losers, gains, losses and the largest of each
+  are what working through those households one at a time gives, to the cent. This one assumes that
+  a fused multiply-add rounds once, as IEEE 754 says. The prover can't see that, so the two facts
+  that it needs are stated in [floats](src/floats.stet), and tested. The formulas, the lanes' ranges
+  and their rounding are proved.
+- Gains less losses equal the cost, for each provision and overall.
+- The provisions' contributions add up exactly to the cost.
+- The same rules, in any order, produce no winners or losers, in any tenth or overall.
 - Nobody owes more than their income, and only a refundable credit pays out.
 
-Only tested:
+The first two are the claim on `finish` in [survey](src/survey.stet). What it takes to be right is
+in `Law.owed` in [tax](src/tax.stet), `tenth_of` in [tenths](src/tenths.stet), and
+[expected](src/expected.stet).
 
-- The command's tenths and totals match the plain version's to the cent, so that each household is
-  in exactly one tenth, and the same rules produce no winners or losers. The SIMD code is compared
-  with the plain version and with a separate model on generated households and rules, and the built
-  program with a version in Python on two million households, both mixed and sorted.
-- Gains less losses equal the cost.
-- Reading the files, and laying out the report.
+**Proved of the rules and the flags**
 
-Overflow of a whole number is either ruled out when the program is built or checked as it runs, so
-no total wraps. The SIMD passes keep whole cents in floats, and check each block's size first. That
-this check keeps them exact is only tested.
+- A rules file that's accepted gives one provision for each line with more than a comment, and no
+  two have the same name.
+- Every provision that differs is found, and no other, so rules that differ are never taken for the
+  same. The steps start at current law and end at the proposal.
+- A cost, gain or loss gets a flag if it comes from too few sample households, or if one of them
+  decides it. That the mark reaches its cell is proved for the `*` on a provision's cost when it
+  reaches too few, and on a small tenth's revenues and cost. The other marks are only tested.
+
+**Only tested**
+
+- Reading the numbers in the files, skipping no row, and saying where a mistake is. The quick
+  reader is compared with the full CSV reader, on valid and damaged files that are cut anywhere.
+- Handing every piece to one core, and passing all the cores' work and the plan's laws on to
+  `finish`. Also that the extra passes after a wrong guess end in an answer.
+- The order of the steps, the laws in between, and which of two brackets at one threshold applies.
+- Each tenth's lowest income, and laying out the report. Every figure's mark is compared with a
+  model of the flags.
+
+The whole score is also compared with a plain version that sorts the households, and with a separate
+model, on generated households and rules. The built program is compared with a version in Python on
+two million households, both mixed and sorted.
+
+**Checked as it runs**
+
+- Overflow of a whole number, unless it's ruled out when the program is built, so no total wraps.
+- That the household file's size and time didn't change while it was read a piece at a time.
+- That all the cores were given the same laws.
