@@ -67,6 +67,23 @@ test "--min-sample says how few is too few" with scenarios {
   })
 }
 
+test "a dollar more from everyone doesn't hide that three households pay the rest" with scenarios {
+  with_tool(() => {
+    crowd = List.filled_by(1000, at => "100,{20_000 + 50 * at},1,0\n").join("")
+    write_file("many", "weight,income,adults,children\n" + crowd + "100,20000000,1,0\n".repeat(3))
+    write_file("before", current + "credit energy 120 per household")
+    write_file("after", current + "bracket top 40% above 1000000\ncredit energy 119 per household")
+
+    output = run_command("many before after").stdout
+    expect has_line(output, "1. top bracket added *-$1,710,000,000.00 0 *300 3")
+    expect has_line(output, "2. energy credit changed -$100,300.00 0 100,300 1,003")
+    expect has_line(output, "The proposal raises *$1,710,100,300.00.")
+    expect has_line(output, "Losers: 100,300 households lose *$1,710,100,300.00.")
+    expect has_line(output, "9 0 0.0% 0 $0.00 10,100 100.0% 101 $10,100.00")
+    expect has_line(output, "10 0 0.0% 0 $0.00 10,000 100.0% 100 *$1,710,010,000.00")
+  })
+}
+
 test "identical rules produce no winners or losers" with scenarios {
   with_tool(() => {
     output = run_command("sample proposal proposal --min-sample 3").stdout
