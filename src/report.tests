@@ -1,6 +1,7 @@
 import random
 import ./generate
 import ./household { Household }
+import ./model
 import ./rules_file
 import ./tenths { Tenths }
 
@@ -102,5 +103,73 @@ test "every figure has the mark that it should" (seed: u64, count: u8) {
     })
 
     expect marks(winners[2 + at], 8) == sides.join("")
+  }
+}
+
+// One household's weighted tax under each law in turn.
+data Payer { tenth: Int, paid: List<i128> }
+
+// A tenth and a provision, where none stands for all of them.
+data Scope { tenth: Int?, step: Int? }
+
+fn Scope.gain(self, payer: Payer) -> i128 {
+  if @tenth is some(tenth) and tenth != payer.tenth { return 0 }
+  (from, to) = if @step is some(step) { (step, step + 1) } else { (0, payer.paid.size - 1) }
+  payer.paid[from] - payer.paid[to]
+}
+
+fn Scope.covers(self, part: Scope) -> Bool {
+  (@tenth is none or @tenth == part.tenth) and (@step is none or @step == part.step)
+}
+
+// The marks on a scope's cost, gains and losses, with a space for any that the report doesn't show.
+fn Scope.marks_in(self, text: Str) -> Text {
+  tables = text.split_text("\n\n").map(part => part.lines())
+  if @step is some(step) {
+    return if @tenth is none { marks(tables[1][2 + step], 4).first_bytes(1) + "  " } else { "   " }
+  }
+
+  row = 2 + (@tenth else 10)
+  (cost, sides) = (marks(tables[2][row], 2), marks(tables[3][row], 5))
+  cost.first_bytes(1) + sides.first_bytes(1) + sides.last_bytes(1)
+}
+
+test "a total has a mark if most of it comes from the few whom a part of it reaches" (seed: u64) {
+  var rng = random.new(seed)
+  (current, proposal) = generate.rules(edit rng, 0)
+  (plan, stages) = (Plan.of(current, proposal), model.stages(current, proposal))
+
+  // With a weight of one or more, any change of tax shows in the weighted tax.
+  households = generate.households(edit rng, 120, 0)
+    .map(household => Household { ..household, weight: max(household.weight, 10_000) })
+  payers = households.map(household => Payer {
+    tenth: model.tenth_of(household, households),
+    paid: model.tally_of([household], stages).revenues,
+  })
+
+  var scopes = List<Scope>()
+  for tenth in -1..10 {
+    for step in -1..plan.changes.size {
+      scopes.push(Scope { tenth: Size.of(tenth), step: Size.of(step) })
+    }
+  }
+
+  min_sample = 3 + rng.below(8)
+  text = Report { plan, score: Score.of(Tenths.of(households), plan), min_sample }.text()
+  for whole in scopes {
+    shown = whole.marks_in(text)
+    cost = payers.sum(payer => whole.gain(payer)).abs()
+    for part in scopes.filter(scope => whole.covers(scope)) {
+      for (sign, column) in [(1, 1), (-1, 2)] {
+        few = payers.filter(payer => sign * part.gain(payer) > 0)
+        if few.size >= min_sample { continue }
+
+        // What they get from the part only counts as far as the rest of the whole leaves it.
+        kept = few.sum(payer => (sign * whole.gain(payer)).clamp(0, sign * part.gain(payer)))
+        side = payers.sum(payer => max(sign * whole.gain(payer), 0))
+        if 2 * kept > cost { expect shown[0] != '.' }
+        if 2 * kept > side { expect shown[column] != '.' }
+      }
+    }
   }
 }
