@@ -39,5 +39,8 @@ SPEC.md is a short brief. These were decided without the owner.
   higher rate applies.
 - If a step leaves the brackets in an order that neither file has, the report says so.
 - A cost also gets `*` when its winners or its losers are too few and come to more than half of it.
+- A cost, gain or loss with no other mark gets `*` when more than half of it comes from the too few
+  winners or losers of one provision, of one tenth, or of one provision in one tenth. Another
+  provision may take that back, so each counts for no more than the figure's largest household.
 - A provision or a proposal that reaches nobody in the sample gets `*`. A tenth with no winners or
   losers gets it only if the tenth's own sample is too small.

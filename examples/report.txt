@@ -36,7 +36,7 @@ Tenth    Winners  Share  Sample              Gains   Losers   Share  Sample     
 7        192,081  78.9%      83    $130,167,761.01  *51,451  *21.1%      19      *$539,512.60
 8        181,848  74.8%      75    $121,521,760.80  *61,162  *25.2%      22      *$611,619.70
 9        180,550  74.8%      76    $110,756,423.80  *60,839  *25.2%      23      *$608,386.80
-10       213,109  87.5%     108     $70,515,095.72  *30,549  *12.5%      15  *$165,185,325.33
+10       213,109  87.5%     108    *$70,515,095.72  *30,549  *12.5%      15  *$165,185,325.33
 All    1,585,941  65.3%     672  $2,054,091,685.94  682,851   28.1%     266  !$185,761,230.63
 
 * Rests on fewer than 30 sample households.

@@ -1,4 +1,6 @@
 // Decides which results rest on very few sample households.
+//
+// A figure's `parts` are the same figure for just one provision, one tenth, or both.
 import ./tally { Shift, Side }
 
 pub table Flag   | mark: Str {
@@ -21,25 +23,28 @@ pub fn of_count(side: Side, group_sample: Int, min_sample: MinSample) -> Flag? {
 }
 
 // For a group's gains or losses.
-pub fn of_amount(side: Side, group_sample: Int, min_sample: MinSample) -> Flag? {
+pub fn of_amount(side: Side, parts: [Side], group_sample: Int, min_sample: MinSample) -> Flag? {
   claim (result is none)
-    == (of_count(side, group_sample, min_sample) is none and 2 * side.largest <= side.cents)
+    == (of_count(side, group_sample, min_sample) is none
+      and 2 * side.largest <= side.cents
+      and every part in parts { 2 * from_few(part, side, min_sample) <= side.cents })
 
   if of_count(side, group_sample, min_sample) is some(flag) { return flag }
-  if 2 * side.largest > side.cents { :one_household } else { none }
+  if 2 * side.largest > side.cents { return :one_household }
+  for part in parts {
+    if 2 * from_few(part, side, min_sample) > side.cents { return :few_households }
+  }
+
+  none
 }
 
 // For a group's gains less its losses.
-pub fn of_cost(shift: Shift, group_sample: Int, min_sample: MinSample) -> Flag? {
+pub fn of_cost(shift: Shift, parts: [Shift], group_sample: Int, min_sample: MinSample) -> Flag? {
   claim if 0 < shift.affected() < min_sample or group_sample < min_sample {
     result == :few_households
   }
 
-  // Leaving out any one household moves an unflagged cost by at most half.
-  claim if result is none {
-    2 * max(shift.winners.largest, shift.losers.largest)
-      <= (shift.winners.cents - shift.losers.cents).abs()
-  }
+  claim if result is none { is_spread_out(shift, parts, min_sample) }
 
   if 0 < shift.affected() < min_sample or group_sample < min_sample { return :few_households }
 
@@ -49,15 +54,39 @@ pub fn of_cost(shift: Shift, group_sample: Int, min_sample: MinSample) -> Flag? 
     if is_thin(side, min_sample) and side.cents > half { return :few_households }
   }
 
-  if max(shift.winners.largest, shift.losers.largest) > half { :one_household } else { none }
+  if max(shift.winners.largest, shift.losers.largest) > half { return :one_household }
+  for part in parts {
+    if from_few(part.winners, shift.winners, min_sample) > half
+        or from_few(part.losers, shift.losers, min_sample) > half {
+      return :few_households
+    }
+  }
+
+  none
 }
 
 // For the whole cost of a provision or a proposal. One that reaches nobody in the sample may still
 // reach real households, so its cost of zero rests on nothing.
-pub fn of_change(shift: Shift, min_sample: MinSample) -> Flag? {
+pub fn of_change(shift: Shift, parts: [Shift], min_sample: MinSample) -> Flag? {
   claim if shift.affected() < min_sample { result == :few_households }
+  claim if result is none { is_spread_out(shift, parts, min_sample) }
 
-  of_cost(shift, shift.affected(), min_sample)
+  of_cost(shift, parts, shift.affected(), min_sample)
+}
+
+// Whether no one household, and no part's few winners or losers, come to over half of the cost.
+spec fn is_spread_out(shift: Shift, parts: [Shift], min_sample: MinSample) -> Bool {
+  cost = shift.net().abs()
+  2 * max(shift.winners.largest, shift.losers.largest) <= cost and every part in parts {
+    2 * from_few(part.winners, shift.winners, min_sample) <= cost
+      and 2 * from_few(part.losers, shift.losers, min_sample) <= cost
+  }
 }
 
 fn is_thin(side: Side, min_sample: MinSample) -> Bool { 0 < side.sample < min_sample }
+
+// What a part adds to the whole, if it has too few households. Another provision may take that
+// back, so they count for no more than the whole's largest each.
+fn from_few(part: Side, whole: Side, min_sample: MinSample) -> i128 {
+  if is_thin(part, min_sample) { min(part.cents, whole.largest * part.sample) } else { 0 }
+}

@@ -25,20 +25,29 @@ fn marked(figure: Str, flag: Flag?) -> Text {
 
 spec fn is_starred(cell: [u8]) -> Bool { cell.get(0) == '*' }
 
+// What the totals are made of: each provision, each tenth, and each provision in each tenth.
+fn Report.parts(self) -> List<Shift> {
+  @score.total.steps + @score.groups.flat_map(group => group.tally.steps + [group.tally.overall])
+}
+
+fn winners_in(parts: [Shift]) -> List<Side> { parts.map(part => part.winners) }
+fn losers_in(parts: [Shift]) -> List<Side> { parts.map(part => part.losers) }
+
 fn Report.total_cost_flag(self) -> Flag? {
   claim if not @plan.changes.is_empty() and @score.total.overall.affected() < @min_sample {
     result == :few_households
   }
 
-  if @plan.changes.is_empty() { none } else { flags.of_change(@score.total.overall, @min_sample) }
+  if @plan.changes.is_empty() { return none }
+  flags.of_change(@score.total.overall, @parts(), @min_sample)
 }
 
 fn Report.summary(self) -> Text {
   total = @score.total
   verb = if total.cost() < 0 { "raises" } else { "costs" }
   var text = "The proposal {verb} {marked(dollars(total.cost().abs()), @total_cost_flag())}.\n"
-  text.add("Winners: {@side_sentence(total.overall.winners, "gain")}\n")
-  text.add("Losers: {@side_sentence(total.overall.losers, "lose")}\n")
+  text.add("Winners: {@side_sentence(total.overall.winners, winners_in(@parts()), "gain")}\n")
+  text.add("Losers: {@side_sentence(total.overall.losers, losers_in(@parts()), "lose")}\n")
   text.add("The sample of {total.sample.with_commas()} stands for ")
   text.add("{figures.households(total.weight)} households.\n")
   if @score.weightless_rows > 0 {
@@ -48,16 +57,16 @@ fn Report.summary(self) -> Text {
   text
 }
 
-fn Report.side_sentence(self, side: Side, verb: Str) -> Text {
-  "{@side_count(side, @score.total)} households {verb} {@side_amount(side, @score.total)}."
+fn Report.side_sentence(self, side: Side, parts: [Side], verb: Str) -> Text {
+  "{@side_count(side, @score.total)} households {verb} {@side_amount(side, parts, @score.total)}."
 }
 
 fn Report.side_count(self, side: Side, group: Tally) -> Text {
   marked(figures.households(side.weight), flags.of_count(side, group.sample, @min_sample))
 }
 
-fn Report.side_amount(self, side: Side, group: Tally) -> Text {
-  marked(dollars(side.cents), flags.of_amount(side, group.sample, @min_sample))
+fn Report.side_amount(self, side: Side, parts: [Side], group: Tally) -> Text {
+  marked(dollars(side.cents), flags.of_amount(side, parts, group.sample, @min_sample))
 }
 
 fn Report.provisions(self) -> Text {
@@ -67,10 +76,12 @@ fn Report.provisions(self) -> Text {
   var rows: List<List<Text>> = [["Provision", "Cost", "Winners", "Losers", "Sample"]]
   for at, cost in total.contributions() {
     change = @plan.changes[at]
-    rows.push(@provision_row("{at + 1}. {change.name} {change.action.name}", cost, total.steps[at]))
+    label = "{at + 1}. {change.name} {change.action.name}"
+    by_tenth = @score.groups.map(group => group.tally.steps[at])
+    rows.push(@provision_row(label, cost, total.steps[at], by_tenth))
   }
 
-  rows.push(@provision_row("All", total.cost(), total.overall))
+  rows.push(@provision_row("All", total.cost(), total.overall, @parts()))
   var text = "Provisions, each introduced on top of those before it\n" + format_table(rows)
   for step in @plan.crossings {
     text.add("After provision {step} the brackets are out of order, which distorts the costs on ")
@@ -80,13 +91,13 @@ fn Report.provisions(self) -> Text {
   text
 }
 
-fn Report.provision_row(self, label: Str, cost: i128, shift: Shift) -> List<Text> {
+fn Report.provision_row(self, label: Str, cost: i128, shift: Shift, parts: [Shift]) -> List<Text> {
   // The cost is marked if the change reaches too few sample households, or none.
   claim result.size == 5 and if shift.affected() < @min_sample { is_starred(result[1]) }
 
   [
     label,
-    marked(dollars(cost), flags.of_change(shift, @min_sample)),
+    marked(dollars(cost), flags.of_change(shift, parts, @min_sample)),
     @side_count(shift.winners, @score.total),
     @side_count(shift.losers, @score.total),
     shift.affected().with_commas(),
@@ -114,7 +125,7 @@ fn Report.tenth_revenue_row(self, label: Str, group: Group) -> List<Text> {
   }
 
   lowest = if group.lowest_income is some(income) { dollars(income) } else { "-" }
-  cost_flag = flags.of_cost(group.tally.overall, group.tally.sample, @min_sample)
+  cost_flag = flags.of_cost(group.tally.overall, group.tally.steps, group.tally.sample, @min_sample)
   @revenue_row(label, lowest, group.tally, cost_flag)
 }
 
@@ -137,19 +148,22 @@ fn Report.winners_by_tenth(self) -> Text {
     ["Tenth", "Winners", "Share", "Sample", "Gains", "Losers", "Share", "Sample", "Losses"],
   ]
 
-  for at, group in @score.groups { rows.push(@winners_row("{at + 1}", group.tally)) }
-  rows.push(@winners_row("All", @score.total))
+  for at, group in @score.groups {
+    rows.push(@winners_row("{at + 1}", group.tally, group.tally.steps))
+  }
+
+  rows.push(@winners_row("All", @score.total, @parts()))
   "Winners and losers, by the same tenths\n" + format_table(rows)
 }
 
-fn Report.winners_row(self, label: Str, group: Tally) -> List<Text> {
+fn Report.winners_row(self, label: Str, group: Tally, parts: [Shift]) -> List<Text> {
   var row: List<Text> = [label]
-  row.append(@side_cells(group.overall.winners, group))
-  row.append(@side_cells(group.overall.losers, group))
+  row.append(@side_cells(group.overall.winners, winners_in(parts), group))
+  row.append(@side_cells(group.overall.losers, losers_in(parts), group))
   row
 }
 
-fn Report.side_cells(self, side: Side, group: Tally) -> List<Text> {
+fn Report.side_cells(self, side: Side, parts: [Side], group: Tally) -> List<Text> {
   [
     @side_count(side, group),
     marked(
@@ -157,7 +171,7 @@ fn Report.side_cells(self, side: Side, group: Tally) -> List<Text> {
       flags.of_count(side, group.sample, @min_sample),
     ),
     side.sample.with_commas(),
-    @side_amount(side, group),
+    @side_amount(side, parts, group),
   ]
 }
 

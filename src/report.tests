@@ -51,18 +51,31 @@ fn Marker.count(self, side: Side, group: Tally) -> Text {
   if @is_few(side) { "*" } else { @revenue(group) }
 }
 
-fn Marker.amount(self, side: Side, group: Tally) -> Text {
-  if @count(side, group) == "*" { return "*" }
-  if side.largest > side.cents - side.largest { "!" } else { "." }
+fn Marker.hides_few(self, whole: Side, parts: [Side], size: i128) -> Bool {
+  parts.any(
+    part => @is_few(part) and 2 * part.cents > size and 2 * whole.largest * part.sample > size
+  )
 }
 
-fn Marker.cost(self, shift: Shift, if_unreached: Str) -> Text {
+// The winners and then the losers, each with its parts.
+fn sides_of(shift: Shift, parts: [Shift]) -> List<(Side, List<Side>)> {
+  [(shift.winners, parts.map(part => part.winners)), (shift.losers, parts.map(part => part.losers))]
+}
+
+fn Marker.amount(self, side: Side, parts: [Side], group: Tally) -> Text {
+  if @count(side, group) == "*" { return "*" }
+  if side.largest > side.cents - side.largest { return "!" }
+  if @hides_few(side, parts, side.cents) { "*" } else { "." }
+}
+
+fn Marker.cost(self, shift: Shift, parts: [Shift], if_unreached: Str) -> Text {
   sides = [shift.winners, shift.losers]
   reached = sides.sum(side => side.sample)
   size = (shift.winners.cents - shift.losers.cents).abs()
   if reached == 0 { return if_unreached }
   if reached < @least or sides.any(side => @is_few(side) and 2 * side.cents > size) { return "*" }
-  if sides.any(side => 2 * side.largest > size) { "!" } else { "." }
+  if sides.any(side => 2 * side.largest > size) { return "!" }
+  if sides_of(shift, parts).any(((side, own)) => @hides_few(side, own, size)) { "*" } else { "." }
 }
 
 test "every figure has the mark that it should" (seed: u64, count: u8) {
@@ -72,34 +85,40 @@ test "every figure has the mark that it should" (seed: u64, count: u8) {
   score = Score.of(Tenths.of(generate.households(edit rng, count + 1, 0)), plan)
   marker = Marker { least: 1 + rng.below(1 << rng.below(7)) }
   text = Report { plan, score, min_sample: marker.least }.text()
-  parts = text.split_text("\n\n").map(part => part.lines())
-  [summary, provisions, revenues, winners, _] = parts else panic("a report has five parts")
+  sections = text.split_text("\n\n").map(section => section.lines())
+  [summary, provisions, revenues, winners, _] = sections else panic("a report has five sections")
 
   total = score.total
-  whole_cost = marker.cost(total.overall, if plan.changes.is_empty() { "." } else { "*" })
+  tallies = score.groups.map(tenth => tenth.tally) + [total]
+  all_parts = tallies.flat_map(tally => [tally.overall] + tally.steps)
+  whole_cost =
+    marker.cost(total.overall, all_parts, if plan.changes.is_empty() { "." } else { "*" })
   expect marks(summary[0], 1) == whole_cost
-  for at, side in [total.overall.winners, total.overall.losers] {
-    expect marks(summary[1 + at], 4) == "{marker.count(side, total)}..{marker.amount(side, total)}"
+  for at, (side, own) in sides_of(total.overall, all_parts) {
+    expect marks(summary[1 + at], 4)
+      == "{marker.count(side, total)}..{marker.amount(side, own, total)}"
   }
 
   if not plan.changes.is_empty() {
     for at, shift in total.steps + [total.overall] {
       counts = marker.count(shift.winners, total) + marker.count(shift.losers, total)
-      expect marks(provisions[2 + at], 4) == "{marker.cost(shift, "*")}{counts}."
+      parts = if at < total.steps.size { tallies.map(tally => tally.steps[at]) } else { all_parts }
+      expect marks(provisions[2 + at], 4) == "{marker.cost(shift, parts, "*")}{counts}."
     }
   }
 
-  for at, group in score.groups.map(tenth => tenth.tally) + [total] {
+  for at, group in tallies {
+    parts = if at == 10 { all_parts } else { group.steps }
     revenue = marker.revenue(group)
-    cost = if at == 10 { whole_cost } else { marker.cost(group.overall, revenue) }
+    cost = if at == 10 { whole_cost } else { marker.cost(group.overall, parts, revenue) }
 
     // An empty tenth has a dash for its average and its shares.
     average = if group.sample == 0 { "." } else { cost }
     expect marks(revenues[2 + at], 6) == "..{revenue}{revenue}{cost}{average}"
 
-    sides = [group.overall.winners, group.overall.losers].map(side => {
+    sides = sides_of(group.overall, parts).map(((side, own)) => {
       share = if group.sample == 0 { "." } else { marker.count(side, group) }
-      "{marker.count(side, group)}{share}.{marker.amount(side, group)}"
+      "{marker.count(side, group)}{share}.{marker.amount(side, own, group)}"
     })
 
     expect marks(winners[2 + at], 8) == sides.join("")
