@@ -45,3 +45,9 @@ test "brackets cross only when a step puts them in an order that neither law has
   expect crossings("bracket a 30% above 30\nbracket b 20% above 25").is_empty()
   expect crossings("bracket b 20% above 5") == [1]
 }
+
+test "a bracket that lands on one with a lower rate has passed it" {
+  before = parse("bracket pay 12% above 10000\nbracket cap 2% above 50000")
+  after = parse("bracket pay 12% above 50000\nbracket cap 2% above 90000")
+  expect Plan.of(before, after).crossings == [1]
+}
