@@ -1,3 +1,4 @@
+import random { Rng }
 import ./rules_file { parse }
 
 const current = """
@@ -50,4 +51,44 @@ test "a bracket that lands on one with a lower rate has passed it" {
   before = parse("bracket pay 12% above 10000\nbracket cap 2% above 50000")
   after = parse("bracket pay 12% above 50000\nbracket cap 2% above 90000")
   expect Plan.of(before, after).crossings == [1]
+}
+
+// A few brackets on so few thresholds that they often meet. A rate's last digit is its name.
+fn made_up_brackets(edit rng: Rng) -> List<Provision> {
+  var names = [0, 1, 2, 3, 4], starts = [0, 1, 2, 3, 4, 5]
+  rng.shuffle(edit names)
+  rng.shuffle(edit starts)
+
+  var text = ""
+  for at in 0..rng.below(6) {
+    text.add("bracket {names[at]} {rng.below(3)}{names[at]}% above {starts[at]}\n")
+  }
+
+  parse(text)
+}
+
+// Each pair of names, in the order that the law itself applies them.
+fn ordered_pairs(law: Law) -> List<(Int, Int)> {
+  names = law.brackets.map(bracket => bracket.rate / 100 % 10)
+  var pairs = List<(Int, Int)>()
+  for at, upper in names {
+    for lower in names[..at] { pairs.push((lower, upper)) }
+  }
+
+  pairs
+}
+
+test "a step is pointed out just when its law has an order that neither file has" (seed: u64) {
+  var rng = random.new(seed)
+  plan = Plan.of(made_up_brackets(edit rng), made_up_brackets(edit rng))
+  given = ordered_pairs(plan.laws[0]) + ordered_pairs(plan.laws[plan.changes.size])
+
+  var expected = List<Int>()
+  for step, law in plan.laws {
+    if ordered_pairs(law).any(((a, b)) => given.has((b, a)) and not given.has((a, b))) {
+      expected.push(step)
+    }
+  }
+
+  expect plan.crossings == expected
 }
