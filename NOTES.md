@@ -37,7 +37,8 @@ SPEC.md is a short brief. These were decided without the owner.
 - A rules file with no provisions means no tax.
 - One file can't have two brackets at the same threshold. If a partly introduced proposal does, the
   higher rate applies.
-- If a step leaves the brackets in an order that neither file has, the report says so.
+- If a step leaves the brackets in an order that neither file has, the report says so. At one
+  threshold, the bracket with the higher rate counts as the upper one.
 - A cost also gets `*` when its winners or its losers are too few and come to more than half of it.
 - A cost, gain or loss with no other mark gets `*` when more than half of it comes from the too few
   winners or losers of one provision, of one tenth, or of one provision in one tenth. Another

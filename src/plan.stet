@@ -1,5 +1,5 @@
 // The way from current law to the proposal, one provision at a time.
-import ./tax { Law, Provision, has_unique_names }
+import ./tax { Bracket, Law, Provision, has_unique_names }
 
 pub type Action = added | changed | repealed
 pub data Change { name: Text, action: Action }
@@ -97,24 +97,24 @@ fn partway(current: [Provision], proposal: [Provision], made: [Change]) -> List<
 // A threshold that moves before its neighbor does can pass it, which gives the highest incomes the
 // wrong bracket's rate for a while. The contributions still add up, but some are large and cancel.
 fn has_crossed_brackets(rules: [Provision], current: [Provision], proposal: [Provision]) -> Bool {
-  (now, before, after) = (thresholds(rules), thresholds(current), thresholds(proposal))
-  now.any((upper, upper_start) => now.any((lower, lower_start) => {
-    upper_start > lower_start
+  (now, before, after) = (brackets_of(rules), brackets_of(current), brackets_of(proposal))
+  now.any((upper, upper_bracket) => now.any((lower, lower_bracket) => {
+    upper_bracket > lower_bracket
       and (is_below(before, upper, lower) or is_below(after, upper, lower))
       and not is_below(before, lower, upper)
       and not is_below(after, lower, upper)
   }))
 }
 
-fn thresholds(rules: [Provision]) -> Map<Text, Int> {
-  var by_name = Map<Text, Int>()
+fn brackets_of(rules: [Provision]) -> Map<Text, Bracket> {
+  var by_name = Map<Text, Bracket>()
   for rule in rules {
-    if rule.terms is :bracket(bracket) { by_name[rule.name] = bracket.above }
+    if rule.terms is :bracket(bracket) { by_name[rule.name] = bracket }
   }
 
   by_name
 }
 
-fn is_below(starts: Map<Text, Int>, name: Str, other: Str) -> Bool {
-  starts.get(name) is some(start) and starts.get(other) is some(other_start) and start < other_start
+fn is_below(brackets: Map<Text, Bracket>, name: Str, other: Str) -> Bool {
+  brackets.get(name) is some(lower) and brackets.get(other) is some(upper) and lower < upper
 }

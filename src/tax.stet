@@ -5,6 +5,10 @@ import ./units { Cents, Rate, nearest }
 // Taxable income above the threshold is taxed at this rate, until the next bracket begins.
 pub data Bracket { above: Cents, rate: Rate }
 
+// Two brackets can share a threshold while a proposal is partly introduced. The one with the higher
+// rate then comes last and applies, so the order of the provisions never affects the tax.
+pub Bracket is Ordered
+
 pub type Per = household | adult | child
 
 // A relief shrinks by this share of the household's income above the threshold.
@@ -37,6 +41,11 @@ pub type Law {
 }
   claim every at in 1..@brackets.size { @brackets[at - 1].above <= @brackets[at].above }
 
+  // Of two brackets at one threshold, the higher rate applies.
+  claim every at in 1..@brackets.size {
+    @brackets[at - 1].above < @brackets[at].above or @brackets[at - 1].rate <= @brackets[at].rate
+  }
+
 spec fn Law.copies_of(self, terms: Terms) -> Int {
   match terms {
     :bracket(bracket) => @brackets.count_of(bracket)
@@ -46,8 +55,6 @@ spec fn Law.copies_of(self, terms: Terms) -> Int {
   }
 }
 
-// Two brackets can share a threshold while a proposal is partly introduced. The one with the higher
-// rate then sorts last and applies, so the order of the provisions never affects the tax.
 pub fn Law.of(provisions: [Provision]) -> Law {
   // Each provision is in the law once, and nothing else is.
   claim every terms: Terms {
@@ -65,7 +72,7 @@ pub fn Law.of(provisions: [Provision]) -> Law {
     }
   }
 
-  brackets.sort_by(bracket => (bracket.above, bracket.rate))
+  brackets.sort()
   Law { allowances, brackets, credits, refundable_credits }
 }
 
