@@ -1,19 +1,36 @@
 #!/usr/bin/env python3
-"""Runs the built program on a proposal of 2,000 provisions, such as a script might write to stand
-for a smooth curve of rates. It takes about a second."""
+"""Runs the built program on proposals of 2,000 provisions, such as a script might write to stand
+for a smooth curve of rates. Each takes about a second."""
 import os
 import subprocess
 
 COUNT = 2000
 
-files = {
-    "sample": "weight,income,adults,children\n1,50000,1,0\n",
-    "current": "".join(f"bracket r{at} 10% above {at * 500}\n" for at in range(COUNT)),
-    "proposal": "".join(f"bracket r{at} 11% above {at * 500}\n" for at in range(COUNT)),
-}
-for name, text in files.items():
-    with open(name, "w") as file:
-        file.write(text)
 
-report = subprocess.check_output([os.environ["PROGRAM"], *files], text=True, timeout=20)
-assert report.startswith("The proposal raises *$500.00.\n"), report[:200]
+def check(current, proposal, cost):
+    files = {"sample": "weight,income,adults,children\n1,50000,1,0\n", "current": current, "proposal": proposal}
+    for name, text in files.items():
+        with open(name, "w") as file:
+            file.write(text)
+
+    report = subprocess.check_output([os.environ["PROGRAM"], *files], text=True, timeout=20)
+    verb = "raises" if cost < 0 else "costs"
+    assert report.startswith(f"The proposal {verb} *${abs(cost):,}.00.\n"), report[:200]
+
+
+def rules(form, size):
+    return "".join(form.format(at=at, size=size, start=500 * at) + "\n" for at in range(COUNT))
+
+
+# Each kind is added, changed and repealed. The cost is that of making them all one larger.
+FLAT = "bracket flat 10% above 0\n"
+for form, base, cost in [
+    ("bracket r{at} {size}% above {start}", "", -500),
+    ("allowance r{at} {size} per adult", FLAT, 200),
+    ("credit r{at} {size} per adult", FLAT, 2000),
+    ("credit r{at} {size} per adult refundable", "", 2000),
+]:
+    small, large = base + rules(form, 1), base + rules(form, 2)
+    check(base, small, cost)
+    check(small, large, cost)
+    check(small, base, -cost)
