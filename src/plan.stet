@@ -28,15 +28,13 @@ pub fn Plan.of(current: [Provision], proposal: [Provision]) -> Plan {
   claim result.changes.is_empty() == has_same_rules(current, proposal)
 
   changes = find_changes(current, proposal)
-  var laws: List<Law> = [Law.of(current)], crossings = List<Int>()
+  var laws: List<Law> = [Law.of(current)]
   for made in 1..changes.size {
-    rules = partway(current, proposal, changes[..made])
-    laws.push(Law.of(rules))
-    if has_crossed_brackets(rules, current, proposal) { crossings.push(made) }
+    laws.push(Law.of(partway(current, proposal, changes[..made])))
   }
 
   if not changes.is_empty() { laws.push(Law.of(proposal)) }
-  Plan { changes, laws, crossings }
+  Plan { changes, laws, crossings: find_crossings(changes, current, proposal) }
 }
 
 pub spec fn has_same_rules(a: [Provision], b: [Provision]) -> Bool {
@@ -96,25 +94,41 @@ fn partway(current: [Provision], proposal: [Provision], made: [Change]) -> List<
 
 // A threshold that moves before its neighbor does can pass it, which gives the highest incomes the
 // wrong bracket's rate for a while. The contributions still add up, but some are large and cancel.
-fn has_crossed_brackets(rules: [Provision], current: [Provision], proposal: [Provision]) -> Bool {
-  (now, before, after) = (brackets_of(rules), brackets_of(current), brackets_of(proposal))
-  now.any((upper, upper_bracket) => now.any((lower, lower_bracket) => {
-    upper_bracket > lower_bracket
-      and (is_below(before, upper, lower) or is_below(after, upper, lower))
-      and not is_below(before, lower, upper)
-      and not is_below(after, lower, upper)
-  }))
-}
+fn find_crossings(changes: [Change], current: [Provision], proposal: [Provision]) -> List<Int> {
+  versions = changes.map(change => Versions {
+    before: bracket_named(current, change.name),
+    after: bracket_named(proposal, change.name),
+  })
 
-fn brackets_of(rules: [Provision]) -> Map<Text, Bracket> {
-  var by_name = Map<Text, Bracket>()
-  for rule in rules {
-    if rule.terms is :bracket(bracket) { by_name[rule.name] = bracket }
+  // Two brackets from one file are in its order, so a pair can only be crossed between its changes.
+  var crossings = List<Int>(), crossed_until = 0
+  for at, moved in versions {
+    for later in at + 1..versions.size {
+      if moved.crosses(versions[later]) { crossed_until = max(crossed_until, later) }
+    }
+
+    if at < crossed_until { crossings.push(at + 1) }
   }
 
-  by_name
+  crossings
 }
 
-fn is_below(brackets: Map<Text, Bracket>, name: Str, other: Str) -> Bool {
-  brackets.get(name) is some(lower) and brackets.get(other) is some(upper) and lower < upper
+fn bracket_named(rules: [Provision], name: Str) -> Bracket? {
+  rule = try rules.first_where(provision => provision.name == name)
+  if rule.terms is :bracket(bracket) { bracket } else { none }
+}
+
+// A bracket in current law and in the proposal.
+data Versions { before: Bracket?, after: Bracket? }
+
+// Whether changing this one, and not yet the other, puts them in an order that neither file has.
+fn Versions.crosses(self, other: Versions) -> Bool {
+  now = is_below(@after, other.before) else return false
+  given = [is_below(@before, other.before), is_below(@after, other.after)]
+  given.has(not now) and not given.has(now)
+}
+
+// Returns none unless there are two different brackets.
+fn is_below(bracket: Bracket?, other: Bracket?) -> Bool? {
+  if bracket == other { none } else { (try bracket) < (try other) }
 }

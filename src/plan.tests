@@ -92,3 +92,7 @@ test "a step is pointed out just when its law has an order that neither file has
 
   expect plan.crossings == expected
 }
+
+test "two brackets that are the same for a step aren't out of order" {
+  expect crossings("bracket a 20% above 20\nbracket b 30% above 30").is_empty()
+}
