@@ -45,6 +45,11 @@ test complaint {
   "# A comment\rbracket b 2% above 5"            => "1: lines have to end in LF or CR LF"
 }
 
+test "a comment that ends in a word processor's line break doesn't swallow the next rule" {
+  expect complaint("# The new top rate\u{2028}bracket top 40% above 0")
+    == "1: lines have to end in LF or CR LF"
+}
+
 test "a bad number is quoted" {
   expect complaint("bracket a 0.1 above 0").starts_with("1: \"0.1\" isn't a rate")
   expect complaint("credit a $5 per adult").starts_with("1: \"$5\" isn't an amount")
