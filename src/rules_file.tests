@@ -50,6 +50,19 @@ test "a comment that ends in a word processor's line break doesn't swallow the n
     == "1: lines have to end in LF or CR LF"
 }
 
+test "however a line ends, every rule is read or that line is refused" {
+  // These are all the breaks that Unicode makes mandatory (UAX #14).
+  ending = each("\n", "\r\n", "\r", "\u{b}", "\u{c}", "\u{85}", "\u{2028}", "\u{2029}")
+  lines = every_form.lines()
+  line = each(1..lines.size)
+  rules = parse(lines[..line].join("\n") + ending + lines[line..].join("\n")) catch mistake {
+    expect mistake.line == line and not ending.ends_with("\n")
+    return
+  }
+
+  expect rules == parse(every_form)
+}
+
 test "a bad number is quoted" {
   expect complaint("bracket a 0.1 above 0").starts_with("1: \"0.1\" isn't a rate")
   expect complaint("credit a $5 per adult").starts_with("1: \"$5\" isn't an amount")
