@@ -45,3 +45,4 @@ SPEC.md is a short brief. These were decided without the owner.
   provision may take that back, so each counts for no more than the figure's largest household.
 - A provision or a proposal that reaches nobody in the sample gets `*`. A tenth with no winners or
   losers gets it only if the tenth's own sample is too small.
+- A rules file is refused if it has any line break but LF or CR LF, such as a form feed or U+2028.

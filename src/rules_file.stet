@@ -23,8 +23,8 @@ pub fn parse(text: Str) -> List<Provision> {
 
     line = index + 1
 
-    // A comment would swallow the rules after it, if a carriage return alone ended its line.
-    if full_line.has('\r') {
+    // A comment would swallow the rules after it, if any other break ended its line.
+    if has_line_break(full_line) {
       fail Mistake { line, message: "lines have to end in LF or CR LF" }
     }
 
@@ -52,6 +52,10 @@ pub fn parse(text: Str) -> List<Provision> {
 }
 
 fn lines_of(text: Str) -> List<Str> { text.trim_prefix("\u{feff}").lines() }
+
+fn has_line_break(text: Str) -> Bool {
+  text.chars.any(char => char is '\r' | '\u{b}' | '\u{c}' | '\u{85}' | '\u{2028}' | '\u{2029}')
+}
 
 spec fn has_rule(line: Str) -> Bool { not line.cut('#').0.word_list().is_empty() }
 
