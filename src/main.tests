@@ -145,6 +145,13 @@ test "a bad row among good ones stops the run, and its line is named" with scena
   })
 }
 
+test "a byte that isn't UTF-8 has its line named" with scenarios {
+  with_tool(() => {
+    write_file("latin", concat([current, "# ", [0xa3], "5 a week\n"]))
+    expect run_command("sample current latin") == refusal(2, "latin: line 2: it isn't UTF-8 text")
+  })
+}
+
 test "a file that's rewritten while it's read isn't scored as a mixture" with scenarios {
   with_tool(() => {
     expected = run_command("sample current proposal")
