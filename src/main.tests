@@ -152,6 +152,22 @@ test "a byte that isn't UTF-8 has its line named" with scenarios {
   })
 }
 
+test "whatever byte spoils a file, its line is named" (place: u16, byte: u8) with scenarios {
+  with_tool(() => {
+    (name, text) = each(("sample", sample), ("current", current), ("proposal", proposal))
+    at = Int(place) % text.size
+    write_file(name, concat([text.bytes[..at], [byte], text.bytes[at..]]))
+    outcome = run_command("sample current proposal")
+    if outcome.exit_code == 0 { return }
+
+    // A line feed makes two lines of one, and either may be the one that's wrong.
+    line = 1 + text.first_bytes(at).count("\n")
+    expect outcome.stdout == "" and [line, line + Int(byte == '\n')].any(named => {
+      outcome.stderr.starts_with("scorekeeper: {name}: line {named}: ")
+    })
+  })
+}
+
 test "a file that's rewritten while it's read isn't scored as a mixture" with scenarios {
   with_tool(() => {
     expected = run_command("sample current proposal")
