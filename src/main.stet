@@ -29,16 +29,32 @@ Options is cli.Cli {
 type Failure = bad_input(Text) | read_failed(Text) | write_failed(Text)
 
 fn read_text(file: cli.File) -> Text {
-  io.read_text(file.path()) catch e { fail Failure.read_failed(e.unquoted()) }
+  bytes = io.read(file.path()) catch e { fail Failure.read_failed(e.unquoted()) }
+  if bytes.utf8() is none {
+    mistake = Mistake { line: first_invalid_line(bytes), message: "it isn't UTF-8 text" }
+    fail Failure.read_failed(mistake_in(file, mistake))
+  }
+
+  bytes.into_text() else panic("the bytes are UTF-8")
 }
 
-fn mistake_in(file: cli.File, mistake: Mistake) -> Failure {
-  :bad_input("{file.text()}: line {mistake.line}: {mistake.message}")
+fn first_invalid_line(bytes: [u8]) -> Int {
+  var number = 1
+  for line in bytes.split('\n') {
+    if line.utf8() is none { return number }
+    number += 1
+  }
+
+  panic("some line isn't UTF-8")
+}
+
+fn mistake_in(file: cli.File, mistake: Mistake) -> Text {
+  "{file.text()}: line {mistake.line}: {mistake.message}"
 }
 
 fn read_rules(file: cli.File) -> List<Provision> {
   text = read_text(file)
-  rules_file.parse(text) catch e { fail mistake_in(file, e) }
+  rules_file.parse(text) catch e { fail Failure.bad_input(mistake_in(file, e)) }
 }
 
 // Keeps only a few pieces of the file in memory. Returns none for a pipe or an unusual file.
@@ -60,7 +76,7 @@ fn score_file(file: cli.File, plan: Plan) -> Score {
   if (score_in_place(file.path(), plan) catch _ { none }) is some(score) { return score }
 
   text = read_text(file)
-  pieces.score_text(text, plan) catch e { fail mistake_in(file, e) }
+  pieces.score_text(text, plan) catch e { fail Failure.bad_input(mistake_in(file, e)) }
 }
 
 fn run(options: Options) {
