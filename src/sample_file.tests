@@ -11,6 +11,11 @@ test "columns are found by name, and others are ignored" {
   expect parse(text) == Sample { households: [couple] }
 }
 
+test "two columns that are ignored may have the same name" {
+  expect parse("id,weight,income,id,adults,children\n7,1.5,52000.50,7,2,1\n")
+    == Sample { households: [couple] }
+}
+
 test "rows with no weight are counted and left out" {
   expect parse(header + "0,1,1,0\n1.5,52000.50,2,1\n")
     == Sample { households: [couple], weightless_rows: 1 }
