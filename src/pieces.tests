@@ -163,6 +163,21 @@ test "a file gets the plain reader's score, or its complaint" (seed: u64, is_dam
   expect score_text(text, plan) == plain
 }
 
+test "other columns change nothing, whatever they're called" (others: List<(u8, u8)>) {
+  titles: List<Text> = ["id", "ID", " id", "", "\"a,b\"", "weights", "1"]
+  var names: List<Text> = ["weight", "income", "adults", "children"]
+  var cells: List<Text> = ["1", "2", "3", "4"]
+  expected = read_plainly("{names.join(",")}\n{cells.join(",")}")
+  for (place, title) in others {
+    at = Int(place) % (names.size + 1)
+    names.insert(at, titles[title % titles.size])
+    cells.insert(at, "9")
+  }
+
+  text = "{names.join(",")}\n{cells.join(",")}"
+  expect read_plainly(text) == expected and read_quickly(text, 20) == expected
+}
+
 test "a line isn't taken for a shape that it differs from by a byte" {
   line = "a7,\"x y\",12.34560,-520.5,02,1\r\n"
   (before, after) = ("id,note,weight,income,adults,children\n" + line.repeat(6), line.repeat(13))
