@@ -27,39 +27,52 @@ pub fn parse(text: Str) -> Sample {
 
 // Says what each cell of a row holds, or returns none if this isn't a valid header.
 pub fn columns_of(header_line: Str) -> List<Column?>? {
-  reader = open(header_line) catch _ { return none }
-  reader.names.map(name => Column.from_name(name))
+  var reader = csv.reader(header_line, ',')
+  read_header(edit reader) catch _ { return none }
 }
 
-// Returns a reader that has read and checked the header.
-fn open(text: Str) -> csv.Reader {
-  var reader = csv.named_reader(text, ',')
-  reader.rename_columns(name => name.trim().lower_ascii())
+fn read_header(edit reader: csv.Reader) -> List<Column?> {
+  names = if reader.next() { reader.row[..] } else { [] }
+  columns = names.map(name => Column.from_name(name.trim().lower_ascii()))
   for column in Column.all {
-    if not reader.names.has(column.name) {
-      fail Mistake { line: reader.line, message: "the header has no column named {column.name}" }
+    count = columns.count(named => named == column)
+    if count == 1 { continue }
+    how_many = if count == 0 { "no" } else { "more than one" }
+    fail Mistake {
+      line: reader.line,
+      message: "the header has {how_many} column named {column.name}",
     }
   }
 
-  reader
+  columns
 }
 
 fn read_rows(text: Str) -> Sample {
-  var reader = open(text), sample = Sample {}
+  var reader = csv.reader(text, ','), sample = Sample {}
+  columns = read_header(edit reader)
   while reader.next() {
+    if reader.row.size != columns.size {
+      fail csv.ParseError { line: reader.line, kind: :wrong_cell_count }
+    }
+
     sample.add(Household {
-      weight: read_cell(reader, :weight, cell => units.parse_weight(cell)),
-      income: read_cell(reader, :income, cell => units.parse_income(cell)),
-      adults: read_cell(reader, :adults, cell => units.parse_people(cell)),
-      children: read_cell(reader, :children, cell => units.parse_people(cell)),
+      weight: read_cell(reader, columns, :weight, cell => units.parse_weight(cell)),
+      income: read_cell(reader, columns, :income, cell => units.parse_income(cell)),
+      adults: read_cell(reader, columns, :adults, cell => units.parse_people(cell)),
+      children: read_cell(reader, columns, :children, cell => units.parse_people(cell)),
     })
   }
 
   sample
 }
 
-fn read_cell<T: Plain>(reader: csv.Reader, column: Column, parse_cell: fn(Str) -> T?) -> T {
-  cell = reader.get(column.name) else panic("every row has the header's columns")
+fn read_cell<T: Plain>(
+  reader: csv.Reader,
+  columns: [Column?],
+  column: Column,
+  parse_cell: fn(Str) -> T?,
+) -> T {
+  cell = reader.row[columns.find(column) else panic("the header has every column")]
   parse_cell(cell.trim()) else fail Mistake {
     line: reader.line,
     message: "{column.name} is \"{cell}\", but has to be {column.expected}",

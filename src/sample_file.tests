@@ -31,6 +31,12 @@ test "a missing column is named" {
   expect complaint("weight,income,adults,kids\n") == "1: the header has no column named children"
 }
 
+test "a column that's needed can't be given twice" {
+  column = each(Column.all)
+  expect complaint(" {column.name.upper_ascii()}," + header)
+    == "1: the header has more than one column named {column.name}"
+}
+
 test "a bad cell is quoted, with its line" {
   expect complaint(header + "1,1,1,0\n\n-1,1,1,0\n").starts_with("4: weight is \"-1\", but")
   expect complaint(header + "1,,1,0\n").starts_with("2: income is \"\", but")
