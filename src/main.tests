@@ -160,8 +160,14 @@ test "whatever byte spoils a file, its line is named" (place: u16, byte: u8) wit
     outcome = run_command("sample current proposal")
     if outcome.exit_code == 0 { return }
 
+    // A comma that splits none of the header's names adds a column, which the first row then lacks.
+    adds_column = name == "sample"
+      and byte == ','
+      and not text.first_bytes(at).has('\n')
+      and (at == 0 or not (text[at - 1].is_letter() and text[at].is_letter()))
+    line = if adds_column { 2 } else { 1 + text.first_bytes(at).count("\n") }
+
     // A line feed makes two lines of one, and either may be the one that's wrong.
-    line = 1 + text.first_bytes(at).count("\n")
     expect outcome.stdout == "" and [line, line + Int(byte == '\n')].any(named => {
       outcome.stderr.starts_with("scorekeeper: {name}: line {named}: ")
     })
