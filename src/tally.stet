@@ -108,6 +108,11 @@ pub fn Tally.contributions(self) -> List<i128> {
   claim result.size == @steps.size
   claim result.sum() == @cost()
 
+  // No provision is charged with another's cost.
+  claim if @is_balanced() {
+    every step, shift in @steps { result[step] == shift.net() }
+  }
+
   var costs = List<i128>()
   for step in 0..@steps.size {
     invariant costs.size == step and costs.sum() == @revenues[0] - @revenues[step]
