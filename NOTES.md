@@ -13,8 +13,21 @@ SPEC.md is a short brief. These were decided without the owner.
   credit that differs between the two sets of rules, in the proposal's order, with repeals last.
   Another order gives other contributions, and the same total.
 - **How few is very few?** Fewer than 30 sample households, which an option changes. A cost, gain or
-  loss is also flagged when one sample household could change it by more than half. The revenue
-  columns are flagged only by the size of their tenth's sample.
+  loss is also flagged when one sample household could change it by more than half.
+- **Should the marks catch more?** They fall short of rule 5 in the cases below. The alternative is
+  to keep each figure's largest households, or its effective sample size. That would take time in
+  the lanes, and a choice of how concentrated is too concentrated.
+  - A few large households among many small ones, in one provision and tenth. If 3 of a bracket's
+    102 losers pay 99% of it, a third each, it has no mark.
+  - Several provisions that each reach too few, and only together make up over half of a total.
+  - Revenue, which is flagged only by the size of its tenth's sample. If just 3 households of 1,003
+    pay any tax, the revenue has no mark.
+  - A count, a share or an average that one heavily weighted household decides. An average just
+    takes its cost's mark.
+- **Should `.5` and `1e+05` be read as numbers?** Some statistics programs write them. They're
+  refused, since a number has to be plain digits, with at least one before any point.
+- **Should an empty rules file be refused?** A file with no provisions means no tax, so an empty
+  proposal, or a pipe whose writer failed, is scored as repealing everything.
 
 ## Rules that must always hold
 1. Every total matches, to the cent, what I'd get by working through the households one at a time.
@@ -34,7 +47,6 @@ SPEC.md is a short brief. These were decided without the owner.
 - A household file that changes while it's being read is read again, whole.
 - A number with too many decimal places is refused, not rounded.
 - Counts of real households are rounded for display, so they may not add up as the dollars do.
-- A rules file with no provisions means no tax.
 - One file can't have two brackets at the same threshold. If a partly introduced proposal does, the
   higher rate applies.
 - If a step leaves the brackets in an order that neither file has, the report says so. At one

@@ -27,8 +27,11 @@ proposal's lines can change the contributions, but not their total. Two marks wa
 - `*` The figure rests on fewer than 30 sample households. `--min-sample N` changes the 30.
 - `!` Leaving out one sample household would change this cost, gain or loss by more than half.
 
+A figure with no mark can still be weak, as when a few very large households are among many small
+ones in the same provision and tenth. [NOTES.md](NOTES.md) says what the marks miss.
+
 The exit code is 1 for a mistake in a file, 2 for a bad command line or a file that can't be read
-as UTF-8 text, and 3 if the report couldn't be written.
+as UTF-8 text, and 3 if the report couldn't be written. A closed pipe ends it quietly, with 141.
 
 ## Households
 
@@ -88,11 +91,13 @@ Other input gets the same answers, more slowly or in more memory.
 - If a tenth starts among many equal or negative incomes, those households are all kept in memory.
 - A line of over 64 bytes, or with anything but ASCII, is read a byte at a time.
 - A pipe is read into memory whole. So is a file that needs the full CSV reader, for a mistake,
-  quotes or spaces around its numbers, or a line break inside a cell.
+  quotes or spaces around its numbers, or a quote or a line break inside a cell.
 - A household is kept in memory and worked out by itself if its income is beyond $21 million, its
   weight is over 429,496, or it has over 15 adults or children. It's also worked out by itself if
   its allowances and credits could come to over $21 million, or its block's weighted tax to over
   $11 trillion.
+- Time and memory can grow as the square of the number of provisions. On 200,000 households, 100
+  changed phase-outs that overlap take 400 MB, and 300 take 2.7 GB.
 
 ## What's proved, and what's tested
 
@@ -124,7 +129,8 @@ in `Law.owed` in [tax](src/tax.stet), `tenth_of` in [tenths](src/tenths.stet), a
   two have the same name.
 - Every provision that differs is found, and no other, so rules that differ are never taken for the
   same. The steps start at current law and end at the proposal.
-- A cost, gain or loss gets a flag if it comes from too few sample households, or if one of them
+- Of two brackets at one threshold, the higher rate applies.
+- A cost, gain or loss gets a flag if all of it comes from too few sample households, or if one
   decides it. That the mark reaches its cell is proved for the `*` on a provision's cost when it
   reaches too few, and on a small tenth's revenues and cost. The other marks are only tested.
 
@@ -134,7 +140,8 @@ in `Law.owed` in [tax](src/tax.stet), `tenth_of` in [tenths](src/tenths.stet), a
   reader is compared with the full CSV reader, on valid and damaged files that are cut anywhere.
 - Handing every piece to one core, and passing all the cores' work and the plan's laws on to
   `finish`. Also that the extra passes after a wrong guess end in an answer.
-- The order of the steps, the laws in between, and which of two brackets at one threshold applies.
+- The order of the steps, the laws in between, and the warning about brackets out of order.
+- Marking a total when most of it comes from the few households in one provision or tenth.
 - Each tenth's lowest income, and laying out the report. Every figure's mark is compared with a
   model of the flags.
 

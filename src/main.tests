@@ -201,6 +201,23 @@ test "a file that's rewritten while it's read isn't scored as a mixture" with sc
   })
 }
 
+test "a failed read or write is reported, and never changes a figure" with scenarios {
+  with_tool(() => {
+    expected = run_command("sample current proposal")
+    outcome = simulate(only: [:error], () => run_command("sample current proposal"))
+    if outcome == expected { return }
+    if outcome.stderr.starts_with("scorekeeper: the report is incomplete: ") {
+      expect outcome.exit_code == 3 and expected.stdout.starts_with(outcome.stdout)
+      return
+    }
+
+    expect outcome.exit_code == 2 and outcome.stdout == ""
+    expect ["sample", "current", "proposal"].any(name => {
+      outcome.stderr.starts_with("scorekeeper: {name}: ")
+    })
+  })
+}
+
 test "the largest figures don't overflow" with scenarios {
   with_tool(() => {
     write_file("huge", "weight,income,adults,children\n1000000000,1000000000000,255,255\n")
