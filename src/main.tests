@@ -121,6 +121,18 @@ test "a mistake stops the run, and names its file" with scenarios {
   })
 }
 
+fn blank_refusal(name: Str) -> CommandResult {
+  refusal(1, "{name}: the file is blank. Write \"# no tax\" in it if that's what you mean")
+}
+
+test "a blank proposal isn't scored as repealing every tax" with scenarios {
+  with_tool(() => {
+    write_file("one", "weight,income,adults,children\n100,30000,1,0\n")
+    write_file("proposal.rules", " \n\n")
+    expect run_command("one current proposal.rules") == blank_refusal("proposal.rules")
+  })
+}
+
 test "rows of weight zero are reported, whichever reader takes the file" with scenarios {
   with_tool(() => {
     // Spaces and quotes need the full CSV reader.
