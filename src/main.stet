@@ -53,6 +53,11 @@ fn mistake_in(file: cli.File, mistake: Mistake) -> Text {
 }
 
 fn read_rules(file: cli.File) -> List<Provision> {
+  // No rules ever come from a file that says nothing.
+  claim if succeeds {
+    every read_text(_) returned text { not text.is_blank() }
+  }
+
   text = read_text(file)
   rules_file.parse(text) catch e { fail Failure.bad_input(mistake_in(file, e)) }
 }

@@ -133,6 +133,36 @@ test "a blank proposal isn't scored as repealing every tax" with scenarios {
   })
 }
 
+test "either rules file means no tax only if it has a comment" (picks: List<u8>) with scenarios {
+  with_tool(() => {
+    spaces = [
+      " ",
+      "\n",
+      "\r\n",
+      "\t",
+      "\u{feff}",
+      "\r",
+      "\u{b}",
+      "\u{c}",
+      "\u{85}",
+      "\u{a0}",
+      "\u{2028}",
+      "\u{3000}",
+    ]
+
+    blank = picks.map(pick => spaces[pick % spaces.size]).join("")
+    command = each("sample rules proposal", "sample current rules")
+    write_file("rules", blank)
+    expect run_command(command) == blank_refusal("rules")
+
+    write_file("rules", "\u{feff}\n # no tax\n")
+    outcome = run_command(command)
+    write_file("rules", "bracket nothing 0% above 0")
+    expect outcome.exit_code == 0
+    expect outcome.stdout.lines()[0] == run_command(command).stdout.lines()[0]
+  })
+}
+
 test "rows of weight zero are reported, whichever reader takes the file" with scenarios {
   with_tool(() => {
     // Spaces and quotes need the full CSV reader.
