@@ -47,7 +47,7 @@ A CSV file with these four columns, in any order. Other columns are ignored.
 
 Each of the two files is a complete set of rules, with one provision on each line. A provision that
 the proposal leaves out is repealed. Provisions are matched by kind and name, and `#` starts a
-comment.
+comment. A file of only comments, such as `# no tax`, means no tax. A blank one is refused.
 
     bracket    top       39.6% above 200000
     allowance  personal  9000 per adult  less 2% above 300000

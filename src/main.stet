@@ -55,10 +55,15 @@ fn mistake_in(file: cli.File, mistake: Mistake) -> Text {
 fn read_rules(file: cli.File) -> List<Provision> {
   // No rules ever come from a file that says nothing.
   claim if succeeds {
-    every read_text(_) returned text { not text.is_blank() }
+    read_text(file) returned _ and every read_text(_) returned text { not text.is_blank() }
   }
 
   text = read_text(file)
+  if text.is_blank() {
+    advice = "Write \"# no tax\" in it if that's what you mean"
+    fail Failure.bad_input("{file.text()}: the file is blank. {advice}")
+  }
+
   rules_file.parse(text) catch e { fail Failure.bad_input(mistake_in(file, e)) }
 }
 

@@ -23,12 +23,12 @@ def rules(form, size):
 
 
 # Each kind is added, changed and repealed. The cost is that of making them all one larger.
-FLAT = "bracket flat 10% above 0\n"
+FLAT, NO_TAX = "bracket flat 10% above 0\n", "# no tax\n"
 for form, base, cost in [
-    ("bracket r{at} {size}% above {start}", "", -500),
+    ("bracket r{at} {size}% above {start}", NO_TAX, -500),
     ("allowance r{at} {size} per adult", FLAT, 200),
     ("credit r{at} {size} per adult", FLAT, 2000),
-    ("credit r{at} {size} per adult refundable", "", 2000),
+    ("credit r{at} {size} per adult refundable", NO_TAX, 2000),
 ]:
     small, large = base + rules(form, 1), base + rules(form, 2)
     check(base, small, cost)
