@@ -21,6 +21,14 @@ test "rows with no weight are counted and left out" {
     == Sample { households: [couple], weightless_rows: 1 }
 }
 
+test "numbers are read as statistics programs write them" {
+  expect parse(header + ".5,1e+05,1,0\n1.5E3,-.25,2,0\n25e-4,1.23456e3,1e0,0\n").households == [
+    Household { weight: 5000, income: 10_000_000, adults: 1, children: 0 },
+    Household { weight: 15_000_000, income: -25, adults: 2, children: 0 },
+    Household { weight: 25, income: 123_456, adults: 1, children: 0 },
+  ]
+}
+
 fn complaint(text: Str) -> Text {
   _ = parse(text) catch e { return "{e.line}: {e.message}" }
   "accepted"
@@ -44,6 +52,10 @@ test "a bad cell is quoted, with its line" {
   expect complaint(header + "0,NA,1,0\n").starts_with("2: income is \"NA\", but")
   expect complaint(header + "1,1,1.5,0\n").starts_with("2: adults is \"1.5\", but")
   expect complaint(header + "1,1,1,256\n").starts_with("2: children is \"256\", but")
+}
+
+test "an exponent doesn't let a number past its column's limits or places" {
+  expect complaint(header + "1,1e+05,1,0\n1e-05,30000,1,0\n").starts_with("3: weight is \"1e-05\"")
 }
 
 test "a row of the wrong shape is refused" {
