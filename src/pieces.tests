@@ -48,7 +48,8 @@ test "whatever the quick reader accepts, the plain one reads the same" {
   for at in 0..=usual.size {
     for removed in 0..=min(1, usual.size - at) {
       for added in [
-        "", ",", "\"", "\n", "\r", "-", ".", "0", "9", " ", "x", "99999999999999999999",
+        "", ",", "\"", "\n", "\r", "-", ".", "0", "9", " ", "x", "e", "E-", "+",
+        "99999999999999999999",
       ] {
         text = usual.first_bytes(at) + added + usual.last_bytes(usual.size - at - removed)
         if read_quickly(text, 20) is some(sample) { expect read_plainly(text) == sample }
@@ -87,14 +88,15 @@ test "a cell that's ignored still has to be UTF-8" {
 // Each # in a form stands for a digit.
 const incomes: List<Text> = [
   "#####.##", "#####", "-####.##", "0", "-0", "#.", "##.#", "#######.##", "-#######.##", "#.##00",
-  "00#######", "########.##", "############",
+  "00#######", "########.##", "############", ".##", "-.#", "#e+0#", "-#.##E#", "###e-2",
 ]
 
 const weights: List<Text> = [
-  "#.####", "#", "0", "##.##", "#####.####", "######.#", "#.####0", "0.0",
+  "#.####", "#", "0", "##.##", "#####.####", "######.#", "#.####0", "0.0", ".####", "#.#e#",
+  "##e-04",
 ]
 
-const people: List<Text> = ["#", "#", "#", "0#", "#.0", "1#"]
+const people: List<Text> = ["#", "#", "#", "0#", "#.0", "1#", "#e0", ".#e1"]
 
 const notes: List<Text> = [
   "########",
@@ -122,7 +124,7 @@ fn made_up_file(edit rng: Rng, row_count: Int) -> Text {
   rng.shuffle(edit names)
 
   (variety, ending) =
-    (1 + rng.below(1 << rng.below(5)), if rng.below(3) == 0 { "\r\n" } else { "\n" })
+    (1 + rng.below(1 << rng.below(6)), if rng.below(3) == 0 { "\r\n" } else { "\n" })
   var text = names.join(",") + ending
   for _ in 0..row_count {
     cells = names.map(name => match name {
@@ -151,7 +153,7 @@ test "a file gets the plain reader's score, or its complaint" (seed: u64, is_dam
   plan = Plan.of(current, proposal)
   var bytes = made_up_file(edit rng, rng.below(60)).into_bytes()
   if is_damaged {
-    bytes[rng.below(bytes.size)] = "\n\r \",-.09x"[rng.below(10)]
+    bytes[rng.below(bytes.size)] = "\n\r \",-.09xe+"[rng.below(12)]
   }
 
   text = bytes.utf8_lossy()
@@ -182,7 +184,7 @@ test "a line isn't taken for a shape that it differs from by a byte" {
   line = "a7,\"x y\",12.34560,-520.5,02,1\r\n"
   (before, after) = ("id,note,weight,income,adults,children\n" + line.repeat(6), line.repeat(13))
   for at in 0..line.size {
-    for byte in concat(["\0\n\r \",-./019:x\u{7f}", [0x80, 0xff]]) {
+    for byte in concat(["\0\n\r \",-./019:xeE+\u{7f}", [0x80, 0xff]]) {
       var bytes = concat([before, line, after])
       bytes[before.size + at] = byte
       if read_quickly(bytes, 4096) is some(sample) {
@@ -191,6 +193,104 @@ test "a line isn't taken for a shape that it differs from by a byte" {
       }
     }
   }
+}
+
+// Writes `digits` times ten to the `power`, with any padding, and the point anywhere among them.
+fn spelled(edit rng: Rng, digits: Int, power: Int) -> Text {
+  (leading, trailing) = (rng.below(1 << rng.below(6)), rng.below(1 << rng.below(6)))
+  padded = "0".repeat(leading) + "{digits}" + "0".repeat(trailing)
+  places = if rng.below(2) == 0 {
+    (trailing - power).clamp(0, padded.size)
+  } else {
+    rng.below(padded.size + 1)
+  }
+
+  point = if places > 0 or rng.below(4) == 0 { "." } else { "" }
+  mantissa = padded.first_bytes(padded.size - places) + point + padded.last_bytes(places)
+  exponent = power - trailing + places
+  if exponent == 0 and rng.below(4) > 0 { return mantissa }
+
+  sign = if exponent < 0 { "-" } else { ["", "+"][rng.below(2)] }
+  "{mantissa}{["e", "E"][rng.below(2)]}{sign}{exponent.abs().zero_pad(rng.below(4))}"
+}
+
+// The line is repeated so that its shape is learned.
+fn file_with(column: Column, cell: Str) -> Text {
+  cells = Column.all.map(other => if other == column { cell } else { "1" })
+  "weight,income,adults,children\n1,1,1,1\n" + "{cells.join(",")}\n".repeat(24)
+}
+
+fn expect_refusal(text: Str) {
+  expect read_quickly(text, 4096) is none
+  expect read_plainly(text) fails Mistake { line: 3, .. }
+}
+
+test "however a number is written, both readers give its exact value or refuse it" (seed: u64) {
+  var rng = random.new(seed)
+  (column, places, least, most) = each(
+    (Column.weight, 4, 0, 10.pow(13)),
+    (Column.income, 2, -(10.pow(14)), 10.pow(14)),
+    (Column.adults, 0, 0, 255),
+    (Column.children, 0, 0, 255),
+  )
+
+  // The value is in thousandths of the column's smallest unit.
+  digits = [0, 1, most, most + 1, rng.below(256), rng.below(most)][rng.below(6)]
+  (zeros, is_negative) = ([3, rng.below(4), rng.below(20)][rng.below(3)], rng.below(4) == 0)
+  value = i128(digits) * 10.pow(zeros / 2) * 10.pow(zeros - zeros / 2) * (1 - 2 * Int(is_negative))
+  cell = "-".repeat(Int(is_negative)) + spelled(edit rng, digits, zeros - 3 - places)
+  text = file_with(column, cell)
+  if value % 1000 != 0 or not (least <= value / 1000 <= most) { return expect_refusal(text) }
+
+  (count, unit) = (Int(value / 1000).abs(), 10.pow(places))
+  plain = "{"-".repeat(Int(value < 0))}{count / unit}.{(count % unit).zero_pad(places)}"
+  expected = read_plainly(file_with(column, plain))
+  expect read_plainly(text) == expected and read_quickly(text, 4096) == expected
+}
+
+test "neither reader takes part of a number, or a huge exponent, for a number" {
+  cell = each(
+    ".",
+    "-.",
+    "e5",
+    ".e5",
+    "-e5",
+    "1e",
+    "1e+",
+    "1e-",
+    "1e+-1",
+    "1e1.0",
+    "1e1e1",
+    "1e 1",
+    "+1e1",
+    "--1e1",
+    "-+1e1",
+    "1.2.e3",
+    "0e",
+    "0ex",
+    "1e999999999",
+    "1e-999999999",
+    "1e18446744073709551616",
+    "1e-18446744073709551616",
+    "18446744073709551617e0",
+  )
+
+  expect_refusal(file_with(each(Column.all), cell))
+}
+
+test "zero is zero, whatever its sign and exponent" {
+  (column, cell) = (each(Column.all), each("-.0", "0e999999999", "-0.0e-99999999999999999999"))
+  (text, expected) = (file_with(column, cell), read_plainly(file_with(column, "0")))
+  expect read_plainly(text) == expected and read_quickly(text, 4096) == expected
+}
+
+test "a minus sign on a zero doesn't pass to the income, or to a later line's digits" {
+  column = each(Column.weight, Column.adults, Column.children)
+  zeros = file_with(column, "-0")
+  expect read_quickly(zeros, 4096) == read_plainly(zeros)
+
+  negative = file_with(column, "-1").lines()[2]
+  expect read_quickly(zeros + "{negative}\n" + zeros.lines()[2..].join("\n"), 4096) is none
 }
 
 test "a run of zero bytes isn't taken for a shape that hasn't been learned" {

@@ -68,6 +68,12 @@ test "a bad number is quoted" {
   expect complaint("credit a $5 per adult").starts_with("1: \"$5\" isn't an amount")
 }
 
+test "a rule's numbers are plain digits, with one before any point" {
+  number = each(".5", "-.0", "1e1", "1E+01")
+  line = each("bracket a {number}% above 0", "bracket a 1% above {number}", "credit a {number} per adult")
+  expect complaint(line).starts_with("1: \"{number}")
+}
+
 test "a relief with missing or extra words is refused" {
   line = each(
     "credit",
