@@ -27,6 +27,7 @@ None.
 - A row with a weight of zero is left out, and the report counts it. A sample with no weight at all
   is refused.
 - A household file that changes while it's being read is read again, whole.
+- Zero is read as zero whatever its sign or exponent, as in `-0e999999999`.
 - Counts of real households are rounded for display, so they may not add up as the dollars do.
 - One file can't have two brackets at the same threshold. If a partly introduced proposal does, the
   higher rate applies.

@@ -43,6 +43,9 @@ A CSV file with these four columns, in any order. Other columns are ignored.
 | `income` | Dollars before tax, to the cent, up to a trillion. It may be negative |
 | `adults`, `children` | Whole numbers up to 255 |
 
+A number may begin with its point, or have an exponent, as in `.5` and `1e+05`. Its exact value has
+to fit its column, and is never rounded, so `1.23456e3` is an income, but `1e-05` isn't a weight.
+
 ## Rules
 
 Each of the two files is a complete set of rules, with one provision on each line. A provision that
@@ -61,7 +64,7 @@ comment. A file of only comments, such as `# no tax`, means no tax. A blank one 
 
 Allowances and credits are `per household`, `per adult` or `per child`. `less 5% above 150000` takes
 5% of the income above $150,000, before allowances, off the household's whole amount. Rates have up
-to two decimal places.
+to two decimal places. Numbers here have no exponent, and have a digit before any point.
 
 Three things are rounded to a cent, with halves going away from zero: each phase-out, a household's
 tax from the brackets, and its final tax times its weight. The rest is exact addition.
@@ -89,7 +92,7 @@ Other input gets the same answers, more slowly or in more memory.
 - If the start of the file is a poor guide to the rest, as when it's sorted by income, the file is
   read twice more.
 - If a tenth starts among many equal or negative incomes, those households are all kept in memory.
-- A line of over 64 bytes, or with anything but ASCII, is read a byte at a time.
+- A line of over 64 bytes, or with an exponent or anything but ASCII, is read a byte at a time.
 - A pipe is read into memory whole. So is a file that needs the full CSV reader, for a mistake,
   quotes or spaces around its numbers, or a quote or a line break inside a cell.
 - A household is kept in memory and worked out by itself if its income is beyond $21 million, its

@@ -92,7 +92,7 @@ const incomes: List<Text> = [
 ]
 
 const weights: List<Text> = [
-  "#.####", "#", "0", "##.##", "#####.####", "######.#", "#.####0", "0.0", ".####", "#.#e#",
+  "#.####", "#", "0", "##.##", "#####.####", "######.#", "#.####0", "0.0", ".####", ".#e#",
   "##e-04",
 ]
 

@@ -1,5 +1,6 @@
 // Reads the usual kind of row: one on each line, with bare numbers. It gives up on anything else,
 // valid or not, and leaves the file to the full CSV reader.
+import hint
 import ./household { Household }
 import ./rows { Rows }
 import ./sample_file { Column }
@@ -15,10 +16,7 @@ pub fn read_line(bytes: [u8], start: Size, columns: [Column?], edit rows: Rows) 
     if at > 0 and not cursor.skip(',') { return none }
     match column {
       some(:weight) => row.weight = try Weight.of(try cursor.number(Column.weight.places))
-      some(:income) => {
-        sign = if cursor.skip('-') { -1 } else { 1 }
-        row.income = try Income.of(sign * try cursor.number(Column.income.places))
-      }
+      some(:income) => row.income = try Income.of(try cursor.number(Column.income.places))
       some(:adults) => row.adults = try u8.of(try cursor.number(Column.adults.places))
       some(:children) => row.children = try u8.of(try cursor.number(Column.children.places))
       none => if not cursor.skip_cell() { return none }
@@ -30,7 +28,7 @@ pub fn read_line(bytes: [u8], start: Size, columns: [Column?], edit rows: Rows) 
   cursor.at
 }
 
-// Returns where the cell at `start` ends, in a line that `read_line` has accepted.
+// Returns where the cell at `start` ends. It doesn't check that the cell is valid.
 pub fn cell_end(line: [u8], start: Size) -> Size {
   var cursor = Cursor { bytes: line, at: start }
   _ = cursor.skip_cell()
@@ -72,11 +70,26 @@ inline fn Cursor.digit(edit self) -> Int? {
   Int(byte - '0')
 }
 
-// Reads a decimal as a count of its `places`th decimal place. It stops before any further digit
-// that isn't zero, where the caller then finds no comma.
+// Reads a cell as a count of its `places`th decimal place.
 inline fn Cursor.number(edit self, places: Size) -> Int? {
   require places <= 4
 
+  start = @at
+  if @plain_number(places) is some(count) and @bytes.get(@at) is some(',' | '\r' | '\n') {
+    return count
+  }
+
+  hint.cold_path()
+  @at = cell_end(@bytes, start)
+  units.parse_scientific(@bytes[start..@at], places)
+}
+
+// A quicker way to read the usual form. It stops before an exponent, or any further digit that
+// isn't zero.
+inline fn Cursor.plain_number(edit self, places: Size) -> Int? {
+  require places <= 4
+
+  sign = if @skip('-') { -1 } else { 1 }
   var count = try @digit()
   while @digit() is some(digit) {
     if count > units.max_cents / 100 { return none }
@@ -89,5 +102,5 @@ inline fn Cursor.number(edit self, places: Size) -> Int? {
   }
 
   while has_point and @skip('0') {}
-  count
+  sign * count
 }

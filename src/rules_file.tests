@@ -70,7 +70,11 @@ test "a bad number is quoted" {
 
 test "a rule's numbers are plain digits, with one before any point" {
   number = each(".5", "-.0", "1e1", "1E+01")
-  line = each("bracket a {number}% above 0", "bracket a 1% above {number}", "credit a {number} per adult")
+  line = each(
+    "bracket a {number}% above 0",
+    "bracket a 1% above {number}",
+    "credit a {number} per adult",
+  )
   expect complaint(line).starts_with("1: \"{number}")
 }
 

@@ -46,7 +46,8 @@ fn pick_for(column: Column, place: Int) -> Size? {
 }
 
 // The line has to be one that `quick_rows` has read as a household, with its line feed. Returns
-// none if it's too long, isn't ASCII or has a digit that there's no place for.
+// none if it's too long, isn't ASCII, or has an exponent, or a digit or a sign that there's no
+// place for.
 fn Shape.of(line: [u8], columns: [Column?]) -> Shape? {
   if line.size > line_size or not line.is_ascii() { return none }
 
@@ -62,9 +63,9 @@ fn Shape.of(line: [u8], columns: [Column?]) -> Shape? {
       for k in at..end {
         if line[k] == '.' { continue }
         place -= 1
-        if line[k] == '-' {
+        if line[k] == '-' and known == :income {
           shape.picks[income_sign] = u8(k)
-        } else if pick_for(known, place) is some(pick) {
+        } else if line[k].is_digit() and pick_for(known, place) is some(pick) {
           (shape.least[k], shape.spans[k], shape.picks[pick]) = ('0', 9, u8(k))
         } else if line[k] != '0' {
           return none

@@ -32,30 +32,56 @@ pub fn rounded(ten_thousandths: i128) -> i128 {
   (ten_thousandths + if ten_thousandths < 0 { -one / 2 } else { one / 2 }) / one
 }
 
-// Reads a decimal such as "-12.5" as a count of its `places`th decimal place. It never rounds, so
-// any further digits have to be zeros.
-fn parse_fixed(text: [u8], places: Size) -> Int? {
+// Reads a decimal such as "-12.5" or ".5", times ten to the power of `places`. It never rounds, so
+// that has to be a whole number.
+fn parse_fixed(text: [u8], places: Int) -> Int? {
   unsigned = text.strip_prefix("-") else text
-  (whole, fraction) = unsigned.cut('.')
-  var count = try whole.parse_digits(10)
-  digits = fraction else []
-  for place in 0..max(places, digits.size) {
-    digit = if place < digits.size { try digits[place].to_digit(10) } else { 0 }
-    if place < places {
+  (whole, after_point) = unsigned.cut('.')
+  fraction = after_point else []
+  (size, kept) = (whole.size + fraction.size, whole.size + places)
+  if size == 0 { return none }
+
+  var count = 0
+  for at in 0..size {
+    byte = if at < whole.size { whole[at] } else { fraction[at - whole.size] }
+    digit = try byte.to_digit(10)
+    if at < kept {
       count = try (try count.checked_mul(10)).checked_add(digit)
     } else if digit != 0 {
       return none
     }
   }
 
+  if count == 0 { return 0 }
+  for _ in size..kept { count = try count.checked_mul(10) }
   if unsigned.size < text.size { -count } else { count }
 }
 
-pub fn parse_cents(dollars: [u8]) -> Cents? { Cents.of(try parse_fixed(dollars, 2)) }
-pub fn parse_income(dollars: [u8]) -> Income? { Income.of(try parse_fixed(dollars, 2)) }
-pub fn parse_weight(households: [u8]) -> Weight? { Weight.of(try parse_fixed(households, 4)) }
-pub fn parse_people(count: [u8]) -> u8? { u8.of(try parse_fixed(count, 0)) }
+const exponent_letters = ascii_set("eE")
+
+// Reads a number in a household file, which may have an exponent, as a count of its `places`th
+// decimal place.
+pub fn parse_scientific(text: [u8], places: Size) -> Int? {
+  at = text.find_in(exponent_letters) else return parse_fixed(text, places)
+  exponent = text[at + 1..]
+  digits = if exponent.first() is some('+' | '-') { exponent[1..] } else { exponent }
+
+  // No text has enough digits to offset an exponent that's clamped, so that changes no answer.
+  power = try digits.parse_size_clamped()
+  parse_fixed(text[..at], if exponent[0] == '-' { places - power } else { places + power })
+}
+
+pub fn parse_income(dollars: [u8]) -> Income? { Income.of(try parse_scientific(dollars, 2)) }
+pub fn parse_weight(households: [u8]) -> Weight? { Weight.of(try parse_scientific(households, 4)) }
+pub fn parse_people(count: [u8]) -> u8? { u8.of(try parse_scientific(count, 0)) }
+
+// A number in a rules file has no exponent, and has a digit before any point.
+fn parse_hundredths(text: [u8]) -> Int? {
+  if text.starts_with(".") or text.starts_with("-.") { none } else { parse_fixed(text, 2) }
+}
+
+pub fn parse_cents(dollars: [u8]) -> Cents? { Cents.of(try parse_hundredths(dollars)) }
 
 pub fn parse_rate(percentage: [u8]) -> Rate? {
-  Rate.of(try parse_fixed(try percentage.strip_suffix("%"), 2))
+  Rate.of(try parse_hundredths(try percentage.strip_suffix("%")))
 }

@@ -22,13 +22,14 @@ test parse_income {
 }
 
 test "what isn't an exact amount is refused" {
-  text = each("", "-", ".", "12.345", "1,000", "$5", "1e3", "--1", "1.-5", "1.2.3", "NA", " 1")
+  text = each("", "-", ".", "12.345", "1,000", "$5", "1e-3", "--1", "1.-5", "1.2.3", "NA", " 1")
   expect parse_income(text) is none
 }
 
 test parse_cents {
   "4000"  => 400_000
   "-0.01" => none
+  "1e3"   => none
 }
 
 test parse_weight {
