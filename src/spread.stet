@@ -1,0 +1,62 @@
+// How evenly a figure is spread over the sample households.
+//
+// The sums are exact, so a mark never depends on the order of the rows or the number of cores.
+import big
+
+const half_base: i128 = 1 << 63
+const base: i128 = 1 << 126
+
+// A sum of squares, which can be too large for an i128.
+pub type Squares { high: i128 = 0, low: i128 = 0 } where high >= 0 and 0 <= low < base
+
+pub spec fn Squares.value(self) -> Int { @high * base + @low }
+
+pub fn Squares.zero() -> Squares { Squares {} }
+
+pub fn Squares.of(amount: i128) -> Squares {
+  claim result.value() == amount * amount
+
+  (high, low) = (amount.abs() / half_base, amount.abs() % half_base)
+  cross = 2 * high * low
+  Squares { high: high * high, low: low * low }.plus(Squares {
+    high: cross / half_base,
+    low: cross % half_base * half_base,
+  })
+}
+
+pub fn Squares.plus(self, other: Squares) -> Squares {
+  claim result.value() == @value() + other.value()
+
+  low = @low + other.low
+  Squares { high: @high + other.high + low / base, low: low % base }
+}
+
+fn Squares.to_big(self) -> big.Integer {
+  claim result.value() == @value()
+
+  big.Integer.from_i128(@high).mul(big.Integer.from_i128(base)).add(big.Integer.from_i128(@low))
+}
+
+// The sum of each household's amount in a figure, without its sign, and the sum of their squares.
+pub data Spread { sum: i128 = 0, squares: Squares = Squares.zero() }
+
+pub fn Spread.of(amount: i128) -> Spread {
+  Spread { sum: amount.abs(), squares: Squares.of(amount) }
+}
+
+pub fn Spread.plus(self, other: Spread) -> Spread {
+  Spread { sum: @sum + other.sum, squares: @squares.plus(other.squares) }
+}
+
+// The square of the sum over the sum of the squares, to the nearest whole number. There's none if
+// all the amounts are zero.
+pub fn Spread.effective_sample(self) -> Int? {
+  claim (result is none) == (@squares.value() == 0)
+  claim if result is some(sample) {
+    (2 * sample - 1) * @squares.value() <= 2 * @sum * @sum < (2 * sample + 1) * @squares.value()
+  }
+
+  (sum, squares) = (big.Integer.from_i128(@sum), @squares.to_big())
+  sample = try sum.mul(sum).div_rounded(squares, :half_up)
+  sample.to_int() else panic("it's at most the number of households")
+}
