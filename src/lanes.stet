@@ -11,6 +11,7 @@ import ./formula {
   zero_column,
 }
 import ./household { Household }
+import ./spread { Spread, Squares }
 import ./tally { Shift, Side, Tally }
 import ./tax { Law }
 import ./units { nearest, one }
@@ -49,7 +50,7 @@ pub type Workspace {
 
 pub fn Workspace.new() -> Workspace { Workspace {} }
 
-data Block { sample: Size, weight: Int, heaviest: Int, lowest_income: i32 }
+data Block { sample: Size, weight: Int, weight_squares: Squares, heaviest: Int, lowest_income: i32 }
 
 // The class of households and the laws that a formula was made for.
 pub spec data Job { class: Class, laws: List<Law> }
@@ -193,7 +194,13 @@ simd fn Workspace.unpack(edit self, entries: [Entry], sample: Size, start: i32) 
   var lowest_income = lowest[0], most = heaviest[0]
   for k in 0..lanes { lowest_income = min(lowest_income, lowest[k]) }
   for k in 0..lanes { most = max(most, heaviest[k]) }
-  Block { sample, weight: total.sum(), heaviest: most, lowest_income }
+  Block {
+    sample,
+    weight: total.sum(),
+    weight_squares: spread_of(@weights, @rows).squares,
+    heaviest: most,
+    lowest_income,
+  }
 }
 
 simd fn fill_ramps(ramps: [Ramp], rows: RowCount, edit columns: [Column]) {
@@ -296,22 +303,24 @@ inline fn Workspace.compare(
       @takes_shortcut(block, from, to, cut + most, shift.winners.largest)
     }
 
-    block.join(edit shift.winners, cost)
+    block.join(edit shift.winners, cost, @gain_squares(from, to))
   } else if cut + most < 0 and block.is_within(-(cut + least), shift.losers.largest) {
     proof if is_ready {
       @takes_shortcut(block, to, from, -(cut + least), shift.losers.largest)
     }
 
-    block.join(edit shift.losers, -cost)
+    block.join(edit shift.losers, -cost, @gain_squares(to, from))
   } else {
     shift = shift.plus(@full_shift(from, to, cost))
   }
 }
 
-inline fn Block.join(self, edit side: Side, cents: Int) {
+inline fn Block.join(self, edit side: Side, cents: Int, cent_squares: Squares) {
   side.sample += @sample
   side.weight += @weight
   side.cents += cents
+  side.weight_squares = side.weight_squares.plus(@weight_squares)
+  side.cent_squares = side.cent_squares.plus(cent_squares)
 }
 
 // Whether no household's weighted change can exceed `largest`, if none's own exceeds `change`. The
@@ -390,13 +399,83 @@ simd fn Workspace.full_shift(self, from: Amount, to: Amount, cost: Int) -> Shift
 
   won = sum_of(gains)
   Shift {
-    winners: side_of(sum_of(winners), won, most_of(most)),
-    losers: side_of(sum_of(losers), won - cost, -least_of(least)),
+    winners: @side(from, to, sum_of(winners), won, most_of(most)),
+    losers: @side(to, from, sum_of(losers), won - cost, -least_of(least)),
   }
 }
 
-inline fn side_of(marked_weight: Int, cents: Int, largest: Int) -> Side {
-  Side { sample: marked_weight / mark, weight: marked_weight % mark, cents, largest }
+// Those who win by going from one tax to the other.
+inline fn Workspace.side(
+  self,
+  from: Amount,
+  to: Amount,
+  marked_weight: Int,
+  cents: Int,
+  largest: Int,
+) -> Side {
+  if marked_weight == 0 { return Side {} }
+
+  Side {
+    sample: marked_weight / mark,
+    weight: marked_weight % mark,
+    cents,
+    largest,
+    weight_squares: @winner_weight_squares(from, to),
+    cent_squares: @gain_squares(from, to),
+  }
+}
+
+inline fn Workspace.owed(self, tax: Amount, row: Size, k: Size) -> F64 {
+  require row < @rows, k < lanes
+
+  F64(tax.start) + @columns[tax.column][row][k]
+}
+
+simd fn Workspace.winner_weight_squares(self, from: Amount, to: Amount) -> Squares {
+  var weights = zeros
+  fill(@rows, edit weights, (row, k) => {
+    if @owed(to, row, k) < @owed(from, row, k) { @weights[row][k] } else { 0.0 }
+  })
+
+  spread_of(weights, @rows).squares
+}
+
+simd fn Workspace.gain_squares(self, from: Amount, to: Amount) -> Squares {
+  var gains = zeros
+  fill(@rows, edit gains, (row, k) => {
+    greater(@weigh(@owed(from, row, k), row, k) - @weigh(@owed(to, row, k), row, k), 0.0)
+  })
+
+  spread_of(gains, @rows).squares
+}
+
+// A square is too large for a lane, so each amount is split into the nearest multiple of this and
+// the rest. Then a block's products of those parts are all exact.
+const split = 1 << 25
+
+// The half keeps every quotient further from a whole number than a float's error can take it.
+inline fn split_amount(amount: F64) -> (F64, F64) {
+  high = amount.mul_add(1.0 / F64(split), 0.5 + 0.5 / F64(split)).floor()
+  (high, high.mul_add(-F64(split), amount))
+}
+
+simd fn spread_of(amounts: Column, rows: RowCount) -> Spread {
+  var sums: Row = [0.0; lanes], highs: Row = [0.0; lanes]
+  var crosses: Row = [0.0; lanes], lows: Row = [0.0; lanes]
+  for row in 0..rows {
+    for k in 0..lanes {
+      (high, low) = split_amount(amounts[row][k])
+      sums[k] += amounts[row][k]
+      highs[k] = high.mul_add(high, highs[k])
+      crosses[k] = high.mul_add(low, crosses[k])
+      lows[k] = low.mul_add(low, lows[k])
+    }
+  }
+
+  // The lows may be too large to add up as floats.
+  var squares = (i128(sum_of(highs)) * split + 2 * sum_of(crosses)) * split
+  for lane in lows { squares += whole_number(lane) }
+  Spread { sum: sum_of(sums), squares: Squares.totaling(squares) }
 }
 
 // Each of these is one instruction, which `min` and `max` aren't, since they allow for NaN.

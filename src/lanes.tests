@@ -100,3 +100,19 @@ test "a tax that turns into a refund can gain a cent from each rounding" {
   laws = [law("bracket a 100% above 0"), law("credit b 0.01 per household refundable")]
   expect check_block([Entry { income: 1, weight: 5000 }], any_couple, laws)
 }
+
+test "squares are exact on both sides of a split, up to the most that a block can gain" {
+  count = each(1, 2, lanes + 1, block_size)
+  largest = 2 * max_weighted_cents / count
+  for middle in [split / 2, split, 3 * split / 2, largest / split * split - split / 2, largest] {
+    for amount in middle - 2..=middle + 2 {
+      var column = zeros, plain = Spread {}
+      for at in 0..count {
+        column[at / lanes][at % lanes] = F64(amount)
+        plain = plain.plus(Spread.of(amount))
+      }
+
+      expect spread_of(column, count.ceil_div(lanes)) == plain
+    }
+  }
+}

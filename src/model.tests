@@ -1,6 +1,7 @@
 // A slow and obvious scorekeeper, written from the description of the rules. It shares the
-// program's records, and none of its functions.
+// program's records, and none of its functions but the arithmetic of Squares.
 import ./household { Household }
+import ./spread { Squares }
 import ./tally { Shift, Side, Tally }
 import ./tax { Bracket, Provision, Relief }
 
@@ -78,6 +79,8 @@ fn count_in(edit side: Side, household: Household, cents: i128) {
   side.weight += household.weight
   side.cents += cents
   if cents > side.largest { side.largest = cents }
+  side.weight_squares = side.weight_squares.plus(Squares.of(household.weight))
+  side.cent_squares = side.cent_squares.plus(Squares.of(cents))
 }
 
 fn record(edit shift: Shift, household: Household, before: i128, after: i128) {

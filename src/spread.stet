@@ -13,6 +13,14 @@ pub spec fn Squares.value(self) -> Int { @high * base + @low }
 
 pub fn Squares.zero() -> Squares { Squares {} }
 
+// For squares that have already been added up.
+pub fn Squares.totaling(total: i128) -> Squares {
+  require 0 <= total < base
+  claim result.value() == total
+
+  Squares { low: total }
+}
+
 pub fn Squares.of(amount: i128) -> Squares {
   claim result.value() == amount * amount
 

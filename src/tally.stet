@@ -4,6 +4,7 @@
 // so totals agree however the households are grouped.
 import ./expected { is_shift_with }
 import ./household { Household }
+import ./spread { Spread, Squares }
 import ./tax { Law }
 import ./units
 
@@ -13,10 +14,19 @@ pub data Side {
   weight: i128 = 0,
   cents: i128 = 0,    // their weighted gains or losses, which are never negative
   largest: i128 = 0,  // the most of `cents` that comes from one sample household
+  weight_squares: Squares = Squares.zero(),
+  cent_squares: Squares = Squares.zero(),
 } where largest >= 0
 
 fn Side.of(household: Household, cents: i128) -> Side {
-  Side { sample: 1, weight: household.weight, cents, largest: cents }
+  Side {
+    sample: 1,
+    weight: household.weight,
+    cents,
+    largest: cents,
+    weight_squares: Squares.of(household.weight),
+    cent_squares: Squares.of(cents),
+  }
 }
 
 pub fn Side.plus(self, other: Side) -> Side {
@@ -25,6 +35,8 @@ pub fn Side.plus(self, other: Side) -> Side {
     weight: @weight + other.weight,
     cents: @cents + other.cents,
     largest: max(@largest, other.largest),
+    weight_squares: @weight_squares.plus(other.weight_squares),
+    cent_squares: @cent_squares.plus(other.cent_squares),
   }
 }
 

@@ -14,6 +14,10 @@ const parent = Household { income: 100_000, weight: 20_000, adults: 1, children:
 const single = Household { income: 300_000, weight: 5000, adults: 1, children: 0 }
 const penniless = Household { income: 0, weight: 10_000, adults: 1, children: 0 }
 
+fn with_squares(side: Side, weights: i128, cents: i128) -> Side {
+  Side { ..side, weight_squares: Squares.totaling(weights), cent_squares: Squares.totaling(cents) }
+}
+
 test "a worked example" {
   tally = plain_tally([parent, single, penniless], laws())
   expect (tally.sample, tally.weight) == (3, 35_000)
@@ -21,13 +25,33 @@ test "a worked example" {
   expect tally.contributions() == [-35_000, 100_000]
   expect tally.cost() == 65_000
   expect tally.steps == [
-    Shift { losers: Side { sample: 2, weight: 25_000, cents: 35_000, largest: 20_000 } },
-    Shift { winners: Side { sample: 1, weight: 20_000, cents: 100_000, largest: 100_000 } },
+    Shift {
+      losers: with_squares(
+        Side { sample: 2, weight: 25_000, cents: 35_000, largest: 20_000 },
+        425_000_000,
+        625_000_000,
+      ),
+    },
+    Shift {
+      winners: with_squares(
+        Side { sample: 1, weight: 20_000, cents: 100_000, largest: 100_000 },
+        400_000_000,
+        10_000_000_000,
+      ),
+    },
   ]
 
   expect tally.overall == Shift {
-    winners: Side { sample: 1, weight: 20_000, cents: 80_000, largest: 80_000 },
-    losers: Side { sample: 1, weight: 5000, cents: 15_000, largest: 15_000 },
+    winners: with_squares(
+      Side { sample: 1, weight: 20_000, cents: 80_000, largest: 80_000 },
+      400_000_000,
+      6_400_000_000,
+    ),
+    losers: with_squares(
+      Side { sample: 1, weight: 5000, cents: 15_000, largest: 15_000 },
+      25_000_000,
+      225_000_000,
+    ),
   }
 }
 
