@@ -154,6 +154,7 @@ inline fn Workspace.add_totals(self, block: Block, taxes: [Amount], edit tally: 
 
   tally.sample += block.sample
   tally.weight += block.weight
+  tally.add_spreads(block.weight_squares, @tax_spread(first), @tax_spread(latest))
 }
 
 simd fn Workspace.unpack(edit self, entries: [Entry], sample: Size, start: i32) -> Block {
@@ -429,6 +430,12 @@ inline fn Workspace.owed(self, tax: Amount, row: Size, k: Size) -> F64 {
   require row < @rows, k < lanes
 
   F64(tax.start) + @columns[tax.column][row][k]
+}
+
+simd fn Workspace.tax_spread(self, tax: Amount) -> Spread {
+  var sizes = zeros
+  fill(@rows, edit sizes, (row, k) => (@weigh(@owed(tax, row, k), row, k) - rounder).abs())
+  spread_of(sizes, @rows)
 }
 
 simd fn Workspace.winner_weight_squares(self, from: Amount, to: Amount) -> Squares {

@@ -1,7 +1,7 @@
 // A slow and obvious scorekeeper, written from the description of the rules. It shares the
 // program's records, and none of its functions but the arithmetic of Squares.
 import ./household { Household }
-import ./spread { Squares }
+import ./spread { Spread, Squares }
 import ./tally { Shift, Side, Tally }
 import ./tax { Bracket, Provision, Relief }
 
@@ -89,9 +89,15 @@ fn record(edit shift: Shift, household: Household, before: i128, after: i128) {
   if after > before { count_in(edit shift.losers, household, change) }
 }
 
+fn add_amount(edit spread: Spread, amount: i128) {
+  spread.sum += amount.abs()
+  spread.squares = spread.squares.plus(Squares.of(amount))
+}
+
 pub fn tally_of(households: [Household], stages: [List<Provision>]) -> Tally {
   var weight: i128 = 0, revenues = List.filled(stages.size, i128(0))
   var steps = List.filled(stages.size - 1, Shift {}), overall = Shift {}
+  var weights = Spread {}, current_taxes = Spread {}, proposed_taxes = Spread {}
   for household in households {
     weight += household.weight
     taxes = stages.map(rules => tax_under(rules, household))
@@ -101,7 +107,19 @@ pub fn tally_of(households: [Household], stages: [List<Provision>]) -> Tally {
     }
 
     record(edit overall, household, taxes[0], taxes[taxes.size - 1])
+    add_amount(edit weights, household.weight)
+    add_amount(edit current_taxes, nearest(taxes[0] * household.weight))
+    add_amount(edit proposed_taxes, nearest(taxes[taxes.size - 1] * household.weight))
   }
 
-  Tally { sample: households.size, weight, revenues, steps, overall }
+  Tally {
+    sample: households.size,
+    weight,
+    revenues,
+    steps,
+    overall,
+    weight_squares: weights.squares,
+    current_taxes,
+    proposed_taxes,
+  }
 }

@@ -56,6 +56,12 @@ pub fn Spread.plus(self, other: Spread) -> Spread {
   Spread { sum: @sum + other.sum, squares: @squares.plus(other.squares) }
 }
 
+pub fn Spread.among(amounts: [i128]) -> Spread {
+  var spread = Spread {}
+  for amount in amounts { spread = spread.plus(Spread.of(amount)) }
+  spread
+}
+
 // The square of the sum over the sum of the squares, to the nearest whole number. There's none if
 // all the amounts are zero.
 pub fn Spread.effective_sample(self) -> Int? {

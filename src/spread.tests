@@ -1,10 +1,4 @@
-fn spread_of(amounts: [i128]) -> Spread {
-  var spread = Spread {}
-  for amount in amounts { spread = spread.plus(Spread.of(amount)) }
-  spread
-}
-
-fn effective_sample_of(amounts: [i128]) -> Int? { spread_of(amounts).effective_sample() }
+fn effective_sample_of(amounts: [i128]) -> Int? { Spread.among(amounts).effective_sample() }
 
 test effective_sample_of {
   []              => none
@@ -29,5 +23,5 @@ test "squares are exact" (factors: List<(Int, i32)>) {
     expected = expected.add(amount.mul(amount))
   }
 
-  expect spread_of(amounts).squares.to_big() == expected
+  expect Spread.among(amounts).squares.to_big() == expected
 }

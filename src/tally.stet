@@ -59,6 +59,9 @@ pub data Tally {
   revenues: List<i128>,  // under each law in turn
   steps: List<Shift>,    // from each law to the next
   overall: Shift,        // from the first law to the last
+  weight_squares: Squares = Squares.zero(),
+  current_taxes: Spread = Spread {},   // the weighted taxes under the first law
+  proposed_taxes: Spread = Spread {},  // and under the last
 } where revenues.size == steps.size + 1
 
 // Every cent of a cost is some household's gain or loss, for each step and overall. With no steps,
@@ -106,6 +109,9 @@ pub fn Tally.plus(self, other: Tally) -> Tally {
     revenues: List.filled_by(@revenues.size, at => @revenues[at] + other.revenues[at]),
     steps: List.filled_by(@steps.size, at => @steps[at].plus(other.steps[at])),
     overall: @overall.plus(other.overall),
+    weight_squares: @weight_squares.plus(other.weight_squares),
+    current_taxes: @current_taxes.plus(other.current_taxes),
+    proposed_taxes: @proposed_taxes.plus(other.proposed_taxes),
   }
 }
 
@@ -159,6 +165,18 @@ pub fn Tally.add_household(edit self, household: Household, laws: [Law]) {
   @overall.record(household, first, latest)
   @sample += 1
   @weight += household.weight
+  @add_spreads(Squares.of(household.weight), Spread.of(first.weighted), Spread.of(latest.weighted))
+}
+
+pub inline fn Tally.add_spreads(
+  edit self,
+  weight_squares: Squares,
+  current: Spread,
+  proposed: Spread,
+) {
+  @weight_squares = @weight_squares.plus(weight_squares)
+  @current_taxes = @current_taxes.plus(current)
+  @proposed_taxes = @proposed_taxes.plus(proposed)
 }
 
 // Partway through adding some households, whose revenue under the law at `step` has just gone in.
@@ -221,7 +239,14 @@ pub fn plain_tally(households: [Household], laws: [Law]) -> Tally {
     revenues: laws.map(law => revenue(households, law)),
     steps: List.filled_by(laws.size - 1, at => compare(households, laws[at], laws[at + 1])),
     overall: compare(households, laws[0], laws[laws.size - 1]),
+    weight_squares: Spread.among(households.map(household => i128(household.weight))).squares,
+    current_taxes: tax_spread(households, laws[0]),
+    proposed_taxes: tax_spread(households, laws[laws.size - 1]),
   }
+}
+
+fn tax_spread(households: [Household], law: Law) -> Spread {
+  Spread.among(households.map(household => weighted(law.tax(household), household)))
 }
 
 fn weighted(cents: i128, household: Household) -> i128 { units.rounded(cents * household.weight) }
