@@ -84,6 +84,73 @@ test "a dollar more from everyone doesn't hide that three households pay the res
   })
 }
 
+const reports = embed "../test/reports/"
+
+// Each row of the sample comes with the number of times that it's repeated.
+fn expect_report(name: Str, rows: [(Int, Str)], before: Str, after: Str, options: Str = "") {
+  (_, expected) = reports.first_where(report => report.0 == name) else panic("no such report")
+  with_tool(() => {
+    lines = rows.map(((count, row)) => "{row}\n".repeat(count))
+    write_file("rows", "weight,income,adults,children\n" + lines.join(""))
+    write_file("before", before)
+    write_file("after", after)
+    expect run_command("rows before after {options}")
+      == CommandResult { exit_code: 0, stdout: expected.utf8_lossy() }
+  })
+}
+
+const with_top_rate = "bracket basic 10% above 0\nbracket top 11% above 100000\n"
+
+test "a bracket is marked when three of its 102 losers pay 99% of it" with scenarios {
+  rows = [(1, "9000,20000,1,0"), (99, "10,101000,1,0"), (3, "10,3400000,1,0")]
+  expect_report("three_of_many_losers.txt", rows, current, with_top_rate)
+}
+
+test "a total is marked when three thin provisions are each a third of it" with scenarios {
+  rows = [
+    (3, "10,5000,1,0"),
+    (45, "10,20000,1,0"),
+    (3, "10,30000,1,1"),
+    (46, "10,50000,1,0"),
+    (3, "10,200000,1,0"),
+  ]
+  credits = """
+    credit basic 1 per household
+    credit low 1000 per adult less 100% above 5000 refundable
+    credit child 1000 per child
+    """
+
+  expect_report("three_thin_provisions.txt", rows, current + credits, with_top_rate)
+}
+
+test "a revenue is marked when only three households pay it" with scenarios {
+  rules = "bracket basic 10% above 10000\n"
+  expect_report("three_taxpayers.txt", [(97, "10,9000,1,0"), (3, "10,90000,1,0")], rules, rules)
+}
+
+test "counts, shares and averages are marked when one weight decides them" with scenarios {
+  rows = [(40, "1,30000,1,1"), (1, "1000,30000,1,0"), (40, "1,60000,1,1"), (1, "1000,60000,1,1")]
+  expect_report("heavy_weights.txt", rows, current, current + "credit child 100 per child\n")
+}
+
+test "an effective sample is rounded before it's compared with the minimum" with scenarios {
+  rows = [
+    (3, "1,20000,1,1"),
+    (1, "2,20000,1,1"),
+    (2, "1,50000,1,0"),
+    (1, "2,50000,1,0"),
+    (1, "3,50000,1,0"),
+  ]
+  (before, after) =
+    (current + "credit old 100 per household\n", current + "credit child 1100 per child\n")
+  expect_report("four_households.txt", rows, before, after, "--min-sample 4")
+}
+
+test "a sample from a statistics program is scored" with scenarios {
+  rows = [(1, ".5,1e+05,1,0"), (1, "1.5E3,-.25,2,0"), (1, "25e-4,1.23456e3,1e0,0")]
+  expect_report("scientific.txt", rows, "# no tax\n", current, "--min-sample 1")
+}
+
 test "identical rules produce no winners or losers" with scenarios {
   with_tool(() => {
     output = run_command("sample proposal proposal --min-sample 3").stdout
