@@ -78,47 +78,98 @@ fn Marker.cost(self, shift: Shift, parts: [Shift], if_unreached: Str) -> Text {
   if sides_of(shift, parts).any(((side, own)) => @hides_few(side, own, size)) { "*" } else { "." }
 }
 
+// Keeps a mark, or adds one if the households' amounts have too small an effective sample.
+fn Marker.or_weak(self, mark: Str, amounts: [i128]) -> Text {
+  if mark != "." { return mark }
+  (sum, squares) = (amounts.sum(amount => amount.abs()), amounts.sum(amount => amount * amount))
+  if (sum * sum).div_round(squares, :half_up) is some(sample) and sample < @least {
+    "*"
+  } else {
+    "."
+  }
+}
+
+fn changes_in(shifts: [Shift]) -> List<i128> {
+  shifts.map(shift => shift.winners.cents - shift.losers.cents)
+}
+
+// The marks on the winners' count and gains, and then on the losers'. `alone` has each household's
+// own shift.
+fn Marker.sides(
+  self,
+  shift: Shift,
+  parts: [Shift],
+  group: Tally,
+  alone: [Shift],
+) -> List<(Text, Text)> {
+  List.filled_by(2, at => {
+    ((side, own), (_, members)) = (sides_of(shift, parts)[at], sides_of(shift, alone)[at])
+    (
+      @or_weak(@count(side, group), members.map(member => member.weight)),
+      @or_weak(@amount(side, own, group), members.map(member => member.cents)),
+    )
+  })
+}
+
 test "every figure has the mark that it should" (seed: u64, count: u8) {
   var rng = random.new(seed)
   (current, proposal) = generate.rules(edit rng, 0)
-  plan = Plan.of(current, proposal)
-  score = Score.of(Tenths.of(generate.households(edit rng, count + 1, 0)), plan)
+  (plan, stages) = (Plan.of(current, proposal), model.stages(current, proposal))
+  tenths = Tenths.of(generate.households(edit rng, count + 1, 0))
+  score = Score.of(tenths, plan)
   marker = Marker { least: 1 + rng.below(1 << rng.below(7)) }
   text = Report { plan, score, min_sample: marker.least }.text()
   sections = text.split_text("\n\n").map(section => section.lines())
   [summary, provisions, revenues, winners, _] = sections else panic("a report has five sections")
 
-  total = score.total
+  // Each household's own tally, by tenth.
+  members = List.filled_by(10, tenth => {
+    tenths.members(tenth).map(household => model.tally_of([household], stages))
+  })
+
+  (total, everyone) = (score.total, members.flat_map(own => own))
   tallies = score.groups.map(tenth => tenth.tally) + [total]
   all_parts = tallies.flat_map(tally => [tally.overall] + tally.steps)
-  whole_cost =
-    marker.cost(total.overall, all_parts, if plan.changes.is_empty() { "." } else { "*" })
+  overall = everyone.map(own => own.overall)
+  whole_cost = marker.or_weak(
+    marker.cost(total.overall, all_parts, if plan.changes.is_empty() { "." } else { "*" }),
+    changes_in(overall),
+  )
+
   expect marks(summary[0], 1) == whole_cost
-  for at, (side, own) in sides_of(total.overall, all_parts) {
-    expect marks(summary[1 + at], 4)
-      == "{marker.count(side, total)}..{marker.amount(side, own, total)}"
+  for at, (number, amount) in marker.sides(total.overall, all_parts, total, overall) {
+    expect marks(summary[1 + at], 4) == "{number}..{amount}"
   }
 
   if not plan.changes.is_empty() {
     for at, shift in total.steps + [total.overall] {
-      counts = marker.count(shift.winners, total) + marker.count(shift.losers, total)
       parts = if at < total.steps.size { tallies.map(tally => tally.steps[at]) } else { all_parts }
-      expect marks(provisions[2 + at], 4) == "{marker.cost(shift, parts, "*")}{counts}."
+      alone = everyone.map(own => own.steps.get(at) else own.overall)
+      cost = marker.or_weak(marker.cost(shift, parts, "*"), changes_in(alone))
+      counts = marker.sides(shift, parts, total, alone).map(side => side.0).join("")
+      expect marks(provisions[2 + at], 4) == "{cost}{counts}."
     }
   }
 
   for at, group in tallies {
-    parts = if at == 10 { all_parts } else { group.steps }
+    (parts, own) = if at == 10 { (all_parts, everyone) } else { (group.steps, members[at]) }
+    (alone, weights) = (own.map(member => member.overall), own.map(member => member.weight))
     revenue = marker.revenue(group)
-    cost = if at == 10 { whole_cost } else { marker.cost(group.overall, parts, revenue) }
+    before = marker.or_weak(revenue, own.map(member => member.revenues[0]))
+    after = marker.or_weak(revenue, own.map(member => member.revenues[stages.size - 1]))
+    cost = if at == 10 {
+      whole_cost
+    } else {
+      marker.or_weak(marker.cost(group.overall, parts, revenue), changes_in(alone))
+    }
 
     // An empty tenth has a dash for its average and its shares.
-    average = if group.sample == 0 { "." } else { cost }
-    expect marks(revenues[2 + at], 6) == "..{revenue}{revenue}{cost}{average}"
+    average = if group.sample == 0 { "." } else { marker.or_weak(cost, weights) }
+    expect marks(revenues[2 + at], 6) == "..{before}{after}{cost}{average}"
 
-    sides = sides_of(group.overall, parts).map(((side, own)) => {
-      share = if group.sample == 0 { "." } else { marker.count(side, group) }
-      "{marker.count(side, group)}{share}.{marker.amount(side, own, group)}"
+    sides = marker.sides(group.overall, parts, group, alone).map(((number, amount)) => {
+      share = if group.sample == 0 { "." } else { marker.or_weak(number, weights) }
+      "{number}{share}.{amount}"
     })
 
     expect marks(winners[2 + at], 8) == sides.join("")
