@@ -24,11 +24,26 @@ The report begins like this, and [examples/report.txt](examples/report.txt) has 
 A negative cost raises money. Each provision is scored on top of those before it, so reordering the
 proposal's lines can change the contributions, but not their total. Two marks warn of weak results:
 
-- `*` The figure rests on fewer than 30 sample households. `--min-sample N` changes the 30.
+- `*` The figure rests on fewer than 30 sample households, or is as weak as if it did.
+  `--min-sample N` changes the 30.
 - `!` Leaving out one sample household would change this cost, gain or loss by more than half.
 
-A figure with no mark can still be weak, as when a few very large households are among many small
-ones in the same provision and tenth. [NOTES.md](NOTES.md) says what the marks miss.
+A figure with no other mark gets `*` if its *effective sample* is below 30. Take each sample
+household's amount in the figure, without its sign. The effective sample is the square of their sum,
+divided by the sum of their squares, to the nearest whole number. So 30 equal amounts give 30, and
+a few large ones among many small ones give little more than those few. If every amount is zero,
+this adds no mark.
+
+| Figure | Amounts |
+|-|-|
+| A revenue | Each household's weighted tax under that law |
+| A cost | Each household's change in weighted tax |
+| Gains, or losses | The winners' changes, or the losers' |
+| A count of winners or losers | Their weights |
+| A share or an average | It takes its count's or its cost's mark. With none, all its row's weights |
+
+Lowest incomes, and the sizes of the sample, the population and the tenths, are never marked.
+[NOTES.md](NOTES.md) has the other rules for marks.
 
 The exit code is 1 for a mistake in a file, 2 for a bad command line or a file that can't be read
 as UTF-8 text, and 3 if the report couldn't be written. A closed pipe ends it quietly, with 141.

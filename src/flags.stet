@@ -1,6 +1,7 @@
 // Decides which results rest on very few sample households.
 //
 // A figure's `parts` are the same figure for just one provision, one tenth, or both.
+import ./spread { Spread }
 import ./tally { Shift, Side }
 
 pub table Flag   | mark: Str {
@@ -10,32 +11,67 @@ pub table Flag   | mark: Str {
 
 pub type MinSample = Int where it >= 1
 
-// For a figure that all of a group's households go into, such as its revenue.
-pub fn of_group(group_sample: Int, min_sample: MinSample) -> Flag? {
+// This is each figure's last test, so it never replaces another flag.
+fn of_spread(amounts: Spread, min_sample: MinSample) -> Flag? {
+  claim result == if amounts.is_weak(min_sample) { :few_households } else { none }
+
+  if amounts.effective_sample() is some(sample) and sample < min_sample {
+    :few_households
+  } else {
+    none
+  }
+}
+
+fn of_group(group_sample: Int, min_sample: MinSample) -> Flag? {
   if group_sample < min_sample { :few_households } else { none }
 }
 
-// For the number of a group's winners or losers. Finding none rests on the whole group.
-pub fn of_count(side: Side, group_sample: Int, min_sample: MinSample) -> Flag? {
+pub fn of_revenue(taxes: Spread, group_sample: Int, min_sample: MinSample) -> Flag? {
+  claim (result == :few_households) == (group_sample < min_sample or taxes.is_weak(min_sample))
+
+  of_group(group_sample, min_sample) else of_spread(taxes, min_sample)
+}
+
+// For a count or a cost that's divided by its group's weight. `flag` is the undivided figure's.
+pub fn of_ratio(flag: Flag?, group_weights: Spread, min_sample: MinSample) -> Flag? {
+  claim if flag is not none { result == flag }
+  claim (result is none) == (flag is none and not group_weights.is_weak(min_sample))
+
+  flag else of_spread(group_weights, min_sample)
+}
+
+// For any figure about a group's winners or losers. Finding none rests on the whole group.
+fn of_side(side: Side, group_sample: Int, min_sample: MinSample) -> Flag? {
   claim (result is not none) == (0 < side.sample < min_sample or group_sample < min_sample)
 
   if is_thin(side, min_sample) { :few_households } else { of_group(group_sample, min_sample) }
 }
 
+// For the number of a group's winners or losers.
+pub fn of_count(side: Side, group_sample: Int, min_sample: MinSample) -> Flag? {
+  claim (result is not none)
+    == (0 < side.sample < min_sample
+      or group_sample < min_sample
+      or side.weights().is_weak(min_sample))
+
+  of_side(side, group_sample, min_sample) else of_spread(side.weights(), min_sample)
+}
+
 // For a group's gains or losses.
 pub fn of_amount(side: Side, parts: [Side], group_sample: Int, min_sample: MinSample) -> Flag? {
   claim (result is none)
-    == (of_count(side, group_sample, min_sample) is none
+    == (of_side(side, group_sample, min_sample) is none
+      and not side.changes().is_weak(min_sample)
       and 2 * side.largest <= side.cents
       and every part in parts { 2 * from_few(part, side, min_sample) <= side.cents })
 
-  if of_count(side, group_sample, min_sample) is some(flag) { return flag }
+  if of_side(side, group_sample, min_sample) is some(flag) { return flag }
   if 2 * side.largest > side.cents { return :one_household }
   for part in parts {
     if 2 * from_few(part, side, min_sample) > side.cents { return :few_households }
   }
 
-  none
+  of_spread(side.changes(), min_sample)
 }
 
 // For a group's gains less its losses.
@@ -62,7 +98,7 @@ pub fn of_cost(shift: Shift, parts: [Shift], group_sample: Int, min_sample: MinS
     }
   }
 
-  none
+  of_spread(shift.changes(), min_sample)
 }
 
 // For the whole cost of a provision or a proposal. One that reaches nobody in the sample may still
@@ -74,13 +110,16 @@ pub fn of_change(shift: Shift, parts: [Shift], min_sample: MinSample) -> Flag? {
   of_cost(shift, parts, shift.affected(), min_sample)
 }
 
-// Whether no one household, and no part's few winners or losers, come to over half of the cost.
+// Whether no one household, and no part's few winners or losers, come to over half of the cost,
+// and its effective sample is large enough.
 spec fn is_spread_out(shift: Shift, parts: [Shift], min_sample: MinSample) -> Bool {
   cost = shift.net().abs()
-  2 * max(shift.winners.largest, shift.losers.largest) <= cost and every part in parts {
-    2 * from_few(part.winners, shift.winners, min_sample) <= cost
-      and 2 * from_few(part.losers, shift.losers, min_sample) <= cost
-  }
+  not shift.changes().is_weak(min_sample)
+    and 2 * max(shift.winners.largest, shift.losers.largest) <= cost
+    and every part in parts {
+      2 * from_few(part.winners, shift.winners, min_sample) <= cost
+        and 2 * from_few(part.losers, shift.losers, min_sample) <= cost
+    }
 }
 
 fn is_thin(side: Side, min_sample: MinSample) -> Bool { 0 < side.sample < min_sample }

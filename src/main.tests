@@ -49,7 +49,7 @@ test "an example that was worked out by hand" with scenarios {
       "All 100 3 *$410,000.00 *$420,000.00 *-$10,000.00 *-$100.00",
       "4 *60 *100.0% 1 *$90,000.00 *0 *0.0% 0 *$0.00",
       "All *60 *60.0% 1 *$90,000.00 *10 *10.0% 1 *$100,000.00",
-      "* Rests on fewer than 30 sample households.",
+      "* Rests on fewer than 30 sample households, or is as weak as if it did.",
     ] {
       expect has_line(outcome.stdout, line)
     }
@@ -62,7 +62,7 @@ test "--min-sample says how few is too few" with scenarios {
     expect has_line(output, "1. top bracket added !-$100,000.00 0 10 1")
     expect has_line(output, "Losers: 10 households lose !$100,000.00.")
     expect has_line(output, "8 $50,000.00 30 1 $150,000.00 $150,000.00 $0.00 $0.00")
-    expect has_line(output, "* Rests on fewer than 1 sample household.")
+    expect has_line(output, "* Rests on fewer than 1 sample household, or is as weak as if it did.")
     expect run_command("sample current proposal --min-sample 0").exit_code == 2
   })
 }

@@ -130,16 +130,24 @@ fn Report.tenth_revenue_row(self, label: Str, group: Group) -> List<Text> {
 }
 
 fn Report.revenue_row(self, label: Str, lowest: Str, group: Tally, cost_flag: Flag?) -> List<Text> {
-  group_flag = flags.of_group(group.sample, @min_sample)
   [
     label,
     lowest,
     figures.households(group.weight),
     group.sample.with_commas(),
-    marked(dollars(group.current_revenue()), group_flag),
-    marked(dollars(group.proposed_revenue()), group_flag),
+    marked(
+      dollars(group.current_revenue()),
+      flags.of_revenue(group.current_taxes, group.sample, @min_sample),
+    ),
+    marked(
+      dollars(group.proposed_revenue()),
+      flags.of_revenue(group.proposed_taxes, group.sample, @min_sample),
+    ),
     marked(dollars(group.cost()), cost_flag),
-    marked(figures.average(group.cost(), group.weight), cost_flag),
+    marked(
+      figures.average(group.cost(), group.weight),
+      flags.of_ratio(cost_flag, group.weights(), @min_sample),
+    ),
   ]
 }
 
@@ -168,7 +176,7 @@ fn Report.side_cells(self, side: Side, parts: [Side], group: Tally) -> List<Text
     @side_count(side, group),
     marked(
       figures.share(side.weight, group.weight),
-      flags.of_count(side, group.sample, @min_sample),
+      flags.of_ratio(flags.of_count(side, group.sample, @min_sample), group.weights(), @min_sample),
     ),
     side.sample.with_commas(),
     @side_amount(side, parts, group),
@@ -176,7 +184,8 @@ fn Report.side_cells(self, side: Side, parts: [Side], group: Tally) -> List<Text
 }
 
 fn Report.legend(self) -> Text {
-  few = "Rests on fewer than {@min_sample.with_noun("sample household", "sample households")}."
+  least = @min_sample.with_noun("sample household", "sample households")
+  few = "Rests on fewer than {least}, or is as weak as if it did."
   one = "Leaving out one sample household would change this by more than half."
   "{Flag.few_households.mark} {few}\n{Flag.one_household.mark} {one}\n"
 }

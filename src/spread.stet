@@ -62,6 +62,11 @@ pub fn Spread.among(amounts: [i128]) -> Spread {
   spread
 }
 
+// Whether the effective sample is below the minimum, in exact arithmetic.
+pub spec fn Spread.is_weak(self, min_sample: Int) -> Bool {
+  2 * @sum * @sum < (2 * min_sample - 1) * @squares.value()
+}
+
 // The square of the sum over the sum of the squares, to the nearest whole number. There's none if
 // all the amounts are zero.
 pub fn Spread.effective_sample(self) -> Int? {

@@ -29,6 +29,9 @@ fn Side.of(household: Household, cents: i128) -> Side {
   }
 }
 
+pub fn Side.weights(self) -> Spread { Spread { sum: @weight, squares: @weight_squares } }
+pub fn Side.changes(self) -> Spread { Spread { sum: @cents, squares: @cent_squares } }
+
 pub fn Side.plus(self, other: Side) -> Side {
   Side {
     sample: @sample + other.sample,
@@ -45,6 +48,8 @@ pub data Shift { winners: Side = Side {}, losers: Side = Side {} }
 
 // The number of sample households whose tax changes.
 pub fn Shift.affected(self) -> Int { @winners.sample + @losers.sample }
+
+pub fn Shift.changes(self) -> Spread { @winners.changes().plus(@losers.changes()) }
 
 // Gains less losses.
 pub spec fn Shift.net(self) -> Int { @winners.cents - @losers.cents }
@@ -114,6 +119,8 @@ pub fn Tally.plus(self, other: Tally) -> Tally {
     proposed_taxes: @proposed_taxes.plus(other.proposed_taxes),
   }
 }
+
+pub fn Tally.weights(self) -> Spread { Spread { sum: @weight, squares: @weight_squares } }
 
 pub fn Tally.current_revenue(self) -> i128 { @revenues[0] }
 pub fn Tally.proposed_revenue(self) -> i128 { @revenues[@steps.size] }
