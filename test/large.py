@@ -87,6 +87,29 @@ def expected_totals(households):
     return contributions, revenues, sides
 
 
+def effective_sample(amounts):
+    total, squares = COPIES * sum(map(abs, amounts)), COPIES * sum(amount**2 for amount in amounts)
+    return (2 * total**2 + squares) // (2 * squares)
+
+
+def effective_samples(households):
+    """Gives the section, line and word of some figures for all households, and each one's sample."""
+    weights = [weight for weight, *_ in households]
+    before, after = ([tax(step, *rest) for _, *rest in households] for step in (0, STEPS))
+    paid_before, paid_after = ([nearest(t * w) for t, w in zip(taxes, weights)] for taxes in (before, after))
+    gains = [old - new for old, new in zip(paid_before, paid_after)]
+    figures = {
+        (0, 0, -1): gains,
+        (0, 1, 1): [w for w, old, new in zip(weights, before, after) if new < old],
+        (0, 1, -1): [gain for gain in gains if gain > 0],
+        (0, 2, 1): [w for w, old, new in zip(weights, before, after) if new > old],
+        (0, 2, -1): [gain for gain in gains if gain < 0],
+        (2, -1, -4): paid_before,
+        (2, -1, -3): paid_after,
+    }
+    return {place: effective_sample(amounts) for place, amounts in figures.items()}
+
+
 def cents_by_row(table):
     rows = [re.findall(r"-?\$[\d,.]+", line) for line in table.splitlines()[2:]]
     return [[int(re.sub(r"[$,.]", "", cell)) for cell in row] for row in rows]
@@ -110,6 +133,13 @@ assert f"The sample of {SAMPLE * COPIES:,} " in summary, report
 assert [row[0] for row in cents_by_row(provision_table)] == contributions, report
 assert [row[-4:-1] for row in cents_by_row(revenue_table)] == revenues, report
 assert cents_by_row(winners_table) == sides, report
+
+# A mark appears just when the minimum passes the figure's effective sample.
+for (section, line, word), sample in effective_samples(households).items():
+    for minimum in (sample, sample + 1):
+        text = subprocess.check_output([os.environ["PROGRAM"], *files, f"--min-sample={minimum}"], text=True)
+        figure = text.split("\n\n")[section].splitlines()[line].split()[word]
+        assert figure.startswith("*") == (minimum > sample), (figure, minimum, sample)
 
 # In order of income, the first pieces of the file are no guide to where the tenths start.
 ranked = sorted(zip(households, rows.splitlines(keepends=True)), key=lambda pair: pair[0][1])
