@@ -1,6 +1,7 @@
 // What each total has to be, in exact arithmetic and one household at a time. Only claims use this.
 import ./floats { is_fused }
 import ./household { Household }
+import ./spread { square }
 import ./tally { Shift, Side, Tally }
 import ./tax { Law }
 import ./tenths
@@ -31,7 +32,14 @@ pub spec fn Move.gain(self) -> Int {
 }
 
 // The same fields as a Side. Those who lose by a change are the winners from undoing it.
-pub spec data Winners { sample: Int = 0, weight: Int = 0, cents: Int = 0, largest: Int = 0 }
+pub spec data Winners {
+  sample: Int = 0,
+  weight: Int = 0,
+  cents: Int = 0,
+  largest: Int = 0,
+  weight_squares: Int = 0,
+  cent_squares: Int = 0,
+}
 
 pub spec fn Winners.among(all: [Move]) -> Winners {
   opaque
@@ -44,6 +52,8 @@ pub spec fn Winners.among(all: [Move]) -> Winners {
     weight: all.sum(move => if move.wins() { move.weight } else { 0 }),
     cents: all.sum(move => move.gain()),
     largest: largest_gain(all),
+    weight_squares: all.sum(move => if move.wins() { square(move.weight) } else { 0 }),
+    cent_squares: all.sum(move => square(move.gain())),
   }
 }
 
@@ -56,7 +66,14 @@ spec fn largest_gain(all: [Move]) -> Int {
 }
 
 pub spec fn Winners.of(side: Side) -> Winners {
-  Winners { sample: side.sample, weight: side.weight, cents: side.cents, largest: side.largest }
+  Winners {
+    sample: side.sample,
+    weight: side.weight,
+    cents: side.cents,
+    largest: side.largest,
+    weight_squares: side.weight_squares.value(),
+    cent_squares: side.cent_squares.value(),
+  }
 }
 
 pub spec fn Winners.plus(self, other: Winners) -> Winners {
@@ -65,6 +82,56 @@ pub spec fn Winners.plus(self, other: Winners) -> Winners {
     weight: @weight + other.weight,
     cents: @cents + other.cents,
     largest: max(@largest, other.largest),
+    weight_squares: @weight_squares + other.weight_squares,
+    cent_squares: @cent_squares + other.cent_squares,
+  }
+}
+
+// What a tally needs for the effective samples of its weight and its two revenues.
+pub spec data Spreads {
+  weight_squares: Int = 0,
+  current: Int = 0,
+  current_squares: Int = 0,
+  proposed: Int = 0,
+  proposed_squares: Int = 0,
+}
+
+// A household's weighted tax, without its sign.
+pub spec fn tax_size(household: Household, law: Law) -> Int {
+  nearest(law.owed(household) * household.weight).abs()
+}
+
+pub spec fn Spreads.among(households: [Household], current: Law, proposed: Law) -> Spreads {
+  opaque
+
+  claim if households.is_empty() { result == Spreads {} }
+
+  Spreads {
+    weight_squares: households.sum(household => square(household.weight)),
+    current: households.sum(household => tax_size(household, current)),
+    current_squares: households.sum(household => square(tax_size(household, current))),
+    proposed: households.sum(household => tax_size(household, proposed)),
+    proposed_squares: households.sum(household => square(tax_size(household, proposed))),
+  }
+}
+
+pub spec fn Spreads.of(tally: Tally) -> Spreads {
+  Spreads {
+    weight_squares: tally.weight_squares.value(),
+    current: tally.current_taxes.sum,
+    current_squares: tally.current_taxes.squares.value(),
+    proposed: tally.proposed_taxes.sum,
+    proposed_squares: tally.proposed_taxes.squares.value(),
+  }
+}
+
+pub spec fn Spreads.plus(self, other: Spreads) -> Spreads {
+  Spreads {
+    weight_squares: @weight_squares + other.weight_squares,
+    current: @current + other.current,
+    current_squares: @current_squares + other.current_squares,
+    proposed: @proposed + other.proposed,
+    proposed_squares: @proposed_squares + other.proposed_squares,
   }
 }
 
@@ -91,7 +158,8 @@ pub spec fn is_exact(tally: Tally, households: [Household], laws: [Law]) -> Bool
     and if is_fused() { is_tally(tally, households, laws) }
 }
 
-// Whether a tally has these households' revenues, winners and losers, to the cent.
+// Whether a tally has these households' revenues, winners and losers, to the cent, and their
+// spreads.
 spec fn is_tally(tally: Tally, households: [Household], laws: [Law]) -> Bool {
   laws.size == tally.revenues.size
     and (every at, law in laws { tally.revenues[at] == revenue(households, law) })
@@ -99,6 +167,7 @@ spec fn is_tally(tally: Tally, households: [Household], laws: [Law]) -> Bool {
       is_shift_with(shift, Shift {}, households, laws[at], laws[at + 1])
     })
     and is_shift_with(tally.overall, Shift {}, households, laws[0], laws[laws.size - 1])
+    and Spreads.of(tally) == Spreads.among(households, laws[0], laws[laws.size - 1])
 }
 
 // Whether a tally is an earlier one, with these households added.
@@ -110,6 +179,8 @@ pub spec fn is_tally_with(
 ) -> Bool {
   is_added_up_to(tally.steps.size, tally, earlier, households, laws)
     and is_shift_with(tally.overall, earlier.overall, households, laws[0], laws[laws.size - 1])
+    and Spreads.of(tally)
+      == Spreads.of(earlier).plus(Spreads.among(households, laws[0], laws[laws.size - 1]))
 }
 
 // The same partway through, when they've been added under the laws up to the one at `step`.
@@ -137,7 +208,14 @@ pub spec fn is_added_up_to(
 
 pub spec fn Move.alone(self) -> Winners {
   if @wins() {
-    Winners { sample: 1, weight: @weight, cents: @gain(), largest: @gain() }
+    Winners {
+      sample: 1,
+      weight: @weight,
+      cents: @gain(),
+      largest: @gain(),
+      weight_squares: square(@weight),
+      cent_squares: square(@gain()),
+    }
   } else {
     Winners {}
   }
@@ -171,6 +249,13 @@ pub proof fn groups_add_up(first: [Household], second: [Household]) {
   } by {
     prove moves(first + second, from, to) == moves(first, from, to) + moves(second, from, to)
   }
+
+  claim every from: Law {
+    every to: Law {
+      Spreads.among(first + second, from, to)
+        == Spreads.among(first, from, to).plus(Spreads.among(second, from, to))
+    }
+  }
 }
 
 // They also agree in any order.
@@ -184,6 +269,12 @@ pub proof fn order_is_ignored(tally: Tally, first: [Household], second: [Househo
     }
   } by {
     same_winners(moves(first, from, to), moves(second, from, to))
+  }
+
+  prove every from: Law {
+    every to: Law {
+      Spreads.among(first, from, to) == Spreads.among(second, from, to)
+    }
   }
 }
 
@@ -216,6 +307,7 @@ pub spec fn is_sum(sum: Tally, a: Tally, b: Tally) -> Bool {
     and (every at, total in sum.revenues { total == a.revenues[at] + b.revenues[at] })
     and (every at, shift in sum.steps { is_sum_of_shifts(shift, a.steps[at], b.steps[at]) })
     and is_sum_of_shifts(sum.overall, a.overall, b.overall)
+    and Spreads.of(sum) == Spreads.of(a).plus(Spreads.of(b))
 }
 
 spec fn is_sum_of_shifts(sum: Shift, a: Shift, b: Shift) -> Bool {

@@ -162,6 +162,44 @@ proof fn line_is_between(source: F64, number: Int, rate: u16, shift: Int, quotie
   claim F64(quotient) < line < F64(quotient + 1)
 }
 
+// What a lane's amount is split by, so that the parts can be squared.
+pub const split = 1 << 25
+
+// The most that's left of an amount once the nearest multiple of `split` is taken out. It allows
+// for a float's error in finding that multiple.
+pub const max_rest = split / 2 + 16
+
+pub proof fn divides_amount(amount: F64) {
+  require is_whole(amount), 0 <= value(amount) <= 3 << 50
+
+  spec high = amount.mul_add(1.0 / F64(split), 0.5).floor()
+  claim is_whole(high) and (value(amount) - value(high) * split).abs() <= max_rest
+
+  line = amount.mul_add(1.0 / F64(split), 0.5)
+  prove 0.0 <= line < 1e9
+  prove high.to_int() is some(found) and F64(found) == high
+  quotient = high.to_int() else 0
+  prove 0 <= quotient <= 1 << 30
+  quotient_is_near(amount, value(amount), quotient)
+  converts(high, quotient)
+}
+
+proof fn quotient_is_near(amount: F64, number: Int, quotient: Int) {
+  require 0 <= number <= 3 << 50, amount == F64(number), 0 <= quotient <= 1 << 30
+  require F64(quotient) == amount.mul_add(1.0 / F64(split), 0.5).floor()
+  claim (number - quotient * split).abs() <= max_rest
+}
+
+pub proof fn drops_sign(x: F64) {
+  claim if is_whole(x) { holds(x.abs(), value(x).abs()) } by {
+    converts(0.0, 0)
+    compares(x, 0.0)
+    subtracts(0.0, x)
+    prove x.abs() == if x < 0.0 { 0.0 - x } else { x }
+    converts(x.abs(), value(x).abs())
+  }
+}
+
 // Whether this stands for so many ten-thousandths.
 pub spec fn is_fraction(x: F64, parts: Int) -> Bool {
   opaque

@@ -2,16 +2,18 @@
 //
 // The lanes are floats, because a fused multiply-add can scale and round in one instruction. Each
 // still holds a whole number exactly, and a block that's too large for that is turned away.
-part proofs/columns, proofs/lanes, proofs/shifts
+part proofs/columns, proofs/lanes, proofs/shifts, proofs/spreads
 
-import ./expected { Move, Winners }
-import ./floats { holds, is_fused, is_whole, max_whole, per_one, rounder, rounding_base, value }
+import ./expected { Move, Spreads, Winners }
+import ./floats {
+  holds, is_fused, is_whole, max_whole, per_one, rounder, rounding_base, split, value,
+}
 import ./formula {
   Amount, Class, Formula, Ramp, first_ramp_column, income_column, max_cents, max_exact, number_in,
   zero_column,
 }
 import ./household { Household }
-import ./spread { Spread, Squares }
+import ./spread { Spread, Squares, square }
 import ./tally { Shift, Side, Tally }
 import ./tax { Law }
 import ./units { nearest, one }
@@ -163,6 +165,7 @@ simd fn Workspace.unpack(edit self, entries: [Entry], sample: Size, start: i32) 
   claim @has_entries(entries, start) and result.sample == sample
   claim result.weight == entries.sum(entry => entry.weight)
   claim every entry in entries { entry.weight <= result.heaviest }
+  claim if is_fused() { result.weight_squares.value() == @weight_squares(@size()) }
 
   @rows = entries.size / lanes
   edit incomes = @columns[income_column]
@@ -195,6 +198,7 @@ simd fn Workspace.unpack(edit self, entries: [Entry], sample: Size, start: i32) 
   var lowest_income = lowest[0], most = heaviest[0]
   for k in 0..lanes { lowest_income = min(lowest_income, lowest[k]) }
   for k in 0..lanes { most = max(most, heaviest[k]) }
+  proof @has_weights(entries, start, @size())
   Block {
     sample,
     weight: total.sum(),
@@ -414,13 +418,11 @@ inline fn Workspace.side(
   cents: Int,
   largest: Int,
 ) -> Side {
-  if marked_weight == 0 { return Side {} }
+  side = Side { sample: marked_weight / mark, weight: marked_weight % mark, cents, largest }
+  if side.sample == 0 { return side }
 
   Side {
-    sample: marked_weight / mark,
-    weight: marked_weight % mark,
-    cents,
-    largest,
+    ..side,
     weight_squares: @winner_weight_squares(from, to),
     cent_squares: @gain_squares(from, to),
   }
@@ -433,44 +435,65 @@ inline fn Workspace.owed(self, tax: Amount, row: Size, k: Size) -> F64 {
 }
 
 simd fn Workspace.tax_spread(self, tax: Amount) -> Spread {
+  claim if @can_weigh(tax) {
+    result.sum == @bulk(tax, @size()) and result.squares.value() == @tax_squares(tax, @size())
+  }
+
   var sizes = zeros
   fill(@rows, edit sizes, (row, k) => (@weigh(@owed(tax, row, k), row, k) - rounder).abs())
+  proof if @can_weigh(tax) { @has_sizes(tax, sizes, @size()) }
   spread_of(sizes, @rows)
 }
 
 simd fn Workspace.winner_weight_squares(self, from: Amount, to: Amount) -> Squares {
+  claim if @can_weigh(from) and @can_weigh(to) {
+    result.value() == @winners(from, to, @size()).weight_squares
+  }
+
   var weights = zeros
   fill(@rows, edit weights, (row, k) => {
     if @owed(to, row, k) < @owed(from, row, k) { @weights[row][k] } else { 0.0 }
   })
 
+  proof if @can_weigh(from) and @can_weigh(to) { @has_winners_weights(from, to, weights, @size()) }
   spread_of(weights, @rows).squares
 }
 
 simd fn Workspace.gain_squares(self, from: Amount, to: Amount) -> Squares {
+  claim if @can_weigh(from) and @can_weigh(to) {
+    result.value() == @winners(from, to, @size()).cent_squares
+  }
+
   var gains = zeros
   fill(@rows, edit gains, (row, k) => {
     greater(@weigh(@owed(from, row, k), row, k) - @weigh(@owed(to, row, k), row, k), 0.0)
   })
 
+  proof if @can_weigh(from) and @can_weigh(to) { @has_winners_gains(from, to, gains, @size()) }
   spread_of(gains, @rows).squares
 }
 
-// A square is too large for a lane, so each amount is split into the nearest multiple of this and
-// the rest. Then a block's products of those parts are all exact.
-const split = 1 << 25
-
-// The half keeps every quotient further from a whole number than a float's error can take it.
+// Returns the nearest multiple of `split`, as a count, and the rest.
 inline fn split_amount(amount: F64) -> (F64, F64) {
-  high = amount.mul_add(1.0 / F64(split), 0.5 + 0.5 / F64(split)).floor()
+  high = amount.mul_add(1.0 / F64(split), 0.5).floor()
   (high, high.mul_add(-F64(split), amount))
 }
 
+// A square is too large for a lane, but the products of an amount's two parts are all exact.
 simd fn spread_of(amounts: Column, rows: RowCount) -> Spread {
+  claim if can_square(amounts, rows * lanes) {
+    result.sum == parts_of(amounts, rows * lanes).sum
+      and result.squares.value() == parts_of(amounts, rows * lanes).squares
+  }
+
   var sums: Row = [0.0; lanes], highs: Row = [0.0; lanes]
   var crosses: Row = [0.0; lanes], lows: Row = [0.0; lanes]
+  proof starts_parts(amounts, rows * lanes, sums)
   for row in 0..rows {
     for k in 0..lanes {
+      invariant has_parts(amounts, rows * lanes, row * lanes + k, (sums, highs, crosses, lows))
+
+      proof adds_parts(amounts, rows * lanes, row, k, sums, highs, crosses, lows)
       (high, low) = split_amount(amounts[row][k])
       sums[k] += amounts[row][k]
       highs[k] = high.mul_add(high, highs[k])
@@ -479,9 +502,14 @@ simd fn spread_of(amounts: Column, rows: RowCount) -> Spread {
     }
   }
 
+  proof if can_square(amounts, rows * lanes) {
+    joins_parts(amounts, rows * lanes, sums, highs, crosses, lows)
+  }
+
   // The lows may be too large to add up as floats.
-  var squares = (i128(sum_of(highs)) * split + 2 * sum_of(crosses)) * split
-  for lane in lows { squares += whole_number(lane) }
+  low_sum = lows.sum(lane => whole_number(lane))
+  prove if can_square(amounts, rows * lanes) { low_sum == total_of(lows) }
+  squares = (i128(sum_of(highs)) * split + 2 * sum_of(crosses)) * split + low_sum
   Spread { sum: sum_of(sums), squares: Squares.totaling(squares) }
 }
 

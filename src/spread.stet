@@ -6,6 +6,14 @@ import big
 const half_base: i128 = 1 << 63
 const base: i128 = 1 << 126
 
+pub spec fn square(number: Int) -> Int {
+  opaque
+
+  claim result >= 0 and if number == 0 { result == 0 }
+
+  number * number
+}
+
 // A sum of squares, which can be too large for an i128.
 pub type Squares { high: i128 = 0, low: i128 = 0 } where high >= 0 and 0 <= low < base
 
@@ -22,7 +30,7 @@ pub fn Squares.totaling(total: i128) -> Squares {
 }
 
 pub fn Squares.of(amount: i128) -> Squares {
-  claim result.value() == amount * amount
+  claim result.value() == square(amount)
 
   (high, low) = (amount.abs() / half_base, amount.abs() % half_base)
   cross = 2 * high * low

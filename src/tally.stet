@@ -2,7 +2,7 @@
 //
 // A household's tax times its weight is rounded to a whole cent. Everything after that is addition,
 // so totals agree however the households are grouped.
-import ./expected { is_shift_with }
+import ./expected { Spreads, is_shift_with }
 import ./household { Household }
 import ./spread { Spread, Squares }
 import ./tax { Law }
@@ -87,6 +87,7 @@ pub spec fn Tally.has_added(self, before: Tally, sample: Int, weight: Int) -> Bo
 
 pub spec fn Tally.is_empty(self) -> Bool {
   (@sample, @weight) == (0, 0)
+    and Spreads.of(self) == Spreads {}
     and (every total in @revenues { total == 0 })
     and every shift in @steps + [@overall] { shift == Shift {} }
 }

@@ -277,6 +277,8 @@ spec fn Workspace.has_added_up_to(
 spec fn Workspace.has_added(self, tally: Tally, earlier: Tally, taxes: [Amount]) -> Bool {
   @has_added_up_to(tally.steps.size, tally, earlier, taxes)
     and @has_shifted(tally.overall, earlier.overall, taxes[0], taxes[taxes.size - 1])
+    and Spreads.of(tally)
+      == Spreads.of(earlier).plus(@spreads(taxes[0], taxes[taxes.size - 1], @size()))
 }
 
 proof fn Workspace.adds_as_expected(
@@ -305,6 +307,9 @@ proof fn Workspace.adds_as_expected(
   } by {
     @wins_as_expected((taxes[from], laws[from]), (taxes[to], laws[to]), households, @size())
   }
+
+  last = laws.size - 1
+  @spreads_as_expected((taxes[0], laws[0]), (taxes[last], laws[last]), households, @size())
 }
 
 proof fn Workspace.does_job(self, job: Job, entries: [Entry], block: Block, found: Formula) {
@@ -312,6 +317,7 @@ proof fn Workspace.does_job(self, job: Job, entries: [Entry], block: Block, foun
   require block.weight == entries.sum(entry => entry.weight),
     every entry in entries { entry.weight <= block.heaviest }
   require (block.weight / one + 1) * found.largest_tax <= max_weighted_cents
+  require block.weight_squares.value() == @weight_squares(@size())
 
   spec households = job.households(entries[..block.sample])
   claim @is_ready(block, found.taxes)

@@ -116,6 +116,7 @@ spec fn Workspace.bulk(self, tax: Amount, count: Int) -> Int {
 
 spec fn Workspace.winners(self, from: Amount, to: Amount, count: Int) -> Winners {
   claim result.sample >= 0 and result.weight >= 0 and result.largest >= 0
+  claim if result.sample == 0 { result == Winners {} }
 
   if count <= 0 { return Winners {} }
   @winners(from, to, count - 1).plus(@move_at(from, to, count - 1).alone())

@@ -12,6 +12,7 @@ spec fn Workspace.weight(self, count: Int) -> Int {
 spec fn Workspace.has_block(self, block: Block) -> Bool {
   block.sample == @sample(@size())
     and block.weight == @weight(@size())
+    and block.weight_squares.value() == @weight_squares(@size())
     and every at in 0..@size() { 0 <= @weight_at(at) <= block.heaviest }
 }
 
@@ -57,6 +58,7 @@ proof fn Workspace.all_win(self, from: Amount, to: Amount, count: Int, largest: 
   spec found = @winners(from, to, count)
   claim found.sample == @sample(count)
     and found.weight == @weight(count)
+    and found.weight_squares == @weight_squares(count)
     and found.largest <= largest
 
   if count > 0 { @all_win(from, to, count - 1, largest) }
@@ -67,6 +69,7 @@ spec fn Workspace.is_one_sided(self, block: Block, from: Amount, to: Amount, lar
   found = @winners(from, to, @size())
   @winners(to, from, @size()) == Winners {}
     and (found.sample, found.weight) == (block.sample, block.weight)
+    and found.weight_squares == block.weight_squares.value()
     and found.cents == @paid(from, @size()) - @paid(to, @size())
     and found.largest <= largest
 }
