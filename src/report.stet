@@ -24,6 +24,10 @@ fn marked(figure: Str, flag: Flag?) -> Text {
 }
 
 spec fn is_starred(cell: [u8]) -> Bool { cell.get(0) == '*' }
+spec fn is_marked(cell: [u8]) -> Bool { is_starred(cell) or cell.get(0) == '!' }
+
+// The same for a share or an average, which may be a dash.
+spec fn is_marked_ratio(cell: [u8]) -> Bool { is_marked(cell) or cell == "-" }
 
 // What the totals are made of: each provision, each tenth, and each provision in each tenth.
 fn Report.parts(self) -> List<Shift> {
@@ -36,6 +40,10 @@ fn losers_in(parts: [Shift]) -> List<Side> { parts.map(part => part.losers) }
 fn Report.total_cost_flag(self) -> Flag? {
   claim if not @plan.changes.is_empty() and @score.total.overall.affected() < @min_sample {
     result == :few_households
+  }
+
+  claim if not @plan.changes.is_empty() and @score.total.overall.changes().is_weak(@min_sample) {
+    result is not none
   }
 
   if @plan.changes.is_empty() { return none }
@@ -62,10 +70,14 @@ fn Report.side_sentence(self, side: Side, parts: [Side], verb: Str) -> Text {
 }
 
 fn Report.side_count(self, side: Side, group: Tally) -> Text {
+  claim if side.weights().is_weak(@min_sample) { is_starred(result) }
+
   marked(figures.households(side.weight), flags.of_count(side, group.sample, @min_sample))
 }
 
 fn Report.side_amount(self, side: Side, parts: [Side], group: Tally) -> Text {
+  claim if side.changes().is_weak(@min_sample) { is_marked(result) }
+
   marked(dollars(side.cents), flags.of_amount(side, parts, group.sample, @min_sample))
 }
 
@@ -94,6 +106,7 @@ fn Report.provisions(self) -> Text {
 fn Report.provision_row(self, label: Str, cost: i128, shift: Shift, parts: [Shift]) -> List<Text> {
   // The cost is marked if the change reaches too few sample households, or none.
   claim result.size == 5 and if shift.affected() < @min_sample { is_starred(result[1]) }
+  claim if shift.changes().is_weak(@min_sample) { is_marked(result[1]) }
 
   [
     label,
@@ -124,12 +137,21 @@ fn Report.tenth_revenue_row(self, label: Str, group: Group) -> List<Text> {
     every at in 4..7 { is_starred(result[at]) }
   }
 
+  claim if group.tally.overall.changes().is_weak(@min_sample) {
+    is_marked(result[6]) and is_marked_ratio(result[7])
+  }
+
   lowest = if group.lowest_income is some(income) { dollars(income) } else { "-" }
   cost_flag = flags.of_cost(group.tally.overall, group.tally.steps, group.tally.sample, @min_sample)
   @revenue_row(label, lowest, group.tally, cost_flag)
 }
 
 fn Report.revenue_row(self, label: Str, lowest: Str, group: Tally, cost_flag: Flag?) -> List<Text> {
+  claim result.size == 8
+  claim if group.current_taxes.is_weak(@min_sample) { is_starred(result[4]) }
+  claim if group.proposed_taxes.is_weak(@min_sample) { is_starred(result[5]) }
+  claim if group.weights().is_weak(@min_sample) { is_marked_ratio(result[7]) }
+
   [
     label,
     lowest,
@@ -172,6 +194,11 @@ fn Report.winners_row(self, label: Str, group: Tally, parts: [Shift]) -> List<Te
 }
 
 fn Report.side_cells(self, side: Side, parts: [Side], group: Tally) -> List<Text> {
+  claim result.size == 4
+  claim if side.weights().is_weak(@min_sample) or group.weights().is_weak(@min_sample) {
+    is_marked_ratio(result[1])
+  }
+
   [
     @side_count(side, group),
     marked(
