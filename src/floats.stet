@@ -192,11 +192,8 @@ proof fn quotient_is_near(amount: F64, number: Int, quotient: Int) {
 
 pub proof fn drops_sign(x: F64) {
   claim if is_whole(x) { holds(x.abs(), value(x).abs()) } by {
-    converts(0.0, 0)
-    compares(x, 0.0)
     subtracts(0.0, x)
     prove x.abs() == if x < 0.0 { 0.0 - x } else { x }
-    converts(x.abs(), value(x).abs())
   }
 }
 

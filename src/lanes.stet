@@ -270,6 +270,7 @@ simd fn Workspace.revenue(self, tax: Amount) -> Int {
   proof starts_sum(fractions, rounding_base)
   for row in 0..@rows {
     for k in 0..lanes {
+      // Between them, the two rows have the revenue from the households so far.
       invariant @has_revenue(tax, row * lanes + k, wholes, fractions)
 
       proof @adds_revenue(tax, row, k, wholes, fractions)
@@ -343,6 +344,7 @@ simd fn Workspace.gap(self, from: Amount, to: Amount) -> (Int, Int) {
   (before, after) = (@columns[from.column], @columns[to.column])
   var least: Row = [rounder; lanes], most: Row = [-rounder; lanes]
   for row in 0..@rows {
+    // The rows have the extremes among the households so far.
     invariant @has_gap(from, to, row * lanes, least, most)
 
     for k in 0..lanes {

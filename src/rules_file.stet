@@ -17,6 +17,7 @@ pub fn parse(text: Str) -> List<Provision> {
 
   var provisions = List<Provision>(), names = Set<Text>(), thresholds = Set<Int>()
   for index, full_line in lines_of(text) {
+    // A name can't come twice, because every earlier one is in the set.
     invariant tax.has_unique_names(provisions)
     invariant every earlier in provisions { names.has(earlier.name) }
     invariant provisions.size == lines_of(text)[..index].count(earlier => has_rule(earlier))

@@ -151,7 +151,6 @@ proof fn Workspace.loads(self, tax: Amount, at: Int) {
   claim holds(@owed_lane(tax, at), @tax_at(tax, at)) and @tax_at(tax, at).abs() <= max_cents
   claim is_whole(@lane(tax.column, at)) and tax.start.abs() <= max_cents
 
-  unfold @can_weigh(tax)
   floats.adds(F64(tax.start), @lane(tax.column, at))
 }
 

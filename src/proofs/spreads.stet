@@ -56,8 +56,8 @@ proof fn splits_square(amount: F64) {
   claim 0 <= low * low <= max_low_square and (high * low).abs() <= high * floats.max_rest
   claim if high <= max_high { 0 <= high * high <= high * max_high }
 
+  // This is what keeps the low part small.
   floats.divides_amount(amount)
-  unfold high_of(amount)
 }
 
 proof fn bounds_parts(amounts: Column, count: Int) {
@@ -103,9 +103,6 @@ spec fn has_parts(amounts: Column, size: Int, count: Int, rows: (Row, Row, Row, 
 proof fn starts_parts(amounts: Column, size: Int, row: Row) {
   require every lane in row { lane == 0.0 }
   claim has_parts(amounts, size, 0, (row, row, row, row))
-
-  starts_sum(row, 0)
-  prove every k in 0..lanes { holds(row[k], 0) } by { floats.converts(row[k], 0) }
 }
 
 proof fn adds_product(row: Row, k: Int, a: F64, b: F64, total: Int, bulk: Int, more: Int) {
@@ -120,7 +117,6 @@ proof fn adds_product(row: Row, k: Int, a: F64, b: F64, total: Int, bulk: Int, m
 
   bounds_lane(row, k, 0, total, bulk)
   floats.multiplies(a, b, row[k])
-  adds_to_lane(row, k, a.mul_add(b, row[k]), 0, total, bulk, more)
 }
 
 proof fn splits_amount(amount: F64) {
@@ -130,7 +126,6 @@ proof fn splits_amount(amount: F64) {
   claim holds(high, high_of(amount)) and holds(low, low_of(amount))
 
   floats.divides_amount(amount)
-  floats.converts(-F64(split), -split)
   floats.multiplies(high, -F64(split), amount)
 }
 
@@ -166,12 +161,9 @@ proof fn adds_parts(
 
   claim has_parts(amounts, size, at + 1, next)
 
-  unfold has_parts(amounts, size, at, (sums, highs, crosses, lows))
-  unfold has_parts(amounts, size, at + 1, next)
   if can_square(amounts, size) {
     (parts, part) = (parts_of(amounts, at), high_of(amount))
     prove identical(amount, lane_at(amounts, at))
-    bounds_parts(amounts, at)
     bounds_parts(amounts, at + 1)
     sums_rise(amounts, at + 1, size)
     prove parts.high + part <= max_high
@@ -203,8 +195,6 @@ proof fn joins_parts(amounts: Column, size: Int, sums: Row, highs: Row, crosses:
   claim parts.sum == total_of(sums)
   claim parts.squares == (total_of(highs) * split + 2 * total_of(crosses)) * split + total_of(lows)
 
-  unfold has_parts(amounts, size, size, (sums, highs, crosses, lows))
-  unfold adds_up(lows, 0, parts.lows, size * max_low_square)
   bounds_parts(amounts, size)
 }
 
@@ -236,10 +226,7 @@ proof fn Workspace.has_weights(self, entries: [Entry], start: Int, count: Int) {
   claim are_sizes(@weights, count) and parts_of(@weights, count).sum <= count * u32.max_value()
   claim parts_of(@weights, count).squares == @weight_squares(count)
 
-  if count > 0 {
-    @has_weights(entries, start, count - 1)
-    prove holds(lane_at(@weights, count - 1), entries[count - 1].weight)
-  }
+  if count > 0 { @has_weights(entries, start, count - 1) }
 }
 
 proof fn Workspace.has_sizes(self, tax: Amount, sizes: Column, count: Int) {
@@ -256,7 +243,6 @@ proof fn Workspace.has_sizes(self, tax: Amount, sizes: Column, count: Int) {
     @has_sizes(tax, sizes, at)
     @loads(tax, at)
     @weighs(tax, at)
-    floats.converts(rounder, rounding_base)
     floats.subtracts(@weighed_lane(tax, at), rounder)
     floats.drops_sign(@weighed_lane(tax, at) - rounder)
   }
@@ -286,7 +272,6 @@ proof fn Workspace.has_winners_weights(
     @loads(from, at)
     @loads(to, at)
     floats.converts(0.0, 0)
-    floats.compares(@owed_lane(to, at), @owed_lane(from, at))
   }
 }
 
