@@ -87,7 +87,7 @@ tax from the brackets, and its final tax times its weight. The rest is exact add
 ## Speed
 
 On four cores with AVX-512, forty million households (1.1 GB) and a proposal of fifteen provisions
-take about 0.2 s, in 21 MB of memory. With only AVX2 they take 0.3 s. To time that:
+take about 0.3 s, in 21 MB of memory. With only AVX2 they take 0.4 s. To time that:
 
     python3 bench/make_households.py 40000000 > tmp/households.csv
     time tmp/scorekeeper tmp/households.csv bench/current.rules bench/proposal.rules
@@ -128,10 +128,11 @@ the rules and households that have been read, and most stop before the report is
   weight at its income. The rules don't affect that, and nor do the order of the rows, the number of
   cores or a wrong guess. A higher income is never in a lower tenth.
 - In each tenth and overall, the revenues, winners, losers, gains, losses and the largest of each
-  are what working through those households one at a time gives, to the cent. This one assumes that
-  a fused multiply-add rounds once, as IEEE 754 says. The prover can't see that, so the two facts
-  that it needs are stated in [floats](src/floats.stet), and tested. The formulas, the lanes' ranges
-  and their rounding are proved.
+  are what working through those households one at a time gives, to the cent. So are the sums and
+  the sums of squares behind every effective sample. This one assumes that a fused multiply-add
+  rounds once, as IEEE 754 says. The prover can't see that, so the two facts that it needs are
+  stated in [floats](src/floats.stet), and tested. The formulas, the lanes' ranges and their
+  rounding are proved.
 - Gains less losses equal the cost, for each provision and overall.
 - The provisions' contributions add up exactly to the cost.
 - The same rules, in any order, produce no winners or losers, in any tenth or overall.
@@ -143,19 +144,24 @@ in `Law.owed` in [tax](src/tax.stet), `tenth_of` in [tenths](src/tenths.stet), a
 
 **Proved of the rules and the flags**
 
-- A rules file that's accepted gives one provision for each line with more than a comment, and no
-  two have the same name.
+- A rules file that's accepted isn't blank. It gives one provision for each line with more than a
+  comment, and no two have the same name.
 - Every provision that differs is found, and no other, so rules that differ are never taken for the
   same. The steps start at current law and end at the proposal.
 - Of two brackets at one threshold, the higher rate applies.
 - A cost, gain or loss gets a flag if all of it comes from too few sample households, or if one
   decides it. That the mark reaches its cell is proved for the `*` on a provision's cost when it
-  reaches too few, and on a small tenth's revenues and cost. The other marks are only tested.
+  reaches too few, and on a small tenth's revenues and cost. For the rest of these, that's
+  only tested.
+- An effective sample is worked out exactly from its two sums, and a figure gets a flag if that's
+  too small. That the mark reaches its cell is proved too, except for the headline cost, and the
+  cost and average in the revenue table's All row. Picking each figure's two sums is only tested.
 
 **Only tested**
 
-- Reading the numbers in the files, skipping no row, and saying where a mistake is. The quick
-  reader is compared with the full CSV reader, on valid and damaged files that are cut anywhere.
+- Reading the numbers in the files exactly, skipping no row, and saying where a mistake is. The
+  quick reader is compared with the full CSV reader, on valid and damaged files that are cut
+  anywhere. Both are given known values, with the point and the exponent moved about.
 - Handing every piece to one core, and passing all the cores' work and the plan's laws on to
   `finish`. Also that the extra passes after a wrong guess end in an answer.
 - The order of the steps, the laws in between, and the warning about brackets out of order.
@@ -165,7 +171,7 @@ in `Law.owed` in [tax](src/tax.stet), `tenth_of` in [tenths](src/tenths.stet), a
 
 The whole score is also compared with a plain version that sorts the households, and with a separate
 model, on generated households and rules. The built program is compared with a version in Python on
-two million households, both mixed and sorted.
+two million households, both mixed and sorted, and so are seven of its effective samples.
 
 **Checked as it runs**
 

@@ -411,7 +411,7 @@ simd fn Workspace.full_shift(self, from: Amount, to: Amount, cost: Int) -> Shift
   }
 }
 
-// Those who win by going from one tax to the other.
+// The winners from going from one tax to the other. If there are any, it finds their squares.
 inline fn Workspace.side(
   self,
   from: Amount,
@@ -475,7 +475,7 @@ simd fn Workspace.gain_squares(self, from: Amount, to: Amount) -> Squares {
   spread_of(gains, @rows).squares
 }
 
-// Returns the nearest multiple of `split`, as a count, and the rest.
+// Returns about how many times `split` goes into the amount, and the rest, which may be negative.
 inline fn split_amount(amount: F64) -> (F64, F64) {
   high = amount.mul_add(1.0 / F64(split), 0.5).floor()
   (high, high.mul_add(-F64(split), amount))
