@@ -1,6 +1,5 @@
 // Reads the usual kind of row: one on each line, with bare numbers. It gives up on anything else,
 // valid or not, and leaves the file to the full CSV reader.
-import hint
 import ./household { Household }
 import ./rows { Rows }
 import ./sample_file { Column }
@@ -79,7 +78,6 @@ inline fn Cursor.number(edit self, places: Size) -> Int? {
     return count
   }
 
-  hint.cold_path()
   @at = cell_end(@bytes, start)
   units.parse_scientific(@bytes[start..@at], places)
 }
