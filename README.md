@@ -40,7 +40,7 @@ this adds no mark.
 | A cost | Each household's change in weighted tax |
 | Gains, or losses | The winners' changes, or the losers' |
 | A count of winners or losers | Their weights |
-| A share or an average | It takes its count's or its cost's mark. With none, all its row's weights |
+| A share or an average | Its row's weights, if its count or its cost has no mark to pass on |
 
 Lowest incomes, and the sizes of the sample, the population and the tenths, are never marked.
 [NOTES.md](NOTES.md) has the other rules for marks.
