@@ -509,9 +509,7 @@ simd fn spread_of(amounts: Column, rows: RowCount) -> Spread {
   }
 
   // The lows may be too large to add up as floats.
-  low_sum = lows.sum(lane => whole_number(lane))
-  prove if can_square(amounts, rows * lanes) { low_sum == total_of(lows) }
-  squares = (i128(sum_of(highs)) * split + 2 * sum_of(crosses)) * split + low_sum
+  squares = (i128(sum_of(highs)) * split + 2 * sum_of(crosses)) * split + whole_sum_of(lows)
   Spread { sum: sum_of(sums), squares: Squares.totaling(squares) }
 }
 
@@ -540,6 +538,20 @@ inline fn sum_of(row: Row) -> Int {
   }
 
   whole_number(sum)
+}
+
+// Slower than `sum_of`, but exact for a larger total.
+inline fn whole_sum_of(row: Row) -> Int {
+  claim if every lane in row { is_whole(lane) } { result == total_of(row) }
+
+  var total = 0
+  for k in 0..lanes {
+    invariant if every lane in row { is_whole(lane) } { total == total_of(row[..k]) }
+
+    total += whole_number(row[k])
+  }
+
+  total
 }
 
 inline fn least_of(row: Row) -> Int {
