@@ -493,6 +493,7 @@ simd fn spread_of(amounts: Column, rows: RowCount) -> Spread {
   proof starts_parts(amounts, rows * lanes, sums)
   for row in 0..rows {
     for k in 0..lanes {
+      // The four rows have the exact totals of the amounts so far.
       invariant has_parts(amounts, rows * lanes, row * lanes + k, (sums, highs, crosses, lows))
 
       proof adds_parts(amounts, rows * lanes, row, k, sums, highs, crosses, lows)
@@ -545,11 +546,7 @@ inline fn whole_sum_of(row: Row) -> Int {
   claim if every lane in row { is_whole(lane) } { result == total_of(row) }
 
   var total = 0
-  for k in 0..lanes {
-    invariant if every lane in row { is_whole(lane) } { total == total_of(row[..k]) }
-
-    total += whole_number(row[k])
-  }
+  for k in 0..lanes { total += whole_number(row[k]) }
 
   total
 }

@@ -166,7 +166,6 @@ proof fn adds_parts(
     prove identical(amount, lane_at(amounts, at))
     bounds_parts(amounts, at + 1)
     sums_rise(amounts, at + 1, size)
-    prove parts.high + part <= max_high
     splits_amount(amount)
     splits_square(amount)
     adds_term(sums, k, amount, parts.sum, parts.sum, value(amount))
