@@ -12,14 +12,22 @@ None.
    never shown without a flag.
 6. A mistake in my files stops the run and says where it is. No row or rule is quietly skipped.
 7. A number is read exactly, or refused.
+8. A household gets exactly the one line of each provision that covers it, or none.
+9. A provision never changes the tax of a household that it covers in neither file.
 
 ## Other rules
-- There is one income and one schedule of brackets for each household. There are no filing statuses
-  or phase-ins, and nobody changes their behavior.
+- There is one income and one schedule of brackets for each household, and nobody changes their
+  behavior.
 - A tenth is a tenth of the weighted households, ranked by income before tax, with no adjustment for
   household size. A sample household is never split, so a tenth can hold more or less than 10%.
 - The provisions are the named brackets, allowances and credits that differ between the two sets of
-  rules. They're introduced in the proposal's order, with repeals last.
+  rules. They're introduced in the order of their first lines in the proposal, with repeals last.
+- Terms are compared by their numbers, and not by what they pay. So adding `with 1+ children` to a
+  credit per child is a change, though it costs nothing.
+- A `for` that lists all five statuses still needs the `filing` column, and a row with a weight of
+  zero still needs a valid status.
+- Spaces around a quoted status go inside its quotes. Outside them, they're a mistake in any cell.
+- The number after `with` is plain digits, so `2.0` is refused.
 - A winner or loser is a household whose tax changes by a cent or more.
 - Households with one income go to the tenth that holds the middle of their weight, or the higher
   tenth if that's on a boundary. A tenth may be empty.
@@ -29,10 +37,10 @@ None.
 - A household file that changes while it's being read is read again, whole.
 - Zero is read as zero whatever its sign or exponent, as in `-0e999999999`.
 - Counts of real households are rounded for display, so they may not add up as the dollars do.
-- One file can't have two brackets at the same threshold. If a partly introduced proposal does, the
-  higher rate applies.
-- If a step leaves the brackets in an order that neither file has, the report says so. At one
-  threshold, the bracket with the higher rate counts as the upper one.
+- One file can't give a household two brackets at the same threshold. If a partly introduced
+  proposal does, the higher rate applies.
+- If a step leaves any possible household's brackets in an order that neither file gives it, the
+  report says so. At one threshold, the bracket with the higher rate counts as the upper one.
 - A cost also gets `*` when its winners or its losers are too few and come to more than half of it.
 - A cost, gain or loss with no other mark gets `*` when more than half of it comes from the too few
   winners or losers of one provision, of one tenth, or of one provision in one tenth. Another
