@@ -137,11 +137,11 @@ pub proof fn divides_weight(weight: u32) {
 }
 
 // The half keeps every quotient further from a whole number than a float's error can take it.
-pub proof fn divides_line(source: F64, rate: u16, shift: Int) {
+pub proof fn divides_line(source: F64, rate: i16, shift: Int) {
   spec limit = (1 << 32) * one
 
-  require is_whole(source), 0 <= value(source) <= limit, rate <= one, value(source) * rate <= limit
-  require -limit <= shift < one
+  require is_whole(source), 0 <= value(source) <= limit, -one <= rate <= one
+  require -limit <= value(source) * rate <= limit, -limit <= shift <= limit
 
   spec line = source.mul_add(F64(rate) * per_one, (F64(shift) + 0.5) * per_one)
   claim holds(line.floor(), (value(source) * rate + shift).floor_div(one))
@@ -151,10 +151,11 @@ pub proof fn divides_line(source: F64, rate: u16, shift: Int) {
   floors(line, quotient)
 }
 
-proof fn line_is_between(source: F64, number: Int, rate: u16, shift: Int, quotient: Int) {
+proof fn line_is_between(source: F64, number: Int, rate: i16, shift: Int, quotient: Int) {
   spec limit = (1 << 32) * one
 
-  require 0 <= number <= limit, rate <= one, number * rate <= limit, -limit <= shift < one
+  require 0 <= number <= limit, -one <= rate <= one
+  require -limit <= number * rate <= limit, -limit <= shift <= limit
   require source == F64(number), -(1 << 33) <= quotient <= 1 << 33
   require quotient * one <= number * rate + shift < (quotient + 1) * one
 

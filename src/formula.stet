@@ -1,13 +1,13 @@
 // Reduces a series of laws to the arithmetic that's left for one class of households.
 //
 // Within a class, most reliefs are constants, one bracket usually applies, and the laws have much
-// of the rest in common. No rule lowers the tax as income rises, so every amount here is least at
-// the class's lowest income and greatest at its highest.
+// of the rest in common. Each amount here has bounds, which are its values at the class's lowest
+// and highest incomes unless a credit is phasing in.
 part proofs/formula
 
 import ./household { Household }
-import ./tax { Law, Per, Relief, shares_of, worth_of }
-import ./units { Rate, nearest, one }
+import ./tax { Law, Per, PhaseIn, Relief, shares_of, worth_of }
+import ./units { Cents, Rate, nearest, one }
 
 // The most that an income, or all of a household's reliefs, can come to in a formula.
 pub const max_cents = (1 << 31) - 1
@@ -35,7 +35,7 @@ fn Class.count(self, per: Per) -> u8 {
   }
 }
 
-// A column has a number for each household, which is zero at the class's lowest income.
+// A column has a number for each household, which is never negative.
 pub const zero_column = 0
 pub const income_column = 1
 pub const first_ramp_column = 2
@@ -52,7 +52,7 @@ pub data Ramp {
   base: u32,
   source: u32,
   factor: u16,
-  rate: u16,
+  rate: i16,
   is_straight: Bool,  // The factor is one, and the clamp changes nothing.
   shift: Int,
   width: Int,
@@ -64,9 +64,9 @@ pub spec fn Ramp.height(self, source: Int) -> Int { min(max(@quotient(source), 0
 // Whether the lanes' arithmetic stays in range for this number, and any shortcut is a fair one.
 pub spec fn Ramp.can_take(self, source: Int) -> Bool {
   0 <= source <= max_exact
-    and @rate <= one
-    and source * @rate <= max_exact
-    and -max_exact <= @shift < one
+    and -one <= @rate <= one
+    and -max_exact <= source * @rate <= max_exact
+    and -max_exact <= @shift <= max_exact
     and 0 < @width * @factor <= max_exact
     and if @is_straight { @factor == 1 and @quotient(source) == @height(source) }
 }
@@ -239,13 +239,36 @@ inline fn Line.ramp(self, base: Amount, most: Int, factor: Rate) -> (Int, Ramp) 
     base: base.column,
     factor: u16(factor),
     source: @source.column,
-    rate: u16(@rate),
+    rate: i16(@rate),
     is_straight: factor == 1 and exact_start >= 0 and exact_end / one <= most,
     shift: exact_start - first * one,
     width: min(max(exact_end, 0) / one, most) - first,
   }
 
   (first, ramp)
+}
+
+// The new column is the old one upside down, so it isn't negative either.
+fn Builder.negate(edit self, amount: Amount) -> Amount {
+  proved require @has(amount) and amount.span <= 2 * max_cents
+  claim @extends(old self) and @has(result)
+  claim result.start == -(amount.start + amount.span) and result.span == amount.span
+  claim every offset in 0..=@class.span() {
+    @value(result, offset) == -(old self).value(amount, offset)
+  }
+
+  if amount.span == 0 { return Amount { start: -amount.start } }
+  ramp = Ramp {
+    base: zero_column,
+    source: amount.column,
+    factor: 1,
+    rate: -one,
+    is_straight: true,
+    shift: amount.span * one,
+    width: amount.span,
+  }
+
+  Amount { start: -amount.end(), span: amount.span, column: @column_for(ramp) }
 }
 
 fn Builder.column_for(edit self, ramp: Ramp) -> u32 {
@@ -277,7 +300,7 @@ fn Builder.income(self) -> Amount {
   Amount { start: @class.lowest, span, column: if span == 0 { zero_column } else { income_column } }
 }
 
-// Takes each relief's full value off `from` and `room`, and adds back the part that's phased out.
+// Takes each relief's full value off `from` and `room`, and adds back the part that isn't given.
 fn Builder.subtract(edit self, from: Amount, reliefs: [Relief], edit room: Int) -> Amount? {
   proved require @has(from) and from.span <= max_cents and 0 <= room <= max_cents
   claim @extends(old self) and 0 <= room <= old room
@@ -301,10 +324,28 @@ fn Builder.subtract_one(edit self, from: Amount, relief: Relief, full: Int) -> A
   proved require full == relief.amount * @class.count(relief.per)
   claim @extends(old self) and @is_less_reliefs(result, from, [relief], full)
 
-  rate = relief.phase_out.rate
-  lost = Line { source: @income(), rate, shift: one / 2 - relief.phase_out.above * rate }
+  lost = @share_above(relief.phase_out.above, relief.phase_out.rate)
+  withheld = match relief.phase_in {
+    some(rising) => @withheld(rising, lost, full)
+    none => lost
+  }
 
-  @add(Amount { ..from, start: from.start - full }, lost, full)
+  @add(Amount { ..from, start: from.start - full }, withheld, full)
+}
+
+fn Builder.share_above(self, above: Cents, rate: Rate) -> Line {
+  Line { source: @income(), rate, shift: one / 2 - above * rate }
+}
+
+// The greater of the part of a credit that's `lost` to its phase-out, and the part that has yet to
+// phase in.
+fn Builder.withheld(edit self, rising: PhaseIn, lost: Line, full: Int) -> Line {
+  earned_less_full = @add(Amount { start: -full }, @share_above(rising.above, rising.rate), full)
+  if earned_less_full.start == 0 { return lost }
+
+  unearned = @negate(earned_less_full)
+  lost_less_unearned = @add(earned_less_full, lost, full)
+  Line { source: @add(unearned, Line { source: lost_less_unearned }, full) }
 }
 
 fn Builder.bracket_tax(edit self, taxable: Amount, schedule: Schedule) -> Line {

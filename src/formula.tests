@@ -53,10 +53,22 @@ test "a formula gives the plain tax at its limits" {
     "bracket a 100% above 0\ncredit a 500000 per adult less 100% above 1000000000000",
     "credit a 250000 per adult refundable\ncredit b 250000 per child refundable",
     "credit a 21474836.47 per household less 100% above 0 refundable",
+    "credit a 21474836.47 per household rising 100% above 0 less 100% above 0 refundable",
+    "credit a 5 per household rising 100% above 1000000000000 refundable",
   )
 
   class = Class { adults: 20, children: 20, lowest: 0, highest: max_cents }
   expect_plain_taxes(class, [law(rules)], [0, 1, 2, max_cents - 1, max_cents])
+}
+
+test "a formula gives the plain tax at each cent of a phase-in, whatever it overlaps" {
+  rising = "rising {each("0", "15", "100")}% above 0.20"
+  less = "less {each("0", "33.33")}% above {each("0", "0.50", "2")}"
+  rules =
+    law("bracket a 9% above 0\ncredit b 0.30 per adult {rising} {less} {each("", "refundable")}")
+  (lowest, highest) = each((0, 500), (30, 70), (75, 210), (60, 60))
+  incomes = List.filled_by(highest - lowest + 1, at => lowest + at)
+  expect_plain_taxes(Class { adults: 2, children: 0, lowest, highest }, [rules], incomes)
 }
 
 const couple = Class { adults: 2, children: 0, lowest: 5_000_000, highest: 6_000_000 }

@@ -1,7 +1,7 @@
 // Makes up households and rules. Most are of an ordinary size, with many ties, and a few are huge.
 import random { Rng }
 import ./household { Household }
-import ./tax { Bracket, Per, PhaseOut, Provision, Relief, Terms }
+import ./tax { Bracket, Per, PhaseIn, PhaseOut, Provision, Relief, Terms }
 import ./units
 
 // Picks a number up to `usual`, or with the given chance in 100, one up to `most`.
@@ -34,10 +34,16 @@ fn terms(edit rng: Rng, huge_chance: Int) -> Terms {
     phase_out: PhaseOut { above, rate: rate * rng.below(2) },
   }
 
+  rising = PhaseIn {
+    above: number(edit rng, 5_000_000, units.max_cents, huge_chance),
+    rate: number(edit rng, units.one / 10, units.one, 50),
+  }
+
+  credit = Relief { ..relief, phase_in: if rng.below(2) == 0 { rising } else { none } }
   match rng.below(6) {
     0 => :allowance(relief)
-    1 => :credit(relief)
-    2 => :refundable_credit(relief)
+    1 => :credit(credit)
+    2 => :refundable_credit(credit)
     else => :bracket(Bracket { above, rate })
   }
 }

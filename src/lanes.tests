@@ -73,6 +73,7 @@ test "halves round away from zero, and their neighbors don't, however large the 
     law("bracket a 100% above 0"),
     law("bracket a {each("50", "0.01", "99.99")}% above 0"),
     law("credit b 21474836.47 per household less 100% above 0 refundable"),
+    law("credit b 21474836.47 per household rising 99.99% above 0 less 0.01% above 0 refundable"),
   ]
 
   weight = u32(each(1, 4999, 5000, 9999, 10_000, 15_000, 20_000_001))

@@ -9,13 +9,20 @@ fn nearest(ten_thousandths: i128) -> i128 {
   ten_thousandths.div_round(10_000, :half_up) else panic("the divisor isn't zero")
 }
 
-fn worth(relief: Relief, household: Household) -> i128 {
+fn whole_worth(relief: Relief, household: Household) -> i128 {
   var full = i128(relief.amount)
   if relief.per is :adult { full *= household.adults }
   if relief.per is :child { full *= household.children }
   if household.income <= relief.phase_out.above { return full }
   lost = nearest(i128(household.income - relief.phase_out.above) * relief.phase_out.rate)
   if lost > full { 0 } else { full - lost }
+}
+
+fn worth(relief: Relief, household: Household) -> i128 {
+  whole = whole_worth(relief, household)
+  rising = relief.phase_in else return whole
+  if household.income <= rising.above { return 0 }
+  min(nearest(i128(household.income - rising.above) * rising.rate), whole)
 }
 
 fn tax_under(rules: [Provision], household: Household) -> i128 {

@@ -2,9 +2,9 @@
 //
 //     bracket   NAME RATE above DOLLARS
 //     allowance NAME DOLLARS per WHO [less RATE above DOLLARS]
-//     credit    NAME DOLLARS per WHO [less RATE above DOLLARS] [refundable]
+//     credit    NAME DOLLARS per WHO [rising RATE above DOLLARS] [less RATE above DOLLARS] [refundable]
 import ./mistake { Mistake }
-import ./tax { Bracket, Per, PhaseOut, Provision, Relief, Terms }
+import ./tax { Bracket, Per, PhaseIn, PhaseOut, Provision, Relief, Terms }
 import ./units { Cents, Rate }
 
 type BadLine { message: Text }
@@ -60,42 +60,45 @@ fn has_line_break(text: Str) -> Bool {
 
 spec fn has_rule(line: Str) -> Bool { not line.cut('#').0.word_list().is_empty() }
 
-const relief_form = "NAME DOLLARS per household|adult|child [less RATE above DOLLARS]"
-
-fn parse_provision(words: [Str]) -> Provision {
-  terms: Terms = match words {
-    ["bracket", _, rate, "above", above] => {
-      :bracket(Bracket { rate: parse_rate(rate), above: parse_cents(above) })
-    }
-    ["bracket", ..] => fail BadLine { message: "expected: bracket NAME RATE above DOLLARS" }
-    ["allowance", ..] => {
-      relief = parse_relief(words[1..])
-        else fail BadLine { message: "expected: allowance {relief_form}" }
-      :allowance(relief)
-    }
-    ["credit", ..] => {
-      is_refundable = words.last() == "refundable"
-      relief = parse_relief(words[1..words.size - Int(is_refundable)])
-        else fail BadLine { message: "expected: credit {relief_form} [refundable]" }
-      if is_refundable { :refundable_credit(relief) } else { :credit(relief) }
-    }
-    else => fail BadLine { message: "a rule begins with bracket, allowance or credit" }
-  }
-
-  Provision { name: "{words[1]} {words[0]}", terms }
+table Kind  | form: Str {
+  bracket   | "RATE above DOLLARS"
+  allowance | "DOLLARS per household|adult|child [less RATE above DOLLARS]"
+  credit    | "DOLLARS per household|adult|child [rising RATE above DOLLARS] [less RATE above DOLLARS] [refundable]"
 }
 
-// Returns none if the words aren't in the form of a relief.
-fn parse_relief(words: [Str]) -> Relief? {
-  [_, amount, "per", who, ..] = words else return none
-  relief = Relief { amount: parse_cents(amount), per: try Per.from_name(who) }
-  match words[4..] {
-    [] => relief
-    ["less", rate, "above", above] => {
-      Relief { ..relief, phase_out: PhaseOut { rate: parse_rate(rate), above: parse_cents(above) } }
-    }
-    else => none
+fn parse_provision(words: [Str]) -> Provision {
+  kind = Kind.from_name(words[0])
+    else fail BadLine { message: "a rule begins with bracket, allowance or credit" }
+  if words.size > 2 and parse_terms(kind, words[2..]) is some((terms, [])) {
+    return Provision { name: "{words[1]} {kind.name}", terms }
   }
+
+  fail BadLine { message: "expected: {kind.name} NAME {kind.form}" }
+}
+
+// Also returns the words that are left over. Returns none if the words don't begin in this form.
+fn parse_terms(kind: Kind, words: [Str]) -> (Terms, [Str])? {
+  if kind is :bracket {
+    [rate, "above", above, ..] = words else return none
+    return (:bracket(Bracket { rate: parse_rate(rate), above: parse_cents(above) }), words[3..])
+  }
+
+  [amount, "per", who, ..] = words else return none
+  var relief = Relief { amount: parse_cents(amount), per: try Per.from_name(who) }
+  var rest = words[3..]
+  if kind is :credit and rest is ["rising", rate, "above", above, ..] {
+    relief.phase_in = PhaseIn { rate: parse_rate(rate), above: parse_cents(above) }
+    rest = rest[4..]
+  }
+
+  if rest is ["less", rate, "above", above, ..] {
+    relief.phase_out = PhaseOut { rate: parse_rate(rate), above: parse_cents(above) }
+    rest = rest[4..]
+  }
+
+  if kind is :allowance { return (:allowance(relief), rest) }
+  if rest is ["refundable", ..] { return (:refundable_credit(relief), rest[1..]) }
+  (:credit(relief), rest)
 }
 
 fn parse_cents(word: Str) -> Cents {

@@ -3,7 +3,7 @@ const every_form = """
   bracket   top    39.6% above 500000.50  # and another
 
   allowance child  4000 per child
-  credit    child  2000 per child  less 5% above 200000  refundable
+  credit    child  2000 per child  rising 15% above 2500  less 5% above 200000  refundable
   credit    energy 150 per household
   """
 
@@ -19,6 +19,7 @@ test "every form of rule is read" {
       terms: :refundable_credit(Relief {
         amount: 200_000,
         per: :child,
+        phase_in: PhaseIn { above: 250_000, rate: 1500 },
         phase_out: PhaseOut { above: 20_000_000, rate: 500 },
       }),
     },
@@ -74,6 +75,8 @@ test "a rule's numbers are plain digits, with one before any point" {
     "bracket a {number}% above 0",
     "bracket a 1% above {number}",
     "credit a {number} per adult",
+    "credit a 1 per adult rising {number}% above 0",
+    "credit a 1 per adult rising 1% above {number}",
   )
   expect complaint(line).starts_with("1: \"{number}")
 }
@@ -87,6 +90,11 @@ test "a relief with missing or extra words is refused" {
     "credit a 5 per child refundible",
     "credit a 5 per child less 5%",
     "allowance a 5 per child refundable",
+    "allowance a 5 per child rising 5% above 0",
+    "bracket a 5% above 0 rising 5% above 0",
+    "credit a 5 per child rising 5%",
+    "credit a 5 per child less 5% above 0 rising 5% above 0",
+    "credit a 5 per child rising 5% above 0 rising 5% above 0",
   )
 
   expect complaint(line).starts_with("1: expected: ")

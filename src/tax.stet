@@ -1,6 +1,6 @@
 // What a set of rules is, and the tax that it charges one household.
 import ./household { Household }
-import ./units { Cents, Rate, nearest }
+import ./units { Cents, Income, Rate, nearest }
 
 // Taxable income above the threshold is taxed at this rate, until the next bracket begins.
 pub data Bracket { above: Cents, rate: Rate }
@@ -14,8 +14,16 @@ pub type Per = household | adult | child
 // A relief shrinks by this share of the household's income above the threshold.
 pub data PhaseOut { above: Cents, rate: Rate }
 
+// A relief is worth no more than this share of the household's income above the threshold.
+pub data PhaseIn { above: Cents, rate: Rate }
+
 // The size of an allowance or a credit.
-pub data Relief { amount: Cents, per: Per, phase_out: PhaseOut = PhaseOut { above: 0, rate: 0 } }
+pub data Relief {
+  amount: Cents,
+  per: Per,
+  phase_in: PhaseIn? = none,
+  phase_out: PhaseOut = PhaseOut { above: 0, rate: 0 },
+}
 
 pub type Terms =
   | bracket(Bracket)
@@ -101,8 +109,9 @@ pub spec fn Relief.worth(self, household: Household) -> Int {
     :child => @amount * household.children
   }
 
-  if household.income <= @phase_out.above { return full }
-  max(full - nearest((household.income - @phase_out.above) * @phase_out.rate), 0)
+  whole = max(full - nearest(max(household.income - @phase_out.above, 0) * @phase_out.rate), 0)
+  rising = @phase_in else return whole
+  min(whole, nearest(max(household.income - rising.above, 0) * rising.rate))
 }
 
 // What the first few brackets take, in ten-thousandths of a cent.
@@ -126,8 +135,14 @@ fn Relief.value(self, household: Household) -> i128 {
     :child => Int(household.children)
   }
 
-  excess = max(household.income - @phase_out.above, 0)
-  max(i128(@amount) * count - units.rounded(i128(excess) * @phase_out.rate), 0)
+  lost = share_above(household.income, @phase_out.above, @phase_out.rate)
+  whole = max(i128(@amount) * count - lost, 0)
+  rising = @phase_in else return whole
+  min(whole, share_above(household.income, rising.above, rising.rate))
+}
+
+inline fn share_above(income: Income, above: Cents, rate: Rate) -> i128 {
+  units.rounded(i128(max(income - above, 0)) * rate)
 }
 
 fn total_value(reliefs: [Relief], household: Household) -> i128 {

@@ -51,8 +51,43 @@ test "a phase-out takes from the household's whole relief, down to zero" {
   expect relief.value(family(9_000_000, 2)) == 0
 }
 
-test "more income never lowers the tax" (terms: List<Terms>, a: units.Income, b: units.Income) {
-  expect law(terms).tax(family(min(a, b), 1)) <= law(terms).tax(family(max(a, b), 1))
+test "a phase-in gives its share of the income above its threshold, up to the whole credit" {
+  relief = Relief { ..per_child, phase_in: PhaseIn { above: 250_000, rate: 1500 } }
+  for (income, value) in [(-400_000, 0), (250_003, 0), (250_010, 2), (9_000_000, 200_000)] {
+    expect relief.value(family(income, 2)) == value
+  }
+
+  expect Relief { ..relief, phase_in: PhaseIn { above: 0, rate: 0 } }.value(family(900, 2)) == 0
+}
+
+test "where a phase-in overlaps a phase-out, the lesser of the two is given" {
+  relief = Relief {
+    ..per_child,
+    phase_in: PhaseIn { above: 0, rate: 1000 },
+    phase_out: PhaseOut { above: 0, rate: 1000 },
+  }
+
+  for (income, value) in [(300_000, 30_000), (500_000, 50_000), (800_000, 20_000)] {
+    expect relief.value(family(income, 1)) == value
+  }
+}
+
+fn without_phase_in(terms: Terms) -> Terms {
+  match terms {
+    :bracket(_) => terms
+    :allowance(relief) => :allowance(Relief { ..relief, phase_in: none })
+    :credit(relief) => :credit(Relief { ..relief, phase_in: none })
+    :refundable_credit(relief) => :refundable_credit(Relief { ..relief, phase_in: none })
+  }
+}
+
+test "more income never lowers the tax, except by a phase-in" (
+  terms: List<Terms>,
+  a: units.Income,
+  b: units.Income,
+) {
+  rules = law(terms.map(each => without_phase_in(each)))
+  expect rules.tax(family(min(a, b), 1)) <= rules.tax(family(max(a, b), 1))
 }
 
 test "the order of the provisions doesn't affect the tax" (
