@@ -1,4 +1,4 @@
-// Deals households into cells, each for one size of household, one tenth and one band of income,
+// Deals households into cells, each for one size and status, one tenth and one band of income,
 // and tallies a cell whenever it has a block of them. Those whose tenth isn't known yet are held.
 part proofs/cells
 

@@ -5,8 +5,9 @@
 // and highest incomes unless a credit is phasing in.
 part proofs/formula
 
-import ./household { Household }
-import ./tax { Law, Per, PhaseIn, Relief, shares_of, worth_of }
+import ./coverage { Coverage, Covered, covering }
+import ./household { Household, Profile }
+import ./tax { Bracket, Law, Per, PhaseIn, Relief, are_in_order, shares_of, worth_of }
 import ./units { Cents, Rate, nearest, one }
 
 // The most that an income, or all of a household's reliefs, can come to in a formula.
@@ -15,13 +16,14 @@ pub const max_cents = (1 << 31) - 1
 // The most that any number in a formula can come to, in ten-thousandths of a cent.
 pub const max_exact = 2 * max_cents * one
 
-// Households of one size, with incomes in a range. No rule tells a negative income from zero.
-pub data Class { adults: u8, children: u8, lowest: Int, highest: Int }
+// Households of one size and status, with incomes in a range. No rule tells a negative income from
+// zero.
+pub data Class { adults: u8, profile: Profile, lowest: Int, highest: Int }
   where 0 <= lowest <= highest <= max_cents
 
 pub spec fn Class.has(self, household: Household) -> Bool {
   household.adults == @adults
-    and household.children == @children
+    and household.profile() == @profile
     and @lowest <= max(household.income, 0) <= @highest
 }
 
@@ -31,7 +33,7 @@ fn Class.count(self, per: Per) -> u8 {
   match per {
     :household => 1
     :adult => @adults
-    :child => @children
+    :child => @profile.children
   }
 }
 
@@ -121,32 +123,34 @@ pub spec fn Formula.gives_tax(self, at: Int, law: Law, household: Household) -> 
 // The tax on the income up to `above` is `exact_below` ten-thousandths of a cent.
 data Rung { above: Int, rate: Rate, exact_below: Int }
 
-// A law, with the running totals of its brackets. The first rung is below any taxable income.
-pub type Schedule { pub readonly law: Law, rungs: List<Rung> }
-  claim @rungs.size == @law.brackets.size + 1 and are_rungs_of(@rungs, @law)
+// One household's brackets, with their running totals. The first rung is below any taxable income.
+type Ladder { brackets: ProofOnly<List<Bracket>>, rungs: List<Rung> }
+  claim are_in_order(@brackets)
+  claim @rungs.size == @brackets.size + 1 and are_rungs_of(@rungs, @brackets)
 
-spec fn are_rungs_of(rungs: [Rung], law: Law) -> Bool {
-  rungs.size <= law.brackets.size + 1 and every at, rung in rungs {
+spec fn are_rungs_of(rungs: [Rung], brackets: [Bracket]) -> Bool {
+  rungs.size <= brackets.size + 1 and every at, rung in rungs {
     if at == 0 {
       rung == Rung { above: -units.max_cents, rate: 0, exact_below: 0 }
     } else {
-      rung.above == law.brackets[at - 1].above
-        and rung.rate == law.brackets[at - 1].rate
-        and rung.exact_below == shares_of(law.brackets, at - 1, rung.above)
+      rung.above == brackets[at - 1].above
+        and rung.rate == brackets[at - 1].rate
+        and rung.exact_below == shares_of(brackets, at - 1, rung.above)
     }
   }
 }
 
-pub fn Schedule.of(law: Law) -> Schedule {
-  claim result.law == law
+fn Ladder.of(law: Law, profile: Profile) -> Ladder {
+  claim result.brackets == covering(law.brackets, profile)
 
+  brackets = law.brackets.filter(line => line.coverage.has(profile)).map(line => line.terms)
   var last = Rung { above: -units.max_cents, rate: 0, exact_below: 0 }
   var rungs: List<Rung> = [last]
-  for at, bracket in law.brackets {
-    invariant rungs.size == at + 1 and rungs[at] == last and are_rungs_of(rungs, law)
+  for at, bracket in brackets {
+    invariant rungs.size == at + 1 and rungs[at] == last and are_rungs_of(rungs, brackets)
 
     proof if at > 0 {
-      lower_brackets_are_full(law, at - 1, bracket.above, last.above)
+      lower_brackets_are_full(brackets, at - 1, bracket.above, last.above)
     }
 
     exact_below = last.exact_below + (bracket.above - last.above) * last.rate
@@ -154,7 +158,23 @@ pub fn Schedule.of(law: Law) -> Schedule {
     rungs.push(last)
   }
 
-  Schedule { law, rungs }
+  Ladder { brackets: proof_only(brackets), rungs }
+}
+
+// A law. If every household has the same brackets, their ladder is made just once.
+pub type Schedule { pub readonly law: Law, common: Ladder? }
+  claim if @common is some(ladder) {
+    every profile: Profile { ladder.brackets == covering(@law.brackets, profile) }
+  }
+
+pub fn Schedule.of(law: Law) -> Schedule {
+  claim result.law == law
+
+  if law.brackets.any(line => line.coverage != Coverage {}) {
+    return Schedule { law, common: none }
+  }
+
+  Schedule { law, common: Ladder.of(law, Profile { filing: :single, children: 0 }) }
 }
 
 // Returns none if a law's reliefs come to more than `max_cents` for this class.
@@ -301,15 +321,22 @@ fn Builder.income(self) -> Amount {
 }
 
 // Takes each relief's full value off `from` and `room`, and adds back the part that isn't given.
-fn Builder.subtract(edit self, from: Amount, reliefs: [Relief], edit room: Int) -> Amount? {
+fn Builder.subtract(
+  edit self,
+  from: Amount,
+  reliefs: [Covered<Relief>],
+  edit room: Int,
+) -> Amount? {
   proved require @has(from) and from.span <= max_cents and 0 <= room <= max_cents
   claim @extends(old self) and 0 <= room <= old room
   claim if result is some(rest) { @is_less_reliefs(rest, from, reliefs, old room - room) }
 
   var rest = from
-  for at, relief in reliefs {
+  for at, line in reliefs {
     invariant @is_less_reliefs(rest, from, reliefs[..at], old room - room)
 
+    if not line.coverage.has(@class.profile) { continue }
+    relief = line.terms
     full = relief.amount * @class.count(relief.per)
     if full > room { return none }
     room -= full
@@ -322,7 +349,7 @@ fn Builder.subtract(edit self, from: Amount, reliefs: [Relief], edit room: Int) 
 fn Builder.subtract_one(edit self, from: Amount, relief: Relief, full: Int) -> Amount {
   proved require @has(from) and from.span + full <= max_exact
   proved require full == relief.amount * @class.count(relief.per)
-  claim @extends(old self) and @is_less_reliefs(result, from, [relief], full)
+  claim @extends(old self) and @is_less_reliefs(result, from, [Covered { terms: relief }], full)
 
   lost = @share_above(relief.phase_out.above, relief.phase_out.rate)
   withheld = match relief.phase_in {
@@ -348,52 +375,52 @@ fn Builder.withheld(edit self, rising: PhaseIn, lost: Line, full: Int) -> Line {
   Line { source: @add(unearned, Line { source: lost_less_unearned }, full) }
 }
 
-fn Builder.bracket_tax(edit self, taxable: Amount, schedule: Schedule) -> Line {
+fn Builder.bracket_tax(edit self, taxable: Amount, ladder: Ladder) -> Line {
   proved require @has_cents(taxable)
   claim @extends(old self) and @has(result.source) and result.source.span * result.rate <= max_exact
   claim every offset in 0..=@class.span() {
-    @quotient(result, offset) == nearest(schedule.exact_tax((old self).value(taxable, offset)))
+    @quotient(result, offset) == nearest(ladder.exact_tax((old self).value(taxable, offset)))
   }
 
-  rungs = schedule.rungs
+  rungs = ladder.rungs
   lowest = rungs.partition_point(rung => rung.above <= taxable.start) - 1
   Rung { above, rate, exact_below } = rungs[lowest]
   if lowest + 1 == rungs.size or taxable.end() <= rungs[lowest + 1].above {
     prove every offset in 0..=@class.span() {
-      schedule.exact_tax(@value(taxable, offset))
+      ladder.exact_tax(@value(taxable, offset))
         == exact_below + (@value(taxable, offset) - above) * rate
     } by {
-      schedule.climb(lowest, @value(taxable, offset))
+      ladder.climb(lowest, @value(taxable, offset))
     }
 
     return Line { source: taxable, rate, shift: exact_below - above * rate + one / 2 }
   }
 
-  Line { source: @add_brackets(taxable, schedule, lowest), rate: 1, shift: one / 2 }
+  Line { source: @add_brackets(taxable, ladder, lowest), rate: 1, shift: one / 2 }
 }
 
 // Returns the brackets' tax before it's rounded, for incomes that all reach the rung at `lowest`.
-fn Builder.add_brackets(edit self, taxable: Amount, schedule: Schedule, lowest: Size) -> Amount {
+fn Builder.add_brackets(edit self, taxable: Amount, ladder: Ladder, lowest: Size) -> Amount {
   proved require @has_cents(taxable)
-  proved require lowest < schedule.rungs.size and schedule.rungs[lowest].above <= taxable.start
+  proved require lowest < ladder.rungs.size and ladder.rungs[lowest].above <= taxable.start
   claim @extends(old self) and @has(result)
   claim every offset in 0..=@class.span() {
-    @value(result, offset) == schedule.exact_tax((old self).value(taxable, offset))
+    @value(result, offset) == ladder.exact_tax((old self).value(taxable, offset))
   }
 
-  var exact = Amount { start: schedule.rungs[lowest].exact_below }
+  var exact = Amount { start: ladder.rungs[lowest].exact_below }
   prove every offset in 0..=@class.span() {
-    exact.start == schedule.below(lowest, @value(taxable, offset))
+    exact.start == ladder.below(lowest, @value(taxable, offset))
   } by {
-    schedule.climb(lowest, @value(taxable, offset))
+    ladder.climb(lowest, @value(taxable, offset))
   }
 
-  for at in lowest..schedule.rungs.size {
-    invariant @extends(old self) and @is_tax_below(exact, at, taxable, schedule)
+  for at in lowest..ladder.rungs.size {
+    invariant @extends(old self) and @is_tax_below(exact, at, taxable, ladder)
 
-    if schedule.rungs[at].above >= taxable.end() { return exact }
+    if ladder.rungs[at].above >= taxable.end() { return exact }
 
-    exact = @add_bracket(exact, at, taxable, schedule)
+    exact = @add_bracket(exact, at, taxable, ladder)
   }
 
   exact
@@ -404,25 +431,25 @@ fn Builder.add_bracket(
   exact: Amount,
   at: Size,
   taxable: Amount,
-  schedule: Schedule,
+  ladder: Ladder,
 ) -> Amount {
-  proved require at < schedule.rungs.size
+  proved require at < ladder.rungs.size
     and @has_cents(taxable)
-    and @is_tax_below(exact, at, taxable, schedule)
-  proved require schedule.rungs[at].above < taxable.start + taxable.span
-  claim @extends(old self) and @is_tax_below(result, at + 1, taxable, schedule)
+    and @is_tax_below(exact, at, taxable, ladder)
+  proved require ladder.rungs[at].above < taxable.start + taxable.span
+  claim @extends(old self) and @is_tax_below(result, at + 1, taxable, ladder)
 
-  rung = schedule.rungs[at]
-  top = if schedule.rungs.get(at + 1) is some(next) { next.above } else { taxable.end() }
+  rung = ladder.rungs[at]
+  top = if ladder.rungs.get(at + 1) is some(next) { next.above } else { taxable.end() }
   excess = Line { source: taxable, shift: -rung.above * one }
   prove every offset in 0..=@class.span() {
-    through = schedule.below(at + 1, @value(taxable, offset))
+    through = ladder.below(at + 1, @value(taxable, offset))
     0 <= through <= max_exact
       and through
         == @value(exact, offset)
           + rung.rate * excess.clamped(top - rung.above, number_in(@ramps, taxable.column, offset))
   } by {
-    schedule.climb(at, @value(taxable, offset))
+    ladder.climb(at, @value(taxable, offset))
   }
 
   @add(exact, excess, top - rung.above, rung.rate)
@@ -438,12 +465,17 @@ fn Builder.tax(edit self, schedule: Schedule) -> Amount? {
   taxable = try @subtract(@income(), schedule.law.allowances, edit room)
   credits = try @subtract(Amount {}, schedule.law.credits, edit room)
   refunds = try @subtract(Amount {}, schedule.law.refundable_credits, edit room)
-  gross = @bracket_tax(taxable, schedule)
+  gross = match schedule.common {
+    some(ladder) => @bracket_tax(taxable, ladder)
+    none => @bracket_tax(taxable, Ladder.of(schedule.law, @class.profile))
+  }
+
+  spec brackets = covering(schedule.law.brackets, @class.profile)
   prove every offset in 0..=@class.span() {
     0 <= @quotient(gross, offset) <= max_cents
       and schedule.law.owed(@class.household(offset)) == @net(gross, credits, refunds, offset)
   } by {
-    brackets_take_at_most_all(schedule.law, schedule.law.brackets.size, @value(taxable, offset))
+    brackets_take_at_most_all(brackets, brackets.size, @value(taxable, offset))
     unfold schedule.law.owed(@class.household(offset))
   }
 

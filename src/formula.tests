@@ -1,10 +1,12 @@
 import random
 import ./generate
-import ./household { Household }
+import ./household { Household, Status }
 import ./plan { Plan }
 import ./rules_file
 
 fn law(text: Str) -> Law { Law.of(rules_file.parse(text)) }
+
+fn joint(children: u8) -> Profile { Profile { filing: :joint, children } }
 
 fn formula_for(class: Class, laws: [Law]) -> Formula {
   Formula.of(class, laws.map(rules => Schedule.of(rules))) else panic("the test's reliefs fit")
@@ -20,7 +22,14 @@ fn expect_plain_taxes(class: Class, laws: [Law], incomes: [Int]) {
       columns.push(columns[ramp.base] + line.clamp(0, ramp.width) * ramp.factor)
     }
 
-    household = Household { income, weight: 1, adults: class.adults, children: class.children }
+    household = Household {
+      income,
+      weight: 1,
+      adults: class.adults,
+      children: class.profile.children,
+      filing: class.profile.filing,
+    }
+
     for at, owed in formula.taxes {
       expect owed.start + columns[owed.column] == laws[at].tax(household)
       expect laws[at].tax(household).abs() <= formula.largest_tax
@@ -35,7 +44,7 @@ test "a formula gives the plain tax" (seed: u64) {
   span = rng.below(1 << rng.below(30))
   class = Class {
     adults: u8(rng.below(5)),
-    children: u8(rng.below(5)),
+    profile: Profile { filing: Status.all[rng.below(5)], children: u8(rng.below(5)) },
     lowest,
     highest: lowest + span,
   }
@@ -57,7 +66,7 @@ test "a formula gives the plain tax at its limits" {
     "credit a 5 per household rising 100% above 1000000000000 refundable",
   )
 
-  class = Class { adults: 20, children: 20, lowest: 0, highest: max_cents }
+  class = Class { adults: 20, profile: joint(20), lowest: 0, highest: max_cents }
   expect_plain_taxes(class, [law(rules)], [0, 1, 2, max_cents - 1, max_cents])
 }
 
@@ -68,10 +77,10 @@ test "a formula gives the plain tax at each cent of a phase-in, whatever it over
     law("bracket a 9% above 0\ncredit b 0.30 per adult {rising} {less} {each("", "refundable")}")
   (lowest, highest) = each((0, 500), (30, 70), (75, 210), (60, 60))
   incomes = List.filled_by(highest - lowest + 1, at => lowest + at)
-  expect_plain_taxes(Class { adults: 2, children: 0, lowest, highest }, [rules], incomes)
+  expect_plain_taxes(Class { adults: 2, profile: joint(0), lowest, highest }, [rules], incomes)
 }
 
-const couple = Class { adults: 2, children: 0, lowest: 5_000_000, highest: 6_000_000 }
+const couple = Class { adults: 2, profile: joint(0), lowest: 5_000_000, highest: 6_000_000 }
 
 test "reliefs that are too large have no formula" {
   rules = "allowance a 10000000 per adult\ncredit b 1474836.48 per household"

@@ -1,6 +1,7 @@
 // Makes up households and rules. Most are of an ordinary size, with many ties, and a few are huge.
 import random { Rng }
-import ./household { Household }
+import ./coverage { Coverage, Covered }
+import ./household { Household, Status }
 import ./tax { Bracket, Per, PhaseIn, PhaseOut, Provision, Relief, Terms }
 import ./units
 
@@ -22,6 +23,7 @@ pub fn households(edit rng: Rng, count: Int, huge_chance: Int) -> List<Household
     weight: max(number(edit rng, 3000 * units.one, units.max_weight, huge_chance), 1),
     adults: u8(number(edit rng, 4, 255, huge_chance)),
     children: u8(number(edit rng, 4, 255, huge_chance)),
+    filing: Status.all[rng.below(5)],
   })
 }
 
@@ -48,17 +50,34 @@ fn terms(edit rng: Rng, huge_chance: Int) -> Terms {
   }
 }
 
+pub fn coverage(edit rng: Rng, huge_chance: Int) -> Coverage {
+  var statuses = [false; 5]
+  for _ in 0..=rng.below(6) { statuses[rng.below(5)] = true }
+
+  any_size = Coverage { statuses: if rng.below(3) == 0 { statuses } else { none } }
+  children = u8(number(edit rng, 3, 255, huge_chance))
+  match rng.below(6) {
+    0 => Coverage { ..any_size, fewest_children: children }
+    1 => Coverage { ..any_size, fewest_children: children, most_children: children }
+    else => any_size
+  }
+}
+
+fn line(edit rng: Rng, huge_chance: Int) -> Covered<Terms> {
+  Covered { terms: terms(edit rng, huge_chance), coverage: coverage(edit rng, huge_chance) }
+}
+
 // Returns current law, and a proposal that keeps, changes, repeals and adds provisions.
 pub fn rules(edit rng: Rng, huge_chance: Int) -> (List<Provision>, List<Provision>) {
   var current = List<Provision>(), proposal = List<Provision>()
   for at in 0..rng.below(12) {
-    provision = Provision { name: "rule {at}", terms: terms(edit rng, huge_chance) }
+    provision = Provision { name: "rule {at}", line: line(edit rng, huge_chance) }
     fate = rng.below(6)
     if fate != 0 { current.push(provision) }
     if fate == 1 { continue }
     proposal.push(
       if fate == 2 {
-        Provision { ..provision, terms: terms(edit rng, huge_chance) }
+        Provision { ..provision, line: line(edit rng, huge_chance) }
       } else {
         provision
       }

@@ -24,7 +24,7 @@ pub const block_size = 256
 // A pass takes this many households at a time.
 pub const lanes = 16
 
-// A household whose size is kept elsewhere. One with no weight only pads a block.
+// A household whose size and status are kept elsewhere. One with no weight only pads a block.
 pub data Entry { income: i32 = 0, weight: u32 = 0 }
 
 type Row = [F64; lanes]
@@ -62,7 +62,8 @@ pub spec fn Job.household(self, entry: Entry) -> Household {
     income: entry.income,
     weight: entry.weight,
     adults: @class.adults,
-    children: @class.children,
+    children: @class.profile.children,
+    filing: @class.profile.filing,
   }
 }
 

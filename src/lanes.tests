@@ -1,7 +1,7 @@
 import random
 import ./formula { Class, Schedule, max_cents }
 import ./generate
-import ./household { Household }
+import ./household { Household, Profile }
 import ./plan { Plan }
 import ./rules_file
 import ./tally { plain_tally }
@@ -9,7 +9,12 @@ import ./tax { Law }
 
 fn law(text: Str) -> Law { Law.of(rules_file.parse(text)) }
 
-const any_couple = Class { adults: 2, children: 1, lowest: 0, highest: max_cents }
+const any_couple = Class {
+  adults: 2,
+  profile: Profile { filing: :joint, children: 1 },
+  lowest: 0,
+  highest: max_cents,
+}
 
 fn nudge_largest(edit shift: Shift, cents: Int) {
   shift.winners.largest = max(shift.winners.largest + cents, 0)
@@ -31,7 +36,8 @@ fn check_block(entries: [Entry], class: Class, laws: [Law]) -> Bool {
     income: entry.income,
     weight: entry.weight,
     adults: class.adults,
-    children: class.children,
+    children: class.profile.children,
+    filing: class.profile.filing,
   })
 
   expect tally == plain_tally(households, laws)

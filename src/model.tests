@@ -1,5 +1,6 @@
 // A slow and obvious scorekeeper, written from the description of the rules. It shares the
 // program's records, and none of its functions but the arithmetic of Squares.
+import ./coverage { Coverage }
 import ./household { Household }
 import ./spread { Spread, Squares }
 import ./tally { Shift, Side, Tally }
@@ -25,11 +26,18 @@ fn worth(relief: Relief, household: Household) -> i128 {
   min(nearest(i128(household.income - rising.above) * rising.rate), whole)
 }
 
+fn covers(coverage: Coverage, household: Household) -> Bool {
+  if household.children < coverage.fewest_children { return false }
+  if household.children > coverage.most_children { return false }
+  (coverage.statuses else [true; 5])[Int(household.filing)]
+}
+
 fn tax_under(rules: [Provision], household: Household) -> i128 {
   var taxable = i128(household.income), credits: i128 = 0, refunds: i128 = 0
   var brackets = List<Bracket>()
   for rule in rules {
-    match rule.terms {
+    if not covers(rule.line.coverage, household) { continue }
+    match rule.line.terms {
       :bracket(bracket) => brackets.push(bracket)
       :allowance(relief) => taxable -= worth(relief, household)
       :credit(relief) => credits += worth(relief, household)

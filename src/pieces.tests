@@ -5,7 +5,9 @@ import ./rows { household_of }
 import ./sample_file { Sample }
 
 fn in_order(take sample: Sample) -> Sample {
-  sample.households.sort_by(row => (row.income, row.weight, row.adults, row.children))
+  sample.households.sort_by(
+    row => (row.income, row.weight, row.adults, row.children, Int(row.filing))
+  )
   sample
 }
 

@@ -1,4 +1,4 @@
-// Numbers the cells. Each is for one size of household, one tenth and one band of income.
+// Numbers the cells. Each is for one size and status, one tenth and one band of income.
 import ./buckets { Bucket, band_count }
 import ./formula { Class }
 import ./lanes { Entry }
@@ -25,7 +25,7 @@ pub fn cell_of(family: Family, place: Place) -> Cell {
   Int(family) * (undecided + 1) + place
 }
 
-pub fn family_in(cell: Cell) -> Family { u8(cell / (undecided + 1)) }
+pub fn family_in(cell: Cell) -> Family { u16(cell / (undecided + 1)) }
 pub fn place_in(cell: Cell) -> Place { u16(cell % (undecided + 1)) }
 
 pub fn tenth_in(cell: Cell) -> Tenth? { Tenth.of(place_in(cell) / band_count) }
@@ -45,7 +45,7 @@ pub fn class_of(cell: Cell) -> Class {
   (lowest, highest) = buckets.band_incomes(place_in(cell) % band_count)
   Class {
     adults: rows.adults_of(family_in(cell)),
-    children: rows.children_of(family_in(cell)),
+    profile: rows.profile_of(family_in(cell)),
     lowest: max(lowest, 0),
     highest: min(highest, formula.max_cents),
   }

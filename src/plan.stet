@@ -115,7 +115,7 @@ fn find_crossings(changes: [Change], current: [Provision], proposal: [Provision]
 
 fn bracket_named(rules: [Provision], name: Str) -> Bracket? {
   rule = try rules.first_where(provision => provision.name == name)
-  if rule.terms is :bracket(bracket) { bracket } else { none }
+  if rule.line.terms is :bracket(bracket) { bracket } else { none }
 }
 
 // A bracket in current law and in the proposal.

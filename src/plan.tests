@@ -69,7 +69,7 @@ fn made_up_brackets(edit rng: Rng) -> List<Provision> {
 
 // Each pair of names, in the order that the law itself applies them.
 fn ordered_pairs(law: Law) -> List<(Int, Int)> {
-  names = law.brackets.map(bracket => bracket.rate / 100 % 10)
+  names = law.brackets.map(line => line.terms.rate / 100 % 10)
   var pairs = List<(Int, Int)>()
   for at, upper in names {
     for lower in names[..at] { pairs.push((lower, upper)) }

@@ -1,23 +1,34 @@
 // A batch of households, in the form that they're dealt out in.
 import ./buckets
-import ./household { Household }
+import ./household { Household, Profile, Status, status_count }
 import ./lanes { Entry }
 
-// A household's size, as `adults * family_side + children`.
-pub type Family = u8
+// A household's status and size, as `filing * size_count + adults * family_side + children`.
+pub type Family = u16 where it < family_count
 
 pub const family_side = 16
-pub const family_count = family_side * family_side
+pub const size_count = family_side * family_side
+pub const family_count = status_count * size_count
 
-pub fn adults_of(family: Family) -> u8 { family / family_side }
-pub fn children_of(family: Family) -> u8 { family % family_side }
+inline fn family_of(household: Household) -> Family {
+  require max(household.adults, household.children) < family_side
+
+  u16(Int(household.filing) * size_count + household.adults * family_side + household.children)
+}
+
+pub fn adults_of(family: Family) -> u8 { u8(family % size_count / family_side) }
+
+pub fn profile_of(family: Family) -> Profile {
+  Profile { filing: Status.all[family / size_count], children: u8(family % family_side) }
+}
 
 pub fn household_of(entry: Entry, family: Family) -> Household {
   Household {
     income: entry.income,
     weight: entry.weight,
     adults: adults_of(family),
-    children: children_of(family),
+    children: profile_of(family).children,
+    filing: profile_of(family).filing,
   }
 }
 
@@ -75,7 +86,7 @@ pub inline fn Rows.push(edit self, household: Household) {
   } else if i32.of(household.income) is some(income)
       and u32.of(household.weight) is some(weight)
       and max(household.adults, household.children) < family_side {
-    @push_entry(Entry { income, weight }, household.adults * family_side + household.children)
+    @push_entry(Entry { income, weight }, family_of(household))
   } else {
     @wide.push(household)
   }

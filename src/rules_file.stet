@@ -3,6 +3,7 @@
 //     bracket   NAME RATE above DOLLARS
 //     allowance NAME DOLLARS per WHO [less RATE above DOLLARS]
 //     credit    NAME DOLLARS per WHO [rising RATE above DOLLARS] [less RATE above DOLLARS] [refundable]
+import ./coverage { Covered }
 import ./mistake { Mistake }
 import ./tax { Bracket, Per, PhaseIn, PhaseOut, Provision, Relief, Terms }
 import ./units { Cents, Rate }
@@ -37,7 +38,7 @@ pub fn parse(text: Str) -> List<Provision> {
       fail Mistake { line, message: "the {provision.name} is given twice" }
     }
 
-    if provision.terms is :bracket(bracket) {
+    if provision.line.terms is :bracket(bracket) {
       if thresholds.has(bracket.above) {
         fail Mistake { line, message: "another bracket begins at the same income" }
       }
@@ -70,7 +71,7 @@ fn parse_provision(words: [Str]) -> Provision {
   kind = Kind.from_name(words[0])
     else fail BadLine { message: "a rule begins with bracket, allowance or credit" }
   if words.size > 2 and parse_terms(kind, words[2..]) is some((terms, [])) {
-    return Provision { name: "{words[1]} {kind.name}", terms }
+    return Provision { name: "{words[1]} {kind.name}", line: Covered { terms } }
   }
 
   fail BadLine { message: "expected: {kind.name} NAME {kind.form}" }

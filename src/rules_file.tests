@@ -8,22 +8,18 @@ const every_form = """
   """
 
 test "every form of rule is read" {
-  expect parse(every_form) == [
-    Provision { name: "top bracket", terms: :bracket(Bracket { above: 50_000_050, rate: 3960 }) },
-    Provision {
-      name: "child allowance",
-      terms: :allowance(Relief { amount: 400_000, per: :child }),
-    },
-    Provision {
-      name: "child credit",
-      terms: :refundable_credit(Relief {
-        amount: 200_000,
-        per: :child,
-        phase_in: PhaseIn { above: 250_000, rate: 1500 },
-        phase_out: PhaseOut { above: 20_000_000, rate: 500 },
-      }),
-    },
-    Provision { name: "energy credit", terms: :credit(Relief { amount: 15_000, per: :household }) },
+  expect parse(every_form).map(provision => provision.name)
+    == ["top bracket", "child allowance", "child credit", "energy credit"]
+  expect parse(every_form).map(provision => provision.line.terms) == [
+    :bracket(Bracket { above: 50_000_050, rate: 3960 }),
+    :allowance(Relief { amount: 400_000, per: :child }),
+    :refundable_credit(Relief {
+      amount: 200_000,
+      per: :child,
+      phase_in: PhaseIn { above: 250_000, rate: 1500 },
+      phase_out: PhaseOut { above: 20_000_000, rate: 500 },
+    }),
+    :credit(Relief { amount: 15_000, per: :household }),
   ]
 }
 

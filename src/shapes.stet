@@ -281,7 +281,7 @@ simd fn Shapes.convert(
     }
 
     for k in 0..16 { in_buckets[first + k] = buckets.of_lane(incomes[k]) }
-    for k in 0..16 { families[first + k] = u8(sizes[k]) }
+    for k in 0..16 { families[first + k] = u16(sizes[k]) }
   }
 
   var lightest = least[0]

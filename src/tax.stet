@@ -1,5 +1,6 @@
 // What a set of rules is, and the tax that it charges one household.
-import ./household { Household }
+import ./coverage { Covered, covering }
+import ./household { Household, Profile }
 import ./units { Cents, Income, Rate, nearest }
 
 // Taxable income above the threshold is taxed at this rate, until the next bracket begins.
@@ -32,7 +33,7 @@ pub type Terms =
   | refundable_credit(Relief)  // comes off tax, and any excess is paid out
 
 // The name includes the kind, as in "child credit", and is unique within a set of rules.
-pub data Provision { name: Text, terms: Terms }
+pub data Provision { name: Text, line: Covered<Terms> }
 
 pub spec fn has_unique_names(rules: [Provision]) -> Bool {
   every later in 0..rules.size {
@@ -40,48 +41,61 @@ pub spec fn has_unique_names(rules: [Provision]) -> Bool {
   }
 }
 
-// A set of rules, arranged in the order that they're applied.
+// A set of rules, arranged in the order that they're applied. Its copies share their lists.
 pub type Law {
-  pub readonly allowances: List<Relief>,
-  pub readonly brackets: List<Bracket>,
-  pub readonly credits: List<Relief>,
-  pub readonly refundable_credits: List<Relief>,
+  pub readonly allowances: Frozen<List<Covered<Relief>>>,
+  pub readonly brackets: Frozen<List<Covered<Bracket>>>,
+  pub readonly credits: Frozen<List<Covered<Relief>>>,
+  pub readonly refundable_credits: Frozen<List<Covered<Relief>>>,
 }
-  claim every at in 1..@brackets.size { @brackets[at - 1].above <= @brackets[at].above }
+  claim every at in 1..@brackets.size { @brackets[at - 1].terms.can_precede(@brackets[at].terms) }
 
-  // Of two brackets at one threshold, the higher rate applies.
-  claim every at in 1..@brackets.size {
-    @brackets[at - 1].above < @brackets[at].above or @brackets[at - 1].rate <= @brackets[at].rate
-  }
+// Of two brackets at one threshold, the higher rate comes last, and so applies.
+spec fn Bracket.can_precede(self, upper: Bracket) -> Bool {
+  @above < upper.above or (@above == upper.above and @rate <= upper.rate)
+}
 
-spec fn Law.copies_of(self, terms: Terms) -> Int {
+pub spec fn are_in_order(brackets: [Bracket]) -> Bool {
+  every at in 1..brackets.size { brackets[at - 1].can_precede(brackets[at]) }
+}
+
+spec fn Law.copies_of(self, terms: Terms, profile: Profile) -> Int {
   match terms {
-    :bracket(bracket) => @brackets.count_of(bracket)
-    :allowance(relief) => @allowances.count_of(relief)
-    :credit(relief) => @credits.count_of(relief)
-    :refundable_credit(relief) => @refundable_credits.count_of(relief)
+    :bracket(bracket) => covering(@brackets, profile).count_of(bracket)
+    :allowance(relief) => covering(@allowances, profile).count_of(relief)
+    :credit(relief) => covering(@credits, profile).count_of(relief)
+    :refundable_credit(relief) => covering(@refundable_credits, profile).count_of(relief)
   }
 }
 
 pub fn Law.of(provisions: [Provision]) -> Law {
-  // Each provision is in the law once, and nothing else is.
-  claim every terms: Terms {
-    result.copies_of(terms) == provisions.count(rule => rule.terms == terms)
-  }
-
-  var allowances = List<Relief>(), brackets = List<Bracket>()
-  var credits = List<Relief>(), refundable_credits = List<Relief>()
-  for provision in provisions {
-    match provision.terms {
-      :bracket(bracket) => brackets.push(bracket)
-      :allowance(relief) => allowances.push(relief)
-      :credit(relief) => credits.push(relief)
-      :refundable_credit(relief) => refundable_credits.push(relief)
+  // A household gets each provision that covers it once, and nothing else.
+  claim every profile: Profile {
+    every terms: Terms {
+      result.copies_of(terms, profile)
+        == provisions.count(rule => rule.line.terms == terms and rule.line.coverage.has(profile))
     }
   }
 
-  brackets.sort()
-  Law { allowances, brackets, credits, refundable_credits }
+  var allowances = List<Covered<Relief>>(), brackets = List<Covered<Bracket>>()
+  var credits = List<Covered<Relief>>(), refundable_credits = List<Covered<Relief>>()
+  for provision in provisions {
+    coverage = provision.line.coverage
+    match provision.line.terms {
+      :bracket(terms) => brackets.push(Covered { terms, coverage })
+      :allowance(terms) => allowances.push(Covered { terms, coverage })
+      :credit(terms) => credits.push(Covered { terms, coverage })
+      :refundable_credit(terms) => refundable_credits.push(Covered { terms, coverage })
+    }
+  }
+
+  brackets.sort_by(line => line.terms)
+  Law {
+    allowances: Frozen.of(allowances),
+    brackets: Frozen.of(brackets),
+    credits: Frozen.of(credits),
+    refundable_credits: Frozen.of(refundable_credits),
+  }
 }
 
 // The tax as README.md describes it, in exact arithmetic. Both `Law.tax` and the formulas that the
@@ -89,15 +103,18 @@ pub fn Law.of(provisions: [Provision]) -> Law {
 pub spec fn Law.owed(self, household: Household) -> Int {
   opaque
 
+  brackets = covering(@brackets, household.profile())
   taxable = max(household.income, 0) - worth_of(@allowances, household)
-  gross = nearest(shares_of(@brackets, @brackets.size, taxable))
+  gross = nearest(shares_of(brackets, brackets.size, taxable))
   max(gross - worth_of(@credits, household), 0) - worth_of(@refundable_credits, household)
 }
 
-pub spec fn worth_of(reliefs: [Relief], household: Household) -> Int {
+pub spec fn worth_of(reliefs: [Covered<Relief>], household: Household) -> Int {
   claim result >= 0
 
-  reliefs.sum(relief => relief.worth(household))
+  reliefs.sum(line => {
+    if line.coverage.has(household.profile()) { line.terms.worth(household) } else { 0 }
+  })
 }
 
 pub spec fn Relief.worth(self, household: Household) -> Int {
@@ -145,31 +162,36 @@ inline fn share_above(income: Income, above: Cents, rate: Rate) -> i128 {
   units.rounded(i128(max(income - above, 0)) * rate)
 }
 
-fn total_value(reliefs: [Relief], household: Household) -> i128 {
+fn total_value(reliefs: [Covered<Relief>], household: Household) -> i128 {
   claim result >= 0
-  claim if reliefs.is_empty() { result == 0 }
+  claim if covering(reliefs, household.profile()).is_empty() { result == 0 }
   claim result == worth_of(reliefs, household)
 
   var total: i128 = 0
-  for relief in reliefs { total += relief.value(household) }
+  for line in reliefs {
+    if line.coverage.has(household.profile()) { total += line.terms.value(household) }
+  }
+
   total
 }
 
 // The brackets' shares are added up exactly, and rounded once.
-fn Law.bracket_tax(self, taxable: i128) -> i128 {
+fn Law.bracket_tax(self, taxable: i128, profile: Profile) -> i128 {
+  spec own = covering(@brackets, profile)
   require taxable >= 0
   claim 0 <= result <= taxable
-  claim result == nearest(shares_of(@brackets, @brackets.size, taxable))
+  claim result == nearest(shares_of(own, own.size, taxable))
 
   var untaxed = taxable, exact: i128 = 0
-  for at, bracket in reverse @brackets {
-    invariant untaxed
-      == if at < @brackets.size { min(taxable, @brackets[at].above) } else { taxable }
-    invariant exact
-      == shares_of(@brackets, @brackets.size, taxable) - shares_of(@brackets, at, taxable)
+  for at, line in reverse @brackets {
+    spec left = covering(@brackets[..at], profile).size
+
+    invariant untaxed == if left < own.size { min(taxable, own[left].above) } else { taxable }
+    invariant exact == shares_of(own, own.size, taxable) - shares_of(own, left, taxable)
     invariant 0 <= exact <= (taxable - untaxed) * units.one
 
-    if untaxed > bracket.above {
+    bracket = line.terms
+    if untaxed > bracket.above and line.coverage.has(profile) {
       exact += (untaxed - bracket.above) * bracket.rate
       untaxed = bracket.above
     }
@@ -182,10 +204,10 @@ fn Law.bracket_tax(self, taxable: i128) -> i128 {
 pub fn Law.tax(self, household: Household) -> i128 {
   // Nobody owes more than their income, and only a refundable credit pays money out.
   claim result <= max(household.income, 0)
-  claim if @refundable_credits.is_empty() { result >= 0 }
+  claim if covering(@refundable_credits, household.profile()).is_empty() { result >= 0 }
   claim result == @owed(household)
 
   taxable = max(i128(household.income) - total_value(@allowances, household), 0)
-  owed = max(@bracket_tax(taxable) - total_value(@credits, household), 0)
+  owed = max(@bracket_tax(taxable, household.profile()) - total_value(@credits, household), 0)
   owed - total_value(@refundable_credits, household)
 }

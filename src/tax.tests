@@ -1,5 +1,5 @@
 fn law(terms: [Terms]) -> Law {
-  Law.of(terms.map(each => Provision { name: "", terms: each }))
+  Law.of(terms.map(each => Provision { name: "", line: Covered { terms: each } }))
 }
 
 fn family(income: units.Income, children: u8 = 0) -> Household {
@@ -29,6 +29,17 @@ test "of two brackets at one threshold, the higher rate applies" {
   higher: Terms = :bracket(Bracket { above: 0, rate: 2000 })
   expect law([basic, higher]).tax(family(1000)) == 200
   expect law([higher, basic]).tax(family(1000)) == 200
+}
+
+test "the bracket below runs on for a household that a bracket doesn't cover" {
+  parents = coverage.Coverage { fewest_children: 1 }
+  schedule = Law.of([
+    Provision { name: "basic", line: Covered { terms: basic } },
+    Provision { name: "top", line: Covered { terms: top, coverage: parents } },
+  ])
+
+  expect schedule.tax(family(6_000_000, 0)) == 600_000
+  expect schedule.tax(family(6_000_000, 1)) == 900_000
 }
 
 test "an allowance comes off the top slice of income" {

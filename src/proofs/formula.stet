@@ -4,7 +4,13 @@ part of formula
 
 spec fn Class.household(self, offset: Int) -> Household {
   income = min(max(@lowest + offset, 0), max_cents)
-  Household { income, weight: 0, adults: @adults, children: @children }
+  Household {
+    income,
+    weight: 0,
+    adults: @adults,
+    children: @profile.children,
+    filing: @profile.filing,
+  }
 }
 
 // No law looks at a household's weight, or tells a negative income from zero.
@@ -62,47 +68,44 @@ spec fn Ramp.follows(self, line: Line, most: Int) -> Bool {
   }
 }
 
-proof fn higher_brackets_take_nothing(law: Law, count: Int, taxable: Int) {
-  require 0 <= count <= law.brackets.size
-  require count == law.brackets.size or taxable <= law.brackets[count].above
-  decreases law.brackets.size - count
-  claim shares_of(law.brackets, law.brackets.size, taxable)
-    == shares_of(law.brackets, count, taxable)
+proof fn higher_brackets_take_nothing(brackets: [Bracket], count: Int, taxable: Int) {
+  require are_in_order(brackets), 0 <= count <= brackets.size
+  require count == brackets.size or taxable <= brackets[count].above
+  decreases brackets.size - count
+  claim shares_of(brackets, brackets.size, taxable) == shares_of(brackets, count, taxable)
 
-  if count < law.brackets.size { higher_brackets_take_nothing(law, count + 1, taxable) }
+  if count < brackets.size { higher_brackets_take_nothing(brackets, count + 1, taxable) }
 }
 
-proof fn lower_brackets_are_full(law: Law, count: Int, taxable: Int, other: Int) {
-  require 0 <= count < law.brackets.size, min(taxable, other) >= law.brackets[count].above
-  claim shares_of(law.brackets, count, taxable) == shares_of(law.brackets, count, other)
+proof fn lower_brackets_are_full(brackets: [Bracket], count: Int, taxable: Int, other: Int) {
+  require are_in_order(brackets),
+    0 <= count < brackets.size,
+    min(taxable, other) >= brackets[count].above
+  claim shares_of(brackets, count, taxable) == shares_of(brackets, count, other)
 
-  if count > 0 { lower_brackets_are_full(law, count - 1, taxable, other) }
+  if count > 0 { lower_brackets_are_full(brackets, count - 1, taxable, other) }
 }
 
-proof fn brackets_take_at_most_all(law: Law, count: Int, taxable: Int) {
-  require 0 <= count <= law.brackets.size
+proof fn brackets_take_at_most_all(brackets: [Bracket], count: Int, taxable: Int) {
+  require are_in_order(brackets), 0 <= count <= brackets.size
 
-  spec top = if count < law.brackets.size {
-    min(taxable, law.brackets[count].above)
-  } else {
-    taxable
-  }
+  spec top = if count < brackets.size { min(taxable, brackets[count].above) } else { taxable }
 
-  claim shares_of(law.brackets, count, taxable) <= max(top, 0) * one
+  claim shares_of(brackets, count, taxable) <= max(top, 0) * one
 
-  if count > 0 { brackets_take_at_most_all(law, count - 1, taxable) }
+  if count > 0 { brackets_take_at_most_all(brackets, count - 1, taxable) }
 }
 
-spec fn Schedule.exact_tax(self, taxable: Int) -> Int {
-  shares_of(@law.brackets, @law.brackets.size, taxable)
+spec fn Ladder.exact_tax(self, taxable: Int) -> Int {
+  shares_of(@brackets, @brackets.size, taxable)
 }
 
 // What the brackets below a rung take.
-spec fn Schedule.below(self, rung: Int, taxable: Int) -> Int {
-  shares_of(@law.brackets, max(rung - 1, 0), taxable)
+spec fn Ladder.below(self, rung: Int, taxable: Int) -> Int {
+  shares_of(@brackets, max(rung - 1, 0), taxable)
 }
 
-proof fn Schedule.climb(self, at: Int, taxable: Int) {
+proof fn Ladder.climb(self, at: Int, taxable: Int) {
   require 0 <= at < @rungs.size
 
   spec rung = @rungs[at]
@@ -113,9 +116,11 @@ proof fn Schedule.climb(self, at: Int, taxable: Int) {
   claim if taxable <= rung.above { @below(at, taxable) == @exact_tax(taxable) }
   claim if taxable == top { @below(at + 1, taxable) == @exact_tax(taxable) }
 
-  brackets_take_at_most_all(@law, at, taxable)
-  if taxable == top { higher_brackets_take_nothing(@law, at, taxable) }
-  if at > 0 and rung.above <= taxable { lower_brackets_are_full(@law, at - 1, taxable, rung.above) }
+  brackets_take_at_most_all(@brackets, at, taxable)
+  if taxable == top { higher_brackets_take_nothing(@brackets, at, taxable) }
+  if at > 0 and rung.above <= taxable {
+    lower_brackets_are_full(@brackets, at - 1, taxable, rung.above)
+  }
 }
 
 spec fn Ramp.number(self, ramps: [Ramp], offset: Int) -> Int {
@@ -127,7 +132,7 @@ spec fn Builder.is_less_reliefs(
   self,
   rest: Amount,
   from: Amount,
-  reliefs: [Relief],
+  reliefs: [Covered<Relief>],
   full: Int,
 ) -> Bool {
   @has(rest)
@@ -151,10 +156,10 @@ spec fn Builder.is_tax_below(
   exact: Amount,
   rung: Int,
   taxable: Amount,
-  schedule: Schedule,
+  ladder: Ladder,
 ) -> Bool {
   @has(exact) and every offset in 0..=@class.span() {
-    @value(exact, offset) == schedule.below(rung, @value(taxable, offset))
+    @value(exact, offset) == ladder.below(rung, @value(taxable, offset))
   }
 }
 

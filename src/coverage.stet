@@ -1,0 +1,20 @@
+// Which households a line of the rules covers.
+import ./household { Profile, status_count }
+
+// Whether each status is listed, in the order of `Status.all`.
+pub type Statuses = [Bool; status_count]
+
+// `statuses` is none if the line doesn't ask for a status.
+pub data Coverage { statuses: Statuses? = none, fewest_children: u8 = 0, most_children: u8 = 255 }
+
+pub inline fn Coverage.has(self, profile: Profile) -> Bool {
+  if @statuses is some(listed) and not listed[Int(profile.filing)] { return false }
+  @fewest_children <= profile.children <= @most_children
+}
+
+// Terms that only exist for some households.
+pub data Covered<T> { terms: T, coverage: Coverage = Coverage {} }
+
+pub spec fn covering<T: Plain>(lines: [Covered<T>], profile: Profile) -> [T] {
+  lines.filter(line => line.coverage.has(profile)).map(line => line.terms)
+}
