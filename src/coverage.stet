@@ -1,5 +1,5 @@
 // Which households a line of the rules covers.
-import ./household { Profile, status_count }
+import ./household { Profile, Status, status_count }
 
 // Whether each status is listed, in the order of `Status.all`.
 pub type Statuses = [Bool; status_count]
@@ -10,6 +10,17 @@ pub data Coverage { statuses: Statuses? = none, fewest_children: u8 = 0, most_ch
 pub inline fn Coverage.has(self, profile: Profile) -> Bool {
   if @statuses is some(listed) and not listed[Int(profile.filing)] { return false }
   @fewest_children <= profile.children <= @most_children
+}
+
+// Whether any possible household is covered by both.
+pub fn Coverage.overlaps(self, other: Coverage) -> Bool {
+  claim result == any profile: Profile { @has(profile) and other.has(profile) }
+
+  children = max(@fewest_children, other.fewest_children)
+  Status.all.any(filing => {
+    profile = Profile { filing, children }
+    @has(profile) and other.has(profile)
+  })
 }
 
 // Terms that only exist for some households.

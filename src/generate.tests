@@ -67,21 +67,22 @@ fn line(edit rng: Rng, huge_chance: Int) -> Covered<Terms> {
   Covered { terms: terms(edit rng, huge_chance), coverage: coverage(edit rng, huge_chance) }
 }
 
+// A line that overlaps an earlier one is left out.
+fn provision(edit rng: Rng, name: Str, huge_chance: Int) -> Provision {
+  var made = Provision.new(name, line(edit rng, huge_chance))
+  for _ in 0..rng.below(12) { _ = made.add(line(edit rng, huge_chance)) }
+  made
+}
+
 // Returns current law, and a proposal that keeps, changes, repeals and adds provisions.
 pub fn rules(edit rng: Rng, huge_chance: Int) -> (List<Provision>, List<Provision>) {
   var current = List<Provision>(), proposal = List<Provision>()
   for at in 0..rng.below(12) {
-    provision = Provision { name: "rule {at}", line: line(edit rng, huge_chance) }
+    first = provision(edit rng, "rule {at}", huge_chance)
     fate = rng.below(6)
-    if fate != 0 { current.push(provision) }
+    if fate != 0 { current.push(first) }
     if fate == 1 { continue }
-    proposal.push(
-      if fate == 2 {
-        Provision { ..provision, line: line(edit rng, huge_chance) }
-      } else {
-        provision
-      }
-    )
+    proposal.push(if fate == 2 { provision(edit rng, first.name, huge_chance) } else { first })
   }
 
   rng.shuffle(edit proposal)

@@ -16,4 +16,12 @@ pub data Household {
 // All that decides whether a line of the rules covers a household.
 pub data Profile { filing: Status, children: u8 }
 
+pub fn all_profiles() -> List<Profile> {
+  claim every profile: Profile { result.has(profile) }
+
+  List.filled_by(status_count * 256, at => {
+    Profile { filing: Status.all[at / 256], children: u8(at % 256) }
+  })
+}
+
 pub fn Household.profile(self) -> Profile { Profile { filing: @filing, children: @children } }

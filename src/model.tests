@@ -1,10 +1,10 @@
 // A slow and obvious scorekeeper, written from the description of the rules. It shares the
 // program's records, and none of its functions but the arithmetic of Squares.
 import ./coverage { Coverage }
-import ./household { Household }
+import ./household { Household, Status }
 import ./spread { Spread, Squares }
 import ./tally { Shift, Side, Tally }
-import ./tax { Bracket, Provision, Relief }
+import ./tax { Bracket, Provision, Relief, Terms }
 
 fn nearest(ten_thousandths: i128) -> i128 {
   ten_thousandths.div_round(10_000, :half_up) else panic("the divisor isn't zero")
@@ -32,12 +32,35 @@ fn covers(coverage: Coverage, household: Household) -> Bool {
   (coverage.statuses else [true; 5])[Int(household.filing)]
 }
 
+fn terms_given(provision: Provision, household: Household) -> Terms? {
+  for line in provision.lines {
+    if covers(line.coverage, household) { return line.terms }
+  }
+
+  none
+}
+
+// Terms can only change at a number of children where some line starts or stops.
+fn is_same(a: Provision, b: Provision) -> Bool {
+  if a.name != b.name { return false }
+  for line in a.lines + b.lines {
+    for children in [line.coverage.fewest_children, line.coverage.most_children +% 1] {
+      for filing in Status.all {
+        household = Household { income: 0, weight: 0, adults: 0, children, filing }
+        if terms_given(a, household) != terms_given(b, household) { return false }
+      }
+    }
+  }
+
+  true
+}
+
 fn tax_under(rules: [Provision], household: Household) -> i128 {
   var taxable = i128(household.income), credits: i128 = 0, refunds: i128 = 0
   var brackets = List<Bracket>()
   for rule in rules {
-    if not covers(rule.line.coverage, household) { continue }
-    match rule.line.terms {
+    terms = terms_given(rule, household) else continue
+    match terms {
       :bracket(bracket) => brackets.push(bracket)
       :allowance(relief) => taxable -= worth(relief, household)
       :credit(relief) => credits += worth(relief, household)
@@ -63,7 +86,7 @@ fn tax_under(rules: [Provision], household: Household) -> i128 {
 pub fn stages(current: [Provision], proposal: [Provision]) -> List<List<Provision>> {
   var rules = copy current, all: List<List<Provision>> = [copy current]
   for provision in proposal {
-    if current.has(provision) { continue }
+    if current.any(rule => is_same(rule, provision)) { continue }
     rules.retain(rule => rule.name != provision.name)
     rules.push(provision)
     all.push(rules)

@@ -1,11 +1,12 @@
 // The way from current law to the proposal, one provision at a time.
-import ./tax { Bracket, Law, Provision, has_unique_names }
+import ./household { Profile, all_profiles }
+import ./tax { Bracket, Law, Provision, Terms, has_unique_names }
 
 pub type Action = added | changed | repealed
 pub data Change { name: Text, action: Action }
 
 // `laws[k]` is the law once the first k changes have been made.
-// `crossings` has each k at which that law has brackets out of order.
+// `crossings` has each k at which that law has some household's brackets out of order.
 pub type Plan {
   pub readonly changes: List<Change>,
   pub readonly laws: List<Law>,
@@ -24,7 +25,7 @@ pub fn Plan.of(current: [Provision], proposal: [Provision]) -> Plan {
   claim names_each_difference(result.changes, current, proposal)
   claim every change in result.changes { is_difference(change, current, proposal) }
 
-  // The same rules, in any order, leave nothing to introduce. Rules that differ always do.
+  // The same rules, however they're split or ordered, leave nothing to introduce. Others always do.
   claim result.changes.is_empty() == has_same_rules(current, proposal)
 
   changes = find_changes(current, proposal)
@@ -37,13 +38,23 @@ pub fn Plan.of(current: [Provision], proposal: [Provision]) -> Plan {
   Plan { changes, laws, crossings: find_crossings(changes, current, proposal) }
 }
 
+// What the provision of this name gives a household.
+spec fn terms_in(rules: [Provision], name: Str, profile: Profile) -> Terms? {
+  (try named(rules, name)).terms_for(profile)
+}
+
+spec fn differs(name: Str, a: [Provision], b: [Provision]) -> Bool {
+  has_name(a, name) != has_name(b, name)
+    or any profile: Profile { terms_in(a, name, profile) != terms_in(b, name, profile) }
+}
+
 pub spec fn has_same_rules(a: [Provision], b: [Provision]) -> Bool {
-  (every provision in a { b.has(provision) }) and (every provision in b { a.has(provision) })
+  every provision in a + b { not differs(provision.name, a, b) }
 }
 
 spec fn names_each_difference(changes: [Change], a: [Provision], b: [Provision]) -> Bool {
   every provision in a + b {
-    (a.has(provision) and b.has(provision)) or changes.any(change => change.name == provision.name)
+    if differs(provision.name, a, b) { changes.any(change => change.name == provision.name) }
   }
 }
 
@@ -52,14 +63,23 @@ spec fn is_difference(change: Change, current: [Provision], proposal: [Provision
   stays = proposal.any(rule => rule.name == change.name)
   match change.action {
     :added => stays and not was_there
-    :changed =>
-      was_there and proposal.any(rule => rule.name == change.name and not current.has(rule))
+    :changed => was_there and stays and differs(change.name, current, proposal)
     :repealed => was_there and not stays
   }
 }
 
 fn has_name(provisions: [Provision], name: Str) -> Bool {
   provisions.any(provision => provision.name == name)
+}
+
+fn named(provisions: [Provision], name: Str) -> read Provision? {
+  provisions.first_where(provision => provision.name == name)
+}
+
+fn give_same_terms(a: Provision, b: Provision) -> Bool {
+  claim result == every profile: Profile { a.terms_for(profile) == b.terms_for(profile) }
+
+  a == b or all_profiles().all(profile => a.terms_for(profile) == b.terms_for(profile))
 }
 
 // Changes come in the proposal's order, and repeals follow in the order of current law.
@@ -71,8 +91,9 @@ fn find_changes(current: [Provision], proposal: [Provision]) -> List<Change> {
 
   var changes = List<Change>()
   for provision in proposal {
-    if current.has(provision) { continue }
-    action: Action = if has_name(current, provision.name) { :changed } else { :added }
+    before = named(current, provision.name)
+    if before is some(earlier) and give_same_terms(earlier, provision) { continue }
+    action: Action = if before is none { :added } else { :changed }
     changes.push(Change { name: provision.name, action })
   }
 
@@ -95,11 +116,24 @@ fn partway(current: [Provision], proposal: [Provision], made: [Change]) -> List<
 // A threshold that moves before its neighbor does can pass it, which gives the highest incomes the
 // wrong bracket's rate for a while. The contributions still add up, but some are large and cancel.
 fn find_crossings(changes: [Change], current: [Provision], proposal: [Provision]) -> List<Int> {
-  versions = changes.map(change => Versions {
-    before: bracket_named(current, change.name),
-    after: bracket_named(proposal, change.name),
-  })
+  provisions = changes.map(change => (named(current, change.name), named(proposal, change.name)))
+  var crossings = Set<Int>(), previous = List<Versions>()
+  for profile in all_profiles() {
+    versions = provisions.map(((before, after)) => Versions {
+      before: bracket_for(before, profile),
+      after: bracket_for(after, profile),
+    })
 
+    // One more child seldom changes a household's brackets.
+    if versions != previous { crossings.extend(crossings_among(versions)) }
+    previous = versions
+  }
+
+  crossings.keys().sorted()
+}
+
+// `versions` has one household's brackets for each change.
+fn crossings_among(versions: [Versions]) -> List<Int> {
   // Two brackets from one file are in its order, so a pair can only be crossed between its changes.
   var crossings = List<Int>(), crossed_until = 0
   for at, moved in versions {
@@ -113,9 +147,8 @@ fn find_crossings(changes: [Change], current: [Provision], proposal: [Provision]
   crossings
 }
 
-fn bracket_named(rules: [Provision], name: Str) -> Bracket? {
-  rule = try rules.first_where(provision => provision.name == name)
-  if rule.line.terms is :bracket(bracket) { bracket } else { none }
+fn bracket_for(provision: read Provision?, profile: Profile) -> Bracket? {
+  if (try provision).terms_for(profile) is some(:bracket(bracket)) { bracket } else { none }
 }
 
 // A bracket in current law and in the proposal.

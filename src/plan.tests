@@ -1,4 +1,5 @@
 import random { Rng }
+import ./generate
 import ./rules_file { parse }
 
 const current = """
@@ -33,6 +34,20 @@ test "making a credit refundable is one change" {
 
 test "reordering the rules changes nothing" {
   expect Plan.of(parse(current), parse(current).reversed()).changes.is_empty()
+}
+
+test "a provision leaves alone a household that it covers in neither file" (seed: u64) {
+  var rng = random.new(seed)
+  (before, after) = generate.rules(edit rng, 2)
+  plan = Plan.of(before, after)
+  households = generate.households(edit rng, 20, 2)
+  for step, change in plan.changes {
+    lines = (before + after).filter(rule => rule.name == change.name).flat_map(rule => rule.lines)
+    for household in households {
+      if lines.any(line => line.coverage.has(household.profile())) { continue }
+      expect plan.laws[step].tax(household) == plan.laws[step + 1].tax(household)
+    }
+  }
 }
 
 fn crossings(proposal: Str) -> List<Int> {

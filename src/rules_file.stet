@@ -38,7 +38,7 @@ pub fn parse(text: Str) -> List<Provision> {
       fail Mistake { line, message: "the {provision.name} is given twice" }
     }
 
-    if provision.line.terms is :bracket(bracket) {
+    if provision.lines[0].terms is :bracket(bracket) {
       if thresholds.has(bracket.above) {
         fail Mistake { line, message: "another bracket begins at the same income" }
       }
@@ -71,7 +71,7 @@ fn parse_provision(words: [Str]) -> Provision {
   kind = Kind.from_name(words[0])
     else fail BadLine { message: "a rule begins with bracket, allowance or credit" }
   if words.size > 2 and parse_terms(kind, words[2..]) is some((terms, [])) {
-    return Provision { name: "{words[1]} {kind.name}", line: Covered { terms } }
+    return Provision.new("{words[1]} {kind.name}", Covered { terms })
   }
 
   fail BadLine { message: "expected: {kind.name} NAME {kind.form}" }

@@ -10,7 +10,7 @@ const every_form = """
 test "every form of rule is read" {
   expect parse(every_form).map(provision => provision.name)
     == ["top bracket", "child allowance", "child credit", "energy credit"]
-  expect parse(every_form).map(provision => provision.line.terms) == [
+  expect parse(every_form).map(provision => provision.lines[0].terms) == [
     :bracket(Bracket { above: 50_000_050, rate: 3960 }),
     :allowance(Relief { amount: 400_000, per: :child }),
     :refundable_credit(Relief {

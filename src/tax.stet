@@ -33,7 +33,36 @@ pub type Terms =
   | refundable_credit(Relief)  // comes off tax, and any excess is paid out
 
 // The name includes the kind, as in "child credit", and is unique within a set of rules.
-pub data Provision { name: Text, line: Covered<Terms> }
+pub type Provision { pub readonly name: Text, pub readonly lines: List<Covered<Terms>> }
+  // No two lines cover the same household.
+  claim every later, line in @lines {
+    every earlier in 0..later { not @lines[earlier].coverage.overlaps(line.coverage) }
+  }
+
+pub fn Provision.new(name: Str, line: Covered<Terms>) -> Provision {
+  Provision { name, lines: [line] }
+}
+
+// Adds the line, or else returns the position of one that could cover the same household.
+pub fn Provision.add(edit self, line: Covered<Terms>) -> Size? {
+  claim @name == old @name
+  claim match result {
+    some(at) =>
+      @lines == old @lines and at < @lines.size and @lines[at].coverage.overlaps(line.coverage)
+    none => @lines == old @lines + [line]
+  }
+
+  clash = @lines.find_where(earlier => earlier.coverage.overlaps(line.coverage))
+  if clash is none { @lines.push(line) }
+  clash
+}
+
+pub fn Provision.terms_for(self, profile: Profile) -> Terms? {
+  // A household gets the one line that covers it, or none.
+  claim covering(@lines, profile) == if result is some(terms) { [terms] } else { [] }
+
+  @lines.first_where(line => line.coverage.has(profile))?.terms
+}
 
 pub spec fn has_unique_names(rules: [Provision]) -> Bool {
   every later in 0..rules.size {
@@ -69,23 +98,25 @@ spec fn Law.copies_of(self, terms: Terms, profile: Profile) -> Int {
 }
 
 pub fn Law.of(provisions: [Provision]) -> Law {
-  // A household gets each provision that covers it once, and nothing else.
+  // A household gets its own line of each provision once, and nothing else.
   claim every profile: Profile {
     every terms: Terms {
       result.copies_of(terms, profile)
-        == provisions.count(rule => rule.line.terms == terms and rule.line.coverage.has(profile))
+        == provisions.count(provision => provision.terms_for(profile) == terms)
     }
   }
 
   var allowances = List<Covered<Relief>>(), brackets = List<Covered<Bracket>>()
   var credits = List<Covered<Relief>>(), refundable_credits = List<Covered<Relief>>()
   for provision in provisions {
-    coverage = provision.line.coverage
-    match provision.line.terms {
-      :bracket(terms) => brackets.push(Covered { terms, coverage })
-      :allowance(terms) => allowances.push(Covered { terms, coverage })
-      :credit(terms) => credits.push(Covered { terms, coverage })
-      :refundable_credit(terms) => refundable_credits.push(Covered { terms, coverage })
+    for line in provision.lines {
+      coverage = line.coverage
+      match line.terms {
+        :bracket(terms) => brackets.push(Covered { terms, coverage })
+        :allowance(terms) => allowances.push(Covered { terms, coverage })
+        :credit(terms) => credits.push(Covered { terms, coverage })
+        :refundable_credit(terms) => refundable_credits.push(Covered { terms, coverage })
+      }
     }
   }
 

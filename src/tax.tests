@@ -1,5 +1,5 @@
 fn law(terms: [Terms]) -> Law {
-  Law.of(terms.map(each => Provision { name: "", line: Covered { terms: each } }))
+  Law.of(terms.map(each => Provision.new("", Covered { terms: each })))
 }
 
 fn family(income: units.Income, children: u8 = 0) -> Household {
@@ -34,8 +34,8 @@ test "of two brackets at one threshold, the higher rate applies" {
 test "the bracket below runs on for a household that a bracket doesn't cover" {
   parents = coverage.Coverage { fewest_children: 1 }
   schedule = Law.of([
-    Provision { name: "basic", line: Covered { terms: basic } },
-    Provision { name: "top", line: Covered { terms: top, coverage: parents } },
+    Provision.new("basic", Covered { terms: basic }),
+    Provision.new("top", Covered { terms: top, coverage: parents }),
   ])
 
   expect schedule.tax(family(6_000_000, 0)) == 600_000
