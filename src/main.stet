@@ -15,7 +15,7 @@ import ./tax { Provision }
 
 // Totals a proposed tax change over weighted sample households.
 data Options {
-  households: cli.File,        // a CSV file with the columns weight, income, adults and children
+  households: cli.File,        // a CSV file of weight, income, adults, children and maybe filing
   current: cli.File,           // the brackets, allowances and credits of current law
   proposal: cli.File,          // those of the proposal, including any that it leaves alone
   min_sample: MinSample = 30,  // flag results that rest on fewer than N sample households

@@ -22,7 +22,7 @@ pub fn score<E: Copy>(
   size: Size,
   read_at: concurrent fn(Int, edit [u8]) -> Int fails E,
 ) -> Score? {
-  layout = try Layout.read(size, usual_piece_size, read_at)
+  layout = try Layout.read(size, usual_piece_size, plan.needs_filing, read_at)
   survey.score(plan, layout.piece_count(), Reader {}, (piece, edit reader, edit rows) => {
     reader.read(layout, piece, read_at, edit rows)
   }) catch Unusual(_) {
@@ -36,13 +36,15 @@ pub fn score_text(text: Str, plan: Plan) -> Score {
 
   // The rows that the full CSV reader leaves out are all reported.
   claim if succeeds {
-    every sample_file.parse(_) returned sample { result.weightless_rows == sample.weightless_rows }
+    every sample_file.parse(_, _) returned sample {
+      result.weightless_rows == sample.weightless_rows
+    }
   }
 
   quick = score(plan, text.size, (at, edit into) => copy_part(text, at, edit into))
   if quick is some(found) { return found }
 
-  sample = sample_file.parse(text)
+  sample = sample_file.parse(text, plan.needs_filing)
   Score {
     ..survey.score_households(sample.households, plan),
     weightless_rows: sample.weightless_rows,
@@ -50,7 +52,7 @@ pub fn score_text(text: Str, plan: Plan) -> Score {
 }
 
 fn plain_score_text(text: Str, plan: Plan) -> Score {
-  sample = sample_file.parse(text)
+  sample = sample_file.parse(text, plan.needs_filing)
   Score { ..survey.plain_score(sample.households, plan), weightless_rows: sample.weightless_rows }
 }
 
@@ -67,12 +69,13 @@ data Layout { columns: List<Column?>, start: Size, size: Size, piece_size: Size 
 fn Layout.read<E>(
   size: Size,
   piece_size: Size,
+  needs_filing: Bool,
   read_at: fn(Int, edit [u8]) -> Int fails E,
 ) -> Layout? {
   var reader = Reader {}
   end = try reader.fill(0, 0, read_at)
   if end - 1 > size { return none }  // Some special files report a size of zero.
-  columns = try sample_file.columns_of(try reader.buffer[..end].utf8())
+  columns = try sample_file.columns_of(try reader.buffer[..end].utf8(), needs_filing)
   Layout { columns, start: end - 1, size, piece_size }
 }
 

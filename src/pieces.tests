@@ -11,11 +11,17 @@ fn in_order(take sample: Sample) -> Sample {
   sample
 }
 
-fn read_plainly(text: Str) -> Sample { in_order(sample_file.parse(text)) }
+fn read_plainly(text: Str, needs_filing: Bool = false) -> Sample {
+  in_order(sample_file.parse(text, needs_filing))
+}
 
-fn read_quickly(bytes: [u8], piece_size: Size) -> Sample? {
-  layout =
-    try Layout.read(bytes.size, piece_size, (at, edit into) => copy_part(bytes, at, edit into))
+fn read_quickly(bytes: [u8], piece_size: Size, needs_filing: Bool = false) -> Sample? {
+  layout = try Layout.read(
+    bytes.size,
+    piece_size,
+    needs_filing,
+    (at, edit into) => copy_part(bytes, at, edit into),
+  )
   var reader = Reader {}, rows = Rows.new()
   for piece in 0..layout.piece_count() {
     reader.read(
@@ -100,6 +106,11 @@ const weights: List<Text> = [
 
 const people: List<Text> = ["#", "#", "#", "0#", "#.0", "1#", "#e0", ".#e1"]
 
+const statuses: List<Text> = [
+  "separate", "survivor", "single", "joint", "head", "\"separate\"", "\"survivor\"", "\"head\"",
+  " joint ", "\" single\"", "head\t",
+]
+
 const notes: List<Text> = [
   "########",
   "",
@@ -121,7 +132,7 @@ fn filled_in(edit rng: Rng, forms: [Text], variety: Int) -> Text {
 }
 
 fn made_up_file(edit rng: Rng, row_count: Int) -> Text {
-  var names: List<Text> = ["weight", "income", "adults", "children"]
+  var names: List<Text> = ["weight", "income", "adults", "children", "filing"]
   for note in 0..rng.below(3) { names.push("note{note}") }
   rng.shuffle(edit names)
 
@@ -133,6 +144,7 @@ fn made_up_file(edit rng: Rng, row_count: Int) -> Text {
       "weight" => filled_in(edit rng, weights, variety)
       "income" => filled_in(edit rng, incomes, variety)
       "adults" | "children" => filled_in(edit rng, people, variety)
+      "filing" => filled_in(edit rng, statuses, variety + 1)
       else => filled_in(edit rng, notes, variety)
     })
 
@@ -146,7 +158,9 @@ fn made_up_file(edit rng: Rng, row_count: Int) -> Text {
 test "lines of repeated shapes are read as the plain reader reads them" (seed: u64) {
   var rng = random.new(seed)
   text = made_up_file(edit rng, rng.below(400))
-  expect read_quickly(text, 1 << (6 + rng.below(10))) == read_plainly(text)
+  needs_filing = each(false, true)
+  expect read_quickly(text, 1 << (6 + rng.below(10)), needs_filing)
+    == read_plainly(text, needs_filing)
 }
 
 test "a file gets the plain reader's score, or its complaint" (seed: u64, is_damaged: Bool) {
@@ -216,9 +230,11 @@ fn spelled(edit rng: Rng, digits: Int, power: Int) -> Text {
   "{mantissa}{["e", "E"][rng.below(2)]}{sign}{exponent.abs().zero_pad(rng.below(4))}"
 }
 
+const number_columns: List<Column> = [:weight, :income, :adults, :children]
+
 // The line is repeated so that its shape is learned.
 fn file_with(column: Column, cell: Str) -> Text {
-  cells = Column.all.map(other => if other == column { cell } else { "1" })
+  cells = number_columns.map(other => if other == column { cell } else { "1" })
   "weight,income,adults,children\n1,1,1,1\n" + "{cells.join(",")}\n".repeat(24)
 }
 
@@ -277,11 +293,11 @@ test "neither reader takes part of a number, or a huge exponent, for a number" {
     "18446744073709551617e0",
   )
 
-  expect_refusal(file_with(each(Column.all), cell))
+  expect_refusal(file_with(each(number_columns), cell))
 }
 
 test "zero is zero, whatever its sign and exponent" {
-  (column, cell) = (each(Column.all), each("-.0", "0e999999999", "-0.0e-99999999999999999999"))
+  (column, cell) = (each(number_columns), each("-.0", "0e999999999", "-0.0e-99999999999999999999"))
   (text, expected) = (file_with(column, cell), read_plainly(file_with(column, "0")))
   expect read_plainly(text) == expected and read_quickly(text, 4096) == expected
 }

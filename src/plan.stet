@@ -11,6 +11,7 @@ pub type Plan {
   pub readonly changes: List<Change>,
   pub readonly laws: List<Law>,
   pub readonly crossings: List<Int>,
+  pub readonly needs_filing: Bool,  // whether either set of rules asks for a status
 }
   claim @laws.size == @changes.size + 1
 
@@ -35,7 +36,16 @@ pub fn Plan.of(current: [Provision], proposal: [Provision]) -> Plan {
   }
 
   if not changes.is_empty() { laws.push(Law.of(proposal)) }
-  Plan { changes, laws, crossings: find_crossings(changes, current, proposal) }
+  Plan {
+    changes,
+    laws,
+    crossings: find_crossings(changes, current, proposal),
+    needs_filing: asks_for_status(current) or asks_for_status(proposal),
+  }
+}
+
+fn asks_for_status(rules: [Provision]) -> Bool {
+  rules.any(provision => provision.lines.any(line => line.coverage.statuses is not none))
 }
 
 // What the provision of this name gives a household.

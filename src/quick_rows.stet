@@ -1,6 +1,6 @@
 // Reads the usual kind of row: one on each line, with bare numbers. It gives up on anything else,
 // valid or not, and leaves the file to the full CSV reader.
-import ./household { Household }
+import ./household { Household, Status }
 import ./rows { Rows }
 import ./sample_file { Column }
 import ./units { Income, Weight }
@@ -18,6 +18,7 @@ pub fn read_line(bytes: [u8], start: Size, columns: [Column?], edit rows: Rows) 
       some(:income) => row.income = try Income.of(try cursor.number(Column.income.places))
       some(:adults) => row.adults = try u8.of(try cursor.number(Column.adults.places))
       some(:children) => row.children = try u8.of(try cursor.number(Column.children.places))
+      some(:filing) => row.filing = try cursor.status()
       none => if not cursor.skip_cell() { return none }
     }
   }
@@ -60,6 +61,12 @@ inline fn Cursor.skip_cell(edit self) -> Bool {
   }
 
   (bits < 0x80 or @bytes[start..@at].utf8() is not none) and (not is_quoted or @skip('"'))
+}
+
+inline fn Cursor.status(edit self) -> Status? {
+  start = @at
+  if not @skip_cell() { return none }
+  Status.from_name(try @bytes[start..@at].trim_chars("\"").trim().utf8())
 }
 
 inline fn Cursor.digit(edit self) -> Int? {

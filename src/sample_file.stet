@@ -1,6 +1,6 @@
 // Reads the sample households from any CSV file, and says where a mistake is.
 import csv
-import ./household { Household }
+import ./household { Household, Status }
 import ./mistake { Mistake }
 import ./units
 
@@ -17,24 +17,30 @@ pub table Column | places: Size | expected: Str {
   income         | 2            | "dollars such as 52000 or -130.50, up to a trillion"
   adults         | 0            | "a whole number from 0 to 255"
   children       | 0            | "a whole number from 0 to 255"
+  filing         | 0            | "single, joint, separate, head or survivor"
 }
 
-pub fn parse(text: Str) -> Sample {
-  read_rows(text) catch csv.ParseError(e) {
+pub fn parse(text: Str, needs_filing: Bool = false) -> Sample {
+  read_rows(text, needs_filing) catch csv.ParseError(e) {
     fail Mistake { line: e.line, message: "{e.kind.message()}" }
   }
 }
 
 // Says what each cell of a row holds, or returns none if this isn't a valid header.
-pub fn columns_of(header_line: Str) -> List<Column?>? {
+pub fn columns_of(header_line: Str, needs_filing: Bool) -> List<Column?>? {
   var reader = csv.reader(header_line, ',')
-  read_header(edit reader) catch _ { return none }
+  read_header(edit reader, needs_filing) catch _ { return none }
 }
 
-fn read_header(edit reader: csv.Reader) -> List<Column?> {
+fn read_header(edit reader: csv.Reader, needs_filing: Bool) -> List<Column?> {
   names = if reader.next() { reader.row[..] } else { [] }
-  columns = names.map(name => Column.from_name(name.trim().lower_ascii()))
-  for column in Column.all {
+  needed = Column.all.filter(column => needs_filing or column != :filing)
+  columns: List<Column?> = names.map(name => {
+    column = try Column.from_name(name.trim().lower_ascii())
+    if needed.has(column) { column } else { none }
+  })
+
+  for column in needed {
     count = columns.count(named => named == column)
     if count == 1 { continue }
     how_many = if count == 0 { "no" } else { "more than one" }
@@ -47,9 +53,9 @@ fn read_header(edit reader: csv.Reader) -> List<Column?> {
   columns
 }
 
-fn read_rows(text: Str) -> Sample {
+fn read_rows(text: Str, needs_filing: Bool) -> Sample {
   var reader = csv.reader(text, ','), sample = Sample {}
-  columns = read_header(edit reader)
+  columns = read_header(edit reader, needs_filing)
   while reader.next() {
     if reader.row.size != columns.size {
       fail csv.ParseError { line: reader.line, kind: :wrong_cell_count }
@@ -60,6 +66,11 @@ fn read_rows(text: Str) -> Sample {
       income: read_cell(reader, columns, :income, cell => units.parse_income(cell)),
       adults: read_cell(reader, columns, :adults, cell => units.parse_people(cell)),
       children: read_cell(reader, columns, :children, cell => units.parse_people(cell)),
+      filing: if needs_filing {
+        read_cell(reader, columns, :filing, cell => Status.from_name(cell))
+      } else {
+        :single
+      },
     })
   }
 

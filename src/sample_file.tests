@@ -29,8 +29,8 @@ test "numbers are read as statistics programs write them" {
   ]
 }
 
-fn complaint(text: Str) -> Text {
-  _ = parse(text) catch e { return "{e.line}: {e.message}" }
+fn complaint(text: Str, needs_filing: Bool = false) -> Text {
+  _ = parse(text, needs_filing) catch e { return "{e.line}: {e.message}" }
   "accepted"
 }
 
@@ -40,7 +40,7 @@ test "a missing column is named" {
 }
 
 test "a column that's needed can't be given twice" {
-  column = each(Column.all)
+  column = each(Column.weight, Column.income, Column.adults, Column.children)
   expect complaint(" {column.name.upper_ascii()}," + header)
     == "1: the header has more than one column named {column.name}"
 }
@@ -60,4 +60,26 @@ test "an exponent doesn't let a number past its column's limits or places" {
 
 test "a row of the wrong shape is refused" {
   expect complaint(header + each("1,52,000,2,1\n", "1,1,1\n", "1,\"1,1,0\n")).starts_with("2: ")
+}
+
+test "a status may be quoted, and have spaces around it" {
+  filing = each(Status.all)
+  cell = each("#", "  # ", "\"#\"", "\" # \"").replace("#", filing.name)
+  expect parse(" Filing,{header}{cell},1.5,52000.50,2,1\n", needs_filing: true)
+    == Sample { households: [Household { ..couple, filing }] }
+}
+
+test "the filing column has to be there once, unless no rule asks for it" {
+  expect complaint(header, needs_filing: true) == "1: the header has no column named filing"
+
+  twice = "filing,filing,{header}joint,n/a,1.5,52000.50,2,1\n"
+  expect complaint(twice, needs_filing: true)
+    == "1: the header has more than one column named filing"
+  expect parse(twice) == Sample { households: [couple] }
+}
+
+test "a bad status is quoted, with its line, whatever the row's weight" {
+  cell = each("", "Joint", "jiont", "2", "head head", "singles")
+  expect complaint("filing,{header}head,1,1,1,1\n{cell},{each(0, 1)},1,1,1\n", needs_filing: true)
+    == "3: filing is \"{cell}\", but has to be single, joint, separate, head or survivor"
 }
