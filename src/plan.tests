@@ -111,3 +111,41 @@ test "a step is pointed out just when its law has an order that neither file has
 test "two brackets that are the same for a step aren't out of order" {
   expect crossings("bracket a 20% above 20\nbracket b 30% above 30").is_empty()
 }
+
+test "a provision is introduced at its first line, even if only a later one has changed" {
+  first = "credit a 5 per adult for single\n"
+  before = parse(first + "credit a 6 per adult for joint")
+  after = parse(first + "credit b 1 per adult\ncredit a 6 per adult refundable for joint")
+  expect Plan.of(before, after).changes
+    == [Change { name: "a credit", action: :changed }, Change { name: "b credit", action: :added }]
+}
+
+test "a provision has changed if even one possible household is left out" {
+  whole = parse("credit a 5 per child")
+  lines = List.filled_by(256, count => "credit a 5 per child with {count} children\n")
+  expect Plan.of(whole, parse(lines.join(""))).changes.is_empty()
+  expect Plan.of(whole, parse(lines[1..].join(""))).changes.size == 1
+  expect Plan.of(parse(lines[..255].join("")), whole).changes.size == 1
+}
+
+test "a step is pointed out just when it is for some household's own brackets" (seed: u64) {
+  var rng = random.new(seed), before = "", after = "", expected = Set<Int>()
+
+  // Each of the three brackets changes for every group, so the steps are the same for them all.
+  for group in ["for single", "for joint with 0 children", "for joint,head with 200+ children"] {
+    var own: List<Text> = ["", ""]
+    for rate, edit text in own {
+      var starts = [0, 1, 2, 3, 4]
+      rng.shuffle(edit starts)
+      for name in 0..3 {
+        text.add("bracket {name} {name}{rate}% above {starts[name]}\n")
+      }
+    }
+
+    expected.extend(Plan.of(parse(own[0]), parse(own[1])).crossings)
+    before.add(own[0].replace("\n", " {group}\n"))
+    after.add(own[1].replace("\n", " {group}\n"))
+  }
+
+  expect Plan.of(parse(before), parse(after)).crossings == expected.keys().sorted()
+}

@@ -36,9 +36,9 @@ fn complaint(text: Str) -> Text {
 
 test complaint {
   "\nsurtax a 1% above 0"                        => "2: a rule begins with bracket, allowance or credit"
-  "bracket 10% above 0"                          => "1: expected: bracket NAME RATE above DOLLARS"
-  "bracket a 1% above 0\nbracket a 2% above 5"   => "2: the a bracket is given twice"
-  "bracket a 1% above 5\nbracket b 2% above 5.0" => "2: another bracket begins at the same income"
+  "bracket 10% above 0"                          => "1: expected: bracket NAME RATE above DOLLARS [for STATUS,...] [with N[+] children]"
+  "bracket a 1% above 0\nbracket a 2% above 5"   => "2: the a bracket is given twice, and line 1 could cover the same household"
+  "bracket a 1% above 5\nbracket b 2% above 5.0" => "2: another bracket begins at the same income, and line 1 could cover the same household"
   "# A comment\rbracket b 2% above 5"            => "1: lines have to end in LF or CR LF"
 }
 
@@ -94,4 +94,83 @@ test "a relief with missing or extra words is refused" {
   )
 
   expect complaint(line).starts_with("1: expected: ")
+}
+
+test "any line may say who it covers" {
+  rule =
+    each("bracket a 1% above 0", "allowance for 5 per child", "credit with 5 per child refundable")
+  listed = [true, false, false, true, false]
+  for (words, expected) in [
+    ("", Coverage {}),
+    ("for head,single", Coverage { statuses: listed }),
+    ("with 0 child", Coverage { most_children: 0 }),
+    ("with 255 children", Coverage { fewest_children: 255 }),
+    ("for single,head with 2+ children", Coverage { statuses: listed, fewest_children: 2 }),
+  ] {
+    expect parse("{rule} {words}")[0].lines[0].coverage == expected
+  }
+}
+
+test "conditions that are repeated, out of order or unfinished are refused" {
+  words = each(
+    "for",
+    "with 2",
+    "with 2 adults",
+    "with 2 + children",
+    "for joint ,head",
+    "for joint for head",
+    "with 1 child with 2 children",
+    "with 1 child for head",
+    "for head refundable",
+  )
+
+  expect complaint("credit a 5 per child {words}").starts_with("1: expected: ")
+}
+
+test "a bad list of statuses or number of children is quoted" {
+  for list in ["Joint", "married", "joint,", ",joint", "joint,,head", "joint,head,joint"] {
+    expect complaint("bracket a 1% above 0 for {list}").starts_with("1: \"{list}\" ")
+  }
+
+  for count in ["256", "256+", "-1", "+2", "2++", "+", "2.0", "1e1", "two", "9".repeat(30)] {
+    expect complaint("bracket a 1% above 0 with {count} children").starts_with("1: \"{count}\" ")
+  }
+}
+
+test "two lines clash just when some household could have both" {
+  conditions = [
+    "",
+    "for joint",
+    "for head",
+    "with 0 children",
+    "with 255 children",
+    "with 3+ children",
+    "for joint,head with 2 children",
+    "for head,survivor with 2+ children",
+  ]
+
+  (first, second) = ("bracket a 1% above 5 {each(conditions)}", each(conditions))
+  for (start, problem) in [
+    ("bracket a 2% above 6", "the a bracket is given twice"),
+    ("bracket b 2% above 5", "another bracket begins at the same income"),
+  ] {
+    both = parse(first) + parse("{start} {second}")
+    is_shared = household.all_profiles().any(profile => {
+      both.all(provision => provision.terms_for(profile) is not none)
+    })
+
+    expect complaint("\n{first}\ncredit a 5 per child\n{start} {second}")
+      == if is_shared {
+        "4: {problem}, and line 2 could cover the same household"
+      } else {
+        "accepted"
+      }
+  }
+}
+
+test "the earlier line that's named is the one that clashes" {
+  lines =
+    ["single", "joint", "head", "survivor,joint"].map(list => "bracket a 1% above 0 for {list}")
+  expect complaint(lines.join("\n\n"))
+    == "7: the a bracket is given twice, and line 3 could cover the same household"
 }
