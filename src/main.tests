@@ -86,17 +86,25 @@ test "a dollar more from everyone doesn't hide that three households pay the res
 
 const reports = embed "../test/reports/"
 
-// Each row of the sample comes with the number of times that it's repeated.
-fn expect_report(name: Str, rows: [(Int, Str)], before: Str, after: Str, options: Str = "") {
+fn saved_report(name: Str) -> CommandResult {
   (_, expected) = reports.first_where(report => report.0 == name) else panic("no such report")
+  CommandResult { exit_code: 0, stdout: expected.utf8_lossy() }
+}
+
+fn expect_outcome(expected: CommandResult, rows: Str, before: Str, after: Str, options: Str = "") {
   with_tool(() => {
-    lines = rows.map(((count, row)) => "{row}\n".repeat(count))
-    write_file("rows", "weight,income,adults,children\n" + lines.join(""))
+    write_file("rows", rows)
     write_file("before", before)
     write_file("after", after)
-    expect run_command("rows before after {options}")
-      == CommandResult { exit_code: 0, stdout: expected.utf8_lossy() }
+    expect run_command("rows before after {options}") == expected
   })
+}
+
+// Each row of the sample comes with the number of times that it's repeated.
+fn expect_report(name: Str, rows: [(Int, Str)], before: Str, after: Str, options: Str = "") {
+  lines = rows.map(((count, row)) => "{row}\n".repeat(count))
+  text = "weight,income,adults,children\n" + lines.join("")
+  expect_outcome(saved_report(name), text, before, after, options)
 }
 
 const with_top_rate = "bracket basic 10% above 0\nbracket top 11% above 100000\n"
@@ -345,4 +353,157 @@ test "a reader that goes away ends the tool with 141" with scenarios {
     process.close_output()
     expect process.wait_for_exit(1m) == 141
   })
+}
+
+const four_filers = """
+  weight,income,adults,children,filing
+  100,30000,1,0,single
+  100,70000,2,1,joint
+  100,90000,1,2,head
+  100,250000,2,3,joint
+  """
+
+test "credits phase in, and the filing column is ignored unless a line has `for`" with scenarios {
+  rows = """
+    weight,income,adults,children,filing
+    1,-4000,1,1,1
+    1,2500,1,1,2
+    1,2500.10,1,1,
+    1,9000,1,2,n/a
+    1,14000,1,1,1
+    1,14000,2,3,2
+    1,40000,1,1,1
+    1,4000,2,0,2
+    1,8000,1,0,1
+    1,3100,1,0,1
+    """
+
+  before = """
+    bracket basic 10% above 0
+    credit token 50 per household refundable with 3+ children
+    """
+
+  after = """
+    bracket basic 10% above 0
+    credit family 2000 per child rising 15% above 2500 less 10% above 8000 refundable with 1+ child
+    credit token 50 per household rising 0% above 0 refundable with 3+ children
+    credit family 600 per adult rising 50% above 3000 with 0 children
+    """
+
+  expected = saved_report("phase_ins.txt")
+  expect_outcome(expected, rows, before, after, "--min-sample 1")
+}
+
+test "splitting and reordering a provision's lines is no change" with scenarios {
+  before = """
+    bracket basic 10% above 0
+    allowance standard 9000 per adult for joint,survivor
+    credit child 1000 per child
+    """
+
+  after = """
+    credit child 1000 per child with 2+ children
+    bracket basic 10% above 0 for joint,single
+    allowance standard 9000 per adult for survivor with 0+ children
+    credit child 1000 per child with 0 children
+    bracket basic 10% above 0 for survivor,head,separate
+    allowance standard 9000.00 per adult for joint
+    credit child 1000 per child with 1 child
+    """
+
+  expected = saved_report("split_lines.txt")
+  expect_outcome(expected, four_filers, before, after, "--min-sample 1")
+}
+
+test "brackets that are out of order for just one status are pointed out" with scenarios {
+  before = """
+    bracket basic 10% above 0
+    bracket middle 20% above 25000 for single
+    bracket middle 20% above 50000 for joint
+    bracket top 30% above 50000 for single
+    bracket top 30% above 100000 for joint
+    credit bereaved 500 per household for survivor
+    """
+
+  after = """
+    bracket basic 10% above 0
+    bracket middle 20% above 25000 for single
+    bracket top 30% above 50000 for single
+    credit bereaved 800 per household for survivor
+    bracket top 30% above 200000 for joint
+    bracket middle 20% above 120000 for joint
+    """
+
+  expected = saved_report("joint_brackets_cross.txt")
+  expect_outcome(expected, four_filers, before, after, "--min-sample 1")
+}
+
+test "two lines are refused for a household that isn't in the sample" with scenarios {
+  after = """
+    bracket basic 10% above 0
+    credit family 500 per household for joint,survivor with 3+ children
+    credit family 200 per household with 1 child
+    credit family 900 per household for survivor with 20 children
+    """
+
+  expected = refusal(
+    1,
+    "after: line 4: the family credit is given twice, and line 2 could cover the same household",
+  )
+  expect_outcome(expected, four_filers, current, after)
+}
+
+test "two brackets at one threshold are refused if they share a status" with scenarios {
+  before = """
+    bracket basic 10% above 0
+    bracket middle 20% above 50000 for single,separate
+    bracket top 30% above 50000 for separate,joint
+    """
+
+  expected = refusal(
+    1,
+    "before: line 3: another bracket begins at the same income, and line 2 could cover the same household",
+  )
+  expect_outcome(expected, four_filers, before, current)
+}
+
+test "a status in current law alone needs the filing column" with scenarios {
+  rows = """
+    weight,income,adults,children
+    100,30000,2,0
+    """
+
+  before = """
+    bracket basic 10% above 0
+    allowance couple 2000 per household for joint
+    """
+
+  expected = refusal(1, "rows: line 1: the header has no column named filing")
+  expect_outcome(expected, rows, before, current)
+}
+
+test "a misspelled status stops the run" with scenarios {
+  rows = """
+    weight,income,adults,children,filing
+    100,30000,2,0,joint
+    100,40000,2,0,jiont
+    100,50000,1,0,single
+    """
+
+  after = """
+    bracket basic 10% above 0
+    allowance couple 2000 per household for joint
+    """
+
+  expected = refusal(
+    1,
+    "rows: line 3: filing is \"jiont\", but has to be single, joint, separate, head or survivor",
+  )
+  expect_outcome(expected, rows, current, after)
+}
+
+test "a line for all five statuses needs the filing column, though nothing changes" with scenarios {
+  expected = refusal(1, "rows: line 1: the header has no column named filing")
+  after = "bracket basic 10% above 0 for single,joint,separate,head,survivor"
+  expect_outcome(expected, sample, current, after)
 }

@@ -3,6 +3,7 @@ import ./generate
 import ./mistake { Mistake }
 import ./rows { household_of }
 import ./sample_file { Sample }
+import ./household
 
 fn in_order(take sample: Sample) -> Sample {
   sample.households.sort_by(
@@ -209,6 +210,28 @@ test "a line isn't taken for a shape that it differs from by a byte" {
       }
     }
   }
+}
+
+test "a word isn't taken for a status that it differs from by a byte" {
+  cell = each("#", "\"# \"").replace("#", each(household.Status.all).name)
+  line = "{cell},{each(0, 1)},2,3,4\n"
+  (before, after) = ("filing,weight,income,adults,children\n" + line.repeat(6), line.repeat(13))
+  for at in 0..cell.size {
+    for byte in "\n \",aeJz".bytes {
+      var bytes = concat([before, line, after])
+      bytes[before.size + at] = byte
+      if read_quickly(bytes, 4096, needs_filing: true) is some(sample) {
+        expect read_plainly(bytes.utf8_lossy(), needs_filing: true) == sample
+      }
+    }
+  }
+}
+
+test "a misspelled status is noticed anywhere in a long file" {
+  var lines = List<Text>.filled(600, "separate,1,2,3,4\n")
+  lines[each(0, 20, 149, 290, 470, 599)] = "sepavior,1,2,3,4\n"
+  text = "filing,weight,income,adults,children\n" + lines.join("")
+  expect read_quickly(text, usual_piece_size, needs_filing: true) is none
 }
 
 // Writes `digits` times ten to the `power`, with any padding, and the point anywhere among them.

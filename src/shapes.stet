@@ -4,9 +4,10 @@
 // comparison checks all of a line's bytes against its shape, and one shuffle lines up its digits.
 import masks
 import ./buckets
+import ./household { Status, status_count }
 import ./lanes { Entry }
 import ./quick_rows
-import ./rows { Family, Rows, family_side, is_in_bucket }
+import ./rows { Family, Rows, family_side, is_in_bucket, size_count }
 import ./sample_file { Column }
 
 // The longest line that can have a shape. A buffer needs this many bytes after its last line.
@@ -29,6 +30,8 @@ const adults_digit = 2
 const children_digit = 3
 const income_sign = 4
 const extras_size = 8
+const word_start = 8
+const word_size = 8
 const digits_start = 16
 const digits_size = 16
 
@@ -58,7 +61,15 @@ fn Shape.of(line: [u8], columns: [Column?]) -> Shape? {
   var at: Size = 0
   for column in columns {
     end = quick_rows.cell_end(line, at)
-    if column is some(known) {
+    if column == :filing {
+      // Any word of this length has the shape, so it's checked when it's unstaged.
+      var pick = word_start
+      for k in at..end {
+        if not line[k].is_letter() { continue }
+        (shape.least[k], shape.spans[k], shape.picks[pick]) = ('a', 'z' - 'a', u8(k))
+        pick += 1
+      }
+    } else if column is some(known) {
       var place = known.places + line[at..end].find_or_end('.')
       for k in at..end {
         if line[k] == '.' { continue }
@@ -111,6 +122,7 @@ pub type Shapes {
   known: [Shape; 256] = [Shape {}; 256],
   digits: [u8; stage_size * digits_size] = [0; stage_size * digits_size],
   extras: [u8; stage_size * extras_size] = [0; stage_size * extras_size],
+  words: [u8; stage_size * word_size] = [0; stage_size * word_size],
   slots: [u8; 1 << slot_bits] = [0; 1 << slot_bits],
   staged: Int where 0 <= it <= stage_size = 0,
   newest: u8 = 0,
@@ -139,7 +151,7 @@ pub fn Shapes.read(
 
   while every run in 0..run_count { starts[run] < ends[run] } {
     stuck = @gather(bytes, edit starts, ends) else {
-      @unstage(edit rows)
+      if not @unstage(columns, edit rows) { return false }
       continue
     }
 
@@ -152,7 +164,7 @@ pub fn Shapes.read(
     }
   }
 
-  @unstage(edit rows)
+  if not @unstage(columns, edit rows) { return false }
   for run in 0..run_count {
     while starts[run] < ends[run] {
       starts[run] = quick_rows.read_line(bytes, starts[run], columns, edit rows) else return false
@@ -219,16 +231,45 @@ inline fn Shapes.stage(edit self, line: Line, row: Size) -> Size {
   var picked: Line = [0; line_size]
   for k in 0..line_size { picked[k] = line[Int(shape.picks[k] & 63)] }
   for k in 0..extras_size { @extras[row * extras_size + k] = picked[k] }
+  for k in 0..word_size { @words[row * word_size + k] = picked[word_start + k] }
   for k in 0..digits_size { @digits[row * digits_size + k] = picked[digits_start + k] }
   feeds.trailing_zeros() + 1
 }
 
-fn Shapes.unstage(edit self, edit rows: Rows) {
+// Returns false if a staged word isn't a status.
+fn Shapes.unstage(edit self, columns: [Column?], edit rows: Rows) -> Bool {
+  var is_valid = true
   rows.extend_by(@staged, (edit entries, edit in_buckets, edit families) => {
-    @convert(edit entries, edit in_buckets, edit families)
+    least = @convert(edit entries, edit in_buckets, edit families)
+    if columns.has(:filing) { is_valid = @add_statuses(edit families[..@staged]) }
+    least
   })
 
   @staged = 0
+  is_valid
+}
+
+// Each status as it's staged, filled out with line feeds.
+const status_words: List<u64> =
+  Status.all.map(status => status.name.pad_end(word_size, '\n').bytes.load_le64(0))
+
+// Gives each family, which so far is only a size, its status. Returns false if one has none.
+simd fn Shapes.add_statuses(self, edit families: [Family]) -> Bool {
+  require families.size <= stage_size
+
+  var highest: u64 = 0
+  for at, edit family in families {
+    word = @words.load_le64(at * word_size)
+    var found: u64 = status_count
+    for status in 0..status_count {
+      if word == status_words[status] { found = u64(status) }
+    }
+
+    highest = max(highest, found)
+    if found < status_count { family = u16(found) * size_count + family % size_count }
+  }
+
+  highest < status_count
 }
 
 // Turns the staged digits into numbers, 16 lines at a time, and returns the least weight.

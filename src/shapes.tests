@@ -23,8 +23,19 @@ test "a line whose hash picks the wrong shape is still read rightly, or refused"
 
     var staged = Rows.new(), plain = Rows.new()
     shapes.staged = 1
-    shapes.unstage(edit staged)
+    expect shapes.unstage(columns, edit staged)
     expect quick_rows.read_line(bytes, 0, columns, edit plain) == size
     expect (staged.entries[0], staged.families[0]) == (plain.entries[0], plain.families[0])
   }
+}
+
+test "two statuses of one length share a shape" {
+  lines = "1,2,3,4,\"separate\"\n1,2,3,4,\"survivor\"\n".repeat(500)
+  columns: List<Column?> = [:weight, :income, :adults, :children, :filing]
+  var shapes = Shapes.new(), read = Rows.new()
+  expect shapes.read(lines + " ".repeat(line_size), 0, lines.size, columns, edit read)
+  expect shapes.misses == 1 and read.size == 1000
+
+  filing = each(Status.separate, Status.survivor)
+  expect read.families[..1000].count(family => rows.profile_of(family).filing == filing) == 500
 }

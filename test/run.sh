@@ -24,6 +24,11 @@ cp "$examples/households.csv" "$examples/current.rules" "$examples/proposal.rule
 expect_exit 0 "$PROGRAM" households.csv current.rules proposal.rules
 diff "$examples/report.txt" out
 
+statuses=$examples/statuses
+expect_exit 0 "$PROGRAM" --min-sample 2 \
+  "$statuses/households.csv" "$statuses/current.rules" "$statuses/proposal.rules"
+diff "$statuses/report.txt" out
+
 # A pipe can be read only once, and spaces around the numbers need the full CSV reader.
 cat households.csv | expect_exit 0 "$PROGRAM" /dev/stdin current.rules proposal.rules
 diff "$examples/report.txt" out
