@@ -117,15 +117,20 @@ const run_count = 4
 // The number of lines whose digits are gathered before they're turned into numbers.
 const stage_size = 256
 
+// Each length of status, quoted or not, multiplies a file's shapes.
+const shape_count = 1024
+
+type ShapeNumber = u16 where it < shape_count
+
 // `slots` has the number of the shape to try for each hash, which may be the wrong one.
 pub type Shapes {
-  known: [Shape; 256] = [Shape {}; 256],
+  known: [Shape; shape_count] = [Shape {}; shape_count],
   digits: [u8; stage_size * digits_size] = [0; stage_size * digits_size],
   extras: [u8; stage_size * extras_size] = [0; stage_size * extras_size],
   words: [u8; stage_size * word_size] = [0; stage_size * word_size],
-  slots: [u8; 1 << slot_bits] = [0; 1 << slot_bits],
+  slots: [ShapeNumber; 1 << slot_bits] = [0; 1 << slot_bits],
   staged: Int where 0 <= it <= stage_size = 0,
-  newest: u8 = 0,
+  newest: ShapeNumber = 0,
   misses: Size = 0,
 }
 
@@ -181,7 +186,7 @@ fn Shapes.learn(edit self, bytes: [u8], start: Size, end: Size, columns: [Column
   if is_blank or (@misses > 1024 and @misses % 32 != 0) { return }
 
   shape = Shape.of(bytes[start..end], columns) else return
-  @newest +%= 1
+  @newest = (@newest + 1) % shape_count
   @known[@newest] = shape
   @slots[look_at(line_at(bytes, start)).1] = @newest
 }
