@@ -147,15 +147,31 @@ pub proof fn divides_line(source: F64, rate: i16, shift: Int) {
   claim holds(line.floor(), (value(source) * rate + shift).floor_div(one))
 
   quotient = (value(source) * rate + shift).floor_div(one)
-  line_is_between(source, value(source), rate, shift, quotient)
+  if rate >= 0 {
+    rising_line_is_between(source, value(source), rate, shift, quotient)
+  } else {
+    falling_line_is_between(source, value(source), rate, shift, quotient)
+  }
+
   floors(line, quotient)
 }
 
-proof fn line_is_between(source: F64, number: Int, rate: i16, shift: Int, quotient: Int) {
+proof fn rising_line_is_between(source: F64, number: Int, rate: i16, shift: Int, quotient: Int) {
   spec limit = (1 << 32) * one
 
-  require 0 <= number <= limit, -one <= rate <= one
-  require -limit <= number * rate <= limit, -limit <= shift <= limit
+  require 0 <= number <= limit, 0 <= rate <= one, number * rate <= limit, -limit <= shift <= limit
+  require source == F64(number), -(1 << 33) <= quotient <= 1 << 33
+  require quotient * one <= number * rate + shift < (quotient + 1) * one
+
+  spec line = source.mul_add(F64(rate) * per_one, (F64(shift) + 0.5) * per_one)
+  claim F64(quotient) < line < F64(quotient + 1)
+}
+
+// The prover can only bound the error for one sign of the rate at a time.
+proof fn falling_line_is_between(source: F64, number: Int, rate: i16, shift: Int, quotient: Int) {
+  spec limit = (1 << 32) * one
+
+  require 0 <= number <= limit, -one <= rate < 0, -limit <= number * rate, -limit <= shift <= limit
   require source == F64(number), -(1 << 33) <= quotient <= 1 << 33
   require quotient * one <= number * rate + shift < (quotient + 1) * one
 

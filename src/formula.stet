@@ -230,6 +230,9 @@ fn Builder.add(edit self, base: Amount, line: Line, most: Int, factor: Rate = 1)
   proved require base.span + factor * (line.clamped(most, line.source.span) - line.clamped(most, 0))
     <= max_exact
   claim @extends(old self) and @has(result)
+  claim result.start == base.start + factor * line.clamped(most, 0)
+  claim result.start + result.span
+    == base.start + base.span + factor * line.clamped(most, line.source.span)
   claim every offset in 0..=@class.span() {
     @value(result, offset)
       == (old self).value(base, offset)
@@ -347,7 +350,7 @@ fn Builder.subtract(
 }
 
 fn Builder.subtract_one(edit self, from: Amount, relief: Relief, full: Int) -> Amount {
-  proved require @has(from) and from.span + full <= max_exact
+  proved require @has(from) and from.span + full <= max_exact and full <= max_cents
   proved require full == relief.amount * @class.count(relief.per)
   claim @extends(old self) and @is_less_reliefs(result, from, [Covered { terms: relief }], full)
 
@@ -367,6 +370,14 @@ fn Builder.share_above(self, above: Cents, rate: Rate) -> Line {
 // The greater of the part of a credit that's `lost` to its phase-out, and the part that has yet to
 // phase in.
 fn Builder.withheld(edit self, rising: PhaseIn, lost: Line, full: Int) -> Line {
+  proved require @has_cents(lost.source) and 0 <= full <= max_cents
+  claim @extends(old self) and @has(result.source) and result.source.span * result.rate <= max_exact
+  claim every offset in 0..=@class.span() {
+    earned = nearest(max(@class.lowest + offset - rising.above, 0) * rising.rate)
+    @quotient(result, offset).clamp(0, full)
+      == max((old self).quotient(lost, offset), full - earned).clamp(0, full)
+  }
+
   earned_less_full = @add(Amount { start: -full }, @share_above(rising.above, rising.rate), full)
   if earned_less_full.start == 0 { return lost }
 
@@ -415,6 +426,7 @@ fn Builder.add_brackets(edit self, taxable: Amount, ladder: Ladder, lowest: Size
     ladder.climb(lowest, @value(taxable, offset))
   }
 
+  proof ladder.climb(lowest, taxable.end())
   for at in lowest..ladder.rungs.size {
     invariant @extends(old self) and @is_tax_below(exact, at, taxable, ladder)
 
@@ -452,6 +464,7 @@ fn Builder.add_bracket(
     ladder.climb(at, @value(taxable, offset))
   }
 
+  proof ladder.climb(at, taxable.end())
   @add(exact, excess, top - rung.above, rung.rate)
 }
 

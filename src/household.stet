@@ -19,9 +19,15 @@ pub data Profile { filing: Status, children: u8 }
 pub fn all_profiles() -> List<Profile> {
   claim every profile: Profile { result.has(profile) }
 
-  List.filled_by(status_count * 256, at => {
+  profiles = List.filled_by(status_count * 256, at => {
     Profile { filing: Status.all[at / 256], children: u8(at % 256) }
   })
+
+  prove every profile: Profile {
+    profiles[Int(profile.filing) * 256 + profile.children] == profile
+  }
+
+  profiles
 }
 
 pub fn Household.profile(self) -> Profile { Profile { filing: @filing, children: @children } }

@@ -16,7 +16,7 @@ pub type Plan {
   claim @laws.size == @changes.size + 1
 
 pub fn Plan.of(current: [Provision], proposal: [Provision]) -> Plan {
-  proved require has_unique_names(current)
+  proved require has_unique_names(current) and has_unique_names(proposal)
 
   // The plan begins at current law and ends at the proposal, so no part of the cost is left over.
   claim result.laws[0] == Law.of(current)
@@ -54,6 +54,10 @@ spec fn terms_in(rules: [Provision], name: Str, profile: Profile) -> Terms? {
 }
 
 spec fn differs(name: Str, a: [Provision], b: [Provision]) -> Bool {
+  opaque
+
+  claim if has_name(a, name) != has_name(b, name) { result }
+
   has_name(a, name) != has_name(b, name)
     or any profile: Profile { terms_in(a, name, profile) != terms_in(b, name, profile) }
 }
@@ -86,28 +90,38 @@ fn named(provisions: [Provision], name: Str) -> read Provision? {
   provisions.first_where(provision => provision.name == name)
 }
 
-fn give_same_terms(a: Provision, b: Provision) -> Bool {
-  claim result == every profile: Profile { a.terms_for(profile) == b.terms_for(profile) }
+fn is_unchanged(name: Str, current: [Provision], proposal: [Provision]) -> Bool {
+  claim if has_name(proposal, name) { result != differs(name, current, proposal) }
 
-  a == b or all_profiles().all(profile => a.terms_for(profile) == b.terms_for(profile))
+  before = named(current, name) else return false
+  after = named(proposal, name) else return false
+  before == after
+    or all_profiles().all(profile => before.terms_for(profile) == after.terms_for(profile))
 }
 
 // Changes come in the proposal's order, and repeals follow in the order of current law.
 fn find_changes(current: [Provision], proposal: [Provision]) -> List<Change> {
-  proved require has_unique_names(current)
+  proved require has_unique_names(current) and has_unique_names(proposal)
   claim names_each_difference(result, current, proposal)
   claim every change in result { is_difference(change, current, proposal) }
   claim if has_same_rules(current, proposal) { result.is_empty() }
 
   var changes = List<Change>()
-  for provision in proposal {
-    before = named(current, provision.name)
-    if before is some(earlier) and give_same_terms(earlier, provision) { continue }
-    action: Action = if before is none { :added } else { :changed }
+  for at, provision in proposal {
+    invariant every done in proposal[..at] {
+      if differs(done.name, current, proposal) { changes.any(change => change.name == done.name) }
+    }
+
+    if is_unchanged(provision.name, current, proposal) { continue }
+    action: Action = if has_name(current, provision.name) { :changed } else { :added }
     changes.push(Change { name: provision.name, action })
   }
 
-  for provision in current {
+  for at, provision in current {
+    invariant every done in proposal + current[..at] {
+      if differs(done.name, current, proposal) { changes.any(change => change.name == done.name) }
+    }
+
     if not has_name(proposal, provision.name) {
       changes.push(Change { name: provision.name, action: :repealed })
     }

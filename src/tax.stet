@@ -1,4 +1,6 @@
 // What a set of rules is, and the tax that it charges one household.
+part proofs/tax
+
 import ./coverage { Covered, covering }
 import ./household { Household, Profile }
 import ./units { Cents, Income, Rate, nearest }
@@ -88,7 +90,47 @@ pub spec fn are_in_order(brackets: [Bracket]) -> Bool {
   every at in 1..brackets.size { brackets[at - 1].can_precede(brackets[at]) }
 }
 
-spec fn Law.copies_of(self, terms: Terms, profile: Profile) -> Int {
+// Whether each household gets its own line of each provision once, and nothing else.
+pub spec fn Law.is_made_of(self, provisions: [Provision]) -> Bool {
+  opaque
+
+  every profile: Profile {
+    every terms: Terms {
+      @draft().copies_of(terms, profile) == givers(provisions, terms, profile)
+    }
+  }
+}
+
+spec fn givers(provisions: [Provision], terms: Terms, profile: Profile) -> Int {
+  provisions.count(provision => provision.terms_for(profile) == terms)
+}
+
+pub fn Law.of(provisions: [Provision]) -> Law {
+  claim result.is_made_of(provisions)
+
+  var draft = Draft {}
+  for at, provision in provisions {
+    invariant every profile: Profile {
+      every terms: Terms {
+        draft.copies_of(terms, profile) == givers(provisions[..at], terms, profile)
+      }
+    }
+
+    draft.add_all(provision.lines)
+  }
+
+  draft.into_law()
+}
+
+// A law whose lines are still being gathered.
+data Draft {
+  allowances: List<Covered<Relief>> = [],
+  brackets: List<Covered<Bracket>> = [],
+  credits: List<Covered<Relief>> = [],
+  refundable_credits: List<Covered<Relief>> = [],
+}
+
+spec fn Draft.copies_of(self, terms: Terms, profile: Profile) -> Int {
   match terms {
     :bracket(bracket) => covering(@brackets, profile).count_of(bracket)
     :allowance(relief) => covering(@allowances, profile).count_of(relief)
@@ -97,35 +139,43 @@ spec fn Law.copies_of(self, terms: Terms, profile: Profile) -> Int {
   }
 }
 
-pub fn Law.of(provisions: [Provision]) -> Law {
-  // A household gets its own line of each provision once, and nothing else.
+fn Draft.add_all(edit self, lines: [Covered<Terms>]) {
+  claim @has_added(old self, lines)
+
+  for at, line in lines {
+    invariant @has_added(old self, lines[..at])
+
+    @add(line)
+  }
+}
+
+fn Draft.add(edit self, line: Covered<Terms>) {
   claim every profile: Profile {
     every terms: Terms {
-      result.copies_of(terms, profile)
-        == provisions.count(provision => provision.terms_for(profile) == terms)
+      @copies_of(terms, profile)
+        == (old self).copies_of(terms, profile)
+          + Int(line.coverage.has(profile) and line.terms == terms)
     }
   }
 
-  var allowances = List<Covered<Relief>>(), brackets = List<Covered<Bracket>>()
-  var credits = List<Covered<Relief>>(), refundable_credits = List<Covered<Relief>>()
-  for provision in provisions {
-    for line in provision.lines {
-      coverage = line.coverage
-      match line.terms {
-        :bracket(terms) => brackets.push(Covered { terms, coverage })
-        :allowance(terms) => allowances.push(Covered { terms, coverage })
-        :credit(terms) => credits.push(Covered { terms, coverage })
-        :refundable_credit(terms) => refundable_credits.push(Covered { terms, coverage })
-      }
-    }
+  coverage = line.coverage
+  match line.terms {
+    :bracket(terms) => @brackets.push(Covered { terms, coverage })
+    :allowance(terms) => @allowances.push(Covered { terms, coverage })
+    :credit(terms) => @credits.push(Covered { terms, coverage })
+    :refundable_credit(terms) => @refundable_credits.push(Covered { terms, coverage })
   }
+}
 
-  brackets.sort_by(line => line.terms)
+fn Draft.into_law(take self) -> Law {
+  claim result.draft().has_added(old self, [])
+
+  @brackets.sort_by(line => line.terms)
   Law {
-    allowances: Frozen.of(allowances),
-    brackets: Frozen.of(brackets),
-    credits: Frozen.of(credits),
-    refundable_credits: Frozen.of(refundable_credits),
+    allowances: Frozen.of(@allowances),
+    brackets: Frozen.of(@brackets),
+    credits: Frozen.of(@credits),
+    refundable_credits: Frozen.of(@refundable_credits),
   }
 }
 
@@ -213,6 +263,7 @@ fn Law.bracket_tax(self, taxable: i128, profile: Profile) -> i128 {
   claim 0 <= result <= taxable
   claim result == nearest(shares_of(own, own.size, taxable))
 
+  proof @has_brackets_in_order(profile)
   var untaxed = taxable, exact: i128 = 0
   for at, line in reverse @brackets {
     spec left = covering(@brackets[..at], profile).size
@@ -222,6 +273,7 @@ fn Law.bracket_tax(self, taxable: i128, profile: Profile) -> i128 {
     invariant 0 <= exact <= (taxable - untaxed) * units.one
 
     bracket = line.terms
+    proof takes_its_turn(@brackets, at, profile)
     if untaxed > bracket.above and line.coverage.has(profile) {
       exact += (untaxed - bracket.above) * bracket.rate
       untaxed = bracket.above

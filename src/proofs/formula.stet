@@ -27,12 +27,10 @@ spec fn Builder.quotient(self, line: Line, offset: Int) -> Int {
   (@value(line.source, offset) * line.rate + line.shift).floor_div(one)
 }
 
-// Whether the amount's column has been made, and goes from zero to its span.
+// Whether the amount's column has been made, and stays between zero and its span.
 spec fn Builder.has(self, amount: Amount) -> Bool {
   amount.column < first_ramp_column + @ramps.size
     and 0 <= amount.span <= max_exact
-    and number_in(@ramps, amount.column, 0) == 0
-    and number_in(@ramps, amount.column, @class.span()) == amount.span
     and every offset in 0..=@class.span() {
       0 <= number_in(@ramps, amount.column, offset) <= amount.span
     }
@@ -158,9 +156,12 @@ spec fn Builder.is_tax_below(
   taxable: Amount,
   ladder: Ladder,
 ) -> Bool {
-  @has(exact) and every offset in 0..=@class.span() {
-    @value(exact, offset) == ladder.below(rung, @value(taxable, offset))
-  }
+  @has(exact)
+    and 0 <= exact.start
+    and exact.start + exact.span == ladder.below(rung, taxable.start + taxable.span)
+    and every offset in 0..=@class.span() {
+      @value(exact, offset) == ladder.below(rung, @value(taxable, offset))
+    }
 }
 
 spec fn Builder.net(self, gross: Line, credits: Amount, refunds: Amount, offset: Int) -> Int {
