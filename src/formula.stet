@@ -349,7 +349,7 @@ fn Builder.subtract(
   rest
 }
 
-fn Builder.subtract_one(edit self, from: Amount, relief: Relief, full: Int) -> Amount {
+inline fn Builder.subtract_one(edit self, from: Amount, relief: Relief, full: Int) -> Amount {
   proved require @has(from) and from.span + full <= max_exact and full <= max_cents
   proved require full == relief.amount * @class.count(relief.per)
   claim @extends(old self) and @is_less_reliefs(result, from, [Covered { terms: relief }], full)
@@ -363,7 +363,7 @@ fn Builder.subtract_one(edit self, from: Amount, relief: Relief, full: Int) -> A
   @add(Amount { ..from, start: from.start - full }, withheld, full)
 }
 
-fn Builder.share_above(self, above: Cents, rate: Rate) -> Line {
+inline fn Builder.share_above(self, above: Cents, rate: Rate) -> Line {
   Line { source: @income(), rate, shift: one / 2 - above * rate }
 }
 

@@ -1,6 +1,8 @@
 // The way from current law to the proposal, one provision at a time.
-import ./household { Profile, all_profiles }
-import ./tax { Bracket, Law, Provision, Terms, has_unique_names }
+part proofs/plan
+
+import ./household { Household, Profile, all_profiles }
+import ./tax { Bracket, Law, Provision, Terms, givers, has_unique_names }
 
 pub type Action = added | changed | repealed
 pub data Change { name: Text, action: Action }
@@ -29,19 +31,59 @@ pub fn Plan.of(current: [Provision], proposal: [Provision]) -> Plan {
   // The same rules, however they're split or ordered, leave nothing to introduce. Others always do.
   claim result.changes.is_empty() == has_same_rules(current, proposal)
 
-  changes = find_changes(current, proposal)
-  var laws: List<Law> = [Law.of(current)]
-  for made in 1..changes.size {
-    laws.push(Law.of(partway(current, proposal, changes[..made])))
+  // A provision never changes the tax of a household that it gives the same terms in both files, or
+  // covers in neither.
+  claim every step, change in result.changes {
+    every household: Household {
+      if agree_on(change.name, current, proposal, household.profile()) {
+        result.laws[step].owed(household) == result.laws[step + 1].owed(household)
+      }
+    }
   }
 
-  if not changes.is_empty() { laws.push(Law.of(proposal)) }
+  changes = find_changes(current, proposal)
+  laws = laws_along(changes, current, proposal)
+  prove every step, change in changes {
+    every household: Household {
+      if agree_on(change.name, current, proposal, household.profile()) {
+        laws[step].owed(household) == laws[step + 1].owed(household)
+      }
+    }
+  } by {
+    prove changes[..step + 1] == changes[..step] + [change]
+    leaves_alone(laws[step], laws[step + 1], current, proposal, changes[..step], change, household)
+  }
+
   Plan {
     changes,
     laws,
     crossings: find_crossings(changes, current, proposal),
     needs_filing: asks_for_status(current) or asks_for_status(proposal),
   }
+}
+
+fn laws_along(changes: [Change], current: [Provision], proposal: [Provision]) -> List<Law> {
+  proved require has_unique_names(current) and has_unique_names(proposal)
+  proved require names_each_difference(changes, current, proposal)
+  claim result.size == changes.size + 1 and result[0] == Law.of(current)
+  claim if not changes.is_empty() { result[changes.size] == Law.of(proposal) }
+  claim every made, law in result { law.is_made_of(stage(current, proposal, changes[..made])) }
+
+  var laws: List<Law> = [Law.of(current)]
+  prove stage(current, proposal, changes[..0]) == current
+  for made in 1..changes.size {
+    invariant laws.size == made
+      and every at, law in laws { law.is_made_of(stage(current, proposal, changes[..at])) }
+
+    laws.push(Law.of(partway(current, proposal, changes[..made])))
+  }
+
+  if not changes.is_empty() {
+    laws.push(Law.of(proposal))
+    proof ends_at_proposal(laws[changes.size], current, proposal, changes[..changes.size])
+  }
+
+  laws
 }
 
 fn asks_for_status(rules: [Provision]) -> Bool {
@@ -53,13 +95,17 @@ spec fn terms_in(rules: [Provision], name: Str, profile: Profile) -> Terms? {
   (try named(rules, name)).terms_for(profile)
 }
 
+spec fn agree_on(name: Str, a: [Provision], b: [Provision], profile: Profile) -> Bool {
+  terms_in(a, name, profile) == terms_in(b, name, profile)
+}
+
 spec fn differs(name: Str, a: [Provision], b: [Provision]) -> Bool {
   opaque
 
   claim if has_name(a, name) != has_name(b, name) { result }
 
   has_name(a, name) != has_name(b, name)
-    or any profile: Profile { terms_in(a, name, profile) != terms_in(b, name, profile) }
+    or any profile: Profile { not agree_on(name, a, b, profile) }
 }
 
 pub spec fn has_same_rules(a: [Provision], b: [Provision]) -> Bool {
@@ -132,7 +178,14 @@ fn find_changes(current: [Provision], proposal: [Provision]) -> List<Change> {
 
 // The rules in force when only these changes have been made.
 fn partway(current: [Provision], proposal: [Provision], made: [Change]) -> List<Provision> {
+  claim result == stage(current, proposal, made)
+
   names = Set.of(made.map(change => change.name))
+  prove every name: Text { names.has(name) == is_among(name, made) }
+  prove current.filter(provision => not names.has(provision.name)) == untouched(current, made)
+  prove proposal.filter(provision => names.has(provision.name))
+    == proposal.filter(provision => is_among(provision.name, made))
+
   current.filter(provision => not names.has(provision.name))
     + proposal.filter(provision => names.has(provision.name))
 }

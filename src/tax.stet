@@ -101,7 +101,8 @@ pub spec fn Law.is_made_of(self, provisions: [Provision]) -> Bool {
   }
 }
 
-spec fn givers(provisions: [Provision], terms: Terms, profile: Profile) -> Int {
+// How many of the provisions give a household these terms.
+pub spec fn givers(provisions: [Provision], terms: Terms, profile: Profile) -> Int {
   provisions.count(provision => provision.terms_for(profile) == terms)
 }
 
@@ -226,6 +227,9 @@ pub spec fn shares_of(brackets: [Bracket], count: Int, taxable: Int) -> Int {
 fn Relief.value(self, household: Household) -> i128 {
   claim result >= 0
   claim result == @worth(household)
+
+  // A credit that phases in never pays more than the income that it's a share of.
+  claim if @phase_in is some(rising) { result <= max(household.income - rising.above, 0) }
 
   count = match @per {
     :household => 1

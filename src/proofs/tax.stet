@@ -35,3 +35,84 @@ proof fn takes_its_turn(lines: [Covered<Bracket>], at: Int, profile: Profile) {
   prove covering(lines, profile)
     == before + covering([line], profile) + covering(lines[at + 1..], profile)
 }
+
+// A household's tax depends only on the terms that it gets, and not on their order or other lines.
+pub proof fn same_terms_same_tax(
+  a: Law,
+  first: [Provision],
+  b: Law,
+  second: [Provision],
+  household: Household,
+) {
+  spec profile = household.profile()
+
+  require a.is_made_of(first), b.is_made_of(second)
+  require every terms: Terms {
+    givers(first, terms, profile) == givers(second, terms, profile)
+  }
+
+  claim a.owed(household) == b.owed(household)
+
+  prove every terms: Terms {
+    a.draft().copies_of(terms, profile) == b.draft().copies_of(terms, profile)
+  }
+
+  prove every bracket: Bracket {
+    covering(a.brackets, profile).count_of(bracket)
+      == covering(b.brackets, profile).count_of(bracket)
+  } by {
+    prove a.draft().copies_of(:bracket(bracket), profile)
+      == b.draft().copies_of(:bracket(bracket), profile)
+  }
+
+  prove every relief: Relief {
+    have_alike(a.allowances, b.allowances, relief, profile)
+      and have_alike(a.credits, b.credits, relief, profile)
+      and have_alike(a.refundable_credits, b.refundable_credits, relief, profile)
+  } by {
+    prove a.draft().copies_of(:allowance(relief), profile)
+      == b.draft().copies_of(:allowance(relief), profile)
+    prove a.draft().copies_of(:credit(relief), profile)
+      == b.draft().copies_of(:credit(relief), profile)
+    prove a.draft().copies_of(:refundable_credit(relief), profile)
+      == b.draft().copies_of(:refundable_credit(relief), profile)
+  }
+
+  a.has_brackets_in_order(profile)
+  b.has_brackets_in_order(profile)
+  have_one_order(covering(a.brackets, profile), covering(b.brackets, profile))
+  same_worth(a.allowances, b.allowances, household)
+  same_worth(a.credits, b.credits, household)
+  same_worth(a.refundable_credits, b.refundable_credits, household)
+  unfold a.owed(household)
+  unfold b.owed(household)
+}
+
+spec fn have_alike(
+  a: [Covered<Relief>],
+  b: [Covered<Relief>],
+  relief: Relief,
+  profile: Profile,
+) -> Bool {
+  covering(a, profile).count_of(relief) == covering(b, profile).count_of(relief)
+}
+
+proof fn have_one_order(a: [Bracket], b: [Bracket]) {
+  require are_in_order(a), are_in_order(b), is_permutation(a, b)
+  claim a == b
+
+  permutation_sorted(a, b, (lower, upper) => not upper.can_precede(lower))
+}
+
+proof fn same_worth(a: [Covered<Relief>], b: [Covered<Relief>], household: Household) {
+  spec profile = household.profile()
+
+  require every relief: Relief { have_alike(a, b, relief, profile) }
+
+  claim worth_of(a, household) == worth_of(b, household)
+
+  prove is_permutation(covering(a, profile), covering(b, profile))
+  prove worth_of(a, household) == covering(a, profile).sum(relief => relief.worth(household))
+  prove worth_of(b, household) == covering(b, profile).sum(relief => relief.worth(household))
+  permutation_sum(covering(a, profile), covering(b, profile), relief => relief.worth(household))
+}
