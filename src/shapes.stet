@@ -97,10 +97,13 @@ fn Shape.of(line: [u8], columns: [Column?]) -> Shape? {
 const slot_bits = 14
 
 // Returns the line feeds at a position, as bits, and a hash of where the line has punctuation.
+// Quotes count separately, since one line may have them around a status where another has spaces.
 inline fn look_at(line: Line) -> (u64, Size) {
   feeds = masks.bitmask_x64(k => line[k] == '\n')
-  marks = masks.bitmask_x64(k => i8.wrap(line[k]) < i8('0')) & (feeds ^ (feeds -% 1))
-  (feeds, Int((marks *% 0x9e37_79b9_7f4a_7c15) >> (64 - slot_bits)))
+  in_line = feeds ^ (feeds -% 1)
+  marks = masks.bitmask_x64(k => i8.wrap(line[k]) < i8('0')) & in_line
+  quotes = masks.bitmask_x64(k => line[k] == '"') & in_line
+  (feeds, Int(((marks ^ quotes.rotate_left(32)) *% 0x9e37_79b9_7f4a_7c15) >> (64 - slot_bits)))
 }
 
 inline fn line_at(bytes: [u8], start: Size) -> Line {

@@ -39,3 +39,11 @@ test "two statuses of one length share a shape" {
   filing = each(Status.separate, Status.survivor)
   expect read.families[..1000].count(family => rows.profile_of(family).filing == filing) == 500
 }
+
+test "quotes and spaces around a status don't take each other's slot" {
+  lines = "1,2,3,4,\"joint\"\n1,2,3,4, joint \n".repeat(500)
+  columns: List<Column?> = [:weight, :income, :adults, :children, :filing]
+  var shapes = Shapes.new(), read = Rows.new()
+  expect shapes.read(lines + " ".repeat(line_size), 0, lines.size, columns, edit read)
+  expect shapes.misses == 2
+}

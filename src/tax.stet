@@ -244,7 +244,7 @@ fn Relief.value(self, household: Household) -> i128 {
 }
 
 inline fn share_above(income: Income, above: Cents, rate: Rate) -> i128 {
-  units.rounded(i128(max(income - above, 0)) * rate)
+  if income <= above { 0 } else { units.rounded(i128(income - above) * rate) }
 }
 
 fn total_value(reliefs: [Covered<Relief>], household: Household) -> i128 {
