@@ -50,22 +50,26 @@ as UTF-8 text, and 3 if the report couldn't be written. A closed pipe ends it qu
 
 ## Households
 
-A CSV file with these four columns, in any order. Other columns are ignored.
+A CSV file with these columns, in any order. Other columns are ignored.
 
 | Column | Holds |
 |-|-|
 | `weight` | How many real households the row stands for, to four decimal places, up to a billion |
 | `income` | Dollars before tax, to the cent, up to a trillion. It may be negative |
 | `adults`, `children` | Whole numbers up to 255 |
+| `filing` | `single`, `joint`, `separate`, `head` or `survivor`, in lower case, quoted or not |
+
+`filing` is only needed if either rules file uses `for`, and is ignored otherwise. Spaces around a
+status are ignored, and it needn't agree with `adults`.
 
 A number may begin with its point, or have an exponent, as in `.5` and `1e+05`. Its exact value has
 to fit its column, and is never rounded, so `1.23456e3` is an income, but `1e-05` isn't a weight.
 
 ## Rules
 
-Each of the two files is a complete set of rules, with one provision on each line. A provision that
-the proposal leaves out is repealed. Provisions are matched by kind and name, and `#` starts a
-comment. A file of only comments, such as `# no tax`, means no tax. A blank one is refused.
+Each of the two files is a complete set of rules, with one on each line. A provision that the
+proposal leaves out is repealed. Provisions are matched by kind and name, and `#` starts a comment.
+A file of only comments, such as `# no tax`, means no tax. A blank one is refused.
 
     bracket    top       39.6% above 200000
     allowance  personal  9000 per adult  less 2% above 300000
@@ -81,8 +85,38 @@ Allowances and credits are `per household`, `per adult` or `per child`. `less 5%
 5% of the income above $150,000, before allowances, off the household's whole amount. Rates have up
 to two decimal places. Numbers here have no exponent, and have a digit before any point.
 
-Three things are rounded to a cent, with halves going away from zero: each phase-out, a household's
-tax from the brackets, and its final tax times its weight. The rest is exact addition.
+Three things are rounded to a cent, with halves going away from zero: each phase-in or phase-out, a
+household's tax from the brackets, and its final tax times its weight. The rest is exact addition.
+
+### Statuses, children and phase-ins
+
+    bracket top 37% above 609350 for single,head
+    bracket top 37% above 731200 for joint
+    credit earned 7830 per household rising 45% above 0 less 21.06% above 29640 refundable for joint with 3+ children
+
+The optional parts come in that order, each once at most: `rising`, `less`, `refundable`, `for`,
+`with`.
+
+- `rising 45% above 0` is only for credits. The household gets the lesser of 45% of its income above
+  $0, before allowances, and its whole credit after any `less`. **A phase-in counts all income,
+  since earnings aren't known.**
+- `for` lists statuses, with commas and no spaces or repeats.
+- `with 2 children` means exactly two, and `with 2+ children` two or more. The number is from 0 to
+  255, and `child` may stand for `children`.
+
+Any line may have `for`, `with` or both, and covers the households that meet all that it says. For
+any other household it doesn't exist, so the bracket below runs on.
+
+Lines of one kind and name, anywhere in a file, make one provision, and may differ in any terms. It's
+introduced in one step, at the place of its first line. It has changed if it gives any possible
+household different terms, or covers it in just one file, so splitting, merging or reordering its
+lines is no change. Two lines of a provision, or two brackets at one threshold, are refused if they
+could cover the same household, whether or not the sample has one.
+
+[examples/statuses](examples/statuses) has brackets for each status and an earned income credit,
+with [their report](examples/statuses/report.txt):
+
+    tmp/scorekeeper examples/statuses/{households.csv,current.rules,proposal.rules} --min-sample 2
 
 ## Speed
 
@@ -92,13 +126,20 @@ take about 0.3 s, in 21 MB of memory. With only AVX2 they take 0.4 s. To time th
     python3 bench/make_households.py 40000000 > tmp/households.csv
     time tmp/scorekeeper tmp/households.csv bench/current.rules bench/proposal.rules
 
+Forty million households with statuses, quoted or not, take about 0.45 s under the rules in
+examples/statuses, in 42 MB. That was on a busier machine, where the run above took as long.
+
+    python3 bench/make_households.py 40000000 filing > tmp/filers.csv
+    tmp/scorekeeper tmp/filers.csv examples/statuses/{current,proposal}.rules
+
 The file is read once, a piece at a time, and nothing is sorted.
 
 1. Each core reads its own pieces ([pieces](src/pieces.stet)). A line with the same punctuation as
    an earlier one takes a few vector instructions ([shapes](src/shapes.stet)).
-2. Households are dealt into cells by size, tenth and band of income ([cells](src/cells.stet)). In
-   one cell, all the laws come down to a short [formula](src/formula.stet), which SIMD passes apply
-   to a block at a time ([lanes](src/lanes.stet)).
+2. Households are dealt into cells by size, status, tenth and band of income
+   ([cells](src/cells.stet)). In one cell, all the laws come down to a short
+   [formula](src/formula.stet), which SIMD passes apply to a block at a time
+   ([lanes](src/lanes.stet)).
 3. The households so far show roughly where the tenths will start. Only those near a boundary are
    held until it's known exactly ([survey](src/survey.stet), [cutoffs](src/cutoffs.stet)).
 
@@ -114,6 +155,7 @@ Other input gets the same answers, more slowly or in more memory.
   weight is over 429,496, or it has over 15 adults or children. It's also worked out by itself if
   its allowances and credits could come to over $21 million, or its block's weighted tax to over
   $11 trillion.
+- Each combination of adults, children and status in the sample takes up to about half a megabyte.
 - Time and memory can grow as the square of the number of provisions. On 200,000 households, 100
   changed phase-outs that overlap take 400 MB, and 300 take 2.7 GB.
 
@@ -135,8 +177,10 @@ the rules and households that have been read, and most stop before the report is
   rounding are proved.
 - Gains less losses equal the cost, for each provision and overall.
 - The provisions' contributions add up exactly to the cost.
-- The same rules, in any order, produce no winners or losers, in any tenth or overall.
-- Nobody owes more than their income, and only a refundable credit pays out.
+- The same rules, however they're split or ordered, produce no winners or losers, in any tenth or
+  overall.
+- Nobody owes more than their income, and only a refundable credit that covers them pays out. A
+  credit that phases in is never more than the income above its threshold.
 
 The first two are the claim on `finish` in [survey](src/survey.stet). What it takes to be right is
 in `Law.owed` in [tax](src/tax.stet), `tenth_of` in [tenths](src/tenths.stet), and
@@ -144,8 +188,12 @@ in `Law.owed` in [tax](src/tax.stet), `tenth_of` in [tenths](src/tenths.stet), a
 
 **Proved of the rules and the flags**
 
-- A rules file that's accepted isn't blank. It gives one provision for each line with more than a
-  comment, and no two have the same name.
+- A rules file that's accepted isn't blank. Its provisions have one line for each of the file's
+  with more than a comment, and no two provisions have the same name.
+- No two lines of a provision could cover the same household. Under each law, a household gets
+  exactly the one line of each provision that covers it, or none.
+- A provision's step never changes the tax of a household that it covers in neither file, or gives
+  the same terms in both.
 - Every provision that differs is found, and no other, so rules that differ are never taken for the
   same. The steps start at current law and end at the proposal.
 - Of two brackets at one threshold, the higher rate applies.
@@ -159,19 +207,23 @@ in `Law.owed` in [tax](src/tax.stet), `tenth_of` in [tenths](src/tenths.stet), a
 
 **Only tested**
 
-- Reading the numbers in the files exactly, skipping no row, and saying where a mistake is. The
-  quick reader is compared with the full CSV reader, on valid and damaged files that are cut
-  anywhere. Both are given known values, with the point and the exponent moved about.
+- Reading the numbers, statuses and conditions in the files exactly, skipping no row, and saying
+  where a mistake is. The quick reader is compared with the full CSV reader, on valid and damaged
+  files that are cut anywhere. Both are given known values, with the point and the exponent moved
+  about.
+- Putting each line in the right provision, refusing two brackets at one threshold, and asking for
+  the `filing` column just when it's needed.
 - Handing every piece to one core, and passing all the cores' work and the plan's laws on to
   `finish`. Also that the extra passes after a wrong guess end in an answer.
-- The order of the steps, the laws in between, and the warning about brackets out of order.
+- The order of the steps, and the warning about brackets out of order.
 - Marking a total when most of it comes from the few households in one provision or tenth.
 - Each tenth's lowest income, and laying out the report. Every figure's mark is compared with a
   model of the flags.
 
 The whole score is also compared with a plain version that sorts the households, and with a separate
 model, on generated households and rules. The built program is compared with a version in Python on
-two million households, both mixed and sorted, and so are seven of its effective samples.
+two million households, both mixed and sorted, and so are seven of its effective samples. Its
+revenues and contributions are compared with another on forty million households with statuses.
 
 **Checked as it runs**
 
