@@ -188,14 +188,15 @@ in `Law.owed` in [tax](src/tax.stet), `tenth_of` in [tenths](src/tenths.stet), a
 
 **Proved of the rules and the flags**
 
-- A rules file that's accepted isn't blank. Its provisions have one line for each of the file's
-  with more than a comment, and no two provisions have the same name.
+- A rules file that's accepted isn't blank. It gives one rule for each line with more than a
+  comment, and no two provisions have the same name.
 - No two lines of a provision could cover the same household. Under each law, a household gets
   exactly the one line of each provision that covers it, or none.
 - A provision's step never changes the tax of a household that it covers in neither file, or gives
   the same terms in both.
 - Every provision that differs is found, and no other, so rules that differ are never taken for the
-  same. The steps start at current law and end at the proposal.
+  same. The steps start at current law and end at the proposal. Each law in between has the
+  proposal's lines for the provisions so far, and current law's for the rest.
 - Of two brackets at one threshold, the higher rate applies.
 - A cost, gain or loss gets a flag if all of it comes from too few sample households, or if one
   decides it. That the mark reaches its cell is proved for the `*` on a provision's cost when it

@@ -186,9 +186,7 @@ pub fn Formula.of(class: Class, schedules: [Schedule]) -> Formula? {
 
   var builder = Builder { class }, taxes = List<Amount>(), largest_tax = 0
   taxes.reserve(schedules.size)
-  for at, schedule in schedules {
-    invariant taxes.size == at and builder.class == class and largest_tax <= max_cents
-
+  for schedule in schedules {
     // A later law only adds columns, so the earlier taxes stay right.
     invariant every done, earlier in taxes {
       builder.is_tax(earlier, schedules[done].law)
@@ -464,7 +462,6 @@ fn Builder.add_bracket(
     ladder.climb(at, @value(taxable, offset))
   }
 
-  proof ladder.climb(at, taxable.end())
   @add(exact, excess, top - rung.above, rung.rate)
 }
 

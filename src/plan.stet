@@ -50,7 +50,6 @@ pub fn Plan.of(current: [Provision], proposal: [Provision]) -> Plan {
       }
     }
   } by {
-    prove changes[..step + 1] == changes[..step] + [change]
     leaves_alone(laws[step], laws[step + 1], current, proposal, changes[..step], change, household)
   }
 
@@ -72,6 +71,7 @@ fn laws_along(changes: [Change], current: [Provision], proposal: [Provision]) ->
   var laws: List<Law> = [Law.of(current)]
   prove stage(current, proposal, changes[..0]) == current
   for made in 1..changes.size {
+    // Each law has the proposal's lines for the changes so far, and current law's for the rest.
     invariant laws.size == made
       and every at, law in laws { law.is_made_of(stage(current, proposal, changes[..at])) }
 
@@ -153,11 +153,7 @@ fn find_changes(current: [Provision], proposal: [Provision]) -> List<Change> {
   claim if has_same_rules(current, proposal) { result.is_empty() }
 
   var changes = List<Change>()
-  for at, provision in proposal {
-    invariant every done in proposal[..at] {
-      if differs(done.name, current, proposal) { changes.any(change => change.name == done.name) }
-    }
-
+  for provision in proposal {
     if is_unchanged(provision.name, current, proposal) { continue }
     action: Action = if has_name(current, provision.name) { :changed } else { :added }
     changes.push(Change { name: provision.name, action })

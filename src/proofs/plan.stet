@@ -116,11 +116,8 @@ proof fn ends_at_proposal(
   } by {
     prove every provision in current + proposal {
       is_among(provision.name, changes) or agree_on(provision.name, current, proposal, profile)
-    } by {
-      unfold differs(provision.name, current, proposal)
     }
 
-    counts_stage(current, proposal, changes, terms, profile)
     has_namesakes(current, proposal, changes, terms, profile)
     has_namesakes(proposal, current, changes, terms, profile)
   }

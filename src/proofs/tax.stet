@@ -30,10 +30,6 @@ proof fn takes_its_turn(lines: [Covered<Bracket>], at: Int, profile: Profile) {
   spec (line, before) = (lines[at], covering(lines[..at], profile))
   claim covering(lines[..at + 1], profile).size == before.size + Int(line.coverage.has(profile))
   claim if line.coverage.has(profile) { covering(lines, profile).get(before.size) == line.terms }
-
-  prove lines == lines[..at] + [line] + lines[at + 1..]
-  prove covering(lines, profile)
-    == before + covering([line], profile) + covering(lines[at + 1..], profile)
 }
 
 // A household's tax depends only on the terms that it gets, and not on their order or other lines.
@@ -78,14 +74,13 @@ pub proof fn same_terms_same_tax(
       == b.draft().copies_of(:refundable_credit(relief), profile)
   }
 
+  // The same brackets can be in order in only one way.
   a.has_brackets_in_order(profile)
   b.has_brackets_in_order(profile)
   have_one_order(covering(a.brackets, profile), covering(b.brackets, profile))
   same_worth(a.allowances, b.allowances, household)
   same_worth(a.credits, b.credits, household)
   same_worth(a.refundable_credits, b.refundable_credits, household)
-  unfold a.owed(household)
-  unfold b.owed(household)
 }
 
 spec fn have_alike(
@@ -113,6 +108,4 @@ proof fn same_worth(a: [Covered<Relief>], b: [Covered<Relief>], household: House
 
   prove is_permutation(covering(a, profile), covering(b, profile))
   prove worth_of(a, household) == covering(a, profile).sum(relief => relief.worth(household))
-  prove worth_of(b, household) == covering(b, profile).sum(relief => relief.worth(household))
-  permutation_sum(covering(a, profile), covering(b, profile), relief => relief.worth(household))
 }
