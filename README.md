@@ -107,8 +107,8 @@ The optional parts come in that order, each once at most: `rising`, `less`, `ref
 Any line may have `for`, `with` or both, and covers the households that meet all that it says. For
 any other household it doesn't exist, so the bracket below runs on.
 
-Lines of one kind and name, anywhere in a file, make one provision, and may differ in any terms. It's
-introduced in one step, at the place of its first line. It has changed if it gives any possible
+Lines of one kind and name, anywhere in a file, make one provision, and may differ in any terms.
+It's introduced in one step, at the place of its first line. It has changed if it gives any possible
 household different terms, or covers it in just one file, so splitting, merging or reordering its
 lines is no change. Two lines of a provision, or two brackets at one threshold, are refused if they
 could cover the same household, whether or not the sample has one.
