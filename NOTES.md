@@ -1,7 +1,10 @@
 # Notes
 
 ## Open questions
-None.
+- With `--millions`, rounded contributions may not add up to the rounded cost, which rule 2 forbids:
+  two of $250,000 are `$0.3m` each, and `$0.5m` in all. Just then, the provisions' table has a
+  `Rounding` row for the difference. The ticket doesn't ask for it. Would you rather do without it,
+  or have a contribution moved by `$0.1m`?
 
 ## Rules that must always hold
 1. Every total matches, to the cent, what I'd get by working through the households one at a time.
@@ -14,6 +17,7 @@ None.
 7. A number is read exactly, or refused.
 8. A household gets exactly the one line of each provision that covers it, or none.
 9. A provision never changes the tax of a household that it covers in neither file.
+10. `--millions` never changes who wins or loses, or which figures are marked.
 
 ## Other rules
 - There is one income and one schedule of brackets for each household, and nobody changes their
@@ -36,7 +40,10 @@ None.
   is refused.
 - A household file that changes while it's being read is read again, whole.
 - Zero is read as zero whatever its sign or exponent, as in `-0e999999999`.
-- Counts of real households are rounded for display, so they may not add up as the dollars do.
+- Counts of real households are rounded for display, so they may not add up.
+- With `--millions`, each figure is rounded once, from its exact cents, so the tenths may not add up
+  to their All row. The exact cost decides between "costs" and "raises", even if it shows as
+  `$0.0m`.
 - One file can't give a household two brackets at the same threshold. If a partly introduced
   proposal does, the higher rate applies.
 - If a step leaves any possible household's brackets in an order that neither file gives it, the
