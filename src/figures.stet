@@ -14,6 +14,26 @@ pub fn dollars(cents: i128) -> Text {
   "{sign}${with_commas(cents.abs() / 100)}.{Int(cents.abs() % 100).zero_pad(2)}"
 }
 
+const tenth_of_a_million = 10_000_000  // In cents.
+
+// Rounds to the nearest $100,000, and is still in cents. Halves go away from zero.
+fn round_for_millions(cents: i128) -> i128 {
+  claim result % 10_000_000 == 0 and (result - cents).abs() <= 5_000_000
+  claim if (result - cents).abs() == 5_000_000 { result.abs() > cents.abs() }
+
+  // A cost never turns into a saving, or the reverse.
+  claim if result != 0 { (result < 0) == (cents < 0) }
+
+  size = (cents.abs() + tenth_of_a_million / 2) / tenth_of_a_million * tenth_of_a_million
+  if cents < 0 { -size } else { size }
+}
+
+pub fn millions(cents: i128) -> Text {
+  tenths = round_for_millions(cents) / tenth_of_a_million
+  sign = if tenths < 0 { "-" } else { "" }
+  "{sign}${with_commas(tenths.abs() / 10)}.{tenths.abs() % 10}m"
+}
+
 // A weight, to the nearest whole household.
 pub fn households(weight: i128) -> Text { with_commas(units.rounded(weight)) }
 

@@ -7,6 +7,21 @@ test dollars {
 expect dollars(i128(1_000_000_000_000_000) * 1_000_000_000 + 7)
   == "$10,000,000,000,000,000,000,000.07"
 
+test millions {
+  0               => "$0.0m"
+  186_833_045_531 => "$1,868.3m"
+  -16_479_776_879 => "-$164.8m"
+  24_999_999      => "$0.2m"
+  25_000_000      => "$0.3m"
+  -25_000_000     => "-$0.3m"
+  -4_999_999      => "$0.0m"
+  -5_000_000      => "-$0.1m"
+  99_995_000_000  => "$1,000.0m"
+}
+
+expect millions(i128(1_000_000_000_000_000) * 1_000_000_000_000 + 5_000_000)
+  == "$10,000,000,000,000,000,000.1m"
+
 test households {
   14_999     => "1"
   12_345_000 => "1,235"

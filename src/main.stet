@@ -1,4 +1,4 @@
-// scorekeeper [--min-sample N] HOUSEHOLDS CURRENT PROPOSAL
+// scorekeeper [--min-sample N] [--millions] HOUSEHOLDS CURRENT PROPOSAL
 //
 // Reads the three files and prints the report. No other module reaches outside the program.
 import cli
@@ -19,6 +19,7 @@ data Options {
   current: cli.File,           // the brackets, allowances and credits of current law
   proposal: cli.File,          // those of the proposal, including any that it leaves alone
   min_sample: MinSample = 30,  // flag results that rest on fewer than N sample households
+  millions: Bool,              // show the totals in millions of dollars, to one decimal place
 }
 
 Options is cli.Cli {
@@ -96,7 +97,8 @@ fn run(options: Options) {
     fail Failure.bad_input("{options.households.text()}: no household has a weight above zero")
   }
 
-  text = Report { plan, score, min_sample: options.min_sample }.text()
+  text =
+    Report { plan, score, min_sample: options.min_sample, in_millions: options.millions }.text()
   io.with_stdout(add => add(text)) catch e {
     fail Failure.write_failed("the report is incomplete: {e.text()}")
   }

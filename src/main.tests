@@ -507,3 +507,72 @@ test "a line for all five statuses needs the filing column, though nothing chang
   after = "bracket basic 10% above 0 for single,joint,separate,head,survivor"
   expect_outcome(expected, sample, current, after)
 }
+
+test "the totals are in millions only with --millions" with scenarios {
+  rows = """
+    weight,income,adults,children
+    98856.31,8200,1,1
+    108654.87,19500.5,1,0
+    101563.17,28000,2,2
+    94167.33,37250,1,0
+    99621.34,46000,2,1
+    100828.87,58900,2,3
+    93253.29,72000,1,0
+    95245.77,95400,2,2
+    97455.93,141000,2,1
+    106728.15,265000.25,2,0
+    """
+
+  before = """
+    bracket basic 10% above 0
+    bracket top 30% above 100000
+    allowance personal 9000 per adult
+    credit child 2000 per child refundable
+    credit energy 120 per household
+    """
+
+  after = """
+    bracket basic 10% above 0
+    bracket top 33% above 100000
+    allowance personal 9000 per adult
+    credit child 2600 per child refundable
+    """
+
+  (name, options) = each(
+    ("ten_in_millions.txt", "--millions --min-sample 2"),
+    ("ten_in_dollars.txt", "--min-sample 2"),
+  )
+  expect_outcome(saved_report(name), rows, before, after, options)
+}
+
+test "--millions may come first, and takes halves away from zero" with scenarios {
+  with_tool(() => {
+    write_file("rows", "weight,income,adults,children\n1000,20000,1,1\n")
+    write_file("before", "# no tax\n")
+    write_file("after", "credit child 250 per child refundable\n")
+    expect run_command("--millions rows before after") == saved_report("millions_halves.txt")
+  })
+}
+
+test "a saving that rounds to nothing has no minus sign, but still raises money" with scenarios {
+  (rows, flat) = ([(1, "1,499999.90,1,0")], "bracket flat 10% above 0\n")
+  expect_report("millions_nothing.txt", rows, "# no tax\n", flat, "--millions")
+}
+
+test "rounding carries into the next thousand millions" with scenarios {
+  (rows, flat) = ([(1, "100000,99995,2,0")], "bracket flat 10% above 0\n")
+  expect_report("millions_carry.txt", rows, flat, flat, "--min-sample 1 --millions")
+}
+
+test "a huge figure stays in millions" with scenarios {
+  (rows, everything) = ([(1, "1000000000,999999999999.99,1,0")], "bracket all 100% above 0\n")
+  expect_report("millions_largest.txt", rows, "# no tax\n", everything, "--millions")
+}
+
+test "--millions takes no value" with scenarios {
+  with_tool(() => {
+    option = each("--millions 2", "--millions=2", "--millions=true")
+    outcome = run_command("sample current proposal {option}")
+    expect outcome.exit_code == 2 and outcome.stdout == ""
+  })
+}

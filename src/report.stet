@@ -6,7 +6,7 @@ import ./plan { Plan }
 import ./score { Group, Score }
 import ./tally { Shift, Side, Tally }
 
-pub data Report { plan: Plan, score: Score, min_sample: MinSample }
+pub data Report { plan: Plan, score: Score, min_sample: MinSample, in_millions: Bool = false }
 
 pub fn Report.text(self) -> Text {
   [@summary(), @provisions(), @revenue_by_tenth(), @winners_by_tenth(), @legend()].join("\n")
@@ -16,6 +16,11 @@ pub fn Report.text(self) -> Text {
 fn format_table(rows: [List<Text>]) -> Text {
   alignments = List.filled_by(rows[0].size, at => if at == 0 { unicode.Align.left } else { :right })
   unicode.format_table(rows, alignments)
+}
+
+// For a cost, revenue, gain or loss. A figure about one household is always in dollars and cents.
+fn Report.total_text(self, cents: i128) -> Text {
+  if @in_millions { figures.millions(cents) } else { dollars(cents) }
 }
 
 // The mark goes in front, so that a column's digits still line up. A dash stands for no figure.
@@ -53,7 +58,7 @@ fn Report.total_cost_flag(self) -> Flag? {
 fn Report.summary(self) -> Text {
   total = @score.total
   verb = if total.cost() < 0 { "raises" } else { "costs" }
-  var text = "The proposal {verb} {marked(dollars(total.cost().abs()), @total_cost_flag())}.\n"
+  var text = "The proposal {verb} {marked(@total_text(total.cost().abs()), @total_cost_flag())}.\n"
   text.add("Winners: {@side_sentence(total.overall.winners, winners_in(@parts()), "gain")}\n")
   text.add("Losers: {@side_sentence(total.overall.losers, losers_in(@parts()), "lose")}\n")
   text.add("The sample of {total.sample.with_commas()} stands for ")
@@ -78,7 +83,7 @@ fn Report.side_count(self, side: Side, group: Tally) -> Text {
 fn Report.side_amount(self, side: Side, parts: [Side], group: Tally) -> Text {
   claim if side.changes().is_weak(@min_sample) { is_marked(result) }
 
-  marked(dollars(side.cents), flags.of_amount(side, parts, group.sample, @min_sample))
+  marked(@total_text(side.cents), flags.of_amount(side, parts, group.sample, @min_sample))
 }
 
 fn Report.provisions(self) -> Text {
@@ -110,7 +115,7 @@ fn Report.provision_row(self, label: Str, cost: i128, shift: Shift, parts: [Shif
 
   [
     label,
-    marked(dollars(cost), flags.of_change(shift, parts, @min_sample)),
+    marked(@total_text(cost), flags.of_change(shift, parts, @min_sample)),
     @side_count(shift.winners, @score.total),
     @side_count(shift.losers, @score.total),
     shift.affected().with_commas(),
@@ -158,14 +163,14 @@ fn Report.revenue_row(self, label: Str, lowest: Str, group: Tally, cost_flag: Fl
     figures.households(group.weight),
     group.sample.with_commas(),
     marked(
-      dollars(group.current_revenue()),
+      @total_text(group.current_revenue()),
       flags.of_revenue(group.current_taxes, group.sample, @min_sample),
     ),
     marked(
-      dollars(group.proposed_revenue()),
+      @total_text(group.proposed_revenue()),
       flags.of_revenue(group.proposed_taxes, group.sample, @min_sample),
     ),
-    marked(dollars(group.cost()), cost_flag),
+    marked(@total_text(group.cost()), cost_flag),
     marked(
       figures.average(group.cost(), group.weight),
       flags.of_ratio(cost_flag, group.weights(), @min_sample),

@@ -243,3 +243,52 @@ test "a total has a mark if most of it comes from the few whom a part of it reac
     }
   }
 }
+
+fn generated_report(seed: u64, count: u8) -> Report {
+  var rng = random.new(seed)
+  huge_chance = 10 * rng.below(2)
+  (current, proposal) = generate.rules(edit rng, huge_chance)
+  plan = Plan.of(current, proposal)
+  tenths = Tenths.of(generate.households(edit rng, count + 1, huge_chance))
+  Report { plan, score: Score.of(tenths, plan), min_sample: 1 + rng.below(1 << rng.below(7)) }
+}
+
+// The number that a word's digits and minus sign make, without its point.
+fn number_in(word: Str) -> i128 {
+  var size: i128 = 0
+  for byte in word.bytes {
+    if byte.to_digit(10) is some(digit) { size = 10 * size + digit }
+  }
+
+  if word.has('-') { -size } else { size }
+}
+
+// Rounds a word such as "*-$164,797,768.79" as a person would, by the first digit that's dropped.
+fn rounded_by_hand(word: Str) -> Text {
+  hundredths = number_in(word).abs() / 1_000_000
+  tenths = hundredths / 10 + Int(hundredths % 10 >= 5)
+  (front, _) = word.cut('$')
+  prefix = if tenths == 0 { front.trim_suffix("-") } else { front }
+  figure = "{tenths / 10}.{tenths % 10}".with_commas()
+  "{prefix}${figure}m{if word.ends_with(".") { "." } else { "" }}"
+}
+
+test "millions change the totals, and no mark, count or other word" (seed: u64, count: u8) {
+  report = generated_report(seed, count)
+  (in_dollars, rounded) = (report.text(), Report { ..report, in_millions: true }.text())
+  exact = in_dollars.lines()
+  expect rounded.lines().size == exact.size
+  for at, line in rounded.lines() {
+    words = exact[at].words().list()
+
+    // Only a row of revenues has over two amounts. Its lowest income and average aren't totals.
+    is_revenue_row = exact[at].count("$") > 2
+    expected = List.filled_by(words.size, column => {
+      is_per_household = is_revenue_row and (column == 1 or column == words.size - 1)
+      word = words[column]
+      if word.has('$') and not is_per_household { rounded_by_hand(word) } else { word }
+    })
+
+    expect line.words().list().join(" ") == expected.join(" ")
+  }
+}
