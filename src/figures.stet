@@ -34,6 +34,11 @@ pub fn millions(cents: i128) -> Text {
   "{sign}${with_commas(tenths.abs() / 10)}.{tenths.abs() % 10}m"
 }
 
+// What has to be added to some amounts, as they're shown in millions, to make their total as shown.
+pub fn lost_in_millions(amounts: [i128]) -> i128 {
+  round_for_millions(amounts.sum()) - amounts.sum(round_for_millions)
+}
+
 // A weight, to the nearest whole household.
 pub fn households(weight: i128) -> Text { with_commas(units.rounded(weight)) }
 

@@ -569,6 +569,23 @@ test "a huge figure stays in millions" with scenarios {
   expect_report("millions_largest.txt", rows, "# no tax\n", everything, "--millions")
 }
 
+test "a row makes up the difference when rounded contributions don't add up" with scenarios {
+  with_tool(() => {
+    (credit, contribution, rounding, cost) =
+      each((250, "$0.3m", "-$0.1m", "$0.5m"), (40, "$0.0m", "$0.1m", "$0.1m"))
+    terms = "{credit} per household refundable"
+    write_file("one", "weight,income,adults,children\n1000,20000,1,1\n")
+    write_file("after", current + "credit food {terms}\ncredit fuel {terms}\n")
+
+    output = run_command("one current after --millions").stdout
+    expect has_line(output, "1. food credit added *{contribution} *1,000 *0 1")
+    expect has_line(output, "2. fuel credit added *{contribution} *1,000 *0 1")
+    expect has_line(output, "Rounding {rounding}")
+    expect has_line(output, "All *{cost} *1,000 *0 1")
+    expect not run_command("one current after").stdout.contains("Rounding")
+  })
+}
+
 test "--millions takes no value" with scenarios {
   with_tool(() => {
     option = each("--millions 2", "--millions=2", "--millions=true")

@@ -98,6 +98,10 @@ fn Report.provisions(self) -> Text {
     rows.push(@provision_row(label, cost, total.steps[at], by_tenth))
   }
 
+  // The contributions have to add up to the cost, even once they're rounded.
+  rounding = if @in_millions { figures.lost_in_millions(total.contributions()) } else { 0 }
+  if rounding != 0 { rows.push(["Rounding", @total_text(rounding)]) }
+
   rows.push(@provision_row("All", total.cost(), total.overall, @parts()))
   var text = "Provisions, each introduced on top of those before it\n" + format_table(rows)
   for step in @plan.crossings {

@@ -275,10 +275,11 @@ fn rounded_by_hand(word: Str) -> Text {
 
 test "millions change the totals, and no mark, count or other word" (seed: u64, count: u8) {
   report = generated_report(seed, count)
-  (in_dollars, rounded) = (report.text(), Report { ..report, in_millions: true }.text())
+  (in_dollars, in_millions) = (report.text(), Report { ..report, in_millions: true }.text())
   exact = in_dollars.lines()
-  expect rounded.lines().size == exact.size
-  for at, line in rounded.lines() {
+  rounded = in_millions.lines().filter(line => not line.starts_with("Rounding "))
+  expect rounded.size == exact.size
+  for at, line in rounded {
     words = exact[at].words().list()
 
     // Only a row of revenues has over two amounts. Its lowest income and average aren't totals.
@@ -291,4 +292,15 @@ test "millions change the totals, and no mark, count or other word" (seed: u64, 
 
     expect line.words().list().join(" ") == expected.join(" ")
   }
+}
+
+test "the provisions' Cost column adds up as it's shown" (seed: u64, count: u8) {
+  report = Report { ..generated_report(seed, count), in_millions: each(false, true) }
+  if report.plan.changes.is_empty() { return }
+
+  table = report.provisions()
+  var costs = table.words().filter(word => word.has('$')).map(word => number_in(word))
+  overall = costs.pop()
+  expect overall == costs.sum()
+  expect table.contains("Rounding") == (overall != costs[..report.plan.changes.size].sum())
 }
