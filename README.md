@@ -48,6 +48,34 @@ Lowest incomes, and the sizes of the sample, the population and the tenths, are 
 The exit code is 1 for a mistake in a file, 2 for a bad command line or a file that can't be read
 as UTF-8 text, and 3 if the report couldn't be written. A closed pipe ends it quietly, with 141.
 
+## Totals in millions
+
+`--millions` shows every cost, revenue, gain and loss in millions of dollars, to one decimal place.
+Lowest incomes and average gains stay in dollars and cents, and counts, shares and marks don't
+change. The option takes no value, and may come before or after the files.
+
+    tmp/scorekeeper --millions examples/{households.csv,current.rules,proposal.rules}
+
+That begins like this, and [examples/report_in_millions.txt](examples/report_in_millions.txt) has
+the rest.
+
+    The proposal costs $1,868.3m.
+    Winners: 1,585,941 households gain $2,054.1m.
+    Losers: 682,851 households lose !$185.8m.
+    The sample of 1,000 stands for 2,430,011 households.
+
+    Provisions, each introduced on top of those before it
+    Provision                           Cost    Winners     Losers  Sample
+    1. personal allowance changed    $266.6m  1,747,999          0     725
+    2. child credit changed        $2,018.8m  1,154,901          0     472
+    3. millionaire bracket added   *-$164.8m          0     *2,635       5
+    4. energy credit repealed       -$252.3m          0  2,111,896     875
+    All                            $1,868.3m  1,585,941    682,851     938
+
+Each figure is rounded by itself. Halves go away from zero, so -$250,000 is `-$0.3m`, and a figure
+that rounds to nothing is `$0.0m`, with no minus sign. If the rounded contributions don't add up to
+the rounded cost, a `Rounding` row above All makes up the difference. That row is never marked.
+
 ## Households
 
 A CSV file with these columns, in any order. Other columns are ignored.
@@ -181,6 +209,8 @@ the rules and households that have been read, and most stop before the report is
   overall.
 - Nobody owes more than their income, and only a refundable credit that covers them pays out. A
   credit that phases in is never more than the income above its threshold.
+- Rounding for `--millions` gives the nearest $100,000, with halves going away from zero, and never
+  turns a cost into a saving, or the reverse.
 
 The first two are the claim on `finish` in [survey](src/survey.stet). What it takes to be right is
 in `Law.owed` in [tax](src/tax.stet), `tenth_of` in [tenths](src/tenths.stet), and
@@ -220,6 +250,8 @@ in `Law.owed` in [tax](src/tax.stet), `tenth_of` in [tenths](src/tenths.stet), a
 - Marking a total when most of it comes from the few households in one provision or tenth.
 - Each tenth's lowest income, and laying out the report. Every figure's mark is compared with a
   model of the flags.
+- Which figures `--millions` rounds, how they're written, the `Rounding` row, and that no count or
+  mark changes. The reports with and without it are compared word by word.
 
 The whole score is also compared with a plain version that sorts the households, and with a separate
 model, on generated households and rules. The built program is compared with a version in Python on

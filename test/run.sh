@@ -24,6 +24,9 @@ cp "$examples/households.csv" "$examples/current.rules" "$examples/proposal.rule
 expect_exit 0 "$PROGRAM" households.csv current.rules proposal.rules
 diff "$examples/report.txt" out
 
+expect_exit 0 "$PROGRAM" --millions households.csv current.rules proposal.rules
+diff "$examples/report_in_millions.txt" out
+
 statuses=$examples/statuses
 expect_exit 0 "$PROGRAM" --min-sample 2 \
   "$statuses/households.csv" "$statuses/current.rules" "$statuses/proposal.rules"
