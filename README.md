@@ -190,51 +190,55 @@ Other input gets the same answers, more slowly or in more memory.
 ## What's proved, and what's tested
 
 The proofs are about the code that the command runs, and about runs that finish. They start from
-the rules and households that have been read, and most stop before the report is laid out.
+the rules and households that have been read, and most stop at totals in whole cents, before the
+report is laid out. Once `--millions` has rounded them, gains less losses may not equal the cost,
+and the tenths may not add up to their All row.
 
 **Proved of the tenths and totals**
 
 - Each household that a core is handed is counted once, in the tenth that holds the middle of the
-  weight at its income. The rules don't affect that, and nor do the order of the rows, the number of
-  cores or a wrong guess. A higher income is never in a lower tenth.
-- In each tenth and overall, the revenues, winners, losers, gains, losses and the largest of each
-  are what working through those households one at a time gives, to the cent. So are the sums and
-  the sums of squares behind every effective sample. This one assumes that a fused multiply-add
-  rounds once, as IEEE 754 says. The prover can't see that, so the two facts that it needs are
-  stated in [floats](src/floats.stet), and tested. The formulas, the lanes' ranges and their
-  rounding are proved.
+  weight at its income. The rules don't affect that, and nor do the order of the rows or the number
+  of cores. A higher income is never in a lower tenth.
+- In each tenth and overall, the revenues, winners, losers, gains and losses are what working
+  through those households one at a time gives, to the cent. So are the numbers behind the marks:
+  the largest gain and loss, and the two sums for each effective sample. This proof assumes that the
+  processor's fused multiply-add rounds once, as IEEE 754 says. That assumption is stated in
+  [floats](src/floats.stet), and tested.
 - Gains less losses equal the cost, for each provision and overall.
 - The provisions' contributions add up exactly to the cost.
-- The same rules, however they're split or ordered, produce no winners or losers, in any tenth or
-  overall.
+- The same provisions produce no winners or losers, in any tenth or overall, however their lines are
+  split or ordered.
 - Nobody owes more than their income, and only a refundable credit that covers them pays out. A
   credit that phases in is never more than the income above its threshold.
 - Rounding for `--millions` gives the nearest $100,000, with halves going away from zero, and never
   turns a cost into a saving, or the reverse.
 
-The first two are the claim on `finish` in [survey](src/survey.stet). What it takes to be right is
-in `Law.owed` in [tax](src/tax.stet), `tenth_of` in [tenths](src/tenths.stet), and
+The first two are the claim on `finish` in [survey](src/survey.stet). The right answers are defined
+by `Law.owed` in [tax](src/tax.stet), `tenth_of` in [tenths](src/tenths.stet), and
 [expected](src/expected.stet).
 
-**Proved of the rules and the flags**
+**Proved of the rules**
 
 - A rules file that's accepted isn't blank. It gives one rule for each line with more than a
-  comment, and no two provisions have the same name.
+  comment, and no two provisions have the same kind and name.
 - No two lines of a provision could cover the same household. Under each law, a household gets
   exactly the one line of each provision that covers it, or none.
-- A provision's step never changes the tax of a household that it covers in neither file, or gives
-  the same terms in both.
+- Introducing a provision never changes a household's tax if both files give it the same terms for
+  that provision, or neither gives it any.
 - Every provision that differs is found, and no other, so rules that differ are never taken for the
   same. The steps start at current law and end at the proposal. Each law in between has the
   proposal's lines for the provisions so far, and current law's for the rest.
-- Of two brackets at one threshold, the higher rate applies.
-- A cost, gain or loss gets a flag if all of it comes from too few sample households, or if one
-  decides it. That the mark reaches its cell is proved for the `*` on a provision's cost when it
-  reaches too few, and on a small tenth's revenues and cost. For the rest of these, that's
-  only tested.
-- An effective sample is worked out exactly from its two sums, and a figure gets a flag if that's
-  too small. That the mark reaches its cell is proved too, except for the headline cost, and the
-  cost and average in the revenue table's All row. Picking each figure's two sums is only tested.
+- If a step leaves two brackets at one threshold, the higher rate applies.
+
+**Proved of choosing a mark**
+
+- A cost, gain or loss is given a mark if all of it comes from too few sample households, or if
+  leaving one out would change it by more than half.
+- An effective sample is worked out exactly from its two sums, and a figure is given a mark if
+  that's too small.
+
+That every figure in the report is judged on its own numbers, and is printed with the mark that was
+chosen, is only tested. Each mark is compared with a model's.
 
 **Only tested**
 
@@ -244,12 +248,12 @@ in `Law.owed` in [tax](src/tax.stet), `tenth_of` in [tenths](src/tenths.stet), a
   about.
 - Putting each line in the right provision, refusing two brackets at one threshold, and asking for
   the `filing` column just when it's needed.
-- Handing every piece to one core, and passing all the cores' work and the plan's laws on to
-  `finish`. Also that the extra passes after a wrong guess end in an answer.
-- The order of the steps, and the warning about brackets out of order.
+- Handing every piece of the file to one core, and passing all the cores' work and the right laws on
+  to `finish`. Also that a wrong guess at where the tenths start still ends in an answer.
+- The order of the steps, and the warning when one leaves the brackets out of order.
 - Marking a total when most of it comes from the few households in one provision or tenth.
-- Each tenth's lowest income, and laying out the report. Every figure's mark is compared with a
-  model of the flags.
+- Lowest incomes, shares and average gains, the choice of "costs" or "raises", and putting each
+  figure in its place in the report.
 - Which figures `--millions` rounds, how they're written, the `Rounding` row, and that no count or
   mark changes. The reports with and without it are compared word by word.
 
