@@ -18,6 +18,7 @@
 8. A household gets exactly the one line of each provision that covers it, or none.
 9. A provision never changes the tax of a household that it covers in neither file.
 10. `--millions` never changes who wins or loses, or which figures are marked.
+11. Nothing is scored from a reading during which the file was seen to change.
 
 ## Other rules
 - There is one income and one schedule of brackets for each household, and nobody changes their
@@ -38,7 +39,9 @@
 - A negative income ranks below zero, and is taxed as zero.
 - A row with a weight of zero is left out, and the report counts it. A sample with no weight at all
   is refused.
-- A household file that changes while it's being read is read again, whole.
+- The rules files are watched for changes just as the household file is. A file that's touched, or
+  replaced under its name, has changed. A mistake in a file that changed meanwhile isn't reported,
+  unless the second reading finds it too.
 - Zero is read as zero whatever its sign or exponent, as in `-0e999999999`.
 - Counts of real households are rounded for display, so they may not add up.
 - With `--millions`, each figure is rounded once, from its exact cents, so the tenths may not add up

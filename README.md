@@ -45,8 +45,25 @@ this adds no mark.
 Lowest incomes, and the sizes of the sample, the population and the tenths, are never marked.
 [NOTES.md](NOTES.md) has the other rules for marks.
 
-The exit code is 1 for a mistake in a file, 2 for a bad command line or a file that can't be read
-as UTF-8 text, and 3 if the report couldn't be written. A closed pipe ends it quietly, with 141.
+The exit code is 1 for a mistake in a file, 2 for a bad command line or a file that keeps changing
+or can't be read as UTF-8 text, and 3 if the report couldn't be written. A closed pipe ends it
+quietly, with 141.
+
+## Files that change
+
+If any of the three files changes while it's being read, it's read again. If it changes during that
+reading too, there's no report, and the message says that the file is still changing.
+
+A change shows in a file's size, in its modification time, or in another file taking its name. So
+these can't be noticed:
+
+- A change that keeps both the size and the time. That can be one within a tick of the disk's clock
+  after the last (a few milliseconds, or 2 s on FAT), one that puts the time back as `cp -p` can,
+  one through a memory mapping, or the rest of one long write that began before the reading.
+- A change on another machine that a network disk hasn't shown yet.
+- A writer that has stopped, or pauses for a whole reading. Its file is scored as far as it has got,
+  if that much is valid.
+- A change to whatever feeds a pipe. A pipe is read once, to its end.
 
 ## Totals in millions
 
@@ -248,6 +265,7 @@ chosen, is only tested. Each mark is compared with a model's.
   about.
 - Putting each line in the right provision, refusing two brackets at one threshold, and asking for
   the `filing` column just when it's needed.
+- Reading a file again when it changes, and giving up if it changes again.
 - Handing every piece of the file to one core, and passing all the cores' work and the right laws on
   to `finish`. Also that a wrong guess at where the tenths start still ends in an answer.
 - The order of the steps, and the warning when one leaves the brackets out of order.
@@ -265,5 +283,5 @@ revenues and contributions are compared with another on forty million households
 **Checked as it runs**
 
 - Overflow of a whole number, unless it's ruled out when the program is built, so no total wraps.
-- That the household file's size and time didn't change while it was read a piece at a time.
+- That each file's size and time didn't change while it was read.
 - That all the cores were given the same laws.

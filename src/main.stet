@@ -29,8 +29,41 @@ Options is cli.Cli {
 // Each case holds the message for the user.
 type Failure = bad_input(Text) | read_failed(Text) | write_failed(Text)
 
+// Calls `read`, and once more if the file changed meanwhile. What it found in a changing file is
+// never used, not even a mistake, since that may be in a line that's only half written.
+fn read_steadily<T: Owned>(path: Path, read: fn() -> T fails Failure) -> T {
+  for _ in 0..2 {
+    before = stat_of(path)
+    found = read() catch failure {
+      if has_changed(path, before) { continue }
+      fail failure
+    }
+
+    if not has_changed(path, before) { return found }
+  }
+
+  fail Failure.read_failed("{path.display()}: the file is still changing")
+}
+
+fn stat_of(path: Path) -> io.Stat? {
+  io.stat(path) catch e { fail Failure.read_failed(e.unquoted()) }
+}
+
+// A pipe's time moves as it's filled, and it can't be read again.
+fn has_changed(path: Path, before: io.Stat?) -> Bool {
+  if before is some(stat) and stat.kind != :file { return false }
+  stat_of(path) != before
+}
+
+// Unlike `io.read`, this never starts again by itself.
+fn read_bytes(path: Path) -> List<u8> {
+  var bytes = List<u8>()
+  io.open(path).read_with(chunk => bytes.extend(chunk))
+  bytes
+}
+
 fn read_text(file: cli.File) -> Text {
-  bytes = io.read(file.path()) catch e { fail Failure.read_failed(e.unquoted()) }
+  bytes = read_bytes(file.path()) catch e { fail Failure.read_failed(e.unquoted()) }
   if bytes.utf8() is none {
     mistake = Mistake { line: first_invalid_line(bytes), message: "it isn't UTF-8 text" }
     fail Failure.read_failed(mistake_in(file, mistake))
@@ -83,16 +116,23 @@ fn score_in_place(path: Path, plan: Plan) -> Score? {
 fn score_file(file: cli.File, plan: Plan) -> Score {
   claim if succeeds { result.adds_up_for(plan) }
 
-  // Reading the file whole tries again if it has changed, and reports any other failure.
-  if (score_in_place(file.path(), plan) catch _ { none }) is some(score) { return score }
+  // A change ends this reading. Any other failure is left for the whole read to report.
+  in_place = score_in_place(file.path(), plan) catch e {
+    if e.reason is :changed { fail Failure.read_failed(e.unquoted()) }
+    none
+  }
+
+  if in_place is some(score) { return score }
 
   text = read_text(file)
   pieces.score_text(text, plan) catch e { fail Failure.bad_input(mistake_in(file, e)) }
 }
 
 fn run(options: Options) {
-  plan = Plan.of(read_rules(options.current), read_rules(options.proposal))
-  score = score_file(options.households, plan)
+  current = read_steadily(options.current.path(), () => read_rules(options.current))
+  proposal = read_steadily(options.proposal.path(), () => read_rules(options.proposal))
+  plan = Plan.of(current, proposal)
+  score = read_steadily(options.households.path(), () => score_file(options.households, plan))
   if score.total.sample == 0 {
     fail Failure.bad_input("{options.households.text()}: no household has a weight above zero")
   }

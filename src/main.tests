@@ -1,5 +1,6 @@
 // These tests run the real main on a simulated machine.
 import sim
+import system { FakeDisk }
 import tasks
 import server/scenarios { CommandResult, run_command, start_command, write_file }
 
@@ -304,7 +305,7 @@ test "a file that's rewritten while it's read isn't scored as a mixture" with sc
       5,0,1,0
       """
 
-    (operation, ending) = (each(1..=20), each("", "\n"))
+    (operation, ending) = (each(1..=30), each("", "\n"))
     _ = tasks.sleep(2s)  // A change that keeps the size only shows in the file's time.
     (outcome, rewrite) = sim.pause_at_file_operation(
       operation,
@@ -314,7 +315,7 @@ test "a file that's rewritten while it's read isn't scored as a mixture" with sc
     )
 
     expect outcome == expected
-    if operation == 20 { expect rewrite is none }  // So no operation was left out.
+    if operation == 30 { expect rewrite is none }  // So no operation was left out.
   })
 }
 
@@ -368,6 +369,30 @@ test "a file that never stops changing gives no report, however it's read" with 
     expect process.wait_for_exit(1m) == 2 and process.stdout() == ""
     expect process.stderr() == "scorekeeper: {name}: the file is still changing\n"
   })
+}
+
+test "a file gets a second reading if it changed during the first, but no third"
+    with Fs, Disk, FileInfo, FileControl = FakeDisk.new() {
+  (changes, is_mistaken) = (each(0..=3), each(false, true))
+  io.save("rows", "0")
+
+  var readings = 0
+  outcome = read_steadily("rows", () => {
+    readings += 1
+    text = io.read_text("rows") catch _ { panic("the disk works") }
+    if readings > changes { return text }
+
+    // A save puts a new file of the same size in the old one's place.
+    io.save("rows", "{readings}") catch _ { panic("the disk works") }
+    if is_mistaken { fail Failure.bad_input("half written") }
+    text
+  }) catch failure {
+    "{failure}"
+  }
+
+  expect readings == min(changes + 1, 2)
+  expect outcome
+    == if changes < 2 { "{changes}" } else { "read_failed(\"rows: the file is still changing\")" }
 }
 
 test "a failed read or write is reported, and never changes a figure" with scenarios {
