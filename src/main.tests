@@ -178,6 +178,51 @@ test "a step that leaves the brackets out of order is pointed out" with scenario
   })
 }
 
+const four_incomes = """
+  weight,income,adults,children
+  100,40000,1,0
+  100,80000,2,1
+  100,130000,2,0
+  100,200000,2,2
+  """
+
+test "brackets with new names are pointed out when a lower rate is above a higher" with scenarios {
+  before = "bracket mid 20% above 50000\nbracket top 40% above 100000\n"
+  after = "bracket standard 20% above 110000\nbracket higher 40% above 150000\n"
+  expect_outcome(saved_report("renamed_brackets_cross.txt"), four_incomes, before, after)
+}
+
+test "an order that's on the way from one file's to the other's is pointed out" with scenarios {
+  before = "bracket a 10% above 0\nbracket b 20% above 50000\nbracket c 40% above 100000\n"
+  after = "bracket a 10% above 70000\nbracket b 20% above 10000\nbracket c 40% above 30000\n"
+  expect_outcome(saved_report("brackets_rotate.txt"), four_incomes, before, after)
+}
+
+test "equal rates, other statuses and a rate that rises first aren't out of order" with scenarios {
+  rows = """
+    weight,income,adults,children,filing
+    100,40000,1,0,single
+    100,90000,2,1,joint
+    100,200000,1,0,single
+    100,1500000,2,2,joint
+    """
+
+  before = """
+    bracket basic 10% above 0
+    bracket middle 22% above 45000
+    bracket couple 40% above 80000 for joint
+    """
+
+  after = """
+    bracket basic 25% above 0
+    bracket middle 30% above 45000
+    bracket alone 35% above 150000 for single
+    bracket rich 40% above 1000000
+    """
+
+  expect_outcome(saved_report("brackets_stay_in_order.txt"), rows, before, after)
+}
+
 fn refusal(exit_code: u8, message: Str) -> CommandResult {
   CommandResult { exit_code: exit_code, stderr: "scorekeeper: {message}\n" }
 }
