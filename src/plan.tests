@@ -1,5 +1,7 @@
 import random { Rng }
 import ./generate
+import ./household { Status }
+import ./model
 import ./rules_file { parse }
 
 const current = """
@@ -68,44 +70,129 @@ test "a bracket that lands on one with a lower rate has passed it" {
   expect Plan.of(before, after).crossings == [1]
 }
 
-// A few brackets on so few thresholds that they often meet. A rate's last digit is its name.
-fn made_up_brackets(edit rng: Rng) -> List<Provision> {
+// Some of five names, on so few thresholds and rates that they often meet.
+fn made_up_brackets(edit rng: Rng, coverage: Str) -> Text {
   var names = [0, 1, 2, 3, 4], starts = [0, 1, 2, 3, 4, 5]
   rng.shuffle(edit names)
   rng.shuffle(edit starts)
 
   var text = ""
   for at in 0..rng.below(6) {
-    text.add("bracket {names[at]} {rng.below(3)}{names[at]}% above {starts[at]}\n")
+    text.add("bracket {names[at]} {rng.below(3)}% above {starts[at]} {coverage}\n")
   }
 
-  parse(text)
+  text
 }
 
-// Each pair of names, in the order that the law itself applies them.
-fn ordered_pairs(law: Law) -> List<(Int, Int)> {
-  names = law.brackets.map(line => line.terms.rate / 100 % 10)
-  var pairs = List<(Int, Int)>()
-  for at, upper in names {
-    for lower in names[..at] { pairs.push((lower, upper)) }
-  }
+data Given { name: Text, above: Int, rate: Int }
 
-  pairs
+// A household's brackets, in the order that they apply.
+fn given_by(rules: [Provision], filing: Status) -> List<Given> {
+  given = rules.filter_map(rule => {
+    :bracket(bracket) = try rule.terms_for(Profile { filing, children: 0 }) else return none
+    some(Given { name: rule.name, above: bracket.above, rate: bracket.rate })
+  })
+
+  given.sorted_by(bracket => (bracket.above, bracket.rate))
 }
 
-test "a step is pointed out just when its law has an order that neither file has" (seed: u64) {
-  var rng = random.new(seed)
-  plan = Plan.of(made_up_brackets(edit rng), made_up_brackets(edit rng))
-  given = ordered_pairs(plan.laws[0]) + ordered_pairs(plan.laws[plan.changes.size])
+// The rule in README.md, for one household at one step.
+fn is_out_of_order(step: [Given], files: [List<Given>]) -> Bool {
+  var contradicted = Set<Int>()
+  for at, upper in step {
+    for lower in step[..at] {
+      if (lower.above, lower.rate) == (upper.above, upper.rate) { continue }
 
-  var expected = List<Int>()
-  for step, law in plan.laws {
-    if ordered_pairs(law).any(((a, b)) => given.has((b, a)) and not given.has((a, b))) {
-      expected.push(step)
+      var agreeing = 0, disagreeing = 0
+      for number, file in files {
+        low = file.find_where(bracket => bracket.name == lower.name) else continue
+        high = file.find_where(bracket => bracket.name == upper.name) else continue
+        if low < high {
+          agreeing += 1
+        } else {
+          disagreeing += 1
+          contradicted.add(number)
+        }
+      }
+
+      if agreeing == 0 and (disagreeing > 0 or upper.rate < lower.rate) { return true }
     }
   }
 
-  expect plan.crossings == expected
+  contradicted.size == 2
+}
+
+test "a step is pointed out just when it has some household's brackets out of order" (seed: u64) {
+  var rng = random.new(seed)
+  for _ in 0..20 {
+    filers = Status.all[..1 + rng.below(2)]
+    var before = "", after = ""
+    for filing in filers {
+      own = made_up_brackets(edit rng, "for {filing.name}")
+      before.add(own)
+
+      // Some lines of current law are kept, unless the proposal has their name or threshold.
+      after.add(made_up_brackets(edit rng, "for {filing.name}"))
+      for line in own.lines() {
+        with_line = "{after}{line}\n"
+        _ = parse(with_line) catch _ { continue }
+        if rng.below(2) == 0 { after = with_line }
+      }
+    }
+
+    files = [parse(before), parse(after)]
+    var expected = List<Int>()
+    for step, rules in model.stages(files[0], files[1]) {
+      if filers.any(filing => {
+        is_out_of_order(given_by(rules, filing), files.map(file => given_by(file, filing)))
+      }) {
+        expected.push(step)
+      }
+    }
+
+    expect Plan.of(files[0], files[1]).crossings == expected
+  }
+}
+
+// Brackets whose rates rise with their thresholds, on lines in any order.
+fn rising_brackets(edit rng: Rng, names: [Text]) -> List<Provision> {
+  var above = 0, rate = 0
+  var lines = List<Text>()
+  for name in names {
+    (above, rate) = (above + 1 + rng.below(4), rate + 1 + rng.below(4))
+    lines.push("bracket {name} {rate}% above {above}\n")
+  }
+
+  rng.shuffle(edit lines)
+  parse(lines.join(""))
+}
+
+test "if both files' rates rise, no step's fall unremarked under new names" (seed: u64) {
+  var rng = random.new(seed)
+  plan = Plan.of(
+    rising_brackets(edit rng, ["a", "b", "c", "d"]),
+    rising_brackets(edit rng, ["w", "x", "y", "z"]),
+  )
+
+  for step, law in plan.laws {
+    expect plan.crossings.has(step) or law.brackets.map(line => line.terms.rate).is_sorted()
+  }
+}
+
+test "if the names stay, every step has one file's order or is pointed out" (seed: u64) {
+  var rng = random.new(seed), names: List<Text> = ["a", "b", "c", "d"]
+  before = rising_brackets(edit rng, names)
+  rng.shuffle(edit names)
+  after = rising_brackets(edit rng, names)
+
+  plan = Plan.of(before, after)
+  for step, rules in model.stages(before, after) {
+    given = given_by(rules, :single)
+    if Set.of(given.map(bracket => bracket.above)).size < 4 { continue }
+
+    order = given.map(bracket => bracket.name.first_bytes(1)).join("")
+    expect plan.crossings.has(step) == (order != "abcd" and order != names.join(""))
+  }
 }
 
 test "two brackets that are the same for a step aren't out of order" {
