@@ -49,8 +49,8 @@
   `$0.0m`.
 - One file can't give a household two brackets at the same threshold. If a partly introduced
   proposal does, the higher rate applies.
-- If a step leaves any possible household's brackets in an order that neither file gives it, the
-  report says so. At one threshold, the bracket with the higher rate counts as the upper one.
+- For the warning about brackets, the one with the higher rate counts as the upper of two at one
+  threshold. Two with the same threshold and rate are in no order, and contradict neither file.
 - A cost also gets `*` when its winners or its losers are too few and come to more than half of it.
 - A cost, gain or loss with no other mark gets `*` when more than half of it comes from the too few
   winners or losers of one provision, of one tenth, or of one provision in one tenth. Another

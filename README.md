@@ -163,6 +163,22 @@ with [their report](examples/statuses/report.txt):
 
     tmp/scorekeeper examples/statuses/{households.csv,current.rules,proposal.rules} --min-sample 2
 
+### Brackets out of order
+
+Introducing brackets one at a time can leave them out of order for a while. The contributions on
+either side of that step are then distorted, though they still add up. The report warns of a step
+that leaves any possible household, in the sample or not, with any of these:
+
+- Two brackets the opposite way round from one file, unless the other file has them that way.
+- Two brackets that neither file gives it together, where the one at the higher threshold has the
+  lower rate.
+- An order that contradicts both files, each on some pair of brackets, as when a, b, c becomes
+  b, a, c on the way to b, c, a.
+
+Brackets are known by their names, so **where the names differ, the warning is only a guide.** It
+then goes by the rates, and may warn of a rate that's meant to fall, or miss a step that's distorted
+though its rates rise. Keeping a bracket's name in both files avoids that guess.
+
 ## Speed
 
 On four cores with AVX-512, forty million households (1.1 GB) and a proposal of fifteen provisions

@@ -189,7 +189,11 @@ fn partway(current: [Provision], proposal: [Provision], made: [Change]) -> List<
 // A threshold that moves before its neighbor does can pass it, which gives the highest incomes the
 // wrong bracket's rate for a while. The contributions still add up, but some are large and cancel.
 fn find_crossings(changes: [Change], current: [Provision], proposal: [Provision]) -> List<Int> {
-  provisions = changes.map(change => (named(current, change.name), named(proposal, change.name)))
+  // The changes come first, in their order, and then the provisions that stay as they are.
+  var names = Set.of(changes.map(change => change.name))
+  names.extend(current.map(provision => provision.name))
+  provisions = names.keys().map(name => (named(current, name), named(proposal, name)))
+
   var crossings = Set<Int>(), previous = List<Versions>()
   for profile in all_profiles() {
     versions = provisions.map(((before, after)) => Versions {
@@ -198,7 +202,9 @@ fn find_crossings(changes: [Change], current: [Provision], proposal: [Provision]
     })
 
     // One more child seldom changes a household's brackets.
-    if versions != previous { crossings.extend(crossings_among(versions)) }
+    changed = versions[..changes.size]
+    if changed != previous.first_items(changes.size) { crossings.extend(crossings_among(changed)) }
+    if versions != previous { crossings.extend(mixed_orders_among(versions, changes.size)) }
     previous = versions
   }
 
@@ -220,6 +226,30 @@ fn crossings_among(versions: [Versions]) -> List<Int> {
   crossings
 }
 
+// The steps whose order contradicts both files, on brackets that they both give the household. If
+// any other pair contradicts a file, or the files agree, `crossings_among` finds that.
+fn mixed_orders_among(versions: [Versions], change_count: Size) -> List<Int> {
+  var kept = List<(Int, Bracket, Bracket)>(), steps = List<Int>()
+  for at, version in versions {
+    if version.before is some(before) and version.after is some(after) {
+      kept.push((at, before, after))
+    }
+  }
+
+  orders = [kept.sorted_by(((_, before, _)) => before), kept.sorted_by(((_, _, after)) => after)]
+  if orders[0] == orders[1] { return steps }
+
+  for step in 1..change_count {
+    is_in_some_order = orders.any(order => {
+      order.map(((at, before, after)) => if at < step { after } else { before }).is_sorted()
+    })
+
+    if not is_in_some_order { steps.push(step) }
+  }
+
+  steps
+}
+
 fn bracket_for(provision: read Provision?, profile: Profile) -> Bracket? {
   if (try provision).terms_for(profile) is some(:bracket(bracket)) { bracket } else { none }
 }
@@ -227,8 +257,13 @@ fn bracket_for(provision: read Provision?, profile: Profile) -> Bracket? {
 // A bracket in current law and in the proposal.
 data Versions { before: Bracket?, after: Bracket? }
 
-// Whether changing this one, and not yet the other, puts them in an order that neither file has.
+// Whether changing this one, and not yet the other, puts them in an order that neither file has. If
+// no file has them both, the one with the higher rate is taken to belong above.
 fn Versions.crosses(self, other: Versions) -> Bool {
+  if (@before, @after, other.before, other.after) is (none, some(added), some(leaving), none) {
+    return max(added, leaving).rate < min(added, leaving).rate
+  }
+
   now = is_below(@after, other.before) else return false
   given = [is_below(@before, other.before), is_below(@after, other.after)]
   given.has(not now) and not given.has(now)
