@@ -308,6 +308,34 @@ test "a bad row among good ones stops the run, and its line is named" with scena
   })
 }
 
+fn expect_unclosed_quote(line: Int, rows: Str) {
+  expected = refusal(1, "rows: line {line}: a quote isn't closed")
+  expect_outcome(expected, rows, "# no tax\n", "bracket a 10% above 0\n")
+}
+
+test "ditto marks don't make households vanish" with scenarios {
+  rows = """
+    weight,income,adults,children,note
+    100,10000,1,0,"
+    100,20000,1,0,
+    100,30000,1,0,"
+    """
+
+  expect_unclosed_quote(2, rows)
+}
+
+test "a note can't run on to a second line" with scenarios {
+  rows = """
+    weight,income,adults,children,note\r
+    100,10000,1,0,"said ""no"", twice"\r
+    100,20000,1,0,"first line\r
+    second line"\r
+
+    """
+
+  expect_unclosed_quote(3, rows)
+}
+
 test "a byte that isn't UTF-8 has its line named" with scenarios {
   with_tool(() => {
     write_file("latin", concat([current, "# ", [0xa3], "5 a week\n"]))
