@@ -336,6 +336,18 @@ test "a note can't run on to a second line" with scenarios {
   expect_unclosed_quote(3, rows)
 }
 
+test "an unclosed quote isn't blamed on the next line that has quotes" with scenarios {
+  rows = """
+    weight,income,adults,children,note
+    100,10000,1,0,
+    100,20000,2,0,"moved, 2026
+    100,30000,1,0,
+    100,40000,1,1,"retired, 2025"
+    """
+
+  expect_unclosed_quote(3, rows)
+}
+
 test "a byte that isn't UTF-8 has its line named" with scenarios {
   with_tool(() => {
     write_file("latin", concat([current, "# ", [0xa3], "5 a week\n"]))
