@@ -182,6 +182,41 @@ test "a file gets the plain reader's score, or its complaint" (seed: u64, is_dam
   expect score_text(text, plan) == plain
 }
 
+const closed_cells: List<Text> = ["", "a b", "\"\"", "\"a, b\"", "\"a \"\"b\"\", c\"", "\"\"\"\""]
+const open_cells: List<Text> = ["\"", "\"a", "\"a, b", "\"a \"\"", "\"\"\"", "\"1,2,3,4"]
+
+test "each line is one row, or the first with an open quote is named" (seed: u64) {
+  var rng = random.new(seed), text = "", row_count = -1
+  var open_lines = List<Int>()
+  (ending, notes_at, open_chance) = (each("\n", "\r\n"), rng.below(5), rng.below(20))
+  for number in 1..=1 + rng.below(30) {
+    if number > 1 { text.add(ending) }
+    if number > 1 and rng.below(10) == 0 { continue }
+
+    var cells =
+      number_columns.map(column => if number == 1 { "{column.name}" } else { "{rng.below(3)}" })
+    cells.insert(notes_at, closed_cells[rng.below(closed_cells.size)])
+    if rng.below(100) < open_chance {
+      // Any later quote on the line could close this one.
+      at = rng.below(cells.size)
+      if notes_at > at { cells[notes_at] = "" }
+      cells[at] = open_cells[rng.below(open_cells.size)]
+      open_lines.push(number)
+    }
+
+    text.add(cells.join(","))
+    row_count += 1
+  }
+
+  plan = Plan.of([], [])
+  if open_lines.first() is some(line) {
+    expect score_text(text, plan) fails Mistake { line, message: "a quote isn't closed" }
+  } else {
+    found = score_text(text, plan)
+    expect found.total.sample + found.weightless_rows == row_count
+  }
+}
+
 test "other columns change nothing, whatever they're called" (others: List<(u8, u8)>) {
   titles: List<Text> = ["id", "ID", " id", "", "\"a,b\"", "weights", "1"]
   var names: List<Text> = ["weight", "income", "adults", "children"]
