@@ -19,6 +19,7 @@
 9. A provision never changes the tax of a household that it covers in neither file.
 10. `--millions` never changes who wins or loses, or which figures are marked.
 11. Nothing is scored from a reading during which the file was seen to change.
+12. Each line of households is one row, or the run stops and names the line.
 
 ## Other rules
 - There is one income and one schedule of brackets for each household, and nobody changes their
@@ -32,6 +33,7 @@
 - A `for` that lists all five statuses still needs the `filing` column, and a row with a weight of
   zero still needs a valid status.
 - Spaces around a quoted status go inside its quotes. Outside them, they're a mistake in any cell.
+- A line of households ends at LF or CR LF. A lone CR is a mistake, unless it's in a quoted cell.
 - The number after `with` is plain digits, so `2.0` is refused.
 - A winner or loser is a household whose tax changes by a cent or more.
 - Households with one income go to the tenth that holds the middle of their weight, or the higher

@@ -107,6 +107,10 @@ A CSV file with these columns, in any order. Other columns are ignored.
 `filing` is only needed if either rules file uses `for`, and is ignored otherwise. Spaces around a
 status are ignored, and it needn't agree with `adults`.
 
+**Each row has to be one line,** since a ditto mark can't be told from the start of a long note. A
+quote that isn't closed on its own line is a mistake at that line, in any column and in the header.
+A quoted cell may have commas and doubled quotes, but no line break. Blank lines are skipped.
+
 A number may begin with its point, or have an exponent, as in `.5` and `1e+05`. Its exact value has
 to fit its column, and is never rounded, so `1.23456e3` is an income, but `1e-05` isn't a weight.
 
@@ -211,7 +215,7 @@ Other input gets the same answers, more slowly or in more memory.
 - If a tenth starts among many equal or negative incomes, those households are all kept in memory.
 - A line of over 64 bytes, or with an exponent or anything but ASCII, is read a byte at a time.
 - A pipe is read into memory whole. So is a file that needs the full CSV reader, for a mistake,
-  quotes or spaces around its numbers, or a quote or a line break inside a cell.
+  quotes or spaces around its numbers, or a quote inside a cell.
 - A household is kept in memory and worked out by itself if its income is beyond $21 million, its
   weight is over 429,496, or it has over 15 adults or children. It's also worked out by itself if
   its allowances and credits could come to over $21 million, or its block's weighted tax to over
@@ -279,6 +283,7 @@ chosen, is only tested. Each mark is compared with a model's.
   where a mistake is. The quick reader is compared with the full CSV reader, on valid and damaged
   files that are cut anywhere. Both are given known values, with the point and the exponent moved
   about.
+- That each line of households is one row, or the run stops and names the line.
 - Putting each line in the right provision, refusing two brackets at one threshold, and asking for
   the `filing` column just when it's needed.
 - Reading a file again when it changes, and giving up if it changes again.

@@ -80,7 +80,7 @@ test "a stray byte on the last line isn't skipped, wherever the file is cut" {
 test "a quoted cell's second line isn't taken for a row" {
   text = "weight,income,adults,children,note\n1,2,3,4,\"a\n5,6,7,8,\"\n"
   expect read_quickly(text, each(1..30)) is none
-  expect score_text(text, Plan.of([], [])).total.sample == 1
+  expect score_text(text, Plan.of([], [])) fails Mistake { line: 2, .. }
 }
 
 test "a file that reports a size of zero is left to the full reader" {

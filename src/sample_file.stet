@@ -1,4 +1,5 @@
-// Reads the sample households from any CSV file, and says where a mistake is.
+// Reads the sample households from any CSV file with a row on each line, and says where a mistake
+// is.
 import csv
 import ./household { Household, Status }
 import ./mistake { Mistake }
@@ -21,9 +22,26 @@ pub table Column | places: Size | expected: Str {
 }
 
 pub fn parse(text: Str, needs_filing: Bool = false) -> Sample {
-  read_rows(text, needs_filing) catch csv.ParseError(e) {
+  // CSV lets a quoted cell run on, so that a ditto mark would swallow the rows after it. Stopping
+  // at the end of its line makes it a mistake there.
+  end = end_of_unclosed_line(text) else text.size
+  sample = read_rows(text.first_bytes(end), needs_filing) catch csv.ParseError(e) {
     fail Mistake { line: e.line, message: "{e.kind.message()}" }
   }
+
+  if end < text.size { panic("a line with an odd number of quotes is never valid") }
+  sample
+}
+
+// Returns the position after the first line feed that has an odd number of quotes before it.
+fn end_of_unclosed_line(bytes: [u8]) -> Size? {
+  var is_open = false
+  for at in bytes.find_or_end('"')..bytes.size {
+    is_open = is_open != (bytes[at] == '"')
+    if is_open and bytes[at] == '\n' { return at + 1 }
+  }
+
+  none
 }
 
 // Says what each cell of a row holds, or returns none if this isn't a valid header.

@@ -5,7 +5,7 @@ test "columns are found by name, and others are ignored" {
   text = each(
     header + "1.5,52000.50,2,1\n",
     "\u{feff}id, Children ,ADULTS,income,weight\r\n\r\n7,1,2, 52000.5 ,1.5",
-    "\"note\",\"weight\",income,adults,children\n\"a,\nb\",\"1.5\",52000.50,2,1\n",
+    "\"note\",\"weight\",income,adults,children\n\"a, \"\"b\"\"\",\"1.5\",52000.50,2,1\n",
   )
 
   expect parse(text) == Sample { households: [couple] }
