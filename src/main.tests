@@ -137,6 +137,22 @@ test "a revenue is marked when only three households pay it" with scenarios {
   expect_report("three_taxpayers.txt", [(97, "10,9000,1,0"), (3, "10,90000,1,0")], rules, rules)
 }
 
+const with_refund = "bracket a 10% above 0\ncredit child 2000 per child refundable\n"
+
+test "a revenue is marked when one household decides it, and the rest cancel" with scenarios {
+  rows = [(200, "1,10000,1,0"), (200, "1,10000,1,1"), (1, "1,500000,1,0")]
+  expect_report("one_decides_revenue.txt", rows, "# no tax\n", with_refund)
+}
+
+test "a revenue isn't marked for exactly half, but is for a cent more" with scenarios {
+  rows = "weight,income,adults,children,note\n1,10000,1,0,\"said \"\"no\"\", twice\"\n"
+    + "1,10000,1,0,\n".repeat(20)
+    + "1,10000,1,1,\"\"\n".repeat(19)
+
+  after = with_refund.replace("2000", "2000.01")
+  expect_outcome(saved_report("half_of_revenue.txt"), rows, with_refund, after)
+}
+
 test "counts, shares and averages are marked when one weight decides them" with scenarios {
   rows = [(40, "1,30000,1,1"), (1, "1000,30000,1,0"), (40, "1,60000,1,1"), (1, "1000,60000,1,1")]
   expect_report("heavy_weights.txt", rows, current, current + "credit child 100 per child\n")
