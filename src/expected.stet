@@ -101,6 +101,11 @@ pub spec fn tax_size(household: Household, law: Law) -> Int {
   nearest(law.owed(household) * household.weight).abs()
 }
 
+// Whether leaving out some one household would change the revenue by more than half.
+pub spec fn hangs_on_one(households: [Household], law: Law) -> Bool {
+  any household in households { 2 * tax_size(household, law) > revenue(households, law).abs() }
+}
+
 pub spec fn Spreads.among(households: [Household], current: Law, proposed: Law) -> Spreads {
   opaque
 

@@ -1,10 +1,14 @@
 // Lays out a score as text.
 import unicode
+import ./expected { hangs_on_one, is_exact }
 import ./figures { dollars }
 import ./flags { Flag, MinSample }
+import ./floats { is_fused }
 import ./plan { Plan }
 import ./score { Group, Score }
 import ./tally { Shift, Side, Tally }
+import ./tax { Law }
+import ./tenths { Sample }
 
 pub data Report { plan: Plan, score: Score, min_sample: MinSample, in_millions: Bool = false }
 
@@ -160,6 +164,16 @@ fn Report.revenue_row(self, label: Str, lowest: Str, group: Tally, cost_flag: Fl
   claim if group.current_taxes.is_weak(@min_sample) { is_starred(result[4]) }
   claim if group.proposed_taxes.is_weak(@min_sample) { is_starred(result[5]) }
   claim if group.weights().is_weak(@min_sample) { is_marked_ratio(result[7]) }
+
+  // A revenue that one sample household would change by more than half is never unmarked.
+  claim every sample: Sample {
+    every laws: List<Law> {
+      if is_fused() and is_exact(group, sample.households, laws) {
+        (if hangs_on_one(sample.households, laws[0]) { is_marked(result[4]) })
+          and if hangs_on_one(sample.households, laws[laws.size - 1]) { is_marked(result[5]) }
+      }
+    }
+  }
 
   [
     label,

@@ -43,12 +43,24 @@ data Marker { least: Int }
 
 fn Marker.is_few(self, side: Side) -> Bool { side.sample != 0 and side.sample < @least }
 
-fn Marker.revenue(self, group: Tally) -> Text {
+fn Marker.row(self, group: Tally) -> Text {
   if group.sample < @least { "*" } else { "." }
 }
 
+// Tries leaving out each household's weighted tax.
+fn Marker.revenue(self, group: Tally, taxes: [i128]) -> Text {
+  if @row(group) == "*" { return "*" }
+  whole = taxes.sum()
+  for at in 0..taxes.size {
+    without = taxes[..at].sum() + taxes[at + 1..].sum()
+    if 2 * (without - whole).abs() > whole.abs() { return "!" }
+  }
+
+  @or_weak(".", taxes)
+}
+
 fn Marker.count(self, side: Side, group: Tally) -> Text {
-  if @is_few(side) { "*" } else { @revenue(group) }
+  if @is_few(side) { "*" } else { @row(group) }
 }
 
 fn Marker.hides_few(self, whole: Side, parts: [Side], size: i128) -> Bool {
@@ -154,13 +166,12 @@ test "every figure has the mark that it should" (seed: u64, count: u8) {
   for at, group in tallies {
     (parts, own) = if at == 10 { (all_parts, everyone) } else { (group.steps, members[at]) }
     (alone, weights) = (own.map(member => member.overall), own.map(member => member.weight))
-    revenue = marker.revenue(group)
-    before = marker.or_weak(revenue, own.map(member => member.revenues[0]))
-    after = marker.or_weak(revenue, own.map(member => member.revenues[stages.size - 1]))
+    before = marker.revenue(group, own.map(member => member.revenues[0]))
+    after = marker.revenue(group, own.map(member => member.revenues[stages.size - 1]))
     cost = if at == 10 {
       whole_cost
     } else {
-      marker.or_weak(marker.cost(group.overall, parts, revenue), changes_in(alone))
+      marker.or_weak(marker.cost(group.overall, parts, marker.row(group)), changes_in(alone))
     }
 
     // An empty tenth has a dash for its average and its shares.
