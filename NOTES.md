@@ -20,6 +20,7 @@
 10. `--millions` never changes who wins or loses, or which figures are marked.
 11. Nothing is scored from a reading during which the file was seen to change.
 12. Each line of households is one row, or the run stops and names the line.
+13. A revenue that one sample household would change by more than half is never unmarked.
 
 ## Other rules
 - There is one income and one schedule of brackets for each household, and nobody changes their
@@ -53,6 +54,8 @@
   proposal does, the higher rate applies.
 - For the warning about brackets, the one with the higher rate counts as the upper of two at one
   threshold. Two with the same threshold and rate are in no order, and contradict neither file.
+- For `!`, leaving out a household takes away just its own amount, and moves nobody to another
+  tenth. A revenue of zero gets `!` if any household in it has a weighted tax or refund.
 - A cost also gets `*` when its winners or its losers are too few and come to more than half of it.
 - A cost, gain or loss with no other mark gets `*` when more than half of it comes from the too few
   winners or losers of one provision, of one tenth, or of one provision in one tenth. Another

@@ -26,7 +26,10 @@ proposal's lines can change the contributions, but not their total. Two marks wa
 
 - `*` The figure rests on fewer than 30 sample households, or is as weak as if it did.
   `--min-sample N` changes the 30.
-- `!` Leaving out one sample household would change this cost, gain or loss by more than half.
+- `!` Leaving out one sample household would change this revenue, cost, gain or loss by more than
+  half, ignoring signs. Exactly half gets no `!`.
+
+A figure has one mark at most. The `*` for too few households comes first, and then `!`.
 
 A figure with no other mark gets `*` if its *effective sample* is below 30. Take each sample
 household's amount in the figure, without its sign. The effective sample is the square of their sum,
@@ -238,9 +241,9 @@ and the tenths may not add up to their All row.
   of cores. A higher income is never in a lower tenth.
 - In each tenth and overall, the revenues, winners, losers, gains and losses are what working
   through those households one at a time gives, to the cent. So are the numbers behind the marks:
-  the largest gain and loss, and the two sums for each effective sample. This proof assumes that the
-  processor's fused multiply-add rounds once, as IEEE 754 says. That assumption is stated in
-  [floats](src/floats.stet), and tested.
+  the largest tax, gain and loss, and the two sums for each effective sample. This proof assumes
+  that the processor's fused multiply-add rounds once, as IEEE 754 says. That assumption is stated
+  in [floats](src/floats.stet), and tested.
 - Gains less losses equal the cost, for each provision and overall.
 - The provisions' contributions add up exactly to the cost.
 - The same provisions produce no winners or losers, in any tenth or overall, however their lines are
@@ -271,6 +274,8 @@ by `Law.owed` in [tax](src/tax.stet), `tenth_of` in [tenths](src/tenths.stet), a
 
 - A cost, gain or loss is given a mark if all of it comes from too few sample households, or if
   leaving one out would change it by more than half.
+- A row that's laid out from exact totals has a mark on either revenue if leaving out one of its
+  sample households would change that by more than half.
 - An effective sample is worked out exactly from its two sums, and a figure is given a mark if
   that's too small.
 

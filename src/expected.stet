@@ -4,7 +4,7 @@ import ./household { Household }
 import ./spread { square }
 import ./tally { Shift, Side, Tally }
 import ./tax { Law }
-import ./tenths
+import ./tenths { Sample }
 import ./units { nearest }
 
 pub spec fn revenue(households: [Household], law: Law) -> Int {
@@ -87,13 +87,15 @@ pub spec fn Winners.plus(self, other: Winners) -> Winners {
   }
 }
 
-// What a tally needs for the effective samples of its weight and its two revenues.
+// What a tally needs for the marks on its weight and its two revenues.
 pub spec data Spreads {
   weight_squares: Int = 0,
   current: Int = 0,
   current_squares: Int = 0,
+  current_largest: Int = 0,
   proposed: Int = 0,
   proposed_squares: Int = 0,
+  proposed_largest: Int = 0,
 }
 
 // A household's weighted tax, without its sign.
@@ -101,9 +103,21 @@ pub spec fn tax_size(household: Household, law: Law) -> Int {
   nearest(law.owed(household) * household.weight).abs()
 }
 
+spec fn largest_tax(households: [Household], law: Law) -> Int {
+  claim result >= 0 and every household in households { tax_size(household, law) <= result }
+  claim result == 0 or any household in households { tax_size(household, law) == result }
+
+  last = households.last() else return 0
+  max(largest_tax(households[..households.size - 1], law), tax_size(last, law))
+}
+
+spec fn is_over_half(size: Int, whole: Int) -> Bool { 2 * size > whole.abs() }
+
 // Whether leaving out some one household would change the revenue by more than half.
 pub spec fn hangs_on_one(households: [Household], law: Law) -> Bool {
-  any household in households { 2 * tax_size(household, law) > revenue(households, law).abs() }
+  any household in households {
+    is_over_half(tax_size(household, law), revenue(households, law))
+  }
 }
 
 pub spec fn Spreads.among(households: [Household], current: Law, proposed: Law) -> Spreads {
@@ -115,18 +129,22 @@ pub spec fn Spreads.among(households: [Household], current: Law, proposed: Law) 
     weight_squares: households.sum(household => square(household.weight)),
     current: households.sum(household => tax_size(household, current)),
     current_squares: households.sum(household => square(tax_size(household, current))),
+    current_largest: largest_tax(households, current),
     proposed: households.sum(household => tax_size(household, proposed)),
     proposed_squares: households.sum(household => square(tax_size(household, proposed))),
+    proposed_largest: largest_tax(households, proposed),
   }
 }
 
 pub spec fn Spreads.of(tally: Tally) -> Spreads {
   Spreads {
     weight_squares: tally.weight_squares.value(),
-    current: tally.current_taxes.sum,
-    current_squares: tally.current_taxes.squares.value(),
-    proposed: tally.proposed_taxes.sum,
-    proposed_squares: tally.proposed_taxes.squares.value(),
+    current: tally.current_taxes.spread.sum,
+    current_squares: tally.current_taxes.spread.squares.value(),
+    current_largest: tally.current_taxes.largest,
+    proposed: tally.proposed_taxes.spread.sum,
+    proposed_squares: tally.proposed_taxes.spread.squares.value(),
+    proposed_largest: tally.proposed_taxes.largest,
   }
 }
 
@@ -135,8 +153,10 @@ pub spec fn Spreads.plus(self, other: Spreads) -> Spreads {
     weight_squares: @weight_squares + other.weight_squares,
     current: @current + other.current,
     current_squares: @current_squares + other.current_squares,
+    current_largest: max(@current_largest, other.current_largest),
     proposed: @proposed + other.proposed,
     proposed_squares: @proposed_squares + other.proposed_squares,
+    proposed_largest: max(@proposed_largest, other.proposed_largest),
   }
 }
 
@@ -173,6 +193,24 @@ spec fn is_tally(tally: Tally, households: [Household], laws: [Law]) -> Bool {
     })
     and is_shift_with(tally.overall, Shift {}, households, laws[0], laws[laws.size - 1])
     and Spreads.of(tally) == Spreads.among(households, laws[0], laws[laws.size - 1])
+}
+
+// An exact tally is enough to tell whether a revenue hangs on one household.
+pub proof fn largest_tax_tells(tally: Tally) {
+  claim every sample: Sample {
+    every laws: List<Law> {
+      if is_fused() and is_exact(tally, sample.households, laws) {
+        laws.size > 0
+          and hangs_on_one(sample.households, laws[0])
+            == is_over_half(tally.current_taxes.largest, tally.revenues[0])
+          and hangs_on_one(sample.households, laws[laws.size - 1])
+            == is_over_half(tally.proposed_taxes.largest, tally.revenues[tally.steps.size])
+      }
+    }
+  } by {
+    unfold is_exact(tally, sample.households, laws)
+    unfold Spreads.among(sample.households, laws[0], laws[laws.size - 1])
+  }
 }
 
 // Whether a tally is an earlier one, with these households added.
@@ -234,6 +272,8 @@ pub proof fn one_household(household: Household) {
       Winners.among(moves([household], from, to)) == Move.of(household, from, to).alone()
     }
   }
+
+  claim every law: Law { largest_tax([household], law) == tax_size(household, law) }
 }
 
 pub proof fn winners_add_up(first: [Move], second: [Move]) {

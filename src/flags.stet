@@ -2,7 +2,7 @@
 //
 // A figure's `parts` are the same figure for just one provision, one tenth, or both.
 import ./spread { Spread }
-import ./tally { Shift, Side }
+import ./tally { Shift, Side, Taxes }
 
 pub table Flag   | mark: Str {
   few_households | "*"
@@ -26,10 +26,17 @@ fn of_group(group_sample: Int, min_sample: MinSample) -> Flag? {
   if group_sample < min_sample { :few_households } else { none }
 }
 
-pub fn of_revenue(taxes: Spread, group_sample: Int, min_sample: MinSample) -> Flag? {
-  claim (result == :few_households) == (group_sample < min_sample or taxes.is_weak(min_sample))
+pub fn of_revenue(revenue: i128, taxes: Taxes, group_sample: Int, min_sample: MinSample) -> Flag? {
+  claim (result == :one_household)
+    == (group_sample >= min_sample and 2 * taxes.largest > revenue.abs())
+  claim (result is none)
+    == (group_sample >= min_sample
+      and 2 * taxes.largest <= revenue.abs()
+      and not taxes.spread.is_weak(min_sample))
 
-  of_group(group_sample, min_sample) else of_spread(taxes, min_sample)
+  if of_group(group_sample, min_sample) is some(flag) { return flag }
+  if 2 * taxes.largest > revenue.abs() { return :one_household }
+  of_spread(taxes.spread, min_sample)
 }
 
 // For a count or a cost that's divided by its group's weight. `flag` is the undivided figure's.

@@ -14,7 +14,7 @@ import ./formula {
 }
 import ./household { Household }
 import ./spread { Spread, Squares, square }
-import ./tally { Shift, Side, Tally }
+import ./tally { Shift, Side, Tally, Taxes }
 import ./tax { Law }
 import ./units { nearest, one }
 
@@ -157,7 +157,7 @@ inline fn Workspace.add_totals(self, block: Block, taxes: [Amount], edit tally: 
 
   tally.sample += block.sample
   tally.weight += block.weight
-  tally.add_spreads(block.weight_squares, @tax_spread(first), @tax_spread(latest))
+  tally.add_spreads(block.weight_squares, @tax_sizes(first), @tax_sizes(latest))
 }
 
 simd fn Workspace.unpack(edit self, entries: [Entry], sample: Size, start: i32) -> Block {
@@ -437,15 +437,17 @@ inline fn Workspace.owed(self, tax: Amount, row: Size, k: Size) -> F64 {
   F64(tax.start) + @columns[tax.column][row][k]
 }
 
-simd fn Workspace.tax_spread(self, tax: Amount) -> Spread {
+simd fn Workspace.tax_sizes(self, tax: Amount) -> Taxes {
   claim if @can_weigh(tax) {
-    result.sum == @bulk(tax, @size()) and result.squares.value() == @tax_squares(tax, @size())
+    result.spread.sum == @bulk(tax, @size())
+      and result.spread.squares.value() == @tax_squares(tax, @size())
+      and result.largest == @largest_tax(tax, @size())
   }
 
   var sizes = zeros
   fill(@rows, edit sizes, (row, k) => (@weigh(@owed(tax, row, k), row, k) - rounder).abs())
   proof if @can_weigh(tax) { @has_sizes(tax, sizes, @size()) }
-  spread_of(sizes, @rows)
+  Taxes { spread: spread_of(sizes, @rows), largest: largest_of(sizes, @rows) }
 }
 
 simd fn Workspace.winner_weight_squares(self, from: Amount, to: Amount) -> Squares {
@@ -513,6 +515,29 @@ simd fn spread_of(amounts: Column, rows: RowCount) -> Spread {
   // The lows may be too large to add up as floats.
   squares = (i128(sum_of(highs)) * split + 2 * sum_of(crosses)) * split + whole_sum_of(lows)
   Spread { sum: sum_of(sums), squares: Squares.totaling(squares) }
+}
+
+inline fn largest_of(amounts: Column, rows: RowCount) -> Int {
+  claim if are_sizes(amounts, rows * lanes) { result == peak_of(amounts, rows * lanes) }
+
+  var most: Row = [0.0; lanes]
+  proof starts_sum(most, 0)
+  for row in 0..rows {
+    for k in 0..lanes {
+      spec at = row * lanes + k
+
+      invariant if are_sizes(amounts, rows * lanes) { peaks_at(most, 1, peak_of(amounts, at)) }
+
+      proof if are_sizes(amounts, rows * lanes) {
+        prove identical(amounts[row][k], lane_at(amounts, at))
+        raises_peak(most, k, amounts[row][k], 1, peak_of(amounts, at))
+      }
+
+      most[k] = greater(most[k], amounts[row][k])
+    }
+  }
+
+  most_of(most)
 }
 
 // Each of these is one instruction, which `min` and `max` aren't, since they allow for NaN.

@@ -62,7 +62,7 @@ test "--min-sample says how few is too few" with scenarios {
     output = run_command("sample current proposal --min-sample 1").stdout
     expect has_line(output, "1. top bracket added !-$100,000.00 0 10 1")
     expect has_line(output, "Losers: 10 households lose !$100,000.00.")
-    expect has_line(output, "8 $50,000.00 30 1 $150,000.00 $150,000.00 $0.00 $0.00")
+    expect has_line(output, "8 $50,000.00 30 1 !$150,000.00 !$150,000.00 $0.00 $0.00")
     expect has_line(output, "* Rests on fewer than 1 sample household, or is as weak as if it did.")
     expect run_command("sample current proposal --min-sample 0").exit_code == 2
   })

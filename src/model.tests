@@ -3,7 +3,7 @@
 import ./coverage { Coverage }
 import ./household { Household, Status }
 import ./spread { Spread, Squares }
-import ./tally { Shift, Side, Tally }
+import ./tally { Shift, Side, Tally, Taxes }
 import ./tax { Bracket, Provision, Relief, Terms }
 
 fn nearest(ten_thousandths: i128) -> i128 {
@@ -132,10 +132,15 @@ fn add_amount(edit spread: Spread, amount: i128) {
   spread.squares = spread.squares.plus(Squares.of(amount))
 }
 
+fn add_tax(edit taxes: Taxes, cents: i128) {
+  add_amount(edit taxes.spread, cents)
+  if cents.abs() > taxes.largest { taxes.largest = cents.abs() }
+}
+
 pub fn tally_of(households: [Household], stages: [List<Provision>]) -> Tally {
   var weight: i128 = 0, revenues = List.filled(stages.size, i128(0))
   var steps = List.filled(stages.size - 1, Shift {}), overall = Shift {}
-  var weights = Spread {}, current_taxes = Spread {}, proposed_taxes = Spread {}
+  var weights = Spread {}, current_taxes = Taxes {}, proposed_taxes = Taxes {}
   for household in households {
     weight += household.weight
     taxes = stages.map(rules => tax_under(rules, household))
@@ -146,8 +151,8 @@ pub fn tally_of(households: [Household], stages: [List<Provision>]) -> Tally {
 
     record(edit overall, household, taxes[0], taxes[taxes.size - 1])
     add_amount(edit weights, household.weight)
-    add_amount(edit current_taxes, nearest(taxes[0] * household.weight))
-    add_amount(edit proposed_taxes, nearest(taxes[taxes.size - 1] * household.weight))
+    add_tax(edit current_taxes, nearest(taxes[0] * household.weight))
+    add_tax(edit proposed_taxes, nearest(taxes[taxes.size - 1] * household.weight))
   }
 
   Tally {

@@ -161,8 +161,8 @@ fn Report.tenth_revenue_row(self, label: Str, group: Group) -> List<Text> {
 
 fn Report.revenue_row(self, label: Str, lowest: Str, group: Tally, cost_flag: Flag?) -> List<Text> {
   claim result.size == 8
-  claim if group.current_taxes.is_weak(@min_sample) { is_starred(result[4]) }
-  claim if group.proposed_taxes.is_weak(@min_sample) { is_starred(result[5]) }
+  claim if group.current_taxes.spread.is_weak(@min_sample) { is_marked(result[4]) }
+  claim if group.proposed_taxes.spread.is_weak(@min_sample) { is_marked(result[5]) }
   claim if group.weights().is_weak(@min_sample) { is_marked_ratio(result[7]) }
 
   // A revenue that one sample household would change by more than half is never unmarked.
@@ -175,6 +175,7 @@ fn Report.revenue_row(self, label: Str, lowest: Str, group: Tally, cost_flag: Fl
     }
   }
 
+  proof expected.largest_tax_tells(group)
   [
     label,
     lowest,
@@ -182,11 +183,11 @@ fn Report.revenue_row(self, label: Str, lowest: Str, group: Tally, cost_flag: Fl
     group.sample.with_commas(),
     marked(
       @total_text(group.current_revenue()),
-      flags.of_revenue(group.current_taxes, group.sample, @min_sample),
+      flags.of_revenue(group.current_revenue(), group.current_taxes, group.sample, @min_sample),
     ),
     marked(
       @total_text(group.proposed_revenue()),
-      flags.of_revenue(group.proposed_taxes, group.sample, @min_sample),
+      flags.of_revenue(group.proposed_revenue(), group.proposed_taxes, group.sample, @min_sample),
     ),
     marked(@total_text(group.cost()), cost_flag),
     marked(

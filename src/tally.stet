@@ -58,6 +58,15 @@ pub fn Shift.plus(self, other: Shift) -> Shift {
   Shift { winners: @winners.plus(other.winners), losers: @losers.plus(other.losers) }
 }
 
+// The households' weighted taxes under one law, without their signs.
+pub data Taxes { spread: Spread = Spread {}, largest: i128 = 0 } where largest >= 0
+
+fn Taxes.of(cents: i128) -> Taxes { Taxes { spread: Spread.of(cents), largest: cents.abs() } }
+
+fn Taxes.plus(self, other: Taxes) -> Taxes {
+  Taxes { spread: @spread.plus(other.spread), largest: max(@largest, other.largest) }
+}
+
 pub data Tally {
   sample: Int,
   weight: i128,
@@ -65,8 +74,8 @@ pub data Tally {
   steps: List<Shift>,    // from each law to the next
   overall: Shift,        // from the first law to the last
   weight_squares: Squares = Squares.zero(),
-  current_taxes: Spread = Spread {},   // the weighted taxes under the first law
-  proposed_taxes: Spread = Spread {},  // and under the last
+  current_taxes: Taxes = Taxes {},   // under the first law
+  proposed_taxes: Taxes = Taxes {},  // and under the last
 } where revenues.size == steps.size + 1
 
 // Every cent of a cost is some household's gain or loss, for each step and overall. With no steps,
@@ -170,17 +179,18 @@ pub fn Tally.add_household(edit self, household: Household, laws: [Law]) {
     latest = next
   }
 
+  proof expected.one_household(household)
   @overall.record(household, first, latest)
   @sample += 1
   @weight += household.weight
-  @add_spreads(Squares.of(household.weight), Spread.of(first.weighted), Spread.of(latest.weighted))
+  @add_spreads(Squares.of(household.weight), Taxes.of(first.weighted), Taxes.of(latest.weighted))
 }
 
 pub inline fn Tally.add_spreads(
   edit self,
   weight_squares: Squares,
-  current: Spread,
-  proposed: Spread,
+  current: Taxes,
+  proposed: Taxes,
 ) {
   @weight_squares = @weight_squares.plus(weight_squares)
   @current_taxes = @current_taxes.plus(current)
@@ -248,13 +258,14 @@ pub fn plain_tally(households: [Household], laws: [Law]) -> Tally {
     steps: List.filled_by(laws.size - 1, at => compare(households, laws[at], laws[at + 1])),
     overall: compare(households, laws[0], laws[laws.size - 1]),
     weight_squares: Spread.among(households.map(household => i128(household.weight))).squares,
-    current_taxes: tax_spread(households, laws[0]),
-    proposed_taxes: tax_spread(households, laws[laws.size - 1]),
+    current_taxes: taxes_of(households, laws[0]),
+    proposed_taxes: taxes_of(households, laws[laws.size - 1]),
   }
 }
 
-fn tax_spread(households: [Household], law: Law) -> Spread {
-  Spread.among(households.map(household => weighted(law.tax(household), household)))
+fn taxes_of(households: [Household], law: Law) -> Taxes {
+  sizes = households.map(household => weighted(law.tax(household), household).abs())
+  Taxes { spread: Spread.among(sizes), largest: sizes.max() else 0 }
 }
 
 fn weighted(cents: i128, household: Household) -> i128 { units.rounded(cents * household.weight) }

@@ -25,8 +25,16 @@ test "a worked example" {
   expect tally.contributions() == [-35_000, 100_000]
   expect tally.cost() == 65_000
   expect tally.weight_squares == Squares.totaling(525_000_000)
-  expect tally.current_taxes == Spread { sum: 35_000, squares: Squares.totaling(625_000_000) }
-  expect tally.proposed_taxes == Spread { sum: 90_000, squares: Squares.totaling(4_500_000_000) }
+  expect tally.current_taxes == Taxes {
+    spread: Spread { sum: 35_000, squares: Squares.totaling(625_000_000) },
+    largest: 20_000,
+  }
+
+  expect tally.proposed_taxes == Taxes {
+    spread: Spread { sum: 90_000, squares: Squares.totaling(4_500_000_000) },
+    largest: 60_000,
+  }
+
   expect tally.steps == [
     Shift {
       losers: with_squares(

@@ -18,11 +18,11 @@ Tenth  Lowest income  Households  Sample      Current law         Proposal      
 4                  -           0       0           *$0.00           *$0.00          *$0.00             -
 5         $15,000.00       1,131       3     -$552,298.37   -$1,369,135.17    !$816,836.80      !$722.54
 6                  -           0       0           *$0.00           *$0.00          *$0.00             -
-7         $35,000.00         560       2  *-$5,718,329.60  *-$7,280,829.60  *$1,562,500.00    *$2,790.18
+7         $35,000.00         560       2  !-$5,718,329.60  !-$7,280,829.60  *$1,562,500.00    *$2,790.18
 8                  -           0       0           *$0.00           *$0.00          *$0.00             -
-9        $120,000.00       1,550       2   $18,899,475.00   $18,899,475.00           $0.00         $0.00
-10       $400,000.00          44       3    $5,191,728.00    $5,331,705.60   !-$139,977.60   !-$3,181.31
-All                        4,885      12   $14,204,975.03    $9,435,015.83   $4,769,959.20       $976.55
+9        $120,000.00       1,550       2  !$18,899,475.00  !$18,899,475.00           $0.00         $0.00
+10       $400,000.00          44       3   !$5,191,728.00    $5,331,705.60   !-$139,977.60   !-$3,181.31
+All                        4,885      12  !$14,204,975.03   !$9,435,015.83   $4,769,959.20       $976.55
 
 Winners and losers, by the same tenths
 Tenth  Winners    Share  Sample           Gains  Losers  Share  Sample        Losses

@@ -32,6 +32,14 @@ spec fn parts_of(amounts: Column, count: Int) -> Parts {
   }
 }
 
+spec fn peak_of(amounts: Column, count: Int) -> Int {
+  if count <= 0 {
+    0
+  } else {
+    max(peak_of(amounts, count - 1), value(lane_at(amounts, count - 1)))
+  }
+}
+
 spec fn are_sizes(amounts: Column, count: Int) -> Bool {
   every at in 0..count {
     is_whole(lane_at(amounts, at)) and 0 <= value(lane_at(amounts, at)) <= 2 * max_bulk
@@ -197,7 +205,7 @@ proof fn joins_parts(amounts: Column, size: Int, sums: Row, highs: Row, crosses:
   bounds_parts(amounts, size)
 }
 
-// These three are totals over the first few households.
+// These four are about the first few households.
 spec fn Workspace.weight_squares(self, count: Int) -> Int {
   if count <= 0 { 0 } else { @weight_squares(count - 1) + square(@weight_at(count - 1)) }
 }
@@ -210,13 +218,25 @@ spec fn Workspace.tax_squares(self, tax: Amount, count: Int) -> Int {
   }
 }
 
+spec fn Workspace.largest_tax(self, tax: Amount, count: Int) -> Int {
+  claim result >= 0
+
+  if count <= 0 {
+    0
+  } else {
+    max(@largest_tax(tax, count - 1), @paid_at(tax, count - 1).abs())
+  }
+}
+
 spec fn Workspace.spreads(self, current: Amount, proposed: Amount, count: Int) -> Spreads {
   Spreads {
     weight_squares: @weight_squares(count),
     current: @bulk(current, count),
     current_squares: @tax_squares(current, count),
+    current_largest: @largest_tax(current, count),
     proposed: @bulk(proposed, count),
     proposed_squares: @tax_squares(proposed, count),
+    proposed_largest: @largest_tax(proposed, count),
   }
 }
 
@@ -236,6 +256,7 @@ proof fn Workspace.has_sizes(self, tax: Amount, sizes: Column, count: Int) {
 
   claim can_square(sizes, count) and parts_of(sizes, count).sum == @bulk(tax, count)
   claim parts_of(sizes, count).squares == @tax_squares(tax, count)
+  claim peak_of(sizes, count) == @largest_tax(tax, count)
 
   if count > 0 {
     at = count - 1

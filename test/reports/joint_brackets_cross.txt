@@ -12,18 +12,18 @@ All                         !$1,900,000.00      200       0       2
 After provision 1 the brackets are out of order, which distorts the costs on either side.
 
 Revenue, by tenth of income before tax
-Tenth  Lowest income  Households  Sample    Current law       Proposal            Cost  Average gain
-1                  -           0       0         *$0.00         *$0.00          *$0.00             -
-2         $30,000.00         100       1    $350,000.00    $350,000.00           $0.00         $0.00
-3                  -           0       0         *$0.00         *$0.00          *$0.00             -
-4         $70,000.00         100       1    $900,000.00    $700,000.00    !$200,000.00    !$2,000.00
-5                  -           0       0         *$0.00         *$0.00          *$0.00             -
-6                  -           0       0         *$0.00         *$0.00          *$0.00             -
-7         $90,000.00         100       1    $900,000.00    $900,000.00           $0.00         $0.00
-8                  -           0       0         *$0.00         *$0.00          *$0.00             -
-9        $250,000.00         100       1  $6,000,000.00  $4,300,000.00  !$1,700,000.00   !$17,000.00
-10                 -           0       0         *$0.00         *$0.00          *$0.00             -
-All                          400       4  $8,150,000.00  $6,250,000.00  !$1,900,000.00    !$4,750.00
+Tenth  Lowest income  Households  Sample     Current law        Proposal            Cost  Average gain
+1                  -           0       0          *$0.00          *$0.00          *$0.00             -
+2         $30,000.00         100       1    !$350,000.00    !$350,000.00           $0.00         $0.00
+3                  -           0       0          *$0.00          *$0.00          *$0.00             -
+4         $70,000.00         100       1    !$900,000.00    !$700,000.00    !$200,000.00    !$2,000.00
+5                  -           0       0          *$0.00          *$0.00          *$0.00             -
+6                  -           0       0          *$0.00          *$0.00          *$0.00             -
+7         $90,000.00         100       1    !$900,000.00    !$900,000.00           $0.00         $0.00
+8                  -           0       0          *$0.00          *$0.00          *$0.00             -
+9        $250,000.00         100       1  !$6,000,000.00  !$4,300,000.00  !$1,700,000.00   !$17,000.00
+10                 -           0       0          *$0.00          *$0.00          *$0.00             -
+All                          400       4  !$8,150,000.00  !$6,250,000.00  !$1,900,000.00    !$4,750.00
 
 Winners and losers, by the same tenths
 Tenth  Winners   Share  Sample           Gains  Losers  Share  Sample  Losses

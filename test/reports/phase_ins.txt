@@ -10,18 +10,18 @@ Provision                     Cost  Winners  Losers  Sample
 All                      $5,100.02        7       0       7
 
 Revenue, by tenth of income before tax
-Tenth  Lowest income  Households  Sample  Current law   Proposal        Cost  Average gain
-1         -$4,000.00           1       1        $0.00      $0.00       $0.00         $0.00
-2          $2,500.00           1       1      $250.00    $250.00       $0.00         $0.00
-3          $2,500.10           1       1      $250.01    $249.99      !$0.02        !$0.02
-4          $3,100.00           1       1      $310.00    $260.00     !$50.00       !$50.00
-5          $4,000.00           1       1      $400.00      $0.00    !$400.00      !$400.00
-6          $8,000.00           1       1      $800.00    $200.00    !$600.00      !$600.00
-7          $9,000.00           1       1      $900.00    -$75.00    !$975.00      !$975.00
-8                  -           0       0       *$0.00     *$0.00      *$0.00             -
-9         $14,000.00           2       2    $2,750.00   -$325.00  !$3,075.00    !$1,537.50
-10        $40,000.00           1       1    $4,000.00  $4,000.00       $0.00         $0.00
-All                           10      10    $9,660.01  $4,559.99   $5,100.02       $510.00
+Tenth  Lowest income  Households  Sample  Current law    Proposal        Cost  Average gain
+1         -$4,000.00           1       1        $0.00       $0.00       $0.00         $0.00
+2          $2,500.00           1       1     !$250.00    !$250.00       $0.00         $0.00
+3          $2,500.10           1       1     !$250.01    !$249.99      !$0.02        !$0.02
+4          $3,100.00           1       1     !$310.00    !$260.00     !$50.00       !$50.00
+5          $4,000.00           1       1     !$400.00       $0.00    !$400.00      !$400.00
+6          $8,000.00           1       1     !$800.00    !$200.00    !$600.00      !$600.00
+7          $9,000.00           1       1     !$900.00    !-$75.00    !$975.00      !$975.00
+8                  -           0       0       *$0.00      *$0.00      *$0.00             -
+9         $14,000.00           2       2   !$2,750.00   !-$325.00  !$3,075.00    !$1,537.50
+10        $40,000.00           1       1   !$4,000.00  !$4,000.00       $0.00         $0.00
+All                           10      10    $9,660.01  !$4,559.99   $5,100.02       $510.00
 
 Winners and losers, by the same tenths
 Tenth  Winners   Share  Sample       Gains  Losers  Share  Sample  Losses

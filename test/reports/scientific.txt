@@ -9,18 +9,18 @@ Provision                      Cost  Winners  Losers  Sample
 All                     !-$5,000.31        0       1       2
 
 Revenue, by tenth of income before tax
-Tenth  Lowest income  Households  Sample  Current law   Proposal         Cost  Average gain
-1                  -           0       0       *$0.00     *$0.00       *$0.00             -
-2                  -           0       0       *$0.00     *$0.00       *$0.00             -
-3                  -           0       0       *$0.00     *$0.00       *$0.00             -
-4                  -           0       0       *$0.00     *$0.00       *$0.00             -
-5             -$0.25       1,500       1        $0.00      $0.00        $0.00         $0.00
-6                  -           0       0       *$0.00     *$0.00       *$0.00             -
-7                  -           0       0       *$0.00     *$0.00       *$0.00             -
-8                  -           0       0       *$0.00     *$0.00       *$0.00             -
-9                  -           0       0       *$0.00     *$0.00       *$0.00             -
-10         $1,234.56           1       2        $0.00  $5,000.31  !-$5,000.31   !-$9,950.87
-All                        1,501       3        $0.00  $5,000.31  !-$5,000.31       !-$3.33
+Tenth  Lowest income  Households  Sample  Current law    Proposal         Cost  Average gain
+1                  -           0       0       *$0.00      *$0.00       *$0.00             -
+2                  -           0       0       *$0.00      *$0.00       *$0.00             -
+3                  -           0       0       *$0.00      *$0.00       *$0.00             -
+4                  -           0       0       *$0.00      *$0.00       *$0.00             -
+5             -$0.25       1,500       1        $0.00       $0.00        $0.00         $0.00
+6                  -           0       0       *$0.00      *$0.00       *$0.00             -
+7                  -           0       0       *$0.00      *$0.00       *$0.00             -
+8                  -           0       0       *$0.00      *$0.00       *$0.00             -
+9                  -           0       0       *$0.00      *$0.00       *$0.00             -
+10         $1,234.56           1       2        $0.00  !$5,000.31  !-$5,000.31   !-$9,950.87
+All                        1,501       3        $0.00  !$5,000.31  !-$5,000.31       !-$3.33
 
 Winners and losers, by the same tenths
 Tenth  Winners  Share  Sample   Gains  Losers   Share  Sample      Losses

@@ -22,7 +22,7 @@ Tenth  Lowest income  Households  Sample         Current law            Proposal
 8         $95,400.00      95,246       1    *$344,789,687.40    *$241,924,255.80   *$102,865,431.60    *$1,080.00
 9        $141,000.00      97,456       1  *$1,440,398,645.40  *$1,460,864,390.70   *-$20,465,745.30     *-$210.00
 10       $265,000.25     106,728       1  *$5,761,194,075.25  *$6,244,672,594.75  *-$483,478,519.50   *-$4,530.00
-All                      996,375      10   $7,826,935,024.44   $7,877,330,162.04   !-$50,395,137.60      !-$50.58
+All                      996,375      10  !$7,826,935,024.44  !$7,877,330,162.04   !-$50,395,137.60      !-$50.58
 
 Winners and losers, by the same tenths
 Tenth   Winners    Share  Sample             Gains    Losers    Share  Sample            Losses

@@ -22,7 +22,7 @@ Tenth  Lowest income  Households  Sample  Current law    Proposal       Cost  Av
 8         $95,400.00      95,246       1     *$344.8m    *$241.9m   *$102.9m    *$1,080.00
 9        $141,000.00      97,456       1   *$1,440.4m  *$1,460.9m   *-$20.5m     *-$210.00
 10       $265,000.25     106,728       1   *$5,761.2m  *$6,244.7m  *-$483.5m   *-$4,530.00
-All                      996,375      10    $7,826.9m   $7,877.3m   !-$50.4m      !-$50.58
+All                      996,375      10   !$7,826.9m  !$7,877.3m   !-$50.4m      !-$50.58
 
 Winners and losers, by the same tenths
 Tenth   Winners    Share  Sample     Gains    Losers    Share  Sample    Losses
