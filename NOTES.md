@@ -1,10 +1,7 @@
 # Notes
 
 ## Open questions
-- With `--millions`, rounded contributions may not add up to the rounded cost, which rule 2 forbids:
-  two of $250,000 are `$0.3m` each, and `$0.5m` in all. Just then, the provisions' table has a
-  `Rounding` row for the difference. The ticket doesn't ask for it. Would you rather do without it,
-  or have a contribution moved by `$0.1m`?
+None.
 
 ## Rules that must always hold
 1. Every total matches, to the cent, what I'd get by working through the households one at a time.
@@ -47,9 +44,10 @@
   unless the second reading finds it too.
 - Zero is read as zero whatever its sign or exponent, as in `-0e999999999`.
 - Counts of real households are rounded for display, so they may not add up.
-- With `--millions`, each figure is rounded once, from its exact cents, so the tenths may not add up
-  to their All row. The exact cost decides between "costs" and "raises", even if it shows as
-  `$0.0m`.
+- With `--millions`, each figure is rounded once, from its exact cents, so that it can be quoted
+  alone. No contribution is moved to make them add up, and only the provisions have a `Rounding`
+  row, so the tenths may not add up to their All row. The exact cost decides between "costs" and
+  "raises", even if it shows as `$0.0m`.
 - One file can't give a household two brackets at the same threshold. If a partly introduced
   proposal does, the higher rate applies.
 - For the warning about brackets, the one with the higher rate counts as the upper of two at one
