@@ -207,9 +207,6 @@ pub proof fn largest_tax_tells(tally: Tally) {
             == is_over_half(tally.proposed_taxes.largest, tally.revenues[tally.steps.size])
       }
     }
-  } by {
-    unfold is_exact(tally, sample.households, laws)
-    unfold Spreads.among(sample.households, laws[0], laws[laws.size - 1])
   }
 }
 
@@ -272,8 +269,18 @@ pub proof fn one_household(household: Household) {
       Winners.among(moves([household], from, to)) == Move.of(household, from, to).alone()
     }
   }
+}
 
-  claim every law: Law { largest_tax([household], law) == tax_size(household, law) }
+pub proof fn spreads_of_one(household: Household, current: Law, proposed: Law) {
+  claim Spreads.among([household], current, proposed) == Spreads {
+    weight_squares: square(household.weight),
+    current: tax_size(household, current),
+    current_squares: square(tax_size(household, current)),
+    current_largest: tax_size(household, current),
+    proposed: tax_size(household, proposed),
+    proposed_squares: square(tax_size(household, proposed)),
+    proposed_largest: tax_size(household, proposed),
+  }
 }
 
 pub proof fn winners_add_up(first: [Move], second: [Move]) {

@@ -521,16 +521,11 @@ inline fn largest_of(amounts: Column, rows: RowCount) -> Int {
   claim if are_sizes(amounts, rows * lanes) { result == peak_of(amounts, rows * lanes) }
 
   var most: Row = [0.0; lanes]
-  proof starts_sum(most, 0)
   for row in 0..rows {
     for k in 0..lanes {
-      spec at = row * lanes + k
-
-      invariant if are_sizes(amounts, rows * lanes) { peaks_at(most, 1, peak_of(amounts, at)) }
-
-      proof if are_sizes(amounts, rows * lanes) {
-        prove identical(amounts[row][k], lane_at(amounts, at))
-        raises_peak(most, k, amounts[row][k], 1, peak_of(amounts, at))
+      // The row has the largest of the amounts so far.
+      invariant if are_sizes(amounts, rows * lanes) {
+        peaks_at(most, 1, peak_of(amounts, row * lanes + k))
       }
 
       most[k] = greater(most[k], amounts[row][k])

@@ -57,6 +57,8 @@ fn Squares.to_big(self) -> big.Integer {
 pub data Spread { sum: i128 = 0, squares: Squares = Squares.zero() }
 
 pub fn Spread.of(amount: i128) -> Spread {
+  claim result.squares.value() == square(result.sum)
+
   Spread { sum: amount.abs(), squares: Squares.of(amount) }
 }
 

@@ -179,11 +179,13 @@ pub fn Tally.add_household(edit self, household: Household, laws: [Law]) {
     latest = next
   }
 
-  proof expected.one_household(household)
   @overall.record(household, first, latest)
   @sample += 1
   @weight += household.weight
   @add_spreads(Squares.of(household.weight), Taxes.of(first.weighted), Taxes.of(latest.weighted))
+
+  // This step only makes the proof quicker.
+  proof expected.spreads_of_one(household, laws[0], laws[laws.size - 1])
 }
 
 pub inline fn Tally.add_spreads(
