@@ -4,6 +4,8 @@ import system { FakeDisk }
 import tasks
 import server/scenarios { CommandResult, run_command, start_command, write_file }
 
+const header = "weight,income,adults,children\n"
+
 const sample = """
   weight,income,adults,children
   60,10000,1,1
@@ -20,9 +22,25 @@ const proposal = """
   credit child 1500 per child refundable
   """
 
-fn with_tool(scene: fn()) {
-  files = [("sample", sample), ("current", current), ("proposal", proposal)]
-  scenarios.run(main, autostart: false, files: files.map(x => (x.0, x.1.bytes)), scene)
+fn with_files(rows: Str, before: Str, after: Str, scene: fn()) {
+  files = [("sample", rows.bytes), ("current", before.bytes), ("proposal", after.bytes)]
+  scenarios.run(main, autostart: false, files: files, scene)
+}
+
+fn with_tool(scene: fn()) { with_files(sample, current, proposal, scene) }
+
+fn outcome_of(rows: Str, before: Str, after: Str, options: Str = "") -> CommandResult {
+  var outcome = CommandResult { exit_code: 0 }
+  with_files(rows, before, after, () => {
+    outcome = run_command("sample current proposal {options}")
+  })
+
+  outcome
+}
+
+// A household file, in which each row is repeated that many times.
+fn repeated(rows: [(Int, Str)]) -> Text {
+  header + rows.map(((count, row)) => "{row}\n".repeat(count)).join("")
 }
 
 // Whether the output has this line, apart from the spaces that line up its columns.
@@ -31,30 +49,28 @@ fn has_line(output: Str, expected: Str) -> Bool {
 }
 
 test "an example that was worked out by hand" with scenarios {
-  with_tool(() => {
-    outcome = run_command("sample current proposal")
-    expect outcome.exit_code == 0 and outcome.stderr == ""
-    for line in [
-      "The proposal raises *$10,000.00.",
-      "Winners: *60 households gain *$90,000.00.",
-      "Losers: *10 households lose *$100,000.00.",
-      "The sample of 3 stands for 100 households.",
-      "Rows left out for a weight of zero: 1.",
-      "1. top bracket added *-$100,000.00 *0 *10 1",
-      "2. child credit added *$90,000.00 *60 *0 1",
-      "All *-$10,000.00 *60 *10 2",
-      "1 - 0 0 *$0.00 *$0.00 *$0.00 -",
-      "4 $10,000.00 60 1 *$60,000.00 *-$30,000.00 *$90,000.00 *$1,500.00",
-      "8 $50,000.00 30 1 *$150,000.00 *$150,000.00 *$0.00 *$0.00",
-      "10 $200,000.00 10 1 *$200,000.00 *$300,000.00 *-$100,000.00 *-$10,000.00",
-      "All 100 3 *$410,000.00 *$420,000.00 *-$10,000.00 *-$100.00",
-      "4 *60 *100.0% 1 *$90,000.00 *0 *0.0% 0 *$0.00",
-      "All *60 *60.0% 1 *$90,000.00 *10 *10.0% 1 *$100,000.00",
-      "* Rests on fewer than 30 sample households, or is as weak as if it did.",
-    ] {
-      expect has_line(outcome.stdout, line)
-    }
-  })
+  outcome = outcome_of(sample, current, proposal)
+  expect outcome.exit_code == 0 and outcome.stderr == ""
+  for line in [
+    "The proposal raises *$10,000.00.",
+    "Winners: *60 households gain *$90,000.00.",
+    "Losers: *10 households lose *$100,000.00.",
+    "The sample of 3 stands for 100 households.",
+    "Rows left out for a weight of zero: 1.",
+    "1. top bracket added *-$100,000.00 *0 *10 1",
+    "2. child credit added *$90,000.00 *60 *0 1",
+    "All *-$10,000.00 *60 *10 2",
+    "1 - 0 0 *$0.00 *$0.00 *$0.00 -",
+    "4 $10,000.00 60 1 *$60,000.00 *-$30,000.00 *$90,000.00 *$1,500.00",
+    "8 $50,000.00 30 1 *$150,000.00 *$150,000.00 *$0.00 *$0.00",
+    "10 $200,000.00 10 1 *$200,000.00 *$300,000.00 *-$100,000.00 *-$10,000.00",
+    "All 100 3 *$410,000.00 *$420,000.00 *-$10,000.00 *-$100.00",
+    "4 *60 *100.0% 1 *$90,000.00 *0 *0.0% 0 *$0.00",
+    "All *60 *60.0% 1 *$90,000.00 *10 *10.0% 1 *$100,000.00",
+    "* Rests on fewer than 30 sample households, or is as weak as if it did.",
+  ] {
+    expect has_line(outcome.stdout, line)
+  }
 }
 
 test "--min-sample says how few is too few" with scenarios {
@@ -69,20 +85,18 @@ test "--min-sample says how few is too few" with scenarios {
 }
 
 test "a dollar more from everyone doesn't hide that three households pay the rest" with scenarios {
-  with_tool(() => {
-    crowd = List.filled_by(1000, at => "100,{20_000 + 50 * at},1,0\n").join("")
-    write_file("many", "weight,income,adults,children\n" + crowd + "100,20000000,1,0\n".repeat(3))
-    write_file("before", current + "credit energy 120 per household")
-    write_file("after", current + "bracket top 40% above 1000000\ncredit energy 119 per household")
+  crowd = List.filled_by(1000, at => "100,{20_000 + 50 * at},1,0\n").join("")
+  rows = header + crowd + "100,20000000,1,0\n".repeat(3)
+  before = current + "credit energy 120 per household"
+  after = current + "bracket top 40% above 1000000\ncredit energy 119 per household"
 
-    output = run_command("many before after").stdout
-    expect has_line(output, "1. top bracket added *-$1,710,000,000.00 0 *300 3")
-    expect has_line(output, "2. energy credit changed -$100,300.00 0 100,300 1,003")
-    expect has_line(output, "The proposal raises *$1,710,100,300.00.")
-    expect has_line(output, "Losers: 100,300 households lose *$1,710,100,300.00.")
-    expect has_line(output, "9 0 0.0% 0 $0.00 10,100 100.0% 101 $10,100.00")
-    expect has_line(output, "10 0 0.0% 0 $0.00 10,000 100.0% 100 *$1,710,010,000.00")
-  })
+  output = outcome_of(rows, before, after).stdout
+  expect has_line(output, "1. top bracket added *-$1,710,000,000.00 0 *300 3")
+  expect has_line(output, "2. energy credit changed -$100,300.00 0 100,300 1,003")
+  expect has_line(output, "The proposal raises *$1,710,100,300.00.")
+  expect has_line(output, "Losers: 100,300 households lose *$1,710,100,300.00.")
+  expect has_line(output, "9 0 0.0% 0 $0.00 10,100 100.0% 101 $10,100.00")
+  expect has_line(output, "10 0 0.0% 0 $0.00 10,000 100.0% 100 *$1,710,010,000.00")
 }
 
 const reports = embed "../test/reports/"
@@ -92,27 +106,12 @@ fn saved_report(name: Str) -> CommandResult {
   CommandResult { exit_code: 0, stdout: expected.utf8_lossy() }
 }
 
-fn expect_outcome(expected: CommandResult, rows: Str, before: Str, after: Str, options: Str = "") {
-  with_tool(() => {
-    write_file("rows", rows)
-    write_file("before", before)
-    write_file("after", after)
-    expect run_command("rows before after {options}") == expected
-  })
-}
-
-// Each row of the sample comes with the number of times that it's repeated.
-fn expect_report(name: Str, rows: [(Int, Str)], before: Str, after: Str, options: Str = "") {
-  lines = rows.map(((count, row)) => "{row}\n".repeat(count))
-  text = "weight,income,adults,children\n" + lines.join("")
-  expect_outcome(saved_report(name), text, before, after, options)
-}
-
 const with_top_rate = "bracket basic 10% above 0\nbracket top 11% above 100000\n"
 
 test "a bracket is marked when three of its 102 losers pay 99% of it" with scenarios {
   rows = [(1, "9000,20000,1,0"), (99, "10,101000,1,0"), (3, "10,3400000,1,0")]
-  expect_report("three_of_many_losers.txt", rows, current, with_top_rate)
+  expect outcome_of(repeated(rows), current, with_top_rate)
+    == saved_report("three_of_many_losers.txt")
 }
 
 test "a total is marked when three thin provisions are each a third of it" with scenarios {
@@ -129,19 +128,22 @@ test "a total is marked when three thin provisions are each a third of it" with 
     credit child 1000 per child
     """
 
-  expect_report("three_thin_provisions.txt", rows, current + credits, with_top_rate)
+  expect outcome_of(repeated(rows), current + credits, with_top_rate)
+    == saved_report("three_thin_provisions.txt")
 }
 
 test "a revenue is marked when only three households pay it" with scenarios {
   rules = "bracket basic 10% above 10000\n"
-  expect_report("three_taxpayers.txt", [(97, "10,9000,1,0"), (3, "10,90000,1,0")], rules, rules)
+  expect outcome_of(repeated([(97, "10,9000,1,0"), (3, "10,90000,1,0")]), rules, rules)
+    == saved_report("three_taxpayers.txt")
 }
 
 const with_refund = "bracket a 10% above 0\ncredit child 2000 per child refundable\n"
 
 test "a revenue is marked when one household decides it, and the rest cancel" with scenarios {
   rows = [(200, "1,10000,1,0"), (200, "1,10000,1,1"), (1, "1,500000,1,0")]
-  expect_report("one_decides_revenue.txt", rows, "# no tax\n", with_refund)
+  expect outcome_of(repeated(rows), "# no tax\n", with_refund)
+    == saved_report("one_decides_revenue.txt")
 }
 
 test "a revenue isn't marked for exactly half, but is for a cent more" with scenarios {
@@ -150,12 +152,13 @@ test "a revenue isn't marked for exactly half, but is for a cent more" with scen
     + "1,10000,1,1,\"\"\n".repeat(19)
 
   after = with_refund.replace("2000", "2000.01")
-  expect_outcome(saved_report("half_of_revenue.txt"), rows, with_refund, after)
+  expect outcome_of(rows, with_refund, after) == saved_report("half_of_revenue.txt")
 }
 
 test "counts, shares and averages are marked when one weight decides them" with scenarios {
   rows = [(40, "1,30000,1,1"), (1, "1000,30000,1,0"), (40, "1,60000,1,1"), (1, "1000,60000,1,1")]
-  expect_report("heavy_weights.txt", rows, current, current + "credit child 100 per child\n")
+  expect outcome_of(repeated(rows), current, current + "credit child 100 per child\n")
+    == saved_report("heavy_weights.txt")
 }
 
 test "an effective sample is rounded before it's compared with the minimum" with scenarios {
@@ -168,12 +171,14 @@ test "an effective sample is rounded before it's compared with the minimum" with
   ]
   (before, after) =
     (current + "credit old 100 per household\n", current + "credit child 1100 per child\n")
-  expect_report("four_households.txt", rows, before, after, "--min-sample 4")
+  expect outcome_of(repeated(rows), before, after, "--min-sample 4")
+    == saved_report("four_households.txt")
 }
 
 test "a sample from a statistics program is scored" with scenarios {
   rows = [(1, ".5,1e+05,1,0"), (1, "1.5E3,-.25,2,0"), (1, "25e-4,1.23456e3,1e0,0")]
-  expect_report("scientific.txt", rows, "# no tax\n", current, "--min-sample 1")
+  expect outcome_of(repeated(rows), "# no tax\n", current, "--min-sample 1")
+    == saved_report("scientific.txt")
 }
 
 test "identical rules produce no winners or losers" with scenarios {
@@ -187,11 +192,9 @@ test "identical rules produce no winners or losers" with scenarios {
 }
 
 test "a step that leaves the brackets out of order is pointed out" with scenarios {
-  with_tool(() => {
-    write_file("moved", "bracket basic 10% above 150000\nbracket top 20% above 180000")
-    expect run_command("sample proposal moved").stdout
-      .contains("After provision 1 the brackets are out of order")
-  })
+  moved = "bracket basic 10% above 150000\nbracket top 20% above 180000"
+  expect outcome_of(sample, proposal, moved).stdout
+    .contains("After provision 1 the brackets are out of order")
 }
 
 const four_incomes = """
@@ -205,13 +208,13 @@ const four_incomes = """
 test "brackets with new names are pointed out when a lower rate is above a higher" with scenarios {
   before = "bracket mid 20% above 50000\nbracket top 40% above 100000\n"
   after = "bracket standard 20% above 110000\nbracket higher 40% above 150000\n"
-  expect_outcome(saved_report("renamed_brackets_cross.txt"), four_incomes, before, after)
+  expect outcome_of(four_incomes, before, after) == saved_report("renamed_brackets_cross.txt")
 }
 
 test "an order that's on the way from one file's to the other's is pointed out" with scenarios {
   before = "bracket a 10% above 0\nbracket b 20% above 50000\nbracket c 40% above 100000\n"
   after = "bracket a 10% above 70000\nbracket b 20% above 10000\nbracket c 40% above 30000\n"
-  expect_outcome(saved_report("brackets_rotate.txt"), four_incomes, before, after)
+  expect outcome_of(four_incomes, before, after) == saved_report("brackets_rotate.txt")
 }
 
 test "equal rates, other statuses and a rate that rises first aren't out of order" with scenarios {
@@ -236,7 +239,7 @@ test "equal rates, other statuses and a rate that rises first aren't out of orde
     bracket rich 40% above 1000000
     """
 
-  expect_outcome(saved_report("brackets_stay_in_order.txt"), rows, before, after)
+  expect outcome_of(rows, before, after) == saved_report("brackets_stay_in_order.txt")
 }
 
 fn refusal(exit_code: u8, message: Str) -> CommandResult {
@@ -251,11 +254,10 @@ test "a mistake stops the run, and names its file" with scenarios {
       == refusal(1, "current: line 1: the header has no column named weight")
     expect run_command("sample x proposal") == refusal(2, "x: no such file or folder")
     expect run_command("sample").exit_code == 2
-
-    write_file("nobody", "weight,income,adults,children\n0,1,1,1\n")
-    expect run_command("nobody current proposal")
-      == refusal(1, "nobody: no household has a weight above zero")
   })
+
+  expect outcome_of(header + "0,1,1,1\n", current, proposal)
+    == refusal(1, "sample: no household has a weight above zero")
 }
 
 fn blank_refusal(name: Str) -> CommandResult {
@@ -263,11 +265,7 @@ fn blank_refusal(name: Str) -> CommandResult {
 }
 
 test "a blank proposal isn't scored as repealing every tax" with scenarios {
-  with_tool(() => {
-    write_file("one", "weight,income,adults,children\n100,30000,1,0\n")
-    write_file("proposal.rules", " \n\n")
-    expect run_command("one current proposal.rules") == blank_refusal("proposal.rules")
-  })
+  expect outcome_of(header + "100,30000,1,0\n", current, " \n\n") == blank_refusal("proposal")
 }
 
 test "either rules file means no tax only if it has a comment" (picks: List<u8>) with scenarios {
@@ -301,32 +299,26 @@ test "either rules file means no tax only if it has a comment" (picks: List<u8>)
 }
 
 test "rows of weight zero are reported, whichever reader takes the file" with scenarios {
-  with_tool(() => {
-    // Spaces and quotes need the full CSV reader.
-    row = each("0,7,1,0", "0, 7, 1, 0", "\"0\",7,1,0")
-    write_file("more", sample + "\n{row}".repeat(40))
-    usual = run_command("sample current proposal").stdout
-    expect usual.contains("weight of zero: 1.")
-    expect run_command("more current proposal").stdout
-      == usual.replace("weight of zero: 1.", "weight of zero: 41.")
-  })
+  // Spaces and quotes need the full CSV reader.
+  row = each("0,7,1,0", "0, 7, 1, 0", "\"0\",7,1,0")
+  usual = outcome_of(sample, current, proposal).stdout
+  expect usual.contains("weight of zero: 1.")
+  expect outcome_of(sample + "\n{row}".repeat(40), current, proposal).stdout
+    == usual.replace("weight of zero: 1.", "weight of zero: 41.")
 }
 
 test "a bad row among good ones stops the run, and its line is named" with scenarios {
-  with_tool(() => {
-    (good, before) = ("1,2,3,4\n", each(0, 7, 60))
-    bad = each("1,2,3", "1,2,3,4,5", "1,2.001,3,4", "-1,2,3,4", "0,x,3,4", "1,2,3,256")
-    rows = good.repeat(before) + "{bad}\n" + good.repeat(60 - before)
-    write_file("bad", "weight,income,adults,children\n" + rows)
-    outcome = run_command("bad current proposal")
-    expect outcome.exit_code == 1 and outcome.stdout == ""
-    expect outcome.stderr.starts_with("scorekeeper: bad: line {before + 2}: ")
-  })
+  (good, before) = ("1,2,3,4\n", each(0, 7, 60))
+  bad = each("1,2,3", "1,2,3,4,5", "1,2.001,3,4", "-1,2,3,4", "0,x,3,4", "1,2,3,256")
+  rows = good.repeat(before) + "{bad}\n" + good.repeat(60 - before)
+  outcome = outcome_of(header + rows, current, proposal)
+  expect outcome.exit_code == 1 and outcome.stdout == ""
+  expect outcome.stderr.starts_with("scorekeeper: sample: line {before + 2}: ")
 }
 
 fn expect_unclosed_quote(line: Int, rows: Str) {
-  expected = refusal(1, "rows: line {line}: a quote isn't closed")
-  expect_outcome(expected, rows, "# no tax\n", "bracket a 10% above 0\n")
+  expect outcome_of(rows, "# no tax\n", "bracket a 10% above 0\n")
+    == refusal(1, "sample: line {line}: a quote isn't closed")
 }
 
 test "ditto marks don't make households vanish" with scenarios {
@@ -514,15 +506,10 @@ test "a failed read or write is reported, and never changes a figure" with scena
 }
 
 test "the largest figures don't overflow" with scenarios {
-  with_tool(() => {
-    write_file("huge", "weight,income,adults,children\n1000000000,1000000000000,255,255\n")
-    write_file("all", "bracket a 100% above 0")
-    write_file("gift", "credit a 1000000000000 per child refundable")
-    expect has_line(
-      run_command("huge all gift").stdout,
-      "The proposal costs *$256,000,000,000,000,000,000,000.00.",
-    )
-  })
+  rows = header + "1000000000,1000000000000,255,255\n"
+  gift = "credit a 1000000000000 per child refundable"
+  output = outcome_of(rows, "bracket a 100% above 0", gift).stdout
+  expect has_line(output, "The proposal costs *$256,000,000,000,000,000,000,000.00.")
 }
 
 test "a reader that goes away ends the tool with 141" with scenarios {
@@ -568,8 +555,7 @@ test "credits phase in, and the filing column is ignored unless a line has `for`
     credit family 600 per adult rising 50% above 3000 with 0 children
     """
 
-  expected = saved_report("phase_ins.txt")
-  expect_outcome(expected, rows, before, after, "--min-sample 1")
+  expect outcome_of(rows, before, after, "--min-sample 1") == saved_report("phase_ins.txt")
 }
 
 test "splitting and reordering a provision's lines is no change" with scenarios {
@@ -589,8 +575,7 @@ test "splitting and reordering a provision's lines is no change" with scenarios 
     credit child 1000 per child with 1 child
     """
 
-  expected = saved_report("split_lines.txt")
-  expect_outcome(expected, four_filers, before, after, "--min-sample 1")
+  expect outcome_of(four_filers, before, after, "--min-sample 1") == saved_report("split_lines.txt")
 }
 
 test "brackets that are out of order for just one status are pointed out" with scenarios {
@@ -612,8 +597,8 @@ test "brackets that are out of order for just one status are pointed out" with s
     bracket middle 20% above 120000 for joint
     """
 
-  expected = saved_report("joint_brackets_cross.txt")
-  expect_outcome(expected, four_filers, before, after, "--min-sample 1")
+  expect outcome_of(four_filers, before, after, "--min-sample 1")
+    == saved_report("joint_brackets_cross.txt")
 }
 
 test "two lines are refused for a household that isn't in the sample" with scenarios {
@@ -624,11 +609,10 @@ test "two lines are refused for a household that isn't in the sample" with scena
     credit family 900 per household for survivor with 20 children
     """
 
-  expected = refusal(
+  expect outcome_of(four_filers, current, after) == refusal(
     1,
-    "after: line 4: the family credit is given twice, and line 2 could cover the same household",
+    "proposal: line 4: the family credit is given twice, and line 2 could cover the same household",
   )
-  expect_outcome(expected, four_filers, current, after)
 }
 
 test "two brackets at one threshold are refused if they share a status" with scenarios {
@@ -638,11 +622,10 @@ test "two brackets at one threshold are refused if they share a status" with sce
     bracket top 30% above 50000 for separate,joint
     """
 
-  expected = refusal(
+  expect outcome_of(four_filers, before, current) == refusal(
     1,
-    "before: line 3: another bracket begins at the same income, and line 2 could cover the same household",
+    "current: line 3: another bracket begins at the same income, and line 2 could cover the same household",
   )
-  expect_outcome(expected, four_filers, before, current)
 }
 
 test "a status in current law alone needs the filing column" with scenarios {
@@ -656,8 +639,8 @@ test "a status in current law alone needs the filing column" with scenarios {
     allowance couple 2000 per household for joint
     """
 
-  expected = refusal(1, "rows: line 1: the header has no column named filing")
-  expect_outcome(expected, rows, before, current)
+  expect outcome_of(rows, before, current)
+    == refusal(1, "sample: line 1: the header has no column named filing")
 }
 
 test "a misspelled status stops the run" with scenarios {
@@ -673,17 +656,16 @@ test "a misspelled status stops the run" with scenarios {
     allowance couple 2000 per household for joint
     """
 
-  expected = refusal(
+  expect outcome_of(rows, current, after) == refusal(
     1,
-    "rows: line 3: filing is \"jiont\", but has to be single, joint, separate, head or survivor",
+    "sample: line 3: filing is \"jiont\", but has to be single, joint, separate, head or survivor",
   )
-  expect_outcome(expected, rows, current, after)
 }
 
 test "a line for all five statuses needs the filing column, though nothing changes" with scenarios {
-  expected = refusal(1, "rows: line 1: the header has no column named filing")
   after = "bracket basic 10% above 0 for single,joint,separate,head,survivor"
-  expect_outcome(expected, sample, current, after)
+  expect outcome_of(sample, current, after)
+    == refusal(1, "sample: line 1: the header has no column named filing")
 }
 
 test "the totals are in millions only with --millions" with scenarios {
@@ -720,54 +702,51 @@ test "the totals are in millions only with --millions" with scenarios {
     ("ten_in_millions.txt", "--millions --min-sample 2"),
     ("ten_in_dollars.txt", "--min-sample 2"),
   )
-  expect_outcome(saved_report(name), rows, before, after, options)
+  expect outcome_of(rows, before, after, options) == saved_report(name)
 }
 
 test "--millions may come first, and takes halves away from zero" with scenarios {
-  with_tool(() => {
-    write_file("rows", "weight,income,adults,children\n1000,20000,1,1\n")
-    write_file("before", "# no tax\n")
-    write_file("after", "credit child 250 per child refundable\n")
-    expect run_command("--millions rows before after") == saved_report("millions_halves.txt")
+  credit = "credit child 250 per child refundable\n"
+  with_files(header + "1000,20000,1,1\n", "# no tax\n", credit, () => {
+    expect run_command("--millions sample current proposal") == saved_report("millions_halves.txt")
   })
 }
 
 test "a saving that rounds to nothing has no minus sign, but still raises money" with scenarios {
   (rows, flat) = ([(1, "1,499999.90,1,0")], "bracket flat 10% above 0\n")
-  expect_report("millions_nothing.txt", rows, "# no tax\n", flat, "--millions")
+  expect outcome_of(repeated(rows), "# no tax\n", flat, "--millions")
+    == saved_report("millions_nothing.txt")
 }
 
 test "rounding carries into the next thousand millions" with scenarios {
   (rows, flat) = ([(1, "100000,99995,2,0")], "bracket flat 10% above 0\n")
-  expect_report("millions_carry.txt", rows, flat, flat, "--min-sample 1 --millions")
+  expect outcome_of(repeated(rows), flat, flat, "--min-sample 1 --millions")
+    == saved_report("millions_carry.txt")
 }
 
 test "a huge figure stays in millions" with scenarios {
   (rows, everything) = ([(1, "1000000000,999999999999.99,1,0")], "bracket all 100% above 0\n")
-  expect_report("millions_largest.txt", rows, "# no tax\n", everything, "--millions")
+  expect outcome_of(repeated(rows), "# no tax\n", everything, "--millions")
+    == saved_report("millions_largest.txt")
 }
 
 test "a row makes up the difference when rounded contributions don't add up" with scenarios {
-  with_tool(() => {
-    (credit, contribution, rounding, cost) =
-      each((250, "$0.3m", "-$0.1m", "$0.5m"), (40, "$0.0m", "$0.1m", "$0.1m"))
-    terms = "{credit} per household refundable"
-    write_file("one", "weight,income,adults,children\n1000,20000,1,1\n")
-    write_file("after", current + "credit food {terms}\ncredit fuel {terms}\n")
+  (credit, contribution, rounding, cost) =
+    each((250, "$0.3m", "-$0.1m", "$0.5m"), (40, "$0.0m", "$0.1m", "$0.1m"))
+  terms = "{credit} per household refundable"
+  rows = header + "1000,20000,1,1\n"
+  after = current + "credit food {terms}\ncredit fuel {terms}\n"
 
-    output = run_command("one current after --millions").stdout
-    expect has_line(output, "1. food credit added *{contribution} *1,000 *0 1")
-    expect has_line(output, "2. fuel credit added *{contribution} *1,000 *0 1")
-    expect has_line(output, "Rounding {rounding}")
-    expect has_line(output, "All *{cost} *1,000 *0 1")
-    expect not run_command("one current after").stdout.contains("Rounding")
-  })
+  output = outcome_of(rows, current, after, "--millions").stdout
+  expect has_line(output, "1. food credit added *{contribution} *1,000 *0 1")
+  expect has_line(output, "2. fuel credit added *{contribution} *1,000 *0 1")
+  expect has_line(output, "Rounding {rounding}")
+  expect has_line(output, "All *{cost} *1,000 *0 1")
+  expect not outcome_of(rows, current, after).stdout.contains("Rounding")
 }
 
 test "--millions takes no value" with scenarios {
-  with_tool(() => {
-    option = each("--millions 2", "--millions=2", "--millions=true")
-    outcome = run_command("sample current proposal {option}")
-    expect outcome.exit_code == 2 and outcome.stdout == ""
-  })
+  option = each("--millions 2", "--millions=2", "--millions=true")
+  outcome = outcome_of(sample, current, proposal, option)
+  expect outcome.exit_code == 2 and outcome.stdout == ""
 }
