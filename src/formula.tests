@@ -2,9 +2,7 @@ import random
 import ./generate
 import ./household { Household, Status }
 import ./plan { Plan }
-import ./rules_file
-
-fn law(text: Str) -> Law { Law.of(rules_file.parse(text)) }
+import ./rules_file { law }
 
 fn joint(children: u8) -> Profile { Profile { filing: :joint, children } }
 

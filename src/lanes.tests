@@ -3,11 +3,9 @@ import ./formula { Class, Schedule, max_cents }
 import ./generate
 import ./household { Household, Profile }
 import ./plan { Plan }
-import ./rules_file
+import ./rules_file { law }
 import ./tally { plain_tally }
 import ./tax { Law }
-
-fn law(text: Str) -> Law { Law.of(rules_file.parse(text)) }
 
 const any_couple = Class {
   adults: 2,

@@ -1,3 +1,8 @@
+import ./tax { Law }
+
+// For any test that needs a law.
+pub fn law(text: Str) -> Law { Law.of(parse(text)) }
+
 const every_form = """
   # A comment
   bracket   top    39.6% above 500000.50  # and another

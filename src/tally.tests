@@ -1,6 +1,4 @@
-import ./rules_file
-
-fn law(text: Str) -> Law { Law.of(rules_file.parse(text)) }
+import ./rules_file { law }
 
 fn laws() -> List<Law> {
   [

@@ -1,60 +1,54 @@
 // Files that change while the command reads them.
 import sim
 import tasks
-import server/scenarios { run_command, start_command, write_file }
-import ./helpers { current, proposal, sample, with_tool }
+import server/scenarios { CommandResult, run_command, start_command, write_file }
+import ./helpers { current, header, proposal, sample, with_tool }
+
+// Runs the command, and rewrites the sample at one of its file operations. Each is tried in turn.
+fn run_and_rewrite(rewritten: Str) -> CommandResult {
+  operation = each(1..=30)
+  _ = tasks.sleep(2s)  // A change that keeps the size only shows in the file's time.
+  (outcome, rewrite) = sim.pause_at_file_operation(
+    operation,
+    1m,
+    () => run_command("sample current proposal"),
+    _ => write_file("sample", rewritten),
+  )
+
+  if operation == 30 { expect rewrite is none }  // So no operation was left out.
+  outcome
+}
 
 test "a file that's rewritten while it's read isn't scored as a mixture" with scenarios {
+  // These are the same households, but they'd be others under the old file's header.
+  rewritten = """
+    income,weight,adults,children
+    10000,60,1,1
+    50000,30,2,0
+    200000,10,2,0
+    5,0,1,0
+    """
+
   with_tool(() => {
     expected = run_command("sample current proposal")
-
-    // These are the same households, but they'd be others under the old file's header.
-    rewritten = """
-      income,weight,adults,children
-      10000,60,1,1
-      50000,30,2,0
-      200000,10,2,0
-      5,0,1,0
-      """
-
-    (operation, ending) = (each(1..=30), each("", "\n"))
-    _ = tasks.sleep(2s)  // A change that keeps the size only shows in the file's time.
-    (outcome, rewrite) = sim.pause_at_file_operation(
-      operation,
-      1m,
-      () => run_command("sample current proposal"),
-      _ => write_file("sample", rewritten + ending),
-    )
-
-    expect outcome == expected
-    if operation == 30 { expect rewrite is none }  // So no operation was left out.
+    expect run_and_rewrite(rewritten + each("", "\n")) == expected
   })
 }
 
 test "households that change at any point of a run are scored as they end up" with scenarios {
+  // The file may be caught half written, and so invalid.
+  first = each(sample, sample + "\n\"1\",5,1,0", sample + "\n1,5", "")
+  second = each(
+    sample.replace("60,", "70,"),
+    sample + "\n7,30000,1,0",
+    sample + "\n\"7\",30000,1,0",
+    header + "1,5,1,0",
+    sample + "\n7,30000",
+  )
+
   with_tool(() => {
-    // The file may be caught half written, and so invalid.
-    first = each(sample, sample + "\n\"1\",5,1,0", sample + "\n1,5", "")
-    second = each(
-      sample.replace("60,", "70,"),
-      sample + "\n7,30000,1,0",
-      sample + "\n\"7\",30000,1,0",
-      "weight,income,adults,children\n1,5,1,0",
-      sample + "\n7,30000",
-    )
-
     write_file("sample", first)
-    operation = each(1..=30)
-    _ = tasks.sleep(2s)  // A change that keeps the size only shows in the file's time.
-    (outcome, rewrite) = sim.pause_at_file_operation(
-      operation,
-      1m,
-      () => run_command("sample current proposal"),
-      _ => write_file("sample", second),
-    )
-
-    expect outcome == run_command("sample current proposal")
-    if operation == 30 { expect rewrite is none }  // So no operation was left out.
+    expect run_and_rewrite(second) == run_command("sample current proposal")
   })
 }
 
