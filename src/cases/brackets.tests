@@ -75,3 +75,28 @@ test "brackets that are out of order for just one status are pointed out" with s
   expect outcome_of(four_filers, before, after, "--min-sample 1")
     == saved_report("joint_brackets_cross.txt")
 }
+
+test "a bracket that lands on one with a higher rate isn't out of order" with scenarios {
+  rows = """
+    weight,income,adults,children
+    1,-500,1,0
+    1,-500,1,0
+    2,0,1,0
+    2,60000,1,0
+    4,120000,1,0
+    """
+
+  before = """
+    bracket low 10% above 0
+    bracket mid 20% above 50000
+    bracket top 40% above 100000
+    """
+
+  after = """
+    bracket low 10% above 0
+    bracket mid 20% above 100000
+    bracket top 40% above 110000
+    """
+
+  expect outcome_of(rows, before, after, "--min-sample 2") == saved_report("brackets_meet.txt")
+}

@@ -85,3 +85,16 @@ test "--millions takes no value" with scenarios {
   outcome = outcome_of(sample, current, proposal, option)
   expect outcome.exit_code == 2 and outcome.stdout == ""
 }
+
+test "the Rounding row comes between the provisions and All" with scenarios {
+  rows = header + "1000,20000,1,1\n1000,60000,2,0\n"
+  after = """
+    bracket basic 10% above 0
+    credit food 125 per household
+    credit fuel 125 per household
+    credit rent 125 per household
+    """
+
+  expect outcome_of(rows, current, after, "--min-sample 1 --millions")
+    == saved_report("millions_rounding_row.txt")
+}

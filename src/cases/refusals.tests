@@ -9,10 +9,14 @@ test "a mistake stops the run, and names its file" with scenarios {
     expect run_command("current current proposal")
       == refusal(1, "current: line 1: the header has no column named weight")
     expect run_command("sample x proposal") == refusal(2, "x: no such file or folder")
+    expect run_command("sample current x") == refusal(2, "x: no such file or folder")
     expect run_command("sample").exit_code == 2
   })
+}
 
-  expect outcome_of(header + "0,1,1,1\n", current, proposal)
+test "a sample with no weight is refused" with scenarios {
+  (rows, after) = each(("0,1,1,1\n", proposal), ("0,30000,1,0\n0.0000,50000,2,1\n", current))
+  expect outcome_of(header + rows, current, after)
     == refusal(1, "sample: no household has a weight above zero")
 }
 
@@ -197,4 +201,24 @@ test "a misspelled status stops the run" with scenarios {
     1,
     "sample: line 3: filing is \"jiont\", but has to be single, joint, separate, head or survivor",
   )
+}
+
+test "the first of two mistakes is the one that's named" with scenarios {
+  rows = """
+    weight,income,adults,children,note
+    1,30000,1,0,
+    1,52k,2,1,
+    1,40000,1,0,"moved
+
+    """
+
+  problem = "income is \"52k\", but has to be dollars such as 52000 or -130.50, up to a trillion"
+  expect outcome_of(rows, current, current) == refusal(1, "sample: line 3: {problem}")
+}
+
+test "a credit's parts have to come in their order" with scenarios {
+  after = current + "credit earned 600 per household less 10% above 9000 rising 8% above 0\n"
+  outcome = outcome_of(header + "1,30000,1,0\n", current, after)
+  expect outcome.exit_code == 1 and outcome.stdout == ""
+  expect outcome.stderr.starts_with("scorekeeper: proposal: line 2: expected: credit NAME ")
 }

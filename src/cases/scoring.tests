@@ -111,3 +111,43 @@ test "splitting and reordering a provision's lines is no change" with scenarios 
 
   expect outcome_of(four_filers, before, after, "--min-sample 1") == saved_report("split_lines.txt")
 }
+
+test "a sample from a spreadsheet is scored" with scenarios {
+  rows = """
+    \u{feff}ID, Children ,ADULTS,Income,weight\r
+    1,0,1, 30000.50 ,"2.5"\r
+    \r
+    2,1,2,45000,0\r
+    3,2,2,"80000",4\r
+    4,0,1,9000,0.0
+    """
+
+  before = "bracket basic 10% above 0  # flat\r\n"
+  after = "bracket basic 12.5% above 0\r\nallowance personal 5000 per adult\r\n"
+  expect outcome_of(rows, before, after, "--min-sample 1") == saved_report("spreadsheet_export.txt")
+}
+
+test "households on both sides of the lanes' limits are scored alike" with scenarios {
+  rows = """
+    weight,income,adults,children
+    1,21474836.47,2,0
+    1,21474836.48,2,0
+    429496.7295,50000,1,0
+    429496.7296,50000,1,0
+    100000,320000,2,15
+    100000,320000,2,16
+    """
+
+  before = """
+    bracket basic 10% above 0
+    allowance personal 9000 per adult less 2% above 300000
+    """
+
+  after = """
+    bracket basic 10% above 0
+    allowance personal 10000 per adult less 5% above 300000
+    credit child 1950 per child
+    """
+
+  expect outcome_of(rows, before, after, "--min-sample 2") == saved_report("lane_limits.txt")
+}
