@@ -230,7 +230,7 @@ fn Cells.census_of_tallies(self) -> Census {
     }
 
     proof one_more_tenth(@counted, tenth, group.tally, @laws.plain)
-    census.settle(tenth, group.tally.weight)
+    census.settle(tenth, group.tally.weights.sum)
   }
 
   census

@@ -1,8 +1,8 @@
 // Decides which results rest on very few sample households.
 //
 // A figure's `parts` are the same figure for just one provision, one tenth, or both.
-import ./spread { Spread }
-import ./tally { Shift, Side, Taxes }
+import ./spread { Amounts, Spread }
+import ./tally { Shift, Side }
 
 pub table Flag   | mark: Str {
   few_households | "*"
@@ -26,7 +26,12 @@ fn of_group(group_sample: Int, min_sample: MinSample) -> Flag? {
   if group_sample < min_sample { :few_households } else { none }
 }
 
-pub fn of_revenue(revenue: i128, taxes: Taxes, group_sample: Int, min_sample: MinSample) -> Flag? {
+pub fn of_revenue(
+  revenue: i128,
+  taxes: Amounts,
+  group_sample: Int,
+  min_sample: MinSample,
+) -> Flag? {
   claim (result == :one_household)
     == (group_sample >= min_sample and 2 * taxes.largest > revenue.abs())
   claim (result is none)
@@ -59,26 +64,26 @@ pub fn of_count(side: Side, group_sample: Int, min_sample: MinSample) -> Flag? {
   claim (result is not none)
     == (0 < side.sample < min_sample
       or group_sample < min_sample
-      or side.weights().is_weak(min_sample))
+      or side.weights.is_weak(min_sample))
 
-  of_side(side, group_sample, min_sample) else of_spread(side.weights(), min_sample)
+  of_side(side, group_sample, min_sample) else of_spread(side.weights, min_sample)
 }
 
 // For a group's gains or losses.
 pub fn of_amount(side: Side, parts: [Side], group_sample: Int, min_sample: MinSample) -> Flag? {
   claim (result is none)
     == (of_side(side, group_sample, min_sample) is none
-      and not side.changes().is_weak(min_sample)
-      and 2 * side.largest <= side.cents
-      and every part in parts { 2 * from_few(part, side, min_sample) <= side.cents })
+      and not side.changes.spread.is_weak(min_sample)
+      and 2 * side.changes.largest <= side.cents()
+      and every part in parts { 2 * from_few(part, side, min_sample) <= side.cents() })
 
   if of_side(side, group_sample, min_sample) is some(flag) { return flag }
-  if 2 * side.largest > side.cents { return :one_household }
+  if 2 * side.changes.largest > side.cents() { return :one_household }
   for part in parts {
-    if 2 * from_few(part, side, min_sample) > side.cents { return :few_households }
+    if 2 * from_few(part, side, min_sample) > side.cents() { return :few_households }
   }
 
-  of_spread(side.changes(), min_sample)
+  of_spread(side.changes.spread, min_sample)
 }
 
 // For a group's gains less its losses.
@@ -92,12 +97,12 @@ pub fn of_cost(shift: Shift, parts: [Shift], group_sample: Int, min_sample: MinS
   if 0 < shift.affected() < min_sample or group_sample < min_sample { return :few_households }
 
   // Many small winners mustn't hide that a few large losers decide the cost, or the reverse.
-  half = (shift.winners.cents - shift.losers.cents).abs() / 2
+  half = (shift.winners.cents() - shift.losers.cents()).abs() / 2
   for side in [shift.winners, shift.losers] {
-    if is_thin(side, min_sample) and side.cents > half { return :few_households }
+    if is_thin(side, min_sample) and side.cents() > half { return :few_households }
   }
 
-  if max(shift.winners.largest, shift.losers.largest) > half { return :one_household }
+  if shift.changes().largest > half { return :one_household }
   for part in parts {
     if from_few(part.winners, shift.winners, min_sample) > half
         or from_few(part.losers, shift.losers, min_sample) > half {
@@ -105,7 +110,7 @@ pub fn of_cost(shift: Shift, parts: [Shift], group_sample: Int, min_sample: MinS
     }
   }
 
-  of_spread(shift.changes(), min_sample)
+  of_spread(shift.changes().spread, min_sample)
 }
 
 // For the whole cost of a provision or a proposal. One that reaches nobody in the sample may still
@@ -121,8 +126,8 @@ pub fn of_change(shift: Shift, parts: [Shift], min_sample: MinSample) -> Flag? {
 // and its effective sample is large enough.
 spec fn is_spread_out(shift: Shift, parts: [Shift], min_sample: MinSample) -> Bool {
   cost = shift.net().abs()
-  not shift.changes().is_weak(min_sample)
-    and 2 * max(shift.winners.largest, shift.losers.largest) <= cost
+  not shift.changes().spread.is_weak(min_sample)
+    and 2 * shift.changes().largest <= cost
     and every part in parts {
       2 * from_few(part.winners, shift.winners, min_sample) <= cost
         and 2 * from_few(part.losers, shift.losers, min_sample) <= cost
@@ -134,5 +139,5 @@ fn is_thin(side: Side, min_sample: MinSample) -> Bool { 0 < side.sample < min_sa
 // What a part adds to the whole, if it has too few households. Another provision may take that
 // back, so they count for no more than the whole's largest each.
 fn from_few(part: Side, whole: Side, min_sample: MinSample) -> i128 {
-  if is_thin(part, min_sample) { min(part.cents, whole.largest * part.sample) } else { 0 }
+  if is_thin(part, min_sample) { min(part.cents(), whole.changes.largest * part.sample) } else { 0 }
 }

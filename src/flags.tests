@@ -1,5 +1,9 @@
 fn side(sample: Int, cents: i128, largest: i128) -> Side {
-  Side { sample, weight: 1, cents, largest }
+  Side {
+    sample,
+    weights: Spread { sum: 1 },
+    changes: Amounts { spread: Spread { sum: cents }, largest },
+  }
 }
 
 test of_group {

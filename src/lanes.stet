@@ -4,7 +4,7 @@
 // still holds a whole number exactly, and a block that's too large for that is turned away.
 part proofs/columns, proofs/lanes, proofs/shifts, proofs/spreads
 
-import ./expected { Move, Spreads, Winners }
+import ./expected { ExactAmounts, ExactSpread, Move, Winners }
 import ./floats {
   holds, is_fused, is_whole, max_whole, per_one, rounder, rounding_base, split, value,
 }
@@ -14,7 +14,7 @@ import ./formula {
 }
 import ./household { Household }
 import ./spread { Spread, Squares, square }
-import ./tally { Shift, Side, Tally, Taxes }
+import ./tally { Shift, Side, Tally }
 import ./tax { Law }
 import ./units { nearest, one }
 
@@ -52,7 +52,7 @@ pub type Workspace {
 
 pub fn Workspace.new() -> Workspace { Workspace {} }
 
-data Block { sample: Size, weight: Int, weight_squares: Squares, heaviest: Int, lowest_income: i32 }
+data Block { sample: Size, weights: Spread, heaviest: Int, lowest_income: i32 }
 
 // The class of households and the laws that a formula was made for.
 pub spec data Job { class: Class, laws: List<Law> }
@@ -109,7 +109,7 @@ pub fn Workspace.tally(
   for at in 0..formula.taxes.size by 2 { formula.taxes.prefetch(at) }
 
   block = @unpack(entries, sample, formula.lowest_income)
-  if (block.weight / one + 1) * formula.largest_tax > max_weighted_cents { return none }
+  if (Int(block.weights.sum) / one + 1) * formula.largest_tax > max_weighted_cents { return none }
 
   @columns.grow_to(first_ramp_column + formula.ramps.size, zeros)
   fill_ramps(formula.ramps, @rows, edit @columns)
@@ -128,7 +128,7 @@ pub fn Workspace.tally(
 
 inline fn Workspace.add_totals(self, block: Block, taxes: [Amount], edit tally: Tally) {
   require taxes.size == tally.revenues.size
-  claim tally.has_added(old tally, block.sample, block.weight)
+  claim tally.has_added(old tally, block.sample, block.weights.sum)
   claim if @is_ready(block, taxes) { @has_added(tally, old tally, taxes) }
 
   first = taxes[0]
@@ -156,17 +156,16 @@ inline fn Workspace.add_totals(self, block: Block, taxes: [Amount], edit tally: 
   }
 
   tally.sample += block.sample
-  tally.weight += block.weight
-  tally.add_spreads(block.weight_squares, @tax_sizes(first), @tax_sizes(latest))
+  tally.add_amounts(block.weights, @tax_sizes(first), @tax_sizes(latest))
 }
 
 simd fn Workspace.unpack(edit self, entries: [Entry], sample: Size, start: i32) -> Block {
   require entries.size <= block_size, start >= 0
   proved require entries.size % lanes == 0
   claim @has_entries(entries, start) and result.sample == sample
-  claim result.weight == entries.sum(entry => entry.weight)
+  claim result.weights.sum == entries.sum(entry => entry.weight)
   claim every entry in entries { entry.weight <= result.heaviest }
-  claim if is_fused() { result.weight_squares.value() == @weight_squares(@size()) }
+  claim if is_fused() { result.weights.squares.value() == @weight_squares(@size()) }
 
   @rows = entries.size / lanes
   edit incomes = @columns[income_column]
@@ -202,8 +201,7 @@ simd fn Workspace.unpack(edit self, entries: [Entry], sample: Size, start: i32) 
   proof @has_weights(entries, start, @size())
   Block {
     sample,
-    weight: total.sum(),
-    weight_squares: spread_of(@weights, @rows).squares,
+    weights: Spread { sum: total.sum(), squares: spread_of(@weights, @rows).squares },
     heaviest: most,
     lowest_income,
   }
@@ -305,29 +303,27 @@ inline fn Workspace.compare(
 
   cut = from.start - to.start
   (least, most) = if from.column == to.column { (0, 0) } else { @gap(from, to) }
-  if cut + least > 0 and block.is_within(cut + most, shift.winners.largest) {
+  if cut + least > 0 and block.is_within(cut + most, shift.winners.changes.largest) {
     proof if is_ready {
-      @takes_shortcut(block, from, to, cut + most, shift.winners.largest)
+      @takes_shortcut(block, from, to, cut + most, shift.winners.changes.largest)
     }
 
-    block.join(edit shift.winners, cost, @gain_squares(from, to))
-  } else if cut + most < 0 and block.is_within(-(cut + least), shift.losers.largest) {
+    block.join(edit shift.winners, Spread { sum: cost, squares: @gain_squares(from, to) })
+  } else if cut + most < 0 and block.is_within(-(cut + least), shift.losers.changes.largest) {
     proof if is_ready {
-      @takes_shortcut(block, to, from, -(cut + least), shift.losers.largest)
+      @takes_shortcut(block, to, from, -(cut + least), shift.losers.changes.largest)
     }
 
-    block.join(edit shift.losers, -cost, @gain_squares(to, from))
+    block.join(edit shift.losers, Spread { sum: -cost, squares: @gain_squares(to, from) })
   } else {
     shift = shift.plus(@full_shift(from, to, cost))
   }
 }
 
-inline fn Block.join(self, edit side: Side, cents: Int, cent_squares: Squares) {
+inline fn Block.join(self, edit side: Side, changes: Spread) {
   side.sample += @sample
-  side.weight += @weight
-  side.cents += cents
-  side.weight_squares = side.weight_squares.plus(@weight_squares)
-  side.cent_squares = side.cent_squares.plus(cent_squares)
+  side.weights = side.weights.plus(@weights)
+  side.changes.spread = side.changes.spread.plus(changes)
 }
 
 // Whether no household's weighted change can exceed `largest`, if none's own exceeds `change`. The
@@ -421,14 +417,18 @@ inline fn Workspace.side(
   cents: Int,
   largest: Int,
 ) -> Side {
-  side = Side { sample: marked_weight / mark, weight: marked_weight % mark, cents, largest }
-  if side.sample == 0 { return side }
-
-  Side {
-    ..side,
-    weight_squares: @winner_weight_squares(from, to),
-    cent_squares: @gain_squares(from, to),
+  var side = Side {
+    sample: marked_weight / mark,
+    weights: Spread { sum: marked_weight % mark },
+    changes: spread.Amounts { spread: Spread { sum: cents }, largest },
   }
+
+  if side.sample != 0 {
+    side.weights.squares = @winner_weight_squares(from, to)
+    side.changes.spread.squares = @gain_squares(from, to)
+  }
+
+  side
 }
 
 inline fn Workspace.owed(self, tax: Amount, row: Size, k: Size) -> F64 {
@@ -437,22 +437,18 @@ inline fn Workspace.owed(self, tax: Amount, row: Size, k: Size) -> F64 {
   F64(tax.start) + @columns[tax.column][row][k]
 }
 
-simd fn Workspace.tax_sizes(self, tax: Amount) -> Taxes {
-  claim if @can_weigh(tax) {
-    result.spread.sum == @bulk(tax, @size())
-      and result.spread.squares.value() == @tax_squares(tax, @size())
-      and result.largest == @largest_tax(tax, @size())
-  }
+simd fn Workspace.tax_sizes(self, tax: Amount) -> spread.Amounts {
+  claim if @can_weigh(tax) { ExactAmounts.of(result) == @taxes(tax, @size()) }
 
   var sizes = zeros
   fill(@rows, edit sizes, (row, k) => (@weigh(@owed(tax, row, k), row, k) - rounder).abs())
   proof if @can_weigh(tax) { @has_sizes(tax, sizes, @size()) }
-  Taxes { spread: spread_of(sizes, @rows), largest: largest_of(sizes, @rows) }
+  spread.Amounts { spread: spread_of(sizes, @rows), largest: largest_of(sizes, @rows) }
 }
 
 simd fn Workspace.winner_weight_squares(self, from: Amount, to: Amount) -> Squares {
   claim if @can_weigh(from) and @can_weigh(to) {
-    result.value() == @winners(from, to, @size()).weight_squares
+    result.value() == @winners(from, to, @size()).weights.squares
   }
 
   var weights = zeros
@@ -466,7 +462,7 @@ simd fn Workspace.winner_weight_squares(self, from: Amount, to: Amount) -> Squar
 
 simd fn Workspace.gain_squares(self, from: Amount, to: Amount) -> Squares {
   claim if @can_weigh(from) and @can_weigh(to) {
-    result.value() == @winners(from, to, @size()).cent_squares
+    result.value() == @winners(from, to, @size()).changes.spread.squares
   }
 
   var gains = zeros

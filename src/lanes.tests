@@ -15,8 +15,8 @@ const any_couple = Class {
 }
 
 fn nudge_largest(edit shift: Shift, cents: Int) {
-  shift.winners.largest = max(shift.winners.largest + cents, 0)
-  shift.losers.largest = max(shift.losers.largest + cents, 0)
+  shift.winners.changes.largest = max(shift.winners.changes.largest + cents, 0)
+  shift.losers.changes.largest = max(shift.losers.changes.largest + cents, 0)
 }
 
 // Returns whether the lanes took the block.

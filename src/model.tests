@@ -2,8 +2,8 @@
 // program's records, and none of its functions but the arithmetic of Squares.
 import ./coverage { Coverage }
 import ./household { Household, Status }
-import ./spread { Spread, Squares }
-import ./tally { Shift, Side, Tally, Taxes }
+import ./spread { Amounts, Spread, Squares }
+import ./tally { Shift, Side, Tally }
 import ./tax { Bracket, Provision, Relief, Terms }
 
 fn nearest(ten_thousandths: i128) -> i128 {
@@ -112,13 +112,20 @@ pub fn tenth_of(household: Household, everyone: [Household]) -> Int {
   Int(10 * (2 * below + level) / (2 * total))
 }
 
+fn add_amount(edit spread: Spread, amount: i128) {
+  spread.sum += amount.abs()
+  spread.squares = spread.squares.plus(Squares.of(amount))
+}
+
+fn add_cents(edit amounts: Amounts, cents: i128) {
+  add_amount(edit amounts.spread, cents)
+  if cents.abs() > amounts.largest { amounts.largest = cents.abs() }
+}
+
 fn count_in(edit side: Side, household: Household, cents: i128) {
   side.sample += 1
-  side.weight += household.weight
-  side.cents += cents
-  if cents > side.largest { side.largest = cents }
-  side.weight_squares = side.weight_squares.plus(Squares.of(household.weight))
-  side.cent_squares = side.cent_squares.plus(Squares.of(cents))
+  add_amount(edit side.weights, household.weight)
+  add_cents(edit side.changes, cents)
 }
 
 fn record(edit shift: Shift, household: Household, before: i128, after: i128) {
@@ -127,22 +134,11 @@ fn record(edit shift: Shift, household: Household, before: i128, after: i128) {
   if after > before { count_in(edit shift.losers, household, change) }
 }
 
-fn add_amount(edit spread: Spread, amount: i128) {
-  spread.sum += amount.abs()
-  spread.squares = spread.squares.plus(Squares.of(amount))
-}
-
-fn add_tax(edit taxes: Taxes, cents: i128) {
-  add_amount(edit taxes.spread, cents)
-  if cents.abs() > taxes.largest { taxes.largest = cents.abs() }
-}
-
 pub fn tally_of(households: [Household], stages: [List<Provision>]) -> Tally {
-  var weight: i128 = 0, revenues = List.filled(stages.size, i128(0))
+  var revenues = List.filled(stages.size, i128(0))
   var steps = List.filled(stages.size - 1, Shift {}), overall = Shift {}
-  var weights = Spread {}, current_taxes = Taxes {}, proposed_taxes = Taxes {}
+  var weights = Spread {}, current_taxes = Amounts {}, proposed_taxes = Amounts {}
   for household in households {
-    weight += household.weight
     taxes = stages.map(rules => tax_under(rules, household))
     for at, owed in taxes {
       revenues[at] += nearest(owed * household.weight)
@@ -151,17 +147,16 @@ pub fn tally_of(households: [Household], stages: [List<Provision>]) -> Tally {
 
     record(edit overall, household, taxes[0], taxes[taxes.size - 1])
     add_amount(edit weights, household.weight)
-    add_tax(edit current_taxes, nearest(taxes[0] * household.weight))
-    add_tax(edit proposed_taxes, nearest(taxes[taxes.size - 1] * household.weight))
+    add_cents(edit current_taxes, nearest(taxes[0] * household.weight))
+    add_cents(edit proposed_taxes, nearest(taxes[taxes.size - 1] * household.weight))
   }
 
   Tally {
     sample: households.size,
-    weight,
+    weights,
     revenues,
     steps,
     overall,
-    weight_squares: weights.squares,
     current_taxes,
     proposed_taxes,
   }

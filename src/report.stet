@@ -51,7 +51,8 @@ fn Report.total_cost_flag(self) -> Flag? {
     result == :few_households
   }
 
-  claim if not @plan.changes.is_empty() and @score.total.overall.changes().is_weak(@min_sample) {
+  claim if not @plan.changes.is_empty()
+      and @score.total.overall.changes().spread.is_weak(@min_sample) {
     result is not none
   }
 
@@ -66,7 +67,7 @@ fn Report.summary(self) -> Text {
   text.add("Winners: {@side_sentence(total.overall.winners, winners_in(@parts()), "gain")}\n")
   text.add("Losers: {@side_sentence(total.overall.losers, losers_in(@parts()), "lose")}\n")
   text.add("The sample of {total.sample.with_commas()} stands for ")
-  text.add("{figures.households(total.weight)} households.\n")
+  text.add("{figures.households(total.weights.sum)} households.\n")
   if @score.weightless_rows > 0 {
     text.add("Rows left out for a weight of zero: {@score.weightless_rows.with_commas()}.\n")
   }
@@ -79,15 +80,15 @@ fn Report.side_sentence(self, side: Side, parts: [Side], verb: Str) -> Text {
 }
 
 fn Report.side_count(self, side: Side, group: Tally) -> Text {
-  claim if side.weights().is_weak(@min_sample) { is_starred(result) }
+  claim if side.weights.is_weak(@min_sample) { is_starred(result) }
 
-  marked(figures.households(side.weight), flags.of_count(side, group.sample, @min_sample))
+  marked(figures.households(side.weights.sum), flags.of_count(side, group.sample, @min_sample))
 }
 
 fn Report.side_amount(self, side: Side, parts: [Side], group: Tally) -> Text {
-  claim if side.changes().is_weak(@min_sample) { is_marked(result) }
+  claim if side.changes.spread.is_weak(@min_sample) { is_marked(result) }
 
-  marked(@total_text(side.cents), flags.of_amount(side, parts, group.sample, @min_sample))
+  marked(@total_text(side.cents()), flags.of_amount(side, parts, group.sample, @min_sample))
 }
 
 fn Report.provisions(self) -> Text {
@@ -119,7 +120,7 @@ fn Report.provisions(self) -> Text {
 fn Report.provision_row(self, label: Str, cost: i128, shift: Shift, parts: [Shift]) -> List<Text> {
   // The cost is marked if the change reaches too few sample households, or none.
   claim result.size == 5 and if shift.affected() < @min_sample { is_starred(result[1]) }
-  claim if shift.changes().is_weak(@min_sample) { is_marked(result[1]) }
+  claim if shift.changes().spread.is_weak(@min_sample) { is_marked(result[1]) }
 
   [
     label,
@@ -150,7 +151,7 @@ fn Report.tenth_revenue_row(self, label: Str, group: Group) -> List<Text> {
     every at in 4..7 { is_starred(result[at]) }
   }
 
-  claim if group.tally.overall.changes().is_weak(@min_sample) {
+  claim if group.tally.overall.changes().spread.is_weak(@min_sample) {
     is_marked(result[6]) and is_marked_ratio(result[7])
   }
 
@@ -163,7 +164,7 @@ fn Report.revenue_row(self, label: Str, lowest: Str, group: Tally, cost_flag: Fl
   claim result.size == 8
   claim if group.current_taxes.spread.is_weak(@min_sample) { is_marked(result[4]) }
   claim if group.proposed_taxes.spread.is_weak(@min_sample) { is_marked(result[5]) }
-  claim if group.weights().is_weak(@min_sample) { is_marked_ratio(result[7]) }
+  claim if group.weights.is_weak(@min_sample) { is_marked_ratio(result[7]) }
 
   // A revenue that one sample household would change by more than half is never unmarked.
   claim every sample: Sample {
@@ -179,7 +180,7 @@ fn Report.revenue_row(self, label: Str, lowest: Str, group: Tally, cost_flag: Fl
   [
     label,
     lowest,
-    figures.households(group.weight),
+    figures.households(group.weights.sum),
     group.sample.with_commas(),
     marked(
       @total_text(group.current_revenue()),
@@ -191,8 +192,8 @@ fn Report.revenue_row(self, label: Str, lowest: Str, group: Tally, cost_flag: Fl
     ),
     marked(@total_text(group.cost()), cost_flag),
     marked(
-      figures.average(group.cost(), group.weight),
-      flags.of_ratio(cost_flag, group.weights(), @min_sample),
+      figures.average(group.cost(), group.weights.sum),
+      flags.of_ratio(cost_flag, group.weights, @min_sample),
     ),
   ]
 }
@@ -219,15 +220,15 @@ fn Report.winners_row(self, label: Str, group: Tally, parts: [Shift]) -> List<Te
 
 fn Report.side_cells(self, side: Side, parts: [Side], group: Tally) -> List<Text> {
   claim result.size == 4
-  claim if side.weights().is_weak(@min_sample) or group.weights().is_weak(@min_sample) {
+  claim if side.weights.is_weak(@min_sample) or group.weights.is_weak(@min_sample) {
     is_marked_ratio(result[1])
   }
 
   [
     @side_count(side, group),
     marked(
-      figures.share(side.weight, group.weight),
-      flags.of_ratio(flags.of_count(side, group.sample, @min_sample), group.weights(), @min_sample),
+      figures.share(side.weights.sum, group.weights.sum),
+      flags.of_ratio(flags.of_count(side, group.sample, @min_sample), group.weights, @min_sample),
     ),
     side.sample.with_commas(),
     @side_amount(side, parts, group),

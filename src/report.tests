@@ -65,7 +65,9 @@ fn Marker.count(self, side: Side, group: Tally) -> Text {
 
 fn Marker.hides_few(self, whole: Side, parts: [Side], size: i128) -> Bool {
   parts.any(
-    part => @is_few(part) and 2 * part.cents > size and 2 * whole.largest * part.sample > size
+    part => @is_few(part)
+      and 2 * part.cents() > size
+      and 2 * whole.changes.largest * part.sample > size
   )
 }
 
@@ -76,17 +78,17 @@ fn sides_of(shift: Shift, parts: [Shift]) -> List<(Side, List<Side>)> {
 
 fn Marker.amount(self, side: Side, parts: [Side], group: Tally) -> Text {
   if @count(side, group) == "*" { return "*" }
-  if side.largest > side.cents - side.largest { return "!" }
-  if @hides_few(side, parts, side.cents) { "*" } else { "." }
+  if side.changes.largest > side.cents() - side.changes.largest { return "!" }
+  if @hides_few(side, parts, side.cents()) { "*" } else { "." }
 }
 
 fn Marker.cost(self, shift: Shift, parts: [Shift], if_unreached: Str) -> Text {
   sides = [shift.winners, shift.losers]
   reached = sides.sum(side => side.sample)
-  size = (shift.winners.cents - shift.losers.cents).abs()
+  size = (shift.winners.cents() - shift.losers.cents()).abs()
   if reached == 0 { return if_unreached }
-  if reached < @least or sides.any(side => @is_few(side) and 2 * side.cents > size) { return "*" }
-  if sides.any(side => 2 * side.largest > size) { return "!" }
+  if reached < @least or sides.any(side => @is_few(side) and 2 * side.cents() > size) { return "*" }
+  if sides.any(side => 2 * side.changes.largest > size) { return "!" }
   if sides_of(shift, parts).any(((side, own)) => @hides_few(side, own, size)) { "*" } else { "." }
 }
 
@@ -102,7 +104,7 @@ fn Marker.or_weak(self, mark: Str, amounts: [i128]) -> Text {
 }
 
 fn changes_in(shifts: [Shift]) -> List<i128> {
-  shifts.map(shift => shift.winners.cents - shift.losers.cents)
+  shifts.map(shift => shift.winners.cents() - shift.losers.cents())
 }
 
 // The marks on the winners' count and gains, and then on the losers'. `alone` has each household's
@@ -117,8 +119,8 @@ fn Marker.sides(
   List.filled_by(2, at => {
     ((side, own), (_, members)) = (sides_of(shift, parts)[at], sides_of(shift, alone)[at])
     (
-      @or_weak(@count(side, group), members.map(member => member.weight)),
-      @or_weak(@amount(side, own, group), members.map(member => member.cents)),
+      @or_weak(@count(side, group), members.map(member => member.weights.sum)),
+      @or_weak(@amount(side, own, group), members.map(member => member.cents())),
     )
   })
 }
@@ -165,7 +167,7 @@ test "every figure has the mark that it should" (seed: u64, count: u8) {
 
   for at, group in tallies {
     (parts, own) = if at == 10 { (all_parts, everyone) } else { (group.steps, members[at]) }
-    (alone, weights) = (own.map(member => member.overall), own.map(member => member.weight))
+    (alone, weights) = (own.map(member => member.overall), own.map(member => member.weights.sum))
     before = marker.revenue(group, own.map(member => member.revenues[0]))
     after = marker.revenue(group, own.map(member => member.revenues[stages.size - 1]))
     cost = if at == 10 {

@@ -16,7 +16,8 @@ test "every figure matches the model" (seed: u64, count: u8, has_huge: Bool) {
   stages = model.stages(current, proposal)
   expect score.total == model.tally_of(households, stages)
   expect score.total.contributions().sum() == score.total.cost()
-  expect score.total.overall.winners.cents - score.total.overall.losers.cents == score.total.cost()
+  expect score.total.overall.winners.cents() - score.total.overall.losers.cents()
+    == score.total.cost()
 
   places = households.map(household => (model.tenth_of(household, households), household))
   for tenth, group in score.groups {

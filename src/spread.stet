@@ -1,4 +1,4 @@
-// How evenly a figure is spread over the sample households.
+// What the marks need to know about the sample households' amounts in a figure.
 //
 // The sums are exact, so a mark never depends on the order of the rows or the number of cores.
 import big
@@ -54,6 +54,7 @@ fn Squares.to_big(self) -> big.Integer {
 }
 
 // The sum of each household's amount in a figure, without its sign, and the sum of their squares.
+// That's all that is kept of weights, since no mark depends on the largest one.
 pub data Spread { sum: i128 = 0, squares: Squares = Squares.zero() }
 
 pub fn Spread.of(amount: i128) -> Spread {
@@ -88,4 +89,15 @@ pub fn Spread.effective_sample(self) -> Int? {
   (sum, squares) = (big.Integer.from_i128(@sum), @squares.to_big())
   sample = try sum.mul(sum).div_rounded(squares, :half_up)
   sample.to_int() else panic("it's at most the number of households")
+}
+
+// The households' amounts in a figure of money, such as a revenue or the winners' gains.
+pub data Amounts { spread: Spread = Spread {}, largest: i128 = 0 } where largest >= 0
+
+pub fn Amounts.of(cents: i128) -> Amounts {
+  Amounts { spread: Spread.of(cents), largest: cents.abs() }
+}
+
+pub fn Amounts.plus(self, other: Amounts) -> Amounts {
+  Amounts { spread: @spread.plus(other.spread), largest: max(@largest, other.largest) }
 }

@@ -2,44 +2,32 @@
 //
 // A household's tax times its weight is rounded to a whole cent. Everything after that is addition,
 // so totals agree however the households are grouped.
-import ./expected { Spreads, is_shift_with }
+import ./expected { ExactAmounts, ExactSpread, is_shift_with }
 import ./household { Household }
-import ./spread { Spread, Squares }
+import ./spread { Amounts, Spread }
 import ./tax { Law }
 import ./units
 
 // The households that gain from a change of law, or those that lose.
 pub data Side {
   sample: Int = 0,  // how many sample households there are
-  weight: i128 = 0,
-  cents: i128 = 0,    // their weighted gains or losses, which are never negative
-  largest: i128 = 0,  // the most of `cents` that comes from one sample household
-  weight_squares: Squares = Squares.zero(),
-  cent_squares: Squares = Squares.zero(),
-} where largest >= 0
-
-fn Side.of(household: Household, cents: i128) -> Side {
-  Side {
-    sample: 1,
-    weight: household.weight,
-    cents,
-    largest: cents,
-    weight_squares: Squares.of(household.weight),
-    cent_squares: Squares.of(cents),
-  }
+  weights: Spread = Spread {},
+  changes: Amounts = Amounts {},  // their weighted gains or losses
 }
 
-pub fn Side.weights(self) -> Spread { Spread { sum: @weight, squares: @weight_squares } }
-pub fn Side.changes(self) -> Spread { Spread { sum: @cents, squares: @cent_squares } }
+fn Side.of(household: Household, cents: i128) -> Side {
+  require cents >= 0
+
+  Side { sample: 1, weights: Spread.of(household.weight), changes: Amounts.of(cents) }
+}
+
+pub inline fn Side.cents(self) -> i128 { @changes.spread.sum }
 
 pub fn Side.plus(self, other: Side) -> Side {
   Side {
     sample: @sample + other.sample,
-    weight: @weight + other.weight,
-    cents: @cents + other.cents,
-    largest: max(@largest, other.largest),
-    weight_squares: @weight_squares.plus(other.weight_squares),
-    cent_squares: @cent_squares.plus(other.cent_squares),
+    weights: @weights.plus(other.weights),
+    changes: @changes.plus(other.changes),
   }
 }
 
@@ -49,33 +37,23 @@ pub data Shift { winners: Side = Side {}, losers: Side = Side {} }
 // The number of sample households whose tax changes.
 pub fn Shift.affected(self) -> Int { @winners.sample + @losers.sample }
 
-pub fn Shift.changes(self) -> Spread { @winners.changes().plus(@losers.changes()) }
+pub fn Shift.changes(self) -> Amounts { @winners.changes.plus(@losers.changes) }
 
 // Gains less losses.
-pub spec fn Shift.net(self) -> Int { @winners.cents - @losers.cents }
+pub spec fn Shift.net(self) -> Int { @winners.cents() - @losers.cents() }
 
 pub fn Shift.plus(self, other: Shift) -> Shift {
   Shift { winners: @winners.plus(other.winners), losers: @losers.plus(other.losers) }
 }
 
-// The households' weighted taxes under one law, without their signs.
-pub data Taxes { spread: Spread = Spread {}, largest: i128 = 0 } where largest >= 0
-
-fn Taxes.of(cents: i128) -> Taxes { Taxes { spread: Spread.of(cents), largest: cents.abs() } }
-
-fn Taxes.plus(self, other: Taxes) -> Taxes {
-  Taxes { spread: @spread.plus(other.spread), largest: max(@largest, other.largest) }
-}
-
 pub data Tally {
   sample: Int,
-  weight: i128,
-  revenues: List<i128>,  // under each law in turn
-  steps: List<Shift>,    // from each law to the next
-  overall: Shift,        // from the first law to the last
-  weight_squares: Squares = Squares.zero(),
-  current_taxes: Taxes = Taxes {},   // under the first law
-  proposed_taxes: Taxes = Taxes {},  // and under the last
+  weights: Spread,
+  revenues: List<i128>,                  // under each law in turn
+  steps: List<Shift>,                    // from each law to the next
+  overall: Shift,                        // from the first law to the last
+  current_taxes: Amounts = Amounts {},   // weighted, under the first law
+  proposed_taxes: Amounts = Amounts {},  // and under the last
 } where revenues.size == steps.size + 1
 
 // Every cent of a cost is some household's gain or loss, for each step and overall. With no steps,
@@ -89,14 +67,16 @@ pub spec fn Tally.is_balanced(self) -> Bool {
 // Whether this has that many more households than before, and is still balanced if it was.
 pub spec fn Tally.has_added(self, before: Tally, sample: Int, weight: Int) -> Bool {
   @sample == before.sample + sample
-    and @weight == before.weight + weight
+    and @weights.sum == before.weights.sum + weight
     and @steps.size == before.steps.size
     and if before.is_balanced() { @is_balanced() }
 }
 
 pub spec fn Tally.is_empty(self) -> Bool {
-  (@sample, @weight) == (0, 0)
-    and Spreads.of(self) == Spreads {}
+  @sample == 0
+    and ExactSpread.of(@weights) == ExactSpread {}
+    and ExactAmounts.of(@current_taxes) == ExactAmounts {}
+    and ExactAmounts.of(@proposed_taxes) == ExactAmounts {}
     and (every total in @revenues { total == 0 })
     and every shift in @steps + [@overall] { shift == Shift {} }
 }
@@ -106,7 +86,7 @@ pub fn Tally.empty(step_count: Size) -> Tally {
 
   Tally {
     sample: 0,
-    weight: 0,
+    weights: Spread {},
     revenues: List.filled(step_count + 1, i128(0)),
     steps: List.filled(step_count, Shift {}),
     overall: Shift {},
@@ -115,22 +95,19 @@ pub fn Tally.empty(step_count: Size) -> Tally {
 
 pub fn Tally.plus(self, other: Tally) -> Tally {
   require other.steps.size == @steps.size
-  claim if other.is_balanced() { result.has_added(self, other.sample, other.weight) }
+  claim if other.is_balanced() { result.has_added(self, other.sample, other.weights.sum) }
   claim expected.is_sum(result, self, other)
 
   Tally {
     sample: @sample + other.sample,
-    weight: @weight + other.weight,
+    weights: @weights.plus(other.weights),
     revenues: List.filled_by(@revenues.size, at => @revenues[at] + other.revenues[at]),
     steps: List.filled_by(@steps.size, at => @steps[at].plus(other.steps[at])),
     overall: @overall.plus(other.overall),
-    weight_squares: @weight_squares.plus(other.weight_squares),
     current_taxes: @current_taxes.plus(other.current_taxes),
     proposed_taxes: @proposed_taxes.plus(other.proposed_taxes),
   }
 }
-
-pub fn Tally.weights(self) -> Spread { Spread { sum: @weight, squares: @weight_squares } }
 
 pub fn Tally.current_revenue(self) -> i128 { @revenues[0] }
 pub fn Tally.proposed_revenue(self) -> i128 { @revenues[@steps.size] }
@@ -181,20 +158,14 @@ pub fn Tally.add_household(edit self, household: Household, laws: [Law]) {
 
   @overall.record(household, first, latest)
   @sample += 1
-  @weight += household.weight
-  @add_spreads(Squares.of(household.weight), Taxes.of(first.weighted), Taxes.of(latest.weighted))
+  @add_amounts(Spread.of(household.weight), Amounts.of(first.weighted), Amounts.of(latest.weighted))
 
   // This step only makes the proof quicker.
-  proof expected.spreads_of_one(household, laws[0], laws[laws.size - 1])
+  proof expected.amounts_of_one(household)
 }
 
-pub inline fn Tally.add_spreads(
-  edit self,
-  weight_squares: Squares,
-  current: Taxes,
-  proposed: Taxes,
-) {
-  @weight_squares = @weight_squares.plus(weight_squares)
+pub inline fn Tally.add_amounts(edit self, weights: Spread, current: Amounts, proposed: Amounts) {
+  @weights = @weights.plus(weights)
   @current_taxes = @current_taxes.plus(current)
   @proposed_taxes = @proposed_taxes.plus(proposed)
 }
@@ -255,19 +226,18 @@ pub fn plain_tally(households: [Household], laws: [Law]) -> Tally {
 
   Tally {
     sample: households.size,
-    weight: households.sum(household => i128(household.weight)),
+    weights: Spread.among(households.map(household => i128(household.weight))),
     revenues: laws.map(law => revenue(households, law)),
     steps: List.filled_by(laws.size - 1, at => compare(households, laws[at], laws[at + 1])),
     overall: compare(households, laws[0], laws[laws.size - 1]),
-    weight_squares: Spread.among(households.map(household => i128(household.weight))).squares,
     current_taxes: taxes_of(households, laws[0]),
     proposed_taxes: taxes_of(households, laws[laws.size - 1]),
   }
 }
 
-fn taxes_of(households: [Household], law: Law) -> Taxes {
+fn taxes_of(households: [Household], law: Law) -> Amounts {
   sizes = households.map(household => weighted(law.tax(household), household).abs())
-  Taxes { spread: Spread.among(sizes), largest: sizes.max() else 0 }
+  Amounts { spread: Spread.among(sizes), largest: sizes.max() else 0 }
 }
 
 fn weighted(cents: i128, household: Household) -> i128 { units.rounded(cents * household.weight) }
@@ -283,7 +253,10 @@ fn compare(households: [Household], before: Law, after: Law) -> Shift {
   claim result.net() == expected.revenue(households, before) - expected.revenue(households, after)
 
   var shift = Shift {}
-  for household in households {
+  for at, household in households {
+    invariant shift.net()
+      == expected.revenue(households[..at], before) - expected.revenue(households[..at], after)
+
     (old_tax, new_tax) = (before.tax(household), after.tax(household))
     gain = weighted(old_tax, household) - weighted(new_tax, household)
     if new_tax < old_tax { shift.winners = shift.winners.plus(Side.of(household, gain)) }

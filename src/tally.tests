@@ -1,4 +1,5 @@
 import ./rules_file { law }
+import ./spread { Squares }
 
 fn laws() -> List<Law> {
   [
@@ -12,55 +13,36 @@ const parent = Household { income: 100_000, weight: 20_000, adults: 1, children:
 const single = Household { income: 300_000, weight: 5000, adults: 1, children: 0 }
 const penniless = Household { income: 0, weight: 10_000, adults: 1, children: 0 }
 
-fn with_squares(side: Side, weights: i128, cents: i128) -> Side {
-  Side { ..side, weight_squares: Squares.totaling(weights), cent_squares: Squares.totaling(cents) }
+fn spread_with(sum: i128, squares: i128) -> Spread {
+  Spread { sum, squares: Squares.totaling(squares) }
+}
+
+fn amounts_with(sum: i128, squares: i128, largest: i128) -> Amounts {
+  Amounts { spread: spread_with(sum, squares), largest }
 }
 
 test "a worked example" {
   tally = plain_tally([parent, single, penniless], laws())
-  expect (tally.sample, tally.weight) == (3, 35_000)
+  expect (tally.sample, tally.weights) == (3, spread_with(35_000, 525_000_000))
   expect tally.revenues == [35_000, 70_000, -30_000]
   expect tally.contributions() == [-35_000, 100_000]
   expect tally.cost() == 65_000
-  expect tally.weight_squares == Squares.totaling(525_000_000)
-  expect tally.current_taxes == Taxes {
-    spread: Spread { sum: 35_000, squares: Squares.totaling(625_000_000) },
-    largest: 20_000,
-  }
+  expect tally.current_taxes == amounts_with(35_000, 625_000_000, 20_000)
+  expect tally.proposed_taxes == amounts_with(90_000, 4_500_000_000, 60_000)
 
-  expect tally.proposed_taxes == Taxes {
-    spread: Spread { sum: 90_000, squares: Squares.totaling(4_500_000_000) },
-    largest: 60_000,
-  }
-
+  both = Side { sample: 2, weights: spread_with(25_000, 425_000_000) }
+  only_parent = Side { sample: 1, weights: spread_with(20_000, 400_000_000) }
+  only_single = Side { sample: 1, weights: spread_with(5000, 25_000_000) }
   expect tally.steps == [
+    Shift { losers: Side { ..both, changes: amounts_with(35_000, 625_000_000, 20_000) } },
     Shift {
-      losers: with_squares(
-        Side { sample: 2, weight: 25_000, cents: 35_000, largest: 20_000 },
-        425_000_000,
-        625_000_000,
-      ),
-    },
-    Shift {
-      winners: with_squares(
-        Side { sample: 1, weight: 20_000, cents: 100_000, largest: 100_000 },
-        400_000_000,
-        10_000_000_000,
-      ),
+      winners: Side { ..only_parent, changes: amounts_with(100_000, 10_000_000_000, 100_000) },
     },
   ]
 
   expect tally.overall == Shift {
-    winners: with_squares(
-      Side { sample: 1, weight: 20_000, cents: 80_000, largest: 80_000 },
-      400_000_000,
-      6_400_000_000,
-    ),
-    losers: with_squares(
-      Side { sample: 1, weight: 5000, cents: 15_000, largest: 15_000 },
-      25_000_000,
-      225_000_000,
-    ),
+    winners: Side { ..only_parent, changes: amounts_with(80_000, 6_400_000_000, 80_000) },
+    losers: Side { ..only_single, changes: amounts_with(15_000, 225_000_000, 15_000) },
   }
 }
 

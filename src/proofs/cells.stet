@@ -187,7 +187,7 @@ proof fn one_more_tenth(seats: [Seat], tenth: Int, tally: Tally, laws: [Law]) {
   require is_exact(tally, seated_in(tenth, seats), laws),
     every seat in seats { seat.tenth is not none }
   claim every b in 0..=bucket_count {
-    seated_below(seats, tenth + 1, b) == seated_below(seats, tenth, b) + tally.weight
+    seated_below(seats, tenth + 1, b) == seated_below(seats, tenth, b) + tally.weights.sum
   }
 }
 

@@ -277,8 +277,13 @@ spec fn Workspace.has_added_up_to(
 spec fn Workspace.has_added(self, tally: Tally, earlier: Tally, taxes: [Amount]) -> Bool {
   @has_added_up_to(tally.steps.size, tally, earlier, taxes)
     and @has_shifted(tally.overall, earlier.overall, taxes[0], taxes[taxes.size - 1])
-    and Spreads.of(tally)
-      == Spreads.of(earlier).plus(@spreads(taxes[0], taxes[taxes.size - 1], @size()))
+    and expected.has_amounts_with(
+      tally,
+      earlier,
+      @all_weights(@size()),
+      @taxes(taxes[0], @size()),
+      @taxes(taxes[taxes.size - 1], @size()),
+    )
 }
 
 proof fn Workspace.adds_as_expected(
@@ -309,15 +314,16 @@ proof fn Workspace.adds_as_expected(
   }
 
   last = laws.size - 1
-  @spreads_as_expected((taxes[0], laws[0]), (taxes[last], laws[last]), households, @size())
+  @amounts_as_expected(taxes[0], laws[0], households, @size())
+  @amounts_as_expected(taxes[last], laws[last], households, @size())
 }
 
 proof fn Workspace.does_job(self, job: Job, entries: [Entry], block: Block, found: Formula) {
   require @is_loaded(job, entries, block.sample, found)
-  require block.weight == entries.sum(entry => entry.weight),
+  require block.weights.sum == entries.sum(entry => entry.weight),
     every entry in entries { entry.weight <= block.heaviest }
-  require (block.weight / one + 1) * found.largest_tax <= max_weighted_cents
-  require block.weight_squares.value() == @weight_squares(@size())
+  require (block.weights.sum / one + 1) * found.largest_tax <= max_weighted_cents
+  require block.weights.squares.value() == @weight_squares(@size())
 
   spec households = job.households(entries[..block.sample])
   claim @is_ready(block, found.taxes)

@@ -1,27 +1,56 @@
 // Why totals that are built up a group at a time, in any order, are still the expected ones.
 part of expected
 
+pub spec fn ExactSpread.alone(size: Int) -> ExactSpread {
+  ExactSpread { sum: size, squares: square(size) }
+}
+
+pub spec fn ExactAmounts.alone(size: Int) -> ExactAmounts {
+  ExactAmounts { spread: ExactSpread.alone(size), largest: size }
+}
+
+pub spec fn ExactSpread.plus(self, other: ExactSpread) -> ExactSpread {
+  ExactSpread { sum: @sum + other.sum, squares: @squares + other.squares }
+}
+
+pub spec fn ExactAmounts.plus(self, other: ExactAmounts) -> ExactAmounts {
+  ExactAmounts { spread: @spread.plus(other.spread), largest: max(@largest, other.largest) }
+}
+
 pub spec fn Winners.plus(self, other: Winners) -> Winners {
   Winners {
     sample: @sample + other.sample,
-    weight: @weight + other.weight,
-    cents: @cents + other.cents,
-    largest: max(@largest, other.largest),
-    weight_squares: @weight_squares + other.weight_squares,
-    cent_squares: @cent_squares + other.cent_squares,
+    weights: @weights.plus(other.weights),
+    changes: @changes.plus(other.changes),
   }
 }
 
-pub spec fn Spreads.plus(self, other: Spreads) -> Spreads {
-  Spreads {
-    weight_squares: @weight_squares + other.weight_squares,
-    current: @current + other.current,
-    current_squares: @current_squares + other.current_squares,
-    current_largest: max(@current_largest, other.current_largest),
-    proposed: @proposed + other.proposed,
-    proposed_squares: @proposed_squares + other.proposed_squares,
-    proposed_largest: max(@proposed_largest, other.proposed_largest),
-  }
+// Whether a shift is an earlier one, with these households' winners and losers added.
+pub spec fn is_shift_with(
+  shift: Shift,
+  earlier: Shift,
+  households: [Household],
+  from: Law,
+  to: Law,
+) -> Bool {
+  Winners.of(shift.winners)
+      == Winners.of(earlier.winners).plus(Winners.among(moves(households, from, to)))
+    and Winners.of(shift.losers)
+      == Winners.of(earlier.losers).plus(Winners.among(moves(households, to, from)))
+}
+
+// Whether a tally's weights and taxes are an earlier one's, with these added.
+pub spec fn has_amounts_with(
+  tally: Tally,
+  earlier: Tally,
+  more_weights: ExactSpread,
+  current: ExactAmounts,
+  proposed: ExactAmounts,
+) -> Bool {
+  ExactSpread.of(tally.weights) == ExactSpread.of(earlier.weights).plus(more_weights)
+    and ExactAmounts.of(tally.current_taxes) == ExactAmounts.of(earlier.current_taxes).plus(current)
+    and ExactAmounts.of(tally.proposed_taxes)
+      == ExactAmounts.of(earlier.proposed_taxes).plus(proposed)
 }
 
 // Whether a tally is an earlier one, with these households added.
@@ -33,8 +62,13 @@ pub spec fn is_tally_with(
 ) -> Bool {
   is_added_up_to(tally.steps.size, tally, earlier, households, laws)
     and is_shift_with(tally.overall, earlier.overall, households, laws[0], laws[laws.size - 1])
-    and Spreads.of(tally)
-      == Spreads.of(earlier).plus(Spreads.among(households, laws[0], laws[laws.size - 1]))
+    and has_amounts_with(
+      tally,
+      earlier,
+      weights(households),
+      taxes(households, laws[0]),
+      taxes(households, laws[laws.size - 1]),
+    )
 }
 
 // The same partway through, when they've been added under the laws up to the one at `step`.
@@ -61,13 +95,19 @@ pub spec fn is_added_up_to(
 }
 
 pub spec fn is_sum(sum: Tally, a: Tally, b: Tally) -> Bool {
-  (sum.sample, sum.weight) == (a.sample + b.sample, a.weight + b.weight)
+  sum.sample == a.sample + b.sample
     and a.steps.size == sum.steps.size
     and b.steps.size == sum.steps.size
     and (every at, total in sum.revenues { total == a.revenues[at] + b.revenues[at] })
     and (every at, shift in sum.steps { is_sum_of_shifts(shift, a.steps[at], b.steps[at]) })
     and is_sum_of_shifts(sum.overall, a.overall, b.overall)
-    and Spreads.of(sum) == Spreads.of(a).plus(Spreads.of(b))
+    and has_amounts_with(
+      sum,
+      a,
+      ExactSpread.of(b.weights),
+      ExactAmounts.of(b.current_taxes),
+      ExactAmounts.of(b.proposed_taxes),
+    )
 }
 
 spec fn is_sum_of_shifts(sum: Shift, a: Shift, b: Shift) -> Bool {
@@ -76,18 +116,8 @@ spec fn is_sum_of_shifts(sum: Shift, a: Shift, b: Shift) -> Bool {
 }
 
 pub spec fn Move.alone(self) -> Winners {
-  if @wins() {
-    Winners {
-      sample: 1,
-      weight: @weight,
-      cents: @gain(),
-      largest: @gain(),
-      weight_squares: square(@weight),
-      cent_squares: square(@gain()),
-    }
-  } else {
-    Winners {}
-  }
+  if not @wins() { return Winners {} }
+  Winners { sample: 1, weights: ExactSpread.alone(@weight), changes: ExactAmounts.alone(@gain()) }
 }
 
 pub proof fn winners_among_one(move: Move) { claim Winners.among([move]) == move.alone() }
@@ -100,20 +130,25 @@ pub proof fn one_household(household: Household) {
   }
 }
 
-pub proof fn spreads_of_one(household: Household, current: Law, proposed: Law) {
-  claim Spreads.among([household], current, proposed) == Spreads {
-    weight_squares: square(household.weight),
-    current: tax_size(household, current),
-    current_squares: square(tax_size(household, current)),
-    current_largest: tax_size(household, current),
-    proposed: tax_size(household, proposed),
-    proposed_squares: square(tax_size(household, proposed)),
-    proposed_largest: tax_size(household, proposed),
+pub proof fn amounts_of_one(household: Household) {
+  claim weights([household]) == ExactSpread.alone(household.weight)
+  claim every law: Law {
+    taxes([household], law) == ExactAmounts.alone(tax_size(household, law))
   }
 }
 
-pub proof fn winners_add_up(first: [Move], second: [Move]) {
+proof fn amounts_add_up(first: [Int], second: [Int]) {
+  claim ExactAmounts.among(first + second)
+    == ExactAmounts.among(first).plus(ExactAmounts.among(second))
+}
+
+proof fn winners_add_up(first: [Move], second: [Move]) {
   claim Winners.among(first + second) == Winners.among(first).plus(Winners.among(second))
+
+  prove (first + second).map(move => move.gain())
+    == first.map(move => move.gain()) + second.map(move => move.gain())
+
+  amounts_add_up(first.map(move => move.gain()), second.map(move => move.gain()))
 }
 
 // Totals agree however the households are grouped.
@@ -129,13 +164,15 @@ pub proof fn groups_add_up(first: [Household], second: [Household]) {
     }
   } by {
     prove moves(first + second, from, to) == moves(first, from, to) + moves(second, from, to)
+    winners_add_up(moves(first, from, to), moves(second, from, to))
   }
 
-  claim every from: Law {
-    every to: Law {
-      Spreads.among(first + second, from, to)
-        == Spreads.among(first, from, to).plus(Spreads.among(second, from, to))
-    }
+  claim weights(first + second) == weights(first).plus(weights(second))
+  claim every law: Law {
+    taxes(first + second, law) == taxes(first, law).plus(taxes(second, law))
+  } by {
+    prove tax_sizes(first + second, law) == tax_sizes(first, law) + tax_sizes(second, law)
+    amounts_add_up(tax_sizes(first, law), tax_sizes(second, law))
   }
 }
 
@@ -152,16 +189,22 @@ pub proof fn order_is_ignored(tally: Tally, first: [Household], second: [Househo
     same_winners(moves(first, from, to), moves(second, from, to))
   }
 
-  prove every from: Law {
-    every to: Law {
-      Spreads.among(first, from, to) == Spreads.among(second, from, to)
-    }
+  prove weights(first) == weights(second)
+  prove every law: Law { taxes(first, law) == taxes(second, law) } by {
+    same_amounts(tax_sizes(first, law), tax_sizes(second, law))
   }
 }
 
 proof fn same_winners(first: [Move], second: [Move]) {
   require is_permutation(first, second)
   claim Winners.among(first) == Winners.among(second)
+
+  same_amounts(first.map(move => move.gain()), second.map(move => move.gain()))
+}
+
+proof fn same_amounts(first: [Int], second: [Int]) {
+  require is_permutation(first, second)
+  claim ExactAmounts.among(first) == ExactAmounts.among(second)
 }
 
 pub proof fn stays_exact(

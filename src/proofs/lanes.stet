@@ -115,7 +115,7 @@ spec fn Workspace.bulk(self, tax: Amount, count: Int) -> Int {
 }
 
 spec fn Workspace.winners(self, from: Amount, to: Amount, count: Int) -> Winners {
-  claim result.sample >= 0 and result.weight >= 0 and result.largest >= 0
+  claim result.sample >= 0 and result.weights.sum >= 0 and result.changes.largest >= 0
   claim if result.sample == 0 { result == Winners {} }
 
   if count <= 0 { return Winners {} }

@@ -11,8 +11,7 @@ spec fn Workspace.weight(self, count: Int) -> Int {
 
 spec fn Workspace.has_block(self, block: Block) -> Bool {
   block.sample == @sample(@size())
-    and block.weight == @weight(@size())
-    and block.weight_squares.value() == @weight_squares(@size())
+    and ExactSpread.of(block.weights) == @all_weights(@size())
     and every at in 0..@size() { 0 <= @weight_at(at) <= block.heaviest }
 }
 
@@ -34,7 +33,7 @@ spec fn Workspace.can_compare(self, from: Amount, to: Amount, cost: Int) -> Bool
 // Gains less losses equal the cost, so the lanes needn't add up the losses.
 proof fn Workspace.nets_out(self, from: Amount, to: Amount, count: Int) {
   require every at in 0..count { @weight_at(at) >= 0 }
-  claim @winners(from, to, count).cents - @winners(to, from, count).cents
+  claim @winners(from, to, count).changes.spread.sum - @winners(to, from, count).changes.spread.sum
     == @paid(from, count) - @paid(to, count)
 
   if count > 0 { @nets_out(from, to, count - 1) }
@@ -57,9 +56,8 @@ proof fn Workspace.all_win(self, from: Amount, to: Amount, count: Int, largest: 
 
   spec found = @winners(from, to, count)
   claim found.sample == @sample(count)
-    and found.weight == @weight(count)
-    and found.weight_squares == @weight_squares(count)
-    and found.largest <= largest
+    and found.weights == @all_weights(count)
+    and found.changes.largest <= largest
 
   if count > 0 { @all_win(from, to, count - 1, largest) }
 }
@@ -68,10 +66,9 @@ proof fn Workspace.all_win(self, from: Amount, to: Amount, count: Int, largest: 
 spec fn Workspace.is_one_sided(self, block: Block, from: Amount, to: Amount, largest: Int) -> Bool {
   found = @winners(from, to, @size())
   @winners(to, from, @size()) == Winners {}
-    and (found.sample, found.weight) == (block.sample, block.weight)
-    and found.weight_squares == block.weight_squares.value()
-    and found.cents == @paid(from, @size()) - @paid(to, @size())
-    and found.largest <= largest
+    and (found.sample, found.weights) == (block.sample, ExactSpread.of(block.weights))
+    and found.changes.spread.sum == @paid(from, @size()) - @paid(to, @size())
+    and found.changes.largest <= largest
 }
 
 proof fn Workspace.takes_shortcut(
@@ -172,8 +169,8 @@ proof fn Workspace.weighs(self, tax: Amount, at: Int) {
 spec fn Workspace.has_marks(self, from: Amount, to: Amount, count: Int, marks: Row) -> Bool {
   found = @winners(from, to, count)
   if @can_weigh(from) and @can_weigh(to) {
-    adds_up(marks, 0, found.sample * mark + found.weight, count * 2 * mark)
-      and found.weight <= count * u32.max_value()
+    adds_up(marks, 0, found.sample * mark + found.weights.sum, count * 2 * mark)
+      and found.weights.sum <= count * u32.max_value()
   }
 }
 
@@ -190,7 +187,7 @@ proof fn Workspace.adds_mark(self, from: Amount, to: Amount, at: Int, k: Int, ma
     @loads(from, at)
     @loads(to, at)
     floats.multiplies(lesser(weight, 1.0), F64(mark), weight)
-    adds_term(marks, k, term, found.sample * mark + found.weight, at * 2 * mark, 2 * mark)
+    adds_term(marks, k, term, found.sample * mark + found.weights.sum, at * 2 * mark, 2 * mark)
   }
 }
 
@@ -203,9 +200,14 @@ spec fn Workspace.has_gains(
 ) -> Bool {
   (gains, least, most) = rows
   if @can_weigh(from) and @can_weigh(to) {
-    adds_up(gains, 0, @winners(from, to, count).cents, @bulk(from, count) + @bulk(to, count))
-      and peaks_at(least, -1, @winners(to, from, count).largest)
-      and peaks_at(most, 1, @winners(from, to, count).largest)
+    adds_up(
+      gains,
+      0,
+      @winners(from, to, count).changes.spread.sum,
+      @bulk(from, count) + @bulk(to, count),
+    )
+      and peaks_at(least, -1, @winners(to, from, count).changes.largest)
+      and peaks_at(most, 1, @winners(from, to, count).changes.largest)
   }
 }
 
@@ -244,8 +246,8 @@ proof fn Workspace.adds_gain(
       and @move_at(to, from, at).gain() == max(-value(gain), 0)
     (bulk, more) =
       (@bulk(from, at) + @bulk(to, at), @paid_at(from, at).abs() + @paid_at(to, at).abs())
-    adds_term(gains, k, greater(gain, 0.0), @winners(from, to, at).cents, bulk, more)
-    raises_peak(least, k, gain, -1, @winners(to, from, at).largest)
-    raises_peak(most, k, gain, 1, @winners(from, to, at).largest)
+    adds_term(gains, k, greater(gain, 0.0), @winners(from, to, at).changes.spread.sum, bulk, more)
+    raises_peak(least, k, gain, -1, @winners(to, from, at).changes.largest)
+    raises_peak(most, k, gain, 1, @winners(from, to, at).changes.largest)
   }
 }

@@ -205,7 +205,7 @@ proof fn joins_parts(amounts: Column, size: Int, sums: Row, highs: Row, crosses:
   bounds_parts(amounts, size)
 }
 
-// These four are about the first few households.
+// These five are about the first few households.
 spec fn Workspace.weight_squares(self, count: Int) -> Int {
   if count <= 0 { 0 } else { @weight_squares(count - 1) + square(@weight_at(count - 1)) }
 }
@@ -228,16 +228,15 @@ spec fn Workspace.largest_tax(self, tax: Amount, count: Int) -> Int {
   }
 }
 
-spec fn Workspace.spreads(self, current: Amount, proposed: Amount, count: Int) -> Spreads {
-  Spreads {
-    weight_squares: @weight_squares(count),
-    current: @bulk(current, count),
-    current_squares: @tax_squares(current, count),
-    current_largest: @largest_tax(current, count),
-    proposed: @bulk(proposed, count),
-    proposed_squares: @tax_squares(proposed, count),
-    proposed_largest: @largest_tax(proposed, count),
+spec fn Workspace.taxes(self, tax: Amount, count: Int) -> ExactAmounts {
+  ExactAmounts {
+    spread: ExactSpread { sum: @bulk(tax, count), squares: @tax_squares(tax, count) },
+    largest: @largest_tax(tax, count),
   }
+}
+
+spec fn Workspace.all_weights(self, count: Int) -> ExactSpread {
+  ExactSpread { sum: @weight(count), squares: @weight_squares(count) }
 }
 
 proof fn Workspace.has_weights(self, entries: [Entry], start: Int, count: Int) {
@@ -284,7 +283,7 @@ proof fn Workspace.has_winners_weights(
   }
 
   claim can_square(weights, count) and parts_of(weights, count).sum <= count * u32.max_value()
-  claim parts_of(weights, count).squares == @winners(from, to, count).weight_squares
+  claim parts_of(weights, count).squares == @winners(from, to, count).weights.squares
 
   if count > 0 {
     at = count - 1
@@ -303,7 +302,7 @@ proof fn Workspace.has_winners_gains(self, from: Amount, to: Amount, gains: Colu
 
   claim can_square(gains, count)
   claim parts_of(gains, count).sum <= @bulk(from, count) + @bulk(to, count)
-  claim parts_of(gains, count).squares == @winners(from, to, count).cent_squares
+  claim parts_of(gains, count).squares == @winners(from, to, count).changes.spread.squares
 
   if count > 0 {
     at = count - 1
@@ -319,25 +318,25 @@ proof fn Workspace.has_winners_gains(self, from: Amount, to: Amount, gains: Colu
   }
 }
 
-proof fn Workspace.spreads_as_expected(
+proof fn Workspace.amounts_as_expected(
   self,
-  current: (Amount, Law),
-  proposed: (Amount, Law),
+  tax: Amount,
+  law: Law,
   households: [Household],
   count: Int,
 ) {
-  require @has_taxes(current.0, current.1, households),
-    @has_taxes(proposed.0, proposed.1, households)
-  require 0 <= count <= @size()
-  claim @spreads(current.0, proposed.0, count)
-    == Spreads.among(households[..min(count, households.size)], current.1, proposed.1)
+  require @has_taxes(tax, law, households), 0 <= count <= @size()
+
+  spec counted = households[..min(count, households.size)]
+  claim @all_weights(count) == expected.weights(counted)
+  claim @taxes(tax, count) == expected.taxes(counted, law)
 
   if count > 0 {
-    @spreads_as_expected(current, proposed, households, count - 1)
+    @amounts_as_expected(tax, law, households, count - 1)
     if count <= households.size {
       prove households[..count] == households[..count - 1] + [households[count - 1]]
       expected.groups_add_up(households[..count - 1], [households[count - 1]])
-      unfold Spreads.among([households[count - 1]], current.1, proposed.1)
+      expected.amounts_of_one(households[count - 1])
     }
   }
 }
