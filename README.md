@@ -176,11 +176,11 @@ Introducing brackets one at a time can leave them out of order for a while. The 
 either side of that step are then distorted, though they still add up. The report warns of a step
 that leaves any possible household, in the sample or not, with any of these:
 
-- Two brackets the opposite way round from one file, unless the other file has them that way.
-- Two brackets that neither file gives it together, where the one at the higher threshold has the
-  lower rate.
-- An order that contradicts both files, each on some pair of brackets, as when a, b, c becomes
-  b, a, c on the way to b, c, a.
+1. Two brackets the opposite way round from one file, unless the other file has them that way.
+2. Two brackets that neither file gives it together, where the one at the higher threshold has the
+   lower rate.
+3. An order that contradicts both files, among the brackets that they both give it, as when a, b, c
+   becomes b, a, c on the way to b, c, a.
 
 Brackets are known by their names, so **where the names differ, the warning is only a guide.** It
 then goes by the rates, and may warn of a rate that's meant to fall, or miss a step that's distorted

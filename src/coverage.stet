@@ -29,3 +29,16 @@ pub data Covered<T> { terms: T, coverage: Coverage = Coverage {} }
 pub spec fn covering<T: Plain>(lines: [Covered<T>], profile: Profile) -> [T] {
   lines.filter(line => line.coverage.has(profile)).map(line => line.terms)
 }
+
+// A few profiles that stand for them all: any other is covered by the same lines as one of these.
+pub fn distinct_profiles<T>(lines: [Covered<T>]) -> List<Profile> {
+  var starts = Set<u8>()
+  starts.add(0)
+  for line in lines {
+    starts.add(line.coverage.fewest_children)
+    if u8.of(Int(line.coverage.most_children) + 1) is some(next) { starts.add(next) }
+  }
+
+  counts = starts.keys().sorted()
+  Status.all.flat_map(filing => counts.map(children => Profile { filing, children }))
+}

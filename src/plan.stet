@@ -1,8 +1,9 @@
 // The way from current law to the proposal, one provision at a time.
 part proofs/plan
 
+import ./crossings
 import ./household { Household, Profile, all_profiles }
-import ./tax { Bracket, Law, Provision, Terms, givers, has_unique_names }
+import ./tax { Law, Provision, Terms, givers, has_unique_names }
 
 pub type Action = added | changed | repealed
 pub data Change { name: Text, action: Action }
@@ -56,7 +57,7 @@ pub fn Plan.of(current: [Provision], proposal: [Provision]) -> Plan {
   Plan {
     changes,
     laws,
-    crossings: find_crossings(changes, current, proposal),
+    crossings: crossings.find(current, proposal, changes.map(change => change.name)),
     needs_filing: asks_for_status(current) or asks_for_status(proposal),
   }
 }
@@ -92,7 +93,7 @@ fn asks_for_status(rules: [Provision]) -> Bool {
 
 // What the provision of this name gives a household.
 spec fn terms_in(rules: [Provision], name: Str, profile: Profile) -> Terms? {
-  (try named(rules, name)).terms_for(profile)
+  (try tax.named(rules, name)).terms_for(profile)
 }
 
 spec fn agree_on(name: Str, a: [Provision], b: [Provision], profile: Profile) -> Bool {
@@ -132,15 +133,11 @@ fn has_name(provisions: [Provision], name: Str) -> Bool {
   provisions.any(provision => provision.name == name)
 }
 
-fn named(provisions: [Provision], name: Str) -> read Provision? {
-  provisions.first_where(provision => provision.name == name)
-}
-
 fn is_unchanged(name: Str, current: [Provision], proposal: [Provision]) -> Bool {
   claim if has_name(proposal, name) { result != differs(name, current, proposal) }
 
-  before = named(current, name) else return false
-  after = named(proposal, name) else return false
+  before = tax.named(current, name) else return false
+  after = tax.named(proposal, name) else return false
   before == after
     or all_profiles().all(profile => before.terms_for(profile) == after.terms_for(profile))
 }
@@ -184,92 +181,4 @@ fn partway(current: [Provision], proposal: [Provision], made: [Change]) -> List<
 
   current.filter(provision => not names.has(provision.name))
     + proposal.filter(provision => names.has(provision.name))
-}
-
-// A threshold that moves before its neighbor does can pass it, which gives the highest incomes the
-// wrong bracket's rate for a while. The contributions still add up, but some are large and cancel.
-fn find_crossings(changes: [Change], current: [Provision], proposal: [Provision]) -> List<Int> {
-  // The changes come first, in their order, and then the provisions that stay as they are.
-  var names = Set.of(changes.map(change => change.name))
-  names.extend(current.map(provision => provision.name))
-  provisions = names.keys().map(name => (named(current, name), named(proposal, name)))
-
-  var crossings = Set<Int>(), previous = List<Versions>()
-  for profile in all_profiles() {
-    versions = provisions.map(((before, after)) => Versions {
-      before: bracket_for(before, profile),
-      after: bracket_for(after, profile),
-    })
-
-    // One more child seldom changes a household's brackets.
-    changed = versions[..changes.size]
-    if changed != previous.first_items(changes.size) { crossings.extend(crossings_among(changed)) }
-    if versions != previous { crossings.extend(mixed_orders_among(versions, changes.size)) }
-    previous = versions
-  }
-
-  crossings.keys().sorted()
-}
-
-// `versions` has one household's brackets for each change.
-fn crossings_among(versions: [Versions]) -> List<Int> {
-  // Two brackets from one file are in its order, so a pair can only be crossed between its changes.
-  var crossings = List<Int>(), crossed_until = 0
-  for at, moved in versions {
-    for later in at + 1..versions.size {
-      if moved.crosses(versions[later]) { crossed_until = max(crossed_until, later) }
-    }
-
-    if at < crossed_until { crossings.push(at + 1) }
-  }
-
-  crossings
-}
-
-// The steps whose order contradicts both files, on brackets that they both give the household. If
-// any other pair contradicts a file, or the files agree, `crossings_among` finds that.
-fn mixed_orders_among(versions: [Versions], change_count: Size) -> List<Int> {
-  var kept = List<(Int, Bracket, Bracket)>(), steps = List<Int>()
-  for at, version in versions {
-    if version.before is some(before) and version.after is some(after) {
-      kept.push((at, before, after))
-    }
-  }
-
-  orders = [kept.sorted_by(((_, before, _)) => before), kept.sorted_by(((_, _, after)) => after)]
-  if orders[0] == orders[1] { return steps }
-
-  for step in 1..change_count {
-    is_in_some_order = orders.any(order => {
-      order.map(((at, before, after)) => if at < step { after } else { before }).is_sorted()
-    })
-
-    if not is_in_some_order { steps.push(step) }
-  }
-
-  steps
-}
-
-fn bracket_for(provision: read Provision?, profile: Profile) -> Bracket? {
-  if (try provision).terms_for(profile) is some(:bracket(bracket)) { bracket } else { none }
-}
-
-// A bracket in current law and in the proposal.
-data Versions { before: Bracket?, after: Bracket? }
-
-// Whether changing this one, and not yet the other, puts them in an order that neither file has. If
-// no file has them both, the one with the higher rate is taken to belong above.
-fn Versions.crosses(self, other: Versions) -> Bool {
-  if (@before, @after, other.before, other.after) is (none, some(added), some(leaving), none) {
-    return max(added, leaving).rate < min(added, leaving).rate
-  }
-
-  now = is_below(@after, other.before) else return false
-  given = [is_below(@before, other.before), is_below(@after, other.after)]
-  given.has(not now) and not given.has(now)
-}
-
-// Returns none unless there are two different brackets.
-fn is_below(bracket: Bracket?, other: Bracket?) -> Bool? {
-  if bracket == other { none } else { (try bracket) < (try other) }
 }

@@ -72,6 +72,10 @@ pub spec fn has_unique_names(rules: [Provision]) -> Bool {
   }
 }
 
+pub fn named(provisions: [Provision], name: Str) -> read Provision? {
+  provisions.first_where(provision => provision.name == name)
+}
+
 // A set of rules, arranged in the order that they're applied. Its copies share their lists.
 pub type Law {
   pub readonly allowances: Frozen<List<Covered<Relief>>>,

@@ -92,7 +92,7 @@ proof fn has_namesakes(
   names = in_b.map(provision => provision.name)
   prove every provision in in_a { names.has(provision.name) } by {
     prove terms_in(a, provision.name, profile) == terms
-    prove named(b, provision.name) is some(namesake) and in_b.has(namesake)
+    prove tax.named(b, provision.name) is some(namesake) and in_b.has(namesake)
   }
 
   pigeonhole(in_a, provision => provision.name, names)
