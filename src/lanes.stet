@@ -38,7 +38,7 @@ const max_weighted_cents = 1 << 50
 
 // This is more than a block's whole weight. With it added to each weight, one sum counts the
 // households and weighs them.
-const mark = block_size << 32
+const count_unit = block_size << 32
 
 // Scratch space for a block, which is kept for the next one.
 pub type Workspace {
@@ -371,26 +371,26 @@ simd fn Workspace.full_shift(self, from: Amount, to: Amount, cost: Int) -> Shift
   var gains: Row = [0.0; lanes], least: Row = [0.0; lanes], most: Row = [0.0; lanes]
   var winners: Row = [0.0; lanes], losers: Row = [0.0; lanes]
   for row in 0..@rows {
-    invariant @has_marks(from, to, row * lanes, winners)
-      and @has_marks(to, from, row * lanes, losers)
+    invariant @has_counts(from, to, row * lanes, winners)
+      and @has_counts(to, from, row * lanes, losers)
     invariant @has_gains(from, to, row * lanes, (gains, least, most))
 
     for k in 0..lanes {
       spec at = row * lanes + k
 
-      invariant @has_marks(from, to, at, winners) and @has_marks(to, from, at, losers)
+      invariant @has_counts(from, to, at, winners) and @has_counts(to, from, at, losers)
       invariant @has_gains(from, to, at, (gains, least, most))
 
       proof {
-        @adds_mark(from, to, at, k, winners)
-        @adds_mark(to, from, at, k, losers)
+        @adds_count(from, to, at, k, winners)
+        @adds_count(to, from, at, k, losers)
         @adds_gain(from, to, at, k, gains, least, most)
       }
 
       (old_tax, new_tax) = (old_start + before[row][k], new_start + after[row][k])
-      marked = lesser(@weights[row][k], 1.0).mul_add(F64(mark), @weights[row][k])
-      winners[k] += if new_tax < old_tax { marked } else { 0.0 }
-      losers[k] += if new_tax > old_tax { marked } else { 0.0 }
+      counted = lesser(@weights[row][k], 1.0).mul_add(F64(count_unit), @weights[row][k])
+      winners[k] += if new_tax < old_tax { counted } else { 0.0 }
+      losers[k] += if new_tax > old_tax { counted } else { 0.0 }
 
       gain = @weigh(old_tax, row, k) - @weigh(new_tax, row, k)
       gains[k] += greater(gain, 0.0)
@@ -413,13 +413,13 @@ inline fn Workspace.side(
   self,
   from: Amount,
   to: Amount,
-  marked_weight: Int,
+  counted_weight: Int,
   cents: Int,
   largest: Int,
 ) -> Side {
   var side = Side {
-    sample: marked_weight / mark,
-    weights: Spread { sum: marked_weight % mark },
+    sample: counted_weight / count_unit,
+    weights: Spread { sum: counted_weight % count_unit },
     changes: spread.Amounts { spread: Spread { sum: cents }, largest },
   }
 

@@ -4,7 +4,7 @@
 import cli
 import io
 import system
-import ./flags { MinSample }
+import ./marks { MinSample }
 import ./mistake { Mistake }
 import ./pieces
 import ./plan { Plan }

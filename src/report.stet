@@ -2,7 +2,7 @@
 import unicode
 import ./expected { hangs_on_one, is_exact }
 import ./figures { dollars }
-import ./flags { Flag, MinSample }
+import ./marks { Mark, MinSample }
 import ./floats { is_fused }
 import ./plan { Plan }
 import ./score { Group, Score }
@@ -28,8 +28,8 @@ fn Report.total_text(self, cents: i128) -> Text {
 }
 
 // The mark goes in front, so that a column's digits still line up. A dash stands for no figure.
-fn marked(figure: Str, flag: Flag?) -> Text {
-  if flag is some(found) and figure != "-" { "{found.mark}{figure}" } else { figure }
+fn marked(figure: Str, mark: Mark?) -> Text {
+  if mark is some(found) and figure != "-" { "{found.symbol}{figure}" } else { figure }
 }
 
 spec fn is_starred(cell: [u8]) -> Bool { cell.get(0) == '*' }
@@ -46,7 +46,7 @@ fn Report.parts(self) -> List<Shift> {
 fn winners_in(parts: [Shift]) -> List<Side> { parts.map(part => part.winners) }
 fn losers_in(parts: [Shift]) -> List<Side> { parts.map(part => part.losers) }
 
-fn Report.total_cost_flag(self) -> Flag? {
+fn Report.total_cost_mark(self) -> Mark? {
   claim if not @plan.changes.is_empty() and @score.total.overall.affected() < @min_sample {
     result == :few_households
   }
@@ -57,13 +57,13 @@ fn Report.total_cost_flag(self) -> Flag? {
   }
 
   if @plan.changes.is_empty() { return none }
-  flags.of_change(@score.total.overall, @parts(), @min_sample)
+  marks.of_change(@score.total.overall, @parts(), @min_sample)
 }
 
 fn Report.summary(self) -> Text {
   total = @score.total
   verb = if total.cost() < 0 { "raises" } else { "costs" }
-  var text = "The proposal {verb} {marked(@total_text(total.cost().abs()), @total_cost_flag())}.\n"
+  var text = "The proposal {verb} {marked(@total_text(total.cost().abs()), @total_cost_mark())}.\n"
   text.add("Winners: {@side_sentence(total.overall.winners, winners_in(@parts()), "gain")}\n")
   text.add("Losers: {@side_sentence(total.overall.losers, losers_in(@parts()), "lose")}\n")
   text.add("The sample of {total.sample.with_commas()} stands for ")
@@ -82,13 +82,13 @@ fn Report.side_sentence(self, side: Side, parts: [Side], verb: Str) -> Text {
 fn Report.side_count(self, side: Side, group: Tally) -> Text {
   claim if side.weights.is_weak(@min_sample) { is_starred(result) }
 
-  marked(figures.households(side.weights.sum), flags.of_count(side, group.sample, @min_sample))
+  marked(figures.households(side.weights.sum), marks.of_count(side, group.sample, @min_sample))
 }
 
 fn Report.side_amount(self, side: Side, parts: [Side], group: Tally) -> Text {
   claim if side.changes.spread.is_weak(@min_sample) { is_marked(result) }
 
-  marked(@total_text(side.cents()), flags.of_amount(side, parts, group.sample, @min_sample))
+  marked(@total_text(side.cents()), marks.of_amount(side, parts, group.sample, @min_sample))
 }
 
 fn Report.provisions(self) -> Text {
@@ -124,7 +124,7 @@ fn Report.provision_row(self, label: Str, cost: i128, shift: Shift, parts: [Shif
 
   [
     label,
-    marked(@total_text(cost), flags.of_change(shift, parts, @min_sample)),
+    marked(@total_text(cost), marks.of_change(shift, parts, @min_sample)),
     @side_count(shift.winners, @score.total),
     @side_count(shift.losers, @score.total),
     shift.affected().with_commas(),
@@ -140,7 +140,7 @@ fn Report.revenue_by_tenth(self) -> Text {
   ]
 
   for at, group in @score.groups { rows.push(@tenth_revenue_row("{at + 1}", group)) }
-  rows.push(@revenue_row("All", "", @score.total, @total_cost_flag()))
+  rows.push(@revenue_row("All", "", @score.total, @total_cost_mark()))
   "Revenue, by tenth of income before tax\n" + format_table(rows)
 }
 
@@ -156,11 +156,11 @@ fn Report.tenth_revenue_row(self, label: Str, group: Group) -> List<Text> {
   }
 
   lowest = if group.lowest_income is some(income) { dollars(income) } else { "-" }
-  cost_flag = flags.of_cost(group.tally.overall, group.tally.steps, group.tally.sample, @min_sample)
-  @revenue_row(label, lowest, group.tally, cost_flag)
+  cost_mark = marks.of_cost(group.tally.overall, group.tally.steps, group.tally.sample, @min_sample)
+  @revenue_row(label, lowest, group.tally, cost_mark)
 }
 
-fn Report.revenue_row(self, label: Str, lowest: Str, group: Tally, cost_flag: Flag?) -> List<Text> {
+fn Report.revenue_row(self, label: Str, lowest: Str, group: Tally, cost_mark: Mark?) -> List<Text> {
   claim result.size == 8
   claim if group.current_taxes.spread.is_weak(@min_sample) { is_marked(result[4]) }
   claim if group.proposed_taxes.spread.is_weak(@min_sample) { is_marked(result[5]) }
@@ -184,16 +184,16 @@ fn Report.revenue_row(self, label: Str, lowest: Str, group: Tally, cost_flag: Fl
     group.sample.with_commas(),
     marked(
       @total_text(group.current_revenue()),
-      flags.of_revenue(group.current_revenue(), group.current_taxes, group.sample, @min_sample),
+      marks.of_revenue(group.current_revenue(), group.current_taxes, group.sample, @min_sample),
     ),
     marked(
       @total_text(group.proposed_revenue()),
-      flags.of_revenue(group.proposed_revenue(), group.proposed_taxes, group.sample, @min_sample),
+      marks.of_revenue(group.proposed_revenue(), group.proposed_taxes, group.sample, @min_sample),
     ),
-    marked(@total_text(group.cost()), cost_flag),
+    marked(@total_text(group.cost()), cost_mark),
     marked(
       figures.average(group.cost(), group.weights.sum),
-      flags.of_ratio(cost_flag, group.weights, @min_sample),
+      marks.of_ratio(cost_mark, group.weights, @min_sample),
     ),
   ]
 }
@@ -228,7 +228,7 @@ fn Report.side_cells(self, side: Side, parts: [Side], group: Tally) -> List<Text
     @side_count(side, group),
     marked(
       figures.share(side.weights.sum, group.weights.sum),
-      flags.of_ratio(flags.of_count(side, group.sample, @min_sample), group.weights, @min_sample),
+      marks.of_ratio(marks.of_count(side, group.sample, @min_sample), group.weights, @min_sample),
     ),
     side.sample.with_commas(),
     @side_amount(side, parts, group),
@@ -239,5 +239,5 @@ fn Report.legend(self) -> Text {
   least = @min_sample.with_noun("sample household", "sample households")
   few = "Rests on fewer than {least}, or is as weak as if it did."
   one = "Leaving out one sample household would change this by more than half."
-  "{Flag.few_households.mark} {few}\n{Flag.one_household.mark} {one}\n"
+  "{Mark.few_households.symbol} {few}\n{Mark.one_household.symbol} {one}\n"
 }

@@ -6,7 +6,7 @@ import ./rules_file
 import ./tenths { Tenths }
 
 // The mark in front of each of a line's last few words, with a dot for none.
-fn marks(line: Str, count: Size) -> Text {
+fn last_marks(line: Str, count: Size) -> Text {
   words = line.words().list()
   words.last_items(count).map(word => mark_of(word)).join("")
 }
@@ -28,17 +28,17 @@ fn unreached() -> Report {
 test "a change that reaches nobody is marked, however large the sample" {
   report = unreached()
   expect report.summary().starts_with("The proposal costs *$0.00.\n")
-  expect report.provisions().lines()[2..].map(line => marks(line, 4)) == ["*...", "*..."]
-  expect marks(report.revenue_by_tenth().lines()[12], 4) == "..**"
+  expect report.provisions().lines()[2..].map(line => last_marks(line, 4)) == ["*...", "*..."]
+  expect last_marks(report.revenue_by_tenth().lines()[12], 4) == "..**"
 }
 
 test "a tenth that nothing reaches is marked by the size of its own sample" {
   (min_sample, expected) = each((30, "****"), (9, "****"), (8, "...."))
   table = Report { ..unreached(), min_sample }.revenue_by_tenth()
-  for line in table.lines()[2..12] { expect marks(line, 4) == expected }
+  for line in table.lines()[2..12] { expect last_marks(line, 4) == expected }
 }
 
-// The marks that NOTES.md asks for, worked out without the flags module.
+// The marks that NOTES.md asks for, worked out without the marks module.
 data Marker { least: Int }
 
 fn Marker.is_few(self, side: Side) -> Bool { side.sample != 0 and side.sample < @least }
@@ -150,9 +150,9 @@ test "every figure has the mark that it should" (seed: u64, count: u8) {
     changes_in(overall),
   )
 
-  expect marks(summary[0], 1) == whole_cost
+  expect last_marks(summary[0], 1) == whole_cost
   for at, (number, amount) in marker.sides(total.overall, all_parts, total, overall) {
-    expect marks(summary[1 + at], 4) == "{number}..{amount}"
+    expect last_marks(summary[1 + at], 4) == "{number}..{amount}"
   }
 
   if not plan.changes.is_empty() {
@@ -161,7 +161,7 @@ test "every figure has the mark that it should" (seed: u64, count: u8) {
       alone = everyone.map(own => own.steps.get(at) else own.overall)
       cost = marker.or_weak(marker.cost(shift, parts, "*"), changes_in(alone))
       counts = marker.sides(shift, parts, total, alone).map(side => side.0).join("")
-      expect marks(provisions[2 + at], 4) == "{cost}{counts}."
+      expect last_marks(provisions[2 + at], 4) == "{cost}{counts}."
     }
   }
 
@@ -178,14 +178,14 @@ test "every figure has the mark that it should" (seed: u64, count: u8) {
 
     // An empty tenth has a dash for its average and its shares.
     average = if group.sample == 0 { "." } else { marker.or_weak(cost, weights) }
-    expect marks(revenues[2 + at], 6) == "..{before}{after}{cost}{average}"
+    expect last_marks(revenues[2 + at], 6) == "..{before}{after}{cost}{average}"
 
     sides = marker.sides(group.overall, parts, group, alone).map(((number, amount)) => {
       share = if group.sample == 0 { "." } else { marker.or_weak(number, weights) }
       "{number}{share}.{amount}"
     })
 
-    expect marks(winners[2 + at], 8) == sides.join("")
+    expect last_marks(winners[2 + at], 8) == sides.join("")
   }
 }
 
@@ -209,11 +209,15 @@ fn Scope.covers(self, part: Scope) -> Bool {
 fn Scope.marks_in(self, text: Str) -> Text {
   tables = text.split_text("\n\n").map(part => part.lines())
   if @step is some(step) {
-    return if @tenth is none { marks(tables[1][2 + step], 4).first_bytes(1) + "  " } else { "   " }
+    return if @tenth is none {
+      last_marks(tables[1][2 + step], 4).first_bytes(1) + "  "
+    } else {
+      "   "
+    }
   }
 
   row = 2 + (@tenth else 10)
-  (cost, sides) = (marks(tables[2][row], 2), marks(tables[3][row], 5))
+  (cost, sides) = (last_marks(tables[2][row], 2), last_marks(tables[3][row], 5))
   cost.first_bytes(1) + sides.first_bytes(1) + sides.last_bytes(1)
 }
 

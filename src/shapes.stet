@@ -101,9 +101,12 @@ const slot_bits = 14
 inline fn look_at(line: Line) -> (u64, Size) {
   feeds = masks.bitmask_x64(k => line[k] == '\n')
   in_line = feeds ^ (feeds -% 1)
-  marks = masks.bitmask_x64(k => i8.wrap(line[k]) < i8('0')) & in_line
+  punctuation = masks.bitmask_x64(k => i8.wrap(line[k]) < i8('0')) & in_line
   quotes = masks.bitmask_x64(k => line[k] == '"') & in_line
-  (feeds, Int(((marks ^ quotes.rotate_left(32)) *% 0x9e37_79b9_7f4a_7c15) >> (64 - slot_bits)))
+  (
+    feeds,
+    Int(((punctuation ^ quotes.rotate_left(32)) *% 0x9e37_79b9_7f4a_7c15) >> (64 - slot_bits)),
+  )
 }
 
 inline fn line_at(bytes: [u8], start: Size) -> Line {

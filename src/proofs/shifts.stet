@@ -165,29 +165,36 @@ proof fn Workspace.weighs(self, tax: Amount, at: Int) {
   )
 }
 
-// Whether the lanes have the marked weight of the winners among the first few households.
-spec fn Workspace.has_marks(self, from: Amount, to: Amount, count: Int, marks: Row) -> Bool {
+// Whether the lanes have the number and the weight of the winners among the first few households.
+spec fn Workspace.has_counts(self, from: Amount, to: Amount, count: Int, counts: Row) -> Bool {
   found = @winners(from, to, count)
   if @can_weigh(from) and @can_weigh(to) {
-    adds_up(marks, 0, found.sample * mark + found.weights.sum, count * 2 * mark)
+    adds_up(counts, 0, found.sample * count_unit + found.weights.sum, count * 2 * count_unit)
       and found.weights.sum <= count * u32.max_value()
   }
 }
 
-proof fn Workspace.adds_mark(self, from: Amount, to: Amount, at: Int, k: Int, marks: Row) {
-  require 0 <= at < @size(), 0 <= k < lanes, @has_marks(from, to, at, marks)
+proof fn Workspace.adds_count(self, from: Amount, to: Amount, at: Int, k: Int, counts: Row) {
+  require 0 <= at < @size(), 0 <= k < lanes, @has_counts(from, to, at, counts)
 
   spec weight = lane_at(@weights, at)
-  spec marked = lesser(weight, 1.0).mul_add(F64(mark), weight)
-  spec term = if @owed_lane(to, at) < @owed_lane(from, at) { marked } else { 0.0 }
-  claim @has_marks(from, to, at + 1, with_lane(marks, k, marks[k] + term))
+  spec counted = lesser(weight, 1.0).mul_add(F64(count_unit), weight)
+  spec term = if @owed_lane(to, at) < @owed_lane(from, at) { counted } else { 0.0 }
+  claim @has_counts(from, to, at + 1, with_lane(counts, k, counts[k] + term))
 
   if @can_weigh(from) and @can_weigh(to) {
     found = @winners(from, to, at)
     @loads(from, at)
     @loads(to, at)
-    floats.multiplies(lesser(weight, 1.0), F64(mark), weight)
-    adds_term(marks, k, term, found.sample * mark + found.weights.sum, at * 2 * mark, 2 * mark)
+    floats.multiplies(lesser(weight, 1.0), F64(count_unit), weight)
+    adds_term(
+      counts,
+      k,
+      term,
+      found.sample * count_unit + found.weights.sum,
+      at * 2 * count_unit,
+      2 * count_unit,
+    )
   }
 }
 
