@@ -11,11 +11,20 @@ pub table Mark   | symbol: Str {
 
 pub type MinSample = Int where it >= 1
 
+// The code says each of these rules once. The claims spell them out again, so as to check them.
+fn is_too_few(sample: Int, min_sample: MinSample) -> Bool { sample < min_sample }
+fn is_over_half(part: i128, whole: i128) -> Bool { 2 * part > whole }
+
+// Whether there are some households, but too few.
+fn is_thin(sample: Int, min_sample: MinSample) -> Bool {
+  sample > 0 and is_too_few(sample, min_sample)
+}
+
 // This is each figure's last test, so it never replaces another mark.
 fn of_spread(amounts: Spread, min_sample: MinSample) -> Mark? {
   claim result == if amounts.is_weak(min_sample) { :few_households } else { none }
 
-  if amounts.effective_sample() is some(sample) and sample < min_sample {
+  if amounts.effective_sample() is some(sample) and is_too_few(sample, min_sample) {
     :few_households
   } else {
     none
@@ -23,7 +32,7 @@ fn of_spread(amounts: Spread, min_sample: MinSample) -> Mark? {
 }
 
 fn of_group(group_sample: Int, min_sample: MinSample) -> Mark? {
-  if group_sample < min_sample { :few_households } else { none }
+  if is_too_few(group_sample, min_sample) { :few_households } else { none }
 }
 
 pub fn of_revenue(
@@ -40,7 +49,7 @@ pub fn of_revenue(
       and not taxes.spread.is_weak(min_sample))
 
   if of_group(group_sample, min_sample) is some(mark) { return mark }
-  if 2 * taxes.largest > revenue.abs() { return :one_household }
+  if is_over_half(taxes.largest, revenue.abs()) { return :one_household }
   of_spread(taxes.spread, min_sample)
 }
 
@@ -52,11 +61,11 @@ pub fn of_ratio(mark: Mark?, group_weights: Spread, min_sample: MinSample) -> Ma
   mark else of_spread(group_weights, min_sample)
 }
 
-// For any figure about a group's winners or losers. Finding none rests on the whole group.
-fn of_side(side: Side, group_sample: Int, min_sample: MinSample) -> Mark? {
-  claim (result is not none) == (0 < side.sample < min_sample or group_sample < min_sample)
+// For any figure about some of a group's households. Finding none rests on the whole group.
+fn of_subgroup(sample: Int, group_sample: Int, min_sample: MinSample) -> Mark? {
+  claim (result is not none) == (0 < sample < min_sample or group_sample < min_sample)
 
-  if is_thin(side, min_sample) { :few_households } else { of_group(group_sample, min_sample) }
+  if is_thin(sample, min_sample) { :few_households } else { of_group(group_sample, min_sample) }
 }
 
 // For the number of a group's winners or losers.
@@ -66,21 +75,21 @@ pub fn of_count(side: Side, group_sample: Int, min_sample: MinSample) -> Mark? {
       or group_sample < min_sample
       or side.weights.is_weak(min_sample))
 
-  of_side(side, group_sample, min_sample) else of_spread(side.weights, min_sample)
+  of_subgroup(side.sample, group_sample, min_sample) else of_spread(side.weights, min_sample)
 }
 
 // For a group's gains or losses.
 pub fn of_amount(side: Side, parts: [Side], group_sample: Int, min_sample: MinSample) -> Mark? {
   claim (result is none)
-    == (of_side(side, group_sample, min_sample) is none
+    == (of_subgroup(side.sample, group_sample, min_sample) is none
       and not side.changes.spread.is_weak(min_sample)
       and 2 * side.changes.largest <= side.cents()
       and every part in parts { 2 * from_few(part, side, min_sample) <= side.cents() })
 
-  if of_side(side, group_sample, min_sample) is some(mark) { return mark }
-  if 2 * side.changes.largest > side.cents() { return :one_household }
+  if of_subgroup(side.sample, group_sample, min_sample) is some(mark) { return mark }
+  if is_over_half(side.changes.largest, side.cents()) { return :one_household }
   for part in parts {
-    if 2 * from_few(part, side, min_sample) > side.cents() { return :few_households }
+    if is_over_half(from_few(part, side, min_sample), side.cents()) { return :few_households }
   }
 
   of_spread(side.changes.spread, min_sample)
@@ -94,23 +103,26 @@ pub fn of_cost(shift: Shift, parts: [Shift], group_sample: Int, min_sample: MinS
 
   claim if result is none { is_spread_out(shift, parts, min_sample) }
 
-  if 0 < shift.affected() < min_sample or group_sample < min_sample { return :few_households }
+  if of_subgroup(shift.affected(), group_sample, min_sample) is some(mark) { return mark }
 
   // Many small winners mustn't hide that a few large losers decide the cost, or the reverse.
-  half = (shift.winners.cents() - shift.losers.cents()).abs() / 2
+  cost = (shift.winners.cents() - shift.losers.cents()).abs()
   for side in [shift.winners, shift.losers] {
-    if is_thin(side, min_sample) and side.cents() > half { return :few_households }
-  }
-
-  if shift.changes().largest > half { return :one_household }
-  for part in parts {
-    if from_few(part.winners, shift.winners, min_sample) > half
-        or from_few(part.losers, shift.losers, min_sample) > half {
+    if is_thin(side.sample, min_sample) and is_over_half(side.cents(), cost) {
       return :few_households
     }
   }
 
-  of_spread(shift.changes().spread, min_sample)
+  changes = shift.changes()
+  if is_over_half(changes.largest, cost) { return :one_household }
+  for part in parts {
+    if is_over_half(from_few(part.winners, shift.winners, min_sample), cost)
+        or is_over_half(from_few(part.losers, shift.losers, min_sample), cost) {
+      return :few_households
+    }
+  }
+
+  of_spread(changes.spread, min_sample)
 }
 
 // For the whole cost of a provision or a proposal. One that reaches nobody in the sample may still
@@ -127,17 +139,16 @@ pub fn of_change(shift: Shift, parts: [Shift], min_sample: MinSample) -> Mark? {
 spec fn is_spread_out(shift: Shift, parts: [Shift], min_sample: MinSample) -> Bool {
   cost = shift.net().abs()
   not shift.changes().spread.is_weak(min_sample)
-    and 2 * shift.changes().largest <= cost
+    and 2 * max(shift.winners.changes.largest, shift.losers.changes.largest) <= cost
     and every part in parts {
       2 * from_few(part.winners, shift.winners, min_sample) <= cost
         and 2 * from_few(part.losers, shift.losers, min_sample) <= cost
     }
 }
 
-fn is_thin(side: Side, min_sample: MinSample) -> Bool { 0 < side.sample < min_sample }
-
 // What a part adds to the whole, if it has too few households. Another provision may take that
 // back, so they count for no more than the whole's largest each.
 fn from_few(part: Side, whole: Side, min_sample: MinSample) -> i128 {
-  if is_thin(part, min_sample) { min(part.cents(), whole.changes.largest * part.sample) } else { 0 }
+  if not is_thin(part.sample, min_sample) { return 0 }
+  min(part.cents(), whole.changes.largest * part.sample)
 }

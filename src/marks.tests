@@ -51,3 +51,9 @@ test "what one provision gives a few and another takes back doesn't mark the tot
   parts = [Shift { winners: few }, Shift { losers: few }]
   expect of_change(Shift { winners: side(400, 3000, 10) }, parts, 30) is none
 }
+
+test "half of an odd cost isn't rounded in either direction" {
+  losers = side(400, 1000, 10)
+  expect of_change(Shift { winners: side(400, 2001, 500), losers }, [], 30) is none
+  expect of_change(Shift { winners: side(400, 2001, 501), losers }, [], 30) == :one_household
+}
