@@ -91,11 +91,19 @@ fn Report.side_amount(self, side: Side, parts: [Side], group: Tally) -> Text {
   marked(@total_text(side.cents()), marks.of_amount(side, parts, group.sample, @min_sample))
 }
 
+table ProvisionColumn | heading: Str {
+  label               | "Provision"
+  cost                | "Cost"
+  winners             | "Winners"
+  losers              | "Losers"
+  sample              | "Sample"
+}
+
 fn Report.provisions(self) -> Text {
   if @plan.changes.is_empty() { return "The two sets of rules are the same.\n" }
 
   total = @score.total
-  var rows: List<List<Text>> = [["Provision", "Cost", "Winners", "Losers", "Sample"]]
+  var rows: List<List<Text>> = [ProvisionColumn.all.map(column => copy column.heading)]
   for at, cost in total.contributions() {
     change = @plan.changes[at]
     label = "{at + 1}. {change.name} {change.action.name}"
@@ -118,9 +126,13 @@ fn Report.provisions(self) -> Text {
 }
 
 fn Report.provision_row(self, label: Str, cost: i128, shift: Shift, parts: [Shift]) -> List<Text> {
+  claim result.size == ProvisionColumn.all.size
+
   // The cost is marked if the change reaches too few sample households, or none.
-  claim result.size == 5 and if shift.affected() < @min_sample { is_starred(result[1]) }
-  claim if shift.changes().spread.is_weak(@min_sample) { is_marked(result[1]) }
+  claim if shift.affected() < @min_sample { is_starred(result[Int(ProvisionColumn.cost)]) }
+  claim if shift.changes().spread.is_weak(@min_sample) {
+    is_marked(result[Int(ProvisionColumn.cost)])
+  }
 
   [
     label,
@@ -131,14 +143,19 @@ fn Report.provision_row(self, label: Str, cost: i128, shift: Shift, parts: [Shif
   ]
 }
 
-fn Report.revenue_by_tenth(self) -> Text {
-  var rows: List<List<Text>> = [
-    [
-      "Tenth", "Lowest income", "Households", "Sample", "Current law", "Proposal", "Cost",
-      "Average gain",
-    ],
-  ]
+table RevenueColumn | heading: Str {
+  label             | "Tenth"
+  lowest_income     | "Lowest income"
+  households        | "Households"
+  sample            | "Sample"
+  current           | "Current law"
+  proposed          | "Proposal"
+  cost              | "Cost"
+  average_gain      | "Average gain"
+}
 
+fn Report.revenue_by_tenth(self) -> Text {
+  var rows: List<List<Text>> = [RevenueColumn.all.map(column => copy column.heading)]
   for at, group in @score.groups { rows.push(@tenth_revenue_row("{at + 1}", group)) }
   rows.push(@revenue_row("All", "", @score.total, @total_cost_mark()))
   "Revenue, by tenth of income before tax\n" + format_table(rows)
@@ -146,13 +163,14 @@ fn Report.revenue_by_tenth(self) -> Text {
 
 fn Report.tenth_revenue_row(self, label: Str, group: Group) -> List<Text> {
   // A tenth whose own sample is too small has both its revenues and its cost marked.
-  claim result.size == 8
+  claim result.size == RevenueColumn.all.size
   claim if group.tally.sample < @min_sample {
-    every at in 4..7 { is_starred(result[at]) }
+    every column in [RevenueColumn.current, :proposed, :cost] { is_starred(result[Int(column)]) }
   }
 
   claim if group.tally.overall.changes().spread.is_weak(@min_sample) {
-    is_marked(result[6]) and is_marked_ratio(result[7])
+    is_marked(result[Int(RevenueColumn.cost)])
+      and is_marked_ratio(result[Int(RevenueColumn.average_gain)])
   }
 
   lowest = if group.lowest_income is some(income) { dollars(income) } else { "-" }
@@ -161,17 +179,29 @@ fn Report.tenth_revenue_row(self, label: Str, group: Group) -> List<Text> {
 }
 
 fn Report.revenue_row(self, label: Str, lowest: Str, group: Tally, cost_mark: Mark?) -> List<Text> {
-  claim result.size == 8
-  claim if group.current_taxes.spread.is_weak(@min_sample) { is_marked(result[4]) }
-  claim if group.proposed_taxes.spread.is_weak(@min_sample) { is_marked(result[5]) }
-  claim if group.weights.is_weak(@min_sample) { is_marked_ratio(result[7]) }
+  claim result.size == RevenueColumn.all.size
+  claim if group.current_taxes.spread.is_weak(@min_sample) {
+    is_marked(result[Int(RevenueColumn.current)])
+  }
+
+  claim if group.proposed_taxes.spread.is_weak(@min_sample) {
+    is_marked(result[Int(RevenueColumn.proposed)])
+  }
+
+  claim if group.weights.is_weak(@min_sample) {
+    is_marked_ratio(result[Int(RevenueColumn.average_gain)])
+  }
 
   // A revenue that one sample household would change by more than half is never unmarked.
   claim every sample: Sample {
     every laws: List<Law> {
       if is_fused() and is_exact(group, sample.households, laws) {
-        (if hangs_on_one(sample.households, laws[0]) { is_marked(result[4]) })
-          and if hangs_on_one(sample.households, laws[laws.size - 1]) { is_marked(result[5]) }
+        (if hangs_on_one(sample.households, laws[0]) {
+          is_marked(result[Int(RevenueColumn.current)])
+        })
+          and if hangs_on_one(sample.households, laws[laws.size - 1]) {
+            is_marked(result[Int(RevenueColumn.proposed)])
+          }
       }
     }
   }
@@ -198,11 +228,20 @@ fn Report.revenue_row(self, label: Str, lowest: Str, group: Tally, cost_mark: Ma
   ]
 }
 
-fn Report.winners_by_tenth(self) -> Text {
-  var rows: List<List<Text>> = [
-    ["Tenth", "Winners", "Share", "Sample", "Gains", "Losers", "Share", "Sample", "Losses"],
-  ]
+// A row has these once for its winners, and again for its losers.
+table SideColumn | for_winners: Str | for_losers: Str {
+  count          | "Winners"        | "Losers"
+  share          | "Share"          | "Share"
+  sample         | "Sample"         | "Sample"
+  amount         | "Gains"          | "Losses"
+}
 
+fn Report.winners_by_tenth(self) -> Text {
+  var headings: List<Text> = ["Tenth"]
+  for column in SideColumn.all { headings.push(column.for_winners) }
+  for column in SideColumn.all { headings.push(column.for_losers) }
+
+  var rows: List<List<Text>> = [headings]
   for at, group in @score.groups {
     rows.push(@winners_row("{at + 1}", group.tally, group.tally.steps))
   }
@@ -219,9 +258,9 @@ fn Report.winners_row(self, label: Str, group: Tally, parts: [Shift]) -> List<Te
 }
 
 fn Report.side_cells(self, side: Side, parts: [Side], group: Tally) -> List<Text> {
-  claim result.size == 4
+  claim result.size == SideColumn.all.size
   claim if side.weights.is_weak(@min_sample) or group.weights.is_weak(@min_sample) {
-    is_marked_ratio(result[1])
+    is_marked_ratio(result[Int(SideColumn.share)])
   }
 
   [
