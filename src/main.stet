@@ -29,44 +29,85 @@ Options is cli.Cli {
 // Each case holds the message for the user.
 type Failure = bad_input(Text) | read_failed(Text) | write_failed(Text)
 
-// Calls `read`, and once more if the file changed meanwhile. What it found in a changing file is
-// never used, not even a mistake, since that may be in a line that's only half written.
-fn read_steadily<T: Owned>(path: Path, read: fn() -> T fails Failure) -> T {
-  for _ in 0..2 {
-    before = stat_of(path)
-    found = read() catch failure {
-      if has_changed(path, before) { continue }
-      fail failure
-    }
+fn read_failure(error: io.Error) -> Failure { :read_failed(error.unquoted()) }
 
-    if not has_changed(path, before) { return found }
+// A file changed while it was being read. Only a Watch notices that, and `read_steadily` decides
+// what follows.
+type Changed {}
+
+// An open file, and how it looked at first. That's kept both for its name and for the file itself,
+// since the name may lead to another file for a while.
+type Watch { path: Path, name_stat: io.Stat?, file_stat: io.Stat, file: io.File }
+
+fn Watch.open(path: Path) -> Watch {
+  name_stat = stat_of(path)
+  file = io.open(path) catch e {
+    if has_changed(name_stat, stat_of(path)) { fail Changed {} }
+    fail read_failure(e)
+  }
+
+  file_stat = file.stat() catch e { fail read_failure(e) }
+  Watch { path, name_stat, file_stat, file }
+}
+
+fn Watch.fail_if_changed(self) {
+  // It only passes a file that it has just seen to be as it was, by its name and as it's held open.
+  claim if succeeds and @file_stat.kind == :file {
+    last io.File.stat returned now and now == @file_stat
+  }
+
+  claim if succeeds and @name_stat?.kind == :file {
+    last stat_of returned now and now == @name_stat
+  }
+
+  file_stat = @file.stat() catch e { fail read_failure(e) }
+  if has_changed(@file_stat, file_stat) or has_changed(@name_stat, stat_of(@path)) {
+    fail Changed {}
+  }
+}
+
+fn stat_of(path: Path) -> io.Stat? {
+  io.stat(path) catch e { fail read_failure(e) }
+}
+
+// A pipe's time moves as it's filled, and it can't be read again.
+fn has_changed(before: io.Stat?, now: io.Stat?) -> Bool {
+  if before is some(stat) and stat.kind != :file { return false }
+  now != before
+}
+
+// Calls `read`, and once more if the file changed meanwhile.
+fn read_steadily<T: Owned>(path: Path, read: fn(Watch) -> T fails Failure | Changed) -> T {
+  // A result only comes from a file that was seen not to change meanwhile.
+  claim if succeeds { Watch.fail_if_changed returned _ }
+
+  for _ in 0..2 {
+    return read_once(path, read) catch Changed(_) { continue }
   }
 
   fail Failure.read_failed("{path.display()}: the file is still changing")
 }
 
-fn stat_of(path: Path) -> io.Stat? {
-  io.stat(path) catch e { fail Failure.read_failed(e.unquoted()) }
+// What `read` found in a changing file is never used, not even a mistake, since that may be in a
+// line that's only half written.
+fn read_once<T: Owned>(path: Path, read: fn(Watch) -> T fails Failure | Changed) -> T {
+  watch = Watch.open(path)
+  found = read(watch) catch Failure(failure) {
+    watch.fail_if_changed()
+    fail failure
+  }
+
+  watch.fail_if_changed()
+  found
 }
 
-// A pipe's time moves as it's filled, and it can't be read again.
-fn has_changed(path: Path, before: io.Stat?) -> Bool {
-  if before is some(stat) and stat.kind != :file { return false }
-  stat_of(path) != before
-}
-
-// Unlike `io.read`, this never starts again by itself.
-fn read_bytes(path: Path) -> List<u8> {
+fn read_text(name: cli.File, watch: Watch) -> Text {
+  // Unlike `io.read`, this never starts again by itself.
   var bytes = List<u8>()
-  io.open(path).read_with(chunk => bytes.extend(chunk))
-  bytes
-}
-
-fn read_text(file: cli.File) -> Text {
-  bytes = read_bytes(file.path()) catch e { fail Failure.read_failed(e.unquoted()) }
+  watch.file.read_with(chunk => bytes.extend(chunk)) catch e { fail read_failure(e) }
   if bytes.utf8() is none {
     mistake = Mistake { line: first_invalid_line(bytes), message: "it isn't UTF-8 text" }
-    fail Failure.read_failed(mistake_in(file, mistake))
+    fail Failure.read_failed(mistake_in(name, mistake))
   }
 
   bytes.into_text() else panic("the bytes are UTF-8")
@@ -82,57 +123,50 @@ fn first_invalid_line(bytes: [u8]) -> Int {
   panic("some line isn't UTF-8")
 }
 
-fn mistake_in(file: cli.File, mistake: Mistake) -> Text {
-  "{file.text()}: line {mistake.line}: {mistake.message}"
+fn mistake_in(name: cli.File, mistake: Mistake) -> Text {
+  "{name.text()}: line {mistake.line}: {mistake.message}"
 }
 
-fn read_rules(file: cli.File) -> List<Provision> {
+fn read_rules(name: cli.File, watch: Watch) -> List<Provision> {
   // No rules ever come from a file that says nothing.
   claim if succeeds {
-    read_text(file) returned _ and every read_text(_) returned text { not text.is_blank() }
+    read_text(name) returned _ and every read_text(_) returned text { not text.is_blank() }
   }
 
-  text = read_text(file)
+  text = read_text(name, watch)
   if text.is_blank() {
     advice = "Write \"# no tax\" in it if that's what you mean"
-    fail Failure.bad_input("{file.text()}: the file is blank. {advice}")
+    fail Failure.bad_input("{name.text()}: the file is blank. {advice}")
   }
 
-  rules_file.parse(text) catch e { fail Failure.bad_input(mistake_in(file, e)) }
+  rules_file.parse(text) catch e { fail Failure.bad_input(mistake_in(name, e)) }
 }
 
 // Keeps only a few pieces of the file in memory. Returns none for a pipe or an unusual file.
-fn score_in_place(path: Path, plan: Plan) -> Score? {
-  // A score only comes from a file that was seen not to change meanwhile.
-  claim if succeeds and result is not none { io.File.fail_if_changed returned _ }
-
-  if io.stat(path)?.kind != :file { return none }
-  file = io.open(path)
-  file.fail_if_changed(() => {
-    pieces.score(plan, file.size(), (at, edit into) => file.read_at(at, edit into))
-  })
+fn score_in_place(watch: Watch, plan: Plan) -> Score? {
+  if watch.file_stat.kind != :file { return none }
+  pieces.score(plan, watch.file.size(), (at, edit into) => watch.file.read_at(at, edit into))
 }
 
-fn score_file(file: cli.File, plan: Plan) -> Score {
+fn score_file(name: cli.File, watch: Watch, plan: Plan) -> Score {
   claim if succeeds { result.adds_up_for(plan) }
 
-  // A change ends this reading. Any other failure is left for the whole read to report.
-  in_place = score_in_place(file.path(), plan) catch e {
-    if e.reason is :changed { fail Failure.read_failed(e.unquoted()) }
-    none
-  }
-
+  // A failure to read is left for the whole read to report.
+  in_place = score_in_place(watch, plan) catch _ { none }
   if in_place is some(score) { return score }
 
-  text = read_text(file)
-  pieces.score_text(text, plan) catch e { fail Failure.bad_input(mistake_in(file, e)) }
+  // A change can make a file look unusual, and reading it whole would then be a waste.
+  watch.fail_if_changed()
+  text = read_text(name, watch)
+  pieces.score_text(text, plan) catch e { fail Failure.bad_input(mistake_in(name, e)) }
 }
 
 fn run(options: Options) {
-  current = read_steadily(options.current.path(), () => read_rules(options.current))
-  proposal = read_steadily(options.proposal.path(), () => read_rules(options.proposal))
+  current = read_steadily(options.current.path(), watch => read_rules(options.current, watch))
+  proposal = read_steadily(options.proposal.path(), watch => read_rules(options.proposal, watch))
   plan = Plan.of(current, proposal)
-  score = read_steadily(options.households.path(), () => score_file(options.households, plan))
+  score =
+    read_steadily(options.households.path(), watch => score_file(options.households, watch, plan))
   if score.total.sample == 0 {
     fail Failure.bad_input("{options.households.text()}: no household has a weight above zero")
   }

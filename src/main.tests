@@ -16,7 +16,7 @@ test "a file gets a second reading if it changed during the first, but no third"
   io.save("rows", "0")
 
   var readings = 0
-  outcome = read_steadily("rows", () => {
+  outcome = read_steadily("rows", _ => {
     readings += 1
     text = io.read_text("rows") catch _ { panic("the disk works") }
     if readings > changes { return text }
@@ -32,6 +32,34 @@ test "a file gets a second reading if it changed during the first, but no third"
   expect readings == min(changes + 1, 2)
   expect outcome
     == if changes < 2 { "{changes}" } else { "read_failed(\"rows: the file is still changing\")" }
+}
+
+test "a change to the open file is noticed, even if its name shows none"
+    with Fs, Disk, FileInfo, FileControl = FakeDisk.new() {
+  io.save("rows", "0")
+  io.save("other", "1")
+
+  // It's as if the other file had the name for a moment, just as that was opened.
+  var watch = Watch.open("other")
+  (watch.path, watch.name_stat) = ("rows", stat_of("rows"))
+  expect watch.fail_if_changed() succeeds
+
+  io.open_to_write("other").add("2")
+  expect watch.fail_if_changed() fails Changed {}
+}
+
+test "a change that was seen leads to a second reading, even if it's since been undone"
+    with Fs, Disk, FileInfo, FileControl = FakeDisk.new() {
+  io.save("rows", "0")
+
+  var readings = 0
+  last = read_steadily("rows", _ => {
+    readings += 1
+    if readings == 1 { fail Changed {} }
+    readings
+  })
+
+  expect last == 2
 }
 
 test "a failed read or write is reported, and never changes a figure" with scenarios {

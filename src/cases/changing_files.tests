@@ -6,7 +6,7 @@ import ./helpers { current, header, proposal, sample, with_tool }
 
 // Runs the command, and rewrites the sample at one of its file operations. Each is tried in turn.
 fn run_and_rewrite(rewritten: Str) -> CommandResult {
-  operation = each(1..=30)
+  operation = each(1..=36)
   _ = tasks.sleep(2s)  // A change that keeps the size only shows in the file's time.
   (outcome, rewrite) = sim.pause_at_file_operation(
     operation,
@@ -15,7 +15,7 @@ fn run_and_rewrite(rewritten: Str) -> CommandResult {
     _ => write_file("sample", rewritten),
   )
 
-  if operation == 30 { expect rewrite is none }  // So no operation was left out.
+  if operation == 36 { expect rewrite is none }  // So no operation was left out.
   outcome
 }
 
