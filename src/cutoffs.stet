@@ -4,7 +4,7 @@
 // in its tenth, and only the rest are held until the cutoffs are known.
 import ./buckets { Bucket, bucket_count, edge }
 import ./household { Household }
-import ./tenths { Sample, Tenth, is_past, total_weight, weight_below }
+import ./tenths { HouseholdList, Tenth, is_past, total_weight, weight_below }
 import ./units { Income, Weight }
 
 pub const cutoff_count = 9
@@ -169,7 +169,7 @@ pub fn Windows.narrowed(self, census: Census, doubt: F64) -> Windows? {
   claim if result is some(narrow) { narrow.is_within(self) }
 
   // A wrong guess never gets through.
-  claim every sample: Sample {
+  claim every sample: HouseholdList {
     if result is some(narrow) and census.describes(sample.households, self) {
       narrow.has_cutoffs_of(sample.households)
     }
@@ -181,7 +181,7 @@ pub fn Windows.narrowed(self, census: Census, doubt: F64) -> Windows? {
     invariant previous == if at == 0 { Window { high: 0 } } else { each[at - 1] }
     invariant is_in_order(each[..at])
     invariant every done in 0..at { each[done].is_within(@each[done]) }
-    invariant every sample: Sample {
+    invariant every sample: HouseholdList {
       if census.describes(sample.households, self) {
         every done in 0..at { each[done].has_cutoff(done, sample.households) }
       }
@@ -199,7 +199,7 @@ fn Windows.narrow_one(self, at: Size, census: Census, through: [i128], doubt: F6
   require at < cutoff_count
   proved require has_running_totals(through, census.held)
   claim if result is some(narrow) { narrow.is_within(@each[at]) }
-  claim every sample: Sample {
+  claim every sample: HouseholdList {
     if result is some(narrow) and census.describes(sample.households, self) {
       narrow.has_cutoff(at, sample.households)
     }
@@ -223,7 +223,7 @@ fn Windows.narrow_one(self, at: Size, census: Census, through: [i128], doubt: F6
   prove found == 0 or 10 * census.below(at + 1, found) < total * (at + 1)
   prove total * (at + 1) <= 10 * census.below(at + 1, found + 1)
   prove @spans(at, edge(found)) and @spans(at, edge(found + 1))
-  prove every sample: Sample {
+  prove every sample: HouseholdList {
     if census.describes(sample.households, self) { narrow.has_cutoff(at, sample.households) }
   } by {
     prove is_reached_in(sample.households, at, edge(found), edge(found + 1))

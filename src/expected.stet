@@ -6,7 +6,7 @@ import ./household { Household }
 import ./spread { Amounts, Spread, square }
 import ./tally { Shift, Side, Tally }
 import ./tax { Law }
-import ./tenths { Sample }
+import ./tenths { HouseholdList }
 import ./units { nearest }
 
 // A Spread, in numbers of any size.

@@ -10,16 +10,16 @@ import ./household { Household, Profile }
 import ./tax { Bracket, Law, Per, PhaseIn, Relief, are_in_order, shares_of, worth_of }
 import ./units { Cents, Rate, nearest, one }
 
-// The most that an income, or all of a household's reliefs, can come to in a formula.
-pub const max_cents = (1 << 31) - 1
+// The most that an income, or all of a household's reliefs, can come to in a formula: $21 million.
+pub const max_lane_cents = (1 << 31) - 1
 
 // The most that any number in a formula can come to, in ten-thousandths of a cent.
-pub const max_exact = 2 * max_cents * one
+pub const max_exact = 2 * max_lane_cents * one
 
 // Households of one size and status, with incomes in a range. No rule tells a negative income from
 // zero.
 pub data Class { adults: u8, profile: Profile, lowest: Int, highest: Int }
-  where 0 <= lowest <= highest <= max_cents
+  where 0 <= lowest <= highest <= max_lane_cents
 
 pub spec fn Class.has(self, household: Household) -> Bool {
   household.adults == @adults
@@ -106,9 +106,9 @@ pub spec fn Formula.is_for(self, class: Class, laws: [Law]) -> Bool {
   })
     and (@lowest_income, @taxes.size) == (class.lowest, laws.size)
     and stay_in_range(@ramps, class)
-    and 0 <= @largest_tax <= max_cents
+    and 0 <= @largest_tax <= max_lane_cents
     and every owed in @taxes {
-      owed.column < first_ramp_column + @ramps.size and owed.start.abs() <= max_cents
+      owed.column < first_ramp_column + @ramps.size and owed.start.abs() <= max_lane_cents
     }
 }
 
@@ -177,7 +177,7 @@ pub fn Schedule.of(law: Law) -> Schedule {
   Schedule { law, common: Ladder.of(law, Profile { filing: :single, children: 0 }) }
 }
 
-// Returns none if a law's reliefs come to more than `max_cents` for this class.
+// Returns none if a law's reliefs come to more than `max_lane_cents` for this class.
 pub fn Formula.of(class: Class, schedules: [Schedule]) -> Formula? {
   // Every household of the class gets its exact tax under each law.
   claim if result is some(formula) {
@@ -271,7 +271,7 @@ inline fn Line.ramp(self, base: Amount, most: Int, factor: Rate) -> (Int, Ramp) 
 
 // The new column is the old one upside down, so it isn't negative either.
 fn Builder.negate(edit self, amount: Amount) -> Amount {
-  proved require @has(amount) and amount.span <= 2 * max_cents
+  proved require @has(amount) and amount.span <= 2 * max_lane_cents
   claim @extends(old self) and @has(result)
   claim result.start == -(amount.start + amount.span) and result.span == amount.span
   claim every offset in 0..=@class.span() {
@@ -328,7 +328,7 @@ fn Builder.subtract(
   reliefs: [Covered<Relief>],
   edit room: Int,
 ) -> Amount? {
-  proved require @has(from) and from.span <= max_cents and 0 <= room <= max_cents
+  proved require @has(from) and from.span <= max_lane_cents and 0 <= room <= max_lane_cents
   claim @extends(old self) and 0 <= room <= old room
   claim if result is some(rest) { @is_less_reliefs(rest, from, reliefs, old room - room) }
 
@@ -348,7 +348,7 @@ fn Builder.subtract(
 }
 
 inline fn Builder.subtract_one(edit self, from: Amount, relief: Relief, full: Int) -> Amount {
-  proved require @has(from) and from.span + full <= max_exact and full <= max_cents
+  proved require @has(from) and from.span + full <= max_exact and full <= max_lane_cents
   proved require full == relief.amount * @class.count(relief.per)
   claim @extends(old self) and @is_less_reliefs(result, from, [Covered { terms: relief }], full)
 
@@ -368,7 +368,7 @@ inline fn Builder.share_above(self, above: Cents, rate: Rate) -> Line {
 // The greater of the part of a credit that's `lost` to its phase-out, and the part that has yet to
 // phase in.
 fn Builder.withheld(edit self, rising: PhaseIn, lost: Line, full: Int) -> Line {
-  proved require @has_cents(lost.source) and 0 <= full <= max_cents
+  proved require @has_cents(lost.source) and 0 <= full <= max_lane_cents
   claim @extends(old self) and @has(result.source) and result.source.span * result.rate <= max_exact
   claim every offset in 0..=@class.span() {
     earned = nearest(max(@class.lowest + offset - rising.above, 0) * rising.rate)
@@ -468,10 +468,12 @@ fn Builder.add_bracket(
 fn Builder.tax(edit self, schedule: Schedule) -> Amount? {
   claim @extends(old self)
   claim if result is some(owed) {
-    @is_tax(owed, schedule.law) and -max_cents <= owed.start and owed.start + owed.span <= max_cents
+    @is_tax(owed, schedule.law)
+      and -max_lane_cents <= owed.start
+      and owed.start + owed.span <= max_lane_cents
   }
 
-  var room = max_cents
+  var room = max_lane_cents
   taxable = try @subtract(@income(), schedule.law.allowances, edit room)
   credits = try @subtract(Amount {}, schedule.law.credits, edit room)
   refunds = try @subtract(Amount {}, schedule.law.refundable_credits, edit room)
@@ -482,7 +484,7 @@ fn Builder.tax(edit self, schedule: Schedule) -> Amount? {
 
   spec brackets = covering(schedule.law.brackets, @class.profile)
   prove every offset in 0..=@class.span() {
-    0 <= @quotient(gross, offset) <= max_cents
+    0 <= @quotient(gross, offset) <= max_lane_cents
       and schedule.law.owed(@class.household(offset)) == @net(gross, credits, refunds, offset)
   } by {
     brackets_take_at_most_all(brackets, brackets.size, @value(taxable, offset))
@@ -495,19 +497,22 @@ fn Builder.tax(edit self, schedule: Schedule) -> Amount? {
 // The credits and the refunds are negative amounts.
 fn Builder.apply_credits(edit self, gross: Line, credits: Amount, refunds: Amount) -> Amount {
   proved require @has(gross.source) and gross.source.span * gross.rate <= max_exact
-  proved require every offset in 0..=@class.span() { 0 <= @quotient(gross, offset) <= max_cents }
+  proved require every offset in 0..=@class.span() {
+    0 <= @quotient(gross, offset) <= max_lane_cents
+  }
+
   proved require @has_credit(credits) and @has_credit(refunds)
   claim @extends(old self) and @has(result)
   claim every offset in 0..=@class.span() {
     @value(result, offset) == (old self).net(gross, credits, refunds, offset)
   }
 
-  // No tax exceeds the income, so `max_cents` cuts nothing off.
+  // No tax exceeds the income, so `max_lane_cents` cuts nothing off.
   owed = if credits.span == 0 {
     Line { ..gross, shift: gross.shift + credits.start * one }
   } else {
-    Line { source: @add(credits, gross, max_cents) }
+    Line { source: @add(credits, gross, max_lane_cents) }
   }
 
-  @add(refunds, owed, max_cents)
+  @add(refunds, owed, max_lane_cents)
 }

@@ -64,8 +64,8 @@ test "a formula gives the plain tax at its limits" {
     "credit a 5 per household rising 100% above 1000000000000 refundable",
   )
 
-  class = Class { adults: 20, profile: joint(20), lowest: 0, highest: max_cents }
-  expect_plain_taxes(class, [law(rules)], [0, 1, 2, max_cents - 1, max_cents])
+  class = Class { adults: 20, profile: joint(20), lowest: 0, highest: max_lane_cents }
+  expect_plain_taxes(class, [law(rules)], [0, 1, 2, max_lane_cents - 1, max_lane_cents])
 }
 
 test "a formula gives the plain tax at each cent of a phase-in, whatever it overlaps" {

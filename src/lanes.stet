@@ -9,8 +9,8 @@ import ./floats {
   holds, is_fused, is_whole, max_whole, per_one, rounder, rounding_base, split, value,
 }
 import ./formula {
-  Amount, Class, Formula, Ramp, first_ramp_column, income_column, max_cents, max_exact, number_in,
-  zero_column,
+  Amount, Class, Formula, Ramp, first_ramp_column, income_column, max_lane_cents, max_exact,
+  number_in, zero_column,
 }
 import ./household { Household }
 import ./spread { Spread, Squares, square }

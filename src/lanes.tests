@@ -1,5 +1,5 @@
 import random
-import ./formula { Class, Schedule, max_cents }
+import ./formula { Class, Schedule, max_lane_cents }
 import ./generate
 import ./household { Household, Profile }
 import ./plan { Plan }
@@ -11,7 +11,7 @@ const any_couple = Class {
   adults: 2,
   profile: Profile { filing: :joint, children: 1 },
   lowest: 0,
-  highest: max_cents,
+  highest: max_lane_cents,
 }
 
 fn nudge_largest(edit shift: Shift, cents: Int) {
@@ -81,7 +81,7 @@ test "halves round away from zero, and their neighbors don't, however large the 
   ]
 
   weight = u32(each(1, 4999, 5000, 9999, 10_000, 15_000, 20_000_001))
-  for middle in [5000, 2_147_475_000, max_cents - 5000] {
+  for middle in [5000, 2_147_475_000, max_lane_cents - 5000] {
     entries = List.filled_by(64, at => Entry { income: i32(middle + at - 32), weight })
     expect check_block(entries, any_couple, laws)
   }
@@ -89,7 +89,7 @@ test "halves round away from zero, and their neighbors don't, however large the 
 
 test "a block that could lose a cent is turned away" {
   (all, gift) = (law("bracket a 100% above 0"), law("credit b 21474836.47 per child refundable"))
-  heaviest = Entry { income: max_cents, weight: u32.max_value() }
+  heaviest = Entry { income: max_lane_cents, weight: u32.max_value() }
   for order in [[all, gift], [gift, all]] {
     expect check_block([heaviest], any_couple, order)
     expect not check_block([heaviest, heaviest], any_couple, order)

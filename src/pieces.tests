@@ -35,8 +35,8 @@ fn read_quickly(bytes: [u8], piece_size: Size, needs_filing: Bool = false) -> Sa
     }
   }
 
-  narrow = List.filled_by(rows.size, at => household_of(rows.entries[at], rows.families[at]))
-  in_order(Sample { households: narrow + rows.wide, weightless_rows: rows.weightless })
+  packed = List.filled_by(rows.size, at => household_of(rows.entries[at], rows.families[at]))
+  in_order(Sample { households: packed + rows.wide, weightless_rows: rows.weightless })
 }
 
 const usual = """

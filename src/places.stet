@@ -47,6 +47,6 @@ pub fn class_of(cell: Cell) -> Class {
     adults: rows.adults_of(family_in(cell)),
     profile: rows.profile_of(family_in(cell)),
     lowest: max(lowest, 0),
-    highest: min(highest, formula.max_cents),
+    highest: min(highest, formula.max_lane_cents),
   }
 }

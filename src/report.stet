@@ -8,7 +8,7 @@ import ./plan { Plan }
 import ./score { Group, Score }
 import ./tally { Shift, Side, Tally }
 import ./tax { Law }
-import ./tenths { Sample }
+import ./tenths { HouseholdList }
 
 pub data Report { plan: Plan, score: Score, min_sample: MinSample, in_millions: Bool = false }
 
@@ -193,7 +193,7 @@ fn Report.revenue_row(self, label: Str, lowest: Str, group: Tally, cost_mark: Ma
   }
 
   // A revenue that one sample household would change by more than half is never unmarked.
-  claim every sample: Sample {
+  claim every sample: HouseholdList {
     every laws: List<Law> {
       if is_fused() and is_exact(group, sample.households, laws) {
         (if hangs_on_one(sample.households, laws[0]) {

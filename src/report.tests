@@ -22,7 +22,7 @@ fn unreached() -> Report {
   })
 
   plan = Plan.of([], rules_file.parse("credit child 500 per child refundable"))
-  Report { plan, score: Score.of(Tenths.of(households), plan), min_sample: 30 }
+  Report { plan, score: Score.plain(Tenths.of(households), plan), min_sample: 30 }
 }
 
 test "a change that reaches nobody is marked, however large the sample" {
@@ -130,7 +130,7 @@ test "every figure has the mark that it should" (seed: u64, count: u8) {
   (current, proposal) = generate.rules(edit rng, 0)
   (plan, stages) = (Plan.of(current, proposal), model.stages(current, proposal))
   tenths = Tenths.of(generate.households(edit rng, count + 1, 0))
-  score = Score.of(tenths, plan)
+  score = Score.plain(tenths, plan)
   marker = Marker { least: 1 + rng.below(1 << rng.below(7)) }
   text = Report { plan, score, min_sample: marker.least }.text()
   sections = text.split_text("\n\n").map(section => section.lines())
@@ -242,7 +242,7 @@ test "a total has a mark if most of it comes from the few whom a part of it reac
   }
 
   min_sample = 3 + rng.below(8)
-  text = Report { plan, score: Score.of(Tenths.of(households), plan), min_sample }.text()
+  text = Report { plan, score: Score.plain(Tenths.of(households), plan), min_sample }.text()
   for whole in scopes {
     shown = whole.marks_in(text)
     cost = payers.sum(payer => whole.gain(payer)).abs()
@@ -267,7 +267,7 @@ fn generated_report(seed: u64, count: u8) -> Report {
   (current, proposal) = generate.rules(edit rng, huge_chance)
   plan = Plan.of(current, proposal)
   tenths = Tenths.of(generate.households(edit rng, count + 1, huge_chance))
-  Report { plan, score: Score.of(tenths, plan), min_sample: 1 + rng.below(1 << rng.below(7)) }
+  Report { plan, score: Score.plain(tenths, plan), min_sample: 1 + rng.below(1 << rng.below(7)) }
 }
 
 // The number that a word's digits and minus sign make, without its point.

@@ -52,11 +52,12 @@ pub spec fn is_in_bucket(entry: Entry, bucket: Int) -> Bool {
     and buckets.edge(bucket) <= entry.income < buckets.edge(bucket + 1)
 }
 
-pub spec fn Rows.narrow(self) -> [Household] {
+// The households that are in the columns.
+pub spec fn Rows.packed(self) -> [Household] {
   range_list(0, @size).map(at => household_of(@entries[at], @families[at]))
 }
 
-pub spec fn Rows.households(self) -> [Household] { @narrow() + @wide }
+pub spec fn Rows.households(self) -> [Household] { @packed() + @wide }
 
 pub fn Rows.new() -> Rows { Rows {} }
 
@@ -94,7 +95,7 @@ pub inline fn Rows.push(edit self, household: Household) {
 
 inline fn Rows.push_entry(edit self, entry: Entry, family: Family) {
   proved require entry.weight > 0
-  claim @narrow() == old @narrow() + [household_of(entry, family)]
+  claim @packed() == old @packed() + [household_of(entry, family)]
 
   if @size == @entries.size { @make_room(1) }
   @entries[@size] = entry

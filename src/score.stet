@@ -4,7 +4,7 @@ import ./household { Household }
 import ./plan { Plan }
 import ./tally { Shift, Tally, plain_tally }
 import ./tax { Law }
-import ./tenths { Sample, Tenths }
+import ./tenths { HouseholdList, Tenths }
 import ./units { Income }
 
 // One tenth's results. It has no lowest income if it has no households.
@@ -14,7 +14,7 @@ pub fn Group.empty(step_count: Size) -> Group {
   Group { lowest_income: none, tally: Tally.empty(step_count) }
 }
 
-fn Group.of(households: [Household], laws: [Law]) -> Group {
+fn Group.plain(households: [Household], laws: [Law]) -> Group {
   require laws.size > 0
 
   lowest_income = households.min_by(household => household.income)?.income
@@ -88,7 +88,7 @@ pub fn Score.of_groups(take groups: List<Group>, step_count: Size) -> Score {
     result.total.is_balanced() and result.total.steps.size == step_count
   }
 
-  claim every sample: Sample {
+  claim every sample: HouseholdList {
     every laws: List<Law> {
       if are_tenths_of(groups, sample.households, laws) { result.is_exact(sample.households, laws) }
     }
@@ -108,7 +108,7 @@ pub fn Score.of_groups(take groups: List<Group>, step_count: Size) -> Score {
 }
 
 spec fn is_total_below(tenth: Int, total: Tally, groups: [Group]) -> Bool {
-  every sample: Sample {
+  every sample: HouseholdList {
     every laws: List<Law> {
       if are_tenths_of(groups, sample.households, laws) {
         is_exact(total, tenths.members_below(sample.households, tenth), laws)
@@ -122,7 +122,7 @@ proof fn adds_tenth(total: Tally, earlier: Tally, groups: [Group], tenth: Size) 
   require if tenth == 0 { earlier.is_empty() } else { is_total_below(tenth, earlier, groups) }
   claim is_total_below(tenth + 1, total, groups)
 
-  prove every sample: Sample {
+  prove every sample: HouseholdList {
     every laws: List<Law> {
       if are_tenths_of(groups, sample.households, laws) {
         is_exact(total, tenths.members_below(sample.households, tenth + 1), laws)
@@ -142,9 +142,9 @@ proof fn adds_tenth(total: Tally, earlier: Tally, groups: [Group], tenth: Size) 
 }
 
 // The plain version, which the tests compare the survey with.
-pub fn Score.of(tenths: Tenths, plan: Plan) -> Score {
+pub fn Score.plain(tenths: Tenths, plan: Plan) -> Score {
   claim if plan.changes.is_empty() { result.has_no_winners_or_losers() }
 
-  groups = List.filled_by(10, tenth => Group.of(tenths.members(tenth), plan.laws))
+  groups = List.filled_by(10, tenth => Group.plain(tenths.members(tenth), plan.laws))
   Score.of_groups(groups, plan.changes.size)
 }

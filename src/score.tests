@@ -11,7 +11,7 @@ test "every figure matches the model" (seed: u64, count: u8, has_huge: Bool) {
   (current, proposal) = generate.rules(edit rng, huge_chance)
   plan = Plan.of(current, proposal)
   score = score_households(households, plan, 10)
-  expect score == Score.of(Tenths.of(households), plan)
+  expect score == Score.plain(Tenths.of(households), plan)
 
   stages = model.stages(current, proposal)
   expect score.total == model.tally_of(households, stages)

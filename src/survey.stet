@@ -13,7 +13,7 @@ import ./household { Household }
 import ./plan { Plan }
 import ./rows { Rows }
 import ./score { Group, Score, are_balanced, are_tenths_of }
-import ./tenths { Sample, Tenth, Tenths }
+import ./tenths { HouseholdList, Tenth, Tenths }
 
 // Hands out each piece's number once, so that a slow core takes fewer.
 type Dealer { next: Size = 0, count: Size }
@@ -51,7 +51,7 @@ pub fn score<S: Copy + Owned, E: Copy>(
 // Sorts the households, and works through them one at a time.
 pub fn plain_score(households: [Household], plan: Plan) -> Score {
   counted = households.filter(household => household.weight > 0)
-  Score { ..Score.of(Tenths.of(counted), plan), weightless_rows: households.size - counted.size }
+  Score { ..Score.plain(Tenths.of(counted), plan), weightless_rows: households.size - counted.size }
 }
 
 pub type PieceSize = Size where it > 0

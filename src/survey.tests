@@ -17,7 +17,7 @@ fn usual_plan() -> Plan {
 }
 
 fn expect_plain_score(households: [Household], plan: Plan, piece_size: Size) {
-  expect score_households(households, plan, piece_size) == Score.of(Tenths.of(households), plan)
+  expect score_households(households, plan, piece_size) == Score.plain(Tenths.of(households), plan)
 }
 
 test "lanes and the plain path share the work" (seed: u64, count: u8, has_huge_rules: Bool) {
@@ -85,7 +85,7 @@ fn crowd(seed: u64) -> List<Household> {
 
 test "households in no order take one pass" {
   households = crowd(each(u64(1), 2))
-  expect guess(households, usual_plan()) == Score.of(Tenths.of(households), usual_plan())
+  expect guess(households, usual_plan()) == Score.plain(Tenths.of(households), usual_plan())
 }
 
 test "a wrong guess is noticed, and changes nothing" {
@@ -126,7 +126,7 @@ test "cores whose guesses differ add up to the plain score" {
     expect shares[if at == 7 { 2 } else { Int(at % 4 == 0) }].add(rows)
   }
 
-  expect finish(shares.map(share => share.cells), laws) == Score.of(Tenths.of(households), plan)
+  expect finish(shares.map(share => share.cells), laws) == Score.plain(Tenths.of(households), plan)
 }
 
 test "cores that draw at the same time read each piece once" {

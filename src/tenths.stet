@@ -6,7 +6,7 @@ import ./household { Household }
 pub type Tenth = Int where 0 <= it < 10
 
 // Any number of households, for a claim about them all.
-pub spec data Sample { households: List<Household> }
+pub spec data HouseholdList { households: List<Household> }
 
 pub spec fn total_weight(everyone: [Household]) -> Int {
   everyone.sum(household => household.weight)

@@ -221,10 +221,10 @@ proof fn deals_rightly(batch: Rows, by_bucket: [Place], windows: Windows) {
   spec items = blocks.items_of(batch, by_bucket, batch.size)
   claim every item in items { seat_of(item).is_right(windows, none) and suits_cell(item) }
   claim every household: Household {
-    copies(household, seats_of(items)) == batch.narrow().count_of(household)
+    copies(household, seats_of(items)) == batch.packed().count_of(household)
   }
 
-  prove households_of(seats_of(items)) == batch.narrow()
+  prove households_of(seats_of(items)) == batch.packed()
 }
 
 proof fn stay_right(windows: Windows, cutoffs: Cutoffs) {

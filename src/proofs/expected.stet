@@ -243,7 +243,7 @@ pub proof fn sum_is_exact(
 
 // An exact tally is enough to tell whether a revenue hangs on one household.
 pub proof fn largest_tax_tells(tally: Tally) {
-  claim every sample: Sample {
+  claim every sample: HouseholdList {
     every laws: List<Law> {
       if is_fused() and is_exact(tally, sample.households, laws) {
         laws.size > 0

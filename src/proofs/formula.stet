@@ -3,7 +3,7 @@
 part of formula
 
 spec fn Class.household(self, offset: Int) -> Household {
-  income = min(max(@lowest + offset, 0), max_cents)
+  income = min(max(@lowest + offset, 0), max_lane_cents)
   Household {
     income,
     weight: 0,
@@ -142,7 +142,7 @@ spec fn Builder.is_less_reliefs(
 }
 
 spec fn Builder.has_cents(self, amount: Amount) -> Bool {
-  @has(amount) and -max_cents <= amount.start and amount.start + amount.span <= max_cents
+  @has(amount) and -max_lane_cents <= amount.start and amount.start + amount.span <= max_lane_cents
 }
 
 spec fn Builder.has_credit(self, amount: Amount) -> Bool {

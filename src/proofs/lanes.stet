@@ -134,10 +134,12 @@ spec fn Workspace.can_weigh(self, tax: Amount) -> Bool {
   opaque
 
   is_fused()
-    and tax.start.abs() <= max_cents
+    and tax.start.abs() <= max_lane_cents
     and @bulk(tax, @size()) <= max_bulk
     and every at in 0..@size() {
-      @has_weight(at) and is_whole(@lane(tax.column, at)) and @tax_at(tax, at).abs() <= max_cents
+      @has_weight(at)
+        and is_whole(@lane(tax.column, at))
+        and @tax_at(tax, at).abs() <= max_lane_cents
     }
 }
 
@@ -148,8 +150,8 @@ spec fn Workspace.owed_lane(self, tax: Amount, at: Int) -> F64 {
 proof fn Workspace.loads(self, tax: Amount, at: Int) {
   require @can_weigh(tax), 0 <= at < @size()
   claim is_fused() and @has_weight(at) and @bulk(tax, at + 1) <= max_bulk
-  claim holds(@owed_lane(tax, at), @tax_at(tax, at)) and @tax_at(tax, at).abs() <= max_cents
-  claim is_whole(@lane(tax.column, at)) and tax.start.abs() <= max_cents
+  claim holds(@owed_lane(tax, at), @tax_at(tax, at)) and @tax_at(tax, at).abs() <= max_lane_cents
+  claim is_whole(@lane(tax.column, at)) and tax.start.abs() <= max_lane_cents
 
   floats.adds(F64(tax.start), @lane(tax.column, at))
 }
