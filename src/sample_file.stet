@@ -3,7 +3,7 @@
 import csv
 import ./household { Household, Status }
 import ./mistake { Mistake }
-import ./units
+import ./units { Income, Weight }
 
 // A row whose weight is zero stands for nobody. It's only counted, so that it can't make a result
 // look better supported than it is.
@@ -20,6 +20,13 @@ pub table Column | places: Size | expected: Str {
   children       | 0            | "a whole number from 0 to 255"
   filing         | 0            | "single, joint, separate, head or survivor"
 }
+
+// Reads a cell as a count of the column's last decimal place.
+fn Column.number_in(self, cell: [u8]) -> Int? { units.parse_scientific(cell, @places) }
+
+fn parse_weight(cell: [u8]) -> Weight? { Weight.of(try Column.weight.number_in(cell)) }
+fn parse_income(cell: [u8]) -> Income? { Income.of(try Column.income.number_in(cell)) }
+fn parse_people(column: Column, cell: [u8]) -> u8? { u8.of(try column.number_in(cell)) }
 
 pub fn parse(text: Str, needs_filing: Bool = false) -> Sample {
   // CSV lets a quoted cell run on, so that a ditto mark would swallow the rows after it. Stopping
@@ -80,10 +87,10 @@ fn read_rows(text: Str, needs_filing: Bool) -> Sample {
     }
 
     sample.add(Household {
-      weight: read_cell(reader, columns, :weight, cell => units.parse_weight(cell)),
-      income: read_cell(reader, columns, :income, cell => units.parse_income(cell)),
-      adults: read_cell(reader, columns, :adults, cell => units.parse_people(cell)),
-      children: read_cell(reader, columns, :children, cell => units.parse_people(cell)),
+      weight: read_cell(reader, columns, :weight, cell => parse_weight(cell)),
+      income: read_cell(reader, columns, :income, cell => parse_income(cell)),
+      adults: read_cell(reader, columns, :adults, cell => parse_people(:adults, cell)),
+      children: read_cell(reader, columns, :children, cell => parse_people(:children, cell)),
       filing: if needs_filing {
         read_cell(reader, columns, :filing, cell => Status.from_name(cell))
       } else {

@@ -83,3 +83,40 @@ test "a bad status is quoted, with its line, whatever the row's weight" {
   expect complaint("filing,{header}head,1,1,1,1\n{cell},{each(0, 1)},1,1,1\n", needs_filing: true)
     == "3: filing is \"{cell}\", but has to be single, joint, separate, head or survivor"
 }
+
+test parse_income {
+  "0"                    => 0
+  "12"                   => 1200
+  "12.5"                 => 1250
+  "12.3400"              => 1234
+  "-0.07"                => -7
+  "1000000000000"        => 100_000_000_000_000
+  "-1000000000000"       => -100_000_000_000_000
+  "1000000000000.01"     => none
+  "9223372036854775807"  => none
+  "99999999999999999999" => none
+}
+
+test "an income reads back from its dollars and cents" (cents: units.Cents) {
+  expect parse_income("-{cents / 100}.{(cents % 100).zero_pad(2)}") == -cents
+}
+
+test "what isn't an exact amount is refused" {
+  text = each("", "-", ".", "12.345", "1,000", "$5", "1e-3", "--1", "1.-5", "1.2.3", "NA", " 1")
+  expect parse_income(text) is none
+}
+
+test parse_weight {
+  "1"          => 10_000
+  "1234.5678"  => 12_345_678
+  "1000000000" => 10_000_000_000_000
+  "1000000001" => none
+  "0.00001"    => none
+  "-1"         => none
+}
+
+test "a number of people is whole, and at most 255" {
+  column = each(Column.adults, Column.children)
+  expect parse_people(column, "2") == 2 and parse_people(column, "2.0") == 2
+  expect parse_people(column, "2.5") is none and parse_people(column, "256") is none
+}

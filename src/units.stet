@@ -71,10 +71,6 @@ pub fn parse_scientific(text: [u8], places: Size) -> Int? {
   parse_fixed(text[..at], if exponent[0] == '-' { places - power } else { places + power })
 }
 
-pub fn parse_income(dollars: [u8]) -> Income? { Income.of(try parse_scientific(dollars, 2)) }
-pub fn parse_weight(households: [u8]) -> Weight? { Weight.of(try parse_scientific(households, 4)) }
-pub fn parse_people(count: [u8]) -> u8? { u8.of(try parse_scientific(count, 0)) }
-
 // A number in a rules file has no exponent, and has a digit before any point.
 fn parse_hundredths(text: [u8]) -> Int? {
   if text.starts_with(".") or text.starts_with("-.") { none } else { parse_fixed(text, 2) }
