@@ -104,14 +104,17 @@ inline fn Rows.push_entry(edit self, entry: Entry, family: Family) {
   @size += 1
 }
 
+// `extend_by` has households written this many at a time.
+pub const fill_width = 16
+
 // Adds `count` households, which `fill` writes along with enough spare ones to make a multiple of
-// 16. It returns the least weight that it wrote.
+// `fill_width`. It returns the least weight that it wrote.
 pub inline fn Rows.extend_by(
   edit self,
   count: Size,
   fill: fn(edit [Entry], edit [u16], edit [Family]) -> u32,
 ) {
-  (start, end) = (@size, @size + count.round_up(16))
+  (start, end) = (@size, @size + count.round_up(fill_width))
   @make_room(end - start)
   least = fill(edit @entries[start..end], edit @buckets[start..end], edit @families[start..end])
   if least == 0 { @add_those_with_weight(count) } else { @size += count }

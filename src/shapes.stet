@@ -7,7 +7,7 @@ import ./buckets
 import ./household { Status, status_count }
 import ./lanes { Entry }
 import ./quick_rows
-import ./rows { Family, Rows, family_side, is_in_bucket, size_count }
+import ./rows { Family, Rows, family_side, fill_width, is_in_bucket, size_count }
 import ./sample_file { Column }
 
 // The longest line that can have a shape. A buffer needs this many bytes after its last line.
@@ -283,7 +283,9 @@ simd fn Shapes.add_statuses(self, edit families: [Family]) -> Bool {
   highest < status_count
 }
 
-// Turns the staged digits into numbers, 16 lines at a time, and returns the least weight.
+const fill_digits = fill_width * digits_size
+
+// Turns the staged digits into numbers, `fill_width` lines at a time, and returns the least weight.
 simd fn Shapes.convert(
   self,
   edit entries: [Entry],
@@ -291,33 +293,34 @@ simd fn Shapes.convert(
   edit families: [Family],
 ) -> u32 {
   require entries.size <= stage_size, in_buckets.size == entries.size, families.size == entries.size
-  claim every at in 0..entries.size / 16 * 16 {
+  claim every at in 0..entries.size / fill_width * fill_width {
     is_in_bucket(entries[at], in_buckets[at]) and result <= entries[at].weight
   }
 
-  var least = [u32.max_value(); 16]
-  for group in 0..entries.size / 16 {
-    invariant every at in 0..16 * group { is_in_bucket(entries[at], in_buckets[at]) }
-    invariant every at in 0..16 * group { least[at % 16] <= entries[at].weight }
+  var least = [u32.max_value(); fill_width]
+  for group in 0..entries.size / fill_width {
+    invariant every at in 0..fill_width * group { is_in_bucket(entries[at], in_buckets[at]) }
+    invariant every at in 0..fill_width * group { least[at % fill_width] <= entries[at].weight }
 
-    first = 16 * group
-    var ones: [Digit; 256] = [0; 256], twos: [TwoDigits; 128] = [0; 128]
-    var fours: [FourDigits; 64] = [0; 64]
-    var packed: [PackedFour; 64] = [0; 64]
-    var eights: [EightDigits; 32] = [0; 32]
-    for k in 0..256 { ones[k] = digit(@digits[first * digits_size + k]) }
-    for k in 0..128 { twos[k] = i16(ones[2 * k]) * 10 + i16(ones[2 * k + 1]) }
-    for k in 0..64 { fours[k] = i32(twos[2 * k]) * 100 + i32(twos[2 * k + 1]) }
-    for k in 0..64 { packed[k] = i16(fours[k]) }
-    for k in 0..32 {
+    first = fill_width * group
+    var ones: [Digit; fill_digits] = [0; fill_digits]
+    var twos: [TwoDigits; fill_digits / 2] = [0; fill_digits / 2]
+    var fours: [FourDigits; fill_digits / 4] = [0; fill_digits / 4]
+    var packed: [PackedFour; fill_digits / 4] = [0; fill_digits / 4]
+    var eights: [EightDigits; fill_digits / 8] = [0; fill_digits / 8]
+    for k in 0..fill_digits { ones[k] = digit(@digits[first * digits_size + k]) }
+    for k in 0..fill_digits / 2 { twos[k] = i16(ones[2 * k]) * 10 + i16(ones[2 * k + 1]) }
+    for k in 0..fill_digits / 4 { fours[k] = i32(twos[2 * k]) * 100 + i32(twos[2 * k + 1]) }
+    for k in 0..fill_digits / 4 { packed[k] = i16(fours[k]) }
+    for k in 0..fill_digits / 8 {
       eights[k] = i32(packed[2 * k]) * 10_000 + i32(packed[2 * k + 1])
     }
 
-    var extras = [u8(0); 128]
-    for k in 0..128 { extras[k] = digit(@extras[first * extras_size + k]) }
+    var extras = [u8(0); fill_width * extras_size]
+    for k in 0..fill_width * extras_size { extras[k] = digit(@extras[first * extras_size + k]) }
 
-    var incomes = [i32(0); 16], weights = [u32(0); 16], sizes = [u32(0); 16]
-    for k in 0..16 {
+    var incomes = [i32(0); fill_width], weights = [u32(0); fill_width], sizes = [u32(0); fill_width]
+    for k in 0..fill_width {
       (tops, sign) =
         (extras.load_le32(k * extras_size), extras.load_le32(k * extras_size + income_sign))
       cents = digit_in(tops, income_top) * 100_000_000 + eights[2 * k]
@@ -327,17 +330,17 @@ simd fn Shapes.convert(
       least[k] = min(least[k], weights[k])
     }
 
-    for k in 0..16 {
+    for k in 0..fill_width {
       entries[first + k].income = incomes[k]
       entries[first + k].weight = weights[k]
     }
 
-    for k in 0..16 { in_buckets[first + k] = buckets.of_lane(incomes[k]) }
-    for k in 0..16 { families[first + k] = u16(sizes[k]) }
+    for k in 0..fill_width { in_buckets[first + k] = buckets.of_lane(incomes[k]) }
+    for k in 0..fill_width { families[first + k] = u16(sizes[k]) }
   }
 
   var lightest = least[0]
-  for k in 0..16 { lightest = min(lightest, least[k]) }
+  for k in 0..fill_width { lightest = min(lightest, least[k]) }
   lightest
 }
 
