@@ -1,7 +1,72 @@
 # Tax Proposal Scorekeeper
 
-Totals a proposed tax change over weighted sample households. It shows the cost, each provision's
-contribution, and the revenue, winners and losers in each tenth of the income distribution.
+This command tells a budget analyst what a proposed change to an income tax would cost. It works out
+the tax of each household in a weighted sample, under current law and under the proposal. It then
+shows the total cost, each provision's contribution, and the revenue, winners and losers in each
+tenth of the income distribution.
+
+## The three files
+
+The command reads a file of households, a file of current law's rules, and a file of the proposal's
+rules. [examples](examples) has one of each.
+
+### Households
+
+The households are in a CSV file, such as this one.
+
+    weight,income,adults,children
+    2056.20,47533.42,2,0
+    3623.92,38918.94,3,1
+
+It has these columns, in any order. Other columns are ignored.
+
+| Column | Holds |
+|-|-|
+| `weight` | How many real households the row stands for, to four decimal places, up to a billion |
+| `income` | Dollars before tax, to the cent, up to a trillion. It may be negative |
+| `adults`, `children` | Whole numbers up to 255 |
+| `filing` | `single`, `joint`, `separate`, `head` or `survivor`, in lower case, quoted or not |
+
+The `filing` column is only needed if either rules file has a line for
+[certain statuses](#statuses-children-and-phase-ins), written with `for`. It's ignored otherwise.
+Spaces around a status are ignored, and it needn't agree with `adults`.
+
+**Each row has to be one line,** since a ditto mark can't be told from the start of a long note. A
+quote that isn't closed on its own line is a mistake at that line, in any column and in the header.
+A quoted cell may have commas and doubled quotes, but no line break. Blank lines are skipped.
+
+A number may begin with its point, or have an exponent, as in `.5` and `1e+05`. Its exact value has
+to fit its column, and is never rounded, so `1.23456e3` is an income, but `1e-05` isn't a weight.
+
+### Rules
+
+Each of the other two files is a complete set of rules, with one on each line. A *provision* is a
+named bracket, allowance or credit. Provisions are matched by kind and name, and one that the
+proposal leaves out is repealed. A `#` starts a comment. A file of only comments, such as
+`# no tax`, means no tax, and a blank one is refused.
+
+    bracket    top       39.6% above 200000
+    allowance  personal  9000 per adult  less 2% above 300000
+    credit     child     2000 per child  less 5% above 150000  refundable
+    credit     energy    120 per household
+
+A household's tax is worked out in four steps.
+
+1. Allowances come off income, down to zero.
+2. Each bracket taxes what's left, from its threshold up to the next one.
+3. Credits come off that tax, down to zero.
+4. Refundable credits come off last, and any excess is paid out.
+
+Allowances and credits are `per household`, `per adult` or `per child`. `less 5% above 150000` takes
+5% of the income above $150,000, before allowances, off the household's whole amount. Rates have up
+to two decimal places. Numbers here have no exponent, and have a digit before any point.
+
+Three things are rounded to a cent, with halves going away from zero: each phase-in or phase-out, a
+household's tax from the brackets, and its final tax times its weight. The rest is exact addition.
+
+## Running it
+
+From the top of the project, build the command and give it the three files.
 
     stet build -o tmp/scorekeeper
     tmp/scorekeeper examples/households.csv examples/current.rules examples/proposal.rules
@@ -21,13 +86,22 @@ The report begins like this, and [examples/report.txt](examples/report.txt) has 
     4. energy credit repealed       -$252,279,995.49          0  2,111,896     875
     All                            $1,868,330,455.31  1,585,941    682,851     938
 
-A negative cost raises money. Each provision is scored on top of those before it, so reordering the
-proposal's lines can change the contributions, but not their total. Two marks warn of weak results:
+A negative cost raises money. The provisions that differ are introduced one at a time, in the order
+of the proposal's lines, and each is scored on top of those before it. So reordering those lines can
+change the contributions, but not their total.
 
-- `*` The figure rests on fewer than 30 sample households, or is as weak as if it did.
+The exit code is 1 for a mistake in a file, 2 for a bad command line or a file that keeps changing
+or can't be read as UTF-8 text, and 3 if the report couldn't be written. A closed pipe ends it
+quietly, with 141.
+
+### Marks on weak results
+
+Two marks warn that a figure rests on little evidence.
+
+- A `*` means that the figure rests on fewer than 30 sample households, or is as weak as if it did.
   `--min-sample N` changes the 30.
-- `!` Leaving out one sample household would change this revenue, cost, gain or loss by more than
-  half, ignoring signs. Exactly half gets no `!`.
+- A `!` means that leaving out one sample household would change this revenue, cost, gain or loss by
+  more than half, ignoring signs. Exactly half gets no `!`.
 
 A figure has one mark at most. The `*` for too few households comes first, and then `!`.
 
@@ -48,33 +122,14 @@ this adds no mark.
 Lowest incomes, and the sizes of the sample, the population and the tenths, are never marked.
 [NOTES.md](NOTES.md) has the other rules for marks.
 
-The exit code is 1 for a mistake in a file, 2 for a bad command line or a file that keeps changing
-or can't be read as UTF-8 text, and 3 if the report couldn't be written. A closed pipe ends it
-quietly, with 141.
-
-## Files that change
-
-If any of the three files changes while it's being read, it's read again. If it changes during that
-reading too, there's no report, and the message says that the file is still changing.
-
-A change shows in a file's size, in its modification time, or in another file taking its name. So
-these can't be noticed:
-
-- A change that keeps both the size and the time. That can be one within a tick of the disk's clock
-  after the last (a few milliseconds, or 2 s on FAT), one that puts the time back as `cp -p` can,
-  one through a memory mapping, or the rest of one long write that began before the reading.
-- A change on another machine that a network disk hasn't shown yet.
-- A writer that has stopped, or pauses for a whole reading. Its file is scored as far as it has got,
-  if that much is valid.
-- A change to whatever feeds a pipe. A pipe is read once, to its end.
-
-## Totals in millions
+### Totals in millions
 
 `--millions` shows every cost, revenue, gain and loss in millions of dollars, to one decimal place.
 Lowest incomes and average gains stay in dollars and cents, and counts, shares and marks don't
 change. The option takes no value, and may come before or after the files.
 
-    tmp/scorekeeper --millions examples/{households.csv,current.rules,proposal.rules}
+    tmp/scorekeeper --millions examples/households.csv \
+      examples/current.rules examples/proposal.rules
 
 That begins like this, and [examples/report_in_millions.txt](examples/report_in_millions.txt) has
 the rest.
@@ -96,51 +151,11 @@ Each figure is rounded by itself. Halves go away from zero, so -$250,000 is `-$0
 that rounds to nothing is `$0.0m`, with no minus sign. If the rounded contributions don't add up to
 the rounded cost, a `Rounding` row above All makes up the difference. That row is never marked.
 
-## Households
-
-A CSV file with these columns, in any order. Other columns are ignored.
-
-| Column | Holds |
-|-|-|
-| `weight` | How many real households the row stands for, to four decimal places, up to a billion |
-| `income` | Dollars before tax, to the cent, up to a trillion. It may be negative |
-| `adults`, `children` | Whole numbers up to 255 |
-| `filing` | `single`, `joint`, `separate`, `head` or `survivor`, in lower case, quoted or not |
-
-`filing` is only needed if either rules file uses `for`, and is ignored otherwise. Spaces around a
-status are ignored, and it needn't agree with `adults`.
-
-**Each row has to be one line,** since a ditto mark can't be told from the start of a long note. A
-quote that isn't closed on its own line is a mistake at that line, in any column and in the header.
-A quoted cell may have commas and doubled quotes, but no line break. Blank lines are skipped.
-
-A number may begin with its point, or have an exponent, as in `.5` and `1e+05`. Its exact value has
-to fit its column, and is never rounded, so `1.23456e3` is an income, but `1e-05` isn't a weight.
-
-## Rules
-
-Each of the two files is a complete set of rules, with one on each line. A provision that the
-proposal leaves out is repealed. Provisions are matched by kind and name, and `#` starts a comment.
-A file of only comments, such as `# no tax`, means no tax. A blank one is refused.
-
-    bracket    top       39.6% above 200000
-    allowance  personal  9000 per adult  less 2% above 300000
-    credit     child     2000 per child  less 5% above 150000  refundable
-    credit     energy    120 per household
-
-1. Allowances come off income, down to zero.
-2. Each bracket taxes what's left, from its threshold up to the next one.
-3. Credits come off that tax, down to zero.
-4. Refundable credits come off last, and any excess is paid out.
-
-Allowances and credits are `per household`, `per adult` or `per child`. `less 5% above 150000` takes
-5% of the income above $150,000, before allowances, off the household's whole amount. Rates have up
-to two decimal places. Numbers here have no exponent, and have a digit before any point.
-
-Three things are rounded to a cent, with halves going away from zero: each phase-in or phase-out, a
-household's tax from the brackets, and its final tax times its weight. The rest is exact addition.
+## More about rules
 
 ### Statuses, children and phase-ins
+
+A line may cover only some households, and a credit may phase in as income rises.
 
     bracket top 37% above 609350 for single,head
     bracket top 37% above 731200 for joint
@@ -166,9 +181,10 @@ lines is no change. Two lines of a provision, or two brackets at one threshold, 
 could cover the same household, whether or not the sample has one.
 
 [examples/statuses](examples/statuses) has brackets for each status and an earned income credit,
-with [their report](examples/statuses/report.txt):
+and this command prints [their report](examples/statuses/report.txt).
 
-    tmp/scorekeeper examples/statuses/{households.csv,current.rules,proposal.rules} --min-sample 2
+    tmp/scorekeeper --min-sample 2 examples/statuses/households.csv \
+      examples/statuses/current.rules examples/statuses/proposal.rules
 
 ### Brackets out of order
 
@@ -189,16 +205,17 @@ though its rates rise. Keeping a bracket's name in both files avoids that guess.
 ## Speed
 
 On four cores with AVX-512, forty million households (1.1 GB) and a proposal of fifteen provisions
-take about 0.3 s, in 21 MB of memory. With only AVX2 they take 0.4 s. To time that:
+take about 0.3 s, in 21 MB of memory. With only AVX2 they take 0.4 s. These commands time that.
 
     python3 bench/make_households.py 40000000 > tmp/households.csv
     time tmp/scorekeeper tmp/households.csv bench/current.rules bench/proposal.rules
 
 Forty million households with statuses, quoted or not, take about 0.45 s under the rules in
-examples/statuses, in 42 MB. That was on a busier machine, where the run above took as long.
+examples/statuses, in 42 MB.
 
     python3 bench/make_households.py 40000000 filing > tmp/filers.csv
-    tmp/scorekeeper tmp/filers.csv examples/statuses/{current,proposal}.rules
+    time tmp/scorekeeper tmp/filers.csv \
+      examples/statuses/current.rules examples/statuses/proposal.rules
 
 The file is read once, a piece at a time, and nothing is sorted.
 
@@ -211,7 +228,34 @@ The file is read once, a piece at a time, and nothing is sorted.
 3. The households so far show roughly where the tenths will start. Only those near a boundary are
    held until it's known exactly ([survey](src/survey.stet), [cutoffs](src/cutoffs.stet)).
 
-Other input gets the same answers, more slowly or in more memory.
+## Limits
+
+### Mistakes that aren't noticed
+
+- A file that was cut short before the run is scored, if what's left is valid. Half of a household
+  file gives half of the population, and a rule that has lost its last digits is read as it stands.
+- Names that only look alike are two provisions. If one has an invisible character, or its accent is
+  encoded in another way, a file that has both isn't refused, and both apply.
+
+### Files that change
+
+If any of the three files changes while it's being read, it's read again. If it changes during that
+reading too, there's no report, and the message says that the file is still changing.
+
+A change shows in a file's size, in its modification time, or in another file taking its name. So
+some changes can't be noticed.
+
+- A change may keep both the size and the time. That can be one within a tick of the disk's clock
+  after the last (a few milliseconds, or 2 s on FAT), one that puts the time back as `cp -p` can,
+  one through a memory mapping, or the rest of one long write that began before the reading.
+- A network disk may not yet show a change that was made on another machine.
+- A writer may have stopped, or pause for a whole reading. Its file is then scored as far as it has
+  got, if that much is valid.
+- A pipe is read once, to its end, so a change to whatever feeds it isn't seen.
+
+### Input that takes longer, or more memory
+
+These inputs get the same answers as any other, but more slowly or in more memory.
 
 - If the start of the file is a poor guide to the rest, as when it's sorted by income, the file is
   read twice more.
@@ -226,6 +270,8 @@ Other input gets the same answers, more slowly or in more memory.
 - Each combination of adults, children and status in the sample takes up to about half a megabyte.
 - Time and memory can grow as the square of the number of provisions. On 200,000 households, 100
   changed phase-outs that overlap take 400 MB, and 300 take 2.7 GB.
+- Many changed phase-ins, over many sizes and statuses of household, can take gigabytes. A hundred
+  took 3.6 GB, on a million households with 250 combinations of size and status.
 
 ## What's proved, and what's tested
 
@@ -284,22 +330,23 @@ chosen, is only tested. Each mark is compared with a model's.
 
 **Only tested**
 
-- Reading the numbers, statuses and conditions in the files exactly, skipping no row, and saying
-  where a mistake is. The quick reader is compared with the full CSV reader, on valid and damaged
-  files that are cut anywhere. Both are given known values, with the point and the exponent moved
-  about.
-- That each line of households is one row, or the run stops and names the line.
-- Putting each line in the right provision, refusing two brackets at one threshold, and asking for
-  the `filing` column just when it's needed.
-- Reading a file again when it changes, and giving up if it changes again.
-- Handing every piece of the file to one core, and passing all the cores' work and the right laws on
-  to `finish`. Also that a wrong guess at where the tenths start still ends in an answer.
-- The order of the steps, and the warning when one leaves the brackets out of order.
-- Marking a total when most of it comes from the few households in one provision or tenth.
-- Lowest incomes, shares and average gains, the choice of "costs" or "raises", and putting each
-  figure in its place in the report.
-- Which figures `--millions` rounds, how they're written, the `Rounding` row, and that no count or
-  mark changes. The reports with and without it are compared word by word.
+- The numbers, statuses and conditions in the files are read exactly, no row is skipped, and a
+  mistake's line is named. The quick reader is compared with the full CSV reader, on valid and
+  damaged files that are cut anywhere. Both are given known values, with the point and the exponent
+  moved about.
+- Each line of households is one row, or the run stops and names the line.
+- Each line of rules goes into the right provision, two brackets at one threshold are refused, and
+  the `filing` column is asked for just when it's needed.
+- A file is read again when it changes, and the run gives up if it changes again.
+- Every piece of the file is handed to one core, and all the cores' work and the right laws are
+  passed on to `finish`. A wrong guess at where the tenths start still ends in an answer.
+- The steps come in the right order, and there's a warning when one leaves the brackets out of
+  order.
+- A total is marked when most of it comes from the few households in one provision or tenth.
+- Lowest incomes, shares and average gains are right, as is the choice of "costs" or "raises", and
+  each figure is put in its place in the report.
+- `--millions` rounds the right figures, writes them and the `Rounding` row correctly, and changes
+  no count or mark. The reports with and without it are compared word by word.
 
 The whole score is also compared with a plain version that sorts the households, and with a separate
 model, on generated households and rules. The built program is compared with a version in Python on
@@ -308,6 +355,10 @@ revenues and contributions are compared with another on forty million households
 
 **Checked as it runs**
 
-- Overflow of a whole number, unless it's ruled out when the program is built, so no total wraps.
-- That each file's size and time didn't change while it was read.
-- That all the cores were given the same laws.
+- No whole number overflows, so no total wraps. The check is left out only where overflow is ruled
+  out when the program is built.
+- Each file's size and time didn't change while it was read.
+- All the cores were given the same laws.
+
+`stet prove` checks the proofs, and `stet test --scripts` runs the tests. A module's tests are
+beside it, and those of the whole command are in [src/cases](src/cases), by subject.
