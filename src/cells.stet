@@ -184,7 +184,6 @@ fn PaddedBlock.add_to(
 
   for at in 0..@sample {
     household = household_of(@entries[at], family_in(@cell))
-    prove @first(at + 1) == @first(at) + [household]
     group.add_household(household, laws.plain, proof_only(members + @first(at)))
   }
 }

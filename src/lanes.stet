@@ -489,7 +489,6 @@ simd fn spread_of(amounts: Column, rows: RowCount) -> Spread {
 
   var sums: Row = [0.0; lanes], highs: Row = [0.0; lanes]
   var crosses: Row = [0.0; lanes], lows: Row = [0.0; lanes]
-  proof starts_parts(amounts, rows * lanes, sums)
   for row in 0..rows {
     for k in 0..lanes {
       // The four rows have the exact totals of the amounts so far.

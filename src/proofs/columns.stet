@@ -87,7 +87,6 @@ proof fn makes_lane(ramp: Ramp, base: F64, source: F64) {
       and value(base).abs() <= max_exact {
     floats.divides_line(source, ramp.rate, ramp.shift)
     floats.converts(F64(ramp.width), ramp.width)
-    floats.converts(F64(ramp.factor), ramp.factor)
     floats.multiplies(height, F64(ramp.factor), base)
     floats.adds(line, base)
   }

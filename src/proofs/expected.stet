@@ -137,18 +137,11 @@ pub proof fn amounts_of_one(household: Household) {
   }
 }
 
-proof fn amounts_add_up(first: [Int], second: [Int]) {
-  claim ExactAmounts.among(first + second)
-    == ExactAmounts.among(first).plus(ExactAmounts.among(second))
-}
-
 proof fn winners_add_up(first: [Move], second: [Move]) {
   claim Winners.among(first + second) == Winners.among(first).plus(Winners.among(second))
 
   prove (first + second).map(move => move.gain())
     == first.map(move => move.gain()) + second.map(move => move.gain())
-
-  amounts_add_up(first.map(move => move.gain()), second.map(move => move.gain()))
 }
 
 // Totals agree however the households are grouped.
@@ -172,7 +165,6 @@ pub proof fn groups_add_up(first: [Household], second: [Household]) {
     taxes(first + second, law) == taxes(first, law).plus(taxes(second, law))
   } by {
     prove tax_sizes(first + second, law) == tax_sizes(first, law) + tax_sizes(second, law)
-    amounts_add_up(tax_sizes(first, law), tax_sizes(second, law))
   }
 }
 
@@ -219,8 +211,6 @@ pub proof fn stays_exact(
   require if is_fused() { is_tally_with(tally, earlier, more, laws) }
   claim is_exact(tally, first + more, laws)
 
-  unfold is_exact(earlier, first, laws)
-  unfold is_exact(tally, first + more, laws)
   groups_add_up(first, more)
 }
 

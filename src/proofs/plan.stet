@@ -114,6 +114,7 @@ proof fn ends_at_proposal(
       givers(stage(current, proposal, changes), terms, profile) == givers(proposal, terms, profile)
     }
   } by {
+    // A provision that no step introduces is the same in both files.
     prove every provision in current + proposal {
       is_among(provision.name, changes) or agree_on(provision.name, current, proposal, profile)
     }

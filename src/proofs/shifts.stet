@@ -83,6 +83,7 @@ proof fn Workspace.takes_shortcut(
   require every at in 0..@size() { 0 < @tax_at(from, at) - @tax_at(to, at) <= change }
   claim @is_one_sided(block, from, to, largest)
 
+  // Even the heaviest household, with the largest change, can't beat the largest gain so far.
   prove every at in 0..@size() { @move_at(from, to, at).gain() <= largest }
 
   @all_win(from, to, @size(), largest)

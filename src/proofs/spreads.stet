@@ -108,11 +108,6 @@ spec fn has_parts(amounts: Column, size: Int, count: Int, rows: (Row, Row, Row, 
   }
 }
 
-proof fn starts_parts(amounts: Column, size: Int, row: Row) {
-  require every lane in row { lane == 0.0 }
-  claim has_parts(amounts, size, 0, (row, row, row, row))
-}
-
 proof fn adds_product(row: Row, k: Int, a: F64, b: F64, total: Int, bulk: Int, more: Int) {
   spec product = value(a) * value(b)
 
@@ -334,7 +329,6 @@ proof fn Workspace.amounts_as_expected(
   if count > 0 {
     @amounts_as_expected(tax, law, households, count - 1)
     if count <= households.size {
-      prove households[..count] == households[..count - 1] + [households[count - 1]]
       expected.groups_add_up(households[..count - 1], [households[count - 1]])
       expected.amounts_of_one(households[count - 1])
     }
